@@ -1,0 +1,46 @@
+// What the animator asks for.
+import json { Json }
+import ./face { Mouth }
+import ./library { FaceId }
+
+pub const fewest_frames = 3
+pub const most_frames = 16
+pub const tightest_limit = 20
+pub const loosest_limit = 80
+
+// The count includes the starting face and the ending face.
+pub type FrameCount = Int where fewest_frames <= it <= most_frames
+pub type StepLimit = Int where tightest_limit <= it <= loosest_limit
+
+// Frames are counted from 0 in the code, and from 1 on the page.
+pub type Frame = Int where 0 <= it < most_frames
+
+pub data Shot {
+  start: FaceId,
+  end: FaceId,
+  frames: FrameCount,
+  // The largest swap that still reads as movement, and not as a pop.
+  step_limit: StepLimit,
+  // Making the shot shorter can leave one of these past its end. That blocks the shot, so that a
+  // requirement is never dropped without the animator knowing.
+  mouths: Map<Frame, Mouth> = Map(),
+}
+
+Shot is Json
+
+pub fn Shot.mouth_on(self, frame: Int) -> Mouth? { @mouths.get(try Frame.of(frame)) }
+
+// Requires a mouth shape on a frame, or with none leaves that frame free.
+pub fn Shot.set_mouth(edit self, frame: Frame, mouth: Mouth?) {
+  if mouth is some(required) { @mouths[frame] = required } else { @mouths.swap_remove(frame) }
+}
+
+// The same shot played backward. A mouth that's past the end stays where it is.
+pub fn Shot.reversed(self) -> Shot {
+  var mouths = Map<Frame, Mouth>()
+  for frame, mouth in @mouths {
+    mouths[if frame < @frames { @frames - 1 - frame } else { frame }] = mouth
+  }
+
+  Shot { ..self, start: @end, end: @start, mouths }
+}

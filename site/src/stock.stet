@@ -1,0 +1,67 @@
+// What the workshop has marked: the faces that are out on other sets, and the paint that clashes.
+import json { Json }
+import ./face { Batch }
+import ./library { FaceId }
+
+pub table FilmSet | label: Str {
+  harbour         | "Harbour set"
+  kitchen         | "Kitchen set"
+  lighthouse      | "Lighthouse set"
+}
+
+FilmSet is Json
+
+pub data Mismatch { first: Batch, second: Batch }
+Mismatch is Json
+
+pub data Stock { out: Map<FaceId, FilmSet> = Map(), mismatches: List<Mismatch> = [] }
+Stock is Json
+
+pub fn Stock.out_on(self, id: Int) -> FilmSet? { @out.get(try FaceId.of(id)) }
+
+pub fn Stock.is_out(self, id: Int) -> Bool {
+  claim result == any other, _ in @out { other == id }
+
+  @out_on(id) is not none
+}
+
+// A mark counts in both directions, and a batch always matches itself.
+pub fn Stock.clashes(self, a: Batch, b: Batch) -> Bool {
+  claim result
+    == (a != b and any marked in @mismatches {
+      (marked.first, marked.second) == (a, b) or (marked.first, marked.second) == (b, a)
+    })
+
+  a != b and @mismatches.any(marked => marked.names(a) and marked.names(b))
+}
+
+fn Mismatch.names(self, batch: Batch) -> Bool { @first == batch or @second == batch }
+
+pub fn Stock.mark(edit self, a: Batch, b: Batch, is_mismatched: Bool) {
+  @mismatches.retain(marked => not (marked.names(a) and marked.names(b)))
+  if is_mismatched { @mismatches.push(Mismatch { first: a, second: b }) }
+}
+
+// Sends faces to a set, or with none puts them back in their boxes.
+pub fn Stock.move(edit self, ids: [FaceId], destination: FilmSet?) {
+  for id in ids {
+    if destination is some(set) { @out[id] = set } else { @out.swap_remove(id) }
+  }
+}
+
+// How the workshop stands when the page is first opened.
+pub fn opening_stock() -> Stock {
+  var stock = Stock {}
+  stock.move(whole_box(14), :harbour)
+  stock.move(whole_box(35), :harbour)
+  stock.move(whole_box(27), :kitchen)
+  stock.move(List.filled_by(30, n => 11 + n * 38), :lighthouse)
+  stock.mark(:rose, :honey, true)
+  stock.mark(:rose, :ivory, true)
+  stock.mark(:apricot, :ivory, true)
+  stock
+}
+
+fn whole_box(box: Int) -> List<FaceId> {
+  List.filled_by(library.slots_per_box, n => library.id_at(box, n + 1))
+}
