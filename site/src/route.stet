@@ -1,0 +1,92 @@
+// Finds a way through a row of stages, stopping at one node in each. It knows nothing of faces.
+
+// A way into a node from one in the stage before. Every stage has the same nodes and links.
+pub data Link { from: Int, length: Int }
+
+pub data Stage {
+  // What it costs to stop at each node, which is none where that's forbidden.
+  tolls: List<Int?>,
+  // The ideal length for the link into this stage. A link costs the square of its difference.
+  stride: Int,
+}
+
+pub spec fn is_open(stage: Stage, node: Int) -> Bool {
+  0 <= node < stage.tolls.size and stage.tolls[node] is not none
+}
+
+pub spec fn is_linked(links: [List<Link>], from: Int, to: Int) -> Bool {
+  0 <= to < links.size and any link in links[to] { link.from == from }
+}
+
+// A route begins in the first stage, and may end before the last.
+pub spec fn is_route(links: [List<Link>], stages: [Stage], route: [Int]) -> Bool {
+  route.size <= stages.size
+    and (every at, node in route { is_open(stages[at], node) })
+    and (every at in 1..route.size { is_linked(links, route[at - 1], route[at]) })
+}
+
+// The cheapest of the routes that get furthest.
+pub fn best_route(links: [List<Link>], stages: [Stage]) -> List<Int> {
+  proved require every stage in stages { stage.tolls.size == links.size }
+  claim is_route(links, stages, result)
+  claim every other: List<Int> {
+    if is_route(links, stages, other) { other.size <= result.size }
+  }
+
+  trace_back(sweep(links, stages))
+}
+
+// The cheapest way to reach a node: its whole cost, and the node that it comes from.
+data Arrival { cost: Int, from: Int }
+
+// The arrivals at each stage's nodes, up to the last stage that can be reached.
+fn sweep(links: [List<Link>], stages: [Stage]) -> List<List<Arrival?>> {
+  var reached = List<List<Arrival?>>()
+  for stage in stages {
+    arrivals = if reached.last() is some(before) {
+      advance(before, links, stage)
+    } else {
+      begin(stage)
+    }
+
+    if arrivals.all(arrival => arrival is none) { break }
+    reached.push(arrivals)
+  }
+
+  reached
+}
+
+fn begin(stage: Stage) -> List<Arrival?> {
+  stage.tolls.map(toll => toll.map(cost => Arrival { cost, from: 0 }))
+}
+
+fn advance(before: [Arrival?], links: [List<Link>], stage: Stage) -> List<Arrival?> {
+  List.filled_by(
+    links.size,
+    node => arrive(before, links[node], stage.stride, try stage.tolls[node]),
+  )
+}
+
+fn arrive(before: [Arrival?], ways_in: [Link], stride: Int, toll: Int) -> Arrival? {
+  var best: Arrival? = none
+  for link in ways_in {
+    earlier = before[link.from] else continue
+    cost = earlier.cost + (link.length - stride) * (link.length - stride) + toll
+    if best is some(cheapest) and cheapest.cost <= cost { continue }
+    best = Arrival { cost, from: link.from }
+  }
+
+  best
+}
+
+fn trace_back(reached: [List<Arrival?>]) -> List<Int> {
+  last = reached.last() else return []
+  var node = last.find_min_by(arrival => (arrival is none, arrival?.cost else 0)) else return []
+  var route = List.filled(reached.size, 0)
+  for at in reverse 0..reached.size {
+    route[at] = node
+    node = reached[at][node]?.from else panic("an arrival comes from a node that was reached")
+  }
+
+  route
+}
