@@ -32,13 +32,15 @@ pub fn Stock.clashes(self, a: Batch, b: Batch) -> Bool {
       (marked.first, marked.second) == (a, b) or (marked.first, marked.second) == (b, a)
     })
 
-  a != b and @mismatches.any(marked => marked.names(a) and marked.names(b))
+  a != b and @mismatches.any(marked => marked.is_between(a, b))
 }
 
-fn Mismatch.names(self, batch: Batch) -> Bool { @first == batch or @second == batch }
+fn Mismatch.is_between(self, a: Batch, b: Batch) -> Bool {
+  (@first == a and @second == b) or (@first == b and @second == a)
+}
 
 pub fn Stock.mark(edit self, a: Batch, b: Batch, is_mismatched: Bool) {
-  @mismatches.retain(marked => not (marked.names(a) and marked.names(b)))
+  @mismatches.retain(marked => not marked.is_between(a, b))
   if is_mismatched { @mismatches.push(Mismatch { first: a, second: b }) }
 }
 

@@ -4,12 +4,11 @@ test "a mark holds in both directions, and leaves other pairs alone" (
   b: Batch,
   is_mismatched: Bool,
 ) {
-  if a == b { return }
   var stock = copy before
   stock.mark(a, b, is_mismatched)
   for c in Batch.all {
     for d in Batch.all {
-      is_this_pair = (c, d) == (a, b) or (c, d) == (b, a)
+      is_this_pair = c != d and ((c, d) == (a, b) or (c, d) == (b, a))
       expect stock.clashes(c, d) == if is_this_pair { is_mismatched } else { before.clashes(c, d) }
     }
   }
