@@ -1,0 +1,74 @@
+// The ideal movement for a shot, as if any face at all could be printed. The search stays as near
+// to it as the library allows. A guide only ranks sequences, so it can't make one break a rule.
+import ./face { Mouth, Pose, step }
+import ./shot { Shot }
+
+pub table Style | label: Str     | brow_lead: F64 {
+  together      | "All together" | 0.0
+  brows_first   | "Brows first"  | 0.9
+  mouth_first   | "Mouth first"  | -0.9
+}
+
+pub data Aim {
+  pose: Pose,
+  // The size that the swap into this frame has when the steps are even.
+  stride: Int,
+}
+
+// An aim for each frame of the shot, whose faces have the poses `start` and `end`.
+pub fn aims(shot: Shot, start: Pose, end: Pose, style: Style) -> List<Aim> {
+  // Every style takes its strides from the plain one, so that all of them have even steps.
+  plain = List.filled_by(shot.frames, frame => pose_on(frame, shot, start, end, 0.0))
+  List.filled_by(shot.frames, frame => Aim {
+    pose: pose_on(frame, shot, start, end, style.brow_lead),
+    stride: step(plain[max(frame - 1, 0)], plain[frame]),
+  })
+}
+
+fn pose_on(frame: Int, shot: Shot, start: Pose, end: Pose, brow_lead: F64) -> Pose {
+  progress = F64(frame) / F64(shot.frames - 1)
+  (before, after) = keys_around(frame, shot, start, end)
+  talking = F64(frame - before.frame) / F64(after.frame - before.frame)
+
+  // A required mouth has to arrive on its frame, so it can't be made early or late.
+  mouth_lead = if shot.mouths.is_empty() { -brow_lead } else { 0.0 }
+  Pose {
+    jaw: blend(before.jaw, after.jaw, talking, mouth_lead),
+    lip_width: blend(before.lip_width, after.lip_width, talking, mouth_lead),
+    lip_curl: blend(start.lip_curl, end.lip_curl, progress, -brow_lead),
+    brow_lift: blend(start.brow_lift, end.brow_lift, progress, brow_lead),
+    brow_tilt: blend(start.brow_tilt, end.brow_tilt, progress, brow_lead),
+  }
+}
+
+// With a positive lead, most of the change comes early, and with a negative one it comes late.
+fn blend(from: Int, to: Int, progress: F64, lead: F64) -> Int {
+  eased = progress + lead * progress * (1.0 - progress)
+  (F64(from) + F64(to - from) * eased).round().to_int_clamped(min(from, to), max(from, to))
+}
+
+// A frame on which the mouth is settled.
+data MouthKey { frame: Int, jaw: Int, lip_width: Int }
+
+fn keys_around(frame: Int, shot: Shot, start: Pose, end: Pose) -> (MouthKey, MouthKey) {
+  var before = MouthKey { frame: 0, jaw: start.jaw, lip_width: start.lip_width }
+  for inner in 1..shot.frames - 1 {
+    (jaw, lip_width) = clearest(shot.mouth_on(inner) else continue)
+    key = MouthKey { frame: inner, jaw, lip_width }
+    if inner >= frame { return (before, key) }
+    before = key
+  }
+
+  (before, MouthKey { frame: shot.frames - 1, jaw: end.jaw, lip_width: end.lip_width })
+}
+
+// The jaw and the width of the lips at which each mouth shape reads best.
+pub table clearest(mouth: Mouth) -> (Int, Int) {
+  :mm => (0, 185)
+  :ff => (14, 185)
+  :ee => (26, 215)
+  :eh => (40, 190)
+  :ah => (72, 195)
+  :oh => (60, 155)
+  :oo => (26, 152)
+}
