@@ -10,6 +10,12 @@ pub data Stage {
   stride: Int,
 }
 
+pub data Route { nodes: List<Int>, cost: Int }
+
+pub fn Route.is_better_than(self, other: Route) -> Bool {
+  @nodes.size > other.nodes.size or (@nodes.size == other.nodes.size and @cost < other.cost)
+}
+
 pub spec fn is_open(stage: Stage, node: Int) -> Bool {
   0 <= node < stage.tolls.size and stage.tolls[node] is not none
 }
@@ -26,11 +32,11 @@ pub spec fn is_route(links: [List<Link>], stages: [Stage], route: [Int]) -> Bool
 }
 
 // The cheapest of the routes that get furthest.
-pub fn best_route(links: [List<Link>], stages: [Stage]) -> List<Int> {
+pub fn best_route(links: [List<Link>], stages: [Stage]) -> Route {
   proved require every stage in stages { stage.tolls.size == links.size }
-  claim is_route(links, stages, result)
+  claim is_route(links, stages, result.nodes)
   claim every other: List<Int> {
-    if is_route(links, stages, other) { other.size <= result.size }
+    if is_route(links, stages, other) { other.size <= result.nodes.size }
   }
 
   trace_back(sweep(links, stages))
@@ -79,14 +85,20 @@ fn arrive(before: [Arrival?], ways_in: [Link], stride: Int, toll: Int) -> Arriva
   best
 }
 
-fn trace_back(reached: [List<Arrival?>]) -> List<Int> {
-  last = reached.last() else return []
-  var node = last.find_min_by(arrival => (arrival is none, arrival?.cost else 0)) else return []
-  var route = List.filled(reached.size, 0)
+fn trace_back(reached: [List<Arrival?>]) -> Route {
+  last = reached.last() else return Route { nodes: [], cost: 0 }
+  var node = cheapest_node(last)
+  cost = last[node]?.cost else panic("the cheapest node was reached")
+  var nodes = List.filled(reached.size, 0)
   for at in reverse 0..reached.size {
-    route[at] = node
+    nodes[at] = node
     node = reached[at][node]?.from else panic("an arrival comes from a node that was reached")
   }
 
-  route
+  Route { nodes, cost }
+}
+
+fn cheapest_node(arrivals: [Arrival?]) -> Int {
+  arrivals.find_min_by(arrival => (arrival is none, arrival?.cost else 0))
+    else panic("a stage that was reached has a node")
 }

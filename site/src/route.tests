@@ -48,8 +48,9 @@ test "the best route is as long and as cheap as any that trying them all finds" 
   })
 
   found = best_route(roads.links(), stages)
-  expect found.size == routes[0].size
-  expect cost_of(roads, stops, found) == routes.filter_map(it => cost_of(roads, stops, it)).min()
+  expect found.nodes.size == routes[0].size
+  expect cost_of(roads, stops, found.nodes) == found.cost
+  expect found.cost == routes.filter_map(it => cost_of(roads, stops, it)).min()
 }
 
-expect best_route([], []).is_empty()
+expect best_route([], []).nodes.is_empty()

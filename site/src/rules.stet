@@ -1,22 +1,30 @@
 // The rules that every sequence has to keep. The search is proved against these, and they're never
-// built into the page.
+// built into the page. In each, `ids` has the id of the face on each frame.
 import ./face { Face, step }
 import ./shot { Shot }
 import ./stock { Stock }
 
-// `ids` has the id of the face on each frame.
 pub spec fn keeps_rules(faces: [Face], stock: Stock, shot: Shot, ids: [Int]) -> Bool {
-  (every id in ids { 0 <= id < faces.size })
-    and ids.size == shot.frames
-    and ids[0] == shot.start
-    and ids[ids.size - 1] == shot.end
+  ids.size == shot.frames
+    and (every frame, _ in shot.mouths { frame < ids.size })
+    and keeps_rules_so_far(faces, stock, shot, ids)
+}
+
+// Whether these could be a sequence's first frames.
+pub spec fn keeps_rules_so_far(faces: [Face], stock: Stock, shot: Shot, ids: [Int]) -> Bool {
+  ids.size <= shot.frames
+    and shot.end < faces.size
+    and (every id in ids { 0 <= id < faces.size })
+    and (if ids.size > 0 { ids[0] == shot.start })
+    and (if ids.size == shot.frames { ids[ids.size - 1] == shot.end })
     and (every frame, mouth in shot.mouths {
-      frame < ids.size and faces[ids[frame]].pose.mouth() == mouth
+      if frame < ids.size { faces[ids[frame]].pose.mouth() == mouth }
     })
     and (every id in ids { not stock.is_out(id) })
     and (every a in ids {
       every b in ids { not stock.clashes(faces[a].batch, faces[b].batch) }
     })
+    and (every id in ids { not stock.clashes(faces[id].batch, faces[shot.end].batch) })
     and (every frame in 1..ids.size {
       step(faces[ids[frame - 1]].pose, faces[ids[frame]].pose) <= shot.step_limit
     })

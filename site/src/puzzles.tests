@@ -1,0 +1,95 @@
+// Tiny libraries, and a slow search that tries every sequence, to compare the real one with.
+import ./face { Batch, Face, Mouth, Pose }
+import ./shot { Shot }
+import ./stock { Stock }
+
+const size = 5
+
+type Id = Int where 0 <= it < size
+type Notch = Int where 0 <= it <= 4
+type Paint = Int where 0 <= it <= 2
+type Shape = Int where 0 <= it <= 2
+
+// The ranges are narrow so that faces are often near each other, and rules often get in the way.
+pub data Puzzle {
+  looks: [(Notch, Notch, Paint); size],
+  start: Id,
+  end: Id,
+  frames: Int where 3 <= it <= 5,
+  limit: Notch,
+  mouths: [(Id, Shape)?; 2],
+  out: Id?,
+  mismatches: [(Paint, Paint)?; 2],
+}
+
+pub fn face_with(id: Int, jaw: Int, batch: Batch = :peach, brow_lift: Int = 0) -> Face {
+  Face { id, pose: Pose { jaw, lip_width: 190, lip_curl: 0, brow_lift, brow_tilt: 0 }, batch }
+}
+
+pub fn Puzzle.faces(self) -> List<Face> {
+  List.filled_by(size, id => {
+    (jaw, brows, paint) = @looks[id]
+    face_with(id, jaw * 15, Batch.all[paint], brow_lift: brows * 5)
+  })
+}
+
+pub fn Puzzle.shot(self) -> Shot {
+  var shot = Shot { start: @start, end: @end, frames: @frames, step_limit: 20 + @limit * 5 }
+  for wish in @mouths {
+    (frame, shape) = wish else continue
+    shot.set_mouth(frame, [Mouth.mm, Mouth.ff, Mouth.eh][shape])
+  }
+
+  shot
+}
+
+pub fn Puzzle.stock(self) -> Stock {
+  var stock = Stock {}
+  if @out is some(id) { stock.move([id], :kitchen) }
+  for pair in @mismatches {
+    (a, b) = pair else continue
+    stock.mark(Batch.all[a], Batch.all[b], true)
+  }
+
+  stock
+}
+
+// Every way to fill the first `count` frames.
+pub fn openings(faces: [Face], stock: Stock, shot: Shot, count: Int) -> List<List<Int>> {
+  var found: List<List<Int>> = [[]]
+  for _ in 0..count {
+    found = found.flat_map(ids => {
+      faces
+        .filter(
+          face => may_follow(faces, stock, shot, ids, face) and is_near(faces, shot, ids, face)
+        )
+        .map(face => ids + [face.id])
+    })
+  }
+
+  found
+}
+
+pub fn every_sequence(faces: [Face], stock: Stock, shot: Shot) -> List<List<Int>> {
+  if shot.mouths.keys().any(frame => frame >= shot.frames) { return [] }
+  openings(faces, stock, shot, shot.frames)
+}
+
+// Whether a face could come next, if the size of the step didn't matter.
+pub fn may_follow(faces: [Face], stock: Stock, shot: Shot, ids: [Int], face: Face) -> Bool {
+  (ids.size > 0 or face.id == shot.start)
+    and (ids.size < shot.frames - 1 or face.id == shot.end)
+    and (shot.mouths.get(ids.size) else face.pose.mouth()) == face.pose.mouth()
+    and not stock.out.has(face.id)
+    and not (ids + [shot.end]).any(other => stock.clashes(faces[other].batch, face.batch))
+}
+
+fn is_near(faces: [Face], shot: Shot, ids: [Int], face: Face) -> Bool {
+  before = ids.last() else return true
+  distance(faces[before], face) <= shot.step_limit
+}
+
+// A puzzle's faces differ only in these two measurements.
+pub fn distance(a: Face, b: Face) -> Int {
+  (a.pose.jaw - b.pose.jaw).abs() + (a.pose.brow_lift - b.pose.brow_lift).abs()
+}

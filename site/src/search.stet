@@ -1,0 +1,102 @@
+// Searches a library for a shot's sequences. Each frame is a stage of a route, and each face a
+// node.
+import ./face { Face, step }
+import ./guide { Aim, Style }
+import ./palette { Palette }
+import ./route { Route, Stage }
+import ./rules { keeps_rules, keeps_rules_so_far }
+import ./shot { Shot }
+import ./stock { Stock }
+import ./swaps { Swaps }
+
+// An uneven step counts against a sequence this many times as much as straying from the guide does.
+const evenness_weight = 5
+
+// The toll on a face that an earlier sequence has, so that the animator gets a real choice.
+const repeat_toll = 30
+
+// `ids` has the id of the face on each frame.
+pub data Sequence { key style: Style, ids: List<Int> }
+
+// Up to one sequence in each style, with no two alike.
+pub fn sequences(faces: [Face], stock: Stock, shot: Shot) -> List<Sequence> {
+  require shot.start < faces.size and shot.end < faces.size
+  claim every sequence in result { keeps_rules(faces, stock, shot, sequence.ids) }
+  claim if result.is_empty() {
+    every ids: List<Int> { not keeps_rules(faces, stock, shot, ids) }
+  }
+
+  swaps = Swaps(faces, shot.step_limit)
+  var found = List<Sequence>()
+  for style in Style.all {
+    ids = furthest(swaps, stock, shot, style, avoid: found.flat_map(sequence => sequence.ids))
+    if not is_whole(shot, ids) { break }
+    if not found.any(sequence => sequence.ids == ids) { found.push(Sequence { style, ids }) }
+  }
+
+  found
+}
+
+pub fn is_possible(swaps: Swaps, stock: Stock, shot: Shot) -> Bool {
+  is_whole(shot, furthest(swaps, stock, shot))
+}
+
+fn is_whole(shot: Shot, ids: [Int]) -> Bool {
+  ids.size == shot.frames and shot.mouths.all((frame, _) => frame < shot.frames)
+}
+
+// As many of the shot's frames as can be filled, from the first one on.
+pub fn furthest(
+  swaps: Swaps,
+  stock: Stock,
+  shot: Shot,
+  style: Style = :together,
+  avoid: [Int] = [],
+) -> List<Int> {
+  require shot.start < swaps.faces.size and shot.end < swaps.faces.size
+  require swaps.limit == shot.step_limit
+  claim keeps_rules_so_far(swaps.faces, stock, shot, result)
+  claim every ids: List<Int> {
+    if keeps_rules_so_far(swaps.faces, stock, shot, ids) { ids.size <= result.size }
+  }
+
+  faces = swaps.faces
+  aims = guide.aims(shot, faces[shot.start].pose, faces[shot.end].pose, style)
+  var best = Route { nodes: [], cost: 0 }
+  for paints in palettes(stock, faces[shot.end]) {
+    found = route.best_route(swaps.links, stages(faces, stock, shot, paints, aims, avoid))
+    if found.is_better_than(best) { best = found }
+  }
+
+  best.nodes
+}
+
+pub fn palettes(stock: Stock, end: Face) -> List<Palette> {
+  palette.widest(stock).filter(paints => palette.has(paints, end.batch))
+}
+
+pub fn stages(
+  faces: [Face],
+  stock: Stock,
+  shot: Shot,
+  paints: Palette,
+  aims: [Aim],
+  avoid: [Int] = [],
+) -> List<Stage> {
+  List.filled_by(shot.frames, frame => Stage {
+    stride: aims[frame].stride,
+    tolls: List.filled_by(faces.size, id => {
+      if not fits(faces, stock, shot, paints, frame, id) { return none }
+      straying = step(faces[id].pose, aims[frame].pose).pow(2) / evenness_weight
+      if avoid.has(id) { straying + repeat_toll } else { straying }
+    }),
+  })
+}
+
+// Whether a face may go on a frame, whatever is on the frames beside it.
+fn fits(faces: [Face], stock: Stock, shot: Shot, paints: Palette, frame: Int, id: Int) -> Bool {
+  if frame == 0 and id != shot.start { return false }
+  if frame == shot.frames - 1 and id != shot.end { return false }
+  if shot.mouth_on(frame) is some(mouth) and faces[id].pose.mouth() != mouth { return false }
+  palette.has(paints, faces[id].batch) and not stock.is_out(id)
+}
