@@ -10,7 +10,21 @@ pub type Palette = u8 where it < palette_count
 
 pub fn has(palette: Palette, batch: Batch) -> Bool { (palette >> Int(batch)) & 1 == 1 }
 
-pub fn covers(wide: Palette, narrow: Palette) -> Bool { wide & narrow == narrow }
+pub fn covers(wide: Palette, narrow: Palette) -> Bool {
+  claim result == every batch: Batch {
+    if has(narrow, batch) { has(wide, batch) }
+  }
+
+  wide & narrow == narrow
+}
+
+pub spec fn added(palette: Palette, batch: Batch) -> Palette {
+  claim every other: Batch {
+    has(result, other) == (other == batch or has(palette, other))
+  }
+
+  palette | (u8(1) << Int(batch))
+}
 
 pub fn is_matched(palette: Palette, stock: Stock) -> Bool {
   claim result == every a: Batch {
@@ -37,6 +51,13 @@ pub fn widest(stock: Stock) -> List<Palette> {
 
   // A palette's number is higher than that of any which it covers, so the wide ones come first.
   for number in reverse 0..palette_count {
+    invariant every palette in found { is_matched(palette, stock) }
+    invariant every narrow: Palette {
+      if narrow >= number and is_matched(narrow, stock) {
+        any wide in found { covers(wide, narrow) }
+      }
+    }
+
     palette: Palette = u8(number)
     if is_matched(palette, stock) and not found.any(wide => covers(wide, palette)) {
       found.push(palette)

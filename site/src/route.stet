@@ -1,4 +1,5 @@
 // Finds a way through a row of stages, stopping at one node in each. It knows nothing of faces.
+part proofs/route
 
 // A way into a node from one in the stage before. Every stage has the same nodes and links.
 pub data Link { from: Int, length: Int }
@@ -47,15 +48,28 @@ data Arrival { cost: Int, from: Int }
 
 // The arrivals at each stage's nodes, up to the last stage that can be reached.
 fn sweep(links: [List<Link>], stages: [Stage]) -> List<List<Arrival?>> {
+  proved require every stage in stages { stage.tolls.size == links.size }
+  claim is_sweep(links, stages, result)
+  claim every route: List<Int> {
+    if is_route(links, stages, route) { route.size <= result.size }
+  }
+
   var reached = List<List<Arrival?>>()
-  for stage in stages {
-    arrivals = if reached.last() is some(before) {
-      advance(before, links, stage)
-    } else {
-      begin(stage)
+  for at, stage in stages {
+    invariant reached.size == at and is_sweep(links, stages, reached)
+
+    arrivals = if at == 0 { begin(stage) } else { advance(reached[at - 1], links, stage) }
+    if arrivals.all(arrival => arrival is none) {
+      prove is_sweep(links, stages, reached + [arrivals])
+      prove every route: List<Int> {
+        if is_route(links, stages, route) and route.size > at { false }
+      } by {
+        routes_are_reached(links, stages, reached + [arrivals], route, at)
+      }
+
+      break
     }
 
-    if arrivals.all(arrival => arrival is none) { break }
     reached.push(arrivals)
   }
 
@@ -63,17 +77,26 @@ fn sweep(links: [List<Link>], stages: [Stage]) -> List<List<Arrival?>> {
 }
 
 fn begin(stage: Stage) -> List<Arrival?> {
+  claim result.size == stage.tolls.size and begins(stage, result)
+
   stage.tolls.map(toll => toll.map(cost => Arrival { cost, from: 0 }))
 }
 
 fn advance(before: [Arrival?], links: [List<Link>], stage: Stage) -> List<Arrival?> {
-  List.filled_by(
-    links.size,
-    node => arrive(before, links[node], stage.stride, try stage.tolls[node]),
-  )
+  claim result.size == links.size and follows(before, links, stage, result)
+
+  List.filled_by(links.size, node => {
+    arrive(before, links[node], stage.stride, try stage.tolls[node])
+  })
 }
 
 fn arrive(before: [Arrival?], ways_in: [Link], stride: Int, toll: Int) -> Arrival? {
+  claim if result is some(way) {
+    is_reached(before, way.from) and any link in ways_in { link.from == way.from }
+  } else {
+    every link in ways_in { not is_reached(before, link.from) }
+  }
+
   var best: Arrival? = none
   for link in ways_in {
     earlier = before[link.from] else continue
@@ -86,11 +109,22 @@ fn arrive(before: [Arrival?], ways_in: [Link], stride: Int, toll: Int) -> Arriva
 }
 
 fn trace_back(reached: [List<Arrival?>]) -> Route {
+  claim result.nodes.size == reached.size
+  claim every at, node in result.nodes {
+    is_reached(reached[at], node) and if at > 0 { reached[at][node]?.from == result.nodes[at - 1] }
+  }
+
   last = reached.last() else return Route { nodes: [], cost: 0 }
   var node = cheapest_node(last)
   cost = last[node]?.cost else panic("the cheapest node was reached")
   var nodes = List.filled(reached.size, 0)
   for at in reverse 0..reached.size {
+    invariant nodes.size == reached.size
+    invariant every done in at..reached.size {
+      is_reached(reached[done], nodes[done])
+        and reached[done][nodes[done]]?.from == if done == at { node } else { nodes[done - 1] }
+    }
+
     nodes[at] = node
     node = reached[at][node]?.from else panic("an arrival comes from a node that was reached")
   }

@@ -9,6 +9,8 @@ import ./shot { Shot }
 import ./stock { Stock }
 import ./swaps { Swaps }
 
+part proofs/search
+
 // An uneven step counts against a sequence this many times as much as straying from the guide does.
 const evenness_weight = 5
 
@@ -63,15 +65,45 @@ pub fn furthest(
   faces = swaps.faces
   aims = guide.aims(shot, faces[shot.start].pose, faces[shot.end].pose, style)
   var best = Route { nodes: [], cost: 0 }
-  for paints in palettes(stock, faces[shot.end]) {
-    found = route.best_route(swaps.links, stages(faces, stock, shot, paints, aims, avoid))
+  choices = palettes(stock, faces[shot.end])
+  for at, paints in choices {
+    invariant keeps_rules_so_far(faces, stock, shot, best.nodes)
+    invariant every done in choices[..at] {
+      every ids: List<Int> {
+        if is_opening(swaps, stock, shot, done, ids) { ids.size <= best.nodes.size }
+      }
+    }
+
+    frames = stages(faces, stock, shot, paints, aims, avoid)
+    found = route.best_route(swaps.links, frames)
+    prove every ids: List<Int> {
+      route.is_route(swaps.links, frames, ids) == is_opening(swaps, stock, shot, paints, ids)
+    } by {
+      routes_are_openings(swaps, stock, shot, paints, frames, ids)
+    }
+
+    proof openings_keep_rules(swaps, stock, shot, paints, found.nodes)
     if found.is_better_than(best) { best = found }
+  }
+
+  prove every ids: List<Int> {
+    if keeps_rules_so_far(faces, stock, shot, ids) {
+      any paints in choices { is_opening(swaps, stock, shot, paints, ids) }
+    }
+  } by {
+    some_palette_serves(swaps, stock, shot, choices, ids)
   }
 
   best.nodes
 }
 
 pub fn palettes(stock: Stock, end: Face) -> List<Palette> {
+  claim every paints in result {
+    palette.is_matched(paints, stock) and palette.has(paints, end.batch)
+  }
+
+  claim leaves_none_out(result, stock, end)
+
   palette.widest(stock).filter(paints => palette.has(paints, end.batch))
 }
 
@@ -83,6 +115,8 @@ pub fn stages(
   aims: [Aim],
   avoid: [Int] = [],
 ) -> List<Stage> {
+  claim describes(result, faces, stock, shot, paints)
+
   List.filled_by(shot.frames, frame => Stage {
     stride: aims[frame].stride,
     tolls: List.filled_by(faces.size, id => {

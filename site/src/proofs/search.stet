@@ -1,0 +1,85 @@
+// Why the routes through a shot's stages, over all of the palettes, are just the sequences that
+// keep the rules.
+part of search
+
+// Whether the stages are open to just the faces that fit each frame.
+spec fn describes(
+  frames: [Stage],
+  faces: [Face],
+  stock: Stock,
+  shot: Shot,
+  paints: Palette,
+) -> Bool {
+  frames.size == shot.frames and every frame, stage in frames {
+    stage.tolls.size == faces.size and every id in 0..faces.size {
+      route.is_open(stage, id) == fits(faces, stock, shot, paints, frame, id)
+    }
+  }
+}
+
+// Whether these could be a sequence's first frames, in the given paints.
+spec fn is_opening(swaps: Swaps, stock: Stock, shot: Shot, paints: Palette, ids: [Int]) -> Bool {
+  ids.size <= shot.frames
+    and (every id in ids { 0 <= id < swaps.faces.size })
+    and (every frame, id in ids { fits(swaps.faces, stock, shot, paints, frame, id) })
+    and (every frame in 1..ids.size {
+      step(swaps.faces[ids[frame - 1]].pose, swaps.faces[ids[frame]].pose) <= swaps.limit
+    })
+}
+
+spec fn leaves_none_out(choices: [Palette], stock: Stock, end: Face) -> Bool {
+  every narrow: Palette {
+    if palette.is_matched(narrow, stock) and palette.has(narrow, end.batch) {
+      any wide in choices { palette.covers(wide, narrow) }
+    }
+  }
+}
+
+proof fn routes_are_openings(
+  swaps: Swaps,
+  stock: Stock,
+  shot: Shot,
+  paints: Palette,
+  frames: [Stage],
+  ids: [Int],
+) {
+  require describes(frames, swaps.faces, stock, shot, paints)
+  claim route.is_route(swaps.links, frames, ids) == is_opening(swaps, stock, shot, paints, ids)
+}
+
+proof fn openings_keep_rules(swaps: Swaps, stock: Stock, shot: Shot, paints: Palette, ids: [Int]) {
+  require is_opening(swaps, stock, shot, paints, ids) and swaps.limit == shot.step_limit
+  require shot.end < swaps.faces.size and palette.has(paints, swaps.faces[shot.end].batch)
+  require palette.is_matched(paints, stock)
+  claim keeps_rules_so_far(swaps.faces, stock, shot, ids)
+}
+
+// The palette of just the batches that these faces and the ending face have.
+spec fn paints_of(faces: [Face], end: Face, ids: [Int]) -> Palette {
+  require every id in ids { 0 <= id < faces.size }
+  claim every batch: face.Batch {
+    palette.has(result, batch) == (batch == end.batch or any id in ids { faces[id].batch == batch })
+  }
+
+  if ids.is_empty() { return palette.added(0, end.batch) }
+  palette.added(paints_of(faces, end, ids[1..]), faces[ids[0]].batch)
+}
+
+proof fn some_palette_serves(
+  swaps: Swaps,
+  stock: Stock,
+  shot: Shot,
+  choices: [Palette],
+  ids: [Int],
+) {
+  require keeps_rules_so_far(swaps.faces, stock, shot, ids) and swaps.limit == shot.step_limit
+  require leaves_none_out(choices, stock, swaps.faces[shot.end])
+  claim any paints in choices { is_opening(swaps, stock, shot, paints, ids) }
+
+  used = paints_of(swaps.faces, swaps.faces[shot.end], ids)
+  prove palette.is_matched(used, stock)
+  prove is_opening(swaps, stock, shot, used, ids)
+  prove every wide in choices {
+    if palette.covers(wide, used) { is_opening(swaps, stock, shot, wide, ids) }
+  }
+}
