@@ -1,6 +1,6 @@
 // Searches a library for a shot's sequences. Each frame is a stage of a route, and each face a
 // node.
-import ./face { Face, step }
+import ./face { Batch, Face, step }
 import ./guide { Aim, Style }
 import ./palette { Palette }
 import ./route { Route, Stage }

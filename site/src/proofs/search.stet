@@ -57,7 +57,7 @@ proof fn openings_keep_rules(swaps: Swaps, stock: Stock, shot: Shot, paints: Pal
 // The palette of just the batches that these faces and the ending face have.
 spec fn paints_of(faces: [Face], end: Face, ids: [Int]) -> Palette {
   require every id in ids { 0 <= id < faces.size }
-  claim every batch: face.Batch {
+  claim every batch: Batch {
     palette.has(result, batch) == (batch == end.batch or any id in ids { faces[id].batch == batch })
   }
 
