@@ -7,6 +7,7 @@ pub const fewest_frames = 3
 pub const most_frames = 16
 pub const tightest_limit = 20
 pub const loosest_limit = 80
+pub const limit_notch = 5
 
 // The count includes the starting face and the ending face.
 pub type FrameCount = Int where fewest_frames <= it <= most_frames

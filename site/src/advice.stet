@@ -1,0 +1,144 @@
+// Suggests small changes that get a blocked shot going, by searching with each one made.
+import ./blockage { Blockage }
+import ./face { Face, Mouth, step }
+import ./library { FaceId }
+import ./search
+import ./shot { Frame, FrameCount, Shot, StepLimit, limit_notch, loosest_limit, most_frames }
+import ./stock { Stock }
+import ./swaps { Swaps }
+
+// A mouth that's moved further than this would no longer match the dialogue.
+const nudges = [1, -1, 2, -2, 3, -3]
+
+// When more frames and larger steps are both needed, these limits are tried.
+const fallback_limits = [40, 60, loosest_limit]
+
+pub type Change =
+  | retime(frames: FrameCount, step_limit: StepLimit)
+  | move_mouth(from: Frame, to: Frame, mouth: Mouth)
+  | drop_mouth(frame: Frame, mouth: Mouth)
+  | start_on(FaceId)
+  | end_on(FaceId)
+
+pub fn Change.applied_to(self, shot: Shot) -> Shot {
+  var changed = shot
+  match self {
+    :retime(frames, step_limit) => (changed.frames, changed.step_limit) = (frames, step_limit)
+    :move_mouth(from, to, mouth) => {
+      changed.set_mouth(from, none)
+      changed.set_mouth(to, mouth)
+    }
+    :drop_mouth(frame, _) => changed.set_mouth(frame, none)
+    :start_on(id) => changed.start = id
+    :end_on(id) => changed.end = id
+  }
+
+  changed
+}
+
+pub data Advice {
+  changes: List<Change>,
+  // Whether each change gives a sequence. If not, the shot has something else wrong with it too.
+  is_enough: Bool,
+}
+
+pub fn advise(faces: [Face], stock: Stock, shot: Shot, blocked: Blockage) -> Advice {
+  swaps = Swaps(faces, shot.step_limit)
+  direct = direct_changes(faces, stock, shot, blocked)
+  var changes = List<Change>()
+  if blocked is :gap(_) | :mouth_past_end(_, _) | :wrong_mouth(_, _) {
+    changes.append(retimings(swaps, stock, shot))
+    if nudged_mouth(swaps, stock, shot, blocked.frame(shot)) is some(nudge) { changes.push(nudge) }
+  }
+
+  changes.append(direct.filter(change => works(change, swaps, stock, shot)))
+  if changes.is_empty() { return Advice { changes: direct, is_enough: false } }
+  Advice { changes, is_enough: true }
+}
+
+fn works(change: Change, swaps: Swaps, stock: Stock, shot: Shot) -> Bool {
+  changed = change.applied_to(shot)
+  if changed.step_limit == swaps.limit { return search.is_possible(swaps, stock, changed) }
+  search.is_possible(Swaps(swaps.faces, changed.step_limit), stock, changed)
+}
+
+// The changes that remove whatever is in the way.
+fn direct_changes(faces: [Face], stock: Stock, shot: Shot, blocked: Blockage) -> List<Change> {
+  (start, end) = (faces[shot.start], faces[shot.end])
+  new_start = lookalike(faces, stock, start, beside: end).map(id => Change.start_on(id))
+  new_end = lookalike(faces, stock, end, beside: start).map(id => Change.end_on(id))
+  changes: List<Change?> = match blocked {
+    :face_out(0, _, _) => [new_start]
+    :face_out(_, _, _) => [new_end]
+    :ends_clash => [new_start, new_end]
+    else => [
+      mouth_to_blame(shot, blocked.frame(shot))
+        .map(((frame, mouth)) => Change.drop_mouth(frame, mouth)),
+    ]
+  }
+
+  changes.filter_map(change => change)
+}
+
+// The closest face with the same mouth that's in its box, and that matches the shot's other end.
+fn lookalike(faces: [Face], stock: Stock, face: Face, beside: Face) -> FaceId? {
+  usable = faces.filter(other => {
+    other.pose.mouth() == face.pose.mouth()
+      and not stock.is_out(other.id)
+      and not stock.clashes(other.batch, beside.batch)
+  })
+
+  FaceId.of((try usable.min_by(other => step(other.pose, face.pose))).id)
+}
+
+// The mouth that's required on the blocked frame, or else the last one before it.
+fn mouth_to_blame(shot: Shot, blocked_frame: Int) -> (Frame, Mouth)? {
+  frame = try shot.mouths.keys().filter(frame => frame <= blocked_frame).max()
+  (frame, shot.mouths[frame])
+}
+
+fn nudged_mouth(swaps: Swaps, stock: Stock, shot: Shot, blocked_frame: Int) -> Change? {
+  (from, mouth) = try mouth_to_blame(shot, blocked_frame)
+  for nudge in nudges {
+    to = Frame.of(from + nudge) else continue
+
+    // Crossing another mouth would change the word that's spoken.
+    if shot.mouths.any((other, _) => other != from and min(from, to) <= other <= max(from, to)) {
+      continue
+    }
+
+    change = Change.move_mouth(from, to, mouth)
+    if 0 < to < shot.frames - 1 and works(change, swaps, stock, shot) { return change }
+  }
+
+  none
+}
+
+// The fewest frames that would do, and the smallest steps, or failing those a change to both.
+fn retimings(swaps: Swaps, stock: Stock, shot: Shot) -> List<Change> {
+  looser = List.filled_by((loosest_limit - shot.step_limit).ceil_div(limit_notch), n => {
+    Change.retime(shot.frames, min(shot.step_limit + (n + 1) * limit_notch, loosest_limit))
+  })
+
+  single = [longer(shot, shot.step_limit), looser].filter_map(
+    changes => first_that_works(changes, swaps, stock, shot)
+  )
+  if not single.is_empty() { return single }
+  for limit in fallback_limits {
+    if limit <= shot.step_limit { continue }
+    if first_that_works(longer(shot, limit), Swaps(swaps.faces, limit), stock, shot) is some(both) {
+      return [both]
+    }
+  }
+
+  []
+}
+
+fn longer(shot: Shot, limit: StepLimit) -> List<Change> {
+  List.filled_by(most_frames - shot.frames, n => Change.retime(shot.frames + n + 1, limit))
+}
+
+// More room never hurts, since a face can be held. So the list can be searched by halves.
+fn first_that_works(by_room: [Change], swaps: Swaps, stock: Stock, shot: Shot) -> Change? {
+  by_room.get(by_room.partition_point(change => not works(change, swaps, stock, shot)))
+}

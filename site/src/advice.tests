@@ -1,0 +1,59 @@
+import ./puzzles { Puzzle, every_sequence, face_with }
+
+// A jaw that opens in steps of 1 mm. Faces 6 to 9 have the mouth AH.
+const ladder =
+  List.filled_by(10, id => face_with(id, id * 10, if id == 8 { :rose } else { :peach }))
+
+const climb = Shot { start: 0, end: 8, frames: 5, step_limit: 20 }
+
+fn advice_for(shot: Shot, stock: Stock = Stock {}) -> Advice {
+  advise(ladder, stock, shot, blockage.find(ladder, stock, shot) else panic("it isn't blocked"))
+}
+
+fn enough(take changes: List<Change>) -> Advice { Advice { changes, is_enough: true } }
+
+test "a rushed shot is offered the fewest frames and the smallest steps that would do" {
+  expect advice_for(Shot { ..climb, frames: 3 }) == enough([:retime(5, 20), :retime(3, 40)])
+}
+
+test "a mouth that's too early can be given larger steps, moved or dropped" {
+  shot = Shot { ..climb, mouths: Map.of_pairs([(2, Mouth.ah)]) }
+  expect advice_for(shot) == enough([:retime(5, 30), :move_mouth(2, 3, :ah), :drop_mouth(2, :ah)])
+}
+
+test "a mouth that's past the end can be given its frame back" {
+  shot = Shot { ..climb, mouths: Map.of_pairs([(8, Mouth.ah)]) }
+  expect advice_for(shot) == enough([:retime(9, 20), :drop_mouth(8, :ah)])
+}
+
+test "a shot that's far too rushed is offered more frames and larger steps together" {
+  faces = [
+    face_with(0, 0), face_with(1, 55), face_with(2, 110), face_with(3, 165), face_with(4, 220),
+  ]
+  shot = Shot { start: 0, end: 4, frames: 3, step_limit: 20 }
+  blocked = blockage.find(faces, Stock {}, shot) else panic("it isn't blocked")
+  expect advise(faces, Stock {}, shot, blocked) == enough([:retime(5, 60)])
+}
+
+test "an end that's out or mismatched is replaced by the face that's most like it" {
+  var stock = Stock {}
+  stock.move([7], :kitchen)
+  stock.mark(:rose, :peach, true)
+  expect advice_for(Shot { ..climb, step_limit: 30 }, stock) == enough([:end_on(9)])
+  expect advice_for(Shot { ..climb, start: 7, end: 0 }, stock) == enough([:start_on(6)])
+}
+
+test "advice says so when the shot has a second problem" {
+  var stock = Stock {}
+  stock.move([8], :kitchen)
+  expect advice_for(Shot { ..climb, frames: 3 }, stock)
+    == Advice { changes: [:end_on(7)], is_enough: false }
+}
+
+test "a change gives a sequence just when the advice says that it's enough" (puzzle: Puzzle) {
+  (faces, stock, shot) = (puzzle.faces(), puzzle.stock(), puzzle.shot())
+  advice = advise(faces, stock, shot, blockage.find(faces, stock, shot) else return)
+  for change in advice.changes {
+    expect every_sequence(faces, stock, change.applied_to(shot)).is_empty() != advice.is_enough
+  }
+}
