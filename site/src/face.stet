@@ -30,10 +30,10 @@ Mouth is Json
 
 pub table Batch | label: Str | skin: Literal {
   peach         | "Peach"    | "#f2bf9b"
-  apricot       | "Apricot"  | "#f1bb92"
-  rose          | "Rose"     | "#f4bba5"
-  honey         | "Honey"    | "#ebbd8b"
-  ivory         | "Ivory"    | "#f3c9a6"
+  apricot       | "Apricot"  | "#f1bd97"
+  rose          | "Rose"     | "#f4bca2"
+  honey         | "Honey"    | "#efbf94"
+  ivory         | "Ivory"    | "#f3c4a1"
 }
 
 Batch is Json
