@@ -1,18 +1,21 @@
-import ./expressions { Expression }
-import ./library
-import ./puppet { Lighting, Puppet }
+import widgets/tooltips
+import ./puppet { Lighting }
+import ./shot_panel { ShotPanel }
+import ./strip { Strip }
 
 view Page() {
-  <Lighting/>
-  <main style.display="grid" style.grid-template-columns="repeat(6, 1fr)">
-    for expression in Expression.all {
-      face = library.faces[expression.face()]
-      <figure>
-        <Puppet pose={face.pose} batch={face.batch}/>
-        <figcaption>
-          "{expression.label} {library.code(face.id)} {face.pose.mouth().label}"
-        </figcaption>
-      </figure>
-    }
-  </main>
+  <div class="app dark">
+    <header class="masthead">
+      <hgroup>
+        <h1>"In-Between Face Finder"</h1>
+        <p>"Pick two of Wren's faces, and get the ones that go between."</p>
+      </hgroup>
+    </header>
+    <main class="finder">
+      <ShotPanel/>
+      <Strip/>
+    </main>
+    <Lighting/>
+    <tooltips.Tooltips/>
+  </div>
 }

@@ -1,0 +1,39 @@
+// Reads the page back, for the page tests.
+import test_tabs { BrowserTab, css }
+import ./face { Face }
+import ./library
+
+pub fn face_coded(code: Str) -> Face {
+  (box, slot) = code.cut('-')
+  library.faces[((box.to_int() else 0) - 1) * 24 + (slot?.to_int() else 0) - 1]
+}
+
+pub fn strip_codes(tab: BrowserTab) -> List<Text> { tab.texts(css(".strip .code")) }
+pub fn strip_faces(tab: BrowserTab) -> List<Face> { strip_codes(tab).map(code => face_coded(code)) }
+pub fn ends(tab: BrowserTab) -> List<Text> { tab.texts(css(".end-face strong")) }
+
+pub fn require_mouth(tab: BrowserTab, frame: Int, shape: Str) {
+  tab.click("Mouth on frame {frame}")
+  tab.click(test_tabs.role(:menuitemradio, shape))
+}
+
+pub fn open_example(tab: BrowserTab, label: Str) {
+  tab.click("Examples")
+  tab.click(label)
+}
+
+// The sizes of the steps between some faces, in tenths of a millimetre.
+pub fn sizes_between(faces: [Face]) -> List<Int> {
+  List.filled_by(faces.size - 1, at => {
+    (a, b) = (faces[at].pose, faces[at + 1].pose)
+    [
+      a.jaw - b.jaw,
+      a.lip_width - b.lip_width,
+      a.lip_curl - b.lip_curl,
+      a.brow_lift - b.brow_lift,
+      a.brow_tilt - b.brow_tilt,
+    ].sum(change => change.abs())
+  })
+}
+
+pub fn in_mm(tenths: Int) -> Text { "{tenths / 10}.{tenths % 10}" }

@@ -1,0 +1,46 @@
+.jaw { --part: #f0b94a }
+.lips { --part: #e98a7a }
+.brows { --part: #5fbdb8 }
+
+.legend { display: flex; flex-wrap: wrap; gap: 0 0.75rem; margin: 0; color: var(--muted-foreground); font-size: 0.8rem }
+.legend span::before {
+  content: "";
+  display: inline-block;
+  width: 0.6em;
+  height: 0.6em;
+  margin-right: 0.35em;
+  border-radius: 2px;
+  background: var(--part);
+}
+
+.strip { display: flex; justify-content: safe center; margin: 0; padding: 0 0 2px; overflow-x: auto; list-style: none }
+li { display: grid; flex: 1 0 4.4rem; align-content: start; max-width: 7.5rem; margin: 0 }
+.past-end .cell { opacity: 0.35 }
+
+/* The dashed line is the limit, and each bar stands on the join between two frames. */
+.gauge { position: relative; height: 2.6rem; margin-top: 1.15rem; border-top: 1px dashed #ffffff26 }
+.step { position: absolute; inset: 0 auto 0 0; display: flex; flex-direction: column; justify-content: end; align-items: center; translate: -50% }
+.size { padding: 0 2px; background: var(--card); font-size: 0.75rem; line-height: 1.1rem; font-variant-numeric: tabular-nums }
+.bar { display: flex; flex: none; flex-direction: column; width: 1.1rem; overflow: hidden; border-radius: 3px 3px 0 0 }
+.bar span { background: var(--part) }
+.too-large .size { color: var(--alarm); font-weight: 700 }
+.too-large .bar span { background: var(--alarm) }
+
+/* The cells join up into a length of film, with sprocket holes along its edges. */
+.cell {
+  --holes: radial-gradient(circle, #ffffff2b 2px, transparent 2.6px);
+  position: relative;
+  display: grid;
+  padding: 0.9rem 0.4rem;
+  border-radius: 0;
+  background: var(--holes) top / 25% 12px repeat-x, var(--holes) bottom / 25% 12px repeat-x, #070c0e;
+}
+.frame-number { position: absolute; top: 0.7rem; left: 0.3rem; color: var(--muted-foreground); font-size: 0.7rem }
+.blank { aspect-ratio: 1; scale: 0.72; border: 2px dashed #ffffff30; border-radius: 45% }
+.caption { display: flex; justify-content: center; gap: 0.35em; font-size: 0.72rem; white-space: nowrap }
+.shape { color: var(--muted-foreground) }
+
+.end-label { margin-top: 0.75rem; color: var(--muted-foreground); font-size: 0.75rem; text-align: center }
+.mouth-choice { gap: 2px; margin: 0.4rem 2px 0; padding-inline: 0; border-style: dashed; background: none; color: var(--muted-foreground); font-size: 0.75rem }
+.mouth-choice.is-required { border: 1px solid var(--primary); background: var(--primary); color: var(--primary-foreground); font-weight: 700 }
+.mouth-option :global(.plate) { width: 2.25rem }
