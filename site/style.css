@@ -35,7 +35,7 @@
   background: var(--card);
 }
 .panel > header { display: flex; flex-wrap: wrap; align-items: center; justify-content: space-between; gap: 0.25rem 1rem; min-height: 1.75rem }
-.panel h2 { margin: 0; font-size: 1.15rem }
+.panel h2 { margin: 0; font-family: var(--font-heading); font-size: 1.2rem }
 
 .slider { gap: 0.2rem }
 .slider > span { display: flex; justify-content: space-between }

@@ -1,7 +1,7 @@
 // The page's state: what has been asked for, what the workshop has, and what the search found.
 import storage
 import ./examples { Example }
-import ./face { Mouth }
+import ./face { Face, Mouth }
 import ./guide { Style }
 import ./library
 import ./search { Sequence }
@@ -24,6 +24,8 @@ pub live chosen: Sequence? =
 
 // The face on each frame, which is none where a blocked shot has none to show.
 pub live cells: List<Int?> = List.filled_by(@shot.frames, frame => @chosen?.ids.get(frame))
+
+pub fn face_on(frame: Int) -> Face? { library.faces[try try @cells.get(frame)] }
 
 pub fn choose(style: Style) { @preferred_style = style }
 

@@ -6,7 +6,7 @@ path { stroke-linecap: round; stroke-linejoin: round }
 .hood { fill: url(#oilskin) }
 .hood-lining { fill: #4a2a0c; stroke: #ffe283; stroke-width: 3 }
 .hair { fill: #8f3a1c }
-.scarf { fill: #1f6470 }
+.scarf { fill: #b8392f }
 .cord { fill: none; stroke: #fbf1d8; stroke-width: 3 }
 
 .skin { stroke: #6b341c55; stroke-width: 1.2 }

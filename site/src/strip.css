@@ -14,7 +14,7 @@
 }
 
 .strip { display: flex; justify-content: safe center; margin: 0; padding: 0 0 2px; overflow-x: auto; list-style: none }
-li { display: grid; flex: 1 0 4.4rem; align-content: start; max-width: 7.5rem; margin: 0 }
+li { display: grid; flex: 1 0 4.4rem; align-content: start; max-width: 8rem; margin: 0 }
 .past-end .cell { opacity: 0.35 }
 
 /* The dashed line is the limit, and each bar stands on the join between two frames. */
@@ -31,10 +31,15 @@ li { display: grid; flex: 1 0 4.4rem; align-content: start; max-width: 7.5rem; m
   --holes: radial-gradient(circle, #ffffff2b 2px, transparent 2.6px);
   position: relative;
   display: grid;
+  grid-template-columns: 100%;
+  gap: 0;
   padding: 0.9rem 0.4rem;
   border-radius: 0;
   background: var(--holes) top / 25% 12px repeat-x, var(--holes) bottom / 25% 12px repeat-x, #070c0e;
 }
+.cell:disabled { opacity: 1 }
+.cell[aria-current="true"] { background-color: #24505a }
+.cell :global(.plate) { width: 100%; height: auto }
 .frame-number { position: absolute; top: 0.7rem; left: 0.3rem; color: var(--muted-foreground); font-size: 0.7rem }
 .blank { aspect-ratio: 1; scale: 0.72; border: 2px dashed #ffffff30; border-radius: 45% }
 .caption { display: flex; justify-content: center; gap: 0.35em; font-size: 0.72rem; white-space: nowrap }

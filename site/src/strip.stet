@@ -5,6 +5,7 @@ import ./desk
 import ./face { Mouth, Pose, millimetres, step, travel }
 import ./guide
 import ./library
+import ./player
 import ./puppet { Plate }
 import ./shot { Frame }
 
@@ -28,29 +29,14 @@ pub view Strip() {
   </section>
 }
 
-fn face_on(frame: Int) -> Int? { try desk.cells.get(frame) }
-
 view Column(frame: Frame) {
   <li class.past-end={frame >= desk.shot.frames}>
     <div class="gauge">
-      if face_on(frame - 1) is some(before) and face_on(frame) is some(id) {
-        <StepBar from={library.faces[before].pose} to={library.faces[id].pose}/>
+      if desk.face_on(frame - 1) is some(before) and desk.face_on(frame) is some(face) {
+        <StepBar from={before.pose} to={face.pose}/>
       }
     </div>
-    <div class="cell">
-      <span class="frame-number">{frame + 1}</span>
-      if face_on(frame) is some(id) {
-        face = library.faces[id]
-        <Plate pose={face.pose} batch={face.batch}/>
-        <span class="caption">
-          <span class="code">{library.code(id)}</span>
-          <span class="shape">{face.pose.mouth().label}</span>
-        </span>
-      } else {
-        <span class="blank"></span>
-        <span class="caption">"–"</span>
-      }
-    </div>
+    <Cell frame={frame}/>
     if 0 < frame < desk.shot.frames - 1 or desk.shot.mouths.has(frame) {
       <MouthChoice frame={frame}/>
     } else if frame < desk.shot.frames {
@@ -59,6 +45,30 @@ view Column(frame: Frame) {
       </span>
     }
   </li>
+}
+
+view Cell(frame: Frame) {
+  live shown = desk.face_on(frame)
+
+  <button
+    class="plain cell"
+    aria-label="Show frame {frame + 1}"
+    aria-current={frame == player.frame}
+    disabled={@shown is none}
+    on.click={player.stop_on(frame)}
+  >
+    <span class="frame-number">{frame + 1}</span>
+    if @shown is some(face) {
+      <Plate pose={face.pose} batch={face.batch}/>
+      <span class="caption">
+        <span class="code">{library.code(face.id)}</span>
+        <span class="shape">{face.pose.mouth().label}</span>
+      </span>
+    } else {
+      <span class="blank"></span>
+      <span class="caption">"–"</span>
+    }
+  </button>
 }
 
 // A bar that's at the limit fills the gauge. One that's over it is cut off there, and marked.

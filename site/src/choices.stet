@@ -1,0 +1,46 @@
+// The sequences that were found, each as a small loop to choose from.
+import ./desk
+import ./face { millimetres }
+import ./library
+import ./player
+import ./puppet { Puppet }
+import ./search { Sequence }
+import ./summary
+
+pub view Choices() {
+  live evenest = if desk.sequences.size > 1 { summary.evenest(desk.sequences)?.style } else { none }
+
+  <section class="panel" aria-labelledby="choices-title">
+    <header>
+      <h2 id="choices-title">{desk.sequences.size.with_noun("sequence", "sequences")}</h2>
+    </header>
+    for sequence in desk.sequences {
+      <Choice sequence={sequence} is_evenest={sequence.style == @evenest}/>
+    }
+  </section>
+}
+
+view Choice(sequence: Sequence, is_evenest: Bool) {
+  live range = summary.step_range(sequence.ids)
+  live boxes = Set.of(sequence.ids.map(id => library.box_of(id))).size
+
+  <button
+    class="plain choice"
+    aria-pressed={sequence.style == desk.chosen?.style}
+    on.click={desk.choose(sequence.style)}
+  >
+    <span class="loop">
+      if sequence.ids.get(player.frame) is some(id) {
+        <Puppet pose={library.faces[id].pose} batch={library.faces[id].batch}/>
+      }
+    </span>
+    <span class="facts">
+      <span class="title">
+        <strong>{sequence.style.label}</strong>
+        if is_evenest { <span class="badge success">"Evenest"</span> }
+      </span>
+      <span class="range">"Steps of {millimetres(@range.0)} to {millimetres(@range.1)} mm"</span>
+      <span class="boxes">"{@boxes.with_noun("box", "boxes")} to fetch"</span>
+    </span>
+  </button>
+}
