@@ -2,13 +2,16 @@
 
 @palette { color: #f4bb3c; gray: cool }
 
-/* The page is always dark, like the studio around a lit set. */
+/* On a screen the page is always dark, like the studio around a lit set. Paper gets the light colors. */
 :root {
-  --background: #0f191d;
-  --card: #17252b;
-  --popover: #1d2e35;
-  --border: #2b3f47;
-  --felt: #101b20;
+  --background: light-dark(#fff, #0f191d);
+  --card: light-dark(#fff, #17252b);
+  --popover: light-dark(#fff, #1b2b32);
+  --secondary: light-dark(#f2f2f2, #263a42);
+  --muted: light-dark(#f2f2f2, #1e3038);
+  --accent: light-dark(#f2f2f2, #263a42);
+  --border: light-dark(#bbb, #2b3f47);
+  --felt: light-dark(#fff, #101b20);
   --alarm: #ff7b6b;
   --radius: 10px;
   --font-heading: "Iowan Old Style", "Palatino Linotype", Palatino, Georgia, serif;

@@ -41,6 +41,13 @@ pub fn Blockage.frame(self, shot: Shot) -> Int {
   }
 }
 
+// The face to show on a frame of the blocked shot: the two ends, and the way up to a gap and over
+// it.
+pub fn Blockage.face_on(self, frame: Int, shot: Shot) -> Int? {
+  if self is :gap(gap) and (gap.lead_in + [gap.next]).get(frame) is some(id) { return id }
+  if frame == 0 { shot.start } else if frame == shot.frames - 1 { shot.end } else { none }
+}
+
 // This is none if the shot has a sequence.
 pub fn find(faces: [Face], stock: Stock, shot: Shot) -> Blockage? {
   require shot.start < faces.size and shot.end < faces.size

@@ -1,5 +1,6 @@
 // The page's state: what has been asked for, what the workshop has, and what the search found.
 import storage
+import ./blockage { Blockage }
 import ./examples { Example }
 import ./face { Face, Mouth }
 import ./guide { Style }
@@ -22,8 +23,16 @@ pub live sequences = search.sequences(library.faces, @stock, @shot)
 pub live chosen: Sequence? =
   @sequences.first_where(it => it.style == @preferred_style) else @sequences.first()
 
+pub live blocked: Blockage? = if @sequences.is_empty() {
+  blockage.find(library.faces, @stock, @shot)
+} else {
+  none
+}
+
 // The face on each frame, which is none where a blocked shot has none to show.
-pub live cells: List<Int?> = List.filled_by(@shot.frames, frame => @chosen?.ids.get(frame))
+pub live cells: List<Int?> = List.filled_by(@shot.frames, frame => {
+  if @blocked is some(blocked) { blocked.face_on(frame, @shot) } else { @chosen?.ids.get(frame) }
+})
 
 pub fn face_on(frame: Int) -> Face? { library.faces[try try @cells.get(frame)] }
 

@@ -1,5 +1,7 @@
 // The main screen, where a shot is described, previewed and fetched.
+import ./blocked_panel { BlockedPanel }
 import ./choices { Choices }
+import ./desk
 import ./shot_panel { ShotPanel }
 import ./stage { Stage }
 import ./strip { Strip }
@@ -8,7 +10,7 @@ pub view Finder() {
   <div class="finder">
     <ShotPanel/>
     <Stage/>
-    <Choices/>
+    if desk.blocked is some(blocked) { <BlockedPanel blocked={blocked}/> } else { <Choices/> }
     <Strip/>
   </div>
 }

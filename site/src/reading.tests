@@ -1,7 +1,9 @@
 // Reads the page back, for the page tests.
+import json
 import test_tabs { BrowserTab, css }
 import ./face { Face }
 import ./library
+import ./stock { Stock }
 
 pub fn face_coded(code: Str) -> Face {
   (box, slot) = code.cut('-')
@@ -16,6 +18,9 @@ pub fn require_mouth(tab: BrowserTab, frame: Int, shape: Str) {
   tab.click("Mouth on frame {frame}")
   tab.click(test_tabs.role(:menuitemradio, shape))
 }
+
+// Changes the stock as another tab would.
+pub fn set_stock(tab: BrowserTab, stock: Stock) { tab.store(:local, "stock", json.encode(stock)) }
 
 pub fn open_example(tab: BrowserTab, label: Str) {
   tab.click("Examples")

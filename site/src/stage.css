@@ -9,9 +9,23 @@
 
 .set {
   position: relative;
-  min-height: 21rem;
+  min-height: 22rem;
   overflow: hidden;
   background: radial-gradient(ellipse 60% 85% at 50% 45%, #4d9aa0, #24606b 55%, #10303a);
+}
+.set.is-blocked { background: radial-gradient(ellipse 60% 85% at 50% 45%, #7a6a6c, #4a3a40 55%, #261c22) }
+.warning-light {
+  position: absolute;
+  bottom: 0.75rem;
+  left: 0.75rem;
+  z-index: 1;
+  margin: 0;
+  padding: 0.15rem 0.6rem;
+  border-radius: 1rem;
+  background: var(--alarm);
+  color: #2a0a06;
+  font-size: 0.8rem;
+  font-weight: 700;
 }
 .figure { position: absolute; inset: 0.6rem 0 -1px; filter: drop-shadow(14px 6px 14px #04141a99) }
 .figure :global(.puppet) { height: 100% }

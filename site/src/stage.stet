@@ -17,8 +17,9 @@ pub view Stage() {
   }
 
   <section class="stage" aria-label="Preview">
-    <div class="set">
+    <div class="set" class.is-blocked={desk.blocked is not none}>
       <p class="counter">"Frame " <b>{player.frame + 1}</b> " of {desk.shot.frames}"</p>
+      if desk.blocked is not none { <p class="warning-light">"Blocked: not for shooting"</p> }
       if desk.face_on(player.frame) is some(face) {
         <div class="figure"><Puppet pose={face.pose} batch={face.batch}/></div>
         if @shows_onion_skin

@@ -15,7 +15,6 @@
 
 .strip { display: flex; justify-content: safe center; margin: 0; padding: 0 0 2px; overflow-x: auto; list-style: none }
 li { display: grid; flex: 1 0 4.4rem; align-content: start; max-width: 8rem; margin: 0 }
-.past-end .cell { opacity: 0.35 }
 
 /* The dashed line is the limit, and each bar stands on the join between two frames. */
 .gauge { position: relative; height: 2.6rem; margin-top: 1.15rem; border-top: 1px dashed #ffffff26 }
@@ -39,6 +38,8 @@ li { display: grid; flex: 1 0 4.4rem; align-content: start; max-width: 8rem; mar
 }
 .cell:disabled { opacity: 1 }
 .cell[aria-current="true"] { background-color: #24505a }
+.past-end .cell { opacity: 0.4 }
+.is-blocking .cell { background-color: #4a1c18; box-shadow: inset 0 0 0 2px var(--alarm); opacity: 1 }
 .cell :global(.plate) { width: 100%; height: auto }
 .frame-number { position: absolute; top: 0.7rem; left: 0.3rem; color: var(--muted-foreground); font-size: 0.7rem }
 .blank { aspect-ratio: 1; scale: 0.72; border: 2px dashed #ffffff30; border-radius: 45% }

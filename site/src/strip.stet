@@ -30,7 +30,10 @@ pub view Strip() {
 }
 
 view Column(frame: Frame) {
-  <li class.past-end={frame >= desk.shot.frames}>
+  <li
+    class.past-end={frame >= desk.shot.frames}
+    class.is-blocking={desk.blocked?.frame(desk.shot) == frame}
+  >
     <div class="gauge">
       if desk.face_on(frame - 1) is some(before) and desk.face_on(frame) is some(face) {
         <StepBar from={before.pose} to={face.pose}/>

@@ -1,0 +1,98 @@
+import test_tabs { BrowserTab, css, open_tab }
+import ./expressions { Expression }
+import ./reading {
+  ends, in_mm, open_example, require_mouth, set_stock, sizes_between, strip_codes, strip_faces,
+}
+import ./stock { opening_stock }
+
+with test_tabs
+
+fn reason(tab: BrowserTab) -> List<Text> { tab.texts(css(".reason h2, .reason p")) }
+fn offered(tab: BrowserTab) -> List<Text> { tab.texts(css(".changes button")) }
+fn marked_frames(tab: BrowserTab) -> List<Text> { tab.texts(css(".is-blocking .frame-number")) }
+fn is_solved(tab: BrowserTab) -> Bool { tab.count(css(".choice")) > 0 and reason(tab).is_empty() }
+
+test "a rushed shot shows the step that's too large, and offers no sequence" {
+  tab = open_tab("/")
+  open_example(tab, "Too quick to work")
+  sizes = sizes_between(strip_faces(tab))
+  expect sizes[..3].all(size => size <= 40) and sizes[3] == 79
+  expect reason(tab) == [
+    "Blocked between frames 4 and 5",
+    "By frame 4, the closest that Wren can get is still 7.9 mm from the ending face. Your largest step is 4.0 mm.",
+  ]
+  expect tab.texts(css(".too-large .size")) == ["7.9"] and marked_frames(tab) == ["5"]
+  expect tab.count(css(".choice")) == 0 and tab.is_visible("Blocked: not for shooting")
+}
+
+test "each change that's offered works, and one notch less doesn't" {
+  tab = open_tab("/")
+  open_example(tab, "Too quick to work")
+  expect offered(tab) == ["Use 7 frames", "Allow steps of 5.5 mm"]
+  tab.click("Use 7 frames")
+  expect is_solved(tab) and strip_codes(tab).size == 7
+  tab.type("Frames", "6")
+  expect not is_solved(tab)
+  open_example(tab, "Too quick to work")
+  tab.click("Allow steps of 5.5 mm")
+  expect is_solved(tab) and strip_codes(tab).size == 5
+  tab.type("Largest step", "50")
+  expect not is_solved(tab)
+}
+
+test "a mouth that comes too soon is blamed, and can be moved" {
+  tab = open_tab("/")
+  require_mouth(tab, 2, "AH")
+  size = in_mm(sizes_between(strip_faces(tab))[0])
+  expect reason(tab)[0] == "Blocked between frames 1 and 2" and marked_frames(tab) == ["2"]
+  expect reason(tab)[1].contains("still {size} mm from the nearest usable AH")
+  tab.click("Move AH to frame 4")
+  expect is_solved(tab) and strip_faces(tab)[3].pose.mouth() == :ah
+}
+
+test "shortening the shot never drops a required mouth unasked" {
+  tab = open_tab("/")
+  require_mouth(tab, 9, "AH")
+  tab.type("Frames", "8")
+  expect reason(tab)
+    == ["Blocked at frame 9", "AH is required on frame 9, but the shot ends on frame 8."]
+  expect marked_frames(tab) == ["9"]
+  tab.type("Frames", "10")
+  expect is_solved(tab) and tab.has_text("Mouth on frame 9", "AH")
+  tab.type("Frames", "8")
+  tab.click("Drop AH from frame 9")
+  expect is_solved(tab) and tab.count(css(".strip li")) == 8
+}
+
+test "a mouth that lands on the ending face has to be that face's" {
+  tab = open_tab("/")
+  tab.type("Frames", "5")
+  expect reason(tab)
+    == ["Blocked at frame 5", "EH is required here, but the ending face's mouth is AH."]
+  require_mouth(tab, 5, "Any mouth")
+  expect reason(tab)[0] == "Blocked between frames 4 and 5"
+}
+
+test "when another tab sends the starting face out, the sequence goes at once" {
+  tab = open_tab("/")
+  var stock = opening_stock()
+  stock.move([Expression.glum.face()], :kitchen)
+  set_stock(tab, stock)
+  expect reason(tab)
+    == ["Blocked at frame 1", "The starting face, Glum, is out on the Kitchen set."]
+  lookalike = offered(tab)[0]
+  tab.click(lookalike)
+  expect is_solved(tab) and lookalike == "Start on a lookalike, {ends(tab)[0]}"
+}
+
+test "a mouth whose faces are all out is named" {
+  tab = open_tab("/")
+  var stock = opening_stock()
+  for face in library.faces {
+    if face.pose.mouth() == :eh { stock.move([face.id], :harbour) }
+  }
+
+  set_stock(tab, stock)
+  expect reason(tab)[0] == "Blocked at frame 5"
+    and reason(tab)[1].starts_with("Every EH face is out")
+}

@@ -1,0 +1,60 @@
+// Puts a blockage, and the changes that would get round it, into words.
+import ./advice { Change }
+import ./blockage { Blockage }
+import ./expressions { name_of }
+import ./face { millimetres }
+import ./library
+import ./shot { Shot }
+
+pub fn headline(blocked: Blockage, shot: Shot) -> Text {
+  frame = blocked.frame(shot) + 1
+  if blocked is :gap(_) {
+    "Blocked between frames {frame - 1} and {frame}"
+  } else {
+    "Blocked at frame {frame}"
+  }
+}
+
+pub fn explanation(blocked: Blockage, shot: Shot) -> Text {
+  match blocked {
+    :face_out(frame, id, set) =>
+      "The {end_word(frame)} face, {name_of(id)}, is out on the {set.label}."
+    :ends_clash => {
+      (first, last) = (library.faces[shot.start].batch, library.faces[shot.end].batch)
+      "The starting face is in {first.label} paint and the ending face is in {last.label}, which are marked as mismatched."
+    }
+    :mouth_past_end(frame, mouth) =>
+      "{mouth.label} is required on frame {frame + 1}, but the shot ends on frame {shot.frames}."
+    :wrong_mouth(frame, mouth) => {
+      actual = library.faces[if frame == 0 { shot.start } else { shot.end }].pose.mouth()
+      "{mouth.label} is required here, but the {end_word(frame)} face's mouth is {actual.label}."
+    }
+    :no_such_mouth(_, mouth) => "Every {mouth.label} face is out on a set, or is in paint that doesn't match the rest of the shot."
+    :gap(gap) => {
+      frame = gap.lead_in.size
+      goal = if frame < shot.frames - 1 and shot.mouth_on(frame) is some(mouth) {
+        "the nearest usable {mouth.label}"
+      } else {
+        "the ending face"
+      }
+
+      "By frame {frame}, the closest that Wren can get is still {millimetres(gap.size)} mm from {goal}. Your largest step is {millimetres(shot.step_limit)} mm."
+    }
+  }
+}
+
+fn end_word(frame: Int) -> Str {
+  if frame == 0 { "starting" } else { "ending" }
+}
+
+pub fn label(change: Change, shot: Shot) -> Text {
+  match change {
+    :retime(frames, limit) if limit == shot.step_limit => "Use {frames} frames"
+    :retime(frames, limit) if frames == shot.frames => "Allow steps of {millimetres(limit)} mm"
+    :retime(frames, limit) => "Use {frames} frames, and steps of {millimetres(limit)} mm"
+    :move_mouth(_, to, mouth) => "Move {mouth.label} to frame {to + 1}"
+    :drop_mouth(frame, mouth) => "Drop {mouth.label} from frame {frame + 1}"
+    :start_on(id) => "Start on a lookalike, {name_of(id)}"
+    :end_on(id) => "End on a lookalike, {name_of(id)}"
+  }
+}
