@@ -4,7 +4,7 @@ import ./blockage { Blockage }
 import ./examples { Example }
 import ./face { Face, Mouth }
 import ./guide { Style }
-import ./library
+import ./library { FaceId }
 import ./search { Sequence }
 import ./shot { Frame, FrameCount, Shot, StepLimit }
 import ./stock { Stock }
@@ -39,6 +39,8 @@ pub fn face_on(frame: Int) -> Face? { library.faces[try try @cells.get(frame)] }
 pub fn choose(style: Style) { @preferred_style = style }
 
 pub fn set_shot(shot: Shot) { @saved_shot.set(shot) }
+pub fn set_start(start: FaceId) { set_shot(Shot { ..@shot, start }) }
+pub fn set_end(end: FaceId) { set_shot(Shot { ..@shot, end }) }
 pub fn set_frames(frames: FrameCount) { set_shot(Shot { ..@shot, frames }) }
 pub fn set_step_limit(step_limit: StepLimit) { set_shot(Shot { ..@shot, step_limit }) }
 

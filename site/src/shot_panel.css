@@ -2,12 +2,15 @@
 
 .end-face {
   display: grid;
+  grid-template-columns: 100%;
   justify-items: center;
   gap: 2px;
-  padding: 0.5rem 0.75rem;
+  padding: 0.5rem 0.25rem;
   border: 1px solid var(--border);
   border-radius: var(--radius);
   background: var(--felt);
 }
 .end-face small { color: var(--muted-foreground); white-space: nowrap }
-.end-face :global(.plate) { max-width: 5.5rem }
+.end-face:hover { border-color: var(--primary) }
+.end-face strong { display: flex; align-items: center; gap: 0.15rem }
+.end-face :global(.plate) { width: 5.75rem; height: auto }

@@ -5,7 +5,8 @@ import ./desk
 import ./examples { Example }
 import ./expressions
 import ./face { millimetres }
-import ./library
+import ./library { FaceId }
+import ./picker { Picker }
 import ./puppet { Plate }
 import ./shot { fewest_frames, limit_notch, loosest_limit, most_frames, tightest_limit }
 
@@ -21,7 +22,12 @@ pub view ShotPanel() {
       </menus.Menu>
     </header>
     <div class="ends">
-      <EndFace title="Starting face" id={desk.shot.start}/>
+      <EndFace
+        title="Starting face"
+        id={desk.shot.start}
+        other_end={desk.shot.end}
+        on.pick={desk.set_start(value)}
+      />
       <button
         class="icon small ghost"
         aria-label="Reverse the shot"
@@ -30,7 +36,12 @@ pub view ShotPanel() {
       >
         <Icon name={icons.arrow_left_right}/>
       </button>
-      <EndFace title="Ending face" id={desk.shot.end}/>
+      <EndFace
+        title="Ending face"
+        id={desk.shot.end}
+        other_end={desk.shot.start}
+        on.pick={desk.set_end(value)}
+      />
     </div>
     <label class="slider">
       <span>"Frames" <b>{desk.shot.frames}</b></span>
@@ -60,12 +71,31 @@ pub view ShotPanel() {
   </section>
 }
 
-view EndFace(title: Str, id: Int) {
+view EndFace(title: Str, id: FaceId, other_end: FaceId, on.pick: FaceId) {
+  var is_picking = false
+
   face = library.faces[id]
 
-  <div class="end-face">
+  <button
+    class="plain end-face"
+    aria-haspopup="dialog"
+    aria-label="{title}: {expressions.name_of(id)}"
+    on.click={@is_picking = true}
+  >
     <small>{title}</small>
     <Plate pose={face.pose} batch={face.batch}/>
-    <strong>{expressions.name_of(id)}</strong>
-  </div>
+    <strong>{expressions.name_of(id)} <Icon name={icons.chevron_down}/></strong>
+  </button>
+  if @is_picking {
+    <Picker
+      title={title}
+      current={id}
+      other_end={other_end}
+      on.close={@is_picking = false}
+      on.pick={
+        on.pick(value)
+        @is_picking = false
+      }
+    />
+  }
 }

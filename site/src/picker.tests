@@ -1,0 +1,50 @@
+import test_tabs { css, open_tab, role }
+import ./reading { ends, face_coded, set_stock, strip_codes }
+import ./stock { opening_stock }
+
+with test_tabs
+
+test "picking key faces changes the two ends of the sequence" {
+  tab = open_tab("/")
+  tab.click("Starting face: Glum")
+  tab.click(css(".key-faces .name", text: "Calm"))
+  tab.click("Ending face: Overjoyed")
+  tab.click(css(".key-faces .name", text: "Astonished"))
+  expect ends(tab) == ["Calm", "Astonished"] and tab.count(role(:dialog)) == 0
+  expect strip_codes(tab).first() == "30-02" and strip_codes(tab).last() == "05-21"
+}
+
+test "sculpting a face's measurements puts that face first" {
+  tab = open_tab("/")
+  tab.click("Starting face: Glum")
+  pose = face_coded("19-07").pose
+  tab.type("Jaw", "{pose.jaw}")
+  tab.type("Lip width", "{pose.lip_width}")
+  tab.type("Lip curl", "{pose.lip_curl}")
+  tab.type("Brow lift", "{pose.brow_lift}")
+  tab.type("Brow tilt", "{pose.brow_tilt}")
+  expect tab.texts(css(".lookalikes .name"))[0] == "19-07"
+  tab.click(css(".lookalikes .name", text: "19-07"))
+  expect ends(tab)[0] == "19-07" and strip_codes(tab)[0] == "19-07"
+}
+
+test "leaving halfway changes nothing, and the next visit starts afresh" {
+  tab = open_tab("/")
+  tab.click("Starting face: Glum")
+  tab.type("Jaw", "80")
+  tab.press("escape")
+  expect ends(tab) == ["Glum", "Overjoyed"]
+  tab.click("Starting face: Glum")
+  expect tab.value("Jaw") == "0" and tab.texts(css(".lookalikes .name"))[0] == "Glum"
+}
+
+test "a face that's out can't be picked, and one that clashes says so" {
+  tab = open_tab("/")
+  var stock = opening_stock()
+  stock.move([Expression.calm.face()], :kitchen)
+  stock.mark(face_coded("08-24").batch, face_coded("24-04").batch, true)
+  set_stock(tab, stock)
+  tab.click("Starting face: Glum")
+  expect tab.texts(css(".key-faces :disabled .name")) == ["Calm"]
+  expect tab.texts(css(".key-faces small"))[..2] == ["Out on a set", "Paint clashes"]
+}
