@@ -1,0 +1,16 @@
+// This goes to box 10, then to box 1, holds a face there, and comes back to box 10.
+const ids = [217, 5, 5, 0, 216]
+
+test "each box is listed once, in order, with each of its faces once" {
+  expect boxes(ids) == [1, 10]
+  expect faces_in(1, ids) == [0, 5] and faces_in(10, ids) == [216, 217]
+  expect boxes([]).is_empty()
+}
+
+test "the text says where each face is, and which frames it's for" {
+  expect as_text(ids).lines() == [
+    "Wren, 10-02 to 10-01, 5 frames",
+    "Box 1, shelf 1: slot 1 (frame 4); slot 6 (frames 2, 3)",
+    "Box 10, shelf 2: slot 1 (frame 5); slot 2 (frame 1)",
+  ]
+}
