@@ -54,3 +54,11 @@
   .app { padding-inline: 0.6rem }
   .finder { grid-template-columns: minmax(0, 1fr) }
 }
+
+/* A printout is the list to take to the shelves. */
+@media print {
+  .finder { display: block }
+  .finder:has(.fetch-list) > :not(.fetch-list), .masthead p { display: none }
+  .masthead h1 { color: inherit }
+  .panel { padding: 0; border: 0 }
+}

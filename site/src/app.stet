@@ -1,3 +1,4 @@
+import widgets/toasts
 import widgets/tooltips
 import ./finder { Finder }
 import ./keys
@@ -13,6 +14,7 @@ view Page() {
     </header>
     <main><Finder/></main>
     <Lighting/>
+    <toasts.ToastList/>
     <tooltips.Tooltips/>
   </div>
 }

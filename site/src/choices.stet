@@ -1,6 +1,7 @@
 // The sequences that were found, each as a small loop to choose from.
 import ./desk
 import ./face { millimetres }
+import ./fetching
 import ./library
 import ./player
 import ./puppet { Puppet }
@@ -22,7 +23,7 @@ pub view Choices() {
 
 view Choice(sequence: Sequence, is_evenest: Bool) {
   live range = summary.step_range(sequence.ids)
-  live boxes = Set.of(sequence.ids.map(id => library.box_of(id))).size
+  live boxes = fetching.boxes(sequence.ids).size
 
   <button
     class="plain choice"

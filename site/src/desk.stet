@@ -1,5 +1,7 @@
 // The page's state: what has been asked for, what the workshop has, and what the search found.
+import json { Json }
 import storage
+import widgets/toasts
 import ./blockage { Blockage }
 import ./examples { Example }
 import ./face { Face, Mouth }
@@ -7,21 +9,29 @@ import ./guide { Style }
 import ./library { FaceId }
 import ./search { Sequence }
 import ./shot { Frame, FrameCount, Shot, StepLimit }
-import ./stock { Stock }
+import ./stock { FilmSet, Stock }
+
+data Errand {
+  style: Style = :together,
+  // Ticks are kept by face, so a box loses its tick if a new sequence needs another face from it.
+  fetched: List<Int> = [],
+}
+
+Errand is Json
 
 live saved_shot = storage.slot("shot", Example.good_news.shot())
 live saved_stock = storage.slot("stock", stock.opening_stock())
-
-var preferred_style = Style.together
+live errand = storage.slot("errand", Errand {})
 
 pub live shot: Shot = @saved_shot.value
 pub live stock: Stock = @saved_stock.value
+pub live fetched: List<Int> = @errand.value.fetched
 
 // These follow the shot and the stock, so a sequence is never shown once it would break a rule.
 pub live sequences = search.sequences(library.faces, @stock, @shot)
 
 pub live chosen: Sequence? =
-  @sequences.first_where(it => it.style == @preferred_style) else @sequences.first()
+  @sequences.first_where(it => it.style == @errand.value.style) else @sequences.first()
 
 pub live blocked: Blockage? = if @sequences.is_empty() {
   blockage.find(library.faces, @stock, @shot)
@@ -36,9 +46,17 @@ pub live cells: List<Int?> = List.filled_by(@shot.frames, frame => {
 
 pub fn face_on(frame: Int) -> Face? { library.faces[try try @cells.get(frame)] }
 
-pub fn choose(style: Style) { @preferred_style = style }
+pub fn choose(style: Style) { @errand.change(errand => errand.style = style) }
 
-pub fn set_shot(shot: Shot) { @saved_shot.set(shot) }
+pub fn set_shot(shot: Shot) {
+  // Other ends mean another errand, but a change of timing is part of the same one.
+  if (shot.start, shot.end) != (@shot.start, @shot.end) {
+    @errand.change(errand => errand.fetched.clear())
+  }
+
+  @saved_shot.set(shot)
+}
+
 pub fn set_start(start: FaceId) { set_shot(Shot { ..@shot, start }) }
 pub fn set_end(end: FaceId) { set_shot(Shot { ..@shot, end }) }
 pub fn set_frames(frames: FrameCount) { set_shot(Shot { ..@shot, frames }) }
@@ -46,4 +64,24 @@ pub fn set_step_limit(step_limit: StepLimit) { set_shot(Shot { ..@shot, step_lim
 
 pub fn set_mouth(frame: Frame, mouth: Mouth?) {
   @saved_shot.change(shot => shot.set_mouth(frame, mouth))
+}
+
+pub fn set_fetched(ids: [Int], is_fetched: Bool) {
+  @errand.change(errand => {
+    errand.fetched.retain(id => not ids.has(id))
+    if is_fetched { errand.fetched.extend(ids) }
+  })
+}
+
+// Sends faces to a set, or with none puts them back in their boxes, and offers to undo that.
+pub action move_faces(ids: List<FaceId>, destination: FilmSet?) {
+  overlap if running
+
+  before = copy @stock
+  @saved_stock.change(stock => stock.move(ids, destination))
+  subject = if ids is [id] { "Face {library.code(id)} is" } else { "{ids.size} faces are" }
+  place = if destination is some(set) { "out on the {set.label}" } else { "back in the library" }
+  if await toasts.show_with_button("{subject} {place}.", "Undo") {
+    @saved_stock.change(stock => stock.undo_move(ids, destination, before))
+  }
 }

@@ -2,6 +2,7 @@
 import ./blocked_panel { BlockedPanel }
 import ./choices { Choices }
 import ./desk
+import ./fetch_list { FetchList }
 import ./shot_panel { ShotPanel }
 import ./stage { Stage }
 import ./strip { Strip }
@@ -12,5 +13,6 @@ pub view Finder() {
     <Stage/>
     if desk.blocked is some(blocked) { <BlockedPanel blocked={blocked}/> } else { <Choices/> }
     <Strip/>
+    if desk.chosen is some(sequence) { <FetchList sequence={sequence}/> }
   </div>
 }

@@ -1,5 +1,6 @@
 // The ideal movement for a shot, as if any face at all could be printed. The search stays as near
 // to it as the library allows. A guide only ranks sequences, so it can't make one break a rule.
+import json { Json }
 import ./face { Mouth, Pose, step }
 import ./shot { Shot }
 
@@ -8,6 +9,8 @@ pub table Style | label: Str     | brow_lead: F64 {
   brows_first   | "Brows first"  | 0.9
   mouth_first   | "Mouth first"  | -0.9
 }
+
+Style is Json
 
 pub data Aim {
   pose: Pose,

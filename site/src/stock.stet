@@ -51,6 +51,13 @@ pub fn Stock.move(edit self, ids: [FaceId], destination: FilmSet?) {
   }
 }
 
+// Puts faces back where they were `before` a move, apart from any that have been moved again since.
+pub fn Stock.undo_move(edit self, ids: [FaceId], destination: FilmSet?, before: Stock) {
+  for id in ids {
+    if @out_on(id) == destination { @move([id], before.out_on(id)) }
+  }
+}
+
 // How the workshop stands when the page is first opened.
 pub fn opening_stock() -> Stock {
   var stock = Stock {}

@@ -26,3 +26,14 @@ test "a face is out until it's put back" {
 test "a stock reads back as it was saved" (stock: Stock) {
   expect json.decode<Stock>(json.encode(stock)) == stock
 }
+
+test "undoing a move leaves alone what has happened since" {
+  var stock = Stock {}
+  stock.move([1], :harbour)
+  before = copy stock
+  stock.move([1, 2, 3], :kitchen)
+  stock.move([3, 4], :lighthouse)
+  stock.undo_move([1, 2, 3], :kitchen, before)
+  expect [1, 2, 3, 4].map(id => stock.out_on(id))
+    == [some(:harbour), none, some(:lighthouse), some(:lighthouse)]
+}

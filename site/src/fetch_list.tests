@@ -1,0 +1,88 @@
+import test_tabs { BrowserTab, css, open_tab }
+import ./reading { open_example, strip_codes }
+
+with test_tabs
+
+fn progress(tab: BrowserTab) -> Text { tab.texts(css(".progress")).join("") }
+
+fn mark_missing(tab: BrowserTab, code: Str) {
+  tab.click("{code} isn't there")
+  tab.click("It's out on the Kitchen set")
+}
+
+test "the list, the wall and the trays all show the faces on the strip" {
+  tab = open_tab("/")
+  expect strip_codes(tab).join(" ") == "09-03 09-07 10-07 11-11 12-11 12-15 13-15 06-20 06-23 08-24"
+  expect tab.texts(css(".lid b"))
+    == ["Box 6", "Box 8", "Box 9", "Box 10", "Box 11", "Box 12", "Box 13"]
+  expect tab.texts(css(".lid small")) == ["Shelf 1", "Shelf 1"] + List<Text>.filled(5, "Shelf 2")
+  expect tab.texts(css(".wall .wanted")) == ["6", "8", "9", "10", "11", "12", "13"]
+  expect tab.texts(css(".pick b"))
+    == [20, 23, 24, 3, 7, 7, 11, 11, 15, 15].map(slot => "Slot {slot}")
+  expect tab.texts(css(".pick small")).map(text => text.cut_last(' ').1?.to_int() else 0)
+    == [8, 9, 10, 1, 2, 3, 4, 5, 6, 7]
+  expect tab.count(css(".tray .wanted")) == 10
+  expect tab.count(css(".box:first-child .tray .wanted:is(:nth-child(20), :nth-child(23))")) == 2
+}
+
+test "the copied list is for the sequence that's chosen" {
+  tab = open_tab("/")
+  tab.click(css(".choice strong", text: "Mouth first"))
+  tab.click("Copy")
+  expect tab.copied() == fetching.as_text(reading.strip_faces(tab).map(face => face.id))
+  expect tab.is_visible("The list is copied.")
+}
+
+test "ticks and the chosen sequence outlast a reload, but ticks don't carry over to another shot" {
+  tab = open_tab("/")
+  tab.click(css(".choice strong", text: "Brows first"))
+  tab.click("Box 9 fetched")
+  tab.click("Box 8 fetched")
+  tab.click("Box 8 fetched")
+  tab.reload()
+  expect progress(tab) == "1 of 8 fetched" and tab.texts(css(".wall .ticked")) == ["9"]
+  expect tab.is_checked("Box 9 fetched") and not tab.is_checked("Box 8 fetched")
+  open_example(tab, "“Wow!”")
+  open_example(tab, "Good news at last")
+  expect progress(tab) == "0 of 8 fetched"
+}
+
+test "a box loses its tick when another face is needed from it" {
+  tab = open_tab("/")
+  tab.click("Box 8 fetched")
+  tab.click("Box 9 fetched")
+  tab.click(css(".choice strong", text: "Mouth first"))
+  expect strip_codes(tab).filter(code => code.starts_with("08")).size == 2
+  expect not tab.is_checked("Box 8 fetched") and tab.is_checked("Box 9 fetched")
+}
+
+test "a face that isn't in its slot leaves every sequence, until that's undone" {
+  tab = open_tab("/")
+  before = strip_codes(tab)
+  mark_missing(tab, "09-07")
+  expect tab.is_visible("Face 09-07 is out on the Kitchen set.")
+  for label in tab.texts(css(".choice strong")).reversed() {
+    tab.click(css(".choice strong", text: label))
+    expect strip_codes(tab).size == 10 and not strip_codes(tab).has("09-07")
+  }
+
+  tab.click("Undo")
+  expect strip_codes(tab) == before
+}
+
+test "a blocked shot has nothing to fetch" {
+  tab = open_tab("/")
+  expect tab.is_visible("Boxes to fetch")
+  mark_missing(tab, "08-24")
+  expect not tab.is_visible("Boxes to fetch") and tab.is_visible("Blocked at frame 10")
+}
+
+test "two tabs that mark faces at the same time both count, and one's Undo spares the other's" {
+  (first, second) = (open_tab("/"), open_tab("/"))
+  mark_missing(first, "12-15")
+  mark_missing(second, "09-03")
+  first.click("Undo")
+  expect first.is_visible("Blocked at frame 1")
+  second.click("Undo")
+  expect strip_codes(first).has("12-15") and strip_codes(second) == strip_codes(first)
+}
