@@ -11,6 +11,7 @@
   --muted: light-dark(#f2f2f2, #1e3038);
   --accent: light-dark(#f2f2f2, #263a42);
   --border: light-dark(#bbb, #2b3f47);
+  --input: light-dark(#777, #7b8f96);
   --felt: light-dark(#fff, #101b20);
   --alarm: #ff7b6b;
   --radius: 10px;
@@ -23,6 +24,8 @@
 .masthead hgroup { display: flex; flex-wrap: wrap; align-items: baseline; gap: 0 1rem }
 .masthead h1 { margin: 0; color: #ffe2a0; font-size: 1.5rem }
 .masthead p { margin: 0; color: var(--muted-foreground) }
+
+[role="tabpanel"] { margin: 0; padding: 0 }
 
 .finder { display: grid; grid-template-columns: 19rem minmax(0, 1fr) 20rem; gap: 0.75rem }
 .finder > :nth-child(n + 4) { grid-column: 1 / -1 }
@@ -58,7 +61,7 @@
 /* A printout is the list to take to the shelves. */
 @media print {
   .finder { display: block }
-  .finder:has(.fetch-list) > :not(.fetch-list), .masthead p { display: none }
+  .finder:has(.fetch-list) > :not(.fetch-list), .masthead p, [role="tablist"] { display: none }
   .masthead h1 { color: inherit }
   .panel { padding: 0; border: 0 }
 }

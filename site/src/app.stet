@@ -1,18 +1,48 @@
+import widgets/tabs
 import widgets/toasts
 import widgets/tooltips
+import ./catalogue { Catalogue }
 import ./finder { Finder }
 import ./keys
 import ./puppet { Lighting }
 
+table Screen | label: Str {
+  finder     | "Finder"
+  library    | "Library"
+}
+
 view Page() {
-  <div class="app dark" on.keydown={keys.press(event)}>
-    <header class="masthead">
+  var screen = Screen.finder
+
+  <div class="app dark" on.keydown={if @screen == :finder { keys.press(event) }}>
+    <header id="masthead" class="masthead">
       <hgroup>
         <h1>"In-Between Face Finder"</h1>
         <p>"Pick two of Wren's faces, and get the ones that go between."</p>
       </hgroup>
+      <tabs.Tabs
+        id="screens"
+        aria-label="Screens"
+        items={Screen.all}
+        selected={@screen}
+        on.select={@screen = value}
+      >
+        view label(screen) { {screen.label} }
+      </tabs.Tabs>
     </header>
-    <main><Finder/></main>
+    <main>
+      <tabs.Panel id="screens">
+        match @screen {
+          :finder => <Finder/>
+          :library => <Catalogue
+            on.use={
+              @screen = :finder
+              Window.scroll_into_view("masthead")
+            }
+          />
+        }
+      </tabs.Panel>
+    </main>
     <Lighting/>
     <toasts.ToastList/>
     <tooltips.Tooltips/>

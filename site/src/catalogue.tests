@@ -1,0 +1,62 @@
+import test_tabs { BrowserTab, css, open_tab, role }
+import ./reading { ends, strip_codes }
+
+with test_tabs
+
+fn open_library() -> BrowserTab {
+  tab = open_tab("/")
+  tab.click(role(:tab, "Library"))
+  tab
+}
+
+fn look_up(tab: BrowserTab, words: Str) {
+  tab.type("Search", words)
+  test_tabs.wait(1s)
+}
+
+fn says_out(tab: BrowserTab, count: Int) -> Bool {
+  tab.has_text(css(".panel > header"), "with {count} out on sets")
+}
+
+test "a row gives a face's measurements, its paint and where it is" {
+  tab = open_library()
+  expect tab.texts(css("tbody tr:has([aria-label='Use 01-12']) td"))[1..11]
+    == ["01-12", "Box 1", "EE", "2.7", "21.3", "-2.9", "3.3", "2.5", "Peach", "Lighthouse set"]
+  expect tab.is_disabled("Use 01-12") and not tab.is_disabled("Use 01-11")
+
+  // That's three boxes of 24, and 30 single faces, of which one is from those boxes.
+  expect says_out(tab, 101)
+}
+
+test "faces that are sent to a set leave the sequence, and return when they're put back" {
+  tab = open_tab("/")
+  before = strip_codes(tab)
+  for (destination, out) in [("The Harbour set", 103), ("Their boxes", 101)] {
+    tab.click(role(:tab, "Library"))
+    expect tab.is_disabled("Move to")
+    look_up(tab, "12-1")
+    tab.click("Select 12-11")
+    tab.click("Select 12-15")
+    tab.click("Move to")
+    tab.click(destination)
+    expect says_out(tab, out) and tab.is_disabled("Move to")
+    tab.click(role(:tab, "Finder"))
+    expect strip_codes(tab).count(code => code == "12-11" or code == "12-15") == 103 - out
+  }
+
+  expect strip_codes(tab) == before
+}
+
+test "a face that's found by its name can end the shot" {
+  tab = open_library()
+  look_up(tab, "grinning")
+  tab.click("Use 32-12")
+  tab.click("As the ending face")
+  expect ends(tab) == ["Glum", "Grinning"]
+}
+
+test "a search that finds nothing says so" {
+  tab = open_library()
+  look_up(tab, "zebra")
+  expect tab.count(css("tbody .code")) == 0 and tab.is_visible("Try other words, or fewer filters.")
+}
