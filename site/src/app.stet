@@ -4,11 +4,13 @@ import widgets/tooltips
 import ./catalogue { Catalogue }
 import ./finder { Finder }
 import ./keys
+import ./paint_room { PaintRoom }
 import ./puppet { Lighting }
 
 table Screen | label: Str {
   finder     | "Finder"
   library    | "Library"
+  paint      | "Paint"
 }
 
 view Page() {
@@ -34,6 +36,7 @@ view Page() {
       <tabs.Panel id="screens">
         match @screen {
           :finder => <Finder/>
+          :paint => <PaintRoom/>
           :library => <Catalogue
             on.use={
               @screen = :finder

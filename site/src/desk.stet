@@ -4,7 +4,7 @@ import storage
 import widgets/toasts
 import ./blockage { Blockage }
 import ./examples { Example }
-import ./face { Face, Mouth }
+import ./face { Batch, Face, Mouth }
 import ./guide { Style }
 import ./library { FaceId }
 import ./search { Sequence }
@@ -71,6 +71,10 @@ pub fn set_fetched(ids: [Int], is_fetched: Bool) {
     errand.fetched.retain(id => not ids.has(id))
     if is_fetched { errand.fetched.extend(ids) }
   })
+}
+
+pub fn mark(a: Batch, b: Batch, is_mismatched: Bool) {
+  @saved_stock.change(stock => stock.mark(a, b, is_mismatched))
 }
 
 // Sends faces to a set, or with none puts them back in their boxes, and offers to undo that.
