@@ -142,3 +142,13 @@ test "each choice gives the figures of the sequence that it puts on the strip" {
   expect seen.size == 3 and tab.count(css(".choice .badge")) == 1
   expect tab.texts(css(".choice:nth-of-type({evenest + 1}) .badge")) == ["Evenest"]
 }
+
+test "holds are labelled and counted" {
+  tab = open_tab("/")
+  expect tab.count(css(".holds")) == 0
+  open_example(tab, "Too quick to work")
+  tab.type("Frames", "16")
+  holds = sizes_between(strip_faces(tab)).count(size => size == 0)
+  expect holds > 1 and tab.count(css(".strip .size", text: "hold")) == holds
+  expect tab.texts(css(".choice[aria-pressed=true] .holds")) == ["{holds} frames hold a face"]
+}

@@ -23,6 +23,7 @@ pub view Choices() {
 
 view Choice(sequence: Sequence, is_evenest: Bool) {
   live range = summary.step_range(sequence.ids)
+  live holds = summary.steps(sequence.ids).count(size => size == 0)
   live boxes = fetching.boxes(sequence.ids).size
 
   <button
@@ -42,6 +43,9 @@ view Choice(sequence: Sequence, is_evenest: Bool) {
       </span>
       <span class="range">"Steps of {millimetres(@range.0)} to {millimetres(@range.1)} mm"</span>
       <span class="boxes">"{@boxes.with_noun("box", "boxes")} to fetch"</span>
+      if @holds > 0 {
+        <span class="holds">"{@holds.with_noun("frame holds", "frames hold")} a face"</span>
+      }
     </span>
   </button>
 }

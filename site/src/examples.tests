@@ -8,3 +8,12 @@ test "every example offers three sequences, but for the one that shows a blockag
   found = search.sequences(library.faces, stock.opening_stock(), example.shot())
   expect found.size == if example == :too_quick { 0 } else { 3 }
 }
+
+test "a shot with frames to spare holds faces, and never goes back to an earlier one" {
+  shot = between(:calm, :pleased, 16, 40, [])
+  for sequence in search.sequences(library.faces, stock.opening_stock(), shot) {
+    var swapped = copy sequence.ids
+    swapped.dedup()
+    expect swapped.size < 16 and Set.of(swapped).size == swapped.size
+  }
+}

@@ -4,6 +4,8 @@ import json { Json }
 import ./face { Mouth, Pose, step }
 import ./shot { Shot }
 
+const finest_stride = 16
+
 pub table Style | label: Str     | brow_lead: F64 {
   together      | "All together" | 0.0
   brows_first   | "Brows first"  | 0.9
@@ -24,8 +26,15 @@ pub fn aims(shot: Shot, start: Pose, end: Pose, style: Style) -> List<Aim> {
   plain = List.filled_by(shot.frames, frame => pose_on(frame, shot, start, end, 0.0))
   List.filled_by(shot.frames, frame => Aim {
     pose: pose_on(frame, shot, start, end, style.brow_lead),
-    stride: step(plain[max(frame - 1, 0)], plain[frame]),
+    stride: stride(plain[max(frame - 1, 0)], plain[frame]),
   })
+}
+
+// Few faces are closer together than `finest_stride`. To keep up a finer one, a sequence would have
+// to dither to and fro, which looks worse than holding a face.
+fn stride(from: Pose, to: Pose) -> Int {
+  size = step(from, to)
+  if size < finest_stride { 0 } else { size }
 }
 
 fn pose_on(frame: Int, shot: Shot, start: Pose, end: Pose, brow_lead: F64) -> Pose {
