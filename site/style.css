@@ -49,7 +49,7 @@
 .code { font-variant-numeric: tabular-nums }
 
 @media (width < 64rem) {
-  .finder { grid-template-columns: repeat(2, minmax(0, 1fr)) }
+  .finder { grid-template-columns: 18rem minmax(0, 1fr) }
   .finder > :nth-child(n + 3) { grid-column: 1 / -1 }
 }
 

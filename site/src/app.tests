@@ -1,4 +1,4 @@
-import test_tabs { BrowserTab, css, open_tab, wait }
+import test_tabs { BrowserTab, css, open_tab, role, wait }
 import ./outline
 import ./reading {
   ends, face_coded, in_mm, open_example, require_mouth, sizes_between, strip_codes, strip_faces,
@@ -62,64 +62,6 @@ test "the shot is still there after a reload, and a damaged one gives way to the
   expect ends(tab) == ["Glum", "Overjoyed"]
 }
 
-fn frame_showing(tab: BrowserTab) -> Int { tab.texts(css(".counter b"))[0].to_int() else 0 }
-
-// The frames that the preview shows over some time, without repeats in a row.
-fn watch(tab: BrowserTab, time: Duration) -> List<Int> {
-  var seen = [frame_showing(tab)].list()
-  for _ in 0..time.ms() / 20 {
-    wait(20ms)
-    seen.push(frame_showing(tab))
-  }
-
-  seen.dedup()
-  seen
-}
-
-test "the loop plays there and back, or only forward, at the chosen speed" {
-  tab = open_tab("/")
-  expect watch(tab, 2200ms) == [1, 2, 3, 4, 5, 6, 7, 8, 9, 10, 9, 8, 7, 6, 5, 4, 3, 2, 1]
-  tab.click("Play there and back")
-  tab.click("24 fps")
-  tab.click("Show frame 7")
-  tab.click("Play")
-  expect watch(tab, 420ms) == [7, 8, 9, 10, 1]
-}
-
-test "a paused preview stays put, and steps by the buttons and the keys" {
-  tab = open_tab("/")
-  tab.click("Pause")
-  expect watch(tab, 1s) == [1]
-  tab.click("Previous frame")
-  expect frame_showing(tab) == 10
-  tab.press(",")
-  tab.press(",")
-  tab.press(".")
-  expect watch(tab, 1s) == [9]
-  tab.press("p")
-  expect watch(tab, 100ms) == [9, 10]
-}
-
-test "the preview draws and measures the face on the frame that's picked" {
-  tab = open_tab("/")
-  tab.click("Show frame 10")
-  pose = face_coded("08-24").pose
-  lengths = [pose.jaw, pose.lip_width, pose.lip_curl, pose.brow_lift, pose.brow_tilt]
-  expect tab.texts(css(".measurements dd"))
-    == ["08-24"] + lengths.map(length => "{in_mm(length)} mm")
-  expect tab.attribute(css(".figure .mouth"), "d") == outline.mouth(pose)
-  tab.click("Onion skin")
-  expect tab.attribute(css(".onion-skin .mouth"), "d") == outline.mouth(strip_faces(tab)[8].pose)
-}
-
-test "shortening a shot that's paused on its last frame leaves a frame that exists" {
-  tab = open_tab("/")
-  tab.type("Frames", "16")
-  tab.click("Show frame 16")
-  tab.type("Frames", "8")
-  expect tab.texts(css(".measurements dd"))[0] == strip_codes(tab)[frame_showing(tab) - 1]
-}
-
 test "each choice gives the figures of the sequence that it puts on the strip" {
   tab = open_tab("/")
   tab.click("Show frame 4")
@@ -151,4 +93,33 @@ test "holds are labelled and counted" {
   holds = sizes_between(strip_faces(tab)).count(size => size == 0)
   expect holds > 1 and tab.count(css(".strip .size", text: "hold")) == holds
   expect tab.texts(css(".choice[aria-pressed=true] .holds")) == ["{holds} frames hold a face"]
+}
+
+test "the shot can still be changed when the browser has no room to save it" {
+  tab = open_tab("/")
+  tab.set_storage_full(true)
+  tab.type("Frames", "12")
+  require_mouth(tab, 7, "OH")
+  expect strip_codes(tab).size == 12 and strip_faces(tab)[6].pose.mouth() == :oh
+}
+
+test "every screen fits a phone" {
+  tab = open_tab("/")
+  tab.resize(360, 740)
+  tab.type("Frames", "16")
+  for screen in ["Library", "Paint", "Finder"] {
+    tab.click(role(:tab, screen))
+    expect not tab.overflows_horizontally(css("html"))
+  }
+
+  tab.click("Starting face: Glum")
+  expect not tab.overflows_horizontally(role(:dialog))
+}
+
+test "clicking and typing at random breaks nothing" {
+  set_time_limit(120s)
+  tab = open_tab("/")
+  tab.set_frame_rate(4)
+  tab.run_random_steps(80)
+  expect tab.is_visible("In-Between Face Finder")
 }

@@ -1,4 +1,4 @@
-.blocked { justify-content: space-between; border-color: color-mix(in srgb, var(--alarm) 60%, var(--card)) }
+.blocked { gap: 1.25rem; border-color: color-mix(in srgb, var(--alarm) 60%, var(--card)) }
 .reason, .changes { display: grid; gap: 0.4rem }
 h2 { color: var(--alarm) }
 p { margin: 0 }

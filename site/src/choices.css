@@ -22,3 +22,10 @@
 .facts { display: grid; align-content: center; gap: 0.15rem; color: var(--muted-foreground); font-size: 0.85rem }
 .title { display: flex; flex-wrap: wrap; align-items: center; gap: 0 0.4rem }
 strong { color: var(--foreground); font-size: 0.95rem }
+
+@media (42rem <= width < 64rem) {
+  .panel { display: grid; grid-template-columns: repeat(auto-fill, minmax(15rem, 1fr)) }
+  header { grid-column: 1 / -1 }
+  .choice { gap: 0.5rem }
+  .loop { width: 5rem }
+}

@@ -1,6 +1,7 @@
 .stage {
   display: grid;
   grid-template-rows: 1fr auto;
+  container-type: inline-size;
   overflow: hidden;
   border: 1px solid var(--border);
   border-radius: 14px;
@@ -42,7 +43,14 @@
 .buttons { display: flex; gap: 0.25rem }
 .buttons [aria-pressed="true"] { color: var(--primary-text) }
 
-@media (width < 42rem) {
+/* The puppet moves aside for the measurements, until there's no room for both. */
+@container (26rem <= width < 34rem) {
+  .figure { inset: 2rem 7rem -1px 0 }
+}
+
+@container (width < 26rem) {
   .measurements { display: none }
-  .transport { justify-content: center }
+  .transport { gap: 0.2rem; padding-inline: 0.4rem }
+  .buttons { gap: 0 }
+  .segmented button { padding-inline: 0.4rem }
 }

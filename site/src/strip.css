@@ -32,7 +32,7 @@ li { display: grid; flex: 1 0 4.4rem; align-content: start; max-width: 8rem; mar
   display: grid;
   grid-template-columns: 100%;
   gap: 0;
-  padding: 0.9rem 0.4rem;
+  padding: 1rem 0.4rem 0.8rem;
   border-radius: 0;
   background: var(--holes) top / 25% 12px repeat-x, var(--holes) bottom / 25% 12px repeat-x, #070c0e;
 }
@@ -41,7 +41,7 @@ li { display: grid; flex: 1 0 4.4rem; align-content: start; max-width: 8rem; mar
 .past-end .cell { opacity: 0.4 }
 .is-blocking .cell { background-color: #4a1c18; box-shadow: inset 0 0 0 2px var(--alarm); opacity: 1 }
 .cell :global(.plate) { width: 100%; height: auto }
-.frame-number { position: absolute; top: 0.7rem; left: 0.3rem; color: var(--muted-foreground); font-size: 0.7rem }
+.frame-number { position: absolute; top: 0; left: 50%; width: 1.5rem; background-color: inherit; color: #e9c979; font-size: 0.7rem; line-height: 0.95rem; text-align: center; translate: -50% }
 .blank { aspect-ratio: 1; scale: 0.72; border: 2px dashed #ffffff30; border-radius: 45% }
 .caption { display: flex; justify-content: center; gap: 0.35em; font-size: 0.72rem; white-space: nowrap }
 .shape { color: var(--muted-foreground) }
