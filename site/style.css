@@ -7,9 +7,9 @@
   --background: light-dark(#fff, #0f191d);
   --card: light-dark(#fff, #17252b);
   --popover: light-dark(#fff, #1b2b32);
-  --secondary: light-dark(#f2f2f2, #263a42);
+  --secondary: light-dark(#f2f2f2, #1f323a);
   --muted: light-dark(#f2f2f2, #1e3038);
-  --accent: light-dark(#f2f2f2, #263a42);
+  --accent: light-dark(#f2f2f2, #1f323a);
   --border: light-dark(#bbb, #2b3f47);
   --input: light-dark(#777, #7b8f96);
   --felt: light-dark(#fff, #101b20);

@@ -79,9 +79,11 @@ view StepBar(from: Pose, to: Pose) {
   (parts, size) = (travel(from, to), step(from, to))
 
   <div class="step" class.too-large={size > desk.shot.step_limit}>
-    <span class="size">
-      if size == 0 { "hold" } else { {millimetres(size)} }
-    </span>
+    if size == 0 {
+      <span class="size" data-tip="The same face stays on for another frame">"hold"</span>
+    } else {
+      <span class="size">{millimetres(size)}</span>
+    }
     <span class="bar" style.height="{min(size * 100 / desk.shot.step_limit, 100)}%">
       <span class="brows" style.flex-grow={parts.brows}></span>
       <span class="lips" style.flex-grow={parts.lips}></span>
