@@ -3,7 +3,7 @@ import ./face { Face, Mouth, step }
 import ./guide { Aim }
 import ./palette { Palette }
 import ./route
-import ./rules { keeps_rules_so_far }
+import ./rules { keeps_rules, keeps_rules_so_far }
 import ./search
 import ./shot { Frame, Shot }
 import ./stock { FilmSet, Stock }
@@ -52,6 +52,10 @@ pub fn Blockage.face_on(self, frame: Int, shot: Shot) -> Int? {
 pub fn find(faces: [Face], stock: Stock, shot: Shot) -> Blockage? {
   require shot.start < faces.size and shot.end < faces.size
 
+  claim if result is none {
+    any ids: List<Int> { keeps_rules(faces, stock, shot, ids) }
+  }
+
   // Nothing that keeps the rules gets across the step that's shown as blocking.
   claim if result is some(:gap(gap)) {
     every ids: List<Int> {
@@ -61,8 +65,13 @@ pub fn find(faces: [Face], stock: Stock, shot: Shot) -> Blockage? {
 
   if in_the_request(faces, stock, shot) is some(blockage) { return blockage }
   swaps = Swaps(faces, shot.step_limit)
-  frame = search.furthest(swaps, stock, shot).size
-  if frame == shot.frames { return none }
+  opening = search.furthest(swaps, stock, shot)
+  frame = opening.size
+  if frame == shot.frames {
+    prove keeps_rules(faces, stock, shot, opening)
+    return none
+  }
+
   if smallest_gap(swaps, stock, shot, frame) is some(gap) { return :gap(gap) }
 
   // A frame that's free can always hold the face before it, and the ending face was checked above.
@@ -72,6 +81,9 @@ pub fn find(faces: [Face], stock: Stock, shot: Shot) -> Blockage? {
 // The blockages that need no search, and that no choice of in-betweens would get round.
 fn in_the_request(faces: [Face], stock: Stock, shot: Shot) -> Blockage? {
   claim result is not some(:gap(_))
+  claim if result is none {
+    every frame, _ in shot.mouths { frame < shot.frames }
+  }
 
   for (frame, id) in [(0, shot.start), (shot.frames - 1, shot.end)] {
     if stock.out_on(id) is some(set) { return :face_out(frame, id, set) }

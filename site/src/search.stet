@@ -28,6 +28,20 @@ pub fn sequences(faces: [Face], stock: Stock, shot: Shot) -> List<Sequence> {
     every ids: List<Int> { not keeps_rules(faces, stock, shot, ids) }
   }
 
+  // Nobody is sent for a face that another set is shooting with.
+  claim every sequence in result {
+    every id, _ in stock.out { not sequence.ids.has(id) }
+  }
+
+  // No shot is spoiled by having both paints of a marked pair, however far apart.
+  claim every sequence in result {
+    every marked in stock.mismatches {
+      marked.first == marked.second
+        or (every id in sequence.ids { faces[id].batch != marked.first })
+        or (every id in sequence.ids { faces[id].batch != marked.second })
+    }
+  }
+
   swaps = Swaps(faces, shot.step_limit)
   var found = List<Sequence>()
   for style in Style.all {
