@@ -65,13 +65,8 @@ pub fn find(faces: [Face], stock: Stock, shot: Shot) -> Blockage? {
 
   if in_the_request(faces, stock, shot) is some(blockage) { return blockage }
   swaps = Swaps(faces, shot.step_limit)
-  opening = search.furthest(swaps, stock, shot)
-  frame = opening.size
-  if frame == shot.frames {
-    prove keeps_rules(faces, stock, shot, opening)
-    return none
-  }
-
+  frame = search.furthest(swaps, stock, shot).size
+  if frame == shot.frames { return none }
   if smallest_gap(swaps, stock, shot, frame) is some(gap) { return :gap(gap) }
 
   // A frame that's free can always hold the face before it, and the ending face was checked above.

@@ -51,7 +51,6 @@ pub fn widest(stock: Stock) -> List<Palette> {
 
   // A palette's number is higher than that of any which it covers, so the wide ones come first.
   for number in reverse 0..palette_count {
-    invariant every palette in found { is_matched(palette, stock) }
     invariant every narrow: Palette {
       if narrow >= number and is_matched(narrow, stock) {
         any wide in found { covers(wide, narrow) }

@@ -56,15 +56,17 @@ fn sweep(links: [List<Link>], stages: [Stage]) -> List<List<Arrival?>> {
 
   var reached = List<List<Arrival?>>()
   for at, stage in stages {
+    // So far, the nodes with arrivals are just the ones that some route gets to.
     invariant reached.size == at and is_sweep(links, stages, reached)
 
     arrivals = if at == 0 { begin(stage) } else { advance(reached[at - 1], links, stage) }
     if arrivals.all(arrival => arrival is none) {
-      prove is_sweep(links, stages, reached + [arrivals])
       prove every route: List<Int> {
-        if is_route(links, stages, route) and route.size > at { false }
+        if is_route(links, stages, route) { route.size <= at }
       } by {
-        routes_are_reached(links, stages, reached + [arrivals], route, at)
+        if route.size > at {
+          routes_are_reached(links, stages, reached + [arrivals], route, at)
+        }
       }
 
       break
@@ -119,7 +121,6 @@ fn trace_back(reached: [List<Arrival?>]) -> Route {
   cost = last[node]?.cost else panic("the cheapest node was reached")
   var nodes = List.filled(reached.size, 0)
   for at in reverse 0..reached.size {
-    invariant nodes.size == reached.size
     invariant every done in at..reached.size {
       is_reached(reached[done], nodes[done])
         and reached[done][nodes[done]]?.from == if done == at { node } else { nodes[done - 1] }

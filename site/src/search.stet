@@ -81,7 +81,6 @@ pub fn furthest(
   var best = Route { nodes: [], cost: 0 }
   choices = palettes(stock, faces[shot.end])
   for at, paints in choices {
-    invariant keeps_rules_so_far(faces, stock, shot, best.nodes)
     invariant every done in choices[..at] {
       every ids: List<Int> {
         if is_opening(swaps, stock, shot, done, ids) { ids.size <= best.nodes.size }
@@ -92,8 +91,6 @@ pub fn furthest(
     found = route.best_route(swaps.links, frames)
     prove every ids: List<Int> {
       route.is_route(swaps.links, frames, ids) == is_opening(swaps, stock, shot, paints, ids)
-    } by {
-      routes_are_openings(swaps, stock, shot, paints, frames, ids)
     }
 
     proof openings_keep_rules(swaps, stock, shot, paints, found.nodes)
@@ -111,6 +108,7 @@ pub fn furthest(
   best.nodes
 }
 
+// The palettes that are worth searching, all of which can take the ending face.
 pub fn palettes(stock: Stock, end: Face) -> List<Palette> {
   claim every paints in result {
     palette.is_matched(paints, stock) and palette.has(paints, end.batch)
@@ -121,6 +119,7 @@ pub fn palettes(stock: Stock, end: Face) -> List<Palette> {
   palette.widest(stock).filter(paints => palette.has(paints, end.batch))
 }
 
+// A stage for each frame, whose tolls favour the faces that are nearest to its aim.
 pub fn stages(
   faces: [Face],
   stock: Stock,

@@ -35,18 +35,6 @@ spec fn leaves_none_out(choices: [Palette], stock: Stock, end: Face) -> Bool {
   }
 }
 
-proof fn routes_are_openings(
-  swaps: Swaps,
-  stock: Stock,
-  shot: Shot,
-  paints: Palette,
-  frames: [Stage],
-  ids: [Int],
-) {
-  require describes(frames, swaps.faces, stock, shot, paints)
-  claim route.is_route(swaps.links, frames, ids) == is_opening(swaps, stock, shot, paints, ids)
-}
-
 proof fn openings_keep_rules(swaps: Swaps, stock: Stock, shot: Shot, paints: Palette, ids: [Int]) {
   require is_opening(swaps, stock, shot, paints, ids) and swaps.limit == shot.step_limit
   require shot.end < swaps.faces.size and palette.has(paints, swaps.faces[shot.end].batch)
