@@ -27,7 +27,7 @@
 
 [role="tabpanel"] { margin: 0; padding: 0 }
 
-.finder { display: grid; grid-template-columns: 19rem minmax(0, 1fr) 20rem; gap: 0.75rem }
+.finder { display: grid; grid-template-columns: 19rem minmax(0, 1fr) 21.5rem; gap: 0.75rem }
 .finder > :nth-child(n + 4) { grid-column: 1 / -1 }
 
 .panel {

@@ -38,7 +38,7 @@ view Choice(sequence: Sequence, is_evenest: Bool) {
     </span>
     <span class="facts">
       <span class="title">
-        <strong>{sequence.style.label}</strong>
+        <strong>{summary.title(sequence)}</strong>
         if is_evenest { <span class="badge success">"Evenest"</span> }
       </span>
       <span class="range">"Steps of {millimetres(@range.0)} to {millimetres(@range.1)} mm"</span>

@@ -9,6 +9,7 @@ import ./library { FaceId, box_count, id_at, shelf_of, slot_of, slots_per_box }
 import ./puppet { Plate }
 import ./search { Sequence }
 import ./stock { FilmSet }
+import ./summary
 
 pub view FetchList(sequence: Sequence) {
   live boxes = fetching.boxes(sequence.ids)
@@ -20,7 +21,7 @@ pub view FetchList(sequence: Sequence) {
       <hgroup>
         <h2 id="fetch-title">"Boxes to fetch"</h2>
         <p class="shot-name">
-          "{name_of(desk.shot.start)} to {name_of(desk.shot.end)} in {sequence.ids.size} frames · {sequence.style.label}"
+          "{name_of(desk.shot.start)} to {name_of(desk.shot.end)} in {sequence.ids.size} frames, sequence {summary.title(sequence)}"
         </p>
       </hgroup>
       <div class="row tools">

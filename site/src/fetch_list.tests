@@ -27,7 +27,7 @@ test "the list, the wall and the trays all show the faces on the strip" {
 
 test "the copied list is for the sequence that's chosen" {
   tab = open_tab("/")
-  tab.click(css(".choice strong", text: "Mouth first"))
+  tab.click(css(".choice strong", text: "C · All together"))
   tab.click("Copy")
   expect tab.copied() == fetching.as_text(reading.strip_faces(tab).map(face => face.id))
   expect tab.is_visible("The list is copied.")
@@ -35,7 +35,7 @@ test "the copied list is for the sequence that's chosen" {
 
 test "ticks and the chosen sequence outlast a reload, but ticks don't carry over to another shot" {
   tab = open_tab("/")
-  tab.click(css(".choice strong", text: "Brows first"))
+  tab.click(css(".choice strong", text: "B · Brows first"))
   tab.click("Box 9 fetched")
   tab.click("Box 8 fetched")
   tab.click("Box 8 fetched")
@@ -51,7 +51,7 @@ test "a box loses its tick when another face is needed from it" {
   tab = open_tab("/")
   tab.click("Box 8 fetched")
   tab.click("Box 9 fetched")
-  tab.click(css(".choice strong", text: "Mouth first"))
+  tab.click(css(".choice strong", text: "C · All together"))
   expect strip_codes(tab).filter(code => code.starts_with("08")).size == 2
   expect not tab.is_checked("Box 8 fetched") and tab.is_checked("Box 9 fetched")
 }

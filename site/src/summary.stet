@@ -1,7 +1,11 @@
 // The figures that the page gives for a sequence of the library's faces.
-import ./face { step }
+import ./face { step, travel }
+import ./guide { Style }
 import ./library
 import ./search { Sequence }
+
+// One part leads if it's ahead of the other by this share of the shot.
+const clear_lead = 0.08
 
 // The size of each swap, in order.
 pub fn steps(ids: [Int]) -> List<Int> {
@@ -23,4 +27,29 @@ pub fn evenest(sequences: [Sequence]) -> Sequence? {
     (smallest, largest) = step_range(sequence.ids)
     largest - smallest
   })
+}
+
+// The style that a sequence really has. The library can't always supply the one that was aimed for.
+pub fn style_of(ids: [Int]) -> Style {
+  swaps = List.filled_by(
+    max(0, ids.size - 1),
+    at => travel(library.faces[ids[at]].pose, library.faces[ids[at + 1]].pose),
+  )
+  brows = midpoint(swaps.map(swap => swap.brows)) else return :together
+  mouth = midpoint(swaps.map(swap => swap.jaw + swap.lips)) else return :together
+  if (brows - mouth).abs() < clear_lead { return :together }
+  if brows < mouth { :brows_first } else { :mouth_first }
+}
+
+// When a part does its moving on average, as a share of the shot. It's none if the part stays
+// still.
+fn midpoint(moves: [Int]) -> F64? {
+  if moves.sum() == 0 { return none }
+  weighted = List.filled_by(moves.size, at => at * moves[at]).sum()
+  F64(weighted) / F64(moves.sum() * moves.size)
+}
+
+// A letter for the style that was aimed for, which tells the sequences apart, and the real style.
+pub fn title(sequence: Sequence) -> Text {
+  "{["A", "B", "C"][Int(sequence.style)]} · {style_of(sequence.ids).label}"
 }

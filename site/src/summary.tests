@@ -11,3 +11,13 @@ test "the evenest sequence isn't always the one with the smallest steps" {
   expect evenest([halting, steady]) == steady
   expect evenest([]) is none
 }
+
+test "a sequence is named for the part that really moves first" {
+  // Going down a shelf moves the brows, and going down a box opens the jaw.
+  (start, lowered, opened, both) =
+    (library.id_at(5, 2), library.id_at(45, 2), library.id_at(5, 22), library.id_at(45, 22))
+  expect style_of([start, lowered, both]) == :brows_first
+  expect style_of([start, opened, both]) == :mouth_first
+  expect style_of([start, both, both]) == :together and style_of([start, start, start]) == :together
+  expect title(Sequence { style: :brows_first, ids: [start, opened, both] }) == "B · Mouth first"
+}
