@@ -66,8 +66,8 @@ measurements make, and the box that a face is in. Those are only tested.
   is compared with trying every route, on small generated cases.
 - That the gap which is shown is the smallest there is, that the other blockages name the right
   cause, and that the search never panics.
-- That a suggested change gives a sequence when the page says so. Each is also checked by a search
-  before it's offered.
+- That a suggested change gives a sequence when the page says so. The page also tries each
+  with a search before it makes that promise.
 - All that the page draws and says: the faces, the figures, the loops, the list, Undo and saving.
   Page tests read those back. The printed layout has only been looked at.
 

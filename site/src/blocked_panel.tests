@@ -1,5 +1,6 @@
 import test_tabs { BrowserTab, css, open_tab }
 import ./expressions { Expression }
+import ./outline
 import ./reading {
   ends, in_mm, open_example, require_mouth, set_stock, sizes_between, strip_codes, strip_faces,
 }
@@ -95,4 +96,27 @@ test "a mouth whose faces are all out is named" {
   set_stock(tab, stock)
   expect reason(tab)[0] == "Blocked at frame 5"
     and reason(tab)[1].starts_with("Every EH face is out")
+}
+
+test "the panel draws the two faces of the blocking step" {
+  tab = open_tab("/")
+  open_example(tab, "Too quick to work")
+  faces = strip_faces(tab)
+  expect tab.attribute(css(".jump > :first-child .mouth"), "d") == outline.mouth(faces[3].pose)
+  expect tab.attribute(css(".jump > :last-child .mouth"), "d") == outline.mouth(faces[4].pose)
+}
+
+test "the panel only promises a sequence when one change is enough" {
+  tab = open_tab("/")
+  open_example(tab, "Too quick to work")
+  expect tab.is_visible("Any one of these gives you a sequence:")
+  var stock = opening_stock()
+  stock.move([Expression.furious.face()], :kitchen)
+  set_stock(tab, stock)
+  expect tab.is_visible("No one change is enough, but this is a start:")
+  tab.click(offered(tab)[0])
+  expect reason(tab)[0] == "Blocked between frames 4 and 5"
+  stock.move(library.faces.map(face => face.id), :harbour)
+  set_stock(tab, stock)
+  expect offered(tab).is_empty() and tab.has_text(css(".changes"), "No small change would help.")
 }

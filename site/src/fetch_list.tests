@@ -86,3 +86,13 @@ test "two tabs that mark faces at the same time both count, and one's Undo spare
   second.click("Undo")
   expect strip_codes(first).has("12-15") and strip_codes(second) == strip_codes(first)
 }
+
+test "the list says which sequence it's for, and each face's paint" {
+  tab = open_tab("/")
+  tab.click(css(".choice strong", text: "B · Brows first"))
+  expect tab.texts(css(".shot-name"))
+    == ["Glum to Overjoyed in 10 frames, sequence B · Brows first"]
+  for frame, face in reading.strip_faces(tab) {
+    expect tab.texts(css(".pick small")).has("{face.batch.label} · frame {frame + 1}")
+  }
+}

@@ -61,3 +61,12 @@ test "shortening a shot that's paused on its last frame leaves a frame that exis
   tab.type("Frames", "8")
   expect tab.texts(css(".measurements dd"))[0] == strip_codes(tab)[frame_showing(tab) - 1]
 }
+
+test "the keys leave the preview alone while another screen is showing" {
+  tab = open_tab("/")
+  tab.click("Show frame 3")
+  tab.click("Paint")
+  tab.press(".")
+  tab.click("Finder")
+  expect frame_showing(tab) == 3
+}
