@@ -17,7 +17,12 @@ Mismatch is Json
 pub data Stock { out: Map<FaceId, FilmSet> = Map(), mismatches: List<Mismatch> = [] }
 Stock is Json
 
-pub fn Stock.out_on(self, id: Int) -> FilmSet? { @out.get(try FaceId.of(id)) }
+pub fn Stock.out_on(self, id: Int) -> FilmSet? {
+  claim every other, set in @out { other != id or result == set }
+  claim (result is none) == every other, _ in @out { other != id }
+
+  @out.get(try FaceId.of(id))
+}
 
 pub fn Stock.is_out(self, id: Int) -> Bool {
   claim result == any other, _ in @out { other == id }
@@ -40,12 +45,30 @@ fn Mismatch.is_between(self, a: Batch, b: Batch) -> Bool {
 }
 
 pub fn Stock.mark(edit self, a: Batch, b: Batch, is_mismatched: Bool) {
+  claim if a != b {
+    @clashes(a, b) == is_mismatched and @clashes(b, a) == is_mismatched
+  }
+
+  claim every c: Batch {
+    every d: Batch {
+      (c, d) == (a, b) or (c, d) == (b, a) or @clashes(c, d) == (old self).clashes(c, d)
+    }
+  }
+
+  claim identical(self, Stock { ..old self, mismatches: @mismatches })
+
   @mismatches.retain(marked => not marked.is_between(a, b))
   if is_mismatched { @mismatches.push(Mismatch { first: a, second: b }) }
 }
 
 // Sends faces to a set, or with none puts them back in their boxes.
 pub fn Stock.move(edit self, ids: [FaceId], destination: FilmSet?) {
+  claim every id: FaceId {
+    @out.get(id) == if ids.has(id) { destination } else { (old @out).get(id) }
+  }
+
+  claim identical(self, Stock { ..old self, out: @out })
+
   for id in ids {
     if destination is some(set) { @out[id] = set } else { @out.swap_remove(id) }
   }
@@ -53,9 +76,35 @@ pub fn Stock.move(edit self, ids: [FaceId], destination: FilmSet?) {
 
 // Puts faces back where they were `before` a move, apart from any that have been moved again since.
 pub fn Stock.undo_move(edit self, ids: [FaceId], destination: FilmSet?, before: Stock) {
+  claim every id: FaceId {
+    @out.get(id)
+      == if ids.has(id) and (old @out).get(id) == destination {
+        before.out.get(id)
+      } else {
+        (old @out).get(id)
+      }
+  }
+
+  claim identical(self, Stock { ..old self, out: @out })
+
+  // Undo never frees a face that was already out, or one that some other set has taken since.
+  claim every id, set in old @out {
+    if before.is_out(id) or set != destination { @is_out(id) }
+  }
+
   for id in ids {
     if @out_on(id) == destination { @move([id], before.out_on(id)) }
   }
+}
+
+// Straight after a move, Undo puts every mark back as it was. This is only here for its claim.
+pub fn undo_restores(before: Stock, ids: [FaceId], destination: FilmSet?) -> Bool {
+  claim result
+
+  var stock = copy before
+  stock.move(ids, destination)
+  stock.undo_move(ids, destination, before)
+  stock == before
 }
 
 // How the workshop stands when the page is first opened.
