@@ -66,6 +66,12 @@ pub fn travel(from: Pose, to: Pose) -> Travel {
 
 // The size of a swap, which is the travel of the jaw, the lips and the brows added up.
 pub fn step(from: Pose, to: Pose) -> Int {
+  claim result
+    == (from.jaw - to.jaw).abs()
+      + (from.lip_width - to.lip_width).abs()
+      + (from.lip_curl - to.lip_curl).abs()
+      + (from.brow_lift - to.brow_lift).abs()
+      + (from.brow_tilt - to.brow_tilt).abs()
   claim result >= 0
   claim (result == 0) == (from == to)
 
