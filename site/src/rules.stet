@@ -1,7 +1,7 @@
 // The rules that every sequence has to keep. The search is proved against these, and they're never
 // built into the page. In each, `ids` has the id of the face on each frame.
 import ./face { Face, step }
-import ./shot { Shot }
+import ./shot { FrameCount, Shot }
 import ./stock { Stock }
 
 pub spec fn keeps_rules(faces: [Face], stock: Stock, shot: Shot, ids: [Int]) -> Bool {
@@ -28,4 +28,45 @@ pub spec fn keeps_rules_so_far(faces: [Face], stock: Stock, shot: Shot, ids: [In
     and (every frame in 1..ids.size {
       step(faces[ids[frame - 1]].pose, faces[ids[frame]].pose) <= shot.step_limit
     })
+}
+
+// Any sequence for a shot, played backward, is one for the reversed shot.
+pub proof fn reversing_loses_no_sequence(
+  faces: [Face],
+  stock: Stock,
+  shot: Shot,
+  ids: [Int],
+  backward: [Int],
+) {
+  require keeps_rules(faces, stock, shot, ids) and backward.size == ids.size
+  require every frame, id in backward { id == ids[ids.size - 1 - frame] }
+  claim keeps_rules(faces, stock, shot.reversed(), backward)
+
+  turned = shot.reversed()
+  prove every frame, mouth in turned.mouths {
+    turned.mouth_on(frame) == mouth
+      and frame < ids.size
+      and shot.mouths.get(ids.size - 1 - frame) == mouth
+  }
+
+  prove every id in backward { ids.has(id) }
+  prove ids.has(shot.start)
+  prove every frame in 1..ids.size {
+    step(faces[ids[ids.size - 1 - frame]].pose, faces[ids[ids.size - frame]].pose)
+      <= shot.step_limit
+  }
+}
+
+// Shortening a shot can't lose a required mouth: a sequence for the shorter shot still has it.
+pub proof fn shortening_loses_no_mouth(
+  faces: [Face],
+  stock: Stock,
+  shot: Shot,
+  frames: FrameCount,
+  ids: [Int],
+) {
+  require keeps_rules(faces, stock, shot.with_frames(frames), ids)
+  claim every frame, mouth in shot.mouths {
+    frame < ids.size and faces[ids[frame]].pose.mouth() == mouth
+  }
 }

@@ -33,11 +33,30 @@ pub fn Shot.mouth_on(self, frame: Int) -> Mouth? { @mouths.get(try Frame.of(fram
 
 // Requires a mouth shape on a frame, or with none leaves that frame free.
 pub fn Shot.set_mouth(edit self, frame: Frame, mouth: Mouth?) {
+  claim every other: Frame {
+    @mouths.get(other) == if other == frame { mouth } else { (old @mouths).get(other) }
+  }
+
+  claim identical(self, Shot { ..old self, mouths: @mouths })
+
   if mouth is some(required) { @mouths[frame] = required } else { @mouths.swap_remove(frame) }
+}
+
+// The same shot made longer or shorter. Every required mouth stays on its frame.
+pub fn Shot.with_frames(self, frames: FrameCount) -> Shot {
+  claim result.frames == frames and result.mouths == @mouths
+  claim (result.start, result.end, result.step_limit) == (@start, @end, @step_limit)
+
+  Shot { ..self, frames }
 }
 
 // The same shot played backward. A mouth that's past the end stays where it is.
 pub fn Shot.reversed(self) -> Shot {
+  claim (result.start, result.end) == (@end, @start)
+  claim (result.frames, result.step_limit) == (@frames, @step_limit)
+  claim every frame in 0..@frames { result.mouth_on(frame) == @mouth_on(@frames - 1 - frame) }
+  claim every frame in @frames..most_frames { result.mouth_on(frame) == @mouth_on(frame) }
+
   var mouths = Map<Frame, Mouth>()
   for frame, mouth in @mouths {
     mouths[if frame < @frames { @frames - 1 - frame } else { frame }] = mouth
