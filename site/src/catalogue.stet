@@ -8,7 +8,7 @@ import ./expressions { expression_of }
 import ./face { Face }
 import ./library { FaceId }
 import ./puppet { Plate }
-import ./stock { FilmSet, Stock }
+import ./stock { FilmSet, Stock, destinations }
 
 type Millimetres = Decimal(1)
 
@@ -90,7 +90,7 @@ pub view Catalogue(on.use) {
       view buttons() {
         <menus.Menu disabled={@table.selected.is_empty()}>
           view label() { "Move to" <Icon name={icons.chevron_down}/> }
-          for set in FilmSet.all {
+          for set in destinations {
             <menus.MenuItem on.click={move_selected(set)}>"The {set.label}"</menus.MenuItem>
           }
           <menus.MenuItem on.click={move_selected(none)}>"Their boxes"</menus.MenuItem>

@@ -8,7 +8,7 @@ import ./fetching
 import ./library { FaceId, box_count, id_at, shelf_of, slot_of, slots_per_box }
 import ./puppet { Plate }
 import ./search { Sequence }
-import ./stock { FilmSet }
+import ./stock { destinations }
 import ./summary
 
 pub view FetchList(sequence: Sequence) {
@@ -98,7 +98,7 @@ view Pick(id: FaceId, frames: Str) {
       data-tip="Not in its slot?"
     >
       view label() { <Icon name={icons.search_x}/> }
-      for set in FilmSet.all {
+      for set in destinations {
         <menus.MenuItem on.click={desk.move_faces([id], set)}>
           "It's out on the {set.label}"
         </menus.MenuItem>

@@ -7,14 +7,25 @@ pub table FilmSet | label: Str {
   harbour         | "Harbour set"
   kitchen         | "Kitchen set"
   lighthouse      | "Lighthouse set"
+  // For a saved mark whose face can be read, but whose set can't.
+  unknown         | "Unknown set"
 }
+
+// The sets that a face can be sent to.
+pub const destinations = FilmSet.all.filter(set => set != :unknown)
 
 FilmSet is Json
 
 pub data Mismatch { first: Batch, second: Batch }
 Mismatch is Json
 
-pub data Stock { out: Map<FaceId, FilmSet> = Map(), mismatches: List<Mismatch> = [] }
+pub data Stock {
+  out: Map<FaceId, FilmSet> = Map(),
+  mismatches: List<Mismatch> = [],
+  // The text of each saved mark that couldn't be read. It's kept until the animator has seen it.
+  unread: List<Text> = [],
+}
+
 Stock is Json
 
 pub fn Stock.out_on(self, id: Int) -> FilmSet? {

@@ -1,0 +1,48 @@
+const rose_and_honey = Mismatch { first: :rose, second: :honey }
+
+test "marks that the page saved read back as they were" (saved: Stock) {
+  expect read(json.encode(saved)) == saved
+}
+
+test "marks that were saved before there was a list of unread ones still read" {
+  expect read(`{"out":[[3,"kitchen"]],"mismatches":[{"first":"rose","second":"honey"}]}`)
+    == Stock { out: Map.of_pairs([(3, FilmSet.kitchen)]), mismatches: [rose_and_honey] }
+}
+
+test "a bad entry in either list is reported, and costs no other mark" (saved: Stock) {
+  list = each("out", "mismatches")
+  bad = each(
+    `[5000,"kitchen"]`,
+    `[-1,"kitchen"]`,
+    `["3","kitchen"]`,
+    `[]`,
+    `null`,
+    `{"first":"rose"}`,
+    `{"first":"rose","second":"teal"}`,
+  )
+  damaged =
+    json.encode(saved).replace("\"{list}\":[", "\"{list}\":[{bad},").replace("{bad},]", "{bad}]")
+  expect read(damaged) == Stock { ..saved, unread: saved.unread + [bad] }
+}
+
+test "a face stays out when only its set can't be read" {
+  entry = each(`[3,"attic"]`, `[3]`, `[3,null]`, `[3,"kitchen",1]`)
+  expect read("\{\"out\":[{entry}]}")
+    == Stock { out: Map.of_pairs([(3, FilmSet.unknown)]), unread: [entry] }
+}
+
+test "a face that's listed twice is out on the later set" {
+  expect read(`{"out":[[3,"kitchen"],[3,"harbour"]]}`)
+    == Stock { out: Map.of_pairs([(3, FilmSet.harbour)]) }
+}
+
+test "a part that's misnamed or isn't a list is reported, and the other part is kept" {
+  part = each(`"out":7`, `"outs":[[3,"kitchen"]]`, `"unread":[1]`)
+  expect read("\{{part},\"mismatches\":[{json.encode(rose_and_honey)}]}")
+    == Stock { mismatches: [rose_and_honey], unread: [part] }
+}
+
+test "text with no entries to pick out is reported whole, beside the opening marks" {
+  text = each("", "null", "[]", `{"out":[[3,"kitch`, `{"out":[[3,"kitchen"]],"out":[]}`)
+  expect read(text) == Stock { ..stock.opening_stock(), unread: [text] }
+}
