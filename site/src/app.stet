@@ -2,10 +2,12 @@ import widgets/tabs
 import widgets/toasts
 import widgets/tooltips
 import ./catalogue { Catalogue }
+import ./desk
 import ./finder { Finder }
 import ./keys
 import ./paint_room { PaintRoom }
 import ./puppet { Lighting }
+import ./unread_notice { UnreadNotice }
 
 table Screen | label: Str {
   finder     | "Finder"
@@ -33,9 +35,11 @@ view Page() {
       </tabs.Tabs>
     </header>
     <main>
+      <UnreadNotice/>
       <tabs.Panel id="screens">
         match @screen {
-          :finder => <Finder/>
+          // A mark that couldn't be read may be one that a sequence would break.
+          :finder => if desk.stock.unread.is_empty() { <Finder/> }
           :paint => <PaintRoom/>
           :library => <Catalogue
             on.use={

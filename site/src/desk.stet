@@ -7,6 +7,7 @@ import ./examples { Example }
 import ./face { Batch, Face, Mouth }
 import ./guide { Style }
 import ./library { FaceId }
+import ./saved_marks
 import ./search { Sequence }
 import ./shot { Frame, FrameCount, Shot, StepLimit }
 import ./stock { FilmSet, Stock }
@@ -20,12 +21,16 @@ data Errand {
 Errand is Json
 
 live saved_shot = storage.slot("shot", Example.good_news.shot())
-live saved_stock = storage.slot("stock", stock.opening_stock())
+live saved_stock = storage.slot("stock", stock.opening_stock(), from_text: read_marks)
 live errand = storage.slot("errand", Errand {})
 
 pub live shot: Shot = @saved_shot.value
 pub live stock: Stock = @saved_stock.value
 pub live fetched: List<Int> = @errand.value.fetched
+pub live is_shot_unreadable = @saved_shot.is_unreadable
+
+// This is never none, since the slot would then drop every mark for the opening ones.
+fn read_marks(text: Str) -> Stock? { saved_marks.read(text) }
 
 // These follow the shot and the stock, so a sequence is never shown once it would break a rule.
 pub live sequences = search.sequences(library.faces, @stock, @shot)
@@ -75,6 +80,11 @@ pub fn set_fetched(ids: [Int], is_fetched: Bool) {
 
 pub fn mark(a: Batch, b: Batch, is_mismatched: Bool) {
   @saved_stock.change(stock => stock.mark(a, b, is_mismatched))
+}
+
+pub fn dismiss_unread() {
+  seen = copy @stock.unread
+  @saved_stock.change(stock => stock.unread.retain(entry => not seen.has(entry)))
 }
 
 // Sends faces to a set, or with none puts them back in their boxes, and offers to undo that.

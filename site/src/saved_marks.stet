@@ -1,4 +1,5 @@
-// Reads the saved marks one entry at a time, so that a bad entry doesn't take the others with it.
+// Reads the saved marks. Damaged ones are read an entry at a time, so that a bad entry doesn't take
+// the others with it.
 import json { RawJson }
 import ./library { FaceId }
 import ./stock { FilmSet, Mismatch, Stock }
@@ -8,6 +9,10 @@ data Entries { out: List<Text> = [], mismatches: List<Text> = [], unread: List<T
 
 // All that can be read of a saved Stock. The rest is listed in its `unread`.
 pub fn read(text: Str) -> Stock {
+  json.decode_strict<Stock>(text) catch _ { salvage(text) }
+}
+
+fn salvage(text: Str) -> Stock {
   stock_from(entries_in(text) else return Stock { ..stock.opening_stock(), unread: [text] })
 }
 

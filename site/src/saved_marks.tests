@@ -1,7 +1,7 @@
 const rose_and_honey = Mismatch { first: :rose, second: :honey }
 
 test "marks that the page saved read back as they were" (saved: Stock) {
-  expect read(json.encode(saved)) == saved
+  expect read(json.encode(saved)) == saved and salvage(json.encode(saved)) == saved
 }
 
 test "marks that were saved before there was a list of unread ones still read" {

@@ -26,7 +26,7 @@ pub data Stock {
   unread: List<Text> = [],
 }
 
-Stock is Json
+Stock is Json { is_saved = true }
 
 pub fn Stock.out_on(self, id: Int) -> FilmSet? {
   claim every other, set in @out { other != id or result == set }
