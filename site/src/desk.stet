@@ -65,7 +65,7 @@ pub fn set_shot(shot: Shot) {
 pub fn set_start(start: FaceId) { set_shot(Shot { ..@shot, start }) }
 pub fn set_end(end: FaceId) { set_shot(Shot { ..@shot, end }) }
 pub fn set_frames(frames: FrameCount) { set_shot(@shot.with_frames(frames)) }
-pub fn set_step_limit(step_limit: StepLimit) { set_shot(Shot { ..@shot, step_limit }) }
+pub fn set_step_limit(step_limit: StepLimit) { set_shot(@shot.with_step_limit(step_limit)) }
 
 pub fn set_mouth(frame: Frame, mouth: Mouth?) {
   @saved_shot.change(shot => shot.set_mouth(frame, mouth))

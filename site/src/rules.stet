@@ -25,9 +25,13 @@ pub spec fn keeps_rules_so_far(faces: [Face], stock: Stock, shot: Shot, ids: [In
       every b in ids { not stock.clashes(faces[a].batch, faces[b].batch) }
     })
     and (every id in ids { not stock.clashes(faces[id].batch, faces[shot.end].batch) })
-    and (every frame in 1..ids.size {
-      step(faces[ids[frame - 1]].pose, faces[ids[frame]].pose) <= shot.step_limit
-    })
+    and steps_within(faces, ids, shot.step_limit)
+}
+
+pub spec fn steps_within(faces: [Face], ids: [Int], limit: Int) -> Bool {
+  every frame in 1..ids.size {
+    step(faces[ids[frame - 1]].pose, faces[ids[frame]].pose) <= limit
+  }
 }
 
 // Any sequence for a shot, played backward, is one for the reversed shot.

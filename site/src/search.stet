@@ -4,8 +4,8 @@ import ./face { Batch, Face, step }
 import ./guide { Aim, Style }
 import ./palette { Palette }
 import ./route { Route, Stage }
-import ./rules { keeps_rules, keeps_rules_so_far }
-import ./shot { Shot }
+import ./rules { keeps_rules, keeps_rules_so_far, steps_within }
+import ./shot { Shot, StepLimit, limit_notch, tightest_limit }
 import ./stock { Stock }
 import ./swaps { Swaps }
 
@@ -42,10 +42,32 @@ pub fn sequences(faces: [Face], stock: Stock, shot: Shot) -> List<Sequence> {
     }
   }
 
+  // If any sequence at all keeps its steps within a notch of the slider, so does the first one,
+  // and the others are at most a notch over.
+  claim every ids: List<Int> {
+    every limit: StepLimit {
+      if limit % limit_notch == 0
+          and keeps_rules(faces, stock, shot, ids)
+          and steps_within(faces, ids, limit) {
+        every at, sequence in result {
+          steps_within(faces, sequence.ids, if at == 0 { limit } else { limit + limit_notch })
+        }
+      }
+    }
+  }
+
   swaps = Swaps(faces, shot.step_limit)
+  needed = limit_needed(swaps, stock, shot)
   var found = List<Sequence>()
   for style in Style.all {
-    ids = furthest(swaps, stock, shot, style, avoid: found.flat_map(sequence => sequence.ids))
+    invariant every at, sequence in found {
+      steps_within(faces, sequence.ids, if at == 0 { needed } else { needed + limit_notch })
+    }
+
+    // At the tightest limit there's often only one way, so the later styles get a notch of room.
+    limit = if found.is_empty() { needed } else { min(needed + limit_notch, shot.step_limit) }
+    avoid = found.flat_map(sequence => sequence.ids)
+    ids = furthest(swaps.within(limit), stock, shot.with_step_limit(limit), style, avoid: avoid)
     if not is_whole(shot, ids) { break }
     if not found.any(sequence => sequence.ids == ids) { found.push(Sequence { style, ids }) }
   }
@@ -53,7 +75,40 @@ pub fn sequences(faces: [Face], stock: Stock, shot: Shot) -> List<Sequence> {
   found
 }
 
+// The lowest notch at which the shot has a sequence, or its own limit if no lower one will do. Left
+// to itself, a route would use any room that it's given to cut a corner with one large step.
+fn limit_needed(swaps: Swaps, stock: Stock, shot: Shot) -> StepLimit {
+  require shot.start < swaps.faces.size and shot.end < swaps.faces.size
+  require swaps.limit == shot.step_limit
+  claim result <= shot.step_limit
+  claim result == shot.step_limit or any ids: List<Int> {
+    keeps_rules(swaps.faces, stock, shot.with_step_limit(result), ids)
+  }
+
+  claim every ids: List<Int> {
+    every limit: StepLimit {
+      if limit % limit_notch == 0
+          and keeps_rules(swaps.faces, stock, shot, ids)
+          and steps_within(swaps.faces, ids, limit) {
+        result <= limit
+      }
+    }
+  }
+
+  lower_notches = (shot.step_limit - tightest_limit).ceil_div(limit_notch)
+  too_tight = lower_notches.partition_point(notch => {
+    limit = tightest_limit + notch * limit_notch
+    not is_possible(swaps.within(limit), stock, shot.with_step_limit(limit))
+  })
+
+  min(tightest_limit + too_tight * limit_notch, shot.step_limit)
+}
+
 pub fn is_possible(swaps: Swaps, stock: Stock, shot: Shot) -> Bool {
+  require shot.start < swaps.faces.size and shot.end < swaps.faces.size
+  require swaps.limit == shot.step_limit
+  claim result == any ids: List<Int> { keeps_rules(swaps.faces, stock, shot, ids) }
+
   is_whole(shot, furthest(swaps, stock, shot))
 }
 

@@ -50,6 +50,8 @@ pub fn Shot.with_frames(self, frames: FrameCount) -> Shot {
   Shot { ..self, frames }
 }
 
+pub fn Shot.with_step_limit(self, step_limit: StepLimit) -> Shot { Shot { ..self, step_limit } }
+
 // The same shot played backward. A mouth that's past the end stays where it is.
 pub fn Shot.reversed(self) -> Shot {
   claim (result.start, result.end) == (@end, @start)

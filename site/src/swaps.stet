@@ -14,11 +14,25 @@ pub type Swaps {
       is_linked(@links, from, to) == (step(@faces[from].pose, @faces[to].pose) <= @limit)
     }
   }
+  claim every to, ways_in in @links {
+    every link in ways_in {
+      0 <= link.from < @faces.size and link.length == step(@faces[link.from].pose, @faces[to].pose)
+    }
+  }
 
 pub fn Swaps.new(faces: [Face], limit: Int) -> Swaps {
   claim result.faces == faces and result.limit == limit
 
   Swaps { faces, limit, links: faces.map(to => ways_into(to, faces, limit)) }
+}
+
+// The same library under a tighter limit, which is much quicker than measuring it again.
+pub fn Swaps.within(self, limit: Int) -> Swaps {
+  require limit <= @limit
+  claim result.faces == @faces and result.limit == limit
+
+  links = @links.map(ways_in => ways_in.filter(link => link.length <= limit))
+  Swaps { faces: @faces, limit, links }
 }
 
 fn ways_into(to: Face, faces: [Face], limit: Int) -> List<Link> {
