@@ -9,9 +9,6 @@ import ./shot { Frame, Shot }
 import ./stock { FilmSet, Stock }
 import ./swaps { Swaps }
 
-// It outweighs every other toll, so the route ends on the face that leaves the smallest gap.
-const gap_toll = 10_000_000
-
 pub type Blockage =
   // The starting or the ending face is on another set.
   | face_out(frame: Frame, id: Int, set: FilmSet)
@@ -112,22 +109,17 @@ fn gap_in(
   claim if result is some(gap) { gap.lead_in.size == frame }
 
   faces = swaps.faces
-  var stages = search.stages(faces, stock, shot, paints, aims)
-  targets = faces.filter(face => stages[frame].tolls[face.id] is not none)
-  stages.truncate(frame)
-  for id, face in faces {
-    toll = stages[frame - 1].tolls[id] else continue
-    stages[frame - 1].tolls[id] =
-      toll + gap_toll * step(face.pose, (try closest(targets, face)).pose)
-  }
-
-  lead_in = route.best_route(swaps.links, stages).nodes
+  stages = search.stages(faces, stock, shot, paints, aims)
+  targets = List.filled_by(faces.size, id => id).filter(id => stages[frame].tolls[id] is not none)
+  if targets.is_empty() { return none }
+  nearest = faces.map(face => closest(faces, targets, face))
+  distances = List.filled_by(faces.size, id => step(faces[id].pose, faces[nearest[id]].pose))
+  lead_in = route.best_route_toward(swaps.links, stages[..frame], distances).nodes
   if lead_in.size != frame { return none }
-  last = faces[lead_in[frame - 1]]
-  next = try closest(targets, last)
-  Gap { lead_in, next: next.id, size: step(last.pose, next.pose) }
+  last = lead_in[frame - 1]
+  Gap { lead_in, next: nearest[last], size: distances[last] }
 }
 
-fn closest(targets: [Face], face: Face) -> Face? {
-  targets.min_by(target => step(face.pose, target.pose))
+fn closest(faces: [Face], targets: [Int], face: Face) -> Int {
+  targets.min_by(id => step(face.pose, faces[id].pose)) else panic("there's a target")
 }

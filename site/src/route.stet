@@ -40,7 +40,35 @@ pub fn best_route(links: [List<Link>], stages: [Stage]) -> Route {
     if is_route(links, stages, other) { other.size <= result.nodes.size }
   }
 
-  trace_back(sweep(links, stages))
+  best_route_toward(links, stages, List.filled(links.size, 0))
+}
+
+// As `best_route`, but ending near a goal comes before being cheap. Each node has its distance.
+pub fn best_route_toward(links: [List<Link>], stages: [Stage], distances: [Int]) -> Route {
+  proved require every stage in stages { stage.tolls.size == links.size }
+  proved require distances.size == links.size
+  claim is_route(links, stages, result.nodes)
+  claim every other: List<Int> {
+    if is_route(links, stages, other) { other.size <= result.nodes.size }
+  }
+
+  claim every other: List<Int> {
+    if is_route(links, stages, other) and other.size > 0 and other.size == result.nodes.size {
+      distances[result.nodes[other.size - 1]] <= distances[other[other.size - 1]]
+    }
+  }
+
+  reached = sweep(links, stages)
+  last = reached.last() else return Route { nodes: [], cost: 0 }
+  prove every other: List<Int> {
+    if is_route(links, stages, other) and other.size == reached.size {
+      is_reached(last, other[other.size - 1])
+    }
+  } by {
+    routes_are_reached(links, stages, reached, other, reached.size - 1)
+  }
+
+  trace_back(reached, best_node(last, distances))
 }
 
 // The cheapest way to reach a node: its whole cost, and the node that it comes from.
@@ -110,17 +138,18 @@ fn arrive(before: [Arrival?], ways_in: [Link], stride: Int, toll: Int) -> Arriva
   best
 }
 
-fn trace_back(reached: [List<Arrival?>]) -> Route {
-  claim result.nodes.size == reached.size
+fn trace_back(reached: [List<Arrival?>], end: Int) -> Route {
+  require reached.size > 0
+  claim result.nodes.size == reached.size and result.nodes[reached.size - 1] == end
   claim every at, node in result.nodes {
     is_reached(reached[at], node) and if at > 0 { reached[at][node]?.from == result.nodes[at - 1] }
   }
 
-  last = reached.last() else return Route { nodes: [], cost: 0 }
-  var node = cheapest_node(last)
-  cost = last[node]?.cost else panic("the cheapest node was reached")
+  var node = end
+  cost = reached[reached.size - 1][end]?.cost else panic("the last node was reached")
   var nodes = List.filled(reached.size, 0)
   for at in reverse 0..reached.size {
+    invariant if at == reached.size { node == end } else { nodes[reached.size - 1] == end }
     invariant every done in at..reached.size {
       is_reached(reached[done], nodes[done])
         and reached[done][nodes[done]]?.from == if done == at { node } else { nodes[done - 1] }
@@ -133,7 +162,15 @@ fn trace_back(reached: [List<Arrival?>]) -> Route {
   Route { nodes, cost }
 }
 
-fn cheapest_node(arrivals: [Arrival?]) -> Int {
-  arrivals.find_min_by(arrival => (arrival is none, arrival?.cost else 0))
-    else panic("a stage that was reached has a node")
+// Of the nodes that were reached, the cheapest of those with the least distance.
+fn best_node(arrivals: [Arrival?], distances: [Int]) -> Int {
+  claim every node, arrival in arrivals {
+    arrival is none or (is_reached(arrivals, result) and distances[result] <= distances[node])
+  }
+
+  ranks = List.filled_by(arrivals.size, node => {
+    (arrivals[node] is none, distances[node], arrivals[node]?.cost else 0)
+  })
+
+  ranks.find_min_by(rank => rank) else panic("a stage that was reached has a node")
 }

@@ -33,6 +33,7 @@ fn cost_of(roads: Roads, stops: [Stop], route: [Int]) -> Int? {
 test "the best route is as long and as cheap as any that trying them all finds" (
   roads: Roads,
   stops: [Stop; 4],
+  distances: [Small; node_count],
 ) {
   var routes: List<List<Int>> = [[]]
   for _ in stops {
@@ -51,6 +52,12 @@ test "the best route is as long and as cheap as any that trying them all finds" 
   expect found.nodes.size == routes[0].size
   expect cost_of(roads, stops, found.nodes) == found.cost
   expect found.cost == routes.filter_map(it => cost_of(roads, stops, it)).min()
+
+  nearest = best_route_toward(roads.links(), stages, distances.map(n => Int(n)))
+  rank =
+    routes.filter_map(it => (Int(distances[try it.last()]), try cost_of(roads, stops, it))).min()
+  expect routes.has(nearest.nodes)
+  expect nearest.nodes.last().map(node => (Int(distances[node]), nearest.cost)) == rank
 }
 
 expect best_route([], []).nodes.is_empty()
