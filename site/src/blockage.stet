@@ -3,11 +3,13 @@ import ./face { Face, Mouth, step }
 import ./guide { Aim }
 import ./palette { Palette }
 import ./route
-import ./rules { keeps_rules, keeps_rules_so_far }
+import ./rules { keeps_rules, keeps_rules_so_far, may_come_next }
 import ./search
 import ./shot { Frame, Shot }
 import ./stock { FilmSet, Stock }
 import ./swaps { Swaps }
+
+part proofs/blockage
 
 pub type Blockage =
   // The starting or the ending face is on another set.
@@ -45,13 +47,78 @@ pub fn Blockage.face_on(self, frame: Int, shot: Shot) -> Int? {
   if frame == 0 { shot.start } else if frame == shot.frames - 1 { shot.end } else { none }
 }
 
+// What each kind of blockage tells the animator about her shot.
+pub spec fn is_true_of(blockage: Blockage, faces: [Face], stock: Stock, shot: Shot) -> Bool {
+  last = shot.frames - 1
+  match blockage {
+    :face_out(frame, id, set) => ((frame == 0 and id == shot.start)
+        or (frame == last and id == shot.end))
+      and stock.out_on(id) == set
+    :ends_clash => stock.clashes(faces[shot.start].batch, faces[shot.end].batch)
+    :mouth_past_end(frame, mouth) => frame > last and shot.mouths.get(frame) == mouth
+    :wrong_mouth(frame, mouth) => shot.mouths.get(frame) == mouth
+      and ((frame == 0 and faces[shot.start].pose.mouth() != mouth)
+        or (frame == last and faces[shot.end].pose.mouth() != mouth))
+    :no_such_mouth(frame, mouth) => 0 < frame < last
+      and shot.mouths.get(frame) == mouth
+      and is_first_unfilled(faces, stock, shot, frame)
+      and has_no_face(faces, stock, shot, frame)
+    :gap(gap) => is_first_unfilled(faces, stock, shot, gap.lead_in.size)
+      and is_real(gap, faces, stock, shot)
+      and gap.size > shot.step_limit
+      and is_smallest(gap, faces, stock, shot)
+      // The page says that the swap is to the ending face, or to a required mouth.
+      and (gap.lead_in.size == last or shot.mouth_on(gap.lead_in.size) is not none)
+  }
+}
+
+// The frames before this one can all be filled, but no way of filling them goes any further.
+pub spec fn is_first_unfilled(faces: [Face], stock: Stock, shot: Shot, frame: Int) -> Bool {
+  (any ids: List<Int> {
+    keeps_rules_so_far(faces, stock, shot, ids) and ids.size == frame
+  })
+    and every ids: List<Int> {
+      if keeps_rules_so_far(faces, stock, shot, ids) { ids.size <= frame }
+    }
+}
+
+// However the frames before it are filled, no face may go on this one, even by a step of any size.
+pub spec fn has_no_face(faces: [Face], stock: Stock, shot: Shot, frame: Int) -> Bool {
+  every ids: List<Int> {
+    every next in 0..faces.size {
+      if keeps_rules_so_far(faces, stock, shot, ids) and ids.size == frame {
+        not may_come_next(faces, stock, shot, ids, next)
+      }
+    }
+  }
+}
+
+// The gap's faces keep every rule but the limit on its own swap, whose size it gives.
+pub spec fn is_real(gap: Gap, faces: [Face], stock: Stock, shot: Shot) -> Bool {
+  keeps_rules_so_far(faces, stock, shot, gap.lead_in)
+    and may_come_next(faces, stock, shot, gap.lead_in, gap.next)
+    and gap.size == step(faces[gap.lead_in[gap.lead_in.size - 1]].pose, faces[gap.next].pose)
+}
+
+// No other choice of faces gets onto the gap's frame by a smaller swap.
+pub spec fn is_smallest(gap: Gap, faces: [Face], stock: Stock, shot: Shot) -> Bool {
+  every ids: List<Int> {
+    every next in 0..faces.size {
+      if keeps_rules_so_far(faces, stock, shot, ids)
+          and ids.size == gap.lead_in.size
+          and may_come_next(faces, stock, shot, ids, next) {
+        gap.size <= step(faces[ids[ids.size - 1]].pose, faces[next].pose)
+      }
+    }
+  }
+}
+
 // This is none if the shot has a sequence.
 pub fn find(faces: [Face], stock: Stock, shot: Shot) -> Blockage? {
   require shot.start < faces.size and shot.end < faces.size
 
-  claim if result is none {
-    any ids: List<Int> { keeps_rules(faces, stock, shot, ids) }
-  }
+  claim (result is none) == any ids: List<Int> { keeps_rules(faces, stock, shot, ids) }
+  claim if result is some(blockage) { is_true_of(blockage, faces, stock, shot) }
 
   // Nothing that keeps the rules gets across the step that's shown as blocking.
   claim if result is some(:gap(gap)) {
@@ -62,9 +129,20 @@ pub fn find(faces: [Face], stock: Stock, shot: Shot) -> Blockage? {
 
   if in_the_request(faces, stock, shot) is some(blockage) { return blockage }
   swaps = Swaps(faces, shot.step_limit)
-  frame = search.furthest(swaps, stock, shot).size
+  opening = search.furthest(swaps, stock, shot)
+  frame = opening.size
   if frame == shot.frames { return none }
-  if smallest_gap(swaps, stock, shot, frame) is some(gap) { return :gap(gap) }
+  prove keeps_rules_so_far(faces, stock, shot, [shot.start])
+  prove frame > 0 and is_first_unfilled(faces, stock, shot, frame)
+  prove if frame == shot.frames - 1 { may_come_next(faces, stock, shot, opening, shot.end) }
+  prove frame == shot.frames - 1 or shot.mouth_on(frame) is not none by {
+    a_small_swap_gets_further(faces, stock, shot, opening, opening[frame - 1])
+  }
+
+  if smallest_gap(swaps, stock, shot, frame) is some(gap) {
+    proof a_small_swap_gets_further(faces, stock, shot, gap.lead_in, gap.next)
+    return :gap(gap)
+  }
 
   // A frame that's free can always hold the face before it, and the ending face was checked above.
   :no_such_mouth(frame, shot.mouth_on(frame) else panic("a free frame is never blocked"))
@@ -72,9 +150,21 @@ pub fn find(faces: [Face], stock: Stock, shot: Shot) -> Blockage? {
 
 // The blockages that need no search, and that no choice of in-betweens would get round.
 fn in_the_request(faces: [Face], stock: Stock, shot: Shot) -> Blockage? {
-  claim result is not some(:gap(_))
+  require shot.start < faces.size and shot.end < faces.size
+  claim result is not some(:gap(_) | :no_such_mouth(_, _))
+  claim if result is some(blockage) { is_true_of(blockage, faces, stock, shot) }
   claim if result is none {
-    every frame, _ in shot.mouths { frame < shot.frames }
+    every frame, mouth in shot.mouths {
+      frame < shot.frames
+        and (if frame == 0 { faces[shot.start].pose.mouth() == mouth })
+        and (if frame == shot.frames - 1 { faces[shot.end].pose.mouth() == mouth })
+    }
+  }
+
+  claim if result is none {
+    not stock.is_out(shot.start)
+      and not stock.is_out(shot.end)
+      and not stock.clashes(faces[shot.start].batch, faces[shot.end].batch)
   }
 
   for (frame, id) in [(0, shot.start), (shot.frames - 1, shot.end)] {
@@ -89,13 +179,36 @@ fn in_the_request(faces: [Face], stock: Stock, shot: Shot) -> Blockage? {
 }
 
 fn smallest_gap(swaps: Swaps, stock: Stock, shot: Shot, frame: Int) -> Gap? {
-  claim if result is some(gap) { gap.lead_in.size == frame }
+  require shot.start < swaps.faces.size and shot.end < swaps.faces.size
+  require swaps.limit == shot.step_limit and 0 < frame < shot.frames
+  claim if result is some(gap) {
+    gap.lead_in.size == frame
+      and is_real(gap, swaps.faces, stock, shot)
+      and is_smallest(gap, swaps.faces, stock, shot)
+  } else {
+    has_no_face(swaps.faces, stock, shot, frame)
+  }
 
   (start, end) = (swaps.faces[shot.start], swaps.faces[shot.end])
   aims = guide.aims(shot, start.pose, end.pose, :together)
-  gaps = search.palettes(stock, end)
-    .filter_map(paints => gap_in(paints, swaps, stock, shot, aims, frame))
-  gaps.min_by(gap => gap.size)
+  choices = search.palettes(stock, end)
+  var smallest: Gap? = none
+  for at, paints in choices {
+    invariant if smallest is some(gap) {
+      gap.lead_in.size == frame and is_real(gap, swaps.faces, stock, shot)
+    }
+
+    invariant every done in choices[..at] {
+      is_unbeaten(smallest?.size, done, swaps, stock, shot, frame)
+    }
+
+    gap = gap_in(paints, swaps, stock, shot, aims, frame) else continue
+    if smallest is some(earlier) and earlier.size <= gap.size { continue }
+    smallest = gap
+  }
+
+  proof unbeaten_in_every_palette(smallest?.size, choices, swaps, stock, shot, frame)
+  smallest
 }
 
 fn gap_in(
@@ -106,20 +219,44 @@ fn gap_in(
   aims: [Aim],
   frame: Int,
 ) -> Gap? {
-  claim if result is some(gap) { gap.lead_in.size == frame }
+  require shot.end < swaps.faces.size and swaps.limit == shot.step_limit and 0 < frame < shot.frames
+  proved require palette.is_matched(paints, stock)
+    and palette.has(paints, swaps.faces[shot.end].batch)
+  claim if result is some(gap) {
+    gap.lead_in.size == frame and is_real(gap, swaps.faces, stock, shot)
+  }
+
+  claim is_unbeaten(result?.size, paints, swaps, stock, shot, frame)
 
   faces = swaps.faces
   stages = search.stages(faces, stock, shot, paints, aims)
   targets = List.filled_by(faces.size, id => id).filter(id => stages[frame].tolls[id] is not none)
+  prove every id in 0..faces.size {
+    targets.has(id) == search.fits(faces, stock, shot, paints, frame, id)
+  }
+
   if targets.is_empty() { return none }
   nearest = faces.map(face => closest(faces, targets, face))
   distances = List.filled_by(faces.size, id => step(faces[id].pose, faces[nearest[id]].pose))
   lead_in = route.best_route_toward(swaps.links, stages[..frame], distances).nodes
+  prove every ids: List<Int> {
+    if ids.size <= frame {
+      route.is_route(swaps.links, stages[..frame], ids)
+        == search.is_opening(swaps, stock, shot, paints, ids)
+    }
+  }
+
   if lead_in.size != frame { return none }
+  proof search.openings_keep_rules(swaps, stock, shot, paints, lead_in)
   last = lead_in[frame - 1]
   Gap { lead_in, next: nearest[last], size: distances[last] }
 }
 
 fn closest(faces: [Face], targets: [Int], face: Face) -> Int {
+  claim targets.has(result)
+  claim every id in targets {
+    step(face.pose, faces[result].pose) <= step(face.pose, faces[id].pose)
+  }
+
   targets.min_by(id => step(face.pose, faces[id].pose)) else panic("there's a target")
 }

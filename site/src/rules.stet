@@ -28,6 +28,19 @@ pub spec fn keeps_rules_so_far(faces: [Face], stock: Stock, shot: Shot, ids: [In
     and steps_within(faces, ids, shot.step_limit)
 }
 
+// Whether a face could go on the frame after these, if the size of that step didn't matter.
+pub spec fn may_come_next(faces: [Face], stock: Stock, shot: Shot, ids: [Int], next: Int) -> Bool {
+  0 <= next < faces.size
+    and 0 < ids.size < shot.frames
+    and (if ids.size == shot.frames - 1 { next == shot.end })
+    and (every frame, mouth in shot.mouths {
+      if frame == ids.size { faces[next].pose.mouth() == mouth }
+    })
+    and not stock.is_out(next)
+    and not stock.clashes(faces[next].batch, faces[shot.end].batch)
+    and (every id in ids { not stock.clashes(faces[next].batch, faces[id].batch) })
+}
+
 pub spec fn steps_within(faces: [Face], ids: [Int], limit: Int) -> Bool {
   every frame in 1..ids.size {
     step(faces[ids[frame - 1]].pose, faces[ids[frame]].pose) <= limit

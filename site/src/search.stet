@@ -196,7 +196,7 @@ pub fn stages(
 }
 
 // Whether a face may go on a frame, whatever is on the frames beside it.
-fn fits(faces: [Face], stock: Stock, shot: Shot, paints: Palette, frame: Int, id: Int) -> Bool {
+pub fn fits(faces: [Face], stock: Stock, shot: Shot, paints: Palette, frame: Int, id: Int) -> Bool {
   if frame == 0 and id != shot.start { return false }
   if frame == shot.frames - 1 and id != shot.end { return false }
   if shot.mouth_on(frame) is some(mouth) and faces[id].pose.mouth() != mouth { return false }

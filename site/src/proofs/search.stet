@@ -3,7 +3,7 @@
 part of search
 
 // Whether the stages are open to just the faces that fit each frame.
-spec fn describes(
+pub spec fn describes(
   frames: [Stage],
   faces: [Face],
   stock: Stock,
@@ -18,7 +18,13 @@ spec fn describes(
 }
 
 // Whether these could be a sequence's first frames, in the given paints.
-spec fn is_opening(swaps: Swaps, stock: Stock, shot: Shot, paints: Palette, ids: [Int]) -> Bool {
+pub spec fn is_opening(
+  swaps: Swaps,
+  stock: Stock,
+  shot: Shot,
+  paints: Palette,
+  ids: [Int],
+) -> Bool {
   ids.size <= shot.frames
     and (every id in ids { 0 <= id < swaps.faces.size })
     and (every frame, id in ids { fits(swaps.faces, stock, shot, paints, frame, id) })
@@ -27,7 +33,7 @@ spec fn is_opening(swaps: Swaps, stock: Stock, shot: Shot, paints: Palette, ids:
     })
 }
 
-spec fn leaves_none_out(choices: [Palette], stock: Stock, end: Face) -> Bool {
+pub spec fn leaves_none_out(choices: [Palette], stock: Stock, end: Face) -> Bool {
   every narrow: Palette {
     if palette.is_matched(narrow, stock) and palette.has(narrow, end.batch) {
       any wide in choices { palette.covers(wide, narrow) }
@@ -35,7 +41,13 @@ spec fn leaves_none_out(choices: [Palette], stock: Stock, end: Face) -> Bool {
   }
 }
 
-proof fn openings_keep_rules(swaps: Swaps, stock: Stock, shot: Shot, paints: Palette, ids: [Int]) {
+pub proof fn openings_keep_rules(
+  swaps: Swaps,
+  stock: Stock,
+  shot: Shot,
+  paints: Palette,
+  ids: [Int],
+) {
   require is_opening(swaps, stock, shot, paints, ids) and swaps.limit == shot.step_limit
   require shot.end < swaps.faces.size and palette.has(paints, swaps.faces[shot.end].batch)
   require palette.is_matched(paints, stock)
@@ -69,5 +81,34 @@ proof fn some_palette_serves(
   prove is_opening(swaps, stock, shot, used, ids)
   prove every wide in choices {
     if palette.covers(wide, used) { is_opening(swaps, stock, shot, wide, ids) }
+  }
+}
+
+// The same, for a palette that also has room for the face that comes next.
+pub proof fn some_palette_serves_with(
+  swaps: Swaps,
+  stock: Stock,
+  shot: Shot,
+  choices: [Palette],
+  ids: [Int],
+  next: Int,
+) {
+  require keeps_rules_so_far(swaps.faces, stock, shot, ids) and swaps.limit == shot.step_limit
+  require rules.may_come_next(swaps.faces, stock, shot, ids, next)
+  require leaves_none_out(choices, stock, swaps.faces[shot.end])
+  claim any paints in choices {
+    is_opening(swaps, stock, shot, paints, ids)
+      and fits(swaps.faces, stock, shot, paints, ids.size, next)
+  }
+
+  used = palette.added(paints_of(swaps.faces, swaps.faces[shot.end], ids), swaps.faces[next].batch)
+  prove palette.is_matched(used, stock)
+  prove is_opening(swaps, stock, shot, used, ids)
+  prove fits(swaps.faces, stock, shot, used, ids.size, next)
+  prove every wide in choices {
+    if palette.covers(wide, used) {
+      is_opening(swaps, stock, shot, wide, ids)
+        and fits(swaps.faces, stock, shot, wide, ids.size, next)
+    }
   }
 }

@@ -1,0 +1,57 @@
+// Why the gap that's found, over all of the palettes, is the smallest there is.
+part of blockage
+
+// Whether no swap onto a frame, in the given paints, is under this size. None allows no swap at
+// all.
+spec fn is_unbeaten(
+  size: Int?,
+  paints: Palette,
+  swaps: Swaps,
+  stock: Stock,
+  shot: Shot,
+  frame: Int,
+) -> Bool {
+  every ids: List<Int> {
+    every next in 0..swaps.faces.size {
+      if search.is_opening(swaps, stock, shot, paints, ids)
+          and ids.size == frame
+          and search.fits(swaps.faces, stock, shot, paints, frame, next) {
+        size is some(least)
+          and least <= step(swaps.faces[ids[frame - 1]].pose, swaps.faces[next].pose)
+      }
+    }
+  }
+}
+
+proof fn unbeaten_in_every_palette(
+  size: Int?,
+  choices: [Palette],
+  swaps: Swaps,
+  stock: Stock,
+  shot: Shot,
+  frame: Int,
+) {
+  require shot.end < swaps.faces.size and swaps.limit == shot.step_limit and frame > 0
+  require search.leaves_none_out(choices, stock, swaps.faces[shot.end])
+  require every paints in choices { is_unbeaten(size, paints, swaps, stock, shot, frame) }
+  claim every ids: List<Int> {
+    every next in 0..swaps.faces.size {
+      if keeps_rules_so_far(swaps.faces, stock, shot, ids)
+          and ids.size == frame
+          and may_come_next(swaps.faces, stock, shot, ids, next) {
+        size is some(least)
+          and least <= step(swaps.faces[ids[frame - 1]].pose, swaps.faces[next].pose)
+      }
+    }
+  } by {
+    search.some_palette_serves_with(swaps, stock, shot, choices, ids, next)
+  }
+}
+
+proof fn a_small_swap_gets_further(faces: [Face], stock: Stock, shot: Shot, ids: [Int], next: Int) {
+  require keeps_rules_so_far(faces, stock, shot, ids)
+  claim if may_come_next(faces, stock, shot, ids, next)
+      and step(faces[ids[ids.size - 1]].pose, faces[next].pose) <= shot.step_limit {
+    keeps_rules_so_far(faces, stock, shot, ids + [next])
+  }
+}
