@@ -4,17 +4,17 @@ import widgets/menus
 import widgets/toasts
 import ./desk
 import ./expressions { name_of }
-import ./fetching
-import ./library { FaceId, box_count, id_at, shelf_of, slot_of, slots_per_box }
+import ./fetching { BoxToFetch, Pick }
+import ./library { box_count, slots_per_box }
 import ./puppet { Plate }
 import ./search { Sequence }
 import ./stock { destinations }
 import ./summary
 
 pub view FetchList(sequence: Sequence) {
-  live boxes = fetching.boxes(sequence.ids)
+  live boxes = fetching.errand(sequence.ids)
   live ticked =
-    @boxes.filter(box => fetching.faces_in(box, sequence.ids).all(id => desk.fetched.has(id)))
+    @boxes.filter(box => box.picks.all(pick => desk.fetched.has(pick.id))).map(box => box.number)
 
   <section class="panel fetch-list" aria-labelledby="fetch-title">
     <header>
@@ -33,10 +33,10 @@ pub view FetchList(sequence: Sequence) {
       </div>
     </header>
     <div class="errand">
-      <Wall wanted={@boxes} ticked={@ticked}/>
+      <Wall wanted={@boxes.map(box => box.number)} ticked={@ticked}/>
       <ul class="boxes" tabindex="-1">
         for box in @boxes {
-          <BoxCard box={box} ids={sequence.ids} is_ticked={@ticked.has(box)}/>
+          <BoxCard box={box} is_ticked={@ticked.has(box.number)}/>
         }
       </ul>
     </div>
@@ -64,42 +64,44 @@ view Wall(wanted: [Int], ticked: [Int]) {
   </figure>
 }
 
-view BoxCard(box: Int, ids: [Int], is_ticked: Bool) {
-  live wanted = fetching.faces_in(box, ids)
-
+view BoxCard(box: BoxToFetch, is_ticked: Bool) {
   <li class="box" class.ticked={is_ticked}>
     <div class="lid">
       <label>
         <input
           type="checkbox"
-          aria-label="Box {box} fetched"
+          aria-label="Box {box.number} fetched"
           checked={is_ticked}
-          on.change={desk.set_fetched(@wanted, checked)}
+          on.change={desk.set_fetched(box.picks.map(pick => pick.id), checked)}
         />
-        <span><b>"Box {box}"</b> <small>"Shelf {shelf_of(box)}"</small></span>
+        <span><b>"Box {box.number}"</b> <small>"Shelf {box.shelf}"</small></span>
       </label>
       <div class="tray" aria-hidden="true">
-        for slot in 1..=slots_per_box { <i class.wanted={@wanted.has(id_at(box, slot))}></i> }
+        for slot in 1..=slots_per_box {
+          <i class.wanted={box.picks.any(pick => pick.slot == slot)}></i>
+        }
       </div>
     </div>
-    for id in @wanted { <Pick id={id} frames={fetching.frames_of(id, ids)}/> }
+    for pick in box.picks { <PickRow pick={pick}/> }
   </li>
 }
 
-view Pick(id: FaceId, frames: Str) {
-  face = library.faces[id]
+view PickRow(pick: Pick) {
+  face = library.faces[pick.id]
 
   <div class="pick">
     <Plate pose={face.pose} batch={face.batch}/>
-    <span><b>"Slot {slot_of(id)}"</b> <small>"{face.batch.label} · {frames}"</small></span>
+    <span>
+      <b>"Slot {pick.slot}"</b> <small>"{face.batch.label} · {pick.frames_in_words()}"</small>
+    </span>
     <menus.Menu
       class="icon small ghost tools"
-      aria-label="{library.code(id)} isn't there"
+      aria-label="{library.code(pick.id)} isn't there"
       data-tip="Not in its slot?"
     >
       view label() { <Icon name={icons.search_x}/> }
       for set in destinations {
-        <menus.MenuItem on.click={desk.move_faces([id], set)}>
+        <menus.MenuItem on.click={desk.move_faces([pick.id], set)}>
           "It's out on the {set.label}"
         </menus.MenuItem>
       }

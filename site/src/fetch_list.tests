@@ -96,3 +96,16 @@ test "the list says which sequence it's for, and each face's paint" {
     expect tab.texts(css(".pick small")).has("{face.batch.label} · frame {frame + 1}")
   }
 }
+
+test "a face that's held is listed once, with all of its frames" {
+  tab = open_tab("/")
+  tab.type("Frames", "16")
+  codes = strip_codes(tab)
+  expected = Set.of(codes).keys().sorted().map(code => {
+    frames = List.filled_by(16, at => at + 1).filter(frame => codes[frame - 1] == code)
+    noun = if frames.size > 1 { "frames" } else { "frame" }
+    "{reading.face_coded(code).batch.label} · {noun} {frames.map(frame => "{frame}").join(", ")}"
+  })
+
+  expect expected.size < 16 and tab.texts(css(".pick small")) == expected
+}
