@@ -2,6 +2,7 @@
 import ./blockage { Blockage }
 import ./face { Face, Mouth, step }
 import ./library { FaceId }
+import ./rules { keeps_rules }
 import ./search
 import ./shot { Frame, FrameCount, Shot, StepLimit, limit_notch, loosest_limit, most_frames }
 import ./stock { Stock }
@@ -21,6 +22,23 @@ pub type Change =
   | end_on(FaceId)
 
 pub fn Change.applied_to(self, shot: Shot) -> Shot {
+  // A change does what its button says, and leaves the rest of the shot alone.
+  claim result.start == if self is :start_on(id) { id } else { shot.start }
+  claim result.end == if self is :end_on(id) { id } else { shot.end }
+  claim if self is :retime(frames, step_limit) {
+    result.frames == frames and result.step_limit == step_limit
+  } else {
+    result.frames == shot.frames and result.step_limit == shot.step_limit
+  }
+
+  claim every frame: Frame {
+    result.mouths.get(frame) == match self {
+      :move_mouth(_, to, mouth) if to == frame => some(mouth)
+      :move_mouth(from, _, _) | :drop_mouth(from, _) if from == frame => none
+      else => shot.mouths.get(frame)
+    }
+  }
+
   var changed = shot
   match self {
     :retime(frames, step_limit) => (changed.frames, changed.step_limit) = (frames, step_limit)
@@ -43,6 +61,13 @@ pub data Advice {
 }
 
 pub fn advise(faces: [Face], stock: Stock, shot: Shot, blocked: Blockage) -> Advice {
+  claim if result.is_enough { not result.changes.is_empty() }
+  claim every change in result.changes {
+    has_sequence(faces, stock, change.applied_to(shot)) == result.is_enough
+  }
+
+  claim every change in result.changes { spares_other_mouths(change, shot) }
+
   swaps = Swaps(faces, shot.step_limit)
   direct = direct_changes(faces, stock, shot, blocked)
   var changes = List<Change>()
@@ -56,7 +81,25 @@ pub fn advise(faces: [Face], stock: Stock, shot: Shot, blocked: Blockage) -> Adv
   Advice { changes, is_enough: true }
 }
 
+pub spec fn has_sequence(faces: [Face], stock: Stock, shot: Shot) -> Bool {
+  any ids: List<Int> { keeps_rules(faces, stock, shot, ids) }
+}
+
+// A mouth that's moved or dropped is the one that's named, and it doesn't land on or cross another.
+pub spec fn spares_other_mouths(change: Change, shot: Shot) -> Bool {
+  match change {
+    :drop_mouth(frame, mouth) => shot.mouths.get(frame) == mouth
+    :move_mouth(from, to, mouth) => shot.mouths.get(from) == mouth
+      and every other, _ in shot.mouths {
+        other == from or (other < from and other < to) or (other > from and other > to)
+      }
+    else => true
+  }
+}
+
 fn works(change: Change, swaps: Swaps, stock: Stock, shot: Shot) -> Bool {
+  claim result == has_sequence(swaps.faces, stock, change.applied_to(shot))
+
   changed = change.applied_to(shot)
   if changed.step_limit == swaps.limit { return search.is_possible(swaps, stock, changed) }
   search.is_possible(Swaps(swaps.faces, changed.step_limit), stock, changed)
@@ -64,6 +107,8 @@ fn works(change: Change, swaps: Swaps, stock: Stock, shot: Shot) -> Bool {
 
 // The changes that remove whatever is in the way.
 fn direct_changes(faces: [Face], stock: Stock, shot: Shot, blocked: Blockage) -> List<Change> {
+  claim every change in result { spares_other_mouths(change, shot) }
+
   (start, end) = (faces[shot.start], faces[shot.end])
   new_start = lookalike(faces, stock, start, beside: end).map(id => Change.start_on(id))
   new_end = lookalike(faces, stock, end, beside: start).map(id => Change.end_on(id))
@@ -98,6 +143,10 @@ fn mouth_to_blame(shot: Shot, blocked_frame: Int) -> (Frame, Mouth)? {
 }
 
 fn nudged_mouth(swaps: Swaps, stock: Stock, shot: Shot, blocked_frame: Int) -> Change? {
+  claim if result is some(change) {
+    has_sequence(swaps.faces, stock, change.applied_to(shot)) and spares_other_mouths(change, shot)
+  }
+
   (from, mouth) = try mouth_to_blame(shot, blocked_frame)
   for nudge in nudges {
     to = Frame.of(from + nudge) else continue
@@ -116,6 +165,10 @@ fn nudged_mouth(swaps: Swaps, stock: Stock, shot: Shot, blocked_frame: Int) -> C
 
 // The fewest frames that would do, and the smallest steps, or failing those a change to both.
 fn retimings(swaps: Swaps, stock: Stock, shot: Shot) -> List<Change> {
+  claim every change in result {
+    change is :retime(_, _) and has_sequence(swaps.faces, stock, change.applied_to(shot))
+  }
+
   looser = List.filled_by((loosest_limit - shot.step_limit).ceil_div(limit_notch), n => {
     Change.retime(shot.frames, min(shot.step_limit + (n + 1) * limit_notch, loosest_limit))
   })
@@ -140,5 +193,9 @@ fn longer(shot: Shot, limit: StepLimit) -> List<Change> {
 
 // More room never hurts, since a face can be held. So the list can be searched by halves.
 fn first_that_works(by_room: [Change], swaps: Swaps, stock: Stock, shot: Shot) -> Change? {
+  claim if result is some(change) {
+    by_room.has(change) and has_sequence(swaps.faces, stock, change.applied_to(shot))
+  }
+
   by_room.get(by_room.partition_point(change => not works(change, swaps, stock, shot)))
 }
