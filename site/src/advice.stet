@@ -61,6 +61,10 @@ pub data Advice {
 }
 
 pub fn advise(faces: [Face], stock: Stock, shot: Shot, blocked: Blockage) -> Advice {
+  require shot.start < faces.size and shot.end < faces.size
+  require every at, face in faces { face.id == at }
+  claim never panics
+  claim terminates
   claim if result.is_enough { not result.changes.is_empty() }
   claim every change in result.changes {
     has_sequence(faces, stock, change.applied_to(shot)) == result.is_enough

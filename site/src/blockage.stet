@@ -117,6 +117,8 @@ pub spec fn is_smallest(gap: Gap, faces: [Face], stock: Stock, shot: Shot) -> Bo
 pub fn find(faces: [Face], stock: Stock, shot: Shot) -> Blockage? {
   require shot.start < faces.size and shot.end < faces.size
 
+  claim never panics
+  claim terminates
   claim (result is none) == any ids: List<Int> { keeps_rules(faces, stock, shot, ids) }
   claim if result is some(blockage) { is_true_of(blockage, faces, stock, shot) }
 
@@ -220,6 +222,8 @@ fn gap_in(
   frame: Int,
 ) -> Gap? {
   require shot.end < swaps.faces.size and swaps.limit == shot.step_limit and 0 < frame < shot.frames
+  require aims.size == shot.frames
+  claim never panics
   proved require palette.is_matched(paints, stock)
     and palette.has(paints, swaps.faces[shot.end].batch)
   claim if result is some(gap) {

@@ -10,6 +10,7 @@ pub data Pick { key id: Int, slot: Int, frames: List<Int> }
 // slots. A face that's on several frames is fetched once.
 pub fn errand(ids: [Int]) -> List<BoxToFetch> {
   require every id in ids { id >= 0 }
+  claim never panics
 
   // Each box is listed once, on the shelf where it stands, and is worth taking down.
   claim every later, box in result {

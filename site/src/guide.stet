@@ -2,6 +2,7 @@
 // to it as the library allows. A guide only ranks sequences, so it can't make one break a rule.
 import json { Json }
 import ./face { Mouth, Pose, step }
+import ./route { Length }
 import ./shot { Shot }
 
 const finest_stride = 16
@@ -17,11 +18,14 @@ Style is Json
 pub data Aim {
   pose: Pose,
   // The size that the swap into this frame has when the steps are even.
-  stride: Int,
+  stride: Length,
 }
 
 // An aim for each frame of the shot, whose faces have the poses `start` and `end`.
 pub fn aims(shot: Shot, start: Pose, end: Pose, style: Style) -> List<Aim> {
+  claim never panics
+  claim result.size == shot.frames
+
   // Every style takes its strides from the plain one, so that all of them have even steps.
   plain = List.filled_by(shot.frames, frame => pose_on(frame, shot, start, end, 0.0))
   List.filled_by(shot.frames, frame => Aim {

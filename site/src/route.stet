@@ -1,14 +1,23 @@
 // Finds a way through a row of stages, stopping at one node in each. It knows nothing of faces.
 part proofs/route
 
+// These bounds are far above what a shot needs. They're what keeps a route's cost from overflowing.
+const most_stages = 1000
+const longest_link = 10_000
+const highest_toll = 100_000_000
+const dearest_stage = longest_link * longest_link + highest_toll
+
+pub type Length = Int where 0 <= it <= longest_link
+pub type Toll = Int where 0 <= it <= highest_toll
+
 // A way into a node from one in the stage before. Every stage has the same nodes and links.
-pub data Link { from: Int, length: Int }
+pub data Link { from: Int, length: Length }
 
 pub data Stage {
   // What it costs to stop at each node, which is none where that's forbidden.
-  tolls: List<Int?>,
+  tolls: List<Toll?>,
   // The ideal length for the link into this stage. A link costs the square of its difference.
-  stride: Int,
+  stride: Length,
 }
 
 pub data Route { nodes: List<Int>, cost: Int }
@@ -25,6 +34,15 @@ pub spec fn is_linked(links: [List<Link>], from: Int, to: Int) -> Bool {
   0 <= to < links.size and any link in links[to] { link.from == from }
 }
 
+// Whether the links and the stages are all about the same nodes.
+pub spec fn is_map(links: [List<Link>], stages: [Stage]) -> Bool {
+  stages.size <= most_stages
+    and (every stage in stages { stage.tolls.size == links.size })
+    and every ways_in in links {
+      every link in ways_in { 0 <= link.from < links.size }
+    }
+}
+
 // A route begins in the first stage, and may end before the last.
 pub spec fn is_route(links: [List<Link>], stages: [Stage], route: [Int]) -> Bool {
   route.size <= stages.size
@@ -34,7 +52,8 @@ pub spec fn is_route(links: [List<Link>], stages: [Stage], route: [Int]) -> Bool
 
 // The cheapest of the routes that get furthest.
 pub fn best_route(links: [List<Link>], stages: [Stage]) -> Route {
-  proved require every stage in stages { stage.tolls.size == links.size }
+  proved require is_map(links, stages)
+  claim never panics
   claim is_route(links, stages, result.nodes)
   claim every other: List<Int> {
     if is_route(links, stages, other) { other.size <= result.nodes.size }
@@ -45,8 +64,9 @@ pub fn best_route(links: [List<Link>], stages: [Stage]) -> Route {
 
 // As `best_route`, but ending near a goal comes before being cheap. Each node has its distance.
 pub fn best_route_toward(links: [List<Link>], stages: [Stage], distances: [Int]) -> Route {
-  proved require every stage in stages { stage.tolls.size == links.size }
+  proved require is_map(links, stages)
   proved require distances.size == links.size
+  claim never panics
   claim is_route(links, stages, result.nodes)
   claim every other: List<Int> {
     if is_route(links, stages, other) { other.size <= result.nodes.size }
@@ -76,8 +96,13 @@ data Arrival { cost: Int, from: Int }
 
 // The arrivals at each stage's nodes, up to the last stage that can be reached.
 fn sweep(links: [List<Link>], stages: [Stage]) -> List<List<Arrival?>> {
-  proved require every stage in stages { stage.tolls.size == links.size }
+  proved require is_map(links, stages)
+  claim never panics
   claim is_sweep(links, stages, result)
+  claim every arrivals in result {
+    any arrival in arrivals { arrival is not none }
+  }
+
   claim every route: List<Int> {
     if is_route(links, stages, route) { route.size <= result.size }
   }
@@ -86,6 +111,11 @@ fn sweep(links: [List<Link>], stages: [Stage]) -> List<List<Arrival?>> {
   for at, stage in stages {
     // So far, the nodes with arrivals are just the ones that some route gets to.
     invariant reached.size == at and is_sweep(links, stages, reached)
+    invariant every arrivals in reached {
+      any arrival in arrivals { arrival is not none }
+    }
+
+    invariant at == 0 or costs_within(reached[at - 1], at * dearest_stage)
 
     arrivals = if at == 0 { begin(stage) } else { advance(reached[at - 1], links, stage) }
     if arrivals.all(arrival => arrival is none) {
@@ -108,19 +138,34 @@ fn sweep(links: [List<Link>], stages: [Stage]) -> List<List<Arrival?>> {
 
 fn begin(stage: Stage) -> List<Arrival?> {
   claim result.size == stage.tolls.size and begins(stage, result)
+  claim costs_within(result, dearest_stage)
 
   stage.tolls.map(toll => toll.map(cost => Arrival { cost, from: 0 }))
 }
 
 fn advance(before: [Arrival?], links: [List<Link>], stage: Stage) -> List<Arrival?> {
+  proved require before.size == links.size and stage.tolls.size == links.size
+  proved require every ways_in in links {
+    every link in ways_in { 0 <= link.from < links.size }
+  }
+
+  proved require costs_within(before, most_stages * dearest_stage)
+  claim never panics
   claim result.size == links.size and follows(before, links, stage, result)
+  claim every arrival in result {
+    if arrival is some(way) { adds_one_stage(before, way) }
+  }
 
   List.filled_by(links.size, node => {
     arrive(before, links[node], stage.stride, try stage.tolls[node])
   })
 }
 
-fn arrive(before: [Arrival?], ways_in: [Link], stride: Int, toll: Int) -> Arrival? {
+fn arrive(before: [Arrival?], ways_in: [Link], stride: Length, toll: Toll) -> Arrival? {
+  proved require every link in ways_in { 0 <= link.from < before.size }
+  proved require costs_within(before, most_stages * dearest_stage)
+  claim never panics
+  claim if result is some(way) { adds_one_stage(before, way) }
   claim if result is some(way) {
     is_reached(before, way.from) and any link in ways_in { link.from == way.from }
   } else {
@@ -139,7 +184,15 @@ fn arrive(before: [Arrival?], ways_in: [Link], stride: Int, toll: Int) -> Arriva
 }
 
 fn trace_back(reached: [List<Arrival?>], end: Int) -> Route {
-  require reached.size > 0
+  proved require reached.size > 0 and is_reached(reached[reached.size - 1], end)
+  proved require every arrivals in reached { arrivals.size == reached[0].size }
+  proved require every at in 1..reached.size {
+    every arrival in reached[at] {
+      if arrival is some(way) { is_reached(reached[at - 1], way.from) }
+    }
+  }
+
+  claim never panics
   claim result.nodes.size == reached.size and result.nodes[reached.size - 1] == end
   claim every at, node in result.nodes {
     is_reached(reached[at], node) and if at > 0 { reached[at][node]?.from == result.nodes[at - 1] }
@@ -150,6 +203,7 @@ fn trace_back(reached: [List<Arrival?>], end: Int) -> Route {
   var nodes = List.filled(reached.size, 0)
   for at in reverse 0..reached.size {
     invariant if at == reached.size { node == end } else { nodes[reached.size - 1] == end }
+    invariant at == 0 or is_reached(reached[at - 1], node)
     invariant every done in at..reached.size {
       is_reached(reached[done], nodes[done])
         and reached[done][nodes[done]]?.from == if done == at { node } else { nodes[done - 1] }

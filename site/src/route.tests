@@ -45,7 +45,7 @@ test "the best route is as long and as cheap as any that trying them all finds" 
   }
 
   stages = stops.map(stop => {
-    Stage { tolls: stop.tolls.map(toll => toll.map(n => Int(n))), stride: stop.stride }
+    Stage { tolls: stop.tolls.map(toll => toll.map(n => Toll(n))), stride: stop.stride }
   })
 
   found = best_route(roads.links(), stages)

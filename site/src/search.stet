@@ -23,6 +23,8 @@ pub data Sequence { key style: Style, ids: List<Int> }
 // Up to one sequence in each style, with no two alike.
 pub fn sequences(faces: [Face], stock: Stock, shot: Shot) -> List<Sequence> {
   require shot.start < faces.size and shot.end < faces.size
+  claim never panics
+  claim terminates
   claim every sequence in result { keeps_rules(faces, stock, shot, sequence.ids) }
   claim if result.is_empty() {
     every ids: List<Int> { not keeps_rules(faces, stock, shot, ids) }
@@ -126,6 +128,7 @@ pub fn furthest(
 ) -> List<Int> {
   require shot.start < swaps.faces.size and shot.end < swaps.faces.size
   require swaps.limit == shot.step_limit
+  claim never panics
   claim keeps_rules_so_far(swaps.faces, stock, shot, result)
   claim every ids: List<Int> {
     if keeps_rules_so_far(swaps.faces, stock, shot, ids) { ids.size <= result.size }
@@ -183,13 +186,16 @@ pub fn stages(
   aims: [Aim],
   avoid: [Int] = [],
 ) -> List<Stage> {
+  require aims.size == shot.frames
+  claim never panics
   claim describes(result, faces, stock, shot, paints)
 
   List.filled_by(shot.frames, frame => Stage {
     stride: aims[frame].stride,
     tolls: List.filled_by(faces.size, id => {
       if not fits(faces, stock, shot, paints, frame, id) { return none }
-      straying = step(faces[id].pose, aims[frame].pose).pow(2) / evenness_weight
+      distance = step(faces[id].pose, aims[frame].pose)
+      straying = distance * distance / evenness_weight
       if avoid.has(id) { straying + repeat_toll } else { straying }
     }),
   })

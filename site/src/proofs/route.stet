@@ -5,6 +5,17 @@ spec fn is_reached(arrivals: [Arrival?], node: Int) -> Bool {
   0 <= node < arrivals.size and arrivals[node] is not none
 }
 
+spec fn costs_within(arrivals: [Arrival?], most: Int) -> Bool {
+  every arrival in arrivals {
+    if arrival is some(way) { 0 <= way.cost <= most }
+  }
+}
+
+// Whether an arrival costs no more than one stage can add to the one that it comes from.
+spec fn adds_one_stage(before: [Arrival?], way: Arrival) -> Bool {
+  before.get(way.from) is some(some(earlier)) and 0 <= way.cost <= earlier.cost + dearest_stage
+}
+
 // Whether `reached` has an arrival at each node that a route gets to, and at no other.
 spec fn is_sweep(links: [List<Link>], stages: [Stage], reached: [List<Arrival?>]) -> Bool {
   reached.size <= stages.size and every at, arrivals in reached {
