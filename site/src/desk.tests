@@ -1,0 +1,148 @@
+// Works the page's controls, and checks what it shows against a plain record of what was asked for.
+// The proofs cover the search and each change, and this covers the wiring between them.
+import random { Rng }
+import test_tabs { BrowserTab, css, open_tab, role, wait }
+import ./reading { require_mouth, sizes_between, strip_faces }
+
+with test_tabs
+
+type Notch = Int where 0 <= it <= 8
+
+type Step =
+  | send_out(frame: Frame, is_undone: Bool)
+  | switch_paint(Batch, Batch)
+  | want_mouth(Frame, Mouth?)
+  | set_frames(FrameCount)
+  | set_limit(Notch)
+  | reverse_shot
+  | reload
+
+// It begins as the page does.
+data Asked {
+  start: Int = 194,
+  end: Int = 191,
+  frames: Int = 10,
+  limit: Int = 40,
+  mouths: List<Mouth?> =
+    List.filled_by(16, frame => if frame == 4 { some(Mouth.eh) } else { none }),
+  out: List<Int> = stock.opening_stock().out.keys().map(id => Int(id)),
+  pairs: List<(Batch, Batch)> = [(:apricot, :ivory), (:rose, :honey), (:rose, :ivory)],
+}
+
+fn Asked.take_step(edit self, tab: BrowserTab, step: Step) {
+  match step {
+    :send_out(frame, is_undone) => {
+      if tab.count(css(".choice")) == 0 { return }
+
+      // Sending an end out would block every later step, so that's always undone.
+      face = strip_faces(tab)[frame % @frames]
+      tab.click("{library.code(face.id)} isn't there")
+      tab.click("It's out on the Kitchen set")
+      @out.push(face.id)
+      if is_undone or face.id == @start or face.id == @end {
+        @check(tab)
+        tab.click("Undo")
+        _ = @out.pop()
+      }
+
+      wait(11s)
+    }
+    :switch_paint(a, b) => if a != b {
+      pair = if Int(a) < Int(b) { (a, b) } else { (b, a) }
+      tab.click(role(:tab, "Paint"))
+      tab.click("{pair.0.label} and {pair.1.label} are mismatched")
+      tab.click(role(:tab, "Finder"))
+      if @pairs.has(pair) { @pairs.retain(other => other != pair) } else { @pairs.push(pair) }
+    }
+    :want_mouth(frame, mouth) => {
+      inner = 1 + frame % (@frames - 2)
+      require_mouth(tab, inner + 1, mouth?.label else "Any mouth")
+      @mouths[inner] = mouth
+    }
+    :set_frames(frames) => {
+      tab.type("Frames", "{frames}")
+      @frames = frames
+    }
+    :set_limit(notch) => {
+      @limit = 80 - notch * 5
+      tab.type("Largest step", "{@limit}")
+    }
+    :reverse_shot => {
+      tab.click("Reverse the shot")
+      (@start, @end) = (@end, @start)
+      @mouths = @mouths[..@frames].reversed() + @mouths[@frames..]
+    }
+    :reload => tab.reload()
+  }
+}
+
+fn Asked.check(self, tab: BrowserTab) {
+  choices = tab.count(css(".choice"))
+  expect (choices > 0) == @is_possible()
+  expect tab.count(css(".is-blocking")) == if choices > 0 { 0 } else { 1 }
+  expect tab.count(css(".is-required")) == @mouths.count(mouth => mouth is not none)
+  for choice in 1..=choices {
+    tab.click(css(".choice:nth-of-type({choice})"))
+    faces = strip_faces(tab)
+    expect faces.size == @frames and faces[0].id == @start and faces[@frames - 1].id == @end
+    for frame, mouth in @mouths {
+      expect mouth is none or faces.get(frame)?.pose.mouth() == mouth
+    }
+
+    expect not faces.any(face => @out.has(face.id))
+    expect not faces.any(a => faces.any(b => @pairs.has((a.batch, b.batch))))
+    expect sizes_between(faces).all(size => size <= @limit)
+  }
+}
+
+fn Asked.is_possible(self) -> Bool {
+  var asked = Shot { start: @start, end: @end, frames: @frames, step_limit: @limit }
+  for frame, mouth in @mouths {
+    if mouth is some(required) { asked.mouths[frame] = required }
+  }
+
+  marks = Stock {
+    out: Map.of(@out, id => (FaceId(id), FilmSet.kitchen)),
+    mismatches: @pairs.map(((first, second)) => stock.Mismatch { first, second }),
+  }
+
+  blockage.find(library.faces, marks, asked) is none
+}
+
+fn play(steps: [Step]) {
+  tab = open_tab("/")
+  tab.set_frame_rate(4)
+  var asked = Asked {}
+  for step in steps {
+    asked.take_step(tab, step)
+    asked.check(tab)
+  }
+}
+
+fn draw_step(edit rng: Rng) -> Step {
+  match rng.below(10) {
+    0..3 => :send_out(rng.below(16), rng.chance(0.3))
+    3 => :switch_paint(Batch.all[rng.below(5)], Batch.all[rng.below(5)])
+    4..6 => :want_mouth(rng.below(16), Mouth.all.get(rng.below(9)))
+    6 => :set_frames(3 + rng.below(14))
+    7 => :set_limit(rng.below(9))
+    8 => :reverse_shot
+    else => :reload
+  }
+}
+
+// A session takes seconds, so this plays a few seeds, and not the 200 that a parameter would get.
+test "whatever the animator does, what's shown keeps to what she asked for" {
+  set_time_limit(120s)
+  var rng = random.new(each(1, 2, 3, 4, 5))
+  play([Step.set_limit(2)] + List.filled_by(12, _ => draw_step(edit rng)))
+}
+
+test "marks and mouths outlast reversing, shortening past a mouth and reloading" {
+  set_time_limit(120s)
+  play([
+    :set_limit(2), :send_out(3, false), :want_mouth(7, :ah), :switch_paint(:rose, :peach),
+    :set_frames(7), :reverse_shot, :reload, :set_frames(14), :want_mouth(7, none),
+    :send_out(0, true), :send_out(5, false), :reverse_shot, :switch_paint(:honey, :rose), :reload,
+  ])
+}
