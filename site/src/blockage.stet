@@ -43,6 +43,10 @@ pub fn Blockage.frame(self, shot: Shot) -> Int {
 // The face to show on a frame of the blocked shot: the two ends, and the way up to a gap and over
 // it.
 pub fn Blockage.face_on(self, frame: Int, shot: Shot) -> Int? {
+  claim if self is :gap(gap) and 0 <= frame <= gap.lead_in.size {
+    result == if frame == @frame(shot) { gap.next } else { gap.lead_in[frame] }
+  }
+
   if self is :gap(gap) and (gap.lead_in + [gap.next]).get(frame) is some(id) { return id }
   if frame == 0 { shot.start } else if frame == shot.frames - 1 { shot.end } else { none }
 }

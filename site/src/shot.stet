@@ -29,7 +29,12 @@ pub data Shot {
 
 Shot is Json
 
-pub fn Shot.mouth_on(self, frame: Int) -> Mouth? { @mouths.get(try Frame.of(frame)) }
+pub fn Shot.mouth_on(self, frame: Int) -> Mouth? {
+  claim every other, mouth in @mouths { other != frame or result == mouth }
+  claim (result is none) == every other, _ in @mouths { other != frame }
+
+  @mouths.get(try Frame.of(frame))
+}
 
 // Requires a mouth shape on a frame, or with none leaves that frame free.
 pub fn Shot.set_mouth(edit self, frame: Frame, mouth: Mouth?) {
