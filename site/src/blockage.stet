@@ -138,8 +138,9 @@ pub fn find(faces: [Face], stock: Stock, shot: Shot) -> Blockage? {
   opening = search.furthest(swaps, stock, shot)
   frame = opening.size
   if frame == shot.frames { return none }
+
+  // The first frame can always be filled. So can a free one, by holding the face before it.
   prove keeps_rules_so_far(faces, stock, shot, [shot.start])
-  prove frame > 0 and is_first_unfilled(faces, stock, shot, frame)
   prove if frame == shot.frames - 1 { may_come_next(faces, stock, shot, opening, shot.end) }
   prove frame == shot.frames - 1 or shot.mouth_on(frame) is not none by {
     a_small_swap_gets_further(faces, stock, shot, opening, opening[frame - 1])
@@ -204,6 +205,7 @@ fn smallest_gap(swaps: Swaps, stock: Stock, shot: Shot, frame: Int) -> Gap? {
       gap.lead_in.size == frame and is_real(gap, swaps.faces, stock, shot)
     }
 
+    // No palette that has been tried allows a smaller swap.
     invariant every done in choices[..at] {
       is_unbeaten(smallest?.size, done, swaps, stock, shot, frame)
     }

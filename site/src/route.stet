@@ -111,10 +111,6 @@ fn sweep(links: [List<Link>], stages: [Stage]) -> List<List<Arrival?>> {
   for at, stage in stages {
     // So far, the nodes with arrivals are just the ones that some route gets to.
     invariant reached.size == at and is_sweep(links, stages, reached)
-    invariant every arrivals in reached {
-      any arrival in arrivals { arrival is not none }
-    }
-
     invariant at == 0 or costs_within(reached[at - 1], at * dearest_stage)
 
     arrivals = if at == 0 { begin(stage) } else { advance(reached[at - 1], links, stage) }

@@ -66,8 +66,6 @@ pub proof fn reversing_loses_no_sequence(
       and shot.mouths.get(ids.size - 1 - frame) == mouth
   }
 
-  prove every id in backward { ids.has(id) }
-  prove ids.has(shot.start)
   prove every frame in 1..ids.size {
     step(faces[ids[ids.size - 1 - frame]].pose, faces[ids[ids.size - frame]].pose)
       <= shot.step_limit

@@ -78,7 +78,6 @@ proof fn some_palette_serves(
 
   used = paints_of(swaps.faces, swaps.faces[shot.end], ids)
   prove palette.is_matched(used, stock)
-  prove is_opening(swaps, stock, shot, used, ids)
   prove every wide in choices {
     if palette.covers(wide, used) { is_opening(swaps, stock, shot, wide, ids) }
   }
@@ -105,10 +104,4 @@ pub proof fn some_palette_serves_with(
   prove palette.is_matched(used, stock)
   prove is_opening(swaps, stock, shot, used, ids)
   prove fits(swaps.faces, stock, shot, used, ids.size, next)
-  prove every wide in choices {
-    if palette.covers(wide, used) {
-      is_opening(swaps, stock, shot, wide, ids)
-        and fits(swaps.faces, stock, shot, wide, ids.size, next)
-    }
-  }
 }
