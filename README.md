@@ -38,38 +38,99 @@ The brief left these open, and they were decided like this.
 - **A step's size** is the change in all five measurements added up: the jaw, the lips' width and
   curl, and the brows' lift and tilt. The limit is what makes "smooth" a rule. Within it, evenness
   is a preference, and between required mouths the steps may be faster or slower than elsewhere.
+- **Small steps come before staying on course.** The first sequence is searched for at the lowest
+  notch of the slider that works, so loosening the limit doesn't make it jumpier. The others get one
+  notch (0.5 mm) more. To keep its steps small, a sequence may go a little out of its way.
 - **Mismatched paint** is kept out of the whole sequence, and not just off neighbouring frames.
 - **A face can be used again.** With more frames than the library has steps for, some hold a face.
 - **Shortening a shot never drops a required mouth.** One that's left past the end blocks the shot.
 - **The three sequences** aim to move everything together, to lead with the brows, and to lead with
   the mouth. The library can't always oblige, so each is named for what its faces really do. Where
   two come out the same, only the first is shown.
+- **A saved mark that can't be read** doesn't cost the others. The page lists it, and shows no
+  sequence until the animator says that she has checked the marks. A face whose set can't be read
+  stays out, on the "Unknown set". If no entries can be picked out at all, the opening marks stand
+  in, with the same notice. A saved shot that can't be read gives way to the first example, and the
+  page says so.
 
 ## What's proved
 
-These hold for any library, shot and marks, whenever the search returns. The rules are stated in
-[rules.stet](site/src/rules.stet).
+These hold for any marks and shot, and any library that has the shot's two ends. The rules are
+stated in [rules.stet](site/src/rules.stet).
 
-- Every sequence that the search gives keeps the first five rules.
-- The search misses nothing. If it gives no sequence, then none keeps those rules.
-- A shot with no sequence is given a blockage. When that's a step that's too large, no choice of
-  faces that keeps the rules gets past that frame.
-- The boxes that are worked out for a sequence are just those that hold its faces, and each box's
-  list has just the faces that the sequence needs from it.
+**The search** ([search.stet](site/src/search.stet))
 
-The proofs take three small functions as given: the size of a step, the mouth shape that a face's
-measurements make, and the box that a face is in. Those are only tested.
+- Every sequence that it gives keeps the first five rules.
+- It misses nothing. If it gives no sequence, then none keeps those rules.
+- If any sequence keeps its steps within some notch of the slider, so does the first one that's
+  given, and the others are at most 0.5 mm over. That bounds the largest step, and says nothing of
+  the small ones or the holds.
+
+**A blocked shot** ([blockage.stet](site/src/blockage.stet), [advice.stet](site/src/advice.stet))
+
+- A shot gets a blockage just when it has no sequence.
+- A step that's given as blocking is over the limit, and has the size that's given. Its faces, and
+  those before it, keep every other rule. Nothing gets past that frame, and no choice of faces gets
+  onto it by a smaller step.
+- Each other blockage is true of the shot: that end is out on that set, the ends' paints clash, or
+  that mouth is past the end, isn't the end face's, or has no face that's in its box and matches a
+  way of filling the frames before it. If several are true, the proof doesn't say which is given.
+- When the advice promises a sequence, each of its changes gives one, and otherwise none of them
+  does. A change alters only what it names, and never moves a mouth onto or past another.
+
+**Changes** ([stock.stet](site/src/stock.stet), [shot.stet](site/src/shot.stet))
+
+- Sending faces out or putting them back changes those faces' marks and no others. Marking a pair of
+  paints changes that pair, in both directions, and no other.
+- Undo restores the faces that are still where the move put them, and leaves all other marks alone.
+- Requiring or freeing a mouth changes only its frame.
+- Reversing swaps the ends and mirrors the mouths, so that any sequence will do for it, backward.
+- Changing the number of frames keeps every required mouth on its frame.
+
+**Damaged marks** ([saved_marks.stet](site/src/saved_marks.stet))
+
+- Every entry that can be read is kept, no mark is made up, and every other entry is reported.
+  Splitting the saved text into entries, and reading a single entry, are only tested.
+
+**The fetch list** ([fetching.stet](site/src/fetching.stet))
+
+- It has just the sequence's boxes and faces, each once and in order. Each box has its shelf, and
+  each face its slot and just the frames that it's on. Following it puts the right face on every
+  frame.
+
+The search, the blockage and the advice always end and never panic, and nor does the fetch list
+panic. That leaves out running out of memory, and says nothing of speed.
+
+**Where the proofs stop.** They're about values, and not about the page that passes those in and
+draws them. They take as given the table that says which mouth shape a face's measurements make,
+which is tested at its edges. What they need of their input is checked at run time, on every call:
+that the shot's ends are in the library, that each face's id is its position (for the advice), and
+that no id is negative (for the fetch list).
 
 ## What's only tested
 
-- That the sequences are well balanced between even steps and staying on course. The route search
-  is compared with trying every route, on small generated cases.
-- That the gap which is shown is the smallest there is, that the other blockages name the right
-  cause, and that the search never panics.
-- That a suggested change gives a sequence when the page says so. The page also tries each
-  with a search before it makes that promise.
-- All that the page draws and says: the faces, the figures, the loops, the list, Undo and saving.
-  Page tests read those back. The printed layout has only been looked at.
+- **Evenness,** beyond the largest step. [evenness.tests](site/src/evenness.tests) measures a shot
+  between each of the 66 pairs of key faces, in 6 to 16 frames, with and without a required mouth,
+  and fails if the figures get worse. With no mouth required, the first sequence averages:
+
+  | Largest step | A step's distance from the mean step | Holds | Furthest out of its way |
+  |-|-|-|-|
+  | 2.9 mm | 0.65 mm | 1.9 | 1.0 mm, and 3.6 mm at worst |
+
+  The library is too coarse for truly equal steps, and holds can come several in a row.
+- That the route is the cheapest, which is compared with trying every route on small cases, and
+  that no two sequences are alike.
+- That the advice offers a change where a small one would help, and the fewest frames or the
+  smallest limit that would do.
+- That the controls make the changes above, and that the page shows the search's answer.
+  [desk.tests](site/src/desk.tests) plays random sessions, and after each step checks every sequence
+  on the page against a plain record of what was asked for.
+- That saved marks and shots read back, and that no sequence is shown while a mark is unread.
+- All else that the page draws and says: the faces, the figures, the loops, the wording of a
+  blockage, and the list as it's shown and copied. Page tests read those back.
+
+The printed layout has only been looked at. A browser has no lock on its storage, so if two tabs
+save marks within a few milliseconds of each other, one change may be lost.
 
 ## The code
 
@@ -77,15 +138,16 @@ Everything is in site/src, with each module's tests and styles beside it.
 
 | Part | Modules |
 |-|-|
-| The workshop | `face`, `library`, `expressions`, `stock`, `shot`, `examples` |
+| The workshop | `face`, `library`, `expressions`, `stock`, `saved_marks`, `shot`, `examples` |
 | The search | `rules`, `search`, `swaps`, `palette`, `guide`, `route`, and lemmas in `proofs/` |
 | When it's blocked | `blockage`, `advice`, `wording` |
 | Figures and shapes | `summary`, `fetching`, `playback`, `outline` |
 | State | `desk`, `player`, `keys` |
-| Views | `app`, `finder`, `shot_panel`, `picker`, `stage`, `choices`, `blocked_panel`, `strip`, `fetch_list`, `catalogue`, `paint_room`, `puppet` |
+| Views | `app`, `finder`, `shot_panel`, `picker`, `stage`, `choices`, `blocked_panel`, `strip`, `fetch_list`, `catalogue`, `paint_room`, `unread_notice`, `puppet` |
 
 The search treats each frame as a stage and each face as a node, and finds the cheapest route by
-dynamic programming. It does that once for each widest set of batches that can be mixed.
+dynamic programming. It does that once for each widest set of batches that can be mixed. Before
+that, it finds the lowest limit that works, searching the slider's notches by halves.
 
 The page uses Stet's look, data table, dialog, menus, tabs, toasts, tooltips, shortcuts and icons.
 It leaves out widgets/combobox, since faces are chosen by sight and the library's table can be
