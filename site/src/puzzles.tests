@@ -93,3 +93,22 @@ fn is_near(faces: [Face], shot: Shot, ids: [Int], face: Face) -> Bool {
 pub fn distance(a: Face, b: Face) -> Int {
   (a.pose.jaw - b.pose.jaw).abs() + (a.pose.brow_lift - b.pose.brow_lift).abs()
 }
+
+// Whether no measurement that counts is more than 1.0 mm beyond both ends. It suits any library.
+pub fn stays_on_course(faces: [Face], shot: Shot, ids: [Int]) -> Bool {
+  (start, end) = (counted(faces[shot.start], shot), counted(faces[shot.end], shot))
+  for id in ids {
+    for at, value in counted(faces[id], shot) {
+      if value > start[at] + 10 and value > end[at] + 10 { return false }
+      if value < start[at] - 10 and value < end[at] - 10 { return false }
+    }
+  }
+
+  true
+}
+
+fn counted(face: Face, shot: Shot) -> List<Int> {
+  Pose { jaw, lip_width, lip_curl, brow_lift, brow_tilt } = face.pose
+  if shot.mouths.size > 0 { return [lip_curl, brow_lift, brow_tilt] }
+  [jaw, lip_width, lip_curl, brow_lift, brow_tilt]
+}

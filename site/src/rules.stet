@@ -47,6 +47,26 @@ pub spec fn steps_within(faces: [Face], ids: [Int], limit: Int) -> Bool {
   }
 }
 
+// Whether every face is on course. A required mouth may take the jaw and the lips' width anywhere.
+pub spec fn is_on_course(faces: [Face], shot: Shot, ids: [Int]) -> Bool {
+  (start, end) = (faces[shot.start].pose, faces[shot.end].pose)
+  every id in ids {
+    pose = faces[id].pose
+    is_on_the_way(pose.lip_curl, start.lip_curl, end.lip_curl)
+      and is_on_the_way(pose.brow_lift, start.brow_lift, end.brow_lift)
+      and is_on_the_way(pose.brow_tilt, start.brow_tilt, end.brow_tilt)
+      and if shot.mouths.size == 0 {
+        is_on_the_way(pose.jaw, start.jaw, end.jaw)
+          and is_on_the_way(pose.lip_width, start.lip_width, end.lip_width)
+      }
+  }
+}
+
+// Whether a measurement lies between the two ends' values, or at most 1.0 mm outside them.
+spec fn is_on_the_way(value: Int, start: Int, end: Int) -> Bool {
+  start - 10 <= value <= end + 10 or end - 10 <= value <= start + 10
+}
+
 // Any sequence for a shot, played backward, is one for the reversed shot.
 pub proof fn reversing_loses_no_sequence(
   faces: [Face],

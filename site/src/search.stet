@@ -4,7 +4,7 @@ import ./face { Batch, Face, step }
 import ./guide { Aim, Style }
 import ./palette { Palette }
 import ./route { Route, Stage }
-import ./rules { keeps_rules, keeps_rules_so_far, steps_within }
+import ./rules { is_on_course, keeps_rules, keeps_rules_so_far, steps_within }
 import ./shot { Shot, StepLimit, limit_notch, tightest_limit }
 import ./stock { Stock }
 import ./swaps { Swaps }
@@ -41,6 +41,13 @@ pub fn sequences(faces: [Face], stock: Stock, shot: Shot) -> List<Sequence> {
       marked.first == marked.second
         or (every id in sequence.ids { faces[id].batch != marked.first })
         or (every id in sequence.ids { faces[id].batch != marked.second })
+    }
+  }
+
+  // No sequence goes out of its way when there's one that doesn't.
+  claim every ids: List<Int> {
+    if keeps_rules(faces, stock, shot, ids) and is_on_course(faces, shot, ids) {
+      every sequence in result { is_on_course(faces, shot, sequence.ids) }
     }
   }
 

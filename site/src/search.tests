@@ -1,4 +1,4 @@
-import ./puzzles { Puzzle, every_sequence, face_with, openings }
+import ./puzzles { Puzzle, every_sequence, face_with, openings, stays_on_course }
 
 fn ids_found(faces: [Face], stock: Stock, shot: Shot) -> List<List<Int>> {
   sequences(faces, stock, shot).map(sequence => sequence.ids)
@@ -11,6 +11,15 @@ test "the search finds a sequence just when trying them all does" (puzzle: Puzzl
   expect found.is_empty() == all.is_empty()
   expect found.all(ids => all.has(ids)) and Set.of(found).size == found.size
   expect is_possible(Swaps(faces, shot.step_limit), stock, shot) == not all.is_empty()
+}
+
+test "if trying them all finds a sequence on course, the search gives no other kind" (
+  puzzle: Puzzle,
+) {
+  (faces, stock, shot) = (puzzle.faces(), puzzle.stock(), puzzle.shot())
+  if every_sequence(faces, stock, shot).any(ids => stays_on_course(faces, shot, ids)) {
+    expect ids_found(faces, stock, shot).all(ids => stays_on_course(faces, shot, ids))
+  }
 }
 
 test "a blocked search gets as far as any opening does" (puzzle: Puzzle) {
