@@ -32,15 +32,24 @@ are marked as mismatched. The shot, the marks and the ticks are saved in this br
 - No step is larger than the animator's limit.
 - If there's no such sequence, the blocking step is shown.
 
+**Staying on course** matters more than small steps or few holds.
+
+- A face is on course if each of its five measurements lies between the starting and ending faces'
+  values, or at most 1.0 mm outside them. If the shot requires any mouth, the jaw and the lips' width
+  aren't counted. A sequence is on course if all of its faces are.
+- If any sequence that keeps the rules is on course, every sequence that's shown is, even if that
+  leaves fewer than three.
+- If none is, the sequences are shown all the same. Being off course never blocks a shot.
+
 The brief left these open, and they were decided like this.
 
 - **Frames** include the two ends, and a shot has from 3 to 16.
 - **A step's size** is the change in all five measurements added up: the jaw, the lips' width and
   curl, and the brows' lift and tilt. The limit is what makes "smooth" a rule. Within it, evenness
   is a preference, and between required mouths the steps may be faster or slower than elsewhere.
-- **Small steps come before staying on course.** The first sequence is searched for at the lowest
-  notch of the slider that works, so loosening the limit doesn't make it jumpier. The others get one
-  notch (0.5 mm) more. To keep its steps small, a sequence may go a little out of its way.
+- **Small steps come next after staying on course.** The first sequence is searched for at the lowest
+  notch of the slider at which one is on course, or if none is, at the lowest that works. The others
+  get one notch (0.5 mm) more, within the limit.
 - **Mismatched paint** is kept out of the whole sequence, and not just off neighbouring frames.
 - **A face can be used again.** With more frames than the library has steps for, some hold a face.
 - **Shortening a shot never drops a required mouth.** One that's left past the end blocks the shot.
@@ -62,9 +71,10 @@ stated in [rules.stet](site/src/rules.stet).
 
 - Every sequence that it gives keeps the first five rules.
 - It misses nothing. If it gives no sequence, then none keeps those rules.
-- If any sequence keeps its steps within some notch of the slider, so does the first one that's
-  given, and the others are at most 0.5 mm over. That bounds the largest step, and says nothing of
-  the small ones or the holds.
+- If any sequence that keeps those rules is on course, so is every one that it gives.
+- If a sequence on course keeps its steps within some notch of the slider, so does the first one
+  that's given, and the others are at most 0.5 mm over. Where none is on course, that goes for any
+  sequence. It bounds the largest step, and says nothing of the small ones or the holds.
 
 **A blocked shot** ([blockage.stet](site/src/blockage.stet), [advice.stet](site/src/advice.stet))
 
@@ -113,10 +123,11 @@ that no id is negative (for the fetch list).
   between each of the 66 pairs of key faces, in 6 to 16 frames, with and without a required mouth,
   and fails if the figures get worse. With no mouth required, the first sequence averages:
 
-  | Largest step | A step's distance from the mean step | Holds | Furthest out of its way |
+  | Largest step | A step's distance from the mean step | Holds | Furthest outside the ends |
   |-|-|-|-|
-  | 2.9 mm | 0.65 mm | 1.9 | 1.0 mm, and 3.6 mm at worst |
+  | 3.0 mm | 0.71 mm | 2.2 | 0.7 mm, and 3.0 mm at worst |
 
+  The last figure adds up all five measurements, each of which may be 1.0 mm out and still on course.
   The library is too coarse for truly equal steps, and holds can come several in a row.
 - That the route is the cheapest, which is compared with trying every route on small cases, and
   that no two sequences are alike.
@@ -139,7 +150,7 @@ Everything is in site/src, with each module's tests and styles beside it.
 | Part | Modules |
 |-|-|
 | The workshop | `face`, `library`, `expressions`, `stock`, `saved_marks`, `shot`, `examples` |
-| The search | `rules`, `search`, `swaps`, `palette`, `guide`, `route`, and lemmas in `proofs/` |
+| The search | `rules`, `search`, `course`, `swaps`, `palette`, `guide`, `route`, and lemmas in `proofs/` |
 | When it's blocked | `blockage`, `advice`, `wording` |
 | Figures and shapes | `summary`, `fetching`, `playback`, `outline` |
 | State | `desk`, `player`, `keys` |
@@ -147,7 +158,8 @@ Everything is in site/src, with each module's tests and styles beside it.
 
 The search treats each frame as a stage and each face as a node, and finds the cheapest route by
 dynamic programming. It does that once for each widest set of batches that can be mixed. Before
-that, it finds the lowest limit that works, searching the slider's notches by halves.
+that, it closes the faces that are off course, unless the shot can't do without them, and finds the
+lowest limit that works, searching the slider's notches by halves.
 
 The page uses Stet's look, data table, dialog, menus, tabs, toasts, tooltips, shortcuts and icons.
 It leaves out widgets/combobox, since faces are chosen by sight and the library's table can be

@@ -26,14 +26,14 @@ test "the sequence has just the frames that are asked for" {
 
 test "no step is larger than the limit" {
   tab = open_tab("/")
-  tab.type("Frames", "14")
+  tab.type("Frames", "15")
   tab.click(css(".choice:nth-of-type(2)"))
   expect sizes_between(strip_faces(tab)).any(size => size > 30)
   tab.type("Largest step", "30")
   expect tab.count(css(".choice")) == 2
   for at in 1..=2 {
     tab.click(css(".choice:nth-of-type({at})"))
-    expect strip_codes(tab).size == 14 and sizes_between(strip_faces(tab)).all(size => size <= 30)
+    expect strip_codes(tab).size == 15 and sizes_between(strip_faces(tab)).all(size => size <= 30)
   }
 }
 

@@ -227,7 +227,8 @@ fn gap_in(
   aims: [Aim],
   frame: Int,
 ) -> Gap? {
-  require shot.end < swaps.faces.size and swaps.limit == shot.step_limit and 0 < frame < shot.frames
+  require shot.start < swaps.faces.size and shot.end < swaps.faces.size
+  require swaps.limit == shot.step_limit and 0 < frame < shot.frames
   require aims.size == shot.frames
   claim never panics
   proved require palette.is_matched(paints, stock)

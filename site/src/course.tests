@@ -1,28 +1,60 @@
-// Shots on the real library whose faces used to go out of their way. Lengths are in tenths of a
-// millimetre.
-import ./expressions { Expression }
-import ./face { Face }
-import ./library
+// Lengths are in tenths of a millimetre.
+import ./evenness { between, found_for }
+import ./face { Pose }
 import ./reading { sizes_between }
-import ./search
-import ./shot { FrameCount, Shot, StepLimit }
-import ./stock { opening_stock }
 
-fn between(start: Expression, end: Expression, frames: FrameCount, step_limit: StepLimit) -> Shot {
-  Shot { start: start.face(), end: end.face(), frames, step_limit }
+fn poses_in(found: [List<Face>]) -> List<Pose> {
+  found.flat_map(faces => faces.map(face => face.pose))
 }
 
-fn found_for(shot: Shot) -> List<List<Face>> {
-  search.sequences(library.faces, opening_stock(), shot)
-    .map(sequence => sequence.ids.map(id => library.faces[id]))
+// A face whose measurements are all `size`, but for one that's `odd_size`.
+fn face_sized(id: Int, size: Int, odd: Int, odd_size: Int) -> Face {
+  var sizes = [size; 5]
+  sizes[odd] = odd_size
+  [jaw, lip_width, lip_curl, brow_lift, brow_tilt] = sizes
+  Face { id, pose: Pose { jaw, lip_width, lip_curl, brow_lift, brow_tilt }, batch: :peach }
+}
+
+test "each measurement may be 1.0 mm outside the ends, and a mouth frees the jaw and lip width" {
+  (measurement, has_mouth) = (each(0..5), each(false, true))
+  (start, end) = each((0, 1), (1, 0))
+  (size, is_inside) = each((9, false), (10, true), (35, true), (60, true), (61, false))
+  faces = [face_sized(0, 20, 0, 20), face_sized(1, 50, 0, 50), face_sized(2, 35, measurement, size)]
+  var shot = Shot { start, end, frames: 5, step_limit: 40 }
+  if has_mouth { shot.set_mouth(2, :oo) }
+  expect includes(faces, shot, 2) == (is_inside or (has_mouth and measurement < 2))
 }
 
 test "from Astonished to Curious, the lips stay pursed and the brows stay raised" {
   found = found_for(between(:astonished, :curious, 16, each(30, 40, 80)))
-  for face in found.flat_map(faces => faces) {
-    expect 134 <= face.pose.lip_width <= 154 and 12 <= face.pose.brow_lift <= 39
-  }
-
+  expect poses_in(found).all(pose => 134 <= pose.lip_width <= 154 and 12 <= pose.brow_lift <= 39)
   expect found[0] == found_for(between(:astonished, :curious, 16, 30))[0]
   expect sizes_between(found[0]).all(size => size <= 30)
+}
+
+test "from Glum to Worried, a larger step is taken to keep the lips from widening" {
+  found = found_for(between(:glum, :worried, 12, 40))
+  expect poses_in(found).all(pose => 167 <= pose.lip_width <= 207 and pose.jaw <= 29)
+  expect sizes_between(found[0]).all(size => size <= 35)
+}
+
+test "a required mouth may widen the lips, while the curl and the brows stay on course" {
+  var shot = between(:astonished, :curious, 16, 40)
+  shot.set_mouth(7, :ee)
+  found = found_for(shot)
+  expect found.all(faces => faces[7].pose.mouth() == :ee)
+  for pose in poses_in(found) {
+    expect -3 <= pose.lip_curl <= 17 and 12 <= pose.brow_lift <= 39 and -6 <= pose.brow_tilt <= 15
+  }
+
+  expect sizes_between(found[0]).all(size => size <= 30)
+}
+
+test "where no sequence is on course, the shot still gets its smallest steps" {
+  found = found_for(each(between(:astonished, :curious, 16, 25), between(:glum, :worried, 12, 30)))
+  expect sizes_between(found[0]).all(size => size <= 25)
+}
+
+test "Astonished to Curious is blocked at 2.0 mm" {
+  expect found_for(between(:astonished, :curious, 16, 20)).is_empty()
 }

@@ -4,16 +4,22 @@
 import ./expressions { Expression }
 import ./face { Face, Mouth, Pose }
 import ./library
+import ./puzzles { stays_on_course }
 import ./reading { sizes_between }
 import ./search
 import ./shot { FrameCount, Shot, StepLimit }
 import ./stock { opening_stock }
 
-fn between(start: Expression, end: Expression, frames: FrameCount, step_limit: StepLimit) -> Shot {
+pub fn between(
+  start: Expression,
+  end: Expression,
+  frames: FrameCount,
+  step_limit: StepLimit,
+) -> Shot {
   Shot { start: start.face(), end: end.face(), frames, step_limit }
 }
 
-fn found_for(shot: Shot) -> List<List<Face>> {
+pub fn found_for(shot: Shot) -> List<List<Face>> {
   search.sequences(library.faces, opening_stock(), shot)
     .map(sequence => sequence.ids.map(id => library.faces[id]))
 }
@@ -59,7 +65,9 @@ fn largest_step(faces: [Face]) -> F64 { F64(sizes_between(faces).max() else 0) }
 fn average(numbers: [F64]) -> F64 { numbers.sum() / F64(numbers.size) }
 
 test "Glum to Overjoyed in 16 frames has no step over 3.0 mm, however loose the limit" {
-  found = found_for(between(:glum, :overjoyed, 16, each(30, 40, 80)))
+  shot = between(:glum, :overjoyed, 16, each(30, 40, 80))
+  found = found_for(shot)
+  expect found.all(faces => stays_on_course(library.faces, shot, faces.map(face => face.id)))
   expect sizes_between(found[0]) == [25, 21, 27, 16, 21, 19, 24, 29, 16, 0, 22, 0, 30, 29, 15]
   expect found.size == 3 and found.all(faces => sizes_between(faces).all(size => size <= 35))
 }
@@ -69,11 +77,11 @@ test "between any two key faces, the steps are even and the faces stay on course
   found = survey_shots(false).map(shot => found_for(shot))
   (firsts, all) = (found.map(sequences => sequences[0]), found.flat_map(sequences => sequences))
   expect firsts.size == 66 and all.size >= 195
-  expect average(firsts.map(largest_step)) < 29.5 and average(all.map(largest_step)) < 31.5
-  expect average(firsts.map(unevenness)) < 6.6 and average(all.map(unevenness)) < 7.8
-  expect average(firsts.map(holds)) < 2.0 and average(all.map(holds)) < 2.5
-  expect average(firsts.map(straying)) < 10.7 and average(all.map(straying)) < 8.4
-  expect all.all(faces => unevenness(faces) < 15.0 and straying(faces) <= 36.0)
+  expect average(firsts.map(largest_step)) < 30.2 and average(all.map(largest_step)) < 32.1
+  expect average(firsts.map(unevenness)) < 7.2 and average(all.map(unevenness)) < 8.1
+  expect average(firsts.map(holds)) < 2.3 and average(all.map(holds)) < 2.7
+  expect average(firsts.map(straying)) < 7.0 and average(all.map(straying)) < 6.5
+  expect all.all(faces => unevenness(faces) < 15.0 and straying(faces) <= 30.0)
   expect all.count(goes_back) <= 4
 }
 
@@ -82,9 +90,9 @@ test "the steps are still even when a mouth is required halfway" {
   found = survey_shots(true).map(shot => found_for(shot))
   (firsts, all) = (found.map(sequences => sequences[0]), found.flat_map(sequences => sequences))
   expect firsts.size == 66 and all.size >= 188
-  expect average(firsts.map(largest_step)) < 33.2 and average(all.map(largest_step)) < 35.5
-  expect average(firsts.map(unevenness)) < 6.1 and average(all.map(unevenness)) < 7.2
-  expect average(firsts.map(holds)) < 1.3 and average(all.map(holds)) < 1.7
+  expect average(firsts.map(largest_step)) < 33.6 and average(all.map(largest_step)) < 35.8
+  expect average(firsts.map(unevenness)) < 6.5 and average(all.map(unevenness)) < 7.4
+  expect average(firsts.map(holds)) < 1.5 and average(all.map(holds)) < 1.8
   expect all.all(faces => unevenness(faces) < 20.5)
 }
 

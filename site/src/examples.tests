@@ -2,11 +2,16 @@ import ./library
 import ./search
 import ./stock
 
-test "every example offers three sequences, but for the one that shows a blockage" (
+test "every example offers a choice of sequences, but for the one that shows a blockage" (
   example: Example,
 ) {
   found = search.sequences(library.faces, stock.opening_stock(), example.shot())
-  expect found.size == if example == :too_quick { 0 } else { 3 }
+  expect found.size == match example {
+    :too_quick => 0
+    // On course, leading with the brows gives the same faces as moving everything together.
+    :wow => 2
+    else => 3
+  }
 }
 
 test "a shot with frames to spare holds faces, and never goes back to an earlier one" {

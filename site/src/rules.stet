@@ -62,6 +62,12 @@ pub spec fn is_on_course(faces: [Face], shot: Shot, ids: [Int]) -> Bool {
   }
 }
 
+pub spec fn can_stay_on_course(faces: [Face], stock: Stock, shot: Shot) -> Bool {
+  any ids: List<Int> {
+    keeps_rules(faces, stock, shot, ids) and is_on_course(faces, shot, ids)
+  }
+}
+
 // Whether a measurement lies between the two ends' values, or at most 1.0 mm outside them.
 spec fn is_on_the_way(value: Int, start: Int, end: Int) -> Bool {
   start - 10 <= value <= end + 10 or end - 10 <= value <= start + 10

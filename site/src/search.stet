@@ -1,10 +1,11 @@
 // Searches a library for a shot's sequences. Each frame is a stage of a route, and each face a
 // node.
+import ./course
 import ./face { Batch, Face, step }
 import ./guide { Aim, Style }
 import ./palette { Palette }
 import ./route { Route, Stage }
-import ./rules { is_on_course, keeps_rules, keeps_rules_so_far, steps_within }
+import ./rules { can_stay_on_course, is_on_course, keeps_rules, keeps_rules_so_far, steps_within }
 import ./shot { Shot, StepLimit, limit_notch, tightest_limit }
 import ./stock { Stock }
 import ./swaps { Swaps }
@@ -19,6 +20,9 @@ const repeat_toll = 30
 
 // `ids` has the id of the face on each frame.
 pub data Sequence { key style: Style, ids: List<Int> }
+
+// The faces that a search may use.
+pub type Scope = on_course | anywhere
 
 // Up to one sequence in each style, with no two alike.
 pub fn sequences(faces: [Face], stock: Stock, shot: Shot) -> List<Sequence> {
@@ -51,12 +55,13 @@ pub fn sequences(faces: [Face], stock: Stock, shot: Shot) -> List<Sequence> {
     }
   }
 
-  // If any sequence at all keeps its steps within a notch of the slider, so does the first one,
-  // and the others are at most a notch over.
+  // If a sequence on course keeps its steps within a notch of the slider, so does the first one,
+  // and the others are at most a notch over. Where none is on course, any sequence counts.
   claim every ids: List<Int> {
     every limit: StepLimit {
       if limit % limit_notch == 0
           and keeps_rules(faces, stock, shot, ids)
+          and (is_on_course(faces, shot, ids) or not can_stay_on_course(faces, stock, shot))
           and steps_within(faces, ids, limit) {
         every at, sequence in result {
           steps_within(faces, sequence.ids, if at == 0 { limit } else { limit + limit_notch })
@@ -66,7 +71,10 @@ pub fn sequences(faces: [Face], stock: Stock, shot: Shot) -> List<Sequence> {
   }
 
   swaps = Swaps(faces, shot.step_limit)
-  needed = limit_needed(swaps, stock, shot)
+
+  // Staying on course comes before small steps, but it never blocks a shot.
+  scope: Scope = if is_possible(swaps, stock, shot, :on_course) { :on_course } else { :anywhere }
+  needed = limit_needed(swaps, stock, shot, scope)
   var found = List<Sequence>()
   for style in Style.all {
     invariant every at, sequence in found {
@@ -76,7 +84,7 @@ pub fn sequences(faces: [Face], stock: Stock, shot: Shot) -> List<Sequence> {
     // At the tightest limit there's often only one way, so the later styles get a notch of room.
     limit = if found.is_empty() { needed } else { min(needed + limit_notch, shot.step_limit) }
     avoid = found.flat_map(sequence => sequence.ids)
-    ids = furthest(swaps.within(limit), stock, shot.with_step_limit(limit), style, avoid: avoid)
+    ids = furthest(swaps.within(limit), stock, shot.with_step_limit(limit), scope, style, avoid)
     if not is_whole(shot, ids) { break }
     if not found.any(sequence => sequence.ids == ids) { found.push(Sequence { style, ids }) }
   }
@@ -84,20 +92,23 @@ pub fn sequences(faces: [Face], stock: Stock, shot: Shot) -> List<Sequence> {
   found
 }
 
-// The lowest notch at which the shot has a sequence, or its own limit if no lower one will do. Left
-// to itself, a route would use any room that it's given to cut a corner with one large step.
-fn limit_needed(swaps: Swaps, stock: Stock, shot: Shot) -> StepLimit {
+// The lowest notch at which the shot has a sequence in the scope, or its own limit if no lower one
+// will do. Left to itself, a route would use any room that it's given to cut a corner with one
+// large step.
+fn limit_needed(swaps: Swaps, stock: Stock, shot: Shot, scope: Scope) -> StepLimit {
   require shot.start < swaps.faces.size and shot.end < swaps.faces.size
   require swaps.limit == shot.step_limit
   claim result <= shot.step_limit
   claim result == shot.step_limit or any ids: List<Int> {
     keeps_rules(swaps.faces, stock, shot.with_step_limit(result), ids)
+      and is_within(scope, swaps.faces, shot, ids)
   }
 
   claim every ids: List<Int> {
     every limit: StepLimit {
       if limit % limit_notch == 0
           and keeps_rules(swaps.faces, stock, shot, ids)
+          and is_within(scope, swaps.faces, shot, ids)
           and steps_within(swaps.faces, ids, limit) {
         result <= limit
       }
@@ -107,18 +118,20 @@ fn limit_needed(swaps: Swaps, stock: Stock, shot: Shot) -> StepLimit {
   lower_notches = (shot.step_limit - tightest_limit).ceil_div(limit_notch)
   too_tight = lower_notches.partition_point(notch => {
     limit = tightest_limit + notch * limit_notch
-    not is_possible(swaps.within(limit), stock, shot.with_step_limit(limit))
+    not is_possible(swaps.within(limit), stock, shot.with_step_limit(limit), scope)
   })
 
   min(tightest_limit + too_tight * limit_notch, shot.step_limit)
 }
 
-pub fn is_possible(swaps: Swaps, stock: Stock, shot: Shot) -> Bool {
+pub fn is_possible(swaps: Swaps, stock: Stock, shot: Shot, scope: Scope = :anywhere) -> Bool {
   require shot.start < swaps.faces.size and shot.end < swaps.faces.size
   require swaps.limit == shot.step_limit
-  claim result == any ids: List<Int> { keeps_rules(swaps.faces, stock, shot, ids) }
+  claim result == any ids: List<Int> {
+    keeps_rules(swaps.faces, stock, shot, ids) and is_within(scope, swaps.faces, shot, ids)
+  }
 
-  is_whole(shot, furthest(swaps, stock, shot))
+  is_whole(shot, furthest(swaps, stock, shot, scope))
 }
 
 fn is_whole(shot: Shot, ids: [Int]) -> Bool {
@@ -130,6 +143,7 @@ pub fn furthest(
   swaps: Swaps,
   stock: Stock,
   shot: Shot,
+  scope: Scope = :anywhere,
   style: Style = :together,
   avoid: [Int] = [],
 ) -> List<Int> {
@@ -137,8 +151,12 @@ pub fn furthest(
   require swaps.limit == shot.step_limit
   claim never panics
   claim keeps_rules_so_far(swaps.faces, stock, shot, result)
+  claim is_within(scope, swaps.faces, shot, result)
   claim every ids: List<Int> {
-    if keeps_rules_so_far(swaps.faces, stock, shot, ids) { ids.size <= result.size }
+    if keeps_rules_so_far(swaps.faces, stock, shot, ids)
+        and is_within(scope, swaps.faces, shot, ids) {
+      ids.size <= result.size
+    }
   }
 
   faces = swaps.faces
@@ -148,14 +166,17 @@ pub fn furthest(
   for at, paints in choices {
     invariant every done in choices[..at] {
       every ids: List<Int> {
-        if is_opening(swaps, stock, shot, done, ids) { ids.size <= best.nodes.size }
+        if is_opening(swaps, stock, shot, done, ids) and is_within(scope, faces, shot, ids) {
+          ids.size <= best.nodes.size
+        }
       }
     }
 
-    frames = stages(faces, stock, shot, paints, aims, avoid)
+    frames = stages(faces, stock, shot, paints, aims, scope, avoid)
     found = route.best_route(swaps.links, frames)
     prove every ids: List<Int> {
-      route.is_route(swaps.links, frames, ids) == is_opening(swaps, stock, shot, paints, ids)
+      route.is_route(swaps.links, frames, ids)
+        == (is_opening(swaps, stock, shot, paints, ids) and is_within(scope, faces, shot, ids))
     }
 
     proof openings_keep_rules(swaps, stock, shot, paints, found.nodes)
@@ -191,16 +212,19 @@ pub fn stages(
   shot: Shot,
   paints: Palette,
   aims: [Aim],
+  scope: Scope = :anywhere,
   avoid: [Int] = [],
 ) -> List<Stage> {
+  require shot.start < faces.size and shot.end < faces.size
   require aims.size == shot.frames
   claim never panics
-  claim describes(result, faces, stock, shot, paints)
+  claim describes(result, faces, stock, shot, paints, scope)
 
+  allowed = List.filled_by(faces.size, id => scope == :anywhere or course.includes(faces, shot, id))
   List.filled_by(shot.frames, frame => Stage {
     stride: aims[frame].stride,
     tolls: List.filled_by(faces.size, id => {
-      if not fits(faces, stock, shot, paints, frame, id) { return none }
+      if not allowed[id] or not fits(faces, stock, shot, paints, frame, id) { return none }
       distance = step(faces[id].pose, aims[frame].pose)
       straying = distance * distance / evenness_weight
       if avoid.has(id) { straying + repeat_toll } else { straying }
@@ -210,6 +234,9 @@ pub fn stages(
 
 // Whether a face may go on a frame, whatever is on the frames beside it.
 pub fn fits(faces: [Face], stock: Stock, shot: Shot, paints: Palette, frame: Int, id: Int) -> Bool {
+  require 0 <= id < faces.size
+  claim never panics
+
   if frame == 0 and id != shot.start { return false }
   if frame == shot.frames - 1 and id != shot.end { return false }
   if shot.mouth_on(frame) is some(mouth) and faces[id].pose.mouth() != mouth { return false }

@@ -2,17 +2,23 @@
 // keep the rules.
 part of search
 
-// Whether the stages are open to just the faces that fit each frame.
+pub spec fn is_within(scope: Scope, faces: [Face], shot: Shot, ids: [Int]) -> Bool {
+  scope == :anywhere or is_on_course(faces, shot, ids)
+}
+
+// Whether the stages are open to just the faces that are within the scope and fit each frame.
 pub spec fn describes(
   frames: [Stage],
   faces: [Face],
   stock: Stock,
   shot: Shot,
   paints: Palette,
+  scope: Scope,
 ) -> Bool {
   frames.size == shot.frames and every frame, stage in frames {
     stage.tolls.size == faces.size and every id in 0..faces.size {
-      route.is_open(stage, id) == fits(faces, stock, shot, paints, frame, id)
+      route.is_open(stage, id)
+        == (is_within(scope, faces, shot, [id]) and fits(faces, stock, shot, paints, frame, id))
     }
   }
 }
