@@ -39,7 +39,8 @@ are marked as mismatched. The shot, the marks and the ticks are saved in this br
   aren't counted. A sequence is on course if all of its faces are.
 - If any sequence that keeps the rules is on course, every sequence that's shown is, even if that
   leaves fewer than three.
-- If none is, the sequences are shown all the same. Being off course never blocks a shot.
+- If none is, the sequences are shown all the same, each marked "Goes out of its way". Being off
+  course never blocks a shot.
 
 The brief left these open, and they were decided like this.
 
@@ -72,6 +73,7 @@ stated in [rules.stet](site/src/rules.stet).
 - Every sequence that it gives keeps the first five rules.
 - It misses nothing. If it gives no sequence, then none keeps those rules.
 - If any sequence that keeps those rules is on course, so is every one that it gives.
+- A sequence is marked as going out of its way just when it's off course.
 - If a sequence on course keeps its steps within some notch of the slider, so does the first one
   that's given, and the others are at most 0.5 mm over. Where none is on course, that goes for any
   sequence. It bounds the largest step, and says nothing of the small ones or the holds.

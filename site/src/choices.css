@@ -14,12 +14,13 @@
   background: var(--felt);
   text-align: start;
 }
+.choice:has(.warning) { max-height: 10rem }
 .choice:hover { border-color: var(--muted-foreground) }
 .choice[aria-pressed="true"] { border-color: var(--primary); box-shadow: 0 0 0 1px var(--primary) }
 
 .loop { display: flex; flex: none; align-items: end; width: 6rem; background: radial-gradient(circle, #3f8a92, #1a4a55) }
 .loop :global(.puppet) { width: 100%; height: auto }
-.facts { display: grid; align-content: center; gap: 0.15rem; color: var(--muted-foreground); font-size: 0.85rem }
+.facts { display: grid; align-content: center; gap: 0.15rem; padding-block: 0.3rem; color: var(--muted-foreground); font-size: 0.85rem }
 .title { display: flex; flex-wrap: wrap; align-items: center; gap: 0 0.4rem }
 strong { color: var(--foreground); font-size: 0.95rem }
 

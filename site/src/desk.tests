@@ -2,6 +2,7 @@
 // The proofs cover the search and each change, and this covers the wiring between them.
 import random { Rng }
 import test_tabs { BrowserTab, css, open_tab, role, wait }
+import ./puzzles { stays_on_course }
 import ./reading { require_mouth, sizes_between, strip_faces }
 
 with test_tabs
@@ -92,21 +93,27 @@ fn Asked.check(self, tab: BrowserTab) {
     expect not faces.any(face => @out.has(face.id))
     expect not faces.any(a => faces.any(b => @pairs.has((a.batch, b.batch))))
     expect sizes_between(faces).all(size => size <= @limit)
+    expect tab.has_text(css(".choice:nth-of-type({choice})"), "Goes out of its way")
+      == not stays_on_course(library.faces, @shot(), faces.map(face => face.id))
   }
 }
 
-fn Asked.is_possible(self) -> Bool {
+fn Asked.shot(self) -> Shot {
   var asked = Shot { start: @start, end: @end, frames: @frames, step_limit: @limit }
   for frame, mouth in @mouths {
     if mouth is some(required) { asked.mouths[frame] = required }
   }
 
+  asked
+}
+
+fn Asked.is_possible(self) -> Bool {
   marks = Stock {
     out: Map.of(@out, id => (FaceId(id), FilmSet.kitchen)),
     mismatches: @pairs.map(((first, second)) => stock.Mismatch { first, second }),
   }
 
-  blockage.find(library.faces, marks, asked) is none
+  blockage.find(library.faces, marks, @shot()) is none
 }
 
 fn play(steps: [Step]) {

@@ -18,8 +18,12 @@ const evenness_weight = 5
 // The toll on a face that an earlier sequence has, so that the animator gets a real choice.
 const repeat_toll = 30
 
-// `ids` has the id of the face on each frame.
-pub data Sequence { key style: Style, ids: List<Int> }
+pub data Sequence {
+  key style: Style,
+  // The id of the face on each frame.
+  ids: List<Int>,
+  is_off_course: Bool,
+}
 
 // The faces that a search may use.
 pub type Scope = on_course | anywhere
@@ -55,6 +59,25 @@ pub fn sequences(faces: [Face], stock: Stock, shot: Shot) -> List<Sequence> {
     }
   }
 
+  claim every sequence in result {
+    sequence.is_off_course == not is_on_course(faces, shot, sequence.ids)
+  }
+
+  // Unless she's warned, the brows never swing over 2.0 mm further than the two ends call for, and
+  // nor do the lips of a puppet that isn't talking.
+  claim every sequence in result {
+    (start, end) = (faces[shot.start].pose, faces[shot.end].pose)
+    sequence.is_off_course or every a in sequence.ids {
+      every b in sequence.ids {
+        (one, other) = (faces[a].pose, faces[b].pose)
+        one.brow_lift - other.brow_lift <= (start.brow_lift - end.brow_lift).abs() + 20
+          and if shot.mouths.is_empty() {
+            one.lip_width - other.lip_width <= (start.lip_width - end.lip_width).abs() + 20
+          }
+      }
+    }
+  }
+
   // If a sequence on course keeps its steps within a notch of the slider, so does the first one,
   // and the others are at most a notch over. Where none is on course, any sequence counts.
   claim every ids: List<Int> {
@@ -86,7 +109,8 @@ pub fn sequences(faces: [Face], stock: Stock, shot: Shot) -> List<Sequence> {
     avoid = found.flat_map(sequence => sequence.ids)
     ids = furthest(swaps.within(limit), stock, shot.with_step_limit(limit), scope, style, avoid)
     if not is_whole(shot, ids) { break }
-    if not found.any(sequence => sequence.ids == ids) { found.push(Sequence { style, ids }) }
+    if found.any(sequence => sequence.ids == ids) { continue }
+    found.push(Sequence { style, ids, is_off_course: scope == :anywhere })
   }
 
   found

@@ -22,6 +22,13 @@ test "if trying them all finds a sequence on course, the search gives no other k
   }
 }
 
+test "a sequence is marked just when it's off course" (puzzle: Puzzle) {
+  (faces, shot) = (puzzle.faces(), puzzle.shot())
+  for sequence in sequences(faces, puzzle.stock(), shot) {
+    expect sequence.is_off_course == not stays_on_course(faces, shot, sequence.ids)
+  }
+}
+
 test "a blocked search gets as far as any opening does" (puzzle: Puzzle) {
   (faces, stock, shot) = (puzzle.faces(), puzzle.stock(), puzzle.shot())
   ids = furthest(Swaps(faces, shot.step_limit), stock, shot)

@@ -6,8 +6,8 @@ test "each swap is measured, and a hold is zero" {
 }
 
 test "the evenest sequence isn't always the one with the smallest steps" {
-  halting = Sequence { style: :together, ids: [1, 1, 2] }
-  steady = Sequence { style: :brows_first, ids: [0, 1, 2] }
+  halting = Sequence { style: :together, ids: [1, 1, 2], is_off_course: false }
+  steady = Sequence { style: :brows_first, ids: [0, 1, 2], is_off_course: false }
   expect evenest([halting, steady]) == steady
   expect evenest([]) is none
 }
@@ -19,5 +19,6 @@ test "a sequence is named for the part that really moves first" {
   expect style_of([start, lowered, both]) == :brows_first
   expect style_of([start, opened, both]) == :mouth_first
   expect style_of([start, both, both]) == :together and style_of([start, start, start]) == :together
-  expect title(Sequence { style: :brows_first, ids: [start, opened, both] }) == "B · Mouth first"
+  second = Sequence { style: :brows_first, ids: [start, opened, both], is_off_course: false }
+  expect title(second) == "B · Mouth first"
 }
