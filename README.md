@@ -50,7 +50,8 @@ The brief left these open, and they were decided like this.
   is a preference, and between required mouths the steps may be faster or slower than elsewhere.
 - **Small steps come next after staying on course.** The first sequence is searched for at the lowest
   notch of the slider at which one is on course, or if none is, at the lowest that works. The others
-  get one notch (0.5 mm) more, within the limit.
+  get one notch (0.5 mm) more, within the limit. So loosening the limit changes the first sequence
+  only when that brings it on course, and its steps are then larger.
 - **Mismatched paint** is kept out of the whole sequence, and not just off neighbouring frames.
 - **A face can be used again.** With more frames than the library has steps for, some hold a face.
 - **Shortening a shot never drops a required mouth.** One that's left past the end blocks the shot.
@@ -77,6 +78,9 @@ stated in [rules.stet](site/src/rules.stet).
 - If a sequence on course keeps its steps within some notch of the slider, so does the first one
   that's given, and the others are at most 0.5 mm over. Where none is on course, that goes for any
   sequence. It bounds the largest step, and says nothing of the small ones or the holds.
+- Once the first sequence is on course at some notch of the slider, loosening the limit leaves it as
+  it is ([proofs/search.stet](site/src/proofs/search.stet)). That leaves out a limit between two
+  notches, which no control sets.
 
 **A blocked shot** ([blockage.stet](site/src/blockage.stet), [advice.stet](site/src/advice.stet))
 
@@ -135,7 +139,7 @@ that no id is negative (for the fetch list).
   that no two sequences are alike.
 - That the advice offers a change where a small one would help, and the fewest frames or the
   smallest limit that would do.
-- That the controls make the changes above, and that the page shows the search's answer.
+- That the controls make the changes above, and that the page shows the search's answer and its mark.
   [desk.tests](site/src/desk.tests) plays random sessions, and after each step checks every sequence
   on the page against a plain record of what was asked for.
 - That saved marks and shots read back, and that no sequence is shown while a mark is unread.

@@ -96,7 +96,7 @@ test "the steps are still even when a mouth is required halfway" {
   expect all.all(faces => unevenness(faces) < 20.5)
 }
 
-test "once a shot works, loosening the limit leaves its first sequence as it is" {
+test "once the first sequence is on course, loosening the limit leaves it as it is" {
   set_time_limit(120s)
   for shot in survey_shots(each(false, true))[..22] {
     first = found_for(shot)[0]

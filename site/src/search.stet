@@ -93,13 +93,29 @@ pub fn sequences(faces: [Face], stock: Stock, shot: Shot) -> List<Sequence> {
     }
   }
 
+  // The first sequence on course depends on the notch that it needs, and not on the shot's limit.
+  claim every notch: StepLimit {
+    if is_lowest_on_course(notch, faces, stock, shot) {
+      result.first()?.ids == first_at(faces, stock, shot.with_step_limit(notch))
+    }
+  }
+
   swaps = Swaps(faces, shot.step_limit)
 
   // Staying on course comes before small steps, but it never blocks a shot.
   scope: Scope = if is_possible(swaps, stock, shot, :on_course) { :on_course } else { :anywhere }
   needed = limit_needed(swaps, stock, shot, scope)
+  prove every notch: StepLimit {
+    if is_lowest_on_course(notch, faces, stock, shot) { scope == :on_course and needed == notch }
+  }
+
   var found = List<Sequence>()
-  for style in Style.all {
+  for turn, style in Style.all {
+    invariant found.is_empty() == (turn == 0)
+    invariant if turn > 0 and scope == :on_course {
+      found[0].ids == first_at(faces, stock, shot.with_step_limit(needed))
+    }
+
     invariant every at, sequence in found {
       steps_within(faces, sequence.ids, if at == 0 { needed } else { needed + limit_notch })
     }

@@ -1,5 +1,5 @@
 // Why the routes through a shot's stages, over all of the palettes, are just the sequences that
-// keep the rules.
+// keep the rules, and why a looser limit doesn't change a first sequence that's on course.
 part of search
 
 pub spec fn is_within(scope: Scope, faces: [Face], shot: Shot, ids: [Int]) -> Bool {
@@ -110,4 +110,56 @@ pub proof fn some_palette_serves_with(
   prove palette.is_matched(used, stock)
   prove is_opening(swaps, stock, shot, used, ids)
   prove fits(swaps.faces, stock, shot, used, ids.size, next)
+}
+
+// Whether this is the lowest notch, within the shot's limit, at which a sequence is on course.
+pub spec fn is_lowest_on_course(notch: StepLimit, faces: [Face], stock: Stock, shot: Shot) -> Bool {
+  notch % limit_notch == 0
+    and notch <= shot.step_limit
+    and can_stay_on_course(faces, stock, shot.with_step_limit(notch))
+    and every lower: StepLimit {
+      if lower % limit_notch == 0 and lower < notch {
+        not can_stay_on_course(faces, stock, shot.with_step_limit(lower))
+      }
+    }
+}
+
+// The first sequence on course, if it were searched for at just the shot's own limit.
+pub spec fn first_at(faces: [Face], stock: Stock, shot: Shot) -> List<Int> {
+  furthest(Swaps(faces, shot.step_limit), stock, shot, :on_course, :together, [])
+}
+
+proof fn some_notch_is_lowest(faces: [Face], stock: Stock, shot: Shot, limit: StepLimit) {
+  require limit % limit_notch == 0 and limit <= shot.step_limit
+  require can_stay_on_course(faces, stock, shot.with_step_limit(limit))
+  claim any notch: StepLimit { is_lowest_on_course(notch, faces, stock, shot) }
+
+  if limit > tightest_limit
+      and can_stay_on_course(faces, stock, shot.with_step_limit(limit - limit_notch)) {
+    some_notch_is_lowest(faces, stock, shot, limit - limit_notch)
+  } else {
+    prove is_lowest_on_course(limit, faces, stock, shot)
+  }
+}
+
+pub proof fn loosening_leaves_the_first_sequence(
+  faces: [Face],
+  stock: Stock,
+  shot: Shot,
+  looser: StepLimit,
+) {
+  require shot.start < faces.size and shot.end < faces.size
+  require shot.step_limit % limit_notch == 0 and shot.step_limit <= looser
+  claim if sequences(faces, stock, shot).first() is some(first) and not first.is_off_course {
+    sequences(faces, stock, shot.with_step_limit(looser)).first()?.ids == first.ids
+  }
+
+  if can_stay_on_course(faces, stock, shot) {
+    some_notch_is_lowest(faces, stock, shot, shot.step_limit)
+    prove every notch: StepLimit {
+      if is_lowest_on_course(notch, faces, stock, shot) {
+        is_lowest_on_course(notch, faces, stock, shot.with_step_limit(looser))
+      }
+    }
+  }
 }
