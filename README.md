@@ -35,8 +35,8 @@ are marked as mismatched. The shot, the marks and the ticks are saved in this br
 **Staying on course** matters more than small steps or few holds.
 
 - A face is on course if each of its five measurements lies between the starting and ending faces'
-  values, or at most 1.0 mm outside them. If the shot requires any mouth, the jaw and the lips' width
-  aren't counted. A sequence is on course if all of its faces are.
+  values, or at most 1.0 mm outside them. If the shot requires any mouth, the jaw and the lips'
+  width aren't counted. A sequence is on course if all of its faces are.
 - If any sequence that keeps the rules is on course, every sequence that's shown is, even if that
   leaves fewer than three.
 - If none is, the sequences are shown all the same, each marked "Goes out of its way". Being off
@@ -48,10 +48,10 @@ The brief left these open, and they were decided like this.
 - **A step's size** is the change in all five measurements added up: the jaw, the lips' width and
   curl, and the brows' lift and tilt. The limit is what makes "smooth" a rule. Within it, evenness
   is a preference, and between required mouths the steps may be faster or slower than elsewhere.
-- **Small steps come next after staying on course.** The first sequence is searched for at the lowest
-  notch of the slider at which one is on course, or if none is, at the lowest that works. The others
-  get one notch (0.5 mm) more, within the limit. So loosening the limit changes the first sequence
-  only when that brings it on course, and its steps are then larger.
+- **Small steps come next after staying on course.** The first sequence is searched for at the
+  lowest notch of the slider at which one is on course, or if none is, at the lowest that works. The
+  others get one notch (0.5 mm) more, within the limit. So loosening the limit changes the first
+  sequence only when that brings it on course, which takes a larger step.
 - **Mismatched paint** is kept out of the whole sequence, and not just off neighbouring frames.
 - **A face can be used again.** With more frames than the library has steps for, some hold a face.
 - **Shortening a shot never drops a required mouth.** One that's left past the end blocks the shot.
@@ -133,15 +133,16 @@ that no id is negative (for the fetch list).
   |-|-|-|-|
   | 3.0 mm | 0.71 mm | 2.2 | 0.7 mm, and 3.0 mm at worst |
 
-  The last figure adds up all five measurements, each of which may be 1.0 mm out and still on course.
-  The library is too coarse for truly equal steps, and holds can come several in a row.
+  The last figure adds up all five measurements, each of which may be 1.0 mm out and still on
+  course. The library is too coarse for truly equal steps, and holds can come several in a row.
 - That the route is the cheapest, which is compared with trying every route on small cases, and
   that no two sequences are alike.
 - That the advice offers a change where a small one would help, and the fewest frames or the
   smallest limit that would do.
-- That the controls make the changes above, and that the page shows the search's answer and its mark.
-  [desk.tests](site/src/desk.tests) plays random sessions, and after each step checks every sequence
-  on the page against a plain record of what was asked for.
+- That the controls make the changes above, and that the page shows the search's answer, with
+  "Goes out of its way" where that has it. [desk.tests](site/src/desk.tests) plays random sessions,
+  and after each step checks every sequence on the page against a plain record of what was asked
+  for.
 - That saved marks and shots read back, and that no sequence is shown while a mark is unread.
 - All else that the page draws and says: the faces, the figures, the loops, the wording of a
   blockage, and the list as it's shown and copied. Page tests read those back.

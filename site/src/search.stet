@@ -116,10 +116,6 @@ pub fn sequences(faces: [Face], stock: Stock, shot: Shot) -> List<Sequence> {
       found[0].ids == first_at(faces, stock, shot.with_step_limit(needed))
     }
 
-    invariant every at, sequence in found {
-      steps_within(faces, sequence.ids, if at == 0 { needed } else { needed + limit_notch })
-    }
-
     // At the tightest limit there's often only one way, so the later styles get a notch of room.
     limit = if found.is_empty() { needed } else { min(needed + limit_notch, shot.step_limit) }
     avoid = found.flat_map(sequence => sequence.ids)

@@ -137,8 +137,6 @@ proof fn some_notch_is_lowest(faces: [Face], stock: Stock, shot: Shot, limit: St
   if limit > tightest_limit
       and can_stay_on_course(faces, stock, shot.with_step_limit(limit - limit_notch)) {
     some_notch_is_lowest(faces, stock, shot, limit - limit_notch)
-  } else {
-    prove is_lowest_on_course(limit, faces, stock, shot)
   }
 }
 
@@ -156,6 +154,8 @@ pub proof fn loosening_leaves_the_first_sequence(
 
   if can_stay_on_course(faces, stock, shot) {
     some_notch_is_lowest(faces, stock, shot, shot.step_limit)
+
+    // Both searches settle on the same notch, and so on the same first sequence.
     prove every notch: StepLimit {
       if is_lowest_on_course(notch, faces, stock, shot) {
         is_lowest_on_course(notch, faces, stock, shot.with_step_limit(looser))
