@@ -1,7 +1,8 @@
 import test_tabs { BrowserTab, css, open_tab, role, wait }
 import ./outline
 import ./reading {
-  ends, face_coded, in_mm, open_example, require_mouth, sizes_between, strip_codes, strip_faces,
+  ends, face_coded, in_mm, is_safe_from_a_crash, open_example, require_mouth, sizes_between,
+  strip_codes, strip_faces,
 }
 
 with test_tabs
@@ -127,4 +128,5 @@ test "clicking and typing at random breaks nothing" {
   tab.set_frame_rate(4)
   tab.run_random_steps(80)
   expect tab.is_visible("In-Between Face Finder")
+  expect is_safe_from_a_crash(tab)
 }

@@ -3,7 +3,7 @@
 import random { Rng }
 import test_tabs { BrowserTab, css, open_tab, role, wait }
 import ./puzzles { stays_on_course }
-import ./reading { require_mouth, sizes_between, strip_faces }
+import ./reading { is_safe_from_a_crash, require_mouth, sizes_between, strip_faces }
 
 with test_tabs
 
@@ -78,6 +78,7 @@ fn Asked.take_step(edit self, tab: BrowserTab, step: Step) {
 }
 
 fn Asked.check(self, tab: BrowserTab) {
+  expect is_safe_from_a_crash(tab)
   choices = tab.count(css(".choice"))
   expect (choices > 0) == @is_possible()
   expect tab.count(css(".is-blocking")) == if choices > 0 { 0 } else { 1 }

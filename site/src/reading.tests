@@ -22,6 +22,11 @@ pub fn require_mouth(tab: BrowserTab, frame: Int, shape: Str) {
 // Changes the stock as another tab would.
 pub fn set_stock(tab: BrowserTab, stock: Stock) { tab.store(:local, "stock", json.encode(stock)) }
 
+// Only what's saved in the area :unsent outlasts a browser that's killed.
+pub fn is_safe_from_a_crash(tab: BrowserTab) -> Bool {
+  tab.stored_keys(:local).is_empty() and tab.stored_keys(:session).is_empty()
+}
+
 pub fn open_example(tab: BrowserTab, label: Str) {
   tab.click("Examples")
   tab.click(label)
