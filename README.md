@@ -21,7 +21,8 @@ It's written in Stet, whose pages are experimental. It has only been tried in Ch
 
 If nothing works, the page shows the step that blocks the shot, and offers changes that would get
 round it. **Library** is where faces are sent to sets and put back, and **Paint** is where batches
-are marked as mismatched. The shot, the marks and the ticks are saved in this browser alone.
+are marked as mismatched. The shot, the marks and the ticks are saved in this browser alone, and
+outlast a crash.
 
 ## The rules
 
@@ -144,6 +145,8 @@ that no id is negative (for the fetch list).
   and after each step checks every sequence on the page against a plain record of what was asked
   for.
 - That saved marks and shots read back, and that no sequence is shown while a mark is unread.
+  [killed_browser.py](test/killed_browser.py) kills Chromium three seconds after some changes, and
+  finds them again. `stet test --scripts` runs it, and it needs Python 3.10 or later.
 - All else that the page draws and says: the faces, the figures, the loops, the wording of a
   blockage, and the list as it's shown and copied. Page tests read those back.
 

@@ -63,7 +63,7 @@ test "the shot is still there after a reload, and a damaged one gives way to the
   before = strip_codes(tab)
   tab.reload()
   expect strip_codes(tab) == before and before.size == 11
-  tab.store(:local, "shot", `{"start":5000,"end":1,"frames":5,"step_limit":40}`)
+  tab.store(:unsent, "shot", `{"start":5000,"end":1,"frames":5,"step_limit":40}`)
   tab.reload()
   expect ends(tab) == ["Glum", "Overjoyed"]
 }

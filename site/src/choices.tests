@@ -10,7 +10,7 @@ const marked = "Goes out of its way"
 
 fn open_shot(shot: Shot) -> BrowserTab {
   tab = open_tab("/")
-  tab.store(:local, "shot", json.encode(shot))
+  tab.store(:unsent, "shot", json.encode(shot))
   tab.reload()
   tab
 }

@@ -20,14 +20,22 @@ data Errand {
 
 Errand is Json
 
-live saved_shot = storage.slot("shot", Example.good_news.shot())
-live saved_stock = storage.slot("stock", stock.opening_stock(), from_text: read_marks)
-live errand = storage.slot("errand", Errand {})
+// Earlier versions of the page saved here. Each value stands in until it's next changed.
+live earlier_shot = storage.slot("shot", Example.good_news.shot())
+live earlier_stock = storage.slot("stock", stock.opening_stock(), from_text: read_marks)
+live earlier_errand = storage.slot("errand", Errand {})
+
+// In any other area, a browser that's killed can lose the last minute of changes.
+live saved_shot = storage.slot("shot", @earlier_shot.value, area: :unsent)
+live saved_stock = storage.slot("stock", @earlier_stock.value, from_text: read_marks, area: :unsent)
+live errand = storage.slot("errand", @earlier_errand.value, area: :unsent)
 
 pub live shot: Shot = @saved_shot.value
 pub live stock: Stock = @saved_stock.value
 pub live fetched: List<Int> = @errand.value.fetched
-pub live is_shot_unreadable = @saved_shot.is_unreadable
+
+pub live is_shot_unreadable =
+  @saved_shot.is_unreadable or (@saved_shot.found is none and @earlier_shot.is_unreadable)
 
 // This is never none, since the slot would then drop every mark for the opening ones.
 fn read_marks(text: Str) -> Stock? { saved_marks.read(text) }

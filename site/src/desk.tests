@@ -154,3 +154,23 @@ test "marks and mouths outlast reversing, shortening past a mouth and reloading"
     :send_out(0, true), :send_out(5, false), :reverse_shot, :switch_paint(:honey, :rose), :reload,
   ])
 }
+
+test "the shot, the marks and the ticks that an earlier version saved are carried forward" {
+  tab = test_tabs.open_blank_tab()
+  tab.store(:local, "shot", `{"start":194,"end":191,"frames":12,"step_limit":40,"mouths":[]}`)
+  tab.store(:local, "stock", `{"out":[[198,"harbour"]],"mismatches":[]}`)
+  tab.store(:local, "errand", `{"style":"together","fetched":[191,190,189,188,187,186]}`)
+  tab.visit("/")
+  expect strip_faces(tab).size == 12 and tab.is_checked("Box 8 fetched")
+
+  // Each is changed in part, and has to keep the rest.
+  tab.click("Box 9 fetched")
+  tab.type("Largest step", "45")
+  tab.click(role(:tab, "Paint"))
+  tab.click("Rose and Ivory are mismatched")
+  tab.reload()
+  expect strip_faces(tab).size == 12 and tab.value("Largest step") == "45"
+  expect tab.is_checked("Box 8 fetched")
+  expect tab.stored(:unsent, "stock")
+    == `{"out":[[198,"harbour"]],"mismatches":[{"first":"rose","second":"ivory"}],"unread":[]}`
+}

@@ -20,7 +20,7 @@ pub fn require_mouth(tab: BrowserTab, frame: Int, shape: Str) {
 }
 
 // Changes the stock as another tab would.
-pub fn set_stock(tab: BrowserTab, stock: Stock) { tab.store(:local, "stock", json.encode(stock)) }
+pub fn set_stock(tab: BrowserTab, stock: Stock) { tab.store(:unsent, "stock", json.encode(stock)) }
 
 // Only what's saved in the area :unsent outlasts a browser that's killed.
 pub fn is_safe_from_a_crash(tab: BrowserTab) -> Bool {

@@ -1,4 +1,4 @@
-import test_tabs { BrowserTab, css, open_tab, role }
+import test_tabs { BrowserTab, TabStorageArea, css, open_tab, role }
 import ./reading { ends, strip_codes, strip_faces }
 
 with test_tabs
@@ -10,10 +10,11 @@ const damaged =
 fn unread(tab: BrowserTab) -> List<Text> { tab.texts(css(".unread code")) }
 fn shows_faces(tab: BrowserTab) -> Bool { tab.count(css(".choice, .strip, .fetch-list")) > 0 }
 
-fn open_with(key: Str, saved: Str) -> BrowserTab {
+// The area :local is where earlier versions of the page saved.
+fn open_with(key: Str, saved: Str, area: TabStorageArea = :unsent) -> BrowserTab {
   tab = open_tab("/")
   expect tab.count(css(".unread")) == 0 and shows_faces(tab)
-  tab.store(:local, key, saved)
+  tab.store(area, key, saved)
   tab.reload()
   tab
 }
@@ -21,7 +22,7 @@ fn open_with(key: Str, saved: Str) -> BrowserTab {
 test "one bad entry is reported, and the other marks still keep faces out of every sequence" {
   tab = open_tab("/")
   expect strip_codes(tab).has("09-07") and strip_faces(tab).any(face => face.batch == :rose)
-  tab.store(:local, "stock", damaged)
+  tab.store(:unsent, "stock", damaged)
   expect unread(tab) == [`[5000,"kitchen"]`] and not shows_faces(tab)
   tab.click("I've checked the marks")
   tab.reload()
@@ -34,7 +35,7 @@ test "one bad entry is reported, and the other marks still keep faces out of eve
 }
 
 test "the notice outlasts other changes to the marks, and a reload" {
-  tab = open_with("stock", damaged)
+  tab = open_with("stock", damaged, area: each(:unsent, :local))
   tab.click(role(:tab, "Paint"))
   tab.click("Peach and Ivory are mismatched")
   tab.reload()
@@ -61,7 +62,8 @@ test "a face on a set that can't be read is still out, but no face can be sent t
 }
 
 test "a shot that can't be read is reported, until the shot is next changed" {
-  tab = open_with("shot", `{"start":1,"end":2,"frames":5,"step_limit":40,"mouths":[[2,"zz"]]}`)
+  saved = `{"start":1,"end":2,"frames":5,"step_limit":40,"mouths":[[2,"zz"]]}`
+  tab = open_with("shot", saved, area: each(:unsent, :local))
   expect tab.has_text(css(".unread"), "Your saved shot couldn't be read")
   expect ends(tab) == ["Glum", "Overjoyed"]
   tab.type("Frames", "12")
