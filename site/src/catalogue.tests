@@ -60,3 +60,30 @@ test "a search that finds nothing says so" {
   look_up(tab, "zebra")
   expect tab.count(css("tbody .code")) == 0 and tab.is_visible("Try other words, or fewer filters.")
 }
+
+fn move_face(tab: BrowserTab, code: Str, destination: Str) {
+  tab.click("Select {code}")
+  tab.click("Move to")
+  tab.click(destination)
+}
+
+fn place_of(tab: BrowserTab, code: Str) -> Text {
+  tab.texts(css("tbody tr:has([aria-label='Use {code}']) .badge")).join("")
+}
+
+fn undo_count(tab: BrowserTab) -> Int { tab.count(css("button", text: "Undo")) }
+
+// The newest toast is the first.
+fn undo(tab: BrowserTab, age: Int) {
+  tab.click(css("[data-kind]:nth-child({age + 1}) button", text: "Undo"))
+}
+
+test "undoing the older of two moves first doesn't free a face that was out" {
+  tab = open_library()
+  move_face(tab, "01-12", "Their boxes")
+  move_face(tab, "01-12", "The Kitchen set")
+  offered = undo_count(tab)
+  for age in reverse 0..offered { undo(tab, age) }
+  expect offered > 0
+  expect place_of(tab, "01-12") == if offered == 2 { "Lighthouse set" } else { "In its box" }
+}
