@@ -1,3 +1,4 @@
+import random
 import test_tabs { BrowserTab, css, open_tab, role }
 import ./reading { ends, strip_codes }
 
@@ -86,4 +87,33 @@ test "undoing the older of two moves first doesn't free a face that was out" {
   for age in reverse 0..offered { undo(tab, age) }
   expect offered > 0
   expect place_of(tab, "01-12") == if offered == 2 { "Lighthouse set" } else { "In its box" }
+}
+
+table Place  | choice: Str          | label: Str {
+  box        | "Their boxes"        | "In its box"
+  kitchen    | "The Kitchen set"    | "Kitchen set"
+  lighthouse | "The Lighthouse set" | "Lighthouse set"
+}
+
+test "whichever Undo is pressed, the marks are as if that move had never been made" {
+  set_time_limit(120s)
+  var rng = random.new(each(0..6)), standing = List<(Text, Place)>()
+  tab = open_library()
+  for _ in 0..8 {
+    if undo_count(tab) > 0 and rng.chance(0.4) {
+      age = rng.below(undo_count(tab))
+      undo(tab, age)
+      _ = standing.remove(standing.size - 1 - age)
+    } else {
+      (code, place) = (["01-11", "01-12"][rng.below(2)], Place.all[rng.below(3)])
+      move_face(tab, code, place.choice)
+      standing.push((code, place))
+      expect undo_count(tab) > 0
+    }
+
+    for (code, opening) in [("01-11", Place.box), ("01-12", Place.lighthouse)] {
+      place = standing.last_where(move => move.0 == code)?.1 else opening
+      expect place_of(tab, code) == place.label
+    }
+  }
 }
