@@ -59,6 +59,7 @@ The brief left these open, and they were decided like this.
 - **The three sequences** aim to move everything together, to lead with the brows, and to lead with
   the mouth. The library can't always oblige, so each is named for what its faces really do. Where
   two come out the same, only the first is shown.
+- **Undo** is offered for ten seconds after faces are moved, and only for the tab's latest move.
 - **A saved mark that can't be read** doesn't cost the others. The page lists it, and shows no
   sequence until the animator says that she has checked the marks. A face whose set can't be read
   stays out, on the "Unknown set". If no entries can be picked out at all, the opening marks stand

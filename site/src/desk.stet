@@ -97,7 +97,8 @@ pub fn dismiss_unread() {
 
 // Sends faces to a set, or with none puts them back in their boxes, and offers to undo that.
 pub action move_faces(ids: List<FaceId>, destination: FilmSet?) {
-  overlap if running
+  // Only the latest move can be undone. Out of order, one Undo would bring back what another undid.
+  restart if running
 
   before = copy @stock
   @saved_stock.change(stock => stock.move(ids, destination))
