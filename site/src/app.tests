@@ -130,3 +130,14 @@ test "clicking and typing at random breaks nothing" {
   expect tab.is_visible("In-Between Face Finder")
   expect is_safe_from_a_crash(tab)
 }
+
+test "a shot that an example has replaced can be had back" {
+  tab = open_tab("/")
+  tab.type("Frames", "14")
+  require_mouth(tab, 9, "OH")
+  before = strip_codes(tab)
+  open_example(tab, "The tantrum")
+  expect ends(tab) == ["Sulky", "Wailing"]
+  tab.click("Undo")
+  expect strip_codes(tab) == before and tab.texts(css(".is-required")) == ["EH", "OH"]
+}

@@ -109,3 +109,19 @@ test "a face that's held is listed once, with all of its frames" {
 
   expect expected.size < 16 and tab.texts(css(".pick small")) == expected
 }
+
+test "the ticks stay when a missing end is replaced by its lookalike" {
+  tab = open_tab("/")
+  tab.click("Box 9 fetched")
+  mark_missing(tab, "08-24")
+  tab.click("End on a lookalike, 08-23")
+  expect strip_codes(tab)[..2] == ["09-03", "09-07"] and tab.is_checked("Box 9 fetched")
+}
+
+test "the ticks stay when the shot is reversed and reversed again" {
+  tab = open_tab("/")
+  tab.click("Box 9 fetched")
+  tab.click("Reverse the shot")
+  tab.click("Reverse the shot")
+  expect tab.is_checked("Box 9 fetched")
+}
