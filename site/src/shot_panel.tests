@@ -1,0 +1,77 @@
+import test_tabs { BrowserTab, css, open_tab, role }
+import ./reading { open_example, require_mouth, strip_codes }
+
+with test_tabs
+
+// Every way that the page has to change a shot.
+type Control =
+  | frames
+  | limit
+  | mouth
+  | reversal
+  | starting_face
+  | ending_face
+  | library_face
+  | example
+  | example_with_the_same_ends
+  | lookalike
+  | retiming
+
+fn Control.use(self, tab: BrowserTab) {
+  match self {
+    :frames => tab.type("Frames", "15")
+    :limit => tab.type("Largest step", "60")
+    :mouth => require_mouth(tab, 3, "FF")
+    :reversal => tab.click("Reverse the shot")
+    :starting_face | :ending_face => {
+      tab.click(
+        css(".end-face", showing: if self == :starting_face { "Glum" } else { "Overjoyed" })
+      )
+      tab.click(css(".key-faces .tile", showing: "Calm"))
+    }
+    :library_face => {
+      tab.click(role(:tab, "Library"))
+      tab.click("Use 01-11")
+      tab.click("As the starting face")
+    }
+    :example => open_example(tab, "The tantrum")
+    :example_with_the_same_ends => open_example(tab, "Good news at last")
+    :lookalike => {
+      tab.click("08-24 isn't there")
+      tab.click("It's out on the Kitchen set")
+      tab.click("Dismiss")
+      tab.click(css(".changes button:first-of-type"))
+    }
+    :retiming => {
+      tab.type("Largest step", "20")
+      tab.click(css(".changes button:first-of-type"))
+    }
+  }
+}
+
+// A shot of her own, with two required mouths and a box ticked.
+fn open_work() -> BrowserTab {
+  tab = open_tab("/")
+  tab.type("Frames", "14")
+  require_mouth(tab, 9, "OH")
+  tab.click("Box 9 fetched")
+  tab
+}
+
+fn saved_work(tab: BrowserTab) -> List<Text?> {
+  ["shot", "errand"].map(key => tab.stored(:unsent, key))
+}
+
+test "every change to the shot keeps her ticks and her mouths, or else can be undone" {
+  tab = open_work()
+  before = saved_work(tab)
+  each(Control.all).use(tab)
+  expect saved_work(tab) != before
+  if tab.is_visible("Undo") {
+    tab.click("Undo")
+    expect saved_work(tab) == before and tab.is_checked("Box 9 fetched")
+  } else {
+    expect saved_work(tab)[1] == before[1]
+    expect ["EH", "OH"].all(mouth => tab.texts(css(".is-required")).has(mouth))
+  }
+}
