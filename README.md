@@ -60,6 +60,9 @@ The brief left these open, and they were decided like this.
   the mouth. The library can't always oblige, so each is named for what its faces really do. Where
   two come out the same, only the first is shown.
 - **Undo** is offered for ten seconds after faces are moved, and only for the tab's latest move.
+- **Ticks** last until she picks another end, or opens an example with other ends. Reversing the
+  shot and taking the page's advice keep them. When ticks are cleared, or an example replaces her
+  shot, Undo is offered until she changes the new shot or reloads.
 - **A saved mark that can't be read** doesn't cost the others. The page lists it, and shows no
   sequence until the animator says that she has checked the marks. A face whose set can't be read
   stays out, on the "Unknown set". If no entries can be picked out at all, the opening marks stand

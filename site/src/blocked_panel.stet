@@ -33,7 +33,7 @@ pub view BlockedPanel(blocked: Blockage) {
         }
       </small>
       for at, change in @advised.changes key at {
-        <button on.click={desk.set_shot(change.applied_to(desk.shot))}>
+        <button on.click={desk.adjust_shot(change.applied_to(desk.shot))}>
           {wording.label(change, desk.shot)}
         </button>
       }

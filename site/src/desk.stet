@@ -26,7 +26,9 @@ live earlier_stock = storage.slot("stock", stock.opening_stock(), from_text: rea
 live earlier_errand = storage.slot("errand", Errand {})
 
 // In any other area, a browser that's killed can lose the last minute of changes.
-live saved_shot = storage.slot("shot", @earlier_shot.value, area: :unsent)
+live saved_shot =
+  storage.slot("shot", @earlier_shot.value, area: :unsent, on.outside_change: replace_shot.stop())
+
 live saved_stock = storage.slot("stock", @earlier_stock.value, from_text: read_marks, area: :unsent)
 live errand = storage.slot("errand", @earlier_errand.value, area: :unsent)
 
@@ -61,22 +63,54 @@ pub fn face_on(frame: Int) -> Face? { library.faces[try try @cells.get(frame)] }
 
 pub fn choose(style: Style) { @errand.change(errand => errand.style = style) }
 
-pub fn set_shot(shot: Shot) {
-  // Other ends mean another errand, but a change of timing is part of the same one.
-  if (shot.start, shot.end) != (@shot.start, @shot.end) {
-    @errand.change(errand => errand.fetched.clear())
-  }
-
+// Changes the shot as part of the same errand, so the ticks stay.
+pub fn adjust_shot(shot: Shot) {
+  replace_shot.stop()
   @saved_shot.set(shot)
 }
 
-pub fn set_start(start: FaceId) { set_shot(Shot { ..@shot, start }) }
-pub fn set_end(end: FaceId) { set_shot(Shot { ..@shot, end }) }
-pub fn set_frames(frames: FrameCount) { set_shot(@shot.with_frames(frames)) }
-pub fn set_step_limit(step_limit: StepLimit) { set_shot(@shot.with_step_limit(step_limit)) }
+pub fn set_frames(frames: FrameCount) { adjust_shot(@shot.with_frames(frames)) }
+pub fn set_step_limit(step_limit: StepLimit) { adjust_shot(@shot.with_step_limit(step_limit)) }
 
 pub fn set_mouth(frame: Frame, mouth: Mouth?) {
+  replace_shot.stop()
   @saved_shot.change(shot => shot.set_mouth(frame, mouth))
+}
+
+pub fn set_start(start: FaceId) { set_ends(Shot { ..@shot, start }) }
+pub fn set_end(end: FaceId) { set_ends(Shot { ..@shot, end }) }
+
+fn set_ends(shot: Shot) {
+  if shot == @shot { return }
+  if @fetched.is_empty() {
+    adjust_shot(shot)
+  } else {
+    replace_shot(shot, "The ticks are cleared for the new shot.")
+  }
+}
+
+pub fn open_example(example: Example) {
+  // Going from one example to the next loses nothing, and Undo still leads back to her own shot.
+  if @fetched.is_empty() and Example.all.any(other => other.shot() == @shot) {
+    @saved_shot.set(example.shot())
+  } else {
+    replace_shot(example.shot(), "An example has replaced your shot.")
+  }
+}
+
+// Undo is on offer until the new shot is changed, when it would cost her that change.
+action replace_shot(shot: Shot, notice: Text) {
+  restart if running
+
+  (shot_before, fetched_before) = (copy @shot, copy @fetched)
+
+  // Other ends mean another errand.
+  if (shot.start, shot.end) != (@shot.start, @shot.end) { set_fetched(fetched_before, false) }
+  @saved_shot.set(shot)
+  if await toasts.show_with_button(notice, "Undo", duration: 0s) {
+    @saved_shot.set(shot_before)
+    set_fetched(fetched_before, true)
+  }
 }
 
 pub fn set_fetched(ids: [Int], is_fetched: Bool) {

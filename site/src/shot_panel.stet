@@ -17,7 +17,7 @@ pub view ShotPanel() {
       <menus.Menu class="small ghost">
         view label() { "Examples" <Icon name={icons.chevron_down}/> }
         for example in Example.all {
-          <menus.MenuItem on.click={desk.set_shot(example.shot())}>{example.label}</menus.MenuItem>
+          <menus.MenuItem on.click={desk.open_example(example)}>{example.label}</menus.MenuItem>
         }
       </menus.Menu>
     </header>
@@ -32,7 +32,7 @@ pub view ShotPanel() {
         class="icon small ghost"
         aria-label="Reverse the shot"
         data-tip="Reverse the shot"
-        on.click={desk.set_shot(desk.shot.reversed())}
+        on.click={desk.adjust_shot(desk.shot.reversed())}
       >
         <Icon name={icons.arrow_left_right}/>
       </button>

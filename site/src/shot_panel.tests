@@ -1,5 +1,5 @@
-import test_tabs { BrowserTab, css, open_tab, role }
-import ./reading { open_example, require_mouth, strip_codes }
+import test_tabs { BrowserTab, css, open_tab, role, wait }
+import ./reading { open_example, require_mouth }
 
 with test_tabs
 
@@ -74,4 +74,33 @@ test "every change to the shot keeps her ticks and her mouths, or else can be un
     expect saved_work(tab)[1] == before[1]
     expect ["EH", "OH"].all(mouth => tab.texts(css(".is-required")).has(mouth))
   }
+}
+
+test "Undo leads back to her own shot, however many examples she looks at and for however long" {
+  tab = open_work()
+  before = saved_work(tab)
+  tab.click("Pause")
+  for label in ["The tantrum", "Hatching a plan", "Good news at last"] {
+    open_example(tab, label)
+    wait(1m)
+  }
+
+  expect not tab.is_checked("Box 9 fetched")
+  tab.click("Undo")
+  expect saved_work(tab) == before
+}
+
+test "Undo is withdrawn once the new shot has been changed, in this tab or another" {
+  tab = open_work()
+  open_example(tab, "Good news at last")
+  expect tab.is_visible("Undo")
+  changer = if each(false, true) { open_tab("/") } else { tab }
+  each(Control.frames, Control.mouth).use(changer)
+  expect not tab.is_visible("Undo")
+}
+
+test "another end is another errand, with no ticks" {
+  tab = open_work()
+  each(Control.starting_face, Control.ending_face, Control.library_face).use(tab)
+  expect tab.stored(:unsent, "errand") == `{"style":"together","fetched":[]}`
 }
