@@ -42,3 +42,11 @@ test "lips that widen for a required mouth aren't going out of their way" {
   require_mouth(tab, 8, "EE")
   expect counts(tab) == (2, 0)
 }
+
+test "the printed list and the copied one say that Astonished to Curious goes out of its way" {
+  tab = open_shot(between(:astonished, :curious, 16, 25))
+  tab.click("Copy")
+  tab.set_printing(true)
+  expect (tab.has_text(css("body"), marked), (tab.copied() else "").contains(marked))
+    == (true, true)
+}
