@@ -1,7 +1,9 @@
 import json
 import test_tabs { BrowserTab, css, open_tab }
 import ./evenness { between }
-import ./reading { require_mouth }
+import ./expressions { Expression }
+import ./puzzles { stays_on_course }
+import ./reading { require_mouth, strip_faces }
 import ./shot { Shot }
 
 with test_tabs
@@ -49,4 +51,25 @@ test "the printed list and the copied one say that Astonished to Curious goes ou
   tab.set_printing(true)
   expect (tab.has_text(css("body"), marked), (tab.copied() else "").contains(marked))
     == (true, true)
+}
+
+test "wherever a sequence is given, it's marked just when it's off course" {
+  set_time_limit(120s)
+  (start, end, frames) =
+    each((Expression.astonished, Expression.curious, 16), (Expression.glum, Expression.worried, 12))
+  shot = between(start, end, frames, each(25, 30, 40))
+  tab = open_shot(shot)
+  expect tab.count(css(".choice")) > 0
+  for at in 1..=tab.count(css(".choice")) {
+    card = css(".choice:nth-of-type({at})")
+    tab.click(card)
+    tab.click("Copy")
+    ids = strip_faces(tab).map(face => face.id)
+    var given = tab.texts(card) + tab.texts(css(".fetch-list")) + [tab.copied() else ""]
+    tab.set_printing(true)
+    given.append(tab.texts(css("body")))
+    tab.set_printing(false)
+    is_off_course = not stays_on_course(library.faces, shot, ids)
+    expect given.map(text => text.contains(marked)) == List.filled(4, is_off_course)
+  }
 }
