@@ -40,8 +40,8 @@ outlast a crash.
   width aren't counted. A sequence is on course if all of its faces are.
 - If any sequence that keeps the rules is on course, every sequence that's shown is, even if that
   leaves fewer than three.
-- If none is, the sequences are shown all the same, each marked "Goes out of its way". Being off
-  course never blocks a shot.
+- If none is, the sequences are shown all the same, each marked "Goes out of its way", on its card
+  and on its list, whether that's shown, copied or printed. Being off course never blocks a shot.
 
 The brief left these open, and they were decided like this.
 

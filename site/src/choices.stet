@@ -40,7 +40,9 @@ view Choice(sequence: Sequence, is_evenest: Bool) {
       <span class="title">
         <strong>{summary.title(sequence)}</strong>
         if is_evenest { <span class="badge success">"Evenest"</span> }
-        if sequence.is_off_course { <span class="badge warning">"Goes out of its way"</span> }
+        if sequence.is_off_course {
+          <span class="badge warning">{summary.off_course_mark}</span>
+        }
       </span>
       <span class="range">"Steps of {millimetres(@range.0)} to {millimetres(@range.1)} mm"</span>
       <span class="boxes">"{@boxes.with_noun("box", "boxes")} to fetch"</span>

@@ -23,10 +23,11 @@ pub view FetchList(sequence: Sequence) {
         <p class="shot-name">
           "{name_of(desk.shot.start)} to {name_of(desk.shot.end)} in {sequence.ids.size} frames, sequence {summary.title(sequence)}"
         </p>
+        if sequence.is_off_course { <p class="badge warning">{summary.off_course_mark}</p> }
       </hgroup>
       <div class="row tools">
         <span class="progress" role="status">"{@ticked.size} of {@boxes.size} fetched"</span>
-        <button class="small" on.click={await copy_list(sequence.ids)}>
+        <button class="small" on.click={await copy_list(sequence)}>
           <Icon name={icons.clipboard_list}/>"Copy"
         </button>
         <button class="small" on.click={Window.print()}><Icon name={icons.printer}/>"Print"</button>
@@ -43,8 +44,8 @@ pub view FetchList(sequence: Sequence) {
   </section>
 }
 
-fn copy_list(ids: List<Int>) {
-  if await Clipboard.write(fetching.as_text(ids)) {
+fn copy_list(sequence: Sequence) {
+  if await Clipboard.write(fetching.as_text(sequence)) {
     toasts.show("The list is copied.", kind: :success)
   } else {
     toasts.show("This browser wouldn't copy the list. You can print it instead.", kind: :error)

@@ -29,7 +29,9 @@ test "the copied list is for the sequence that's chosen" {
   tab = open_tab("/")
   tab.click(css(".choice strong", text: "C · All together"))
   tab.click("Copy")
-  expect tab.copied() == fetching.as_text(reading.strip_faces(tab).map(face => face.id))
+  ids = reading.strip_faces(tab).map(face => face.id)
+  expect tab.copied()
+    == fetching.as_text(Sequence { style: :mouth_first, ids, is_off_course: false })
   expect tab.is_visible("The list is copied.")
 }
 

@@ -1,6 +1,8 @@
 // Turns a sequence into an errand: the boxes to take down, and the faces to lift out of each.
 import ./expressions { name_of }
 import ./library { box_of, boxes_per_shelf, shelf_of, slot_of, slots_per_box }
+import ./search { Sequence }
+import ./summary { off_course_mark }
 
 // Everything here is numbered from 1, as it is on the page.
 pub data BoxToFetch { key number: Int, shelf: Int, picks: List<Pick> }
@@ -138,12 +140,14 @@ pub fn Pick.frames_in_words(self) -> Text {
 }
 
 // The list as plain text, for a message to whoever does the fetching.
-pub fn as_text(ids: [Int]) -> Text {
+pub fn as_text(sequence: Sequence) -> Text {
+  ids = sequence.ids
   [first, .., last] = ids else return ""
   lines = errand(ids).map(box => {
     slots = box.picks.map(pick => "slot {pick.slot} ({pick.frames_in_words()})")
     "Box {box.number}, shelf {box.shelf}: {slots.join("; ")}"
   })
 
-  "Wren, {name_of(first)} to {name_of(last)}, {ids.size} frames\n{lines.join("\n")}"
+  mark = if sequence.is_off_course { "\n{off_course_mark}" } else { "" }
+  "Wren, {name_of(first)} to {name_of(last)}, {ids.size} frames{mark}\n{lines.join("\n")}"
 }

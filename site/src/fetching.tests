@@ -14,7 +14,7 @@ test "the list gives the shelf and the slot at each edge of a box, a shelf and t
 }
 
 test "the text says where each face is, and which frames it's for" {
-  expect as_text(ids).lines() == [
+  expect as_text(Sequence { style: :together, ids, is_off_course: false }).lines() == [
     "Wren, 10-02 to 10-01, 5 frames",
     "Box 1, shelf 1: slot 1 (frame 4); slot 6 (frames 2, 3)",
     "Box 10, shelf 2: slot 1 (frame 5); slot 2 (frame 1)",

@@ -4,6 +4,8 @@ import ./guide { Style }
 import ./library
 import ./search { Sequence }
 
+pub const off_course_mark = "Goes out of its way"
+
 // One part leads if it's ahead of the other by this share of the shot.
 const clear_lead = 0.08
 
