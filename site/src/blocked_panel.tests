@@ -1,4 +1,6 @@
+import json
 import test_tabs { BrowserTab, css, open_tab }
+import ./evenness
 import ./expressions { Expression }
 import ./outline
 import ./reading {
@@ -119,4 +121,16 @@ test "the panel only promises a sequence when one change is enough" {
   stock.move(library.faces.map(face => face.id), :harbour)
   set_stock(tab, stock)
   expect offered(tab).is_empty() and tab.has_text(css(".changes"), "No small change would help.")
+}
+
+test "when the closest lookalike is out of reach, the next one that works is offered" {
+  tab = open_tab("/")
+  var stock = opening_stock()
+  stock.move([Expression.sly.face()], :kitchen)
+  set_stock(tab, stock)
+  tab.store(:unsent, "shot", json.encode(evenness.between(:calm, :sly, 8, 25)))
+  expect tab.texts(css(".changes small")) == ["This gives you a sequence:"]
+  tab.click(offered(tab)[0])
+  expect is_solved(tab) and strip_codes(tab).size == 8
+  expect sizes_between([strip_faces(tab)[7], library.faces[Expression.sly.face()]]) == [18]
 }
