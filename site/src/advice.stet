@@ -72,6 +72,23 @@ pub fn advise(faces: [Face], stock: Stock, shot: Shot, blocked: Blockage) -> Adv
 
   claim every change in result.changes { spares_other_mouths(change, shot) }
 
+  // If an end is in the way, and any face that's like it would do, she's promised a sequence.
+  claim every id: FaceId {
+    if (blocked is :ends_clash | :face_out(0, _, _))
+        and can_stand_in(faces, id, shot.start)
+        and has_sequence(faces, stock, Change.start_on(id).applied_to(shot)) {
+      result.is_enough
+    }
+  }
+
+  claim every id: FaceId {
+    if (blocked is :ends_clash | :face_out(1.., _, _))
+        and can_stand_in(faces, id, shot.end)
+        and has_sequence(faces, stock, Change.end_on(id).applied_to(shot)) {
+      result.is_enough
+    }
+  }
+
   swaps = Swaps(faces, shot.step_limit)
   direct = direct_changes(faces, stock, shot, blocked)
   var changes = List<Change>()
@@ -87,6 +104,13 @@ pub fn advise(faces: [Face], stock: Stock, shot: Shot, blocked: Blockage) -> Adv
 
 pub spec fn has_sequence(faces: [Face], stock: Stock, shot: Shot) -> Bool {
   any ids: List<Int> { keeps_rules(faces, stock, shot, ids) }
+}
+
+// Whether a face has the same mouth as another, and is within 3.0 mm of it.
+pub spec fn can_stand_in(faces: [Face], id: Int, other: Int) -> Bool {
+  0 <= id < faces.size
+    and faces[id].pose.mouth() == faces[other].pose.mouth()
+    and step(faces[id].pose, faces[other].pose) <= 30
 }
 
 // A mouth that's moved or dropped is the one that's named, and it doesn't land on or cross another.
