@@ -98,6 +98,8 @@ stated in [rules.stet](site/src/rules.stet).
   way of filling the frames before it. If several are true, the proof doesn't say which is given.
 - When the advice promises a sequence, each of its changes gives one, and otherwise none of them
   does. A change alters only what it names, and never moves a mouth onto or past another.
+- If an end is out or the ends' paints clash, and some face with that end's mouth and within 3.0 mm
+  of it gives a sequence in its place, then the advice promises one.
 
 **Changes** ([stock.stet](site/src/stock.stet), [shot.stet](site/src/shot.stet))
 
@@ -125,8 +127,7 @@ panic. That leaves out running out of memory, and says nothing of speed.
 **Where the proofs stop.** They're about values, and not about the page that passes those in and
 draws them. They take as given the table that says which mouth shape a face's measurements make,
 which is tested at its edges. What they need of their input is checked at run time, on every call:
-that the shot's ends are in the library, that each face's id is its position (for the advice), and
-that no id is negative (for the fetch list).
+that the shot's ends are in the library, and that no id is negative (for the fetch list).
 
 ## What's only tested
 
@@ -142,8 +143,8 @@ that no id is negative (for the fetch list).
   course. The library is too coarse for truly equal steps, and holds can come several in a row.
 - That the route is the cheapest, which is compared with trying every route on small cases, and
   that no two sequences are alike.
-- That the advice offers a change where a small one would help, and the fewest frames or the
-  smallest limit that would do.
+- That the advice offers the closest such face, the fewest frames or the smallest limit that would
+  do, and a mouth to move or drop. It tries only those, so some other change may work too.
 - That the controls make the changes above, and that the page shows the search's answer, with
   "Goes out of its way" where that has it. [desk.tests](site/src/desk.tests) plays random sessions,
   and after each step checks every sequence on the page against a plain record of what was asked

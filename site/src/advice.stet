@@ -11,6 +11,9 @@ import ./swaps { Swaps }
 // A mouth that's moved further than this would no longer match the dialogue.
 const nudges = [1, -1, 2, -2, 3, -3]
 
+// A face that's further than this from an end would change the expression.
+const lookalike_reach = 30
+
 // When more frames and larger steps are both needed, these limits are tried.
 const fallback_limits = [40, 60, loosest_limit]
 
@@ -54,6 +57,12 @@ pub fn Change.applied_to(self, shot: Shot) -> Shot {
   changed
 }
 
+pub type End = starting | ending
+
+fn End.changed_to(self, id: FaceId) -> Change {
+  if self == :starting { :start_on(id) } else { :end_on(id) }
+}
+
 pub data Advice {
   changes: List<Change>,
   // Whether each change gives a sequence. If not, the shot has something else wrong with it too.
@@ -62,7 +71,6 @@ pub data Advice {
 
 pub fn advise(faces: [Face], stock: Stock, shot: Shot, blocked: Blockage) -> Advice {
   require shot.start < faces.size and shot.end < faces.size
-  require every at, face in faces { face.id == at }
   claim never panics
   claim terminates
   claim if result.is_enough { not result.changes.is_empty() }
@@ -73,24 +81,16 @@ pub fn advise(faces: [Face], stock: Stock, shot: Shot, blocked: Blockage) -> Adv
   claim every change in result.changes { spares_other_mouths(change, shot) }
 
   // If an end is in the way, and any face that's like it would do, she's promised a sequence.
-  claim every id: FaceId {
-    if (blocked is :ends_clash | :face_out(0, _, _))
-        and can_stand_in(faces, id, shot.start)
-        and has_sequence(faces, stock, Change.start_on(id).applied_to(shot)) {
-      result.is_enough
-    }
+  claim if blocked is :ends_clash | :face_out(0, _, _) {
+    if has_stand_in(:starting, faces, stock, shot) { result.is_enough }
   }
 
-  claim every id: FaceId {
-    if (blocked is :ends_clash | :face_out(1.., _, _))
-        and can_stand_in(faces, id, shot.end)
-        and has_sequence(faces, stock, Change.end_on(id).applied_to(shot)) {
-      result.is_enough
-    }
+  claim if blocked is :ends_clash | :face_out(1.., _, _) {
+    if has_stand_in(:ending, faces, stock, shot) { result.is_enough }
   }
 
   swaps = Swaps(faces, shot.step_limit)
-  direct = direct_changes(faces, stock, shot, blocked)
+  direct = direct_changes(swaps, stock, shot, blocked)
   var changes = List<Change>()
   if blocked is :gap(_) | :mouth_past_end(_, _) | :wrong_mouth(_, _) {
     changes.append(retimings(swaps, stock, shot))
@@ -106,11 +106,16 @@ pub spec fn has_sequence(faces: [Face], stock: Stock, shot: Shot) -> Bool {
   any ids: List<Int> { keeps_rules(faces, stock, shot, ids) }
 }
 
-// Whether a face has the same mouth as another, and is within 3.0 mm of it.
-pub spec fn can_stand_in(faces: [Face], id: Int, other: Int) -> Bool {
-  0 <= id < faces.size
-    and faces[id].pose.mouth() == faces[other].pose.mouth()
-    and step(faces[id].pose, faces[other].pose) <= 30
+// Whether some face with this end's mouth, and within 3.0 mm of it, gives a sequence in its place.
+pub spec fn has_stand_in(end: End, faces: [Face], stock: Stock, shot: Shot) -> Bool {
+  pose = faces[if end == :starting { shot.start } else { shot.end }].pose
+  any id: FaceId {
+    change: Change = if end == :starting { :start_on(id) } else { :end_on(id) }
+    id < faces.size
+      and faces[id].pose.mouth() == pose.mouth()
+      and step(faces[id].pose, pose) <= 30
+      and has_sequence(faces, stock, change.applied_to(shot))
+  }
 }
 
 // A mouth that's moved or dropped is the one that's named, and it doesn't land on or cross another.
@@ -134,16 +139,13 @@ fn works(change: Change, swaps: Swaps, stock: Stock, shot: Shot) -> Bool {
 }
 
 // The changes that remove whatever is in the way.
-fn direct_changes(faces: [Face], stock: Stock, shot: Shot, blocked: Blockage) -> List<Change> {
+fn direct_changes(swaps: Swaps, stock: Stock, shot: Shot, blocked: Blockage) -> List<Change> {
   claim every change in result { spares_other_mouths(change, shot) }
 
-  (start, end) = (faces[shot.start], faces[shot.end])
-  new_start = lookalike(faces, stock, start, beside: end).map(id => Change.start_on(id))
-  new_end = lookalike(faces, stock, end, beside: start).map(id => Change.end_on(id))
   changes: List<Change?> = match blocked {
-    :face_out(0, _, _) => [new_start]
-    :face_out(_, _, _) => [new_end]
-    :ends_clash => [new_start, new_end]
+    :face_out(0, _, _) => [stand_in(:starting, swaps, stock, shot)]
+    :face_out(_, _, _) => [stand_in(:ending, swaps, stock, shot)]
+    :ends_clash => [stand_in(:starting, swaps, stock, shot), stand_in(:ending, swaps, stock, shot)]
     else => [
       mouth_to_blame(shot, blocked.frame(shot))
         .map(((frame, mouth)) => Change.drop_mouth(frame, mouth)),
@@ -153,15 +155,47 @@ fn direct_changes(faces: [Face], stock: Stock, shot: Shot, blocked: Blockage) ->
   changes.filter_map(change => change)
 }
 
-// The closest face with the same mouth that's in its box, and that matches the shot's other end.
-fn lookalike(faces: [Face], stock: Stock, face: Face, beside: Face) -> FaceId? {
-  usable = faces.filter(other => {
-    other.pose.mouth() == face.pose.mouth()
-      and not stock.is_out(other.id)
-      and not stock.clashes(other.batch, beside.batch)
+// Replaces one end by the closest lookalike that gives a sequence, or failing that by the closest.
+fn stand_in(end: End, swaps: Swaps, stock: Stock, shot: Shot) -> Change? {
+  require shot.start < swaps.faces.size and shot.end < swaps.faces.size
+  claim never panics
+  claim result is none or (result is some(:start_on(id) | :end_on(id)) and id < swaps.faces.size)
+  claim if has_stand_in(end, swaps.faces, stock, shot) {
+    result is some(change) and has_sequence(swaps.faces, stock, change.applied_to(shot))
+  }
+
+  faces = swaps.faces
+  (face, beside) = match end {
+    :starting => (faces[shot.start], faces[shot.end])
+    :ending => (faces[shot.end], faces[shot.start])
+  }
+
+  usable = List<FaceId>.filled_by(min(faces.size, library.face_count), id => id).filter(id => {
+    faces[id].pose.mouth() == face.pose.mouth()
+      and not stock.is_out(id)
+      and not stock.clashes(faces[id].batch, beside.batch)
   })
 
-  FaceId.of((try usable.min_by(other => step(other.pose, face.pose))).id)
+  prove every id: FaceId {
+    if id < faces.size
+        and faces[id].pose.mouth() == face.pose.mouth()
+        and has_sequence(faces, stock, end.changed_to(id).applied_to(shot)) {
+      not stock.is_out(id) and not stock.clashes(faces[id].batch, beside.batch) and usable.has(id)
+    }
+  }
+
+  working = usable.filter(id => {
+    step(faces[id].pose, face.pose) <= lookalike_reach
+      and works(end.changed_to(id), swaps, stock, shot)
+  })
+
+  prove every id in working {
+    has_sequence(faces, stock, end.changed_to(id).applied_to(shot))
+  }
+
+  prove if has_stand_in(end, faces, stock, shot) { not working.is_empty() }
+  choices = if working.is_empty() { usable } else { working }
+  end.changed_to(try choices.min_by(id => step(faces[id].pose, face.pose)))
 }
 
 // The mouth that's required on the blocked frame, or else the last one before it.

@@ -43,6 +43,25 @@ test "an end that's out or mismatched is replaced by the face that's most like i
   expect advice_for(Shot { ..climb, start: 7, end: 0 }, stock) == enough([:start_on(6)])
 }
 
+test "a lookalike that gives a sequence comes before a closer one, if it's within 3.0 mm" {
+  var stock = Stock {}
+  stock.move([2], :kitchen)
+  for (jaw, offer) in [
+    (70, enough([:end_on(4)])),
+    (69, Advice { changes: [:end_on(3)], is_enough: false }),
+  ] {
+    faces = [
+      face_with(0, 30),
+      face_with(1, 50),
+      face_with(2, 100),
+      face_with(3, 105),
+      face_with(4, jaw),
+    ]
+    shot = Shot { start: 0, end: 2, frames: 3, step_limit: 20 }
+    expect advise(faces, stock, shot, :face_out(2, 2, :kitchen)) == offer
+  }
+}
+
 test "advice says so when the shot has a second problem" {
   var stock = Stock {}
   stock.move([8], :kitchen)

@@ -29,7 +29,7 @@ pub view BlockedPanel(blocked: Blockage) {
             "Any one of these gives you a sequence:"
           }
         } else {
-          "No one change is enough, but this is a start:"
+          "This is a start, but the shot will still be blocked:"
         }
       </small>
       for at, change in @advised.changes key at {

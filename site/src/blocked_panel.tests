@@ -115,7 +115,7 @@ test "the panel only promises a sequence when one change is enough" {
   var stock = opening_stock()
   stock.move([Expression.furious.face()], :kitchen)
   set_stock(tab, stock)
-  expect tab.is_visible("No one change is enough, but this is a start:")
+  expect tab.is_visible("This is a start, but the shot will still be blocked:")
   tab.click(offered(tab)[0])
   expect reason(tab)[0] == "Blocked between frames 4 and 5"
   stock.move(library.faces.map(face => face.id), :harbour)
