@@ -43,6 +43,19 @@ test "a part that's misnamed or isn't a list is reported, and the other part is 
 }
 
 test "text with no entries to pick out is reported whole, beside the opening marks" {
-  text = each("", "null", "[]", `{"out":[[3,"kitch`, `{"out":[[3,"kitchen"]],"out":[]}`)
+  text = each(
+    "",
+    "null",
+    "[]",
+    `{}`,
+    `{"marks":[]}`,
+    `{"out":[[3,"kitch`,
+    `{"out":[[3,"kitchen"]],"out":[]}`,
+  )
   expect read(text) == Stock { ..stock.opening_stock(), unread: [text] }
+}
+
+test "marks that have lost their list of paints say so" {
+  marks = read(`{"out":[[3,"kitchen"]]}`)
+  expect marks.is_out(3) and not marks.unread.is_empty()
 }
