@@ -59,3 +59,17 @@ test "marks that have lost their list of paints say so" {
   marks = read(`{"out":[[3,"kitchen"]]}`)
   expect marks.is_out(3) and not marks.unread.is_empty()
 }
+
+test "whichever parts of the saved text are gone or spoiled, no mark goes without a notice" (
+  saved: Stock,
+) {
+  var parts = List<Text>()
+  for name, value in json.decode<Map<Text, RawJson>>(json.encode(saved)) {
+    part = each("", "\"{name}\":null", "\"old_{name}\":{value.text()}", "\"{name}\":{value.text()}")
+    if part != "" { parts.push(part) }
+  }
+
+  marks = read("\{{parts.join(",")}}")
+  expect (marks.out, marks.mismatches) == (saved.out, saved.mismatches)
+    or not marks.unread.is_empty()
+}
