@@ -65,9 +65,9 @@ The brief left these open, and they were decided like this.
   shot, Undo is offered until she changes the new shot or reloads.
 - **A saved mark that can't be read** doesn't cost the others. The page lists it, and shows no
   sequence until the animator says that she has checked the marks. A face whose set can't be read
-  stays out, on the "Unknown set". If no entries can be picked out at all, the opening marks stand
-  in, with the same notice. A saved shot that can't be read gives way to the first example, and the
-  page says so.
+  stays out, on the "Unknown set". A list of marks that's missing gets the same notice, and if both
+  are, the opening marks stand in. A saved shot that can't be read gives way to the first example,
+  and the page says so.
 
 ## What's proved
 

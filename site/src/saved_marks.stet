@@ -9,7 +9,10 @@ data Entries { out: List<Text> = [], mismatches: List<Text> = [], unread: List<T
 
 // All that can be read of a saved Stock. The rest is listed in its `unread`.
 pub fn read(text: Str) -> Stock {
-  json.decode_strict<Stock>(text) catch _ { salvage(text) }
+  // Decoding fills in a missing list, so it's only trusted with text that the page could have
+  // saved.
+  if json.try_decode<Stock>(text) is some(saved) and json.encode(saved) == text { return saved }
+  salvage(text)
 }
 
 fn salvage(text: Str) -> Stock {
@@ -17,8 +20,15 @@ fn salvage(text: Str) -> Stock {
 }
 
 fn entries_in(text: Str) -> Entries? {
-  var entries = Entries {}
-  for name, value in try json.try_decode<Map<Text, RawJson>>(text) {
+  parts = try json.try_decode<Map<Text, RawJson>>(text)
+
+  // The page always saves both lists, even when they're empty.
+  lists = ["out", "mismatches"]
+  missing = lists.filter(name => not parts.has(name))
+  if missing.size == lists.size { return none }
+
+  var entries = Entries { unread: missing.map(name => "{json.quote(name)} is missing") }
+  for name, value in parts {
     if name == "out" and items_in(value) is some(items) {
       entries.out = items
     } else if name == "mismatches" and items_in(value) is some(items) {

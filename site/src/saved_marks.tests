@@ -27,19 +27,20 @@ test "a bad entry in either list is reported, and costs no other mark" (saved: S
 
 test "a face stays out when only its set can't be read" {
   entry = each(`[3,"attic"]`, `[3]`, `[3,null]`, `[3,"kitchen",1]`)
-  expect read("\{\"out\":[{entry}]}")
+  expect read("\{\"out\":[{entry}],\"mismatches\":[]}")
     == Stock { out: Map.of_pairs([(3, FilmSet.unknown)]), unread: [entry] }
 }
 
 test "a face that's listed twice is out on the later set" {
-  expect read(`{"out":[[3,"kitchen"],[3,"harbour"]]}`)
+  expect read(`{"out":[[3,"kitchen"],[3,"harbour"]],"mismatches":[]}`)
     == Stock { out: Map.of_pairs([(3, FilmSet.harbour)]) }
 }
 
 test "a part that's misnamed or isn't a list is reported, and the other part is kept" {
   part = each(`"out":7`, `"outs":[[3,"kitchen"]]`, `"unread":[1]`)
+  missing: List<Text> = if part == `"out":7` { [] } else { [`"out" is missing`] }
   expect read("\{{part},\"mismatches\":[{json.encode(rose_and_honey)}]}")
-    == Stock { mismatches: [rose_and_honey], unread: [part] }
+    == Stock { mismatches: [rose_and_honey], unread: missing + [part] }
 }
 
 test "text with no entries to pick out is reported whole, beside the opening marks" {
@@ -57,7 +58,7 @@ test "text with no entries to pick out is reported whole, beside the opening mar
 
 test "marks that have lost their list of paints say so" {
   marks = read(`{"out":[[3,"kitchen"]]}`)
-  expect marks.is_out(3) and not marks.unread.is_empty()
+  expect marks.is_out(3) and marks.unread == [`"mismatches" is missing`]
 }
 
 test "whichever parts of the saved text are gone or spoiled, no mark goes without a notice" (

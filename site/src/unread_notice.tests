@@ -52,7 +52,7 @@ test "marks that can't be read at all give no sequence until they've been checke
 }
 
 test "a face on a set that can't be read is still out, but no face can be sent there" {
-  tab = open_with("stock", `{"out":[[194,"attic"]]}`)
+  tab = open_with("stock", `{"out":[[194,"attic"]],"mismatches":[]}`)
   tab.click("I've checked the marks")
   expect tab.is_visible("The starting face, Glum, is out on the Unknown set.")
   tab.click(css(".changes button:first-of-type"))
