@@ -73,3 +73,13 @@ test "wherever a sequence is given, it's marked just when it's off course" {
     expect given.map(text => text.contains(marked)) == List.filled(4, is_off_course)
   }
 }
+
+test "a saved limit between two notches can't make loosening change a sequence that's on course" {
+  tab = open_shot(between(:calm, :glum, 12, 30))
+  saved = tab.stored(:unsent, "shot") else ""
+  tab.store(:unsent, "shot", saved.replace(`"step_limit":30`, `"step_limit":28`))
+  first = strip_faces(tab)
+  expect counts(tab).1 == 0
+  tab.type("Largest step", "50")
+  expect strip_faces(tab) == first
+}
