@@ -147,7 +147,7 @@ pub proof fn loosening_leaves_the_first_sequence(
   looser: StepLimit,
 ) {
   require shot.start < faces.size and shot.end < faces.size
-  require shot.step_limit % limit_notch == 0 and shot.step_limit <= looser
+  require shot.step_limit <= looser
   claim if sequences(faces, stock, shot).first() is some(first) and not first.is_off_course {
     sequences(faces, stock, shot.with_step_limit(looser)).first()?.ids == first.ids
   }
