@@ -83,9 +83,8 @@ stated in [rules.stet](site/src/rules.stet).
 - If a sequence on course keeps its steps within some notch of the slider, so does the first one
   that's given, and the others are at most 0.5 mm over. Where none is on course, that goes for any
   sequence. It bounds the largest step, and says nothing of the small ones or the holds.
-- Once the first sequence is on course at some notch of the slider, loosening the limit leaves it as
-  it is ([proofs/search.stet](site/src/proofs/search.stet)). That leaves out a limit between two
-  notches, which no control sets.
+- Once the first sequence is on course, loosening the limit leaves it as it is
+  ([proofs/search.stet](site/src/proofs/search.stet)).
 
 **A blocked shot** ([blockage.stet](site/src/blockage.stet), [advice.stet](site/src/advice.stet))
 

@@ -11,7 +11,9 @@ pub const limit_notch = 5
 
 // The count includes the starting face and the ending face.
 pub type FrameCount = Int where fewest_frames <= it <= most_frames
-pub type StepLimit = Int where tightest_limit <= it <= loosest_limit
+
+// A limit is always on a notch of the slider.
+pub type StepLimit = Int where tightest_limit <= it <= loosest_limit and it % limit_notch == 0
 
 // Frames are counted from 0 in the code, and from 1 on the page.
 pub type Frame = Int where 0 <= it < most_frames
@@ -27,7 +29,27 @@ pub data Shot {
   mouths: Map<Frame, Mouth> = Map(),
 }
 
-Shot is Json
+pub Shot is Json {
+  is_saved = true
+  version = 2
+
+  // Rounding down never allows a step that she had ruled out.
+  fn upgrade(take old: ShotV1) -> Shot {
+    step_limit = old.step_limit - old.step_limit % limit_notch
+    Shot { start: old.start, end: old.end, frames: old.frames, step_limit, mouths: old.mouths }
+  }
+}
+
+// A saved shot whose limit may be between two notches.
+data ShotV1 {
+  start: FaceId,
+  end: FaceId,
+  frames: FrameCount,
+  step_limit: Int where tightest_limit <= it <= loosest_limit,
+  mouths: Map<Frame, Mouth> = Map(),
+}
+
+pub ShotV1 is Json
 
 pub fn Shot.mouth_on(self, frame: Int) -> Mouth? {
   claim every other, mouth in @mouths { other != frame or result == mouth }

@@ -12,3 +12,10 @@ test "reversing twice changes nothing" (shot: Shot) { expect shot.reversed().rev
 test "a shot reads back as it was saved" (shot: Shot) {
   expect json.decode<Shot>(json.encode(shot)) == shot
 }
+
+test "a shot that an earlier version saved is kept, with its limit on the notch at or below it" {
+  (saved, limit) = each((20, 20), (24, 20), (25, 25), (28, 25), (79, 75), (80, 80))
+  text = "\{\"start\":1,\"end\":2,\"frames\":6,\"step_limit\":{saved},\"mouths\":[[1,\"oh\"]]}"
+  mouths = Map<Frame, Mouth>.of_pairs([(1, :oh)])
+  expect json.decode<Shot>(text) == Shot { start: 1, end: 2, frames: 6, step_limit: limit, mouths }
+}
