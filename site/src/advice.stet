@@ -231,8 +231,8 @@ fn retimings(swaps: Swaps, stock: Stock, shot: Shot) -> List<Change> {
     change is :retime(_, _) and has_sequence(swaps.faces, stock, change.applied_to(shot))
   }
 
-  looser = List.filled_by((loosest_limit - shot.step_limit).ceil_div(limit_notch), n => {
-    Change.retime(shot.frames, min(shot.step_limit + (n + 1) * limit_notch, loosest_limit))
+  looser = List.filled_by((loosest_limit - shot.step_limit) / limit_notch, n => {
+    Change.retime(shot.frames, shot.step_limit + (n + 1) * limit_notch)
   })
 
   single = [longer(shot, shot.step_limit), looser].filter_map(

@@ -82,8 +82,7 @@ pub fn sequences(faces: [Face], stock: Stock, shot: Shot) -> List<Sequence> {
   // and the others are at most a notch over. Where none is on course, any sequence counts.
   claim every ids: List<Int> {
     every limit: StepLimit {
-      if limit % limit_notch == 0
-          and keeps_rules(faces, stock, shot, ids)
+      if keeps_rules(faces, stock, shot, ids)
           and (is_on_course(faces, shot, ids) or not can_stay_on_course(faces, stock, shot))
           and steps_within(faces, ids, limit) {
         every at, sequence in result {
@@ -122,6 +121,8 @@ pub fn sequences(faces: [Face], stock: Stock, shot: Shot) -> List<Sequence> {
     ids = furthest(swaps.within(limit), stock, shot.with_step_limit(limit), scope, style, avoid)
     if not is_whole(shot, ids) { break }
     if found.any(sequence => sequence.ids == ids) { continue }
+    prove keeps_rules(faces, stock, shot, ids)
+    prove is_on_course(faces, shot, ids) == (scope == :on_course)
     found.push(Sequence { style, ids, is_off_course: scope == :anywhere })
   }
 
@@ -142,8 +143,7 @@ fn limit_needed(swaps: Swaps, stock: Stock, shot: Shot, scope: Scope) -> StepLim
 
   claim every ids: List<Int> {
     every limit: StepLimit {
-      if limit % limit_notch == 0
-          and keeps_rules(swaps.faces, stock, shot, ids)
+      if keeps_rules(swaps.faces, stock, shot, ids)
           and is_within(scope, swaps.faces, shot, ids)
           and steps_within(swaps.faces, ids, limit) {
         result <= limit
@@ -151,13 +151,13 @@ fn limit_needed(swaps: Swaps, stock: Stock, shot: Shot, scope: Scope) -> StepLim
     }
   }
 
-  lower_notches = (shot.step_limit - tightest_limit).ceil_div(limit_notch)
+  lower_notches = (shot.step_limit - tightest_limit) / limit_notch
   too_tight = lower_notches.partition_point(notch => {
     limit = tightest_limit + notch * limit_notch
     not is_possible(swaps.within(limit), stock, shot.with_step_limit(limit), scope)
   })
 
-  min(tightest_limit + too_tight * limit_notch, shot.step_limit)
+  tightest_limit + too_tight * limit_notch
 }
 
 pub fn is_possible(swaps: Swaps, stock: Stock, shot: Shot, scope: Scope = :anywhere) -> Bool {

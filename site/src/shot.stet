@@ -77,7 +77,12 @@ pub fn Shot.with_frames(self, frames: FrameCount) -> Shot {
   Shot { ..self, frames }
 }
 
-pub fn Shot.with_step_limit(self, step_limit: StepLimit) -> Shot { Shot { ..self, step_limit } }
+pub fn Shot.with_step_limit(self, step_limit: StepLimit) -> Shot {
+  claim result.step_limit == step_limit and result.mouths == @mouths
+  claim (result.start, result.end, result.frames) == (@start, @end, @frames)
+
+  Shot { ..self, step_limit }
+}
 
 // The same shot played backward. A mouth that's past the end stays where it is.
 pub fn Shot.reversed(self) -> Shot {

@@ -114,11 +114,10 @@ pub proof fn some_palette_serves_with(
 
 // Whether this is the lowest notch, within the shot's limit, at which a sequence is on course.
 pub spec fn is_lowest_on_course(notch: StepLimit, faces: [Face], stock: Stock, shot: Shot) -> Bool {
-  notch % limit_notch == 0
-    and notch <= shot.step_limit
+  notch <= shot.step_limit
     and can_stay_on_course(faces, stock, shot.with_step_limit(notch))
     and every lower: StepLimit {
-      if lower % limit_notch == 0 and lower < notch {
+      if lower < notch {
         not can_stay_on_course(faces, stock, shot.with_step_limit(lower))
       }
     }
@@ -130,7 +129,7 @@ pub spec fn first_at(faces: [Face], stock: Stock, shot: Shot) -> List<Int> {
 }
 
 proof fn some_notch_is_lowest(faces: [Face], stock: Stock, shot: Shot, limit: StepLimit) {
-  require limit % limit_notch == 0 and limit <= shot.step_limit
+  require limit <= shot.step_limit
   require can_stay_on_course(faces, stock, shot.with_step_limit(limit))
   claim any notch: StepLimit { is_lowest_on_course(notch, faces, stock, shot) }
 
