@@ -26,3 +26,10 @@ test "a bar's height is its share of the limit, and it's divided among jaw, lips
     expect tab.attribute(css("{bar} .{part}"), "style") == "flex-grow: {length};"
   }
 }
+
+test "what a hold is can be found out without a mouse" {
+  tab = open_tab("/")
+  tab.type("Frames", "16")
+  expect tab.count(css(".strip .size", text: "hold")) > 0
+  expect tab.has_text(css("main"), "same face stays on for another frame")
+}
