@@ -141,3 +141,13 @@ test "a shot that an example has replaced can be had back" {
   tab.click("Undo")
   expect strip_codes(tab) == before and tab.texts(css(".is-required")) == ["EH", "OH"]
 }
+
+test "every tooltip is on a button, where the keyboard can bring it up" {
+  tab = open_tab("/")
+  tab.type("Frames", each("3", "16"))
+  expect tab.count(css("button[data-tip]")) > 0
+  for screen in ["Library", "Paint", "Finder"] {
+    tab.click(role(:tab, screen))
+    expect tab.count(css("main :is([data-tip], [title]):not(button)")) == 0
+  }
+}
