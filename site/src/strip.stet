@@ -17,7 +17,7 @@ pub view Strip() {
     <header>
       <h2 id="strip-title">"Frame by frame"</h2>
       <p class="legend">
-        "Each bar is a step, in mm:"
+        "In a hold, the same face stays on for another frame. Each bar is a step, in mm:"
         <span class="jaw">"jaw"</span>
         <span class="lips">"lips"</span>
         <span class="brows">"brows"</span>
@@ -80,7 +80,7 @@ view StepBar(from: Pose, to: Pose) {
 
   <div class="step" class.too-large={size > desk.shot.step_limit}>
     if size == 0 {
-      <span class="size" data-tip="The same face stays on for another frame">"hold"</span>
+      <span class="size">"hold"</span>
     } else {
       <span class="size">{millimetres(size)}</span>
     }
