@@ -184,6 +184,9 @@ fn stand_in(end: End, swaps: Swaps, stock: Stock, shot: Shot) -> Change? {
     }
   }
 
+  // The closest nearly always works, which saves a search for each of the others.
+  closest = try usable.min_by(id => step(faces[id].pose, face.pose))
+  if works(end.changed_to(closest), swaps, stock, shot) { return end.changed_to(closest) }
   working = usable.filter(id => {
     step(faces[id].pose, face.pose) <= lookalike_reach
       and works(end.changed_to(id), swaps, stock, shot)
@@ -194,8 +197,7 @@ fn stand_in(end: End, swaps: Swaps, stock: Stock, shot: Shot) -> Change? {
   }
 
   prove if has_stand_in(end, faces, stock, shot) { not working.is_empty() }
-  choices = if working.is_empty() { usable } else { working }
-  end.changed_to(try choices.min_by(id => step(faces[id].pose, face.pose)))
+  end.changed_to(working.min_by(id => step(faces[id].pose, face.pose)) else closest)
 }
 
 // The mouth that's required on the blocked frame, or else the last one before it.
