@@ -157,7 +157,10 @@ fn limit_needed(swaps: Swaps, stock: Stock, shot: Shot, scope: Scope) -> StepLim
     not is_possible(swaps.within(limit), stock, shot.with_step_limit(limit), scope)
   })
 
-  tightest_limit + too_tight * limit_notch
+  needed = tightest_limit + too_tight * limit_notch
+  prove needed == shot.step_limit
+    or is_possible(swaps.within(needed), stock, shot.with_step_limit(needed), scope)
+  needed
 }
 
 pub fn is_possible(swaps: Swaps, stock: Stock, shot: Shot, scope: Scope = :anywhere) -> Bool {
