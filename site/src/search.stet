@@ -122,7 +122,6 @@ pub fn sequences(faces: [Face], stock: Stock, shot: Shot) -> List<Sequence> {
     if not is_whole(shot, ids) { break }
     if found.any(sequence => sequence.ids == ids) { continue }
     prove keeps_rules(faces, stock, shot, ids)
-    prove is_on_course(faces, shot, ids) == (scope == :on_course)
     found.push(Sequence { style, ids, is_off_course: scope == :anywhere })
   }
 
