@@ -11,6 +11,22 @@ It's written in Stet, whose pages are experimental. It has only been tried in Ch
     stet prove          # proves the claims
     stet release        # writes the site to site/dist
 
+## Open questions for the owner
+
+1. **Should one required mouth free the jaw and the lips' width on every frame?** That's the rule
+   below, and it lets Wren grin with no warning. In Worried to Glum, 16 frames at 4.0 mm with FF on
+   frame 2, her lips widen to 21.9 mm on the way from 17.7 to 19.7, and A isn't marked. The
+   alternative is to keep those two between the values of the ends and the required mouths.
+2. **Should a marked shot say which looser limit would bring it on course?** It doesn't now.
+   Astonished to Curious in 16 frames is marked at 2.5 mm, and on course at 3.0.
+3. **What should "Evenest" mean?** It goes to the sequence whose largest and smallest steps are
+   closest, which are the figures on its card. The alternative is a step's average distance from the
+   mean step, which picks another sequence about one time in five.
+4. **Will two tabs ever be worked at once?** If they save within a few milliseconds of each other,
+   one change is lost with no notice. In Chromium that happened at 5 ms apart, and not at 20. And an
+   Undo frees a face even if another tab has just sent it to the same set. The alternative is to
+   save each mark as a record of its own, which would have to load before any sequence is shown.
+
 ## Using it
 
 1. Pick a starting face and an ending face, by name or by sculpting one, and the number of frames.
@@ -104,15 +120,18 @@ stated in [rules.stet](site/src/rules.stet).
 
 - Sending faces out or putting them back changes those faces' marks and no others. Marking a pair of
   paints changes that pair, in both directions, and no other.
-- Undo restores the faces that are still where the move put them, and leaves all other marks alone.
+- Undoing one move restores the faces that are still where it put them, and leaves all other marks
+  alone. Several moves and Undos in a row are only tested.
 - Requiring or freeing a mouth changes only its frame.
-- Reversing swaps the ends and mirrors the mouths, so that any sequence will do for it, backward.
-- Changing the number of frames keeps every required mouth on its frame.
+- Reversing swaps the ends and mirrors the mouths, so that any sequence will do for it, backward. A
+  mouth that's past the end stays where it is.
+- Changing the number of frames or the limit keeps every required mouth on its frame.
 
 **Damaged marks** ([saved_marks.stet](site/src/saved_marks.stet))
 
 - Every entry that can be read is kept, no mark is made up, and every other entry is reported.
-  Splitting the saved text into entries, and reading a single entry, are only tested.
+  Splitting the saved text into entries, noticing a missing list, and reading a single entry are
+  only tested.
 
 **The fetch list** ([fetching.stet](site/src/fetching.stet))
 
@@ -140,22 +159,22 @@ that the shot's ends are in the library, and that no id is negative (for the fet
 
   The last figure adds up all five measurements, each of which may be 1.0 mm out and still on
   course. The library is too coarse for truly equal steps, and holds can come several in a row.
-- That the route is the cheapest, which is compared with trying every route on small cases, and
-  that no two sequences are alike.
-- That the advice offers the closest such face, the fewest frames or the smallest limit that would
+- That the route is the cheapest, which is compared with trying every route on small cases, that
+  there's more than one sequence to choose from, and that no two are alike.
+- That the advice offers the closest lookalike, the fewest frames or the smallest limit that would
   do, and a mouth to move or drop. It tries only those, so some other change may work too.
 - That the controls make the changes above, and that the page shows the search's answer, with
   "Goes out of its way" where that has it. [desk.tests](site/src/desk.tests) plays random sessions,
   and after each step checks every sequence on the page against a plain record of what was asked
   for.
+- That each change to the shot keeps the ticks and the required mouths, or can be undone.
 - That saved marks and shots read back, and that no sequence is shown while a mark is unread.
   [killed_browser.py](test/killed_browser.py) kills Chromium three seconds after some changes, and
   finds them again. `stet test --scripts` runs it, and it needs Python 3.10 or later.
 - All else that the page draws and says: the faces, the figures, the loops, the wording of a
   blockage, and the list as it's shown and copied. Page tests read those back.
 
-The printed layout has only been looked at. A browser has no lock on its storage, so if two tabs
-save marks within a few milliseconds of each other, one change may be lost.
+The printed layout has only been looked at, apart from "Goes out of its way".
 
 ## The code
 
