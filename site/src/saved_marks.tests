@@ -20,8 +20,9 @@ test "a bad entry in either list is reported, and costs no other mark" (saved: S
     `{"first":"rose"}`,
     `{"first":"rose","second":"teal"}`,
   )
-  damaged =
-    json.encode(saved).replace("\"{list}\":[", "\"{list}\":[{bad},").replace("{bad},]", "{bad}]")
+  is_alone = if list == "out" { saved.out.is_empty() } else { saved.mismatches.is_empty() }
+  comma = if is_alone { "" } else { "," }
+  damaged = json.encode(saved).replace("\"{list}\":[", "\"{list}\":[{bad}{comma}")
   expect read(damaged) == Stock { ..saved, unread: saved.unread + [bad] }
 }
 
