@@ -58,3 +58,20 @@ test "where no sequence is on course, the shot still gets its smallest steps" {
 test "Astonished to Curious is blocked at 2.0 mm" {
   expect found_for(between(:astonished, :curious, 16, 20)).is_empty()
 }
+
+test "from Worried to Glum, an FF doesn't let Wren grin" {
+  var shot = between(:worried, :glum, 16, 40)
+  frame = each(1, 0)
+  shot.set_mouth(frame, :ff)
+  found = found_for(shot)
+  expect found.all(faces => faces[frame].pose.mouth() == :ff)
+  expect poses_in(found).all(pose => pose.jaw <= 29 and 167 <= pose.lip_width <= 207)
+  expect sizes_between(found[0]).all(size => size <= 35)
+}
+
+test "from Furious to Curious, an OH doesn't let the jaw drop past both it and the ends" {
+  var shot = between(:furious, :curious, 13, 60)
+  shot.set_mouth(1, :oh)
+  found = found_for(shot)
+  expect not found.is_empty() and poses_in(found).all(pose => 5 <= pose.jaw <= 79)
+}
