@@ -1,7 +1,11 @@
 // Lengths are in tenths of a millimetre.
 import ./evenness { between, found_for }
-import ./face { Pose }
+import ./expressions { Expression }
+import ./face { Mouth, Pose }
+import ./library
+import ./puzzles { stays_on_course }
 import ./reading { sizes_between }
+import ./shot { Frame, FrameCount }
 
 fn poses_in(found: [List<Face>]) -> List<Pose> {
   found.flat_map(faces => faces.map(face => face.pose))
@@ -23,6 +27,19 @@ test "each measurement may be 1.0 mm outside the ends, and a mouth frees the jaw
   var shot = Shot { start, end, frames: 5, step_limit: 40 }
   if has_mouth { shot.set_mouth(2, :oo) }
   expect includes(faces, shot, 2) == (is_inside or (has_mouth and measurement < 2))
+}
+
+test "whatever mouths are required, just the faces that they call for are on course" (
+  start: Expression,
+  end: Expression,
+  frames: FrameCount,
+  mouths: [(Frame, Mouth?); 3],
+) {
+  var shot = between(start, end, frames, 40)
+  for (frame, mouth) in mouths { shot.set_mouth(frame, mouth) }
+  for face in library.faces {
+    expect includes(library.faces, shot, face.id) == stays_on_course(library.faces, shot, [face.id])
+  }
 }
 
 test "from Astonished to Curious, the lips stay pursed and the brows stay raised" {

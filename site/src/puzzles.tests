@@ -94,21 +94,26 @@ pub fn distance(a: Face, b: Face) -> Int {
   (a.pose.jaw - b.pose.jaw).abs() + (a.pose.brow_lift - b.pose.brow_lift).abs()
 }
 
-// Whether no measurement that counts is more than 1.0 mm beyond both ends. It suits any library.
+// Whether no measurement is more than 1.0 mm beyond all that's called for. It suits any library.
 pub fn stays_on_course(faces: [Face], shot: Shot, ids: [Int]) -> Bool {
-  (start, end) = (counted(faces[shot.start], shot), counted(faces[shot.end], shot))
+  var called_for = [shot.start, shot.end].map(id => measurements(faces[id].pose))
+  for frame, mouth in shot.mouths {
+    if frame == 0 or frame >= shot.frames - 1 { continue }
+    jaw = [0, 14, 26, 40, 72, 60, 26][Int(mouth)]
+    lip_width = [185, 185, 215, 190, 195, 155, 152][Int(mouth)]
+    called_for.push(measurements(Pose { ..faces[shot.start].pose, jaw, lip_width }))
+  }
+
   for id in ids {
-    for at, value in counted(faces[id], shot) {
-      if value > start[at] + 10 and value > end[at] + 10 { return false }
-      if value < start[at] - 10 and value < end[at] - 10 { return false }
+    for at, value in measurements(faces[id].pose) {
+      if called_for.all(sizes => value > sizes[at] + 10) { return false }
+      if called_for.all(sizes => value < sizes[at] - 10) { return false }
     }
   }
 
   true
 }
 
-fn counted(face: Face, shot: Shot) -> List<Int> {
-  Pose { jaw, lip_width, lip_curl, brow_lift, brow_tilt } = face.pose
-  if shot.mouths.size > 0 { return [lip_curl, brow_lift, brow_tilt] }
-  [jaw, lip_width, lip_curl, brow_lift, brow_tilt]
+fn measurements(pose: Pose) -> List<Int> {
+  [pose.jaw, pose.lip_width, pose.lip_curl, pose.brow_lift, pose.brow_tilt]
 }

@@ -1,6 +1,6 @@
 // The rules that every sequence has to keep. The search is proved against these, and they're never
 // built into the page. In each, `ids` has the id of the face on each frame.
-import ./face { Face, step }
+import ./face { Face, Mouth, step }
 import ./shot { FrameCount, Shot }
 import ./stock { Stock }
 
@@ -47,18 +47,16 @@ pub spec fn steps_within(faces: [Face], ids: [Int], limit: Int) -> Bool {
   }
 }
 
-// Whether every face is on course. A required mouth may take the jaw and the lips' width anywhere.
+// Whether every face is on course.
 pub spec fn is_on_course(faces: [Face], shot: Shot, ids: [Int]) -> Bool {
   (start, end) = (faces[shot.start].pose, faces[shot.end].pose)
   every id in ids {
     pose = faces[id].pose
-    is_on_the_way(pose.lip_curl, start.lip_curl, end.lip_curl)
+    is_in_span(pose.jaw, :jaw, start.jaw, end.jaw, shot)
+      and is_in_span(pose.lip_width, :lip_width, start.lip_width, end.lip_width, shot)
+      and is_on_the_way(pose.lip_curl, start.lip_curl, end.lip_curl)
       and is_on_the_way(pose.brow_lift, start.brow_lift, end.brow_lift)
       and is_on_the_way(pose.brow_tilt, start.brow_tilt, end.brow_tilt)
-      and if shot.mouths.size == 0 {
-        is_on_the_way(pose.jaw, start.jaw, end.jaw)
-          and is_on_the_way(pose.lip_width, start.lip_width, end.lip_width)
-      }
   }
 }
 
@@ -71,6 +69,33 @@ pub spec fn can_stay_on_course(faces: [Face], stock: Stock, shot: Shot) -> Bool 
 // Whether a measurement lies between the two ends' values, or at most 1.0 mm outside them.
 spec fn is_on_the_way(value: Int, start: Int, end: Int) -> Bool {
   start - 10 <= value <= end + 10 or end - 10 <= value <= start + 10
+}
+
+// The same, for a span that also takes in each mouth that's required on an in-between frame.
+spec fn is_in_span(value: Int, part: MouthPart, start: Int, end: Int, shot: Shot) -> Bool {
+  (value >= min(start, end) - 10 or any frame, mouth in shot.mouths {
+    0 < frame < shot.frames - 1 and value >= called_for(mouth, part) - 10
+  })
+    and (value <= max(start, end) + 10 or any frame, mouth in shot.mouths {
+      0 < frame < shot.frames - 1 and value <= called_for(mouth, part) + 10
+    })
+}
+
+pub type MouthPart = jaw | lip_width
+
+// The jaw and the width of the lips that a required mouth makes room for.
+pub spec fn called_for(mouth: Mouth, part: MouthPart) -> Int {
+  (jaw, lip_width) = match mouth {
+    :mm => (0, 185)
+    :ff => (14, 185)
+    :ee => (26, 215)
+    :eh => (40, 190)
+    :ah => (72, 195)
+    :oh => (60, 155)
+    :oo => (26, 152)
+  }
+
+  if part == :jaw { jaw } else { lip_width }
 }
 
 // Any sequence for a shot, played backward, is one for the reversed shot.

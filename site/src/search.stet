@@ -1,7 +1,7 @@
 // Searches a library for a shot's sequences. Each frame is a stage of a route, and each face a
 // node.
 import ./course
-import ./face { Batch, Face, step }
+import ./face { Batch, Face, Pose, step }
 import ./guide { Aim, Style }
 import ./palette { Palette }
 import ./route { Route, Stage }
@@ -74,6 +74,18 @@ pub fn sequences(faces: [Face], stock: Stock, shot: Shot) -> List<Sequence> {
           and if shot.mouths.is_empty() {
             one.lip_width - other.lip_width <= (start.lip_width - end.lip_width).abs() + 20
           }
+      }
+    }
+  }
+
+  // Unless she's warned, the jaw and the lips never go over 1.0 mm beyond any bounds that take in
+  // her two ends and her required mouths.
+  claim every sequence in result {
+    every low: Pose {
+      every high: Pose {
+        sequence.is_off_course
+          or not bounds_the_request(low, high, faces, shot)
+          or every id in sequence.ids { has_mouth_within(10, low, high, faces[id].pose) }
       }
     }
   }

@@ -6,6 +6,26 @@ pub spec fn is_within(scope: Scope, faces: [Face], shot: Shot, ids: [Int]) -> Bo
   scope == :anywhere or is_on_course(faces, shot, ids)
 }
 
+// Whether the jaw and the lips are between two poses', or at most `leeway` outside them.
+pub spec fn has_mouth_within(leeway: Int, low: Pose, high: Pose, pose: Pose) -> Bool {
+  low.jaw - leeway <= pose.jaw <= high.jaw + leeway
+    and low.lip_width - leeway <= pose.lip_width <= high.lip_width + leeway
+    and low.lip_curl - leeway <= pose.lip_curl <= high.lip_curl + leeway
+}
+
+// Whether all that the animator has asked of the jaw and the lips is between two poses. On the
+// first and last frames, that's her own faces.
+pub spec fn bounds_the_request(low: Pose, high: Pose, faces: [Face], shot: Shot) -> Bool {
+  has_mouth_within(0, low, high, faces[shot.start].pose)
+    and has_mouth_within(0, low, high, faces[shot.end].pose)
+    and every frame in 1..shot.frames - 1 {
+      if shot.mouths.get(frame) is some(mouth) {
+        low.jaw <= rules.called_for(mouth, :jaw) <= high.jaw
+          and low.lip_width <= rules.called_for(mouth, :lip_width) <= high.lip_width
+      }
+    }
+}
+
 // Whether the stages are open to just the faces that are within the scope and fit each frame.
 pub spec fn describes(
   frames: [Stage],
