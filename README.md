@@ -13,16 +13,12 @@ It's written in Stet, whose pages are experimental. It has only been tried in Ch
 
 ## Open questions for the owner
 
-1. **Should one required mouth free the jaw and the lips' width on every frame?** That's the rule
-   below, and it lets Wren grin with no warning. In Worried to Glum, 16 frames at 4.0 mm with FF on
-   frame 2, her lips widen to 21.9 mm on the way from 17.7 to 19.7, and A isn't marked. The
-   alternative is to keep those two between the values of the ends and the required mouths.
-2. **Should a marked shot say which looser limit would bring it on course?** It doesn't now.
+1. **Should a marked shot say which looser limit would bring it on course?** It doesn't now.
    Astonished to Curious in 16 frames is marked at 2.5 mm, and on course at 3.0.
-3. **What should "Evenest" mean?** It goes to the sequence whose largest and smallest steps are
+2. **What should "Evenest" mean?** It goes to the sequence whose largest and smallest steps are
    closest, which are the figures on its card. The alternative is a step's average distance from the
    mean step, which picks another sequence about one time in five.
-4. **Will two tabs ever be worked at once?** If they save within a few milliseconds of each other,
+3. **Will two tabs ever be worked at once?** If they save within a few milliseconds of each other,
    one change is lost with no notice. In Chromium that happened at 5 ms apart, and not at 20. And an
    Undo frees a face even if another tab has just sent it to the same set. The alternative is to
    save each mark as a record of its own, which would have to load before any sequence is shown.
@@ -52,8 +48,16 @@ outlast a crash.
 **Staying on course** matters more than small steps or few holds.
 
 - A face is on course if each of its five measurements lies between the starting and ending faces'
-  values, or at most 1.0 mm outside them. If the shot requires any mouth, the jaw and the lips'
-  width aren't counted. A sequence is on course if all of its faces are.
+  values, or at most 1.0 mm outside them. A sequence is on course if all of its faces are.
+- A required mouth makes room only for itself. For the jaw and the lips' width, the span also takes
+  in the value below for each mouth that's required on an in-between frame. That one span serves
+  every frame of the shot, and a mouth on the first or last frame widens nothing.
+
+  | mm | MM | FF | EE | EH | AH | OH | OO |
+  |-|-|-|-|-|-|-|-|
+  | Jaw | 0.0 | 1.4 | 2.6 | 4.0 | 7.2 | 6.0 | 2.6 |
+  | Lip width | 18.5 | 18.5 | 21.5 | 19.0 | 19.5 | 15.5 | 15.2 |
+
 - If any sequence that keeps the rules is on course, every sequence that's shown is, even if that
   leaves fewer than three.
 - If none is, the sequences are shown all the same, each marked "Goes out of its way", on its card
@@ -96,6 +100,8 @@ stated in [rules.stet](site/src/rules.stet).
 - It misses nothing. If it gives no sequence, then none keeps those rules.
 - If any sequence that keeps those rules is on course, so is every one that it gives.
 - A sequence is marked as going out of its way just when it's off course.
+- Unless a sequence is marked, Wren's jaw and lips never go more than 1.0 mm beyond what the two
+  ends and the required mouths call for ([proofs/search.stet](site/src/proofs/search.stet)).
 - If a sequence on course keeps its steps within some notch of the slider, so does the first one
   that's given, and the others are at most 0.5 mm over. Where none is on course, that goes for any
   sequence. It bounds the largest step, and says nothing of the small ones or the holds.

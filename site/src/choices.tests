@@ -45,6 +45,20 @@ test "lips that widen for a required mouth aren't going out of their way" {
   expect counts(tab) == (2, 0)
 }
 
+test "an FF leaves Worried to Glum unmarked at 4.0 mm, and marked at 2.5" {
+  tab = open_shot(between(:worried, :glum, 16, 40))
+  require_mouth(tab, 2, "FF")
+  expect counts(tab) == (3, 0)
+  tab.type("Largest step", "25")
+  expect counts(tab) == (1, 1)
+}
+
+test "an AH that takes Curious to Sulky out of its way is still on its frame, and is marked" {
+  tab = open_shot(between(:curious, :sulky, 16, 40))
+  require_mouth(tab, 4, "AH")
+  expect counts(tab) == (3, 3) and strip_faces(tab)[3].pose.mouth() == :ah
+}
+
 test "the printed list and the copied one say that Astonished to Curious goes out of its way" {
   tab = open_shot(between(:astonished, :curious, 16, 25))
   tab.click("Copy")

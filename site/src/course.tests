@@ -19,14 +19,25 @@ fn face_sized(id: Int, size: Int, odd: Int, odd_size: Int) -> Face {
   Face { id, pose: Pose { jaw, lip_width, lip_curl, brow_lift, brow_tilt }, batch: :peach }
 }
 
-test "each measurement may be 1.0 mm outside the ends, and a mouth frees the jaw and lip width" {
-  (measurement, has_mouth) = (each(0..5), each(false, true))
+test "each measurement may be 1.0 mm outside the ends, whatever mouth is on an end or past it" {
+  (measurement, mouth_frame) = (each(0..5), each(none, some(0), some(4), some(5)))
   (start, end) = each((0, 1), (1, 0))
   (size, is_inside) = each((9, false), (10, true), (35, true), (60, true), (61, false))
   faces = [face_sized(0, 20, 0, 20), face_sized(1, 50, 0, 50), face_sized(2, 35, measurement, size)]
   var shot = Shot { start, end, frames: 5, step_limit: 40 }
-  if has_mouth { shot.set_mouth(2, :oo) }
-  expect includes(faces, shot, 2) == (is_inside or (has_mouth and measurement < 2))
+  if mouth_frame is some(frame) { shot.set_mouth(frame, :ah) }
+  expect includes(faces, shot, 2) == is_inside
+}
+
+test "in-between mouths stretch the jaw's and the lip width's spans to their own, and no others" {
+  (measurement, least, greatest) =
+    each((0, 0, 72), (1, 20, 195), (2, 20, 50), (3, 20, 50), (4, 20, 50))
+  (size, is_inside) =
+    each((least - 11, false), (least - 10, true), (greatest + 10, true), (greatest + 11, false))
+  faces = [face_sized(0, 20, 0, 20), face_sized(1, 50, 0, 50), face_sized(2, 35, measurement, size)]
+  mouths = Map<Frame, Mouth>.of_pairs([(1, Mouth.ah), (3, Mouth.mm)])
+  expect includes(faces, Shot { start: 0, end: 1, frames: 5, step_limit: 40, mouths }, 2)
+    == is_inside
 }
 
 test "whatever mouths are required, just the faces that they call for are on course" (

@@ -90,7 +90,7 @@ test "the steps are still even when a mouth is required halfway" {
   found = survey_shots(true).map(shot => found_for(shot))
   (firsts, all) = (found.map(sequences => sequences[0]), found.flat_map(sequences => sequences))
   expect firsts.size == 66 and all.size >= 188
-  expect average(firsts.map(largest_step)) < 33.6 and average(all.map(largest_step)) < 35.8
+  expect average(firsts.map(largest_step)) < 33.7 and average(all.map(largest_step)) < 35.9
   expect average(firsts.map(unevenness)) < 6.5 and average(all.map(unevenness)) < 7.4
   expect average(firsts.map(holds)) < 1.5 and average(all.map(holds)) < 1.8
   expect all.all(faces => unevenness(faces) < 20.5)

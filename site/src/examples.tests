@@ -12,6 +12,10 @@ test "every example offers a choice of sequences, but for the one that shows a b
     :wow => 2
     else => 3
   }
+
+  if example is :good_news | :wow | :mum {
+    expect not found.any(sequence => sequence.is_off_course)
+  }
 }
 
 test "a shot with frames to spare holds faces, and never goes back to an earlier one" {

@@ -53,6 +53,18 @@ table mouth_shape(jaw: Int, lip_width: Int) -> Mouth {
   _    | _     => :ah
 }
 
+// The jaw and the width of the lips at which each mouth shape reads best. A required mouth
+// stays on course as far as these.
+pub table clearest(mouth: Mouth) -> (Int, Int) {
+  :mm => (0, 185)
+  :ff => (14, 185)
+  :ee => (26, 215)
+  :eh => (40, 190)
+  :ah => (72, 195)
+  :oh => (60, 155)
+  :oo => (26, 152)
+}
+
 // How far each part of the face travels when one face is swapped for another.
 pub data Travel { jaw: Int, lips: Int, brows: Int }
 

@@ -20,3 +20,8 @@ test "a step adds up all five measurements, whichever way they move" {
 }
 
 expect millimetres(35) == "3.5" and millimetres(-4) == "-0.4" and millimetres(120) == "12.0"
+
+test "each shape's clearest mouth has that shape" (mouth: Mouth) {
+  (jaw, lip_width) = clearest(mouth)
+  expect mouth_at(jaw, lip_width) == mouth
+}

@@ -1,7 +1,7 @@
 // The ideal movement for a shot, as if any face at all could be printed. The search stays as near
 // to it as the library allows. A guide only ranks sequences, so it can't make one break a rule.
 import json { Json }
-import ./face { Mouth, Pose, step }
+import ./face { Pose, clearest, step }
 import ./route { Length }
 import ./shot { Shot }
 
@@ -76,15 +76,4 @@ fn keys_around(frame: Int, shot: Shot, start: Pose, end: Pose) -> (MouthKey, Mou
   }
 
   (before, MouthKey { frame: shot.frames - 1, jaw: end.jaw, lip_width: end.lip_width })
-}
-
-// The jaw and the width of the lips at which each mouth shape reads best.
-pub table clearest(mouth: Mouth) -> (Int, Int) {
-  :mm => (0, 185)
-  :ff => (14, 185)
-  :ee => (26, 215)
-  :eh => (40, 190)
-  :ah => (72, 195)
-  :oh => (60, 155)
-  :oo => (26, 152)
 }

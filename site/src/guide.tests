@@ -31,8 +31,3 @@ test "a guide runs from the starting pose to the ending one" (
   found = aims(shot, start, end, style)
   expect found.size == shot.frames and found[0].pose == start and found.last()?.pose == end
 }
-
-test "each shape's clearest mouth has that shape" (mouth: Mouth) {
-  (jaw, lip_width) = clearest(mouth)
-  expect Pose { ..calm, jaw, lip_width }.mouth() == mouth
-}

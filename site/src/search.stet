@@ -78,18 +78,6 @@ pub fn sequences(faces: [Face], stock: Stock, shot: Shot) -> List<Sequence> {
     }
   }
 
-  // Unless she's warned, the jaw and the lips never go over 1.0 mm beyond any bounds that take in
-  // her two ends and her required mouths.
-  claim every sequence in result {
-    every low: Pose {
-      every high: Pose {
-        sequence.is_off_course
-          or not bounds_the_request(low, high, faces, shot)
-          or every id in sequence.ids { has_mouth_within(10, low, high, faces[id].pose) }
-      }
-    }
-  }
-
   // If a sequence on course keeps its steps within a notch of the slider, so does the first one,
   // and the others are at most a notch over. Where none is on course, any sequence counts.
   claim every ids: List<Int> {

@@ -2,8 +2,7 @@
 import icons { Icon }
 import widgets/menus
 import ./desk
-import ./face { Mouth, Pose, millimetres, step, travel }
-import ./guide
+import ./face { Mouth, Pose, clearest, millimetres, step, travel }
 import ./library
 import ./player
 import ./puppet { Plate }
@@ -111,7 +110,7 @@ view MouthChoice(frame: Frame) {
       "Any mouth"
     </menus.RadioItem>
     for mouth in Mouth.all {
-      (jaw, lip_width) = guide.clearest(mouth)
+      (jaw, lip_width) = clearest(mouth)
       <menus.RadioItem
         class="mouth-option"
         aria-label={mouth.label}

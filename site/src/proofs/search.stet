@@ -1,29 +1,10 @@
 // Why the routes through a shot's stages, over all of the palettes, are just the sequences that
-// keep the rules, and why a looser limit doesn't change a first sequence that's on course.
+// keep the rules, why a looser limit doesn't change a first sequence that's on course, and why Wren
+// never grins without a warning.
 part of search
 
 pub spec fn is_within(scope: Scope, faces: [Face], shot: Shot, ids: [Int]) -> Bool {
   scope == :anywhere or is_on_course(faces, shot, ids)
-}
-
-// Whether the jaw and the lips are between two poses', or at most `leeway` outside them.
-pub spec fn has_mouth_within(leeway: Int, low: Pose, high: Pose, pose: Pose) -> Bool {
-  low.jaw - leeway <= pose.jaw <= high.jaw + leeway
-    and low.lip_width - leeway <= pose.lip_width <= high.lip_width + leeway
-    and low.lip_curl - leeway <= pose.lip_curl <= high.lip_curl + leeway
-}
-
-// Whether all that the animator has asked of the jaw and the lips is between two poses. On the
-// first and last frames, that's her own faces.
-pub spec fn bounds_the_request(low: Pose, high: Pose, faces: [Face], shot: Shot) -> Bool {
-  has_mouth_within(0, low, high, faces[shot.start].pose)
-    and has_mouth_within(0, low, high, faces[shot.end].pose)
-    and every frame in 1..shot.frames - 1 {
-      if shot.mouths.get(frame) is some(mouth) {
-        low.jaw <= rules.called_for(mouth, :jaw) <= high.jaw
-          and low.lip_width <= rules.called_for(mouth, :lip_width) <= high.lip_width
-      }
-    }
 }
 
 // Whether the stages are open to just the faces that are within the scope and fit each frame.
@@ -181,4 +162,35 @@ pub proof fn loosening_leaves_the_first_sequence(
       }
     }
   }
+}
+
+// Unless she's warned, the jaw and the lips never go over 1.0 mm beyond any bounds that take in her
+// two ends and her required mouths.
+pub proof fn no_grin_goes_unmarked(faces: [Face], stock: Stock, shot: Shot, low: Pose, high: Pose) {
+  require shot.start < faces.size and shot.end < faces.size
+  require bounds_the_request(low, high, faces, shot)
+  claim every sequence in sequences(faces, stock, shot) {
+    sequence.is_off_course
+      or every id in sequence.ids { has_mouth_within(10, low, high, faces[id].pose) }
+  }
+}
+
+// Whether the jaw and the lips are between two poses', or at most `leeway` outside them.
+spec fn has_mouth_within(leeway: Int, low: Pose, high: Pose, pose: Pose) -> Bool {
+  low.jaw - leeway <= pose.jaw <= high.jaw + leeway
+    and low.lip_width - leeway <= pose.lip_width <= high.lip_width + leeway
+    and low.lip_curl - leeway <= pose.lip_curl <= high.lip_curl + leeway
+}
+
+// Whether all that the animator has asked of the jaw and the lips is between two poses. On the
+// first and last frames, that's her own faces.
+spec fn bounds_the_request(low: Pose, high: Pose, faces: [Face], shot: Shot) -> Bool {
+  has_mouth_within(0, low, high, faces[shot.start].pose)
+    and has_mouth_within(0, low, high, faces[shot.end].pose)
+    and every frame, mouth in shot.mouths {
+      if 0 < frame < shot.frames - 1 {
+        low.jaw <= rules.called_for(mouth, :jaw) <= high.jaw
+          and low.lip_width <= rules.called_for(mouth, :lip_width) <= high.lip_width
+      }
+    }
 }
