@@ -11,18 +11,6 @@ It's written in Stet, whose pages are experimental. It has only been tried in Ch
     stet prove          # proves the claims
     stet release        # writes the site to site/dist
 
-## Open questions for the owner
-
-1. **Should a marked shot say which looser limit would bring it on course?** It doesn't now.
-   Astonished to Curious in 16 frames is marked at 2.5 mm, and on course at 3.0.
-2. **What should "Evenest" mean?** It goes to the sequence whose largest and smallest steps are
-   closest, which are the figures on its card. The alternative is a step's average distance from the
-   mean step, which picks another sequence about one time in five.
-3. **Will two tabs ever be worked at once?** If they save within a few milliseconds of each other,
-   one change is lost with no notice. In Chromium that happened at 5 ms apart, and not at 20. And an
-   Undo frees a face even if another tab has just sent it to the same set. The alternative is to
-   save each mark as a record of its own, which would have to load before any sequence is shown.
-
 ## Using it
 
 1. Pick a starting face and an ending face, by name or by sculpting one, and the number of frames.
@@ -62,6 +50,28 @@ outlast a crash.
   leaves fewer than three.
 - If none is, the sequences are shown all the same, each marked "Goes out of its way", on its card
   and on its list, whether that's shown, copied or printed. Being off course never blocks a shot.
+- Beside marked sequences, one button offers the lowest notch at which the shot is on course, and
+  the page says that this is what it does. It changes only the limit, and keeps her ticks. If no
+  notch would do, the page says "No larger step would keep this shot on course." An unmarked shot
+  shows neither.
+
+**A blocked shot** is offered each of these that would give a sequence by itself.
+
+- The fewest frames that would do.
+- The lowest looser notch that would do.
+- The shortest move of the blamed mouth, by up to three frames, earlier or later. That's the mouth
+  on the blocked frame, or else the last one before it. A mouth never moves onto an end, or onto or
+  past another mouth.
+- Dropping the blamed mouth.
+
+**"Evenest"** goes to the sequence whose largest and smallest steps are closest. That's the range on
+its card, so she can check it herself.
+
+**One tab is worked at a time.** Other tabs follow its changes, with two limits.
+
+- If two tabs save within a few milliseconds of each other, one change is lost with no notice. In
+  Chromium that happened at 5 ms apart, and not at 20.
+- An Undo frees a face even if another tab has just sent it to the same set.
 
 The brief left these open, and they were decided like this.
 
