@@ -15,7 +15,8 @@ It's written in Stet, whose pages are experimental. It has only been tried in Ch
 
 1. Pick a starting face and an ending face, by name or by sculpting one, and the number of frames.
 2. To require a mouth shape, press **+ Mouth** under its frame.
-3. Watch the loops and choose one. `P` plays or pauses, and `,` and `.` step through the frames.
+3. Watch the loops and choose one. `P` plays or pauses, and `,` and `.` step through the frames. If
+   they go out of their way, the page says whether larger steps would help.
 4. Tick off, copy or print the boxes to fetch. If a face isn't in its slot, say which set has it, and
    the page searches again without it.
 
@@ -112,6 +113,9 @@ stated in [rules.stet](site/src/rules.stet).
 - A sequence is marked as going out of its way just when it's off course.
 - Unless a sequence is marked, Wren's jaw and lips never go more than 1.0 mm beyond what the two
   ends and the required mouths call for ([proofs/search.stet](site/src/proofs/search.stet)).
+- At the limit that a marked shot offers, and at any looser one, the shot has sequences and none is
+  marked. At every lower notch, any that it has are marked. If it offers none, that goes for every
+  notch.
 - If a sequence on course keeps its steps within some notch of the slider, so does the first one
   that's given, and the others are at most 0.5 mm over. Where none is on course, that goes for any
   sequence. It bounds the largest step, and says nothing of the small ones or the holds.
@@ -180,9 +184,9 @@ that the shot's ends are in the library, and that no id is negative (for the fet
 - That the advice offers the closest lookalike, the fewest frames or the smallest limit that would
   do, and a mouth to move or drop. It tries only those, so some other change may work too.
 - That the controls make the changes above, and that the page shows the search's answer, with
-  "Goes out of its way" where that has it. [desk.tests](site/src/desk.tests) plays random sessions,
-  and after each step checks every sequence on the page against a plain record of what was asked
-  for.
+  "Goes out of its way" and the offer of a limit where that has the mark.
+  [desk.tests](site/src/desk.tests) plays random sessions, and after each step checks every sequence
+  on the page against a plain record of what was asked for.
 - That each change to the shot keeps the ticks and the required mouths, or can be undone.
 - That saved marks and shots read back, and that no sequence is shown while a mark is unread.
   [killed_browser.py](test/killed_browser.py) kills Chromium three seconds after some changes, and

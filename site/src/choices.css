@@ -24,9 +24,12 @@
 .title { display: flex; flex-wrap: wrap; align-items: center; gap: 0 0.4rem }
 strong { color: var(--foreground); font-size: 0.95rem }
 
+.course-offer { display: grid; gap: 0.4rem }
+small { color: var(--muted-foreground) }
+
 @media (42rem <= width < 64rem) {
   .panel { display: grid; grid-template-columns: repeat(auto-fill, minmax(15rem, 1fr)) }
-  header { grid-column: 1 / -1 }
+  header, .course-offer { grid-column: 1 / -1 }
   .choice { gap: 0.5rem }
   .loop { width: 5rem }
 }

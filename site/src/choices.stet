@@ -7,6 +7,7 @@ import ./player
 import ./puppet { Puppet }
 import ./search { Sequence }
 import ./summary
+import ./wording
 
 pub view Choices() {
   live evenest = if desk.sequences.size > 1 { summary.evenest(desk.sequences)?.style } else { none }
@@ -18,7 +19,21 @@ pub view Choices() {
     for sequence in desk.sequences {
       <Choice sequence={sequence} is_evenest={sequence.style == @evenest}/>
     }
+    if desk.sequences.any(sequence => sequence.is_off_course) { <CourseOffer/> }
   </section>
+}
+
+view CourseOffer() {
+  live offered = search.limit_for_course(library.faces, desk.stock, desk.shot)
+
+  <div class="course-offer">
+    if @offered is some(limit) {
+      <small>"This is the lowest limit that keeps the shot on course:"</small>
+      <button on.click={desk.set_step_limit(limit)}>{wording.allow_steps(limit)}</button>
+    } else {
+      <small>"No larger step would keep this shot on course."</small>
+    }
+  </div>
 }
 
 view Choice(sequence: Sequence, is_evenest: Bool) {

@@ -2,6 +2,7 @@ import json
 import test_tabs { BrowserTab, css, open_tab }
 import ./evenness { between }
 import ./expressions { Expression }
+import ./face { Mouth }
 import ./puzzles { stays_on_course }
 import ./reading { require_mouth, strip_faces }
 import ./shot { Shot }
@@ -9,6 +10,7 @@ import ./shot { Shot }
 with test_tabs
 
 const marked = "Goes out of its way"
+const offer_lead = "This is the lowest limit that keeps the shot on course:"
 
 fn open_shot(shot: Shot) -> BrowserTab {
   tab = open_tab("/")
@@ -21,6 +23,8 @@ fn open_shot(shot: Shot) -> BrowserTab {
 fn counts(tab: BrowserTab) -> (Int, Int) {
   (tab.count(css(".choice")), tab.count(css(".choice .badge", text: marked)))
 }
+
+fn offer(tab: BrowserTab) -> List<Text> { tab.texts(css(".course-offer > *")) }
 
 test "Astonished to Curious goes out of its way at 2.5 mm, and is blocked below that" {
   tab = open_shot(between(:astonished, :curious, 16, 40))
@@ -45,18 +49,47 @@ test "lips that widen for a required mouth aren't going out of their way" {
   expect counts(tab) == (2, 0)
 }
 
-test "an FF leaves Worried to Glum unmarked at 4.0 mm, and marked at 2.5" {
-  tab = open_shot(between(:worried, :glum, 16, 40))
+test "a shot that its required mouth leaves on course has no mark, and no offer" {
+  (plain, frame, mouth) = each(
+    (between(:worried, :glum, 16, 40), 1, Mouth.ff),
+    (between(:worried, :glum, 16, 40), 0, Mouth.ff),
+    (between(:furious, :curious, 13, 60), 1, Mouth.oh),
+  )
+  tab = open_shot(Shot { ..plain, mouths: Map.of_pairs([(frame, mouth)]) })
+  expect counts(tab) == (3, 0) and offer(tab).is_empty()
+}
+
+test "a marked shot is offered the lowest limit that's on course, which changes nothing else" {
+  tab = open_shot(between(:worried, :glum, 16, 25))
   require_mouth(tab, 2, "FF")
-  expect counts(tab) == (3, 0)
+  expect counts(tab) == (1, 1) and offer(tab) == [offer_lead, "Allow steps of 3.5 mm"]
+  tab.type("Largest step", "30")
+  expect counts(tab) == (3, 3) and offer(tab) == [offer_lead, "Allow steps of 3.5 mm"]
   tab.type("Largest step", "25")
-  expect counts(tab) == (1, 1)
+  for box in [9, 11] { tab.click("Box {box} fetched") }
+  (shot, errand) = (tab.stored(:unsent, "shot") else "", tab.stored(:unsent, "errand"))
+  tab.click("Allow steps of 3.5 mm")
+  expect counts(tab) == (3, 0) and offer(tab).is_empty()
+  expect tab.stored(:unsent, "shot") == shot.replace(`"step_limit":25`, `"step_limit":35`)
+  expect tab.stored(:unsent, "errand") == errand and tab.is_checked("Box 11 fetched")
+  expect tab.has_text("Mouth on frame 2", "FF") and strip_faces(tab)[1].pose.mouth() == :ff
+
+  // Ticks are kept by face, and she now needs two more from this box.
+  expect not tab.is_checked("Box 9 fetched")
 }
 
 test "an AH that takes Curious to Sulky out of its way is still on its frame, and is marked" {
   tab = open_shot(between(:curious, :sulky, 16, 40))
   require_mouth(tab, 4, "AH")
   expect counts(tab) == (3, 3) and strip_faces(tab)[3].pose.mouth() == :ah
+  expect offer(tab) == [offer_lead, "Allow steps of 4.5 mm"]
+}
+
+test "a marked shot that no limit would bring on course says so" {
+  tab = open_shot(between(:sly, :pleased, 5, 60))
+  require_mouth(tab, 2, "EH")
+  expect counts(tab) == (3, 3)
+  expect offer(tab) == ["No larger step would keep this shot on course."]
 }
 
 test "the printed list and the copied one say that Astonished to Curious goes out of its way" {

@@ -83,6 +83,7 @@ fn Asked.check(self, tab: BrowserTab) {
   expect (choices > 0) == @is_possible()
   expect tab.count(css(".is-blocking")) == if choices > 0 { 0 } else { 1 }
   expect tab.count(css(".is-required")) == @mouths.count(mouth => mouth is not none)
+  expect tab.count(css(".course-offer")) == min(tab.count(css(".choice .warning")), 1)
   for choice in 1..=choices {
     tab.click(css(".choice:nth-of-type({choice})"))
     faces = strip_faces(tab)

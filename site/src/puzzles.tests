@@ -1,9 +1,11 @@
 // Tiny libraries, and a slow search that tries every sequence, to compare the real one with.
 import ./face { Batch, Face, Mouth, Pose }
-import ./shot { Shot }
+import ./shot { Shot, StepLimit }
 import ./stock { Stock }
 
 const size = 5
+
+pub const notches: List<StepLimit> = [20, 25, 30, 35, 40, 45, 50, 55, 60, 65, 70, 75, 80]
 
 type Id = Int where 0 <= it < size
 type Notch = Int where 0 <= it <= 4

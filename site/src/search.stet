@@ -6,7 +6,7 @@ import ./guide { Aim, Style }
 import ./palette { Palette }
 import ./route { Route, Stage }
 import ./rules { can_stay_on_course, is_on_course, keeps_rules, keeps_rules_so_far, steps_within }
-import ./shot { Shot, StepLimit, limit_notch, tightest_limit }
+import ./shot { Shot, StepLimit, limit_notch, loosest_limit, tightest_limit }
 import ./stock { Stock }
 import ./swaps { Swaps }
 
@@ -126,6 +126,32 @@ pub fn sequences(faces: [Face], stock: Stock, shot: Shot) -> List<Sequence> {
   }
 
   found
+}
+
+// The lowest notch of the slider at which the shot is on course, whatever its own limit is.
+pub fn limit_for_course(faces: [Face], stock: Stock, shot: Shot) -> StepLimit? {
+  require shot.start < faces.size and shot.end < faces.size
+  claim never panics
+  claim terminates
+  claim every notch: StepLimit {
+    can_stay_on_course(faces, stock, shot.with_step_limit(notch))
+      == (result is some(lowest) and lowest <= notch)
+  }
+
+  (swaps, loosest) = (Swaps(faces, loosest_limit), shot.with_step_limit(loosest_limit))
+  prove every notch: StepLimit {
+    every ids: List<Int> {
+      tighter = shot.with_step_limit(notch)
+      if keeps_rules(faces, stock, tighter, ids) and is_on_course(faces, tighter, ids) {
+        keeps_rules(faces, stock, loosest, ids)
+          and is_on_course(faces, loosest, ids)
+          and steps_within(faces, ids, notch)
+      }
+    }
+  }
+
+  if not is_possible(swaps, stock, loosest, :on_course) { return none }
+  limit_needed(swaps, stock, loosest, :on_course)
 }
 
 // The lowest notch at which the shot has a sequence in the scope, or its own limit if no lower one

@@ -1,4 +1,4 @@
-import ./puzzles { Puzzle, every_sequence, face_with, openings, stays_on_course }
+import ./puzzles { Puzzle, every_sequence, face_with, notches, openings, stays_on_course }
 
 fn ids_found(faces: [Face], stock: Stock, shot: Shot) -> List<List<Int>> {
   sequences(faces, stock, shot).map(sequence => sequence.ids)
@@ -27,6 +27,16 @@ test "a sequence is marked just when it's off course" (puzzle: Puzzle) {
   for sequence in sequences(faces, puzzle.stock(), shot) {
     expect sequence.is_off_course == not stays_on_course(faces, shot, sequence.ids)
   }
+}
+
+test "the limit for staying on course is the lowest at which trying them all finds a way" (
+  puzzle: Puzzle,
+) {
+  (faces, stock, shot) = (puzzle.faces(), puzzle.stock(), puzzle.shot())
+  expect limit_for_course(faces, stock, shot) == notches.first_where(step_limit => {
+    every_sequence(faces, stock, Shot { ..shot, step_limit })
+      .any(ids => stays_on_course(faces, shot, ids))
+  })
 }
 
 test "a blocked search gets as far as any opening does" (puzzle: Puzzle) {

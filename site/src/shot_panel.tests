@@ -16,6 +16,7 @@ type Control =
   | example_with_the_same_ends
   | lookalike
   | retiming
+  | limit_for_course
 
 fn Control.use(self, tab: BrowserTab) {
   match self {
@@ -45,6 +46,11 @@ fn Control.use(self, tab: BrowserTab) {
     :retiming => {
       tab.type("Largest step", "20")
       tab.click(css(".changes button:first-of-type"))
+    }
+    :limit_for_course => {
+      tab.type("Frames", "16")
+      tab.type("Largest step", "30")
+      tab.click(css(".course-offer button"))
     }
   }
 }

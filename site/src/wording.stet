@@ -50,7 +50,7 @@ fn end_word(frame: Int) -> Str {
 pub fn label(change: Change, shot: Shot) -> Text {
   match change {
     :retime(frames, limit) if limit == shot.step_limit => "Use {frames} frames"
-    :retime(frames, limit) if frames == shot.frames => "Allow steps of {millimetres(limit)} mm"
+    :retime(frames, limit) if frames == shot.frames => allow_steps(limit)
     :retime(frames, limit) => "Use {frames} frames, and steps of {millimetres(limit)} mm"
     :move_mouth(_, to, mouth) => "Move {mouth.label} to frame {to + 1}"
     :drop_mouth(frame, mouth) => "Drop {mouth.label} from frame {frame + 1}"
@@ -58,3 +58,5 @@ pub fn label(change: Change, shot: Shot) -> Text {
     :end_on(id) => "End on a lookalike, {name_of(id)}"
   }
 }
+
+pub fn allow_steps(limit: Int) -> Text { "Allow steps of {millimetres(limit)} mm" }

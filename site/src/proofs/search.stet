@@ -1,6 +1,5 @@
 // Why the routes through a shot's stages, over all of the palettes, are just the sequences that
-// keep the rules, why a looser limit doesn't change a first sequence that's on course, and why Wren
-// never grins without a warning.
+// keep the rules, and what follows for the mark on a sequence and for a change of limit.
 part of search
 
 pub spec fn is_within(scope: Scope, faces: [Face], shot: Shot, ids: [Int]) -> Bool {
@@ -161,6 +160,24 @@ pub proof fn loosening_leaves_the_first_sequence(
         is_lowest_on_course(notch, faces, stock, shot.with_step_limit(looser))
       }
     }
+  }
+}
+
+// The limit that's offered takes the mark away, and no lower notch would. If none is offered, no
+// notch would.
+pub proof fn the_offered_limit_is_the_lowest_unmarked(
+  faces: [Face],
+  stock: Stock,
+  shot: Shot,
+  notch: StepLimit,
+) {
+  require shot.start < faces.size and shot.end < faces.size
+
+  spec found = sequences(faces, stock, shot.with_step_limit(notch))
+  claim if limit_for_course(faces, stock, shot) is some(offered) and offered <= notch {
+    not found.is_empty() and every sequence in found { not sequence.is_off_course }
+  } else {
+    every sequence in found { sequence.is_off_course }
   }
 }
 
