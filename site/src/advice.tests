@@ -1,4 +1,4 @@
-import ./puzzles { Puzzle, every_sequence, face_with }
+import ./puzzles { Puzzle, every_sequence, face_with, notches }
 
 // A jaw that opens in steps of 1 mm. Faces 6 to 9 have the mouth AH.
 const ladder =
@@ -6,14 +6,37 @@ const ladder =
 
 const climb = Shot { start: 0, end: 8, frames: 5, step_limit: 20 }
 
-fn advice_for(shot: Shot, stock: Stock = Stock {}) -> Advice {
-  advise(ladder, stock, shot, blockage.find(ladder, stock, shot) else panic("it isn't blocked"))
+fn advice_for(shot: Shot, stock: Stock = Stock {}, faces: [Face] = ladder) -> Advice {
+  advise(faces, stock, shot, blockage.find(faces, stock, shot) else panic("it isn't blocked"))
 }
 
 fn enough(take changes: List<Change>) -> Advice { Advice { changes, is_enough: true } }
 
 test "a rushed shot is offered the fewest frames and the smallest steps that would do" {
   expect advice_for(Shot { ..climb, frames: 3 }) == enough([:retime(5, 20), :retime(3, 40)])
+}
+
+test "any number of frames can be the fewest that would do" {
+  needed = each(4..=16)
+  faces = List.filled_by(needed, id => face_with(id, id * 20))
+  shot = Shot { start: 0, end: needed - 1, frames: each(3, needed - 1), step_limit: 20 }
+  expect advice_for(shot, faces: faces).changes[0] == :retime(needed, 20)
+}
+
+test "any notch can be the lowest that would do" {
+  needed = each(notches[1..])
+  faces = List.filled_by(3, id => face_with(id, id * needed))
+  shot = Shot { start: 0, end: 2, frames: 3, step_limit: each(20, needed - 5) }
+  expect advice_for(shot, faces: faces) == enough([:retime(3, needed)])
+}
+
+test "a mouth can be moved up to three frames either way, and no further" {
+  // Only the middle frame leaves the jaw time to open this far and to close again.
+  (faces, from) = (List.filled_by(4, id => face_with(id, id * 20)), each(0, 1, 2, 4, 5, 6, 7))
+  var shot = Shot { start: 0, end: 0, frames: 7, step_limit: 20 }
+  shot.set_mouth(from, :ah)
+  moves = advice_for(shot, faces: faces).changes.filter(change => change is :move_mouth(_, _, _))
+  expect moves == if from < 7 { [Change.move_mouth(from, 3, :ah)] } else { [] }
 }
 
 test "a mouth that's too early can be given larger steps, moved or dropped" {

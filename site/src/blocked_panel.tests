@@ -2,10 +2,12 @@ import json
 import test_tabs { BrowserTab, css, open_tab }
 import ./evenness
 import ./expressions { Expression }
+import ./face { Mouth }
 import ./outline
 import ./reading {
   ends, in_mm, open_example, require_mouth, set_stock, sizes_between, strip_codes, strip_faces,
 }
+import ./shot { Frame, Shot }
 import ./stock { opening_stock }
 
 with test_tabs
@@ -41,6 +43,21 @@ test "each change that's offered works, and one notch less doesn't" {
   expect is_solved(tab) and strip_codes(tab).size == 5
   tab.type("Largest step", "50")
   expect not is_solved(tab)
+}
+
+test "the offers go as far as the most frames, the loosest limit and a move of three frames back" {
+  late_ah = Map<Frame, Mouth>.of_pairs([(10, Mouth.ah)])
+  (shot, offers) = each(
+    (evenness.between(:overjoyed, :worried, 12, 25), "Use 16 frames; Allow steps of 3.0 mm"),
+    (evenness.between(:wailing, :calm, 4, 40), "Use 8 frames; Allow steps of 8.0 mm"),
+    (
+      Shot { ..evenness.between(:wailing, :sulky, 12, 40), mouths: late_ah },
+      "Use 15 frames; Move AH to frame 8; Drop AH from frame 11",
+    ),
+  )
+  tab = open_tab("/")
+  tab.store(:unsent, "shot", json.encode(shot))
+  expect not is_solved(tab) and offered(tab).join("; ") == offers
 }
 
 test "a mouth that comes too soon is blamed, and can be moved" {
