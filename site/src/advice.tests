@@ -49,6 +49,22 @@ test "a mouth that's past the end can be given its frame back" {
   expect advice_for(shot) == enough([:retime(9, 20), :drop_mouth(8, :ah)])
 }
 
+test "larger steps are offered when they'd get round the paint that rules a mouth out" {
+  // The only FF in reach is in Rose, which the only EH doesn't match.
+  faces = [
+    face_with(0, 0),
+    face_with(1, 15, :rose),
+    face_with(2, 15, brow_lift: 15),
+    face_with(3, 30, :honey, brow_lift: 5),
+  ]
+  var stock = Stock {}
+  stock.mark(:rose, :honey, true)
+  mouths = Map<Frame, Mouth>.of_pairs([(1, Mouth.ff), (2, Mouth.eh)])
+  shot = Shot { start: 0, end: 0, frames: 5, step_limit: 20, mouths }
+  expect blockage.find(faces, stock, shot) == :no_such_mouth(2, :eh)
+  expect advice_for(shot, stock, faces) == enough([:retime(5, 30), :drop_mouth(2, :eh)])
+}
+
 test "a shot that's far too rushed is offered more frames and larger steps together" {
   faces = [
     face_with(0, 0), face_with(1, 55), face_with(2, 110), face_with(3, 165), face_with(4, 220),
