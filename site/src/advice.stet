@@ -8,6 +8,8 @@ import ./shot { Frame, FrameCount, Shot, StepLimit, limit_notch, loosest_limit, 
 import ./stock { Stock }
 import ./swaps { Swaps }
 
+part proofs/advice
+
 // A mouth that's moved further than this would no longer match the dialogue.
 const nudges = [1, -1, 2, -2, 3, -3]
 
@@ -79,6 +81,20 @@ pub fn advise(faces: [Face], stock: Stock, shot: Shot, blocked: Blockage) -> Adv
   }
 
   claim every change in result.changes { spares_other_mouths(change, shot) }
+  claim every change in result.changes { is_short_if_a_move(change, shot) }
+
+  // No way out of a blocked shot is hidden, and each is offered at its smallest.
+  spec is_blocked = blockage.is_true_of(blocked, faces, stock, shot)
+  claim if is_blocked { offers_fewest_frames(result.changes, faces, stock, shot) }
+  claim if is_blocked { offers_lowest_limit(result.changes, faces, stock, shot) }
+  claim if is_blocked { offers_some_retiming(result.changes, faces, stock, shot) }
+  claim if is_blocked {
+    offers_shortest_move(result.changes, faces, stock, shot, blocked.frame(shot))
+  }
+
+  claim if is_blocked {
+    offers_drop(result.changes, faces, stock, shot, blocked.frame(shot))
+  }
 
   // If an end is in the way, and any face that's like it would do, she's promised a sequence.
   claim if blocked is :ends_clash | :face_out(0, _, _) {

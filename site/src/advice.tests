@@ -115,3 +115,35 @@ test "a change gives a sequence just when the advice says that it's enough" (puz
     expect every_sequence(faces, stock, change.applied_to(shot)).is_empty() != advice.is_enough
   }
 }
+
+test "the advice has the smallest of each kind of change that trying them in turn finds" (
+  puzzle: Puzzle,
+) {
+  (faces, stock, shot) = (puzzle.faces(), puzzle.stock(), puzzle.shot())
+  blocked = blockage.find(faces, stock, shot) else return
+  var lengths = List<Change>(), limits = List<Change>(), moves = List<Change>()
+  for frames in shot.frames + 1..=16 { lengths.push(:retime(frames, shot.step_limit)) }
+  for notch in notches {
+    if notch > shot.step_limit { limits.push(:retime(shot.frames, notch)) }
+  }
+
+  if shot.mouths.keys().filter(frame => frame <= blocked.frame(shot)).max() is some(from) {
+    for to in reverse 1..shot.frames - 1 {
+      in_the_way = shot.mouths.keys().filter(frame => min(from, to) <= frame <= max(from, to))
+      if 1 <= (to - from).abs() <= 3 and in_the_way == [from] {
+        moves.push(:move_mouth(from, to, shot.mouths[from]))
+      }
+    }
+
+    moves.sort_by(move => if move is :move_mouth(_, to, _) { (to - from).abs() } else { 0 })
+  }
+
+  offered = advise(faces, stock, shot, blocked).changes
+  for kind in [lengths, limits, moves] {
+    smallest = kind.first_where(change => {
+      not search.sequences(faces, stock, change.applied_to(shot)).is_empty()
+    })
+
+    expect offered.filter(change => kind.has(change)) == [smallest].filter_map(change => change)
+  }
+}

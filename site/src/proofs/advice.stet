@@ -1,0 +1,110 @@
+// What the advice has to offer a blocked shot.
+part of advice
+
+// Whatever number of frames would do, that many or fewer are offered, at the shot's own limit.
+pub spec fn offers_fewest_frames(
+  changes: [Change],
+  faces: [Face],
+  stock: Stock,
+  shot: Shot,
+) -> Bool {
+  every frames: FrameCount {
+    if frames > shot.frames
+        and has_sequence(faces, stock, Change.retime(frames, shot.step_limit).applied_to(shot)) {
+      any change in changes {
+        change is :retime(offered, limit)
+          and shot.frames < offered <= frames
+          and limit == shot.step_limit
+      }
+    }
+  }
+}
+
+// Whatever notch would do, that one or a lower one is offered, at the shot's own length.
+pub spec fn offers_lowest_limit(
+  changes: [Change],
+  faces: [Face],
+  stock: Stock,
+  shot: Shot,
+) -> Bool {
+  every notch: StepLimit {
+    if notch > shot.step_limit
+        and has_sequence(faces, stock, Change.retime(shot.frames, notch).applied_to(shot)) {
+      any change in changes {
+        change is :retime(frames, offered)
+          and shot.step_limit < offered <= notch
+          and frames == shot.frames
+      }
+    }
+  }
+}
+
+// If more frames, larger steps or both would do, then some such change is offered.
+pub spec fn offers_some_retiming(
+  changes: [Change],
+  faces: [Face],
+  stock: Stock,
+  shot: Shot,
+) -> Bool {
+  every frames: FrameCount {
+    every notch: StepLimit {
+      if frames >= shot.frames
+          and notch >= shot.step_limit
+          and (frames > shot.frames or notch > shot.step_limit)
+          and has_sequence(faces, stock, Change.retime(frames, notch).applied_to(shot)) {
+        any change in changes { change is :retime(_, _) }
+      }
+    }
+  }
+}
+
+// Whatever short move of the blamed mouth would do, one that's no longer is offered.
+pub spec fn offers_shortest_move(
+  changes: [Change],
+  faces: [Face],
+  stock: Stock,
+  shot: Shot,
+  blocked_frame: Int,
+) -> Bool {
+  every from, mouth in shot.mouths {
+    every to: Frame {
+      move = Change.move_mouth(from, to, mouth)
+      if is_blamed(from, shot, blocked_frame)
+          and is_short_if_a_move(move, shot)
+          and spares_other_mouths(move, shot)
+          and has_sequence(faces, stock, move.applied_to(shot)) {
+        any change in changes {
+          change is :move_mouth(moved, offered, _)
+            and moved == from
+            and (offered - from).abs() <= (to - from).abs()
+        }
+      }
+    }
+  }
+}
+
+pub spec fn offers_drop(
+  changes: [Change],
+  faces: [Face],
+  stock: Stock,
+  shot: Shot,
+  blocked_frame: Int,
+) -> Bool {
+  every frame, mouth in shot.mouths {
+    drop = Change.drop_mouth(frame, mouth)
+    if is_blamed(frame, shot, blocked_frame) and has_sequence(faces, stock, drop.applied_to(shot)) {
+      changes.has(drop)
+    }
+  }
+}
+
+// Whether the mouth on this frame is the last one up to the blocked frame.
+pub spec fn is_blamed(frame: Int, shot: Shot, blocked_frame: Int) -> Bool {
+  frame <= blocked_frame
+    and every other, _ in shot.mouths { other <= frame or other > blocked_frame }
+}
+
+// A mouth moves by one to three frames, and never onto an end.
+pub spec fn is_short_if_a_move(change: Change, shot: Shot) -> Bool {
+  if change is :move_mouth(from, to, _) { 1 <= (to - from).abs() <= 3 and 0 < to < shot.frames - 1 }
+}
