@@ -132,7 +132,13 @@ stated in [rules.stet](site/src/rules.stet).
   that mouth is past the end, isn't the end face's, or has no face that's in its box and matches a
   way of filling the frames before it. If several are true, the proof doesn't say which is given.
 - When the advice promises a sequence, each of its changes gives one, and otherwise none of them
-  does. A change alters only what it names, and never moves a mouth onto or past another.
+  does. A change alters only what it names. It moves a mouth by three frames at most, and never onto
+  an end, or onto or past another mouth.
+- If more frames alone would give a sequence, the advice offers the fewest that would, and if a
+  looser limit alone would, the lowest such notch. If it takes both, it offers a pair that works,
+  which needn't be the smallest.
+- If moving the blamed mouth like that would give a sequence, it offers the shortest such move. If
+  dropping that mouth would, it offers that.
 - If an end is out or the ends' paints clash, and some face with that end's mouth and within 3.0 mm
   of it gives a sequence in its place, then the advice promises one.
 
@@ -181,8 +187,9 @@ that the shot's ends are in the library, and that no id is negative (for the fet
   course. The library is too coarse for truly equal steps, and holds can come several in a row.
 - That the route is the cheapest, which is compared with trying every route on small cases, that
   there's more than one sequence to choose from, and that no two are alike.
-- That the advice offers the closest lookalike, the fewest frames or the smallest limit that would
-  do, and a mouth to move or drop. It tries only those, so some other change may work too.
+- That the lookalike which the advice offers is the closest that would do, and that the page has a
+  button for each change. The advice tries only the kinds of change above, so another may work too,
+  such as moving a mouth that isn't the blamed one.
 - That the controls make the changes above, and that the page shows the search's answer, with
   "Goes out of its way" and the offer of a limit where that has the mark.
   [desk.tests](site/src/desk.tests) plays random sessions, and after each step checks every sequence

@@ -108,7 +108,9 @@ pub fn advise(faces: [Face], stock: Stock, shot: Shot, blocked: Blockage) -> Adv
   swaps = Swaps(faces, shot.step_limit)
   direct = direct_changes(swaps, stock, shot, blocked)
   var changes = List<Change>()
-  if blocked is :gap(_) | :mouth_past_end(_, _) | :wrong_mouth(_, _) {
+
+  // Only another face gets round an end that's out, or in the wrong paint.
+  if blocked is not :face_out(_, _, _) | :ends_clash {
     changes.append(retimings(swaps, stock, shot))
     if nudged_mouth(swaps, stock, shot, blocked.frame(shot)) is some(nudge) { changes.push(nudge) }
   }
@@ -156,7 +158,13 @@ fn works(change: Change, swaps: Swaps, stock: Stock, shot: Shot) -> Bool {
 
 // The changes that remove whatever is in the way.
 fn direct_changes(swaps: Swaps, stock: Stock, shot: Shot, blocked: Blockage) -> List<Change> {
-  claim every change in result { spares_other_mouths(change, shot) }
+  claim every change in result {
+    spares_other_mouths(change, shot) and change is not :move_mouth(_, _, _)
+  }
+
+  claim blocked is :face_out(_, _, _) | :ends_clash or every frame, mouth in shot.mouths {
+    if is_blamed(frame, shot, blocked.frame(shot)) { result.has(:drop_mouth(frame, mouth)) }
+  }
 
   changes: List<Change?> = match blocked {
     :face_out(0, _, _) => [stand_in(:starting, swaps, stock, shot)]
@@ -218,14 +226,28 @@ fn stand_in(end: End, swaps: Swaps, stock: Stock, shot: Shot) -> Change? {
 
 // The mouth that's required on the blocked frame, or else the last one before it.
 fn mouth_to_blame(shot: Shot, blocked_frame: Int) -> (Frame, Mouth)? {
+  claim every frame, mouth in shot.mouths {
+    is_blamed(frame, shot, blocked_frame) == (result == some((frame, mouth)))
+  }
+
   frame = try shot.mouths.keys().filter(frame => frame <= blocked_frame).max()
   (frame, shot.mouths[frame])
 }
 
 fn nudged_mouth(swaps: Swaps, stock: Stock, shot: Shot, blocked_frame: Int) -> Change? {
   claim if result is some(change) {
-    has_sequence(swaps.faces, stock, change.applied_to(shot)) and spares_other_mouths(change, shot)
+    has_sequence(swaps.faces, stock, change.applied_to(shot))
+      and spares_other_mouths(change, shot)
+      and is_short_if_a_move(change, shot)
   }
+
+  claim offers_shortest_move(
+    if result is some(change) { [change] } else { [] },
+    swaps.faces,
+    stock,
+    shot,
+    blocked_frame,
+  )
 
   (from, mouth) = try mouth_to_blame(shot, blocked_frame)
   for nudge in nudges {
@@ -249,13 +271,26 @@ fn retimings(swaps: Swaps, stock: Stock, shot: Shot) -> List<Change> {
     change is :retime(_, _) and has_sequence(swaps.faces, stock, change.applied_to(shot))
   }
 
+  claim offers_fewest_frames(result, swaps.faces, stock, shot)
+  claim offers_lowest_limit(result, swaps.faces, stock, shot)
+  claim offers_some_retiming(result, swaps.faces, stock, shot)
+
   looser = List.filled_by((loosest_limit - shot.step_limit) / limit_notch, n => {
     Change.retime(shot.frames, shot.step_limit + (n + 1) * limit_notch)
   })
 
-  single = [longer(shot, shot.step_limit), looser].filter_map(
-    changes => first_that_works(changes, swaps, stock, shot)
-  )
+  prove every notch: StepLimit {
+    if notch > shot.step_limit {
+      looser[(notch - shot.step_limit) / limit_notch - 1] == :retime(shot.frames, notch)
+    }
+  }
+
+  var single = List<Change>()
+  if first_that_works(longer(shot, shot.step_limit), swaps, stock, shot) is some(change) {
+    single.push(change)
+  }
+
+  if first_that_works(looser, swaps, stock, shot) is some(change) { single.push(change) }
   if not single.is_empty() { return single }
   for limit in fallback_limits {
     if limit <= shot.step_limit { continue }
@@ -268,13 +303,41 @@ fn retimings(swaps: Swaps, stock: Stock, shot: Shot) -> List<Change> {
 }
 
 fn longer(shot: Shot, limit: StepLimit) -> List<Change> {
+  claim every frames: FrameCount {
+    if frames > shot.frames {
+      result.has(:retime(frames, limit))
+        and result[frames - shot.frames - 1] == :retime(frames, limit)
+    }
+  }
+
   List.filled_by(most_frames - shot.frames, n => Change.retime(shot.frames + n + 1, limit))
 }
 
 // More room never hurts, since a face can be held. So the list can be searched by halves.
 fn first_that_works(by_room: [Change], swaps: Swaps, stock: Stock, shot: Shot) -> Change? {
+  proved require every later in 0..by_room.size {
+    every earlier in 0..=later { has_no_more_room(by_room[earlier], by_room[later]) }
+  }
+
   claim if result is some(change) {
     by_room.has(change) and has_sequence(swaps.faces, stock, change.applied_to(shot))
+  }
+
+  claim every change in by_room {
+    if has_sequence(swaps.faces, stock, change.applied_to(shot)) {
+      result is some(first) and has_no_more_room(first, change)
+    }
+  }
+
+  prove every tight in by_room {
+    every roomy in by_room {
+      if has_no_more_room(tight, roomy)
+          and has_sequence(swaps.faces, stock, tight.applied_to(shot)) {
+        has_sequence(swaps.faces, stock, roomy.applied_to(shot))
+      }
+    }
+  } by {
+    more_room_never_hurts(swaps.faces, stock, shot, tight, roomy)
   }
 
   by_room.get(by_room.partition_point(change => not works(change, swaps, stock, shot)))

@@ -1,4 +1,4 @@
-// What the advice has to offer a blocked shot.
+// What the advice has to offer a blocked shot, and why a search by halves finds it.
 part of advice
 
 // Whatever number of frames would do, that many or fewer are offered, at the shot's own limit.
@@ -107,4 +107,35 @@ pub spec fn is_blamed(frame: Int, shot: Shot, blocked_frame: Int) -> Bool {
 // A mouth moves by one to three frames, and never onto an end.
 pub spec fn is_short_if_a_move(change: Change, shot: Shot) -> Bool {
   if change is :move_mouth(from, to, _) { 1 <= (to - from).abs() <= 3 and 0 < to < shot.frames - 1 }
+}
+
+spec fn has_no_more_room(tight: Change, roomy: Change) -> Bool {
+  tight is :retime(fewer, tighter)
+    and roomy is :retime(more, looser)
+    and fewer <= more
+    and tighter <= looser
+}
+
+// Any sequence will do for a longer shot, if its ending face is held.
+proof fn more_room_never_hurts(
+  faces: [Face],
+  stock: Stock,
+  shot: Shot,
+  tight: Change,
+  roomy: Change,
+) {
+  require has_no_more_room(tight, roomy) and has_sequence(faces, stock, tight.applied_to(shot))
+  claim has_sequence(faces, stock, roomy.applied_to(shot))
+
+  (before, after) = (tight.applied_to(shot), roomy.applied_to(shot))
+  prove every ids: List<Int> {
+    if keeps_rules(faces, stock, before, ids) {
+      keeps_rules(
+        faces,
+        stock,
+        after,
+        List.filled_by(after.frames, frame => ids[min(frame, ids.size - 1)]),
+      )
+    }
+  }
 }
