@@ -39,7 +39,7 @@ pub spec fn offers_lowest_limit(
   }
 }
 
-// If more frames, larger steps or both would do, then some such change is offered.
+// If more frames, larger steps or both would do, then some such change that works is offered.
 pub spec fn offers_some_retiming(
   changes: [Change],
   faces: [Face],
@@ -52,7 +52,9 @@ pub spec fn offers_some_retiming(
           and notch >= shot.step_limit
           and (frames > shot.frames or notch > shot.step_limit)
           and has_sequence(faces, stock, Change.retime(frames, notch).applied_to(shot)) {
-        any change in changes { change is :retime(_, _) }
+        any change in changes {
+          change is :retime(_, _) and has_sequence(faces, stock, change.applied_to(shot))
+        }
       }
     }
   }
