@@ -28,7 +28,7 @@ outlast a crash.
 ## The rules
 
 - A sequence has exactly the frames that were asked for, from the starting face to the ending face.
-- Each required mouth shape is on its frame.
+- Each required mouth shape is on its frame, and so is each pinned face.
 - No face is out on another set.
 - No two faces are from batches that are marked as mismatched.
 - No step is larger than the animator's limit.
@@ -56,14 +56,42 @@ outlast a crash.
   notch would do, the page says "No larger step would keep this shot on course." An unmarked shot
   shows neither.
 
-**A blocked shot** is offered each of these that would give a sequence by itself.
+**Pins** divide a shot into stretches. The paint rule, the limit, the loops and the list still cover
+the whole shot.
+
+- On any in-between frame she can pin a face that she picks, the one that's shown there, or all that
+  are shown up to there, and can unpin it. She can also unpin everything, with Undo.
+- Pins are saved with the shot, and pinning and unpinning keep her ticks. Changing an end, the frames
+  or the limit leaves each pin on its frame. Reversing and examples treat pins as they treat mouths.
+  She never loses a pin unless she removes it, or is offered Undo.
+- Each stretch has its own course, by the rule above, with its own two faces as the ends and only
+  the mouths that are required between them. A sequence is on course if all of its stretches are.
+- A stretch from a face to itself, with no mouth required between them, holds that face. A shot with
+  no pins isn't bound by this, so there B and C may still stir.
+- A stretch goes off course only if no other faces for that stretch alone would keep it on course.
+  After that, A takes each stretch at the lowest notch that it can, and B and C get one notch more
+  there, within the limit.
+- Where paint makes stretches compete, the fewest go off course, and then the whole shot has the
+  lowest notch. If that still leaves a choice, the earlier stretch gets the lower notch.
+- In a shot with pins, "Goes out of its way" gives the frames of each stretch that does. The limit
+  that's offered is the lowest that brings them all on course.
+- A pin blocks the shot at its frame if its face is out, lacks the mouth that's required there, or
+  is mismatched with an end or an earlier pin. So does one that's left past the end, or on an end's
+  frame with another face. The page says which, naming any set or other face. A blocking step can
+  lead into a pin.
+
+**A blocked shot** is offered each of these that would give a sequence by itself. The blamed mouth
+is the one on the blocked frame, or else the last one before it, and so is the blamed pin.
 
 - The fewest frames that would do.
 - The lowest looser notch that would do.
-- The shortest move of the blamed mouth, by up to three frames, earlier or later. That's the mouth
-  on the blocked frame, or else the last one before it. A mouth never moves onto an end, or onto or
-  past another mouth.
+- The shortest move of the blamed mouth, and that of the blamed pin, by up to three frames, and later
+  on a tie. Neither moves onto an end, or onto or past another pin or mouth. A pin and a mouth that
+  share a frame can each move off it.
 - Dropping the blamed mouth.
+- The closest lookalike of the blamed pin, if that's out or mismatched, as for an end.
+- Unpinning the blamed pin. If no offer is enough, this is offered all the same, and the page says
+  that the shot will still be blocked. A button for both more frames and larger steps is one offer.
 
 **"Evenest"** goes to the sequence whose largest and smallest steps are closest. That's the range on
 its card, so she can check it herself.
@@ -76,7 +104,7 @@ its card, so she can check it herself.
 
 The brief left these open, and they were decided like this.
 
-- **Frames** include the two ends, and a shot has from 3 to 16.
+- **Frames** include the two ends, and a shot has from 3 to 36. It's answered within a second.
 - **A step's size** is the change in all five measurements added up: the jaw, the lips' width and
   curl, and the brows' lift and tilt. The limit is what makes "smooth" a rule. Within it, evenness
   is a preference, and between required mouths the steps may be faster or slower than elsewhere.
