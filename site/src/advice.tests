@@ -17,8 +17,8 @@ test "a rushed shot is offered the fewest frames and the smallest steps that wou
 }
 
 test "any number of frames can be the fewest that would do" {
-  needed = each(4..=16)
-  faces = List.filled_by(needed, id => face_with(id, id * 20))
+  needed = each(4..=36)
+  faces = List.filled_by(needed, id => face_with(id, id * 20 - 350))
   shot = Shot { start: 0, end: needed - 1, frames: each(3, needed - 1), step_limit: 20 }
   expect advice_for(shot, faces: faces).changes[0] == :retime(needed, 20)
 }
@@ -122,7 +122,7 @@ test "the advice has the smallest of each kind of change that trying them in tur
   (faces, stock, shot) = (puzzle.faces(), puzzle.stock(), puzzle.shot())
   blocked = blockage.find(faces, stock, shot) else return
   var lengths = List<Change>(), limits = List<Change>(), moves = List<Change>()
-  for frames in shot.frames + 1..=16 { lengths.push(:retime(frames, shot.step_limit)) }
+  for frames in shot.frames + 1..=36 { lengths.push(:retime(frames, shot.step_limit)) }
   for notch in notches {
     if notch > shot.step_limit { limits.push(:retime(shot.frames, notch)) }
   }

@@ -19,7 +19,7 @@ test "the page opens on a finished sequence, with each step's size" {
 
 test "the sequence has just the frames that are asked for" {
   tab = open_tab("/")
-  for frames in [8, 13, 16] {
+  for frames in [8, 13, 16, 36] {
     tab.type("Frames", "{frames}")
     expect strip_codes(tab).size == frames and strip_codes(tab).last() == "08-24"
   }
@@ -112,7 +112,7 @@ test "the shot can still be changed when the browser has no room to save it" {
 test "every screen fits a phone" {
   tab = open_tab("/")
   tab.resize(360, 740)
-  tab.type("Frames", "16")
+  tab.type("Frames", "36")
   for screen in ["Library", "Paint", "Finder"] {
     tab.click(role(:tab, screen))
     expect not tab.overflows_horizontally(css("html"))

@@ -135,14 +135,20 @@ pub fn find(faces: [Face], stock: Stock, shot: Shot) -> Blockage? {
 
   if in_the_request(faces, stock, shot) is some(blockage) { return blockage }
   swaps = Swaps(faces, shot.step_limit)
-  opening = search.furthest(swaps, stock, shot)
-  frame = opening.size
+  frame = search.frames_filled(swaps, stock, shot)
   if frame == shot.frames { return none }
 
   // The first frame can always be filled. So can a free one, by holding the face before it.
   prove keeps_rules_so_far(faces, stock, shot, [shot.start])
-  prove if frame == shot.frames - 1 { may_come_next(faces, stock, shot, opening, shot.end) }
-  prove frame == shot.frames - 1 or shot.mouth_on(frame) is not none by {
+  prove every opening: List<Int> {
+    if keeps_rules_so_far(faces, stock, shot, opening) and opening.size == frame {
+      if frame == shot.frames - 1 {
+        may_come_next(faces, stock, shot, opening, shot.end)
+      } else {
+        shot.mouth_on(frame) is not none
+      }
+    }
+  } by {
     a_small_swap_gets_further(faces, stock, shot, opening, opening[frame - 1])
   }
 

@@ -45,10 +45,11 @@ test "each change that's offered works, and one notch less doesn't" {
   expect not is_solved(tab)
 }
 
-test "the offers go as far as the most frames, the loosest limit and a move of three frames back" {
+test "the offers go to 16 frames and beyond, the loosest limit and a move of three frames back" {
   late_ah = Map<Frame, Mouth>.of_pairs([(10, Mouth.ah)])
   (shot, offers) = each(
     (evenness.between(:overjoyed, :worried, 12, 25), "Use 16 frames; Allow steps of 3.0 mm"),
+    (evenness.between(:astonished, :glum, 16, 25), "Use 21 frames; Allow steps of 3.0 mm"),
     (evenness.between(:wailing, :calm, 4, 40), "Use 8 frames; Allow steps of 8.0 mm"),
     (
       Shot { ..evenness.between(:wailing, :sulky, 12, 40), mouths: late_ah },

@@ -25,7 +25,7 @@ data Asked {
   frames: Int = 10,
   limit: Int = 40,
   mouths: List<Mouth?> =
-    List.filled_by(16, frame => if frame == 4 { some(Mouth.eh) } else { none }),
+    List.filled_by(36, frame => if frame == 4 { some(Mouth.eh) } else { none }),
   out: List<Int> = stock.opening_stock().out.keys().map(id => Int(id)),
   pairs: List<(Batch, Batch)> = [(:apricot, :ivory), (:rose, :honey), (:rose, :ivory)],
 }

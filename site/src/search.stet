@@ -4,6 +4,7 @@ import ./course
 import ./face { Batch, Face, Pose, step }
 import ./guide { Aim, Style }
 import ./palette { Palette }
+import ./reach
 import ./route { Route, Stage }
 import ./rules { can_stay_on_course, is_on_course, keeps_rules, keeps_rules_so_far, steps_within }
 import ./shot { Shot, StepLimit, limit_notch, loosest_limit, tightest_limit }
@@ -119,7 +120,7 @@ pub fn sequences(faces: [Face], stock: Stock, shot: Shot) -> List<Sequence> {
     limit = if found.is_empty() { needed } else { min(needed + limit_notch, shot.step_limit) }
     avoid = found.flat_map(sequence => sequence.ids)
     ids = furthest(swaps.within(limit), stock, shot.with_step_limit(limit), scope, style, avoid)
-    if not is_whole(shot, ids) { break }
+    if not is_whole(shot, ids.size) { break }
     if found.any(sequence => sequence.ids == ids) { continue }
     prove keeps_rules(faces, stock, shot, ids)
     found.push(Sequence { style, ids, is_off_course: scope == :anywhere })
@@ -195,11 +196,39 @@ pub fn is_possible(swaps: Swaps, stock: Stock, shot: Shot, scope: Scope = :anywh
     keeps_rules(swaps.faces, stock, shot, ids) and is_within(scope, swaps.faces, shot, ids)
   }
 
-  is_whole(shot, furthest(swaps, stock, shot, scope))
+  is_whole(shot, frames_filled(swaps, stock, shot, scope))
 }
 
-fn is_whole(shot: Shot, ids: [Int]) -> Bool {
-  ids.size == shot.frames and shot.mouths.all((frame, _) => frame < shot.frames)
+fn is_whole(shot: Shot, frames: Int) -> Bool {
+  frames == shot.frames and shot.mouths.all((frame, _) => frame < shot.frames)
+}
+
+// How many of the shot's frames can be filled, from the first one on.
+pub fn frames_filled(swaps: Swaps, stock: Stock, shot: Shot, scope: Scope = :anywhere) -> Int {
+  require shot.start < swaps.faces.size and shot.end < swaps.faces.size
+  require swaps.limit == shot.step_limit
+  claim never panics
+  claim any ids: List<Int> {
+    keeps_rules_so_far(swaps.faces, stock, shot, ids)
+      and is_within(scope, swaps.faces, shot, ids)
+      and ids.size == result
+  }
+
+  claim every ids: List<Int> {
+    if keeps_rules_so_far(swaps.faces, stock, shot, ids)
+        and is_within(scope, swaps.faces, shot, ids) {
+      ids.size <= result
+    }
+  }
+
+  var most = 0
+  for paints in palettes(stock, swaps.faces[shot.end]) {
+    open = open_faces(swaps.faces, stock, shot, paints, scope)
+    most = max(most, reach.measure(swaps, open, swaps.limit).frames)
+    if most == shot.frames { break }
+  }
+
+  most
 }
 
 // As many of the shot's frames as can be filled, from the first one on.
@@ -284,11 +313,11 @@ pub fn stages(
   claim never panics
   claim describes(result, faces, stock, shot, paints, scope)
 
-  allowed = List.filled_by(faces.size, id => scope == :anywhere or course.includes(faces, shot, id))
+  open = open_faces(faces, stock, shot, paints, scope)
   List.filled_by(shot.frames, frame => Stage {
     stride: aims[frame].stride,
     tolls: List.filled_by(faces.size, id => {
-      if not allowed[id] or not fits(faces, stock, shot, paints, frame, id) { return none }
+      if not open[frame][id] { return none }
       distance = step(faces[id].pose, aims[frame].pose)
       straying = distance * distance / evenness_weight
       if avoid.has(id) { straying + repeat_toll } else { straying }
@@ -296,13 +325,37 @@ pub fn stages(
   })
 }
 
-// Whether a face may go on a frame, whatever is on the frames beside it.
-pub fn fits(faces: [Face], stock: Stock, shot: Shot, paints: Palette, frame: Int, id: Int) -> Bool {
-  require 0 <= id < faces.size
+// For each frame, whether each face fits it and is within the scope.
+fn open_faces(
+  faces: [Face],
+  stock: Stock,
+  shot: Shot,
+  paints: Palette,
+  scope: Scope,
+) -> List<List<Bool>> {
+  require shot.start < faces.size and shot.end < faces.size
   claim never panics
+  claim result.size == shot.frames and reach.is_grid(faces, result)
+  claim every frame, row in result {
+    every id, is_open in row {
+      is_open
+        == (is_within(scope, faces, shot, [id]) and fits(faces, stock, shot, paints, frame, id))
+    }
+  }
 
-  if frame == 0 and id != shot.start { return false }
-  if frame == shot.frames - 1 and id != shot.end { return false }
-  if shot.mouth_on(frame) is some(mouth) and faces[id].pose.mouth() != mouth { return false }
-  palette.has(paints, faces[id].batch) and not stock.is_out(id)
+  usable = List.filled_by(faces.size, id => {
+    palette.has(paints, faces[id].batch)
+      and not stock.is_out(id)
+      and (scope == :anywhere or course.includes(faces, shot, id))
+  })
+
+  List.filled_by(shot.frames, frame => {
+    mouth = shot.mouth_on(frame)
+    List.filled_by(faces.size, id => {
+      usable[id]
+        and (frame != 0 or id == shot.start)
+        and (frame != shot.frames - 1 or id == shot.end)
+        and (mouth is none or faces[id].pose.mouth() == mouth)
+    })
+  })
 }

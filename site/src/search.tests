@@ -43,6 +43,7 @@ test "a blocked search gets as far as any opening does" (puzzle: Puzzle) {
   (faces, stock, shot) = (puzzle.faces(), puzzle.stock(), puzzle.shot())
   ids = furthest(Swaps(faces, shot.step_limit), stock, shot)
   expect openings(faces, stock, shot, ids.size).has(ids)
+  expect frames_filled(Swaps(faces, shot.step_limit), stock, shot) == ids.size
   if ids.size < shot.frames { expect openings(faces, stock, shot, ids.size + 1).is_empty() }
 }
 

@@ -4,7 +4,7 @@ import ./face { Mouth }
 import ./library { FaceId }
 
 pub const fewest_frames = 3
-pub const most_frames = 16
+pub const most_frames = 36
 pub const tightest_limit = 20
 pub const loosest_limit = 80
 pub const limit_notch = 5

@@ -6,6 +6,23 @@ pub spec fn is_within(scope: Scope, faces: [Face], shot: Shot, ids: [Int]) -> Bo
   scope == :anywhere or is_on_course(faces, shot, ids)
 }
 
+// Whether a face may go on a frame, whatever is on the frames beside it.
+pub spec fn fits(
+  faces: [Face],
+  stock: Stock,
+  shot: Shot,
+  paints: Palette,
+  frame: Int,
+  id: Int,
+) -> Bool {
+  0 <= id < faces.size
+    and (if frame == 0 { id == shot.start })
+    and (if frame == shot.frames - 1 { id == shot.end })
+    and (if shot.mouth_on(frame) is some(mouth) { faces[id].pose.mouth() == mouth })
+    and palette.has(paints, faces[id].batch)
+    and not stock.is_out(id)
+}
+
 // Whether the stages are open to just the faces that are within the scope and fit each frame.
 pub spec fn describes(
   frames: [Stage],
