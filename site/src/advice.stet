@@ -72,7 +72,7 @@ pub data Advice {
 }
 
 pub fn advise(faces: [Face], stock: Stock, shot: Shot, blocked: Blockage) -> Advice {
-  require shot.start < faces.size and shot.end < faces.size
+  require shot.is_in(faces)
   claim never panics
   claim terminates
   claim if result.is_enough { not result.changes.is_empty() }
@@ -181,7 +181,7 @@ fn direct_changes(swaps: Swaps, stock: Stock, shot: Shot, blocked: Blockage) -> 
 
 // Replaces one end by the closest lookalike that gives a sequence, or failing that by the closest.
 fn stand_in(end: End, swaps: Swaps, stock: Stock, shot: Shot) -> Change? {
-  require shot.start < swaps.faces.size and shot.end < swaps.faces.size
+  require shot.is_in(swaps.faces)
   claim never panics
   claim result is none or (result is some(:start_on(id) | :end_on(id)) and id < swaps.faces.size)
   claim if has_stand_in(end, swaps.faces, stock, shot) {

@@ -109,7 +109,7 @@ test "advice says so when the shot has a second problem" {
 }
 
 test "a change gives a sequence just when the advice says that it's enough" (puzzle: Puzzle) {
-  (faces, stock, shot) = (puzzle.faces(), puzzle.stock(), puzzle.shot())
+  (faces, stock, shot) = (puzzle.faces(), puzzle.stock(), each(puzzle.shots()))
   advice = advise(faces, stock, shot, blockage.find(faces, stock, shot) else return)
   for change in advice.changes {
     expect every_sequence(faces, stock, change.applied_to(shot)).is_empty() != advice.is_enough
@@ -119,7 +119,7 @@ test "a change gives a sequence just when the advice says that it's enough" (puz
 test "the advice has the smallest of each kind of change that trying them in turn finds" (
   puzzle: Puzzle,
 ) {
-  (faces, stock, shot) = (puzzle.faces(), puzzle.stock(), puzzle.shot())
+  (faces, stock, shot) = (puzzle.faces(), puzzle.stock(), puzzle.shots()[0])
   blocked = blockage.find(faces, stock, shot) else return
   var lengths = List<Change>(), limits = List<Change>(), moves = List<Change>()
   for frames in shot.frames + 1..=36 { lengths.push(:retime(frames, shot.step_limit)) }

@@ -1,11 +1,12 @@
 // Explains why a shot has no sequence.
 import ./face { Face, Mouth, step }
 import ./guide { Aim }
+import ./library { FaceId }
 import ./palette { Palette }
 import ./route
 import ./rules { keeps_rules, keeps_rules_so_far, may_come_next }
 import ./search
-import ./shot { Frame, Shot }
+import ./shot { Frame, Shot, most_frames }
 import ./stock { FilmSet, Stock }
 import ./swaps { Swaps }
 
@@ -20,7 +21,17 @@ pub type Blockage =
   | wrong_mouth(frame: Frame, mouth: Mouth)
   // No face with that mouth is in its box, in paint that the shot could use.
   | no_such_mouth(frame: Frame, mouth: Mouth)
+  | bad_pin(frame: Frame, id: FaceId, fault: PinFault)
   | gap(Gap)
+
+pub type PinFault =
+  | past_end
+  // It's on the first or the last frame, which has another face.
+  | on_an_end
+  | out(FilmSet)
+  | lacks(Mouth)
+  // Its paint is mismatched with that of an end or an earlier pin.
+  | clash(other_frame: Int, other: FaceId)
 
 // A swap that's too large, though no smaller one would get past its frame.
 pub data Gap {
@@ -34,21 +45,27 @@ pub data Gap {
 pub fn Blockage.frame(self, shot: Shot) -> Int {
   match self {
     :face_out(frame, _, _) | :mouth_past_end(frame, _) => frame
-    :wrong_mouth(frame, _) | :no_such_mouth(frame, _) => frame
+    :wrong_mouth(frame, _) | :no_such_mouth(frame, _) | :bad_pin(frame, _, _) => frame
     :ends_clash => shot.frames - 1
     :gap(gap) => gap.lead_in.size
   }
 }
 
-// The face to show on a frame of the blocked shot: the two ends, and the way up to a gap and over
-// it.
+// The face to show on a frame of the blocked shot: the two ends, the pins, and the way up to a gap
+// and over it.
 pub fn Blockage.face_on(self, frame: Int, shot: Shot) -> Int? {
   claim if self is :gap(gap) and 0 <= frame <= gap.lead_in.size {
     result == if frame == @frame(shot) { gap.next } else { gap.lead_in[frame] }
   }
 
   if self is :gap(gap) and (gap.lead_in + [gap.next]).get(frame) is some(id) { return id }
-  if frame == 0 { shot.start } else if frame == shot.frames - 1 { shot.end } else { none }
+  if frame == 0 {
+    shot.start
+  } else if frame == shot.frames - 1 {
+    shot.end
+  } else {
+    shot.pin_on(frame)
+  }
 }
 
 // What each kind of blockage tells the animator about her shot.
@@ -67,12 +84,37 @@ pub spec fn is_true_of(blockage: Blockage, faces: [Face], stock: Stock, shot: Sh
       and shot.mouths.get(frame) == mouth
       and is_first_unfilled(faces, stock, shot, frame)
       and has_no_face(faces, stock, shot, frame)
+    :bad_pin(frame, id, fault) =>
+      shot.pins.get(frame) == id and is_fault_of(fault, frame, id, faces, stock, shot)
     :gap(gap) => is_first_unfilled(faces, stock, shot, gap.lead_in.size)
       and is_real(gap, faces, stock, shot)
       and gap.size > shot.step_limit
       and is_smallest(gap, faces, stock, shot)
-      // The page says that the swap is to the ending face, or to a required mouth.
-      and (gap.lead_in.size == last or shot.mouth_on(gap.lead_in.size) is not none)
+      // The page says that the swap is to the ending face, to a pin or to a required mouth.
+      and (gap.lead_in.size == last
+        or shot.pin_on(gap.lead_in.size) is not none
+        or shot.mouth_on(gap.lead_in.size) is not none)
+  }
+}
+
+pub spec fn is_fault_of(
+  fault: PinFault,
+  frame: Frame,
+  id: FaceId,
+  faces: [Face],
+  stock: Stock,
+  shot: Shot,
+) -> Bool {
+  last = shot.frames - 1
+  match fault {
+    :past_end => frame > last
+    :on_an_end => (frame == 0 and id != shot.start) or (frame == last and id != shot.end)
+    :out(set) => stock.out_on(id) == set
+    :lacks(mouth) => shot.mouths.get(frame) == mouth and faces[id].pose.mouth() != mouth
+    :clash(other_frame, other) => stock.clashes(faces[id].batch, faces[other].batch)
+      and ((other_frame == 0 and other == shot.start)
+        or (other_frame == last and other == shot.end)
+        or (0 < other_frame < frame <= last and shot.pin_on(other_frame) == other))
   }
 }
 
@@ -119,7 +161,7 @@ pub spec fn is_smallest(gap: Gap, faces: [Face], stock: Stock, shot: Shot) -> Bo
 
 // This is none if the shot has a sequence.
 pub fn find(faces: [Face], stock: Stock, shot: Shot) -> Blockage? {
-  require shot.start < faces.size and shot.end < faces.size
+  require shot.is_in(faces)
 
   claim never panics
   claim terminates
@@ -145,7 +187,11 @@ pub fn find(faces: [Face], stock: Stock, shot: Shot) -> Blockage? {
       if frame == shot.frames - 1 {
         may_come_next(faces, stock, shot, opening, shot.end)
       } else {
-        shot.mouth_on(frame) is not none
+        if shot.pin_on(frame) is some(pinned) {
+          may_come_next(faces, stock, shot, opening, pinned)
+        } else {
+          shot.mouth_on(frame) is not none
+        }
       }
     }
   } by {
@@ -157,13 +203,14 @@ pub fn find(faces: [Face], stock: Stock, shot: Shot) -> Blockage? {
     return :gap(gap)
   }
 
-  // A frame that's free can always hold the face before it, and the ending face was checked above.
+  // A frame that's free can always hold the face before it. The end and the pins were checked
+  // above.
   :no_such_mouth(frame, shot.mouth_on(frame) else panic("a free frame is never blocked"))
 }
 
 // The blockages that need no search, and that no choice of in-betweens would get round.
 fn in_the_request(faces: [Face], stock: Stock, shot: Shot) -> Blockage? {
-  require shot.start < faces.size and shot.end < faces.size
+  require shot.is_in(faces)
   claim result is not some(:gap(_) | :no_such_mouth(_, _))
   claim if result is some(blockage) { is_true_of(blockage, faces, stock, shot) }
   claim if result is none {
@@ -180,6 +227,10 @@ fn in_the_request(faces: [Face], stock: Stock, shot: Shot) -> Blockage? {
       and not stock.clashes(faces[shot.start].batch, faces[shot.end].batch)
   }
 
+  claim if result is none {
+    every frame, id in shot.pins { is_sound(frame, id, faces, stock, shot) }
+  }
+
   for (frame, id) in [(0, shot.start), (shot.frames - 1, shot.end)] {
     if stock.out_on(id) is some(set) { return :face_out(frame, id, set) }
     mouth = shot.mouth_on(frame) else continue
@@ -187,12 +238,43 @@ fn in_the_request(faces: [Face], stock: Stock, shot: Shot) -> Blockage? {
   }
 
   if stock.clashes(faces[shot.start].batch, faces[shot.end].batch) { return :ends_clash }
-  frame = try shot.mouths.keys().filter(frame => frame >= shot.frames).min()
-  :mouth_past_end(frame, shot.mouths[frame])
+  for frame in 0..most_frames {
+    if frame >= shot.frames and shot.mouth_on(frame) is some(mouth) {
+      return :mouth_past_end(frame, mouth)
+    }
+
+    id = shot.pin_on(frame) else continue
+    if fault_of(frame, id, faces, stock, shot) is some(fault) { return :bad_pin(frame, id, fault) }
+  }
+
+  none
+}
+
+fn fault_of(frame: Frame, id: FaceId, faces: [Face], stock: Stock, shot: Shot) -> PinFault? {
+  require shot.is_in(faces) and id < faces.size
+  claim if result is some(fault) {
+    is_fault_of(fault, frame, id, faces, stock, shot)
+  } else {
+    is_sound(frame, id, faces, stock, shot)
+  }
+
+  (face, last) = (faces[id], shot.frames - 1)
+  if frame > last { return :past_end }
+  if (frame == 0 and id != shot.start) or (frame == last and id != shot.end) { return :on_an_end }
+  if stock.out_on(id) is some(set) { return :out(set) }
+  if shot.mouth_on(frame) is some(mouth) and face.pose.mouth() != mouth { return :lacks(mouth) }
+  if stock.clashes(face.batch, faces[shot.start].batch) { return :clash(0, shot.start) }
+  if stock.clashes(face.batch, faces[shot.end].batch) { return :clash(last, shot.end) }
+  for earlier in 1..frame {
+    other = shot.pin_on(earlier) else continue
+    if stock.clashes(face.batch, faces[other].batch) { return :clash(earlier, other) }
+  }
+
+  none
 }
 
 fn smallest_gap(swaps: Swaps, stock: Stock, shot: Shot, frame: Int) -> Gap? {
-  require shot.start < swaps.faces.size and shot.end < swaps.faces.size
+  require shot.is_in(swaps.faces)
   require swaps.limit == shot.step_limit and 0 < frame < shot.frames
   claim if result is some(gap) {
     gap.lead_in.size == frame
@@ -204,7 +286,7 @@ fn smallest_gap(swaps: Swaps, stock: Stock, shot: Shot, frame: Int) -> Gap? {
 
   (start, end) = (swaps.faces[shot.start], swaps.faces[shot.end])
   aims = guide.aims(shot, start.pose, end.pose, :together)
-  choices = search.palettes(stock, end)
+  choices = search.palettes(swaps.faces, stock, shot)
   var smallest: Gap? = none
   for at, paints in choices {
     invariant if smallest is some(gap) {
@@ -233,12 +315,11 @@ fn gap_in(
   aims: [Aim],
   frame: Int,
 ) -> Gap? {
-  require shot.start < swaps.faces.size and shot.end < swaps.faces.size
+  require shot.is_in(swaps.faces)
   require swaps.limit == shot.step_limit and 0 < frame < shot.frames
   require aims.size == shot.frames
   claim never panics
-  proved require palette.is_matched(paints, stock)
-    and palette.has(paints, swaps.faces[shot.end].batch)
+  proved require search.is_worth_searching(paints, swaps.faces, stock, shot)
   claim if result is some(gap) {
     gap.lead_in.size == frame and is_real(gap, swaps.faces, stock, shot)
   }

@@ -43,10 +43,38 @@ test "a mouth that can't be had is named" {
   expect find(ladder, Stock {}, climb_with(5, :ah)) == :mouth_past_end(5, :ah)
 }
 
+fn pinned(take pins: List<(Frame, FaceId)>) -> Shot { Shot { ..climb, pins: Map.of_pairs(pins) } }
+
+test "a pin that can't be had is named, with its fault" {
+  expect find(ladder, Stock {}, pinned([(2, 2), (0, 0), (4, 4)])) is none
+  expect find(ladder, Stock {}, pinned([(5, 4)])) == :bad_pin(5, 4, :past_end)
+  expect find(ladder, Stock {}, pinned([(4, 3)])) == :bad_pin(4, 3, :on_an_end)
+  expect find(ladder, Stock {}, pinned([(0, 1)])) == :bad_pin(0, 1, :on_an_end)
+  expect find(ladder, Stock {}, Shot { ..climb_with(2, :mm), pins: Map.of_pairs([(2, 2)]) })
+    == :bad_pin(2, 2, :lacks(:mm))
+  var stock = Stock {}
+  stock.move([1, 2], :kitchen)
+  expect find(ladder, stock, pinned([(2, 2), (1, 1)])) == :bad_pin(1, 1, :out(:kitchen))
+}
+
+test "a pin's paint is checked against both ends and the earlier pins" {
+  var stock = Stock {}
+  stock.mark(:rose, :honey, true)
+  expect find(ladder, stock, pinned([(3, 3)])) == :bad_pin(3, 3, :clash(4, 4))
+  expect find(ladder, stock, pinned([(3, 3)]).reversed()) == :bad_pin(1, 3, :clash(0, 4))
+  expect find(ladder, stock, Shot { ..pinned([(3, 4), (1, 3)]), end: 2 })
+    == :bad_pin(3, 4, :clash(1, 3))
+}
+
+test "a pin that comes too soon leaves a gap before its frame" {
+  expect find(ladder, Stock {}, pinned([(2, 3)]))
+    == :gap(Gap { lead_in: [0, 1], next: 3, size: 40 })
+}
+
 test "a shot is blocked just when it has no sequence, and its gap is the smallest" (
   puzzle: Puzzle,
 ) {
-  (faces, stock, shot) = (puzzle.faces(), puzzle.stock(), puzzle.shot())
+  (faces, stock, shot) = (puzzle.faces(), puzzle.stock(), each(puzzle.shots()))
   found = find(faces, stock, shot)
   expect (found is none) == not every_sequence(faces, stock, shot).is_empty()
   some(:gap(gap)) = found else return

@@ -20,6 +20,7 @@ pub data Puzzle {
   frames: Int where 3 <= it <= 5,
   limit: Notch,
   mouths: [(Id, Shape)?; 2],
+  pins: [(Id, Id)?; 2],
   out: Id?,
   mismatches: [(Paint, Paint)?; 2],
 }
@@ -35,14 +36,21 @@ pub fn Puzzle.faces(self) -> List<Face> {
   })
 }
 
-pub fn Puzzle.shot(self) -> Shot {
+// The puzzle's shot without its pins, and then with them.
+pub fn Puzzle.shots(self) -> List<Shot> {
   var shot = Shot { start: @start, end: @end, frames: @frames, step_limit: 20 + @limit * 5 }
   for wish in @mouths {
     (frame, shape) = wish else continue
     shot.set_mouth(frame, [Mouth.mm, Mouth.ff, Mouth.eh][shape])
   }
 
-  shot
+  var pinned = copy shot
+  for pin in @pins {
+    (frame, id) = pin else continue
+    pinned.set_pin(frame, id)
+  }
+
+  [shot, pinned]
 }
 
 pub fn Puzzle.stock(self) -> Stock {
@@ -73,17 +81,19 @@ pub fn openings(faces: [Face], stock: Stock, shot: Shot, count: Int) -> List<Lis
 }
 
 pub fn every_sequence(faces: [Face], stock: Stock, shot: Shot) -> List<List<Int>> {
-  if shot.mouths.keys().any(frame => frame >= shot.frames) { return [] }
+  if (shot.mouths.keys() + shot.pins.keys()).any(frame => frame >= shot.frames) { return [] }
   openings(faces, stock, shot, shot.frames)
 }
 
 // Whether a face could come next, if the size of the step didn't matter.
 pub fn may_follow(faces: [Face], stock: Stock, shot: Shot, ids: [Int], face: Face) -> Bool {
+  cast = ids + [face.id, shot.end] + shot.pins.values().map(id => Int(id))
   (ids.size > 0 or face.id == shot.start)
     and (ids.size < shot.frames - 1 or face.id == shot.end)
     and (shot.mouths.get(ids.size) else face.pose.mouth()) == face.pose.mouth()
+    and (shot.pins.get(ids.size) else face.id) == face.id
     and not stock.out.has(face.id)
-    and not (ids + [shot.end]).any(other => stock.clashes(faces[other].batch, face.batch))
+    and not cast.any(a => cast.any(b => stock.clashes(faces[a].batch, faces[b].batch)))
 }
 
 fn is_near(faces: [Face], shot: Shot, ids: [Int], face: Face) -> Bool {

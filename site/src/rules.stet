@@ -7,24 +7,31 @@ import ./stock { Stock }
 pub spec fn keeps_rules(faces: [Face], stock: Stock, shot: Shot, ids: [Int]) -> Bool {
   ids.size == shot.frames
     and (every frame, _ in shot.mouths { frame < ids.size })
+    and (every frame, _ in shot.pins { frame < ids.size })
     and keeps_rules_so_far(faces, stock, shot, ids)
 }
 
 // Whether these could be a sequence's first frames.
 pub spec fn keeps_rules_so_far(faces: [Face], stock: Stock, shot: Shot, ids: [Int]) -> Bool {
   ids.size <= shot.frames
-    and shot.end < faces.size
+    and shot.is_in(faces)
     and (every id in ids { 0 <= id < faces.size })
     and (if ids.size > 0 { ids[0] == shot.start })
     and (if ids.size == shot.frames { ids[ids.size - 1] == shot.end })
     and (every frame, mouth in shot.mouths {
       if frame < ids.size { faces[ids[frame]].pose.mouth() == mouth }
     })
+    and (every frame, pinned in shot.pins {
+      if frame < ids.size { ids[frame] == pinned }
+    })
     and (every id in ids { not stock.is_out(id) })
     and (every a in ids {
       every b in ids { not stock.clashes(faces[a].batch, faces[b].batch) }
     })
-    and (every id in ids { not stock.clashes(faces[id].batch, faces[shot.end].batch) })
+    and (every id in ids { suits_what_must_come(faces, stock, shot, id) })
+    and (if ids.size > 0 {
+      every _, pinned in shot.pins { suits_what_must_come(faces, stock, shot, pinned) }
+    })
     and steps_within(faces, ids, shot.step_limit)
 }
 
@@ -36,9 +43,18 @@ pub spec fn may_come_next(faces: [Face], stock: Stock, shot: Shot, ids: [Int], n
     and (every frame, mouth in shot.mouths {
       if frame == ids.size { faces[next].pose.mouth() == mouth }
     })
+    and (every frame, pinned in shot.pins {
+      if frame == ids.size { next == pinned }
+    })
     and not stock.is_out(next)
-    and not stock.clashes(faces[next].batch, faces[shot.end].batch)
+    and suits_what_must_come(faces, stock, shot, next)
     and (every id in ids { not stock.clashes(faces[next].batch, faces[id].batch) })
+}
+
+// Whether a face's paint goes with that of the ending face, and of every pin.
+pub spec fn suits_what_must_come(faces: [Face], stock: Stock, shot: Shot, id: Int) -> Bool {
+  not stock.clashes(faces[id].batch, faces[shot.end].batch)
+    and every _, pinned in shot.pins { not stock.clashes(faces[id].batch, faces[pinned].batch) }
 }
 
 pub spec fn steps_within(faces: [Face], ids: [Int], limit: Int) -> Bool {
@@ -117,14 +133,21 @@ pub proof fn reversing_loses_no_sequence(
       and shot.mouths.get(ids.size - 1 - frame) == mouth
   }
 
+  prove every frame, pinned in turned.pins {
+    turned.pin_on(frame) == pinned
+      and frame < ids.size
+      and shot.pins.get(ids.size - 1 - frame) == pinned
+  }
+
   prove every frame in 1..ids.size {
     step(faces[ids[ids.size - 1 - frame]].pose, faces[ids[ids.size - frame]].pose)
       <= shot.step_limit
   }
 }
 
-// Shortening a shot can't lose a required mouth: a sequence for the shorter shot still has it.
-pub proof fn shortening_loses_no_mouth(
+// Shortening a shot can't lose a required mouth or a pin: a sequence for the shorter shot still has
+// it.
+pub proof fn shortening_loses_nothing(
   faces: [Face],
   stock: Stock,
   shot: Shot,
@@ -135,4 +158,6 @@ pub proof fn shortening_loses_no_mouth(
   claim every frame, mouth in shot.mouths {
     frame < ids.size and faces[ids[frame]].pose.mouth() == mouth
   }
+
+  claim every frame, pinned in shot.pins { frame < ids.size and ids[frame] == pinned }
 }

@@ -31,12 +31,17 @@ pub type Scope = on_course | anywhere
 
 // Up to one sequence in each style, with no two alike.
 pub fn sequences(faces: [Face], stock: Stock, shot: Shot) -> List<Sequence> {
-  require shot.start < faces.size and shot.end < faces.size
+  require shot.is_in(faces)
   claim never panics
   claim terminates
   claim every sequence in result { keeps_rules(faces, stock, shot, sequence.ids) }
   claim if result.is_empty() {
     every ids: List<Int> { not keeps_rules(faces, stock, shot, ids) }
+  }
+
+  // No frame that she has pinned, and may have shot, ever gets another face.
+  claim every sequence in result {
+    every frame, pinned in shot.pins { sequence.ids.get(frame) == pinned }
   }
 
   // Nobody is sent for a face that another set is shooting with.
@@ -131,7 +136,7 @@ pub fn sequences(faces: [Face], stock: Stock, shot: Shot) -> List<Sequence> {
 
 // The lowest notch of the slider at which the shot is on course, whatever its own limit is.
 pub fn limit_for_course(faces: [Face], stock: Stock, shot: Shot) -> StepLimit? {
-  require shot.start < faces.size and shot.end < faces.size
+  require shot.is_in(faces)
   claim never panics
   claim terminates
   claim every notch: StepLimit {
@@ -159,7 +164,7 @@ pub fn limit_for_course(faces: [Face], stock: Stock, shot: Shot) -> StepLimit? {
 // will do. Left to itself, a route would use any room that it's given to cut a corner with one
 // large step.
 fn limit_needed(swaps: Swaps, stock: Stock, shot: Shot, scope: Scope) -> StepLimit {
-  require shot.start < swaps.faces.size and shot.end < swaps.faces.size
+  require shot.is_in(swaps.faces)
   require swaps.limit == shot.step_limit
   claim result <= shot.step_limit
   claim result == shot.step_limit or any ids: List<Int> {
@@ -190,7 +195,7 @@ fn limit_needed(swaps: Swaps, stock: Stock, shot: Shot, scope: Scope) -> StepLim
 }
 
 pub fn is_possible(swaps: Swaps, stock: Stock, shot: Shot, scope: Scope = :anywhere) -> Bool {
-  require shot.start < swaps.faces.size and shot.end < swaps.faces.size
+  require shot.is_in(swaps.faces)
   require swaps.limit == shot.step_limit
   claim result == any ids: List<Int> {
     keeps_rules(swaps.faces, stock, shot, ids) and is_within(scope, swaps.faces, shot, ids)
@@ -200,12 +205,14 @@ pub fn is_possible(swaps: Swaps, stock: Stock, shot: Shot, scope: Scope = :anywh
 }
 
 fn is_whole(shot: Shot, frames: Int) -> Bool {
-  frames == shot.frames and shot.mouths.all((frame, _) => frame < shot.frames)
+  frames == shot.frames
+    and shot.mouths.all((frame, _) => frame < frames)
+    and shot.pins.all((frame, _) => frame < frames)
 }
 
 // How many of the shot's frames can be filled, from the first one on.
 pub fn frames_filled(swaps: Swaps, stock: Stock, shot: Shot, scope: Scope = :anywhere) -> Int {
-  require shot.start < swaps.faces.size and shot.end < swaps.faces.size
+  require shot.is_in(swaps.faces)
   require swaps.limit == shot.step_limit
   claim never panics
   claim any ids: List<Int> {
@@ -222,7 +229,7 @@ pub fn frames_filled(swaps: Swaps, stock: Stock, shot: Shot, scope: Scope = :any
   }
 
   var most = 0
-  for paints in palettes(stock, swaps.faces[shot.end]) {
+  for paints in palettes(swaps.faces, stock, shot) {
     open = open_faces(swaps.faces, stock, shot, paints, scope)
     most = max(most, reach.measure(swaps, open, swaps.limit).frames)
     if most == shot.frames { break }
@@ -240,7 +247,7 @@ pub fn furthest(
   style: Style = :together,
   avoid: [Int] = [],
 ) -> List<Int> {
-  require shot.start < swaps.faces.size and shot.end < swaps.faces.size
+  require shot.is_in(swaps.faces)
   require swaps.limit == shot.step_limit
   claim never panics
   claim keeps_rules_so_far(swaps.faces, stock, shot, result)
@@ -255,7 +262,7 @@ pub fn furthest(
   faces = swaps.faces
   aims = guide.aims(shot, faces[shot.start].pose, faces[shot.end].pose, style)
   var best = Route { nodes: [], cost: 0 }
-  choices = palettes(stock, faces[shot.end])
+  choices = palettes(faces, stock, shot)
   for at, paints in choices {
     invariant every done in choices[..at] {
       every ids: List<Int> {
@@ -287,15 +294,16 @@ pub fn furthest(
   best.nodes
 }
 
-// The palettes that are worth searching, all of which can take the ending face.
-pub fn palettes(stock: Stock, end: Face) -> List<Palette> {
-  claim every paints in result {
-    palette.is_matched(paints, stock) and palette.has(paints, end.batch)
-  }
+// The palettes that are worth searching, all of which can take the ending face and the pins.
+pub fn palettes(faces: [Face], stock: Stock, shot: Shot) -> List<Palette> {
+  require shot.is_in(faces)
+  claim every paints in result { is_worth_searching(paints, faces, stock, shot) }
+  claim leaves_none_out(result, faces, stock, shot)
 
-  claim leaves_none_out(result, stock, end)
-
-  palette.widest(stock).filter(paints => palette.has(paints, end.batch))
+  palette.widest(stock).filter(paints => {
+    palette.has(paints, faces[shot.end].batch)
+      and shot.pins.all((_, id) => palette.has(paints, faces[id].batch))
+  })
 }
 
 // A stage for each frame, whose tolls favour the faces that are nearest to its aim.
@@ -308,7 +316,7 @@ pub fn stages(
   scope: Scope = :anywhere,
   avoid: [Int] = [],
 ) -> List<Stage> {
-  require shot.start < faces.size and shot.end < faces.size
+  require shot.is_in(faces)
   require aims.size == shot.frames
   claim never panics
   claim describes(result, faces, stock, shot, paints, scope)
@@ -333,7 +341,7 @@ fn open_faces(
   paints: Palette,
   scope: Scope,
 ) -> List<List<Bool>> {
-  require shot.start < faces.size and shot.end < faces.size
+  require shot.is_in(faces)
   claim never panics
   claim result.size == shot.frames and reach.is_grid(faces, result)
   claim every frame, row in result {
@@ -350,11 +358,12 @@ fn open_faces(
   })
 
   List.filled_by(shot.frames, frame => {
-    mouth = shot.mouth_on(frame)
+    (mouth, pinned) = (shot.mouth_on(frame), shot.pin_on(frame))
     List.filled_by(faces.size, id => {
       usable[id]
         and (frame != 0 or id == shot.start)
         and (frame != shot.frames - 1 or id == shot.end)
+        and (pinned is none or pinned == id)
         and (mouth is none or faces[id].pose.mouth() == mouth)
     })
   })

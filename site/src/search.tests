@@ -5,7 +5,7 @@ fn ids_found(faces: [Face], stock: Stock, shot: Shot) -> List<List<Int>> {
 }
 
 test "the search finds a sequence just when trying them all does" (puzzle: Puzzle) {
-  (faces, stock, shot) = (puzzle.faces(), puzzle.stock(), puzzle.shot())
+  (faces, stock, shot) = (puzzle.faces(), puzzle.stock(), each(puzzle.shots()))
   all = every_sequence(faces, stock, shot)
   found = ids_found(faces, stock, shot)
   expect found.is_empty() == all.is_empty()
@@ -16,14 +16,14 @@ test "the search finds a sequence just when trying them all does" (puzzle: Puzzl
 test "if trying them all finds a sequence on course, the search gives no other kind" (
   puzzle: Puzzle,
 ) {
-  (faces, stock, shot) = (puzzle.faces(), puzzle.stock(), puzzle.shot())
+  (faces, stock, shot) = (puzzle.faces(), puzzle.stock(), each(puzzle.shots()))
   if every_sequence(faces, stock, shot).any(ids => stays_on_course(faces, shot, ids)) {
     expect ids_found(faces, stock, shot).all(ids => stays_on_course(faces, shot, ids))
   }
 }
 
 test "a sequence is marked just when it's off course" (puzzle: Puzzle) {
-  (faces, shot) = (puzzle.faces(), puzzle.shot())
+  (faces, shot) = (puzzle.faces(), each(puzzle.shots()))
   for sequence in sequences(faces, puzzle.stock(), shot) {
     expect sequence.is_off_course == not stays_on_course(faces, shot, sequence.ids)
   }
@@ -32,7 +32,7 @@ test "a sequence is marked just when it's off course" (puzzle: Puzzle) {
 test "the limit for staying on course is the lowest at which trying them all finds a way" (
   puzzle: Puzzle,
 ) {
-  (faces, stock, shot) = (puzzle.faces(), puzzle.stock(), puzzle.shot())
+  (faces, stock, shot) = (puzzle.faces(), puzzle.stock(), each(puzzle.shots()))
   expect limit_for_course(faces, stock, shot) == notches.first_where(step_limit => {
     every_sequence(faces, stock, Shot { ..shot, step_limit })
       .any(ids => stays_on_course(faces, shot, ids))
@@ -40,7 +40,7 @@ test "the limit for staying on course is the lowest at which trying them all fin
 }
 
 test "a blocked search gets as far as any opening does" (puzzle: Puzzle) {
-  (faces, stock, shot) = (puzzle.faces(), puzzle.stock(), puzzle.shot())
+  (faces, stock, shot) = (puzzle.faces(), puzzle.stock(), each(puzzle.shots()))
   ids = furthest(Swaps(faces, shot.step_limit), stock, shot)
   expect openings(faces, stock, shot, ids.size).has(ids)
   expect frames_filled(Swaps(faces, shot.step_limit), stock, shot) == ids.size

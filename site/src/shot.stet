@@ -1,6 +1,6 @@
 // What the animator asks for.
 import json { Json }
-import ./face { Mouth }
+import ./face { Face, Mouth }
 import ./library { FaceId }
 
 pub const fewest_frames = 3
@@ -27,6 +27,8 @@ pub data Shot {
   // Making the shot shorter can leave one of these past its end. That blocks the shot, so that a
   // requirement is never dropped without the animator knowing.
   mouths: Map<Frame, Mouth> = Map(),
+  // The faces that have to be on their frames. These too can be left on an end, or past it.
+  pins: Map<Frame, FaceId> = Map(),
 }
 
 pub Shot is Json {
@@ -51,6 +53,11 @@ data ShotV1 {
 
 pub ShotV1 is Json
 
+// Whether a library has every face that the shot names.
+pub fn Shot.is_in(self, faces: [Face]) -> Bool {
+  @start < faces.size and @end < faces.size and @pins.all((_, id) => id < faces.size)
+}
+
 pub fn Shot.mouth_on(self, frame: Int) -> Mouth? {
   claim every other, mouth in @mouths { other != frame or result == mouth }
   claim (result is none) == every other, _ in @mouths { other != frame }
@@ -69,32 +76,57 @@ pub fn Shot.set_mouth(edit self, frame: Frame, mouth: Mouth?) {
   if mouth is some(required) { @mouths[frame] = required } else { @mouths.swap_remove(frame) }
 }
 
-// The same shot made longer or shorter. Every required mouth stays on its frame.
+pub fn Shot.pin_on(self, frame: Int) -> FaceId? {
+  claim every other, id in @pins { other != frame or result == id }
+  claim (result is none) == every other, _ in @pins { other != frame }
+
+  @pins.get(try Frame.of(frame))
+}
+
+// Pins a face on a frame, or with none unpins that frame.
+pub fn Shot.set_pin(edit self, frame: Frame, id: FaceId?) {
+  claim every other: Frame {
+    @pins.get(other) == if other == frame { id } else { (old @pins).get(other) }
+  }
+
+  claim identical(self, Shot { ..old self, pins: @pins })
+
+  if id is some(pinned) { @pins[frame] = pinned } else { @pins.swap_remove(frame) }
+}
+
+// The same shot made longer or shorter. Every required mouth and every pin stays on its frame.
 pub fn Shot.with_frames(self, frames: FrameCount) -> Shot {
-  claim result.frames == frames and result.mouths == @mouths
+  claim result.frames == frames and result.mouths == @mouths and result.pins == @pins
   claim (result.start, result.end, result.step_limit) == (@start, @end, @step_limit)
 
   Shot { ..self, frames }
 }
 
 pub fn Shot.with_step_limit(self, step_limit: StepLimit) -> Shot {
-  claim result.step_limit == step_limit and result.mouths == @mouths
+  claim result.step_limit == step_limit and result.mouths == @mouths and result.pins == @pins
   claim (result.start, result.end, result.frames) == (@start, @end, @frames)
 
   Shot { ..self, step_limit }
 }
 
-// The same shot played backward. A mouth that's past the end stays where it is.
+// The same shot played backward. A mouth or a pin that's past the end stays where it is.
 pub fn Shot.reversed(self) -> Shot {
   claim (result.start, result.end) == (@end, @start)
   claim (result.frames, result.step_limit) == (@frames, @step_limit)
   claim every frame in 0..@frames { result.mouth_on(frame) == @mouth_on(@frames - 1 - frame) }
   claim every frame in @frames..most_frames { result.mouth_on(frame) == @mouth_on(frame) }
+  claim every frame in 0..@frames { result.pin_on(frame) == @pin_on(@frames - 1 - frame) }
+  claim every frame in @frames..most_frames { result.pin_on(frame) == @pin_on(frame) }
 
-  var mouths = Map<Frame, Mouth>()
-  for frame, mouth in @mouths {
-    mouths[if frame < @frames { @frames - 1 - frame } else { frame }] = mouth
+  (mouths, pins) = (mirrored(@mouths, @frames), mirrored(@pins, @frames))
+  Shot { ..self, start: @end, end: @start, mouths, pins }
+}
+
+fn mirrored<T: Copy>(by_frame: Map<Frame, T>, frames: FrameCount) -> Map<Frame, T> {
+  var turned = Map<Frame, T>()
+  for frame, value in by_frame {
+    turned[if frame < frames { frames - 1 - frame } else { frame }] = value
   }
 
-  Shot { ..self, start: @end, end: @start, mouths }
+  turned
 }

@@ -1,6 +1,6 @@
 // Puts a blockage, and the changes that would get round it, into words.
 import ./advice { Change }
-import ./blockage { Blockage }
+import ./blockage { Blockage, PinFault }
 import ./expressions { name_of }
 import ./face { millimetres }
 import ./library
@@ -30,15 +30,40 @@ pub fn explanation(blocked: Blockage, shot: Shot) -> Text {
       "{mouth.label} is required here, but the {end_word(frame)} face's mouth is {actual.label}."
     }
     :no_such_mouth(_, mouth) => "Every {mouth.label} face is out on a set, or is in paint that doesn't match the rest of the shot."
+    :bad_pin(frame, id, fault) => pin_explanation(frame, id, fault, shot)
     :gap(gap) => {
       frame = gap.lead_in.size
-      goal = if frame < shot.frames - 1 and shot.mouth_on(frame) is some(mouth) {
+      goal = if frame < shot.frames - 1 and shot.pin_on(frame) is some(id) {
+        "the pinned face, {name_of(id)}"
+      } else if frame < shot.frames - 1 and shot.mouth_on(frame) is some(mouth) {
         "the nearest usable {mouth.label}"
       } else {
         "the ending face"
       }
 
       "By frame {frame}, the closest that Wren can get is still {millimetres(gap.size)} mm from {goal}. Your largest step is {millimetres(shot.step_limit)} mm."
+    }
+  }
+}
+
+fn pin_explanation(frame: Int, id: Int, fault: PinFault, shot: Shot) -> Text {
+  (name, face) = (name_of(id), library.faces[id])
+  match fault {
+    :past_end => "{name} is pinned on frame {frame + 1}, but the shot ends on frame {shot.frames}."
+    :on_an_end => {
+      end = if frame == 0 { shot.start } else { shot.end }
+      "{name} is pinned on frame {frame + 1}, but that's the frame of the {end_word(frame)} face, {name_of(end)}."
+    }
+    :out(set) => "The pinned face, {name}, is out on the {set.label}."
+    :lacks(mouth) => "{mouth.label} is required here, but the pinned face is {name}, whose mouth is {face.pose.mouth().label}."
+    :clash(other_frame, other) => {
+      place = if 0 < other_frame < shot.frames - 1 {
+        "the face pinned on frame {other_frame + 1}"
+      } else {
+        "the {end_word(other_frame)} face"
+      }
+
+      "The pinned face, {name}, is in {face.batch.label} paint and {place}, {name_of(other)}, is in {library.faces[other].batch.label}, which are marked as mismatched."
     }
   }
 }

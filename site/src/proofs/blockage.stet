@@ -1,6 +1,20 @@
 // Why the gap that's found, over all of the palettes, is the smallest there is.
 part of blockage
 
+// Whether a pin has none of the faults that would block the shot at its frame.
+spec fn is_sound(frame: Frame, id: FaceId, faces: [Face], stock: Stock, shot: Shot) -> Bool {
+  frame < shot.frames
+    and (if frame == 0 { id == shot.start })
+    and (if frame == shot.frames - 1 { id == shot.end })
+    and not stock.is_out(id)
+    and (if shot.mouth_on(frame) is some(mouth) { faces[id].pose.mouth() == mouth })
+    and not stock.clashes(faces[id].batch, faces[shot.start].batch)
+    and not stock.clashes(faces[id].batch, faces[shot.end].batch)
+    and every earlier, other in shot.pins {
+      if 0 < earlier < frame { not stock.clashes(faces[id].batch, faces[other].batch) }
+    }
+}
+
 // Whether no swap onto a frame, in the given paints, is under this size. None allows no swap at
 // all.
 spec fn is_unbeaten(
@@ -31,8 +45,8 @@ proof fn unbeaten_in_every_palette(
   shot: Shot,
   frame: Int,
 ) {
-  require shot.end < swaps.faces.size and swaps.limit == shot.step_limit and frame > 0
-  require search.leaves_none_out(choices, stock, swaps.faces[shot.end])
+  require shot.is_in(swaps.faces) and swaps.limit == shot.step_limit and frame > 0
+  require search.leaves_none_out(choices, swaps.faces, stock, shot)
   require every paints in choices { is_unbeaten(size, paints, swaps, stock, shot, frame) }
   claim every ids: List<Int> {
     every next in 0..swaps.faces.size {

@@ -18,6 +18,7 @@ pub spec fn fits(
   0 <= id < faces.size
     and (if frame == 0 { id == shot.start })
     and (if frame == shot.frames - 1 { id == shot.end })
+    and (if shot.pin_on(frame) is some(pinned) { id == pinned })
     and (if shot.mouth_on(frame) is some(mouth) { faces[id].pose.mouth() == mouth })
     and palette.has(paints, faces[id].batch)
     and not stock.is_out(id)
@@ -56,9 +57,16 @@ pub spec fn is_opening(
     })
 }
 
-pub spec fn leaves_none_out(choices: [Palette], stock: Stock, end: Face) -> Bool {
+pub spec fn is_worth_searching(paints: Palette, faces: [Face], stock: Stock, shot: Shot) -> Bool {
+  shot.is_in(faces)
+    and palette.is_matched(paints, stock)
+    and palette.has(paints, faces[shot.end].batch)
+    and every _, pinned in shot.pins { palette.has(paints, faces[pinned].batch) }
+}
+
+pub spec fn leaves_none_out(choices: [Palette], faces: [Face], stock: Stock, shot: Shot) -> Bool {
   every narrow: Palette {
-    if palette.is_matched(narrow, stock) and palette.has(narrow, end.batch) {
+    if is_worth_searching(narrow, faces, stock, shot) {
       any wide in choices { palette.covers(wide, narrow) }
     }
   }
@@ -72,8 +80,7 @@ pub proof fn openings_keep_rules(
   ids: [Int],
 ) {
   require is_opening(swaps, stock, shot, paints, ids) and swaps.limit == shot.step_limit
-  require shot.end < swaps.faces.size and palette.has(paints, swaps.faces[shot.end].batch)
-  require palette.is_matched(paints, stock)
+  require is_worth_searching(paints, swaps.faces, stock, shot)
   claim keeps_rules_so_far(swaps.faces, stock, shot, ids)
 }
 
@@ -96,7 +103,7 @@ proof fn some_palette_serves(
   ids: [Int],
 ) {
   require keeps_rules_so_far(swaps.faces, stock, shot, ids) and swaps.limit == shot.step_limit
-  require leaves_none_out(choices, stock, swaps.faces[shot.end])
+  require leaves_none_out(choices, swaps.faces, stock, shot)
   claim any paints in choices { is_opening(swaps, stock, shot, paints, ids) }
 
   used = paints_of(swaps.faces, swaps.faces[shot.end], ids)
@@ -117,7 +124,7 @@ pub proof fn some_palette_serves_with(
 ) {
   require keeps_rules_so_far(swaps.faces, stock, shot, ids) and swaps.limit == shot.step_limit
   require rules.may_come_next(swaps.faces, stock, shot, ids, next)
-  require leaves_none_out(choices, stock, swaps.faces[shot.end])
+  require leaves_none_out(choices, swaps.faces, stock, shot)
   claim any paints in choices {
     is_opening(swaps, stock, shot, paints, ids)
       and fits(swaps.faces, stock, shot, paints, ids.size, next)
@@ -162,7 +169,7 @@ pub proof fn loosening_leaves_the_first_sequence(
   shot: Shot,
   looser: StepLimit,
 ) {
-  require shot.start < faces.size and shot.end < faces.size
+  require shot.is_in(faces)
   require shot.step_limit <= looser
   claim if sequences(faces, stock, shot).first() is some(first) and not first.is_off_course {
     sequences(faces, stock, shot.with_step_limit(looser)).first()?.ids == first.ids
@@ -188,7 +195,7 @@ pub proof fn the_offered_limit_is_the_lowest_unmarked(
   shot: Shot,
   notch: StepLimit,
 ) {
-  require shot.start < faces.size and shot.end < faces.size
+  require shot.is_in(faces)
 
   spec found = sequences(faces, stock, shot.with_step_limit(notch))
   claim if limit_for_course(faces, stock, shot) is some(offered) and offered <= notch {
@@ -201,7 +208,7 @@ pub proof fn the_offered_limit_is_the_lowest_unmarked(
 // Unless she's warned, the jaw and the lips never go over 1.0 mm beyond any bounds that take in her
 // two ends and her required mouths.
 pub proof fn no_grin_goes_unmarked(faces: [Face], stock: Stock, shot: Shot, low: Pose, high: Pose) {
-  require shot.start < faces.size and shot.end < faces.size
+  require shot.is_in(faces)
   require bounds_the_request(low, high, faces, shot)
   claim every sequence in sequences(faces, stock, shot) {
     sequence.is_off_course
