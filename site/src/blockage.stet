@@ -284,8 +284,7 @@ fn smallest_gap(swaps: Swaps, stock: Stock, shot: Shot, frame: Int) -> Gap? {
     has_no_face(swaps.faces, stock, shot, frame)
   }
 
-  (start, end) = (swaps.faces[shot.start], swaps.faces[shot.end])
-  aims = guide.aims(shot, start.pose, end.pose, :together)
+  aims = guide.aims(swaps.faces, shot, :together)
   choices = search.palettes(swaps.faces, stock, shot)
   var smallest: Gap? = none
   for at, paints in choices {

@@ -19,7 +19,7 @@ pub view Choices() {
     for sequence in desk.sequences {
       <Choice sequence={sequence} is_evenest={sequence.style == @evenest}/>
     }
-    if desk.sequences.any(sequence => sequence.is_off_course) { <CourseOffer/> }
+    if desk.sequences.any(sequence => sequence.is_off_course()) { <CourseOffer/> }
   </section>
 }
 
@@ -55,8 +55,8 @@ view Choice(sequence: Sequence, is_evenest: Bool) {
       <span class="title">
         <strong>{summary.title(sequence)}</strong>
         if is_evenest { <span class="badge success">"Evenest"</span> }
-        if sequence.is_off_course {
-          <span class="badge warning">{summary.off_course_mark}</span>
+        if summary.off_course_mark(sequence, desk.shot) is some(mark) {
+          <span class="badge warning">{mark}</span>
         }
       </span>
       <span class="range">"Steps of {millimetres(@range.0)} to {millimetres(@range.1)} mm"</span>

@@ -3,7 +3,7 @@ import ./evenness { between, found_for }
 import ./expressions { Expression }
 import ./face { Mouth, Pose }
 import ./library
-import ./puzzles { stays_on_course }
+import ./puzzles { face_with, stays_on_course }
 import ./reading { sizes_between }
 import ./shot { Frame, FrameCount }
 
@@ -26,7 +26,7 @@ test "each measurement may be 1.0 mm outside the ends, whatever mouth is on an e
   faces = [face_sized(0, 20, 0, 20), face_sized(1, 50, 0, 50), face_sized(2, 35, measurement, size)]
   var shot = Shot { start, end, frames: 5, step_limit: 40 }
   if mouth_frame is some(frame) { shot.set_mouth(frame, :ah) }
-  expect includes(faces, shot, 2) == is_inside
+  expect includes(faces, shot, stretches(shot)[0], 2) == is_inside
 }
 
 test "in-between mouths stretch the jaw's and the lip width's spans to their own, and no others" {
@@ -36,8 +36,8 @@ test "in-between mouths stretch the jaw's and the lip width's spans to their own
     each((least - 11, false), (least - 10, true), (greatest + 10, true), (greatest + 11, false))
   faces = [face_sized(0, 20, 0, 20), face_sized(1, 50, 0, 50), face_sized(2, 35, measurement, size)]
   mouths = Map<Frame, Mouth>.of_pairs([(1, Mouth.ah), (3, Mouth.mm)])
-  expect includes(faces, Shot { start: 0, end: 1, frames: 5, step_limit: 40, mouths }, 2)
-    == is_inside
+  shot = Shot { start: 0, end: 1, frames: 5, step_limit: 40, mouths }
+  expect includes(faces, shot, stretches(shot)[0], 2) == is_inside
 }
 
 test "whatever mouths are required, just the faces that they call for are on course" (
@@ -49,8 +49,20 @@ test "whatever mouths are required, just the faces that they call for are on cou
   var shot = between(start, end, frames, 40)
   for (frame, mouth) in mouths { shot.set_mouth(frame, mouth) }
   for face in library.faces {
-    expect includes(library.faces, shot, face.id) == stays_on_course(library.faces, shot, [face.id])
+    var ids = List.filled(frames, Int(shot.end))
+    (ids[0], ids[1]) = (shot.start, face.id)
+    expect includes(library.faces, shot, stretches(shot)[0], face.id) == stays_on_course(library.faces, shot, ids)
   }
+}
+
+test "a stretch's course comes from its own two faces, and the mouths strictly between them" {
+  faces = [face_with(0, 0), face_with(1, 20), face_with(2, 50), face_with(3, 70)]
+  var shot = Shot { start: 0, end: 3, frames: 6, step_limit: 80, pins: Map.of_pairs([(3, 1)]) }
+  (ids, first) = ([0, 2, 1, 1, 2, 3], stretches(shot)[0])
+  expect left_in(faces, shot, ids) == [first]
+  (frame, is_widened) = each((0, false), (2, true), (3, false), (4, false))
+  shot.set_mouth(frame, :ah)
+  expect left_in(faces, shot, ids) == if is_widened { [] } else { [first] }
 }
 
 test "from Astonished to Curious, the lips stay pursed and the brows stay raised" {

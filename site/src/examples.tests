@@ -14,7 +14,7 @@ test "every example offers a choice of sequences, but for the one that shows a b
   }
 
   if example is :good_news | :wow | :mum {
-    expect not found.any(sequence => sequence.is_off_course)
+    expect not found.any(sequence => sequence.is_off_course())
   }
 }
 

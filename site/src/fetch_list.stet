@@ -23,7 +23,9 @@ pub view FetchList(sequence: Sequence) {
         <p class="shot-name">
           "{name_of(desk.shot.start)} to {name_of(desk.shot.end)} in {sequence.ids.size} frames, sequence {summary.title(sequence)}"
         </p>
-        if sequence.is_off_course { <p class="badge warning">{summary.off_course_mark}</p> }
+        if summary.off_course_mark(sequence, desk.shot) is some(mark) {
+          <p class="badge warning">{mark}</p>
+        }
       </hgroup>
       <div class="row tools">
         <span class="progress" role="status">"{@ticked.size} of {@boxes.size} fetched"</span>
@@ -45,7 +47,7 @@ pub view FetchList(sequence: Sequence) {
 }
 
 fn copy_list(sequence: Sequence) {
-  if await Clipboard.write(fetching.as_text(sequence)) {
+  if await Clipboard.write(fetching.as_text(sequence, desk.shot)) {
     toasts.show("The list is copied.", kind: :success)
   } else {
     toasts.show("This browser wouldn't copy the list. You can print it instead.", kind: :error)

@@ -1,4 +1,5 @@
 import test_tabs { BrowserTab, css, open_tab }
+import ./examples
 import ./reading { open_example, strip_codes }
 
 with test_tabs
@@ -30,8 +31,10 @@ test "the copied list is for the sequence that's chosen" {
   tab.click(css(".choice strong", text: "C · All together"))
   tab.click("Copy")
   ids = reading.strip_faces(tab).map(face => face.id)
-  expect tab.copied()
-    == fetching.as_text(Sequence { style: :mouth_first, ids, is_off_course: false })
+  expect tab.copied() == fetching.as_text(
+    Sequence { style: :mouth_first, ids, off_course: [] },
+    examples.Example.good_news.shot(),
+  )
   expect tab.is_visible("The list is copied.")
 }
 

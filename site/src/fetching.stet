@@ -2,6 +2,7 @@
 import ./expressions { name_of }
 import ./library { box_of, boxes_per_shelf, shelf_of, slot_of, slots_per_box }
 import ./search { Sequence }
+import ./shot { Shot }
 import ./summary { off_course_mark }
 
 // Everything here is numbered from 1, as it is on the page.
@@ -140,7 +141,7 @@ pub fn Pick.frames_in_words(self) -> Text {
 }
 
 // The list as plain text, for a message to whoever does the fetching.
-pub fn as_text(sequence: Sequence) -> Text {
+pub fn as_text(sequence: Sequence, shot: Shot) -> Text {
   ids = sequence.ids
   [first, .., last] = ids else return ""
   lines = errand(ids).map(box => {
@@ -148,6 +149,6 @@ pub fn as_text(sequence: Sequence) -> Text {
     "Box {box.number}, shelf {box.shelf}: {slots.join("; ")}"
   })
 
-  mark = if sequence.is_off_course { "\n{off_course_mark}" } else { "" }
+  mark = if off_course_mark(sequence, shot) is some(warning) { "\n{warning}" } else { "" }
   "Wren, {name_of(first)} to {name_of(last)}, {ids.size} frames{mark}\n{lines.join("\n")}"
 }

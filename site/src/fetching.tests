@@ -14,7 +14,8 @@ test "the list gives the shelf and the slot at each edge of a box, a shelf and t
 }
 
 test "the text says where each face is, and which frames it's for" {
-  expect as_text(Sequence { style: :together, ids, is_off_course: false }).lines() == [
+  shot = Shot { start: 217, end: 216, frames: 5, step_limit: 80 }
+  expect as_text(Sequence { style: :together, ids, off_course: [] }, shot).lines() == [
     "Wren, 10-02 to 10-01, 5 frames",
     "Box 1, shelf 1: slot 1 (frame 4); slot 6 (frames 2, 3)",
     "Box 10, shelf 2: slot 1 (frame 5); slot 2 (frame 1)",

@@ -1,9 +1,10 @@
 // The ideal movement for a shot, as if any face at all could be printed. The search stays as near
 // to it as the library allows. A guide only ranks sequences, so it can't make one break a rule.
 import json { Json }
-import ./face { Pose, clearest, step }
+import ./face { Face, Pose, clearest, step }
 import ./route { Length }
 import ./shot { Shot }
+import ./stretch { Stretch, stretches }
 
 const finest_stride = 16
 
@@ -21,16 +22,29 @@ pub data Aim {
   stride: Length,
 }
 
-// An aim for each frame of the shot, whose faces have the poses `start` and `end`.
-pub fn aims(shot: Shot, start: Pose, end: Pose, style: Style) -> List<Aim> {
+// An aim for each frame of the shot. Each stretch moves as a shot of its own would.
+pub fn aims(faces: [Face], shot: Shot, style: Style) -> List<Aim> {
+  require shot.is_in(faces)
   claim never panics
   claim result.size == shot.frames
 
   // Every style takes its strides from the plain one, so that all of them have even steps.
-  plain = List.filled_by(shot.frames, frame => pose_on(frame, shot, start, end, 0.0))
+  (plain, styled) = (poses(faces, shot, 0.0), poses(faces, shot, style.brow_lead))
   List.filled_by(shot.frames, frame => Aim {
-    pose: pose_on(frame, shot, start, end, style.brow_lead),
+    pose: styled[frame],
     stride: stride(plain[max(frame - 1, 0)], plain[frame]),
+  })
+}
+
+fn poses(faces: [Face], shot: Shot, brow_lead: F64) -> List<Pose> {
+  require shot.is_in(faces)
+  claim never panics
+  claim result.size == shot.frames
+
+  parts = stretches(shot)
+  List.filled_by(shot.frames, frame => {
+    stretch = parts.first_where(it => it.from <= frame <= it.to) else panic("every frame has a stretch")
+    pose_on(frame, faces, shot, stretch, brow_lead)
   })
 }
 
@@ -41,13 +55,15 @@ fn stride(from: Pose, to: Pose) -> Int {
   if size < finest_stride { 0 } else { size }
 }
 
-fn pose_on(frame: Int, shot: Shot, start: Pose, end: Pose, brow_lead: F64) -> Pose {
-  progress = F64(frame) / F64(shot.frames - 1)
-  (before, after) = keys_around(frame, shot, start, end)
+fn pose_on(frame: Int, faces: [Face], shot: Shot, stretch: Stretch, brow_lead: F64) -> Pose {
+  (start, end) = (faces[stretch.start].pose, faces[stretch.end].pose)
+  progress = F64(frame - stretch.from) / F64(stretch.to - stretch.from)
+  (before, after) = keys_around(frame, shot, stretch, start, end)
   talking = F64(frame - before.frame) / F64(after.frame - before.frame)
 
   // A required mouth has to arrive on its frame, so it can't be made early or late.
-  mouth_lead = if shot.mouths.is_empty() { -brow_lead } else { 0.0 }
+  is_talking = shot.mouths.any((other, _) => stretch.from <= other <= stretch.to)
+  mouth_lead = if is_talking { 0.0 } else { -brow_lead }
   Pose {
     jaw: blend(before.jaw, after.jaw, talking, mouth_lead),
     lip_width: blend(before.lip_width, after.lip_width, talking, mouth_lead),
@@ -66,14 +82,14 @@ fn blend(from: Int, to: Int, progress: F64, lead: F64) -> Int {
 // A frame on which the mouth is settled.
 data MouthKey { frame: Int, jaw: Int, lip_width: Int }
 
-fn keys_around(frame: Int, shot: Shot, start: Pose, end: Pose) -> (MouthKey, MouthKey) {
-  var before = MouthKey { frame: 0, jaw: start.jaw, lip_width: start.lip_width }
-  for inner in 1..shot.frames - 1 {
+fn keys_around(frame: Int, shot: Shot, stretch: Stretch, start: Pose, end: Pose) -> (MouthKey, MouthKey) {
+  var before = MouthKey { frame: stretch.from, jaw: start.jaw, lip_width: start.lip_width }
+  for inner in stretch.from + 1..stretch.to {
     (jaw, lip_width) = clearest(shot.mouth_on(inner) else continue)
     key = MouthKey { frame: inner, jaw, lip_width }
     if inner >= frame { return (before, key) }
     before = key
   }
 
-  (before, MouthKey { frame: shot.frames - 1, jaw: end.jaw, lip_width: end.lip_width })
+  (before, MouthKey { frame: stretch.to, jaw: end.jaw, lip_width: end.lip_width })
 }

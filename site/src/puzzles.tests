@@ -106,17 +106,29 @@ pub fn distance(a: Face, b: Face) -> Int {
   (a.pose.jaw - b.pose.jaw).abs() + (a.pose.brow_lift - b.pose.brow_lift).abs()
 }
 
-// Whether no measurement is more than 1.0 mm beyond all that's called for. It suits any library.
+// The first and last frames of each stretch.
+pub fn spans(shot: Shot) -> List<(Int, Int)> {
+  pinned = shot.pins.keys().map(frame => Int(frame)).filter(frame => 0 < frame < shot.frames - 1)
+  keys = [0] + pinned.sorted() + [shot.frames - 1]
+  List.filled_by(keys.size - 1, at => (keys[at], keys[at + 1]))
+}
+
 pub fn stays_on_course(faces: [Face], shot: Shot, ids: [Int]) -> Bool {
-  var called_for = [shot.start, shot.end].map(id => measurements(faces[id].pose))
+  spans(shot).all(span => span_is_on_course(faces, shot, ids, span))
+}
+
+// Whether no measurement is more than 1.0 mm beyond all that's called for. It suits any library.
+pub fn span_is_on_course(faces: [Face], shot: Shot, ids: [Int], span: (Int, Int)) -> Bool {
+  (from, to) = span
+  var called_for = [ids[from], ids[to]].map(id => measurements(faces[id].pose))
   for frame, mouth in shot.mouths {
-    if frame == 0 or frame >= shot.frames - 1 { continue }
+    if frame <= from or frame >= to { continue }
     jaw = [0, 14, 26, 40, 72, 60, 26][Int(mouth)]
     lip_width = [185, 185, 215, 190, 195, 155, 152][Int(mouth)]
-    called_for.push(measurements(Pose { ..faces[shot.start].pose, jaw, lip_width }))
+    called_for.push(measurements(Pose { ..faces[ids[from]].pose, jaw, lip_width }))
   }
 
-  for id in ids {
+  for id in ids[from..=to] {
     for at, value in measurements(faces[id].pose) {
       if called_for.all(sizes => value > sizes[at] + 10) { return false }
       if called_for.all(sizes => value < sizes[at] - 10) { return false }

@@ -3,6 +3,7 @@
 import ./face { Face, Mouth, step }
 import ./shot { FrameCount, Shot }
 import ./stock { Stock }
+import ./stretch { Stretch, stretches }
 
 pub spec fn keeps_rules(faces: [Face], stock: Stock, shot: Shot, ids: [Int]) -> Bool {
   ids.size == shot.frames
@@ -63,17 +64,25 @@ pub spec fn steps_within(faces: [Face], ids: [Int], limit: Int) -> Bool {
   }
 }
 
-// Whether every face is on course.
+// Whether every stretch is on its own course.
 pub spec fn is_on_course(faces: [Face], shot: Shot, ids: [Int]) -> Bool {
-  (start, end) = (faces[shot.start].pose, faces[shot.end].pose)
-  every id in ids {
-    pose = faces[id].pose
-    is_in_span(pose.jaw, :jaw, start.jaw, end.jaw, shot)
-      and is_in_span(pose.lip_width, :lip_width, start.lip_width, end.lip_width, shot)
-      and is_on_the_way(pose.lip_curl, start.lip_curl, end.lip_curl)
-      and is_on_the_way(pose.brow_lift, start.brow_lift, end.brow_lift)
-      and is_on_the_way(pose.brow_tilt, start.brow_tilt, end.brow_tilt)
+  every stretch in stretches(shot) { keeps_course(faces, shot, stretch, ids) }
+}
+
+pub spec fn keeps_course(faces: [Face], shot: Shot, stretch: Stretch, ids: [Int]) -> Bool {
+  every frame, id in ids {
+    if stretch.from <= frame <= stretch.to { is_in_course(faces, shot, stretch, id) }
   }
+}
+
+// Whether one face is on a stretch's course.
+pub spec fn is_in_course(faces: [Face], shot: Shot, stretch: Stretch, id: Int) -> Bool {
+  (pose, start, end) = (faces[id].pose, faces[stretch.start].pose, faces[stretch.end].pose)
+  is_in_span(pose.jaw, :jaw, start.jaw, end.jaw, shot, stretch)
+    and is_in_span(pose.lip_width, :lip_width, start.lip_width, end.lip_width, shot, stretch)
+    and is_on_the_way(pose.lip_curl, start.lip_curl, end.lip_curl)
+    and is_on_the_way(pose.brow_lift, start.brow_lift, end.brow_lift)
+    and is_on_the_way(pose.brow_tilt, start.brow_tilt, end.brow_tilt)
 }
 
 pub spec fn can_stay_on_course(faces: [Face], stock: Stock, shot: Shot) -> Bool {
@@ -87,13 +96,13 @@ spec fn is_on_the_way(value: Int, start: Int, end: Int) -> Bool {
   start - 10 <= value <= end + 10 or end - 10 <= value <= start + 10
 }
 
-// The same, for a span that also takes in each mouth that's required on an in-between frame.
-spec fn is_in_span(value: Int, part: MouthPart, start: Int, end: Int, shot: Shot) -> Bool {
+// The same, for a span that also takes in each mouth that's required between the stretch's two faces.
+spec fn is_in_span(value: Int, part: MouthPart, start: Int, end: Int, shot: Shot, stretch: Stretch) -> Bool {
   (value >= min(start, end) - 10 or any frame, mouth in shot.mouths {
-    0 < frame < shot.frames - 1 and value >= called_for(mouth, part) - 10
+    stretch.from < frame < stretch.to and value >= called_for(mouth, part) - 10
   })
     and (value <= max(start, end) + 10 or any frame, mouth in shot.mouths {
-      0 < frame < shot.frames - 1 and value <= called_for(mouth, part) + 10
+      stretch.from < frame < stretch.to and value <= called_for(mouth, part) + 10
     })
 }
 

@@ -6,9 +6,10 @@ import ./guide { Aim, Style }
 import ./palette { Palette }
 import ./reach
 import ./route { Route, Stage }
-import ./rules { can_stay_on_course, is_on_course, keeps_rules, keeps_rules_so_far, steps_within }
+import ./rules { can_stay_on_course, is_on_course, keeps_course, keeps_rules, keeps_rules_so_far, steps_within }
 import ./shot { Shot, StepLimit, limit_notch, loosest_limit, tightest_limit }
 import ./stock { Stock }
+import ./stretch { Stretch, stretches }
 import ./swaps { Swaps }
 
 part proofs/search
@@ -23,8 +24,11 @@ pub data Sequence {
   key style: Style,
   // The id of the face on each frame.
   ids: List<Int>,
-  is_off_course: Bool,
+  // The stretches in which it goes out of its way.
+  off_course: List<Stretch>,
 }
+
+pub fn Sequence.is_off_course(self) -> Bool { not @off_course.is_empty() }
 
 // The faces that a search may use.
 pub type Scope = on_course | anywhere
@@ -66,20 +70,27 @@ pub fn sequences(faces: [Face], stock: Stock, shot: Shot) -> List<Sequence> {
   }
 
   claim every sequence in result {
-    sequence.is_off_course == not is_on_course(faces, shot, sequence.ids)
+    sequence.is_off_course() == not is_on_course(faces, shot, sequence.ids)
   }
 
-  // Unless she's warned, the brows never swing over 2.0 mm further than the two ends call for, and
-  // nor do the lips of a puppet that isn't talking.
   claim every sequence in result {
-    (start, end) = (faces[shot.start].pose, faces[shot.end].pose)
-    sequence.is_off_course or every a in sequence.ids {
-      every b in sequence.ids {
-        (one, other) = (faces[a].pose, faces[b].pose)
-        one.brow_lift - other.brow_lift <= (start.brow_lift - end.brow_lift).abs() + 20
-          and if shot.mouths.is_empty() {
-            one.lip_width - other.lip_width <= (start.lip_width - end.lip_width).abs() + 20
-          }
+    sequence.off_course
+      == stretches(shot).filter(stretch => not keeps_course(faces, shot, stretch, sequence.ids))
+  }
+
+  // Unless she's warned of a stretch, its brows never swing over 2.0 mm further than its two faces
+  // call for, and nor do its lips if the puppet isn't talking.
+  claim every sequence in result {
+    every stretch in stretches(shot) {
+      (start, end) = (faces[stretch.start].pose, faces[stretch.end].pose)
+      sequence.off_course.has(stretch) or every a in stretch.from..=stretch.to {
+        every b in stretch.from..=stretch.to {
+          (one, other) = (faces[sequence.ids[a]].pose, faces[sequence.ids[b]].pose)
+          one.brow_lift - other.brow_lift <= (start.brow_lift - end.brow_lift).abs() + 20
+            and if every frame, _ in shot.mouths { frame <= stretch.from or frame >= stretch.to } {
+              one.lip_width - other.lip_width <= (start.lip_width - end.lip_width).abs() + 20
+            }
+        }
       }
     }
   }
@@ -128,7 +139,7 @@ pub fn sequences(faces: [Face], stock: Stock, shot: Shot) -> List<Sequence> {
     if not is_whole(shot, ids.size) { break }
     if found.any(sequence => sequence.ids == ids) { continue }
     prove keeps_rules(faces, stock, shot, ids)
-    found.push(Sequence { style, ids, is_off_course: scope == :anywhere })
+    found.push(Sequence { style, ids, off_course: course.left_in(faces, shot, ids) })
   }
 
   found
@@ -260,7 +271,7 @@ pub fn furthest(
   }
 
   faces = swaps.faces
-  aims = guide.aims(shot, faces[shot.start].pose, faces[shot.end].pose, style)
+  aims = guide.aims(faces, shot, style)
   var best = Route { nodes: [], cost: 0 }
   choices = palettes(faces, stock, shot)
   for at, paints in choices {
@@ -352,19 +363,19 @@ fn open_faces(
   }
 
   usable = List.filled_by(faces.size, id => {
-    palette.has(paints, faces[id].batch)
-      and not stock.is_out(id)
-      and (scope == :anywhere or course.includes(faces, shot, id))
+    palette.has(paints, faces[id].batch) and not stock.is_out(id)
   })
 
   List.filled_by(shot.frames, frame => {
     (mouth, pinned) = (shot.mouth_on(frame), shot.pin_on(frame))
+    around = stretches(shot).filter(stretch => scope == :on_course and stretch.surrounds(frame))
     List.filled_by(faces.size, id => {
       usable[id]
         and (frame != 0 or id == shot.start)
         and (frame != shot.frames - 1 or id == shot.end)
         and (pinned is none or pinned == id)
         and (mouth is none or faces[id].pose.mouth() == mouth)
+        and around.all(stretch => course.includes(faces, shot, stretch, id))
     })
   })
 }

@@ -1,4 +1,4 @@
-import ./puzzles { Puzzle, every_sequence, face_with, notches, openings, stays_on_course }
+import ./puzzles { Puzzle, every_sequence, face_with, notches, openings, span_is_on_course, spans, stays_on_course }
 
 fn ids_found(faces: [Face], stock: Stock, shot: Shot) -> List<List<Int>> {
   sequences(faces, stock, shot).map(sequence => sequence.ids)
@@ -25,7 +25,9 @@ test "if trying them all finds a sequence on course, the search gives no other k
 test "a sequence is marked just when it's off course" (puzzle: Puzzle) {
   (faces, shot) = (puzzle.faces(), each(puzzle.shots()))
   for sequence in sequences(faces, puzzle.stock(), shot) {
-    expect sequence.is_off_course == not stays_on_course(faces, shot, sequence.ids)
+    expect sequence.is_off_course() == not stays_on_course(faces, shot, sequence.ids)
+    expect sequence.off_course.map(stretch => (Int(stretch.from), Int(stretch.to)))
+      == spans(shot).filter(span => not span_is_on_course(faces, shot, sequence.ids, span))
   }
 }
 

@@ -3,8 +3,7 @@ import ./face { step, travel }
 import ./guide { Style }
 import ./library
 import ./search { Sequence }
-
-pub const off_course_mark = "Goes out of its way"
+import ./shot { Shot }
 
 // One part leads if it's ahead of the other by this share of the shot.
 const clear_lead = 0.08
@@ -54,4 +53,13 @@ fn midpoint(moves: [Int]) -> F64? {
 // A letter for the style that was aimed for, which tells the sequences apart, and the real style.
 pub fn title(sequence: Sequence) -> Text {
   "{["A", "B", "C"][Int(sequence.style)]} · {style_of(sequence.ids).label}"
+}
+
+// The warning on a sequence that's off course. In a shot with pins, it says where.
+pub fn off_course_mark(sequence: Sequence, shot: Shot) -> Text? {
+  spans = sequence.off_course.map(stretch => "{stretch.from + 1} to {stretch.to + 1}")
+  last = try spans.last()
+  if shot.pins.is_empty() { return "Goes out of its way" }
+  earlier = if spans.size > 1 { "{spans[..spans.size - 1].join(", ")} and " } else { "" }
+  "Goes out of its way in frames {earlier}{last}"
 }

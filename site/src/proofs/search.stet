@@ -171,7 +171,7 @@ pub proof fn loosening_leaves_the_first_sequence(
 ) {
   require shot.is_in(faces)
   require shot.step_limit <= looser
-  claim if sequences(faces, stock, shot).first() is some(first) and not first.is_off_course {
+  claim if sequences(faces, stock, shot).first() is some(first) and not first.is_off_course() {
     sequences(faces, stock, shot.with_step_limit(looser)).first()?.ids == first.ids
   }
 
@@ -199,9 +199,9 @@ pub proof fn the_offered_limit_is_the_lowest_unmarked(
 
   spec found = sequences(faces, stock, shot.with_step_limit(notch))
   claim if limit_for_course(faces, stock, shot) is some(offered) and offered <= notch {
-    not found.is_empty() and every sequence in found { not sequence.is_off_course }
+    not found.is_empty() and every sequence in found { not sequence.is_off_course() }
   } else {
-    every sequence in found { sequence.is_off_course }
+    every sequence in found { sequence.is_off_course() }
   }
 }
 
@@ -211,7 +211,7 @@ pub proof fn no_grin_goes_unmarked(faces: [Face], stock: Stock, shot: Shot, low:
   require shot.is_in(faces)
   require bounds_the_request(low, high, faces, shot)
   claim every sequence in sequences(faces, stock, shot) {
-    sequence.is_off_course
+    sequence.is_off_course()
       or every id in sequence.ids { has_mouth_within(10, low, high, faces[id].pose) }
   }
 }
