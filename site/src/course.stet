@@ -11,7 +11,8 @@ const leeway = 10
 // The stretches in which a sequence goes out of its way.
 pub fn left_in(faces: [Face], shot: Shot, ids: [Int]) -> List<Stretch> {
   require shot.is_in(faces) and ids.size == shot.frames
-  claim result == stretches(shot).filter(stretch => not rules.keeps_course(faces, shot, stretch, ids))
+  claim result
+    == stretches(shot).filter(stretch => not rules.keeps_course(faces, shot, stretch, ids))
 
   stretches(shot).filter(stretch => {
     ids[stretch.from..=stretch.to].any(id => not includes(faces, shot, stretch, id))
@@ -26,7 +27,14 @@ pub fn includes(faces: [Face], shot: Shot, stretch: Stretch, id: Int) -> Bool {
     and is_between(pose.brow_lift, start.brow_lift, end.brow_lift)
     and is_between(pose.brow_tilt, start.brow_tilt, end.brow_tilt)
     and is_in_span(pose.jaw, start.jaw, end.jaw, shot, stretch, mouth => clearest(mouth).0)
-    and is_in_span(pose.lip_width, start.lip_width, end.lip_width, shot, stretch, mouth => clearest(mouth).1)
+    and is_in_span(
+      pose.lip_width,
+      start.lip_width,
+      end.lip_width,
+      shot,
+      stretch,
+      mouth => clearest(mouth).1,
+    )
 }
 
 fn is_between(value: Int, start: Int, end: Int) -> Bool {
@@ -34,7 +42,14 @@ fn is_between(value: Int, start: Int, end: Int) -> Bool {
 }
 
 // Each mouth between the stretch's two faces widens their span as far as its own value.
-fn is_in_span(value: Int, start: Int, end: Int, shot: Shot, stretch: Stretch, value_of: fn(Mouth) -> Int) -> Bool {
+fn is_in_span(
+  value: Int,
+  start: Int,
+  end: Int,
+  shot: Shot,
+  stretch: Stretch,
+  value_of: fn(Mouth) -> Int,
+) -> Bool {
   is_between(value, start, end) or shot.mouths.any((frame, mouth) => {
     stretch.surrounds(frame) and is_between(value, start, value_of(mouth))
   })

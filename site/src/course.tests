@@ -51,7 +51,8 @@ test "whatever mouths are required, just the faces that they call for are on cou
   for face in library.faces {
     var ids = List.filled(frames, Int(shot.end))
     (ids[0], ids[1]) = (shot.start, face.id)
-    expect includes(library.faces, shot, stretches(shot)[0], face.id) == stays_on_course(library.faces, shot, ids)
+    expect includes(library.faces, shot, stretches(shot)[0], face.id)
+      == stays_on_course(library.faces, shot, ids)
   }
 }
 

@@ -43,7 +43,8 @@ fn poses(faces: [Face], shot: Shot, brow_lead: F64) -> List<Pose> {
 
   parts = stretches(shot)
   List.filled_by(shot.frames, frame => {
-    stretch = parts.first_where(it => it.from <= frame <= it.to) else panic("every frame has a stretch")
+    stretch =
+      parts.first_where(it => it.from <= frame <= it.to) else panic("every frame has a stretch")
     pose_on(frame, faces, shot, stretch, brow_lead)
   })
 }
@@ -82,7 +83,13 @@ fn blend(from: Int, to: Int, progress: F64, lead: F64) -> Int {
 // A frame on which the mouth is settled.
 data MouthKey { frame: Int, jaw: Int, lip_width: Int }
 
-fn keys_around(frame: Int, shot: Shot, stretch: Stretch, start: Pose, end: Pose) -> (MouthKey, MouthKey) {
+fn keys_around(
+  frame: Int,
+  shot: Shot,
+  stretch: Stretch,
+  start: Pose,
+  end: Pose,
+) -> (MouthKey, MouthKey) {
   var before = MouthKey { frame: stretch.from, jaw: start.jaw, lip_width: start.lip_width }
   for inner in stretch.from + 1..stretch.to {
     (jaw, lip_width) = clearest(shot.mouth_on(inner) else continue)

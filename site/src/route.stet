@@ -18,6 +18,8 @@ pub data Stage {
   tolls: List<Toll?>,
   // The ideal length for the link into this stage. A link costs the square of its difference.
   stride: Length,
+  // No link into this stage may be longer.
+  longest: Length = longest_link,
 }
 
 pub data Route { nodes: List<Int>, cost: Int }
@@ -34,6 +36,11 @@ pub spec fn is_linked(links: [List<Link>], from: Int, to: Int) -> Bool {
   0 <= to < links.size and any link in links[to] { link.from == from }
 }
 
+pub spec fn leads_into(stage: Stage, links: [List<Link>], from: Int, to: Int) -> Bool {
+  0 <= to < links.size
+    and any link in links[to] { link.from == from and link.length <= stage.longest }
+}
+
 // Whether the links and the stages are all about the same nodes.
 pub spec fn is_map(links: [List<Link>], stages: [Stage]) -> Bool {
   stages.size <= most_stages
@@ -47,7 +54,7 @@ pub spec fn is_map(links: [List<Link>], stages: [Stage]) -> Bool {
 pub spec fn is_route(links: [List<Link>], stages: [Stage], route: [Int]) -> Bool {
   route.size <= stages.size
     and (every at, node in route { is_open(stages[at], node) })
-    and (every at in 1..route.size { is_linked(links, route[at - 1], route[at]) })
+    and (every at in 1..route.size { leads_into(stages[at], links, route[at - 1], route[at]) })
 }
 
 // The cheapest of the routes that get furthest.
@@ -153,23 +160,31 @@ fn advance(before: [Arrival?], links: [List<Link>], stage: Stage) -> List<Arriva
   }
 
   List.filled_by(links.size, node => {
-    arrive(before, links[node], stage.stride, try stage.tolls[node])
+    arrive(before, links[node], stage.stride, stage.longest, try stage.tolls[node])
   })
 }
 
-fn arrive(before: [Arrival?], ways_in: [Link], stride: Length, toll: Toll) -> Arrival? {
+fn arrive(
+  before: [Arrival?],
+  ways_in: [Link],
+  stride: Length,
+  longest: Length,
+  toll: Toll,
+) -> Arrival? {
   proved require every link in ways_in { 0 <= link.from < before.size }
   proved require costs_within(before, most_stages * dearest_stage)
   claim never panics
   claim if result is some(way) { adds_one_stage(before, way) }
   claim if result is some(way) {
-    is_reached(before, way.from) and any link in ways_in { link.from == way.from }
+    is_reached(before, way.from)
+      and any link in ways_in { link.from == way.from and link.length <= longest }
   } else {
-    every link in ways_in { not is_reached(before, link.from) }
+    every link in ways_in { link.length > longest or not is_reached(before, link.from) }
   }
 
   var best: Arrival? = none
   for link in ways_in {
+    if link.length > longest { continue }
     earlier = before[link.from] else continue
     cost = earlier.cost + (link.length - stride) * (link.length - stride) + toll
     if best is some(cheapest) and cheapest.cost <= cost { continue }

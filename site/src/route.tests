@@ -4,7 +4,7 @@ type Small = Int where 0 <= it <= 9
 
 // A length for each pair of nodes that's linked.
 data Roads { lengths: [[Small?; node_count]; node_count] }
-data Stop { tolls: [Small?; node_count], stride: Small }
+data Stop { tolls: [Small?; node_count], stride: Small, longest: Small? }
 
 fn Roads.links(self) -> List<List<Link>> {
   @lengths.map(row => {
@@ -23,7 +23,9 @@ fn cost_of(roads: Roads, stops: [Stop], route: [Int]) -> Int? {
   for at, node in route {
     total += try stops[at].tolls[node]
     if at > 0 {
-      total += ((try roads.lengths[node][route[at - 1]]) - stops[at].stride).pow(2)
+      length = try roads.lengths[node][route[at - 1]]
+      if stops[at].longest is some(longest) and length > longest { return none }
+      total += (length - stops[at].stride).pow(2)
     }
   }
 
@@ -45,7 +47,11 @@ test "the best route is as long and as cheap as any that trying them all finds" 
   }
 
   stages = stops.map(stop => {
-    Stage { tolls: stop.tolls.map(toll => toll.map(n => Toll(n))), stride: stop.stride }
+    Stage {
+      tolls: stop.tolls.map(toll => toll.map(n => Toll(n))),
+      stride: stop.stride,
+      longest: stop.longest else 9,
+    }
   })
 
   found = best_route(roads.links(), stages)

@@ -64,9 +64,34 @@ pub spec fn steps_within(faces: [Face], ids: [Int], limit: Int) -> Bool {
   }
 }
 
+pub spec fn stretch_within(faces: [Face], stretch: Stretch, ids: [Int], limit: Int) -> Bool {
+  every frame in 1..ids.size {
+    if stretch.from < frame <= stretch.to {
+      step(faces[ids[frame - 1]].pose, faces[ids[frame]].pose) <= limit
+    }
+  }
+}
+
+// Whether two sequences have the same faces on all but one stretch's in-betweens.
+pub spec fn differ_only_in(stretch: Stretch, ids: [Int], others: [Int]) -> Bool {
+  ids.size == others.size
+    and every frame, id in ids { stretch.from < frame < stretch.to or others[frame] == id }
+}
+
+// In a shot with pins, a stretch from a face to itself holds it, unless a mouth is required.
+pub spec fn must_hold(stretch: Stretch, shot: Shot) -> Bool {
+  shot.pins.size > 0
+    and stretch.start == stretch.end
+    and every frame, _ in shot.mouths { frame <= stretch.from or frame >= stretch.to }
+}
+
 // Whether every stretch is on its own course.
 pub spec fn is_on_course(faces: [Face], shot: Shot, ids: [Int]) -> Bool {
   every stretch in stretches(shot) { keeps_course(faces, shot, stretch, ids) }
+}
+
+pub spec fn off_course_count(faces: [Face], shot: Shot, ids: [Int]) -> Int {
+  stretches(shot).count(stretch => not keeps_course(faces, shot, stretch, ids))
 }
 
 pub spec fn keeps_course(faces: [Face], shot: Shot, stretch: Stretch, ids: [Int]) -> Bool {
@@ -96,8 +121,16 @@ spec fn is_on_the_way(value: Int, start: Int, end: Int) -> Bool {
   start - 10 <= value <= end + 10 or end - 10 <= value <= start + 10
 }
 
-// The same, for a span that also takes in each mouth that's required between the stretch's two faces.
-spec fn is_in_span(value: Int, part: MouthPart, start: Int, end: Int, shot: Shot, stretch: Stretch) -> Bool {
+// The same, for a span that also takes in each mouth that's required between the stretch's two
+// faces.
+spec fn is_in_span(
+  value: Int,
+  part: MouthPart,
+  start: Int,
+  end: Int,
+  shot: Shot,
+  stretch: Stretch,
+) -> Bool {
   (value >= min(start, end) - 10 or any frame, mouth in shot.mouths {
     stretch.from < frame < stretch.to and value >= called_for(mouth, part) - 10
   })

@@ -4,10 +4,14 @@ import ./course
 import ./face { Batch, Face, Pose, step }
 import ./guide { Aim, Style }
 import ./palette { Palette }
+import ./plan { Leg }
 import ./reach
 import ./route { Route, Stage }
-import ./rules { can_stay_on_course, is_on_course, keeps_course, keeps_rules, keeps_rules_so_far, steps_within }
-import ./shot { Shot, StepLimit, limit_notch, loosest_limit, tightest_limit }
+import ./rules {
+  can_stay_on_course, is_on_course, keeps_course, keeps_rules, keeps_rules_so_far, off_course_count,
+  steps_within, stretch_within,
+}
+import ./shot { Shot, StepLimit, limit_notch, loosest_limit }
 import ./stock { Stock }
 import ./stretch { Stretch, stretches }
 import ./swaps { Swaps }
@@ -29,9 +33,6 @@ pub data Sequence {
 }
 
 pub fn Sequence.is_off_course(self) -> Bool { not @off_course.is_empty() }
-
-// The faces that a search may use.
-pub type Scope = on_course | anywhere
 
 // Up to one sequence in each style, with no two alike.
 pub fn sequences(faces: [Face], stock: Stock, shot: Shot) -> List<Sequence> {
@@ -95,51 +96,49 @@ pub fn sequences(faces: [Face], stock: Stock, shot: Shot) -> List<Sequence> {
     }
   }
 
-  // If a sequence on course keeps its steps within a notch of the slider, so does the first one,
-  // and the others are at most a notch over. Where none is on course, any sequence counts.
+  claim every sequence in result { holds_where_it_must(shot, sequence.ids) }
+
+  // No sequence has fewer stretches off course.
+  claim every ids: List<Int> {
+    if keeps_rules(faces, stock, shot, ids) {
+      every sequence in result {
+        off_course_count(faces, shot, sequence.ids) <= off_course_count(faces, shot, ids)
+      }
+    }
+  }
+
+  // If a sequence with as few off course keeps its steps within a notch of the slider, so does the
+  // first one, and the others are at most a notch over.
   claim every ids: List<Int> {
     every limit: StepLimit {
-      if keeps_rules(faces, stock, shot, ids)
-          and (is_on_course(faces, shot, ids) or not can_stay_on_course(faces, stock, shot))
-          and steps_within(faces, ids, limit) {
-        every at, sequence in result {
+      every at, sequence in result {
+        if keeps_rules(faces, stock, shot, ids)
+            and off_course_count(faces, shot, ids) <= off_course_count(faces, shot, sequence.ids)
+            and steps_within(faces, ids, limit) {
           steps_within(faces, sequence.ids, if at == 0 { limit } else { limit + limit_notch })
         }
       }
     }
   }
 
-  // The first sequence on course depends on the notch that it needs, and not on the shot's limit.
-  claim every notch: StepLimit {
-    if is_lowest_on_course(notch, faces, stock, shot) {
-      result.first()?.ids == first_at(faces, stock, shot.with_step_limit(notch))
-    }
+  claim result.is_empty() or any legs: List<Leg> {
+    plan.is_best(legs, faces, stock, shot) and carry_out(legs, result, faces, stock, shot)
   }
 
   swaps = Swaps(faces, shot.step_limit)
+  along(plan.best(swaps, stock, shot) else return [], swaps, stock, shot)
+}
 
-  // Staying on course comes before small steps, but it never blocks a shot.
-  scope: Scope = if is_possible(swaps, stock, shot, :on_course) { :on_course } else { :anywhere }
-  needed = limit_needed(swaps, stock, shot, scope)
-  prove every notch: StepLimit {
-    if is_lowest_on_course(notch, faces, stock, shot) { scope == :on_course and needed == notch }
-  }
-
+fn along(legs: List<Leg>, swaps: Swaps, stock: Stock, shot: Shot) -> List<Sequence> {
   var found = List<Sequence>()
-  for turn, style in Style.all {
-    invariant found.is_empty() == (turn == 0)
-    invariant if turn > 0 and scope == :on_course {
-      found[0].ids == first_at(faces, stock, shot.with_step_limit(needed))
-    }
-
-    // At the tightest limit there's often only one way, so the later styles get a notch of room.
-    limit = if found.is_empty() { needed } else { min(needed + limit_notch, shot.step_limit) }
+  for style in Style.all {
+    // At the tightest limits there's often only one way, so the later styles get a notch of room.
+    room = if found.is_empty() { copy legs } else { plan.loosened(legs, shot.step_limit) }
+    limit = plan.largest(room)
     avoid = found.flat_map(sequence => sequence.ids)
-    ids = furthest(swaps.within(limit), stock, shot.with_step_limit(limit), scope, style, avoid)
-    if not is_whole(shot, ids.size) { break }
+    ids = furthest(swaps.within(limit), stock, shot.with_step_limit(limit), room, style, avoid)
     if found.any(sequence => sequence.ids == ids) { continue }
-    prove keeps_rules(faces, stock, shot, ids)
-    found.push(Sequence { style, ids, off_course: course.left_in(faces, shot, ids) })
+    found.push(Sequence { style, ids, off_course: course.left_in(swaps.faces, shot, ids) })
   }
 
   found
@@ -155,7 +154,7 @@ pub fn limit_for_course(faces: [Face], stock: Stock, shot: Shot) -> StepLimit? {
       == (result is some(lowest) and lowest <= notch)
   }
 
-  (swaps, loosest) = (Swaps(faces, loosest_limit), shot.with_step_limit(loosest_limit))
+  loosest = shot.with_step_limit(loosest_limit)
   prove every notch: StepLimit {
     every ids: List<Int> {
       tighter = shot.with_step_limit(notch)
@@ -167,81 +166,36 @@ pub fn limit_for_course(faces: [Face], stock: Stock, shot: Shot) -> StepLimit? {
     }
   }
 
-  if not is_possible(swaps, stock, loosest, :on_course) { return none }
-  limit_needed(swaps, stock, loosest, :on_course)
+  legs = try plan.best(Swaps(faces, loosest_limit), stock, loosest)
+  if plan.strays(legs) == 0 { plan.largest(legs) } else { none }
 }
 
-// The lowest notch at which the shot has a sequence in the scope, or its own limit if no lower one
-// will do. Left to itself, a route would use any room that it's given to cut a corner with one
-// large step.
-fn limit_needed(swaps: Swaps, stock: Stock, shot: Shot, scope: Scope) -> StepLimit {
+pub fn is_possible(swaps: Swaps, stock: Stock, shot: Shot) -> Bool {
   require shot.is_in(swaps.faces)
   require swaps.limit == shot.step_limit
-  claim result <= shot.step_limit
-  claim result == shot.step_limit or any ids: List<Int> {
-    keeps_rules(swaps.faces, stock, shot.with_step_limit(result), ids)
-      and is_within(scope, swaps.faces, shot, ids)
-  }
+  claim result == any ids: List<Int> { keeps_rules(swaps.faces, stock, shot, ids) }
 
-  claim every ids: List<Int> {
-    every limit: StepLimit {
-      if keeps_rules(swaps.faces, stock, shot, ids)
-          and is_within(scope, swaps.faces, shot, ids)
-          and steps_within(swaps.faces, ids, limit) {
-        result <= limit
-      }
-    }
-  }
-
-  lower_notches = (shot.step_limit - tightest_limit) / limit_notch
-  too_tight = lower_notches.partition_point(notch => {
-    limit = tightest_limit + notch * limit_notch
-    not is_possible(swaps.within(limit), stock, shot.with_step_limit(limit), scope)
-  })
-
-  needed = tightest_limit + too_tight * limit_notch
-  prove needed == shot.step_limit
-    or is_possible(swaps.within(needed), stock, shot.with_step_limit(needed), scope)
-  needed
-}
-
-pub fn is_possible(swaps: Swaps, stock: Stock, shot: Shot, scope: Scope = :anywhere) -> Bool {
-  require shot.is_in(swaps.faces)
-  require swaps.limit == shot.step_limit
-  claim result == any ids: List<Int> {
-    keeps_rules(swaps.faces, stock, shot, ids) and is_within(scope, swaps.faces, shot, ids)
-  }
-
-  is_whole(shot, frames_filled(swaps, stock, shot, scope))
-}
-
-fn is_whole(shot: Shot, frames: Int) -> Bool {
-  frames == shot.frames
-    and shot.mouths.all((frame, _) => frame < frames)
-    and shot.pins.all((frame, _) => frame < frames)
+  shot.mouths.all((frame, _) => frame < shot.frames)
+    and shot.pins.all((frame, _) => frame < shot.frames)
+    and frames_filled(swaps, stock, shot) == shot.frames
 }
 
 // How many of the shot's frames can be filled, from the first one on.
-pub fn frames_filled(swaps: Swaps, stock: Stock, shot: Shot, scope: Scope = :anywhere) -> Int {
+pub fn frames_filled(swaps: Swaps, stock: Stock, shot: Shot) -> Int {
   require shot.is_in(swaps.faces)
   require swaps.limit == shot.step_limit
   claim never panics
   claim any ids: List<Int> {
-    keeps_rules_so_far(swaps.faces, stock, shot, ids)
-      and is_within(scope, swaps.faces, shot, ids)
-      and ids.size == result
+    keeps_rules_so_far(swaps.faces, stock, shot, ids) and ids.size == result
   }
 
   claim every ids: List<Int> {
-    if keeps_rules_so_far(swaps.faces, stock, shot, ids)
-        and is_within(scope, swaps.faces, shot, ids) {
-      ids.size <= result
-    }
+    if keeps_rules_so_far(swaps.faces, stock, shot, ids) { ids.size <= result }
   }
 
   var most = 0
   for paints in palettes(swaps.faces, stock, shot) {
-    open = open_faces(swaps.faces, stock, shot, paints, scope)
+    open = open_faces(swaps.faces, stock, shot, paints)
     most = max(most, reach.measure(swaps, open, swaps.limit).frames)
     if most == shot.frames { break }
   }
@@ -249,12 +203,12 @@ pub fn frames_filled(swaps: Swaps, stock: Stock, shot: Shot, scope: Scope = :any
   most
 }
 
-// As many of the shot's frames as can be filled, from the first one on.
+// As many of the shot's frames as can be filled by following a plan, from the first one on.
 pub fn furthest(
   swaps: Swaps,
   stock: Stock,
   shot: Shot,
-  scope: Scope = :anywhere,
+  legs: [Leg] = [],
   style: Style = :together,
   avoid: [Int] = [],
 ) -> List<Int> {
@@ -262,10 +216,10 @@ pub fn furthest(
   require swaps.limit == shot.step_limit
   claim never panics
   claim keeps_rules_so_far(swaps.faces, stock, shot, result)
-  claim is_within(scope, swaps.faces, shot, result)
+  claim plan.follows(legs, swaps.faces, shot, result)
   claim every ids: List<Int> {
     if keeps_rules_so_far(swaps.faces, stock, shot, ids)
-        and is_within(scope, swaps.faces, shot, ids) {
+        and plan.follows(legs, swaps.faces, shot, ids) {
       ids.size <= result.size
     }
   }
@@ -277,17 +231,17 @@ pub fn furthest(
   for at, paints in choices {
     invariant every done in choices[..at] {
       every ids: List<Int> {
-        if is_opening(swaps, stock, shot, done, ids) and is_within(scope, faces, shot, ids) {
+        if is_opening(swaps, stock, shot, done, ids) and plan.follows(legs, faces, shot, ids) {
           ids.size <= best.nodes.size
         }
       }
     }
 
-    frames = stages(faces, stock, shot, paints, aims, scope, avoid)
+    frames = stages(faces, stock, shot, paints, aims, legs, avoid)
     found = route.best_route(swaps.links, frames)
     prove every ids: List<Int> {
       route.is_route(swaps.links, frames, ids)
-        == (is_opening(swaps, stock, shot, paints, ids) and is_within(scope, faces, shot, ids))
+        == (is_opening(swaps, stock, shot, paints, ids) and plan.follows(legs, faces, shot, ids))
     }
 
     proof openings_keep_rules(swaps, stock, shot, paints, found.nodes)
@@ -324,42 +278,38 @@ pub fn stages(
   shot: Shot,
   paints: Palette,
   aims: [Aim],
-  scope: Scope = :anywhere,
+  legs: [Leg] = [],
   avoid: [Int] = [],
 ) -> List<Stage> {
   require shot.is_in(faces)
   require aims.size == shot.frames
   claim never panics
-  claim describes(result, faces, stock, shot, paints, scope)
+  claim describes(result, faces, stock, shot, paints, legs)
 
-  open = open_faces(faces, stock, shot, paints, scope)
-  List.filled_by(shot.frames, frame => Stage {
-    stride: aims[frame].stride,
-    tolls: List.filled_by(faces.size, id => {
-      if not open[frame][id] { return none }
-      distance = step(faces[id].pose, aims[frame].pose)
-      straying = distance * distance / evenness_weight
-      if avoid.has(id) { straying + repeat_toll } else { straying }
-    }),
+  open = open_faces(faces, stock, shot, paints)
+  List.filled_by(shot.frames, frame => {
+    here = legs.filter(leg => leg.covers(frame))
+    Stage {
+      stride: aims[frame].stride,
+      longest: here.map(leg => leg.limit).min() else shot.step_limit,
+      tolls: List.filled_by(faces.size, id => {
+        if not open[frame][id] { return none }
+        if not here.all(leg => plan.allows(leg.scope, faces, shot, leg.stretch, id)) { return none }
+        distance = step(faces[id].pose, aims[frame].pose)
+        straying = distance * distance / evenness_weight
+        if avoid.has(id) { straying + repeat_toll } else { straying }
+      }),
+    }
   })
 }
 
-// For each frame, whether each face fits it and is within the scope.
-fn open_faces(
-  faces: [Face],
-  stock: Stock,
-  shot: Shot,
-  paints: Palette,
-  scope: Scope,
-) -> List<List<Bool>> {
+// For each frame, whether each face may go on it, whatever is on the frames beside it.
+pub fn open_faces(faces: [Face], stock: Stock, shot: Shot, paints: Palette) -> List<List<Bool>> {
   require shot.is_in(faces)
   claim never panics
   claim result.size == shot.frames and reach.is_grid(faces, result)
   claim every frame, row in result {
-    every id, is_open in row {
-      is_open
-        == (is_within(scope, faces, shot, [id]) and fits(faces, stock, shot, paints, frame, id))
-    }
+    every id, is_open in row { is_open == fits(faces, stock, shot, paints, frame, id) }
   }
 
   usable = List.filled_by(faces.size, id => {
@@ -368,14 +318,12 @@ fn open_faces(
 
   List.filled_by(shot.frames, frame => {
     (mouth, pinned) = (shot.mouth_on(frame), shot.pin_on(frame))
-    around = stretches(shot).filter(stretch => scope == :on_course and stretch.surrounds(frame))
     List.filled_by(faces.size, id => {
       usable[id]
         and (frame != 0 or id == shot.start)
         and (frame != shot.frames - 1 or id == shot.end)
         and (pinned is none or pinned == id)
         and (mouth is none or faces[id].pose.mouth() == mouth)
-        and around.all(stretch => course.includes(faces, shot, stretch, id))
     })
   })
 }

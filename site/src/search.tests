@@ -1,4 +1,6 @@
-import ./puzzles { Puzzle, every_sequence, face_with, notches, openings, span_is_on_course, spans, stays_on_course }
+import ./puzzles {
+  Puzzle, every_sequence, face_with, notches, openings, span_is_on_course, spans, stays_on_course,
+}
 
 fn ids_found(faces: [Face], stock: Stock, shot: Shot) -> List<List<Int>> {
   sequences(faces, stock, shot).map(sequence => sequence.ids)

@@ -40,10 +40,12 @@ spec fn follows(
 ) -> Bool {
   every node, arrival in arrivals {
     if arrival is some(way) {
-      is_open(stage, node) and is_reached(before, way.from) and is_linked(links, way.from, node)
+      is_open(stage, node)
+        and is_reached(before, way.from)
+        and leads_into(stage, links, way.from, node)
     } else {
       not is_open(stage, node) or every from in 0..before.size {
-        not (is_reached(before, from) and is_linked(links, from, node))
+        not (is_reached(before, from) and leads_into(stage, links, from, node))
       }
     }
   }

@@ -2,10 +2,6 @@
 // keep the rules, and what follows for the mark on a sequence and for a change of limit.
 part of search
 
-pub spec fn is_within(scope: Scope, faces: [Face], shot: Shot, ids: [Int]) -> Bool {
-  scope == :anywhere or is_on_course(faces, shot, ids)
-}
-
 // Whether a face may go on a frame, whatever is on the frames beside it.
 pub spec fn fits(
   faces: [Face],
@@ -24,20 +20,29 @@ pub spec fn fits(
     and not stock.is_out(id)
 }
 
-// Whether the stages are open to just the faces that are within the scope and fit each frame.
+// Whether the stages are open to just the faces that fit each frame and that the plan allows, and
+// have the plan's limits.
 pub spec fn describes(
   frames: [Stage],
   faces: [Face],
   stock: Stock,
   shot: Shot,
   paints: Palette,
-  scope: Scope,
+  legs: [Leg],
 ) -> Bool {
   frames.size == shot.frames and every frame, stage in frames {
-    stage.tolls.size == faces.size and every id in 0..faces.size {
-      route.is_open(stage, id)
-        == (is_within(scope, faces, shot, [id]) and fits(faces, stock, shot, paints, frame, id))
-    }
+    stage.tolls.size == faces.size
+      and (every id in 0..faces.size {
+        route.is_open(stage, id)
+          == (fits(faces, stock, shot, paints, frame, id) and every leg in legs {
+            if leg.covers(frame) { plan.is_allowed(leg.scope, faces, shot, leg.stretch, id) }
+          })
+      })
+      and (every leg in legs {
+        if leg.covers(frame) { stage.longest <= leg.limit }
+      })
+      and (stage.longest == shot.step_limit
+        or any leg in legs { leg.covers(frame) and stage.longest == leg.limit })
   }
 }
 
@@ -136,31 +141,36 @@ pub proof fn some_palette_serves_with(
   prove fits(swaps.faces, stock, shot, used, ids.size, next)
 }
 
-// Whether this is the lowest notch, within the shot's limit, at which a sequence is on course.
-pub spec fn is_lowest_on_course(notch: StepLimit, faces: [Face], stock: Stock, shot: Shot) -> Bool {
-  notch <= shot.step_limit
-    and can_stay_on_course(faces, stock, shot.with_step_limit(notch))
-    and every lower: StepLimit {
-      if lower < notch {
-        not can_stay_on_course(faces, stock, shot.with_step_limit(lower))
+pub spec fn holds_where_it_must(shot: Shot, ids: [Int]) -> Bool {
+  every stretch in stretches(shot) {
+    every frame, id in ids {
+      if rules.must_hold(stretch, shot) and stretch.from <= frame <= stretch.to {
+        id == stretch.start
       }
+    }
+  }
+}
+
+// Whether the first sequence follows a plan, and the others follow it with a notch more.
+pub spec fn carry_out(
+  legs: [Leg],
+  found: [Sequence],
+  faces: [Face],
+  stock: Stock,
+  shot: Shot,
+) -> Bool {
+  found.size > 0
+    and found[0].ids == first_at(faces, stock, shot.with_step_limit(plan.largest(legs)), legs)
+    and plan.follows(legs, faces, shot, found[0].ids)
+    and every sequence in found {
+      keeps_rules(faces, stock, shot, sequence.ids)
+        and plan.follows(plan.loosened(legs, shot.step_limit), faces, shot, sequence.ids)
     }
 }
 
-// The first sequence on course, if it were searched for at just the shot's own limit.
-pub spec fn first_at(faces: [Face], stock: Stock, shot: Shot) -> List<Int> {
-  furthest(Swaps(faces, shot.step_limit), stock, shot, :on_course, :together, [])
-}
-
-proof fn some_notch_is_lowest(faces: [Face], stock: Stock, shot: Shot, limit: StepLimit) {
-  require limit <= shot.step_limit
-  require can_stay_on_course(faces, stock, shot.with_step_limit(limit))
-  claim any notch: StepLimit { is_lowest_on_course(notch, faces, stock, shot) }
-
-  if limit > tightest_limit
-      and can_stay_on_course(faces, stock, shot.with_step_limit(limit - limit_notch)) {
-    some_notch_is_lowest(faces, stock, shot, limit - limit_notch)
-  }
+// The first sequence by a plan, if it were searched for at just the shot's own limit.
+pub spec fn first_at(faces: [Face], stock: Stock, shot: Shot, legs: [Leg]) -> List<Int> {
+  furthest(Swaps(faces, shot.step_limit), stock, shot, legs, :together, [])
 }
 
 pub proof fn loosening_leaves_the_first_sequence(
@@ -173,17 +183,6 @@ pub proof fn loosening_leaves_the_first_sequence(
   require shot.step_limit <= looser
   claim if sequences(faces, stock, shot).first() is some(first) and not first.is_off_course() {
     sequences(faces, stock, shot.with_step_limit(looser)).first()?.ids == first.ids
-  }
-
-  if can_stay_on_course(faces, stock, shot) {
-    some_notch_is_lowest(faces, stock, shot, shot.step_limit)
-
-    // Both searches settle on the same notch, and so on the same first sequence.
-    prove every notch: StepLimit {
-      if is_lowest_on_course(notch, faces, stock, shot) {
-        is_lowest_on_course(notch, faces, stock, shot.with_step_limit(looser))
-      }
-    }
   }
 }
 
