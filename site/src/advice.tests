@@ -108,6 +108,55 @@ test "advice says so when the shot has a second problem" {
     == Advice { changes: [:end_on(7)], is_enough: false }
 }
 
+fn pinned(shot: Shot, take pins: List<(Frame, FaceId)>) -> Shot {
+  Shot { ..shot, pins: Map.of_pairs(pins) }
+}
+
+test "a pin that's too early can be given larger steps, moved or unpinned" {
+  expect advice_for(pinned(climb, [(1, 4)]))
+    == enough([:retime(5, 40), :move_pin(1, 2, 4), :unpin(1)])
+}
+
+test "a pin can be moved up to three frames either way, and no further" {
+  (faces, from) = (List.filled_by(4, id => face_with(id, id * 20)), each(0, 1, 2, 4, 5, 6, 7))
+  shot = pinned(Shot { start: 0, end: 0, frames: 7, step_limit: 20 }, [(from, 3)])
+  moves = advice_for(shot, faces: faces).changes.filter(change => change is :move_pin(_, _, _))
+  expect moves == if from < 7 { [Change.move_pin(from, 3, 3)] } else { [] }
+}
+
+test "a pin and a mouth that share a frame can each move off it, later on a tie, but not past another" {
+  var shot = pinned(Shot { start: 1, end: 1, frames: 7, step_limit: 20 }, [(3, 1)])
+  shot.set_mouth(3, :mm)
+  expect advice_for(shot)
+    == enough([:move_mouth(3, 4, :mm), :move_pin(3, 4, 1), :drop_mouth(3, :mm), :unpin(3)])
+  if each(true, false) { shot.set_pin(4, 1) } else { shot.set_mouth(4, :ff) }
+  expect advice_for(shot)
+    == enough([:move_mouth(3, 2, :mm), :move_pin(3, 2, 1), :drop_mouth(3, :mm), :unpin(3)])
+}
+
+test "a pin's lookalike has to match the other pins, and so does an end's" {
+  faces = [
+    face_with(0, 30), face_with(1, 40), face_with(2, 41, :rose), face_with(3, 43),
+    face_with(4, 35, :honey),
+  ]
+  var stock = Stock {}
+  stock.move([1], :kitchen)
+  stock.mark(:rose, :honey, true)
+  shot = Shot { start: 0, end: 0, frames: 5, step_limit: 20 }
+  expect advice_for(pinned(shot, [(1, 1)]), stock, faces) == enough([:repin(1, 2), :unpin(1)])
+  expect advice_for(pinned(shot, [(1, 1), (3, 4)]), stock, faces)
+    == enough([:repin(1, 3), :unpin(1)])
+  expect advice_for(pinned(Shot { ..shot, end: 1 }, [(3, 4)]), stock, faces) == enough([:end_on(3)])
+}
+
+test "if no one change is enough, unpinning is still offered" {
+  var stock = Stock {}
+  stock.move([4], :kitchen)
+  shot =
+    pinned(Shot { ..climb, frames: 7, mouths: Map.of_pairs([(1, Mouth.ff)]) }, [(2, 4), (3, 4)])
+  expect advice_for(shot, stock) == Advice { changes: [:unpin(2)], is_enough: false }
+}
+
 test "a change gives a sequence just when the advice says that it's enough" (puzzle: Puzzle) {
   (faces, stock, shot) = (puzzle.faces(), puzzle.stock(), each(puzzle.shots()))
   advice = advise(faces, stock, shot, blockage.find(faces, stock, shot) else return)
@@ -116,10 +165,23 @@ test "a change gives a sequence just when the advice says that it's enough" (puz
   }
 }
 
+// Where a mouth or a pin may move to, with the nearest first, and the later of two as near.
+fn targets(from: Frame, shot: Shot) -> List<Frame> {
+  var found = List<Frame>()
+  for to in reverse 1..shot.frames - 1 {
+    in_the_way = (shot.mouths.keys() + shot.pins.keys()).filter(
+      frame => min(from, to) <= frame <= max(from, to)
+    )
+    if 1 <= (to - from).abs() <= 3 and in_the_way.all(frame => frame == from) { found.push(to) }
+  }
+
+  found.sorted_by(to => (to - from).abs())
+}
+
 test "the advice has the smallest of each kind of change that trying them in turn finds" (
   puzzle: Puzzle,
 ) {
-  (faces, stock, shot) = (puzzle.faces(), puzzle.stock(), puzzle.shots()[0])
+  (faces, stock, shot) = (puzzle.faces(), puzzle.stock(), each(puzzle.shots()))
   blocked = blockage.find(faces, stock, shot) else return
   var lengths = List<Change>(), limits = List<Change>(), moves = List<Change>()
   for frames in shot.frames + 1..=36 { lengths.push(:retime(frames, shot.step_limit)) }
@@ -127,19 +189,24 @@ test "the advice has the smallest of each kind of change that trying them in tur
     if notch > shot.step_limit { limits.push(:retime(shot.frames, notch)) }
   }
 
+  var pin_moves = List<Change>(), unpinning = List<Change>()
   if shot.mouths.keys().filter(frame => frame <= blocked.frame(shot)).max() is some(from) {
-    for to in reverse 1..shot.frames - 1 {
-      in_the_way = shot.mouths.keys().filter(frame => min(from, to) <= frame <= max(from, to))
-      if 1 <= (to - from).abs() <= 3 and in_the_way == [from] {
-        moves.push(:move_mouth(from, to, shot.mouths[from]))
-      }
-    }
-
-    moves.sort_by(move => if move is :move_mouth(_, to, _) { (to - from).abs() } else { 0 })
+    moves = targets(from, shot).map(to => Change.move_mouth(from, to, shot.mouths[from]))
   }
 
-  offered = advise(faces, stock, shot, blocked).changes
-  for kind in [lengths, limits, moves] {
+  if shot.pins.keys().filter(frame => frame <= blocked.frame(shot)).max() is some(from) {
+    pin_moves = targets(from, shot).map(to => Change.move_pin(from, to, shot.pins[from]))
+    unpinning.push(:unpin(from))
+  }
+
+  advice = advise(faces, stock, shot, blocked)
+  offered = advice.changes
+  for kind in [lengths, limits, moves, pin_moves, unpinning] {
+    if kind == unpinning and not advice.is_enough {
+      expect unpinning.all(change => offered.has(change))
+      continue
+    }
+
     smallest = kind.first_where(change => {
       not search.sequences(faces, stock, change.applied_to(shot)).is_empty()
     })

@@ -81,6 +81,9 @@ pub fn label(change: Change, shot: Shot) -> Text {
     :drop_mouth(frame, mouth) => "Drop {mouth.label} from frame {frame + 1}"
     :start_on(id) => "Start on a lookalike, {name_of(id)}"
     :end_on(id) => "End on a lookalike, {name_of(id)}"
+    :move_pin(_, to, _) => "Move the pin to frame {to + 1}"
+    :repin(_, id) => "Pin a lookalike, {name_of(id)}"
+    :unpin(frame) => "Unpin frame {frame + 1}"
   }
 }
 

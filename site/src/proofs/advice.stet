@@ -60,26 +60,25 @@ pub spec fn offers_some_retiming(
   }
 }
 
-// Whatever short move of the blamed mouth would do, one that's no longer is offered.
+// Whatever short move of a mouth or a pin would do, it's offered, or else one that's shorter, or as
+// short and later.
 pub spec fn offers_shortest_move(
   changes: [Change],
+  wish: Wish,
+  from: Frame,
   faces: [Face],
   stock: Stock,
   shot: Shot,
-  blocked_frame: Int,
 ) -> Bool {
-  every from, mouth in shot.mouths {
-    every to: Frame {
-      move = Change.move_mouth(from, to, mouth)
-      if is_blamed(from, shot, blocked_frame)
-          and is_short_if_a_move(move, shot)
-          and spares_other_mouths(move, shot)
-          and has_sequence(faces, stock, move.applied_to(shot)) {
-        any change in changes {
-          change is :move_mouth(moved, offered, _)
-            and moved == from
-            and (offered - from).abs() <= (to - from).abs()
-        }
+  every to: Frame {
+    if is_short(from, to, shot)
+        and is_clear(from, to, shot)
+        and has_sequence(faces, stock, wish.moved(from, to).applied_to(shot)) {
+      any offered: Frame {
+        changes.has(wish.moved(from, offered))
+          and ((offered - from).abs() < (to - from).abs()
+            or offered == to
+            or (to < from and offered - from == from - to))
       }
     }
   }
@@ -94,21 +93,25 @@ pub spec fn offers_drop(
 ) -> Bool {
   every frame, mouth in shot.mouths {
     drop = Change.drop_mouth(frame, mouth)
-    if is_blamed(frame, shot, blocked_frame) and has_sequence(faces, stock, drop.applied_to(shot)) {
+    if is_blamed(frame, shot.mouths, blocked_frame)
+        and has_sequence(faces, stock, drop.applied_to(shot)) {
       changes.has(drop)
     }
   }
 }
 
-// Whether the mouth on this frame is the last one up to the blocked frame.
-pub spec fn is_blamed(frame: Int, shot: Shot, blocked_frame: Int) -> Bool {
-  frame <= blocked_frame
-    and every other, _ in shot.mouths { other <= frame or other > blocked_frame }
+// Whether the mouth or the pin on this frame is the last one up to the blocked frame.
+pub spec fn is_blamed<T>(frame: Int, wishes: Map<Frame, T>, blocked_frame: Int) -> Bool {
+  frame <= blocked_frame and every other, _ in wishes { other <= frame or other > blocked_frame }
 }
 
-// A mouth moves by one to three frames, and never onto an end.
 pub spec fn is_short_if_a_move(change: Change, shot: Shot) -> Bool {
-  if change is :move_mouth(from, to, _) { 1 <= (to - from).abs() <= 3 and 0 < to < shot.frames - 1 }
+  if change is :move_mouth(from, to, _) | :move_pin(from, to, _) { is_short(from, to, shot) }
+}
+
+// A mouth or a pin moves by one to three frames, and never onto an end.
+pub spec fn is_short(from: Int, to: Int, shot: Shot) -> Bool {
+  1 <= (to - from).abs() <= 3 and 0 < to < shot.frames - 1
 }
 
 spec fn has_no_more_room(tight: Change, roomy: Change) -> Bool {
