@@ -5,15 +5,14 @@ import ./expressions { Expression }
 import ./face { Mouth }
 import ./outline
 import ./reading {
-  ends, in_mm, open_example, require_mouth, set_stock, sizes_between, strip_codes, strip_faces,
+  ends, in_mm, offered, open_example, reason, require_mouth, set_stock, sizes_between, strip_codes,
+  strip_faces,
 }
 import ./shot { Frame, Shot }
 import ./stock { opening_stock }
 
 with test_tabs
 
-fn reason(tab: BrowserTab) -> List<Text> { tab.texts(css(".reason h2, .reason p")) }
-fn offered(tab: BrowserTab) -> List<Text> { tab.texts(css(".changes button")) }
 fn marked_frames(tab: BrowserTab) -> List<Text> { tab.texts(css(".is-blocking .frame-number")) }
 fn is_solved(tab: BrowserTab) -> Bool { tab.count(css(".choice")) > 0 and reason(tab).is_empty() }
 

@@ -4,7 +4,7 @@ import icons { Icon }
 import extra/data_table { DataTable, column }
 import widgets/menus
 import ./desk
-import ./expressions { expression_of }
+import ./expressions { expression_of, name_of }
 import ./face { Face }
 import ./library { FaceId }
 import ./puppet { Plate }
@@ -46,7 +46,7 @@ fn entry(face: Face, stock: Stock) -> Entry {
   }
 }
 
-// `on.use` is called once a face has been made an end of the shot.
+// `on.use` is called once a face has been made an end of the shot, or pinned.
 pub view Catalogue(on.use) {
   live columns = [
     column("code", "Face", cell_class: "card-top", also_shows: ["name"]),
@@ -133,5 +133,19 @@ view UseMenu(entry: Entry, on.use) {
     >
       "As the ending face"
     </menus.MenuItem>
+    <menus.Submenu>
+      view label() { "As a pin" }
+      for frame in 1..desk.shot.frames - 1 {
+        <menus.MenuItem
+          on.click={
+            desk.set_pin(frame, entry.id)
+            on.use()
+          }
+        >
+          "On frame {frame + 1}"
+          if desk.shot.pin_on(frame) is some(id) { ", in place of {name_of(id)}" }
+        </menus.MenuItem>
+      }
+    </menus.Submenu>
   </menus.Menu>
 }

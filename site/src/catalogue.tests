@@ -1,6 +1,6 @@
 import random
 import test_tabs { BrowserTab, css, open_tab, role }
-import ./reading { ends, strip_codes }
+import ./reading { ends, pins, strip_codes }
 
 with test_tabs
 
@@ -115,5 +115,16 @@ test "whichever Undo is pressed, the marks are as if that move had never been ma
       place = standing.last_where(move => move.0 == code)?.1 else opening
       expect place_of(tab, code) == place.label
     }
+  }
+}
+
+test "a face can be pinned from the library, which says whose place it would take" {
+  tab = open_tab("/")
+  for (code, item) in [("01-11", "On frame 9"), ("01-10", "On frame 9, in place of 01-11")] {
+    tab.click(role(:tab, "Library"))
+    tab.click("Use {code}")
+    tab.click("As a pin")
+    tab.click(item)
+    expect pins(tab) == ["9: {code}"]
   }
 }

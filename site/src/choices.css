@@ -14,7 +14,8 @@
   background: var(--felt);
   text-align: start;
 }
-.choice:has(.warning) { max-height: 10rem }
+.choice:has(.warning) { min-height: fit-content; max-height: 10rem }
+.badge.warning { white-space: normal }
 .choice:hover { border-color: var(--muted-foreground) }
 .choice[aria-pressed="true"] { border-color: var(--primary); box-shadow: 0 0 0 1px var(--primary) }
 

@@ -77,6 +77,21 @@ pub fn set_mouth(frame: Frame, mouth: Mouth?) {
   @saved_shot.change(shot => shot.set_mouth(frame, mouth))
 }
 
+pub fn set_pin(frame: Frame, id: FaceId?) {
+  replace_shot.stop()
+  @saved_shot.change(shot => shot.set_pin(frame, id))
+}
+
+pub fn pin_up_to(last: Frame) {
+  shown = @cells.map(cell => cell.map(id => FaceId(id)))
+  replace_shot.stop()
+  @saved_shot.change(shot => shot.pin_up_to(last, shown))
+}
+
+pub fn unpin_all() {
+  replace_shot(Shot { ..@shot, pins: Map() }, "Every frame is unpinned.", [])
+}
+
 pub fn set_start(start: FaceId) { set_ends(Shot { ..@shot, start }) }
 pub fn set_end(end: FaceId) { set_ends(Shot { ..@shot, end }) }
 
@@ -85,7 +100,7 @@ fn set_ends(shot: Shot) {
   if @fetched.is_empty() {
     adjust_shot(shot)
   } else {
-    replace_shot(shot, "The ticks are cleared for the new shot.")
+    replace_shot(shot, "The ticks are cleared for the new shot.", @fetched)
   }
 }
 
@@ -94,15 +109,16 @@ pub fn open_example(example: Example) {
   if @fetched.is_empty() and Example.all.any(other => other.shot() == @shot) {
     @saved_shot.set(example.shot())
   } else {
-    replace_shot(example.shot(), "An example has replaced your shot.")
+    replace_shot(example.shot(), "An example has replaced your shot.", @fetched)
   }
 }
 
-// Undo is on offer until the new shot is changed, when it would cost her that change.
-action replace_shot(shot: Shot, notice: Text) {
+// Undo is on offer until the new shot is changed, when it would cost her that change. It brings
+// back the shot, and the ticks in `fetched_before`.
+action replace_shot(shot: Shot, notice: Text, fetched_before: List<Int>) {
   restart if running
 
-  (shot_before, fetched_before) = (copy @shot, copy @fetched)
+  shot_before = copy @shot
 
   // Other ends mean another errand.
   if (shot.start, shot.end) != (@shot.start, @shot.end) { set_fetched(fetched_before, false) }

@@ -3,7 +3,7 @@
 import random { Rng }
 import test_tabs { BrowserTab, css, open_tab, role, wait }
 import ./puzzles { stays_on_course }
-import ./reading { is_safe_from_a_crash, require_mouth, sizes_between, strip_faces }
+import ./reading { from_pin_menu, is_safe_from_a_crash, require_mouth, sizes_between, strip_faces }
 
 with test_tabs
 
@@ -13,6 +13,8 @@ type Step =
   | send_out(frame: Frame, is_undone: Bool)
   | switch_paint(Batch, Batch)
   | want_mouth(Frame, Mouth?)
+  | pin_shown(Frame, is_all_up_to: Bool)
+  | unpin(Frame)
   | set_frames(FrameCount)
   | set_limit(Notch)
   | reverse_shot
@@ -26,6 +28,7 @@ data Asked {
   limit: Int = 40,
   mouths: List<Mouth?> =
     List.filled_by(36, frame => if frame == 4 { some(Mouth.eh) } else { none }),
+  pins: List<Int?> = List.filled(36, none),
   out: List<Int> = stock.opening_stock().out.keys().map(id => Int(id)),
   pairs: List<(Batch, Batch)> = [(:apricot, :ivory), (:rose, :honey), (:rose, :ivory)],
 }
@@ -60,6 +63,26 @@ fn Asked.take_step(edit self, tab: BrowserTab, step: Step) {
       require_mouth(tab, inner + 1, mouth?.label else "Any mouth")
       @mouths[inner] = mouth
     }
+    :pin_shown(frame, is_all_up_to) => {
+      inner = 1 + frame % (@frames - 2)
+      if tab.count(css(".choice")) == 0 or @pins[inner] is not none { return }
+      shown = strip_faces(tab)
+      item = if is_all_up_to {
+        "Pin all that are shown up to here"
+      } else {
+        "Pin the face that's shown"
+      }
+
+      from_pin_menu(tab, inner + 1, item)
+      for at in (if is_all_up_to { 1 } else { inner })..=inner { @pins[at] = shown[at].id }
+    }
+    :unpin(frame) => {
+      pinned = List.filled_by(36, at => at).filter(at => @pins[at] is not none)
+      if pinned.is_empty() { return }
+      at = pinned[frame % pinned.size]
+      from_pin_menu(tab, at + 1, "Unpin")
+      @pins[at] = none
+    }
     :set_frames(frames) => {
       tab.type("Frames", "{frames}")
       @frames = frames
@@ -72,6 +95,7 @@ fn Asked.take_step(edit self, tab: BrowserTab, step: Step) {
       tab.click("Reverse the shot")
       (@start, @end) = (@end, @start)
       @mouths = @mouths[..@frames].reversed() + @mouths[@frames..]
+      @pins = @pins[..@frames].reversed() + @pins[@frames..]
     }
     :reload => tab.reload()
   }
@@ -83,6 +107,7 @@ fn Asked.check(self, tab: BrowserTab) {
   expect (choices > 0) == @is_possible()
   expect tab.count(css(".is-blocking")) == if choices > 0 { 0 } else { 1 }
   expect tab.count(css(".is-required")) == @mouths.count(mouth => mouth is not none)
+  expect tab.count(css(".is-pinned")) == @pins.count(pin => pin is not none)
   expect tab.count(css(".course-offer")) == min(tab.count(css(".choice .warning")), 1)
   for choice in 1..=choices {
     tab.click(css(".choice:nth-of-type({choice})"))
@@ -92,6 +117,7 @@ fn Asked.check(self, tab: BrowserTab) {
       expect mouth is none or faces.get(frame)?.pose.mouth() == mouth
     }
 
+    for frame, pin in @pins { expect pin is none or faces.get(frame)?.id == pin }
     expect not faces.any(face => @out.has(face.id))
     expect not faces.any(a => faces.any(b => @pairs.has((a.batch, b.batch))))
     expect sizes_between(faces).all(size => size <= @limit)
@@ -104,6 +130,10 @@ fn Asked.shot(self) -> Shot {
   var asked = Shot { start: @start, end: @end, frames: @frames, step_limit: @limit }
   for frame, mouth in @mouths {
     if mouth is some(required) { asked.mouths[frame] = required }
+  }
+
+  for frame, pin in @pins {
+    if pin is some(id) { asked.pins[frame] = id }
   }
 
   asked
@@ -145,6 +175,18 @@ test "whatever the animator does, what's shown keeps to what she asked for" {
   set_time_limit(120s)
   var rng = random.new(each(1, 2, 3, 4, 5))
   play([Step.set_limit(2)] + List.filled_by(12, _ => draw_step(edit rng)))
+}
+
+test "whatever she does between pinning and unpinning, what's shown keeps to her pins" {
+  set_time_limit(120s)
+  var rng = random.new(each(6, 7, 8))
+  steps = List.filled_by(12, _ => match rng.below(6) {
+    0..2 => Step.pin_shown(rng.below(36), rng.chance(0.3))
+    2 => Step.unpin(rng.below(36))
+    else => draw_step(edit rng)
+  })
+
+  play([Step.set_limit(2), Step.set_frames(18), Step.pin_shown(7, false)] + steps)
 }
 
 test "marks and mouths outlast reversing, shortening past a mouth and reloading" {

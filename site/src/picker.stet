@@ -1,4 +1,4 @@
-// A dialog for choosing the starting or the ending face, by name or by sculpting one.
+// A dialog for choosing an end or a pin, by name or by sculpting one.
 import icons { Icon }
 import widgets/dialog
 import ./desk
@@ -9,8 +9,8 @@ import ./puppet { Plate, Puppet }
 
 const lookalike_count = 12
 
-// `other_end` is the face that this one has to share the shot with.
-pub view Picker(title: Str, current: FaceId, other_end: FaceId, on.pick: FaceId, on.close) {
+// `others` are the faces that this one has to share the shot with.
+pub view Picker(title: Str, current: FaceId, others: [FaceId], on.pick: FaceId, on.close) {
   var sculpted = library.faces[current].pose
   live lookalikes = library.nearest(@sculpted, lookalike_count)
 
@@ -26,7 +26,7 @@ pub view Picker(title: Str, current: FaceId, other_end: FaceId, on.pick: FaceId,
         <Tile
           face={library.faces[expression.face()]}
           current={current}
-          other_end={other_end}
+          others={others}
           on.pick={on.pick(value)}
         />
       }
@@ -37,7 +37,7 @@ pub view Picker(title: Str, current: FaceId, other_end: FaceId, on.pick: FaceId,
       <Sliders pose={edit @sculpted}/>
       <div class="tiles lookalikes">
         for face in @lookalikes {
-          <Tile face={face} current={current} other_end={other_end} on.pick={on.pick(value)}/>
+          <Tile face={face} current={current} others={others} on.pick={on.pick(value)}/>
         }
       </div>
     </div>
@@ -70,7 +70,7 @@ view Slider(label: Str, low: Int, high: Int, edit length: Measure) {
   </label>
 }
 
-view Tile(face: Face, current: FaceId, other_end: FaceId, on.pick: FaceId) {
+view Tile(face: Face, current: FaceId, others: [FaceId], on.pick: FaceId) {
   live name = expressions.name_of(face.id)
 
   <button
@@ -83,7 +83,7 @@ view Tile(face: Face, current: FaceId, other_end: FaceId, on.pick: FaceId) {
     <span class="name">{@name}</span>
     if desk.stock.is_out(face.id) {
       <small class="problem">"Out on a set"</small>
-    } else if desk.stock.clashes(face.batch, library.faces[other_end].batch) {
+    } else if others.any(id => desk.stock.clashes(face.batch, library.faces[id].batch)) {
       <small class="problem">"Paint clashes"</small>
     } else {
       <small>"{face.pose.mouth().label} · {face.batch.label}"</small>

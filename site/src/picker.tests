@@ -1,5 +1,5 @@
 import test_tabs { css, open_tab, role }
-import ./reading { ends, face_coded, set_stock, strip_codes }
+import ./reading { ends, face_coded, from_pin_menu, pin_key_face, set_stock, strip_codes }
 import ./stock { opening_stock }
 
 with test_tabs
@@ -47,4 +47,26 @@ test "a face that's out can't be picked, and one that clashes says so" {
   tab.click("Starting face: Glum")
   expect tab.texts(css(".key-faces :disabled .name")) == ["Calm"]
   expect tab.texts(css(".key-faces small"))[..2] == ["Out on a set", "Paint clashes"]
+}
+
+test "a face that clashes with a pin says so, unless it would replace that pin" {
+  tab = open_tab("/")
+  var stock = opening_stock()
+  stock.mark(:honey, :apricot, true)
+  set_stock(tab, stock)
+  tab.click("Starting face: Glum")
+  tab.click(css(".key-faces .name", text: "Calm"))
+  pin_key_face(tab, 4, "Pleased")
+  clashing = css(".key-faces .tile:has(.problem) .name")
+  for (frame, item, names) in [
+    (6, "Pick a face to pin…", "Sly Glum Sulky"),
+    (4, "Pick another face…", ""),
+  ] {
+    from_pin_menu(tab, frame, item)
+    expect tab.texts(clashing).join(" ") == names
+    tab.press("escape")
+  }
+
+  tab.click("Ending face: Overjoyed")
+  expect tab.texts(clashing) == ["Sly", "Glum", "Sulky"]
 }

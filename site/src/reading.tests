@@ -14,9 +14,29 @@ pub fn strip_codes(tab: BrowserTab) -> List<Text> { tab.texts(css(".strip .code"
 pub fn strip_faces(tab: BrowserTab) -> List<Face> { strip_codes(tab).map(code => face_coded(code)) }
 pub fn ends(tab: BrowserTab) -> List<Text> { tab.texts(css(".end-face strong")) }
 
+pub fn reason(tab: BrowserTab) -> List<Text> { tab.texts(css(".reason h2, .reason p")) }
+pub fn offered(tab: BrowserTab) -> List<Text> { tab.texts(css(".changes button")) }
+
 pub fn require_mouth(tab: BrowserTab, frame: Int, shape: Str) {
   tab.click("Mouth on frame {frame}")
   tab.click(test_tabs.role(:menuitemradio, shape))
+}
+
+pub fn from_pin_menu(tab: BrowserTab, frame: Int, item: Str) {
+  tab.click("Pin on frame {frame}")
+  tab.click(test_tabs.role(:menuitem, item))
+}
+
+pub fn pin_key_face(tab: BrowserTab, frame: Int, name: Str) {
+  from_pin_menu(tab, frame, "Pick a face to pin…")
+  tab.click(css(".key-faces .name", text: name))
+}
+
+// Each pinned frame's number, and the name or the code of its face.
+pub fn pins(tab: BrowserTab) -> List<Text> {
+  (frames, names) =
+    (tab.texts(css(".is-pinned .frame-number")), tab.texts(css(".is-pinned .pin-choice")))
+  List.filled_by(frames.size, at => "{frames[at]}: {names[at]}")
 }
 
 // Changes the stock as another tab would.

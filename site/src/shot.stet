@@ -94,6 +94,27 @@ pub fn Shot.set_pin(edit self, frame: Frame, id: FaceId?) {
   if id is some(pinned) { @pins[frame] = pinned } else { @pins.swap_remove(frame) }
 }
 
+// Pins the faces that are shown on the in-between frames up to `last`. A blocked shot has frames
+// that show none.
+pub fn Shot.pin_up_to(edit self, last: Frame, shown: [FaceId?]) {
+  claim every frame: Frame {
+    @pins.get(frame)
+      == if (old @pins).get(frame) is some(id) {
+        some(id)
+      } else if 0 < frame <= last and frame < @frames - 1 and frame < shown.size {
+        shown[frame]
+      } else {
+        none
+      }
+  }
+
+  claim identical(self, Shot { ..old self, pins: @pins })
+
+  for frame, id in shown {
+    if 0 < frame <= last and frame < @frames - 1 and not @pins.has(frame) { @set_pin(frame, id) }
+  }
+}
+
 // The same shot made longer or shorter. Every required mouth and every pin stays on its frame.
 pub fn Shot.with_frames(self, frames: FrameCount) -> Shot {
   claim result.frames == frames and result.mouths == @mouths and result.pins == @pins

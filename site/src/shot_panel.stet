@@ -90,7 +90,7 @@ view EndFace(title: Str, id: FaceId, other_end: FaceId, on.pick: FaceId) {
     <Picker
       title={title}
       current={id}
-      other_end={other_end}
+      others={[other_end] + desk.shot.pins.values()}
       on.close={@is_picking = false}
       on.pick={
         on.pick(value)

@@ -1,5 +1,5 @@
 import test_tabs { BrowserTab, css, open_tab, role, wait }
-import ./reading { open_example, require_mouth }
+import ./reading { from_pin_menu, open_example, pin_key_face, pins, require_mouth }
 
 with test_tabs
 
@@ -8,6 +8,10 @@ type Control =
   | frames
   | limit
   | mouth
+  | pin_picked
+  | pin_shown
+  | pin_up_to
+  | unpin_all
   | reversal
   | starting_face
   | ending_face
@@ -23,6 +27,10 @@ fn Control.use(self, tab: BrowserTab) {
     :frames => tab.type("Frames", "15")
     :limit => tab.type("Largest step", "60")
     :mouth => require_mouth(tab, 3, "FF")
+    :pin_picked => pin_key_face(tab, 3, "Worried")
+    :pin_shown => from_pin_menu(tab, 3, "Pin the face that's shown")
+    :pin_up_to => from_pin_menu(tab, 6, "Pin all that are shown up to here")
+    :unpin_all => tab.click("Unpin all")
     :reversal => tab.click("Reverse the shot")
     :starting_face | :ending_face => {
       tab.click(
@@ -55,11 +63,12 @@ fn Control.use(self, tab: BrowserTab) {
   }
 }
 
-// A shot of her own, with two required mouths and a box ticked.
+// A shot of her own, with two required mouths, a pin and a box ticked.
 fn open_work() -> BrowserTab {
   tab = open_tab("/")
   tab.type("Frames", "14")
   require_mouth(tab, 9, "OH")
+  from_pin_menu(tab, 7, "Pin the face that's shown")
   tab.click("Box 9 fetched")
   tab
 }
@@ -68,9 +77,9 @@ fn saved_work(tab: BrowserTab) -> List<Text?> {
   ["shot", "errand"].map(key => tab.stored(:unsent, key))
 }
 
-test "every change to the shot keeps her ticks and her mouths, or else can be undone" {
+test "every change to the shot keeps her ticks, her mouths and her pins, or else can be undone" {
   tab = open_work()
-  before = saved_work(tab)
+  (before, pinned) = (saved_work(tab), tab.texts(css(".is-pinned .pin-choice")))
   each(Control.all).use(tab)
   expect saved_work(tab) != before
   if tab.is_visible("Undo") {
@@ -79,6 +88,7 @@ test "every change to the shot keeps her ticks and her mouths, or else can be un
   } else {
     expect saved_work(tab)[1] == before[1]
     expect ["EH", "OH"].all(mouth => tab.texts(css(".is-required")).has(mouth))
+    expect pinned.size == 1 and tab.texts(css(".is-pinned .pin-choice")).has(pinned[0])
   }
 }
 
@@ -101,7 +111,7 @@ test "Undo is withdrawn once the new shot has been changed, in this tab or anoth
   open_example(tab, "Good news at last")
   expect tab.is_visible("Undo")
   changer = if each(false, true) { open_tab("/") } else { tab }
-  each(Control.frames, Control.mouth).use(changer)
+  each(Control.frames, Control.mouth, Control.pin_shown, Control.pin_up_to).use(changer)
   expect not tab.is_visible("Undo")
 }
 
@@ -109,4 +119,32 @@ test "another end is another errand, with no ticks" {
   tab = open_work()
   each(Control.starting_face, Control.ending_face, Control.library_face).use(tab)
   expect tab.stored(:unsent, "errand") == `{"style":"together","fetched":[]}`
+}
+
+test "changing an end, the frames or the limit leaves each pin on its frame" {
+  tab = open_work()
+  before = pins(tab)
+  each(
+    Control.starting_face, Control.ending_face, Control.library_face, Control.frames, Control.limit,
+  ).use(tab)
+  expect before.size == 1 and pins(tab) == before
+}
+
+test "an example that has only been pinned is her own shot, and can be had back" {
+  tab = open_tab("/")
+  from_pin_menu(tab, 2, "Pin the face that's shown")
+  open_example(tab, each("Good news at last", "The tantrum"))
+  expect pins(tab).is_empty()
+  tab.click("Undo")
+  expect pins(tab) == ["2: 09-07"]
+}
+
+test "two tabs can each pin a frame, and an Undo in one can't take away the other's pin" {
+  (tab, other) = (open_tab("/"), open_tab("/"))
+  from_pin_menu(tab, 2, "Pin the face that's shown")
+  from_pin_menu(other, 3, "Pin the face that's shown")
+  expect pins(tab) == ["2: 09-07", "3: 10-07"]
+  tab.click("Unpin all")
+  pin_key_face(other, 6, "Calm")
+  expect not tab.is_visible("Undo") and pins(tab) == ["6: Calm"]
 }

@@ -2,6 +2,7 @@
 .lips { --part: #e98a7a }
 .brows { --part: #5fbdb8 }
 
+h2 { flex: auto }
 .legend { display: flex; flex-wrap: wrap; gap: 0 0.75rem; margin: 0; color: var(--muted-foreground); font-size: 0.8rem }
 .legend span::before {
   content: "";
@@ -15,6 +16,10 @@
 
 .strip { display: flex; justify-content: safe center; margin: 0; padding: 0 0 2px; overflow-x: auto; list-style: none }
 li { display: grid; flex: 1 0 4.4rem; align-content: start; max-width: 8rem; margin: 0 }
+
+@media (42rem <= width) {
+  .strip.is-long { display: grid; grid-template-columns: repeat(auto-fill, minmax(4.4rem, 1fr)); padding-inline-start: 0.9rem }
+}
 
 /* The dashed line is the limit, and each bar stands on the join between two frames. */
 .gauge { position: relative; height: 2.6rem; margin-top: 1.15rem; border-top: 1px dashed #ffffff26 }
@@ -37,6 +42,9 @@ li { display: grid; flex: 1 0 4.4rem; align-content: start; max-width: 8rem; mar
   background: var(--holes) top / 25% 12px repeat-x, var(--holes) bottom / 25% 12px repeat-x, #070c0e;
 }
 .cell:disabled { opacity: 1 }
+.is-pinned { --pin: #b9a4ff }
+.is-pinned .cell { background-color: #2c2450; box-shadow: inset 0 0 0 2px var(--pin) }
+.cell :global(.pin-mark) { position: absolute; top: 0.8rem; right: 0.2rem; width: 0.85rem; height: 0.85rem; color: var(--pin); fill: currentColor }
 .cell[aria-current="true"] { background-color: #24505a }
 .past-end .cell { opacity: 0.4 }
 .is-blocking .cell { background-color: #4a1c18; box-shadow: inset 0 0 0 2px var(--alarm); opacity: 1 }
@@ -47,6 +55,8 @@ li { display: grid; flex: 1 0 4.4rem; align-content: start; max-width: 8rem; mar
 .shape { color: var(--muted-foreground) }
 
 .end-label { margin-top: 0.75rem; color: var(--muted-foreground); font-size: 0.75rem; text-align: center }
-.mouth-choice { gap: 2px; margin: 0.4rem 2px 0; padding-inline: 0; border-style: dashed; background: none; color: var(--muted-foreground); font-size: 0.75rem }
+.mouth-choice, .pin-choice { gap: 2px; margin: 0.4rem 2px 0; padding-inline: 0; border-style: dashed; background: none; color: var(--muted-foreground); font-size: 0.75rem }
 .mouth-choice.is-required { border: 1px solid var(--primary); background: var(--primary); color: var(--primary-foreground); font-weight: 700 }
+.pin-choice { margin-top: 0.25rem }
+.is-pinned .pin-choice { border: 1px solid var(--pin); background: var(--pin); color: #1a1238; font-size: 0.68rem; font-weight: 700 }
 .mouth-option :global(.plate) { width: 2.25rem }

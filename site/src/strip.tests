@@ -1,6 +1,6 @@
-import test_tabs { css, open_tab }
+import test_tabs { css, open_tab, role }
 import ./outline
-import ./reading { strip_faces }
+import ./reading { from_pin_menu, pin_key_face, pins, strip_codes, strip_faces }
 
 with test_tabs
 
@@ -32,4 +32,64 @@ test "what a hold is can be found out without a mouse" {
   tab.type("Frames", "16")
   expect tab.count(css(".strip .size", text: "hold")) > 0
   expect tab.has_text(css("main"), "same face stays on for another frame")
+}
+
+test "a face can be picked for a pin, swapped for another and unpinned" {
+  tab = open_tab("/")
+  tab.type("Frames", "20")
+  free = strip_codes(tab)
+  pin_key_face(tab, 12, "Astonished")
+  expect pins(tab) == ["12: Astonished"] and strip_codes(tab)[11] == "05-21"
+  from_pin_menu(tab, 12, "Pick another face…")
+  tab.click(css(".key-faces .name", text: "Calm"))
+  expect pins(tab) == ["12: Calm"] and strip_codes(tab)[11] == "30-02"
+  from_pin_menu(tab, 12, "Unpin")
+  expect pins(tab).is_empty() and strip_codes(tab) == free and not tab.is_visible("Unpin all")
+}
+
+test "the faces that are pinned as shown are those of the chosen sequence" {
+  tab = open_tab("/")
+  tab.click(css(".choice:nth-of-type({each(1, 3)})"))
+  shown = strip_codes(tab)
+  from_pin_menu(tab, 8, "Pin the face that's shown")
+  expect pins(tab) == ["8: {shown[7]}"]
+  again = strip_codes(tab)
+  from_pin_menu(tab, 3, "Pin all that are shown up to here")
+  expect pins(tab) == ["2: {again[1]}", "3: {again[2]}", "8: {shown[7]}"]
+}
+
+test "only the in-between frames can be pinned, and a blocked shot's blanks stay free" {
+  tab = open_tab("/")
+  expect tab.count(css(".pin-choice")) == 8
+  pin_key_face(tab, 3, "Astonished")
+  shown = strip_codes(tab)
+  expect shown.size == 4
+  from_pin_menu(tab, 9, "Pin all that are shown up to here")
+  expect pins(tab) == ["2: {shown[1]}", "3: Astonished"]
+}
+
+test "a pin that's left on an end or past it stays in the strip, and can be unpinned there" {
+  tab = open_tab("/")
+  pin_key_face(tab, 9, "Calm")
+  (frames, is_reversed, frame) = each((6, false, 9), (6, true, 9), (9, false, 9), (9, true, 1))
+  tab.type("Frames", "{frames}")
+  if is_reversed { tab.click("Reverse the shot") }
+  expect pins(tab) == ["{frame}: Calm"]
+  tab.click("Pin on frame {frame}")
+  expect tab.texts(role(:menuitem)) == ["Unpin"]
+  tab.click(role(:menuitem, "Unpin"))
+  expect pins(tab).is_empty() and tab.count(css(".strip li")) == frames
+}
+
+test "unpinning everything can be undone, and neither changes her ticks" {
+  tab = open_tab("/")
+  from_pin_menu(tab, 4, "Pin all that are shown up to here")
+  for box in [8, 9] { tab.click("Box {box} fetched") }
+  (pinned, errand) = (pins(tab), tab.stored(:unsent, "errand"))
+  tab.click("Unpin all")
+  expect pins(tab).is_empty() and tab.stored(:unsent, "errand") == errand
+  tab.click("Box 8 fetched")
+  tab.click("Undo")
+  expect pinned.size == 3 and pins(tab) == pinned
+  expect tab.is_checked("Box 9 fetched") and not tab.is_checked("Box 8 fetched")
 }
