@@ -109,7 +109,7 @@ pub fn advise(faces: [Face], stock: Stock, shot: Shot, blocked: Blockage) -> Adv
   claim terminates
   claim if result.is_enough { not result.changes.is_empty() }
   claim every change in result.changes {
-    has_sequence(faces, stock, change.applied_to(shot)) == result.is_enough
+    is_way_out(change, faces, stock, shot) == result.is_enough
   }
 
   claim every change in result.changes { spares_the_rest(change, shot) }
@@ -120,16 +120,8 @@ pub fn advise(faces: [Face], stock: Stock, shot: Shot, blocked: Blockage) -> Adv
   claim if is_blocked { offers_fewest_frames(result.changes, faces, stock, shot) }
   claim if is_blocked { offers_lowest_limit(result.changes, faces, stock, shot) }
   claim if is_blocked { offers_some_retiming(result.changes, faces, stock, shot) }
-  claim every from, mouth in shot.mouths {
-    if is_blocked and is_blamed(from, shot.mouths, blocked.frame(shot)) {
-      offers_shortest_move(result.changes, :mouth(mouth), from, faces, stock, shot)
-    }
-  }
-
-  claim every from, id in shot.pins {
-    if is_blocked and is_blamed(from, shot.pins, blocked.frame(shot)) {
-      offers_shortest_move(result.changes, :pin(id), from, faces, stock, shot)
-    }
+  claim if is_blocked {
+    offers_moves(result.changes, faces, stock, shot, blocked.frame(shot))
   }
 
   claim if is_blocked {
@@ -149,61 +141,83 @@ pub fn advise(faces: [Face], stock: Stock, shot: Shot, blocked: Blockage) -> Adv
   claim every frame, _ in shot.pins {
     if is_blamed(frame, shot.pins, blocked.frame(shot)) {
       result.changes.has(:unpin(frame))
-        == (not result.is_enough
-          or has_sequence(faces, stock, Change.unpin(frame).applied_to(shot)))
+        == (not result.is_enough or is_way_out(Change.unpin(frame), faces, stock, shot))
     }
   }
 
-  // If the blamed pin is out or mismatched, and any face that's like it would do, one is offered.
-  claim every frame, id in shot.pins {
-    if is_blamed(frame, shot.pins, blocked.frame(shot))
-        and not is_usable(id, faces, stock, shot)
-        and has_stand_in(:pinned(frame), id, faces, stock, shot) {
-      result.is_enough and any change in result.changes { change is :repin(at, _) and at == frame }
-    }
-  }
+  claim offers_lookalike(result.changes, faces, stock, shot, blocked.frame(shot))
 
   // No offer takes away, moves or replaces any pin but the blamed one.
-  claim every change in result.changes {
-    every frame, id in shot.pins {
-      is_blamed(frame, shot.pins, blocked.frame(shot))
-        or change.applied_to(shot).pins.get(frame) == id
-    }
-  }
+  claim every change in result.changes { spares_other_pins(change, shot, blocked.frame(shot)) }
 
   swaps = Swaps(faces, shot.step_limit)
-  (mouth, pin) =
-    (to_blame(shot.mouths, blocked.frame(shot)), to_blame(shot.pins, blocked.frame(shot)))
-  var changes = List<Change>()
-
-  // Only another face gets round one that's out, or in the wrong paint.
-  if blocked is not :face_out(_, _, _) | :ends_clash | :bad_pin(_, _, :out(_) | :clash(_, _)) {
-    changes.append(retimings(swaps, stock, shot))
-    if mouth is some(from)
-        and nudged(:mouth(shot.mouths[from]), from, swaps, stock, shot) is some(move) {
-      changes.push(move)
-    }
-
-    if pin is some(from) and nudged(:pin(shot.pins[from]), from, swaps, stock, shot) is some(move) {
-      changes.push(move)
-    }
-  }
-
-  var direct = direct_changes(swaps, stock, shot, blocked)
-  if pin is some(frame) {
-    if pin_lookalike(frame, shot.pins[frame], swaps, stock, shot) is some(change) {
-      changes.push(change)
-    }
-
-    direct.push(:unpin(frame))
-  }
-
-  changes.append(direct.filter(change => works(change, swaps, stock, shot)))
+  direct = direct_changes(swaps, stock, shot, blocked)
+  timing = timing_changes(swaps, stock, shot, blocked)
+  lookalike = pin_lookalike(swaps, stock, shot, blocked.frame(shot))
+  working = those_that_work(direct, swaps, stock, shot)
+  changes = timing + lookalike + working
+  prove every change in changes { is_way_out(change, faces, stock, shot) }
   if changes.is_empty() { return Advice { changes: direct, is_enough: false } }
   Advice { changes, is_enough: true }
 }
 
+// The changes that leave the shot its faces and its mouths, and give them more room.
+fn timing_changes(swaps: Swaps, stock: Stock, shot: Shot, blocked: Blockage) -> List<Change> {
+  proved require shot.is_in(swaps.faces) and swaps.limit == shot.step_limit
+  claim never panics
+  claim every change in result {
+    change is not :unpin(_)
+      and is_fair(change, shot, blocked.frame(shot))
+      and is_way_out(change, swaps.faces, stock, shot)
+  }
+
+  claim if blockage.is_true_of(blocked, swaps.faces, stock, shot) {
+    offers_retimings(result, swaps.faces, stock, shot)
+      and offers_moves(result, swaps.faces, stock, shot, blocked.frame(shot))
+  }
+
+  // Only another face gets round one that's out, or in the wrong paint.
+  if blocked is :face_out(_, _, _) | :ends_clash | :bad_pin(_, _, :out(_) | :clash(_, _)) {
+    proof no_timing_helps(blocked, swaps.faces, stock, shot)
+    return []
+  }
+
+  retimings(swaps, stock, shot) + moves(swaps, stock, shot, blocked.frame(shot))
+}
+
+// The shortest move of the blamed mouth, and that of the blamed pin.
+fn moves(swaps: Swaps, stock: Stock, shot: Shot, blocked_frame: Int) -> List<Change> {
+  proved require shot.is_in(swaps.faces)
+  claim never panics
+  claim every change in result {
+    change is not :unpin(_)
+      and is_fair(change, shot, blocked_frame)
+      and is_way_out(change, swaps.faces, stock, shot)
+  }
+
+  claim offers_moves(result, swaps.faces, stock, shot, blocked_frame)
+
+  var found = List<Change>()
+  if to_blame(shot.mouths, blocked_frame) is some(from) {
+    mouth = Wish.mouth(shot.mouths[from])
+    if nudged(mouth, from, swaps, stock, shot) is some(to) { found.push(mouth.moved(from, to)) }
+  }
+
+  if to_blame(shot.pins, blocked_frame) is some(from) {
+    pin = Wish.pin(shot.pins[from])
+    if nudged(pin, from, swaps, stock, shot) is some(to) { found.push(pin.moved(from, to)) }
+  }
+
+  found
+}
+
+pub spec fn is_way_out(change: Change, faces: [Face], stock: Stock, shot: Shot) -> Bool {
+  opaque
+  change.applied_to(shot) returns _ and has_sequence(faces, stock, change.applied_to(shot))
+}
+
 pub spec fn has_sequence(faces: [Face], stock: Stock, shot: Shot) -> Bool {
+  opaque
   any ids: List<Int> { keeps_rules(faces, stock, shot, ids) }
 }
 
@@ -215,18 +229,13 @@ pub spec fn has_stand_in(
   stock: Stock,
   shot: Shot,
 ) -> Bool {
+  opaque
   pose = faces[chosen].pose
   any id: FaceId {
-    change: Change = match place {
-      :starting => :start_on(id)
-      :ending => :end_on(id)
-      :pinned(frame) => :repin(frame, id)
-    }
-
     id < faces.size
       and faces[id].pose.mouth() == pose.mouth()
       and step(faces[id].pose, pose) <= 30
-      and has_sequence(faces, stock, change.applied_to(shot))
+      and is_way_out(place.changed_to(id), faces, stock, shot)
   }
 }
 
@@ -250,20 +259,58 @@ pub spec fn is_clear(from: Int, to: Int, shot: Shot) -> Bool {
 }
 
 fn works(change: Change, swaps: Swaps, stock: Stock, shot: Shot) -> Bool {
-  claim result == has_sequence(swaps.faces, stock, change.applied_to(shot))
+  proved require shot.is_in(swaps.faces) and names_only(swaps.faces, change)
+  claim never panics
+  claim result == is_way_out(change, swaps.faces, stock, shot)
 
   changed = change.applied_to(shot)
+  prove every frame, id in changed.pins { changed.pins.get(frame) == id and id < swaps.faces.size }
   if changed.step_limit == swaps.limit { return search.is_possible(swaps, stock, changed) }
   search.is_possible(Swaps(swaps.faces, changed.step_limit), stock, changed)
 }
 
-// The changes that remove an end or a mouth that's in the way.
-fn direct_changes(swaps: Swaps, stock: Stock, shot: Shot, blocked: Blockage) -> List<Change> {
-  require shot.is_in(swaps.faces)
+fn those_that_work(changes: [Change], swaps: Swaps, stock: Stock, shot: Shot) -> List<Change> {
+  proved require shot.is_in(swaps.faces)
+    and every change in changes { names_only(swaps.faces, change) }
+  claim never panics
   claim every change in result {
-    spares_the_rest(change, shot) and change is :drop_mouth(_, _) | :start_on(_) | :end_on(_)
+    changes.has(change) and is_way_out(change, swaps.faces, stock, shot)
   }
 
+  claim every change in changes {
+    if is_way_out(change, swaps.faces, stock, shot) { result.has(change) }
+  }
+
+  changes.filter(change => works(change, swaps, stock, shot))
+}
+
+// The changes that remove whatever is in the way. They're offered as a start if nothing is enough.
+fn direct_changes(swaps: Swaps, stock: Stock, shot: Shot, blocked: Blockage) -> List<Change> {
+  proved require shot.is_in(swaps.faces)
+  claim never panics
+  claim every change in result {
+    is_fair(change, shot, blocked.frame(shot)) and names_only(swaps.faces, change)
+  }
+
+  claim every frame, _ in shot.pins {
+    if is_blamed(frame, shot.pins, blocked.frame(shot)) { result.has(:unpin(frame)) }
+  }
+
+  claim if blockage.is_true_of(blocked, swaps.faces, stock, shot) {
+    offers_drop(result, swaps.faces, stock, shot, blocked.frame(shot))
+  }
+
+  claim if blocked is :ends_clash | :face_out(0, _, _)
+      and has_stand_in(:starting, shot.start, swaps.faces, stock, shot) {
+    any change in result { is_way_out(change, swaps.faces, stock, shot) }
+  }
+
+  claim if blocked is :ends_clash | :face_out(1.., _, _)
+      and has_stand_in(:ending, shot.end, swaps.faces, stock, shot) {
+    any change in result { is_way_out(change, swaps.faces, stock, shot) }
+  }
+
+  proof no_drop_helps(blocked, swaps.faces, stock, shot)
   changes: List<Change?> = match blocked {
     :face_out(0, _, _) => [stand_in(:starting, shot.start, swaps, stock, shot)]
     :face_out(_, _, _) => [stand_in(:ending, shot.end, swaps, stock, shot)]
@@ -278,21 +325,36 @@ fn direct_changes(swaps: Swaps, stock: Stock, shot: Shot, blocked: Blockage) -> 
     ]
   }
 
-  changes.filter_map(change => change)
+  unpinning = to_blame(shot.pins, blocked.frame(shot)).map(frame => Change.unpin(frame))
+  (changes + [unpinning]).filter_map(change => change)
 }
 
-// Unlike an end's, a pin's lookalike is only offered if it gives a sequence.
-fn pin_lookalike(frame: Frame, id: FaceId, swaps: Swaps, stock: Stock, shot: Shot) -> Change? {
-  require shot.is_in(swaps.faces) and id < swaps.faces.size
+// Unlike an end's, the blamed pin's lookalike is only offered if it gives a sequence.
+fn pin_lookalike(swaps: Swaps, stock: Stock, shot: Shot, blocked_frame: Int) -> List<Change> {
+  proved require shot.is_in(swaps.faces)
+  claim never panics
+  claim every change in result {
+    change is not :unpin(_)
+      and is_fair(change, shot, blocked_frame)
+      and is_way_out(change, swaps.faces, stock, shot)
+  }
 
-  if is_usable(id, swaps.faces, stock, shot) { return none }
-  change = try stand_in(:pinned(frame), id, swaps, stock, shot)
-  if works(change, swaps, stock, shot) { change } else { none }
+  claim offers_lookalike(result, swaps.faces, stock, shot, blocked_frame)
+
+  frame = to_blame(shot.pins, blocked_frame) else return []
+  prove every other, id in shot.pins {
+    if is_blamed(other, shot.pins, blocked_frame) { other == frame and id == shot.pins[frame] }
+  }
+
+  if is_usable(shot.pins[frame], swaps.faces, stock, shot) { return [] }
+  change = stand_in(:pinned(frame), shot.pins[frame], swaps, stock, shot) else return []
+  if works(change, swaps, stock, shot) { [change] } else { [] }
 }
 
 // Whether a face is in its box, and in paint that goes with the shot's ends and pins.
-pub fn is_usable(id: Int, faces: [Face], stock: Stock, shot: Shot) -> Bool {
+fn is_usable(id: Int, faces: [Face], stock: Stock, shot: Shot) -> Bool {
   require shot.is_in(faces) and 0 <= id < faces.size
+  claim result == suits(id, faces, stock, shot)
 
   batch = faces[id].batch
   not stock.is_out(id)
@@ -305,40 +367,86 @@ pub fn is_usable(id: Int, faces: [Face], stock: Stock, shot: Shot) -> Bool {
 fn stand_in(place: Place, chosen: FaceId, swaps: Swaps, stock: Stock, shot: Shot) -> Change? {
   require shot.is_in(swaps.faces) and chosen < swaps.faces.size
   claim never panics
-  claim result is none
-    or any id: FaceId { id < swaps.faces.size and result == place.changed_to(id) }
+  claim if result is some(change) {
+    names_only(swaps.faces, change) and puts_a_face_in(place, change)
+  }
+
   claim if has_stand_in(place, chosen, swaps.faces, stock, shot) {
-    result is some(change) and has_sequence(swaps.faces, stock, change.applied_to(shot))
+    result is some(change) and is_way_out(change, swaps.faces, stock, shot)
   }
 
   (faces, face) = (swaps.faces, swaps.faces[chosen])
-  usable = List<FaceId>.filled_by(min(faces.size, library.face_count), id => id).filter(id => {
-    faces[id].pose.mouth() == face.pose.mouth()
-      and is_usable(id, faces, stock, place.changed_to(id).applied_to(shot))
-  })
-
-  prove every id: FaceId {
-    if id < faces.size
-        and faces[id].pose.mouth() == face.pose.mouth()
-        and has_sequence(faces, stock, place.changed_to(id).applied_to(shot)) {
-      is_usable(id, faces, stock, place.changed_to(id).applied_to(shot)) and usable.has(id)
-    }
-  }
+  usable = candidates(place, face.pose.mouth(), faces, stock, shot)
 
   // The closest nearly always works, which saves a search for each of the others.
   closest = try usable.min_by(id => step(faces[id].pose, face.pose))
   if works(place.changed_to(closest), swaps, stock, shot) { return place.changed_to(closest) }
-  working = usable.filter(id => {
-    step(faces[id].pose, face.pose) <= lookalike_reach
-      and works(place.changed_to(id), swaps, stock, shot)
-  })
-
-  prove every id in working {
-    has_sequence(faces, stock, place.changed_to(id).applied_to(shot))
+  alike = usable.filter(id => step(faces[id].pose, face.pose) <= lookalike_reach)
+  prove if has_stand_in(place, chosen, faces, stock, shot) {
+    any id in alike { is_way_out(place.changed_to(id), faces, stock, shot) }
   }
 
-  prove if has_stand_in(place, chosen, faces, stock, shot) { not working.is_empty() }
-  place.changed_to(working.min_by(id => step(faces[id].pose, face.pose)) else closest)
+  place.changed_to(closest_that_works(alike, place, chosen, swaps, stock, shot) else closest)
+}
+
+fn closest_that_works(
+  ids: [FaceId],
+  place: Place,
+  chosen: FaceId,
+  swaps: Swaps,
+  stock: Stock,
+  shot: Shot,
+) -> FaceId? {
+  proved require shot.is_in(swaps.faces) and chosen < swaps.faces.size
+  proved require every id in ids { id < swaps.faces.size }
+  claim never panics
+  claim if result is some(id) {
+    id < swaps.faces.size and is_way_out(place.changed_to(id), swaps.faces, stock, shot)
+  } else {
+    every id in ids {
+      not is_way_out(place.changed_to(id), swaps.faces, stock, shot)
+    }
+  }
+
+  by_likeness = ids.sorted_by(id => step(swaps.faces[id].pose, swaps.faces[chosen].pose))
+  for id in by_likeness {
+    if works(place.changed_to(id), swaps, stock, shot) { return id }
+  }
+
+  none
+}
+
+// The faces with a mouth that could go in a place, if the size of the steps didn't matter.
+fn candidates(place: Place, mouth: Mouth, faces: [Face], stock: Stock, shot: Shot) -> List<FaceId> {
+  proved require shot.is_in(faces)
+  claim never panics
+  claim every id in result { id < faces.size }
+  claim every id: FaceId {
+    if id < faces.size
+        and faces[id].pose.mouth() == mouth
+        and is_way_out(place.changed_to(id), faces, stock, shot) {
+      result.has(id)
+    }
+  }
+
+  List<FaceId>
+    .filled_by(min(faces.size, library.face_count), id => id)
+    .filter(id => faces[id].pose.mouth() == mouth and could_go(id, place, faces, stock, shot))
+}
+
+fn could_go(id: FaceId, place: Place, faces: [Face], stock: Stock, shot: Shot) -> Bool {
+  proved require shot.is_in(faces) and id < faces.size
+  claim never panics
+  claim if is_way_out(place.changed_to(id), faces, stock, shot) { result }
+
+  changed = place.changed_to(id).applied_to(shot)
+  prove every frame, pinned in changed.pins {
+    changed.pins.get(frame) == pinned and pinned < faces.size
+  }
+
+  prove if place is :pinned(frame) { changed.pins.get(frame) == id }
+  proof her_faces_suit(id, faces, stock, changed)
+  is_usable(id, faces, stock, changed)
 }
 
 // The frame of the mouth or the pin that's on the blocked frame, or else of the last one before it.
@@ -349,39 +457,47 @@ fn to_blame<T>(wishes: Map<Frame, T>, blocked_frame: Int) -> Frame? {
   wishes.keys().filter(frame => frame <= blocked_frame).max()
 }
 
-fn nudged(wish: Wish, from: Frame, swaps: Swaps, stock: Stock, shot: Shot) -> Change? {
-  claim if result is some(change) {
-    has_sequence(swaps.faces, stock, change.applied_to(shot)) and any to: Frame {
-      change == wish.moved(from, to) and is_short(from, to, shot) and is_clear(from, to, shot)
+// The frame that a mouth or a pin can best be moved to.
+fn nudged(wish: Wish, from: Frame, swaps: Swaps, stock: Stock, shot: Shot) -> Frame? {
+  proved require shot.is_in(swaps.faces) and if wish is :pin(id) { id < swaps.faces.size }
+  claim never panics
+  claim if result is some(to) { is_good_move(wish, from, to, swaps.faces, stock, shot) }
+  claim every to: Frame {
+    if is_good_move(wish, from, to, swaps.faces, stock, shot) {
+      result is some(best) and is_as_near(best, to, from)
     }
   }
 
-  claim offers_shortest_move(
-    if result is some(change) { [change] } else { [] },
-    wish,
-    from,
-    swaps.faces,
-    stock,
-    shot,
-  )
+  for at, nudge in nudges {
+    invariant every to: Frame {
+      if nudges[..at].has(to - from) { not is_good_move(wish, from, to, swaps.faces, stock, shot) }
+    }
 
-  taken = shot.mouths.keys() + shot.pins.keys()
-  for nudge in nudges {
     to = Frame.of(from + nudge) else continue
-
-    // Crossing another mouth or pin would change the word that's spoken, or the order of the moods.
-    if taken.any(other => other != from and min(from, to) <= other <= max(from, to)) { continue }
-    change = wish.moved(from, to)
-    if 0 < to < shot.frames - 1 and works(change, swaps, stock, shot) { return change }
+    if 0 < to < shot.frames - 1
+        and has_room(from, to, shot)
+        and works(wish.moved(from, to), swaps, stock, shot) {
+      return to
+    }
   }
 
   none
 }
 
+// Crossing another mouth or pin would change the word that's spoken, or the order of the moods.
+fn has_room(from: Frame, to: Frame, shot: Shot) -> Bool {
+  claim result == is_clear(from, to, shot)
+
+  not shot.mouths.any((other, _) => other != from and min(from, to) <= other <= max(from, to))
+    and not shot.pins.any((other, _) => other != from and min(from, to) <= other <= max(from, to))
+}
+
 // The fewest frames that would do, and the smallest steps, or failing those a change to both.
 fn retimings(swaps: Swaps, stock: Stock, shot: Shot) -> List<Change> {
+  proved require shot.is_in(swaps.faces)
+  claim never panics
   claim every change in result {
-    change is :retime(_, _) and has_sequence(swaps.faces, stock, change.applied_to(shot))
+    change is :retime(_, _) and is_way_out(change, swaps.faces, stock, shot)
   }
 
   claim offers_fewest_frames(result, swaps.faces, stock, shot)
@@ -405,14 +521,60 @@ fn retimings(swaps: Swaps, stock: Stock, shot: Shot) -> List<Change> {
 
   if first_that_works(looser, swaps, stock, shot) is some(change) { single.push(change) }
   if not single.is_empty() { return single }
-  for limit in fallback_limits {
-    if limit <= shot.step_limit { continue }
-    if first_that_works(longer(shot, limit), Swaps(swaps.faces, limit), stock, shot) is some(both) {
-      return [both]
+  both = more_of_both(swaps, stock, shot)
+  prove every frames: FrameCount {
+    every notch: StepLimit {
+      if frames >= shot.frames
+          and notch >= shot.step_limit
+          and (frames > shot.frames or notch > shot.step_limit)
+          and is_way_out(Change.retime(frames, notch), swaps.faces, stock, shot) {
+        frames > shot.frames and notch > shot.step_limit and both is not none
+      }
     }
   }
 
-  []
+  if both is some(change) { [change] } else { [] }
+}
+
+fn more_of_both(swaps: Swaps, stock: Stock, shot: Shot) -> Change? {
+  proved require shot.is_in(swaps.faces)
+  claim never panics
+  claim if result is some(change) {
+    change is :retime(_, _) and is_way_out(change, swaps.faces, stock, shot)
+  } else {
+    every frames: FrameCount {
+      every notch: StepLimit {
+        if frames > shot.frames and notch > shot.step_limit {
+          not is_way_out(Change.retime(frames, notch), swaps.faces, stock, shot)
+        }
+      }
+    }
+  }
+
+  prove every frames: FrameCount {
+    every notch: StepLimit {
+      if is_way_out(Change.retime(frames, notch), swaps.faces, stock, shot) {
+        is_way_out(Change.retime(frames, loosest_limit), swaps.faces, stock, shot)
+      }
+    }
+  } by {
+    more_room_never_hurts(
+      swaps.faces,
+      stock,
+      shot,
+      :retime(frames, notch),
+      :retime(frames, loosest_limit),
+    )
+  }
+
+  for limit in fallback_limits {
+    if limit <= shot.step_limit { continue }
+    if first_that_works(longer(shot, limit), Swaps(swaps.faces, limit), stock, shot) is some(both) {
+      return both
+    }
+  }
+
+  none
 }
 
 fn longer(shot: Shot, limit: StepLimit) -> List<Change> {
@@ -428,25 +590,25 @@ fn longer(shot: Shot, limit: StepLimit) -> List<Change> {
 
 // More room never hurts, since a face can be held. So the list can be searched by halves.
 fn first_that_works(by_room: [Change], swaps: Swaps, stock: Stock, shot: Shot) -> Change? {
+  proved require shot.is_in(swaps.faces)
   proved require every later in 0..by_room.size {
     every earlier in 0..=later { has_no_more_room(by_room[earlier], by_room[later]) }
   }
 
   claim if result is some(change) {
-    by_room.has(change) and has_sequence(swaps.faces, stock, change.applied_to(shot))
+    by_room.has(change) and is_way_out(change, swaps.faces, stock, shot)
   }
 
   claim every change in by_room {
-    if has_sequence(swaps.faces, stock, change.applied_to(shot)) {
+    if is_way_out(change, swaps.faces, stock, shot) {
       result is some(first) and has_no_more_room(first, change)
     }
   }
 
   prove every tight in by_room {
     every roomy in by_room {
-      if has_no_more_room(tight, roomy)
-          and has_sequence(swaps.faces, stock, tight.applied_to(shot)) {
-        has_sequence(swaps.faces, stock, roomy.applied_to(shot))
+      if has_no_more_room(tight, roomy) and is_way_out(tight, swaps.faces, stock, shot) {
+        is_way_out(roomy, swaps.faces, stock, shot)
       }
     }
   } by {

@@ -84,8 +84,9 @@ pub spec fn is_true_of(blockage: Blockage, faces: [Face], stock: Stock, shot: Sh
       and shot.mouths.get(frame) == mouth
       and is_first_unfilled(faces, stock, shot, frame)
       and has_no_face(faces, stock, shot, frame)
-    :bad_pin(frame, id, fault) =>
-      shot.pins.get(frame) == id and is_fault_of(fault, frame, id, faces, stock, shot)
+    :bad_pin(frame, id, fault) => shot.pins.get(frame) == id
+      and id < faces.size
+      and is_fault_of(fault, frame, id, faces, stock, shot)
     :gap(gap) => is_first_unfilled(faces, stock, shot, gap.lead_in.size)
       and is_real(gap, faces, stock, shot)
       and gap.size > shot.step_limit
@@ -111,7 +112,8 @@ pub spec fn is_fault_of(
     :on_an_end => (frame == 0 and id != shot.start) or (frame == last and id != shot.end)
     :out(set) => stock.out_on(id) == set
     :lacks(mouth) => shot.mouths.get(frame) == mouth and faces[id].pose.mouth() != mouth
-    :clash(other_frame, other) => stock.clashes(faces[id].batch, faces[other].batch)
+    :clash(other_frame, other) => other < faces.size
+      and stock.clashes(faces[id].batch, faces[other].batch)
       and ((other_frame == 0 and other == shot.start)
         or (other_frame == last and other == shot.end)
         or (0 < other_frame < frame <= last and shot.pin_on(other_frame) == other))
@@ -238,7 +240,26 @@ fn in_the_request(faces: [Face], stock: Stock, shot: Shot) -> Blockage? {
   }
 
   if stock.clashes(faces[shot.start].batch, faces[shot.end].batch) { return :ends_clash }
+  first_bad_frame(faces, stock, shot)
+}
+
+// The first mouth that's past the end, or pin that can't be had.
+fn first_bad_frame(faces: [Face], stock: Stock, shot: Shot) -> Blockage? {
+  require shot.is_in(faces)
+  claim if result is some(blockage) {
+    blockage is :mouth_past_end(_, _) | :bad_pin(_, _, _)
+      and is_true_of(blockage, faces, stock, shot)
+  } else {
+    (every frame, _ in shot.mouths { frame < shot.frames })
+      and every frame, id in shot.pins { is_sound(frame, id, faces, stock, shot) }
+  }
+
   for frame in 0..most_frames {
+    invariant every done, _ in shot.mouths { done >= frame or done < shot.frames }
+    invariant every done, id in shot.pins {
+      done >= frame or is_sound(done, id, faces, stock, shot)
+    }
+
     if frame >= shot.frames and shot.mouth_on(frame) is some(mouth) {
       return :mouth_past_end(frame, mouth)
     }
@@ -327,6 +348,7 @@ fn gap_in(
 
   faces = swaps.faces
   stages = search.stages(faces, stock, shot, paints, aims)
+  proof search.routes_are_openings(stages, swaps, stock, shot, paints, [])
   targets = List.filled_by(faces.size, id => id).filter(id => stages[frame].tolls[id] is not none)
   prove every id in 0..faces.size {
     targets.has(id) == search.fits(faces, stock, shot, paints, frame, id)
@@ -341,6 +363,9 @@ fn gap_in(
       route.is_route(swaps.links, stages[..frame], ids)
         == search.is_opening(swaps, stock, shot, paints, ids)
     }
+  } by {
+    prove route.is_route(swaps.links, stages[..frame], ids)
+      == route.is_route(swaps.links, stages, ids)
   }
 
   if lead_in.size != frame { return none }

@@ -11,12 +11,23 @@ const leeway = 10
 // The stretches in which a sequence goes out of its way.
 pub fn left_in(faces: [Face], shot: Shot, ids: [Int]) -> List<Stretch> {
   require shot.is_in(faces) and ids.size == shot.frames
-  claim result
-    == stretches(shot).filter(stretch => not rules.keeps_course(faces, shot, stretch, ids))
+  proved require every id in ids { 0 <= id < faces.size }
+  claim never panics
+  claim are_left_in(result, faces, shot, ids)
 
   stretches(shot).filter(stretch => {
     ids[stretch.from..=stretch.to].any(id => not includes(faces, shot, stretch, id))
   })
+}
+
+// Whether these are just the stretches that are off course.
+pub spec fn are_left_in(left: [Stretch], faces: [Face], shot: Shot, ids: [Int]) -> Bool {
+  (every stretch in left {
+    stretches(shot).has(stretch) and not rules.keeps_course(faces, shot, stretch, ids)
+  })
+    and every stretch in stretches(shot) {
+      left.has(stretch) or rules.keeps_course(faces, shot, stretch, ids)
+    }
 }
 
 pub fn includes(faces: [Face], shot: Shot, stretch: Stretch, id: Int) -> Bool {

@@ -1,9 +1,10 @@
 // Finds how many frames can be filled, and how small the steps can be, without choosing the faces.
 // That's many times quicker than finding a route, and it's all that most searches need to know.
 import ./face { Face, step }
-import ./route { Link }
 import ./rules { steps_within }
 import ./swaps { Swaps }
+
+part proofs/reach
 
 // Each frame has a row, which says whether each face may go on it.
 pub spec fn is_grid(faces: [Face], open: [List<Bool>]) -> Bool {
@@ -48,27 +49,71 @@ pub fn measure(swaps: Swaps, open: [List<Bool>], floor: Int) -> Reach {
 
   // The lowest limit that gets each face onto the latest frame.
   var needs: List<Int?> = List.filled(swaps.faces.size, some(floor))
-  for row in open {
-    needs = List.filled_by(row.size, id => {
-      if row[id] { need_to_reach(id, swaps.links[id], needs, floor) } else { none }
-    })
+  prove is_way(swaps.faces, open, floor, [])
+  prove every limit in floor..=swaps.limit { is_way(swaps.faces, open, limit, []) }
+  for frame, row in open {
+    invariant reach.frames == frame and are_needs(needs, swaps, open, floor, frame)
+    invariant is_least(reach, swaps, open, floor)
 
-    limit = needs.filter_map(need => need).min() else break
-    reach = Reach { frames: reach.frames + 1, limit }
+    next = advance(needs, swaps, row, floor)
+    proof needs_advance(needs, next, swaps, open, floor, frame)
+    limit = least(next) else {
+      proof nothing_gets_further(next, swaps, open, floor, frame + 1)
+      return reach
+    }
+
+    (needs, reach) = (next, Reach { frames: frame + 1, limit })
+    proof least_need_is_least(needs, reach, swaps, open, floor)
   }
 
   reach
 }
 
-fn need_to_reach(id: Int, ways_in: [Link], before: [Int?], floor: Int) -> Int? {
-  // Holding a face needs no step at all.
-  var least = before[id]
-  for link in ways_in {
-    if least == floor { break }
-    need = max(before[link.from] else continue, link.length)
-    if least is some(earlier) and earlier <= need { continue }
-    least = need
+fn advance(before: [Int?], swaps: Swaps, row: [Bool], floor: Int) -> List<Int?> {
+  proved require are_in_range(before, swaps, floor) and row.size == before.size
+  claim never panics
+  claim are_in_range(result, swaps, floor) and come_next(before, result, swaps, row, floor)
+
+  List.filled_by(row.size, id => if row[id] {
+    need_to_reach(id, before, swaps, floor)
+  } else {
+    none
+  })
+}
+
+fn need_to_reach(id: Int, before: [Int?], swaps: Swaps, floor: Int) -> Int? {
+  proved require are_in_range(before, swaps, floor) and 0 <= id < before.size
+  claim never panics
+  claim if result is some(need) { floor <= need <= swaps.limit }
+  claim every limit in floor..=swaps.limit {
+    is_met(result, limit) == can_step_to(id, before, swaps.faces, limit)
   }
 
-  least
+  // Holding a face needs no step at all.
+  var lowest = before[id]
+  for at, link in swaps.links[id] {
+    invariant if lowest is some(need) {
+      floor <= need <= swaps.limit and can_step_to(id, before, swaps.faces, need)
+    }
+
+    invariant every done in swaps.links[id][..at] {
+      if before[done.from] is some(need) { is_met(lowest, max(need, done.length)) }
+    }
+
+    if lowest == floor { break }
+    need = max(before[link.from] else continue, link.length)
+    if lowest is some(earlier) and earlier <= need { continue }
+    lowest = need
+  }
+
+  lowest
+}
+
+fn least(needs: [Int?]) -> Int? {
+  claim result is none or needs.has(result)
+  claim every need in needs {
+    if need is some(limit) { is_met(result, limit) }
+  }
+
+  needs.filter_map(need => need).min()
 }

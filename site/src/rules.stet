@@ -58,16 +58,20 @@ pub spec fn suits_what_must_come(faces: [Face], stock: Stock, shot: Shot, id: In
     and every _, pinned in shot.pins { not stock.clashes(faces[id].batch, faces[pinned].batch) }
 }
 
+pub spec fn is_step_within(faces: [Face], from: Int, to: Int, limit: Int) -> Bool {
+  0 <= from < faces.size
+    and 0 <= to < faces.size
+    and step(faces[from].pose, faces[to].pose) <= limit
+}
+
 pub spec fn steps_within(faces: [Face], ids: [Int], limit: Int) -> Bool {
-  every frame in 1..ids.size {
-    step(faces[ids[frame - 1]].pose, faces[ids[frame]].pose) <= limit
-  }
+  every frame in 1..ids.size { is_step_within(faces, ids[frame - 1], ids[frame], limit) }
 }
 
 pub spec fn stretch_within(faces: [Face], stretch: Stretch, ids: [Int], limit: Int) -> Bool {
   every frame in 1..ids.size {
     if stretch.from < frame <= stretch.to {
-      step(faces[ids[frame - 1]].pose, faces[ids[frame]].pose) <= limit
+      is_step_within(faces, ids[frame - 1], ids[frame], limit)
     }
   }
 }
@@ -102,6 +106,7 @@ pub spec fn keeps_course(faces: [Face], shot: Shot, stretch: Stretch, ids: [Int]
 
 // Whether one face is on a stretch's course.
 pub spec fn is_in_course(faces: [Face], shot: Shot, stretch: Stretch, id: Int) -> Bool {
+  if not (0 <= id < faces.size and stretch.is_in(faces)) { return false }
   (pose, start, end) = (faces[id].pose, faces[stretch.start].pose, faces[stretch.end].pose)
   is_in_span(pose.jaw, :jaw, start.jaw, end.jaw, shot, stretch)
     and is_in_span(pose.lip_width, :lip_width, start.lip_width, end.lip_width, shot, stretch)

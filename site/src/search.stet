@@ -8,12 +8,12 @@ import ./plan { Leg }
 import ./reach
 import ./route { Route, Stage }
 import ./rules {
-  can_stay_on_course, is_on_course, keeps_course, keeps_rules, keeps_rules_so_far, off_course_count,
-  steps_within, stretch_within,
+  can_stay_on_course, differ_only_in, is_on_course, keeps_course, keeps_rules, keeps_rules_so_far,
+  off_course_count, steps_within, stretch_within,
 }
-import ./shot { Shot, StepLimit, limit_notch, loosest_limit }
+import ./shot { Shot, StepLimit, limit_notch, loosest_limit, most_frames }
 import ./stock { Stock }
-import ./stretch { Stretch, stretches }
+import ./stretch { Stretch, is_stretch_of, stretches }
 import ./swaps { Swaps }
 
 part proofs/search
@@ -75,25 +75,7 @@ pub fn sequences(faces: [Face], stock: Stock, shot: Shot) -> List<Sequence> {
   }
 
   claim every sequence in result {
-    sequence.off_course
-      == stretches(shot).filter(stretch => not keeps_course(faces, shot, stretch, sequence.ids))
-  }
-
-  // Unless she's warned of a stretch, its brows never swing over 2.0 mm further than its two faces
-  // call for, and nor do its lips if the puppet isn't talking.
-  claim every sequence in result {
-    every stretch in stretches(shot) {
-      (start, end) = (faces[stretch.start].pose, faces[stretch.end].pose)
-      sequence.off_course.has(stretch) or every a in stretch.from..=stretch.to {
-        every b in stretch.from..=stretch.to {
-          (one, other) = (faces[sequence.ids[a]].pose, faces[sequence.ids[b]].pose)
-          one.brow_lift - other.brow_lift <= (start.brow_lift - end.brow_lift).abs() + 20
-            and if every frame, _ in shot.mouths { frame <= stretch.from or frame >= stretch.to } {
-              one.lip_width - other.lip_width <= (start.lip_width - end.lip_width).abs() + 20
-            }
-        }
-      }
-    }
+    course.are_left_in(sequence.off_course, faces, shot, sequence.ids)
   }
 
   claim every sequence in result { holds_where_it_must(shot, sequence.ids) }
@@ -126,22 +108,68 @@ pub fn sequences(faces: [Face], stock: Stock, shot: Shot) -> List<Sequence> {
   }
 
   swaps = Swaps(faces, shot.step_limit)
-  along(plan.best(swaps, stock, shot) else return [], swaps, stock, shot)
+  legs = plan.best(swaps, stock, shot) else return []
+  found = along(legs, swaps, stock, shot)
+  proof best_plans_give_best_sequences(legs, found, faces, stock, shot)
+  proof on_course_means_none_off(faces, shot)
+  prove every sequence in found {
+    sequence.is_off_course() == not is_on_course(faces, shot, sequence.ids)
+  } by {
+    marks_are_true(sequence, faces, shot)
+  }
+
+  found
 }
 
 fn along(legs: List<Leg>, swaps: Swaps, stock: Stock, shot: Shot) -> List<Sequence> {
+  proved require swaps.limit == shot.step_limit and plan.is_workable(legs, swaps.faces, stock, shot)
+  claim never panics
+  claim carry_out(legs, result, swaps.faces, stock, shot)
+
+  // At the tightest limits there's often only one way, so the later styles get a notch of room.
+  looser = plan.loosened(legs, shot.step_limit)
+  proof loosening_keeps_a_plan(legs, looser, swaps.faces, stock, shot)
   var found = List<Sequence>()
-  for style in Style.all {
-    // At the tightest limits there's often only one way, so the later styles get a notch of room.
-    room = if found.is_empty() { copy legs } else { plan.loosened(legs, shot.step_limit) }
-    limit = plan.largest(room)
+  for turn, style in Style.all {
+    invariant found.size <= turn and (turn == 0 or carry_out(legs, found, swaps.faces, stock, shot))
+
     avoid = found.flat_map(sequence => sequence.ids)
-    ids = furthest(swaps.within(limit), stock, shot.with_step_limit(limit), room, style, avoid)
+    ids = by_plan(if found.is_empty() { legs } else { looser }, swaps, stock, shot, style, avoid)
     if found.any(sequence => sequence.ids == ids) { continue }
     found.push(Sequence { style, ids, off_course: course.left_in(swaps.faces, shot, ids) })
   }
 
   found
+}
+
+fn by_plan(
+  legs: [Leg],
+  swaps: Swaps,
+  stock: Stock,
+  shot: Shot,
+  style: Style,
+  avoid: [Int],
+) -> List<Int> {
+  proved require swaps.limit == shot.step_limit and plan.is_workable(legs, swaps.faces, stock, shot)
+  claim never panics
+  claim keeps_rules(swaps.faces, stock, shot, result)
+    and plan.follows(legs, swaps.faces, shot, result)
+  claim if style == :together and avoid.is_empty() {
+    result == first_at(swaps.faces, stock, shot.with_step_limit(plan.largest(legs)), legs)
+  }
+
+  // Most of the links are too long for any leg, and dropping them first is quicker.
+  limit = plan.largest(legs)
+  tight = shot.with_step_limit(limit)
+  prove every ids: List<Int> {
+    if keeps_rules(swaps.faces, stock, shot, ids) and plan.follows(legs, swaps.faces, shot, ids) {
+      keeps_rules(swaps.faces, stock, tight, ids) and plan.follows(legs, swaps.faces, tight, ids)
+    }
+  } by {
+    plan.followed(legs, swaps.faces, stock, shot, ids)
+  }
+
+  furthest(swaps.within(limit), stock, tight, legs, style, avoid)
 }
 
 // The lowest notch of the slider at which the shot is on course, whatever its own limit is.
@@ -158,15 +186,15 @@ pub fn limit_for_course(faces: [Face], stock: Stock, shot: Shot) -> StepLimit? {
   prove every notch: StepLimit {
     every ids: List<Int> {
       tighter = shot.with_step_limit(notch)
-      if keeps_rules(faces, stock, tighter, ids) and is_on_course(faces, tighter, ids) {
-        keeps_rules(faces, stock, loosest, ids)
+      (keeps_rules(faces, stock, tighter, ids) and is_on_course(faces, tighter, ids))
+        == (keeps_rules(faces, stock, loosest, ids)
           and is_on_course(faces, loosest, ids)
-          and steps_within(faces, ids, notch)
-      }
+          and steps_within(faces, ids, notch))
     }
   }
 
   legs = try plan.best(Swaps(faces, loosest_limit), stock, loosest)
+  proof best_plans_have_the_lowest_limit(legs, faces, stock, loosest)
   if plan.strays(legs) == 0 { plan.largest(legs) } else { none }
 }
 
@@ -174,6 +202,7 @@ pub fn is_possible(swaps: Swaps, stock: Stock, shot: Shot) -> Bool {
   require shot.is_in(swaps.faces)
   require swaps.limit == shot.step_limit
   claim result == any ids: List<Int> { keeps_rules(swaps.faces, stock, shot, ids) }
+  claim if result { is_all_inside(shot) }
 
   shot.mouths.all((frame, _) => frame < shot.frames)
     and shot.pins.all((frame, _) => frame < shot.frames)
@@ -193,14 +222,61 @@ pub fn frames_filled(swaps: Swaps, stock: Stock, shot: Shot) -> Int {
     if keeps_rules_so_far(swaps.faces, stock, shot, ids) { ids.size <= result }
   }
 
+  choices = palettes(swaps.faces, stock, shot)
+  prove keeps_rules_so_far(swaps.faces, stock, shot, [])
+  prove every ids: List<Int> {
+    if keeps_rules_so_far(swaps.faces, stock, shot, ids) and ids.size > 0 {
+      any paints in choices { is_opening(swaps, stock, shot, paints, ids) }
+    }
+  } by {
+    some_palette_serves(swaps, stock, shot, choices, ids)
+  }
+
   var most = 0
-  for paints in palettes(swaps.faces, stock, shot) {
-    open = open_faces(swaps.faces, stock, shot, paints)
-    most = max(most, reach.measure(swaps, open, swaps.limit).frames)
+  for at, paints in choices {
+    invariant any ids: List<Int> {
+      keeps_rules_so_far(swaps.faces, stock, shot, ids) and ids.size == most
+    }
+
+    invariant every done in choices[..at] {
+      every ids: List<Int> {
+        if is_opening(swaps, stock, shot, done, ids) { ids.size <= most }
+      }
+    }
+
+    most = max(most, filled_in(paints, swaps, stock, shot))
     if most == shot.frames { break }
   }
 
   most
+}
+
+fn filled_in(paints: Palette, swaps: Swaps, stock: Stock, shot: Shot) -> Int {
+  proved require is_worth_searching(paints, swaps.faces, stock, shot)
+    and swaps.limit == shot.step_limit
+  claim never panics
+  claim any ids: List<Int> {
+    keeps_rules_so_far(swaps.faces, stock, shot, ids) and ids.size == result
+  }
+
+  claim every ids: List<Int> {
+    if is_opening(swaps, stock, shot, paints, ids) { ids.size <= result }
+  }
+
+  open = open_faces(swaps.faces, stock, shot, paints)
+  prove every ids: List<Int> {
+    reach.is_way(swaps.faces, open, swaps.limit, ids) == is_opening(swaps, stock, shot, paints, ids)
+  }
+
+  prove every ids: List<Int> {
+    if is_opening(swaps, stock, shot, paints, ids) {
+      keeps_rules_so_far(swaps.faces, stock, shot, ids)
+    }
+  } by {
+    openings_keep_rules(swaps, stock, shot, paints, ids)
+  }
+
+  reach.measure(swaps, open, swaps.limit).frames
 }
 
 // As many of the shot's frames as can be filled by following a plan, from the first one on.
@@ -214,6 +290,7 @@ pub fn furthest(
 ) -> List<Int> {
   require shot.is_in(swaps.faces)
   require swaps.limit == shot.step_limit
+  proved require every leg in legs { leg.stretch.is_in(swaps.faces) }
   claim never panics
   claim keeps_rules_so_far(swaps.faces, stock, shot, result)
   claim plan.follows(legs, swaps.faces, shot, result)
@@ -239,17 +316,13 @@ pub fn furthest(
 
     frames = stages(faces, stock, shot, paints, aims, legs, avoid)
     found = route.best_route(swaps.links, frames)
-    prove every ids: List<Int> {
-      route.is_route(swaps.links, frames, ids)
-        == (is_opening(swaps, stock, shot, paints, ids) and plan.follows(legs, faces, shot, ids))
-    }
-
+    proof routes_are_openings(frames, swaps, stock, shot, paints, legs)
     proof openings_keep_rules(swaps, stock, shot, paints, found.nodes)
     if found.is_better_than(best) { best = found }
   }
 
   prove every ids: List<Int> {
-    if keeps_rules_so_far(faces, stock, shot, ids) {
+    if keeps_rules_so_far(faces, stock, shot, ids) and ids.size > 0 {
       any paints in choices { is_opening(swaps, stock, shot, paints, ids) }
     }
   } by {
@@ -283,34 +356,50 @@ pub fn stages(
 ) -> List<Stage> {
   require shot.is_in(faces)
   require aims.size == shot.frames
+  proved require every leg in legs { leg.stretch.is_in(faces) }
   claim never panics
   claim describes(result, faces, stock, shot, paints, legs)
 
   open = open_faces(faces, stock, shot, paints)
   List.filled_by(shot.frames, frame => {
-    here = legs.filter(leg => leg.covers(frame))
-    Stage {
-      stride: aims[frame].stride,
-      longest: here.map(leg => leg.limit).min() else shot.step_limit,
-      tolls: List.filled_by(faces.size, id => {
-        if not open[frame][id] { return none }
-        if not here.all(leg => plan.allows(leg.scope, faces, shot, leg.stretch, id)) { return none }
-        distance = step(faces[id].pose, aims[frame].pose)
-        straying = distance * distance / evenness_weight
-        if avoid.has(id) { straying + repeat_toll } else { straying }
-      }),
-    }
+    stage_for(frame, open[frame], aims[frame], faces, shot, legs, avoid)
   })
+}
+
+fn stage_for(
+  frame: Int,
+  open: [Bool],
+  aim: Aim,
+  faces: [Face],
+  shot: Shot,
+  legs: [Leg],
+  avoid: [Int],
+) -> Stage {
+  proved require open.size == faces.size and every leg in legs { leg.stretch.is_in(faces) }
+  claim never panics
+  claim result.tolls.size == faces.size and plan.is_limit_into(frame, result.longest, legs, shot)
+  claim every id in 0..faces.size {
+    route.is_open(result, id) == (open[id] and plan.all_allow(legs, frame, faces, shot, id))
+  }
+
+  here = legs.filter(leg => leg.covers(frame))
+  Stage {
+    stride: aim.stride,
+    longest: here.min_by(leg => leg.limit)?.limit else shot.step_limit,
+    tolls: List.filled_by(faces.size, id => {
+      if not open[id] or not plan.each_allows(here, faces, shot, id) { return none }
+      distance = step(faces[id].pose, aim.pose)
+      straying = distance * distance / evenness_weight
+      if avoid.has(id) { straying + repeat_toll } else { straying }
+    }),
+  }
 }
 
 // For each frame, whether each face may go on it, whatever is on the frames beside it.
 pub fn open_faces(faces: [Face], stock: Stock, shot: Shot, paints: Palette) -> List<List<Bool>> {
   require shot.is_in(faces)
   claim never panics
-  claim result.size == shot.frames and reach.is_grid(faces, result)
-  claim every frame, row in result {
-    every id, is_open in row { is_open == fits(faces, stock, shot, paints, frame, id) }
-  }
+  claim are_fitting(result, faces, stock, shot, paints)
 
   usable = List.filled_by(faces.size, id => {
     palette.has(paints, faces[id].batch) and not stock.is_out(id)

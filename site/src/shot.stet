@@ -55,6 +55,9 @@ pub ShotV1 is Json
 
 // Whether a library has every face that the shot names.
 pub fn Shot.is_in(self, faces: [Face]) -> Bool {
+  claim result
+    == (@start < faces.size and @end < faces.size and every _, id in @pins { id < faces.size })
+
   @start < faces.size and @end < faces.size and @pins.all((_, id) => id < faces.size)
 }
 
@@ -144,6 +147,13 @@ pub fn Shot.reversed(self) -> Shot {
 }
 
 fn mirrored<T: Copy>(by_frame: Map<Frame, T>, frames: FrameCount) -> Map<Frame, T> {
+  claim every frame: Frame {
+    identical(
+      result.get(frame),
+      by_frame.get(if frame < frames { frames - 1 - frame } else { frame }),
+    )
+  }
+
   var turned = Map<Frame, T>()
   for frame, value in by_frame {
     turned[if frame < frames { frames - 1 - frame } else { frame }] = value

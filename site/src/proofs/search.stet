@@ -20,6 +20,24 @@ pub spec fn fits(
     and not stock.is_out(id)
 }
 
+pub spec fn are_fitting(
+  open: [List<Bool>],
+  faces: [Face],
+  stock: Stock,
+  shot: Shot,
+  paints: Palette,
+) -> Bool {
+  open.size == shot.frames and reach.is_grid(faces, open) and every frame, row in open {
+    every id, is_open in row { is_open == fits(faces, stock, shot, paints, frame, id) }
+  }
+}
+
+// Whether no mouth or pin is past the end.
+pub spec fn is_all_inside(shot: Shot) -> Bool {
+  (every frame, _ in shot.mouths { frame < shot.frames })
+    and every frame, _ in shot.pins { frame < shot.frames }
+}
+
 // Whether the stages are open to just the faces that fit each frame and that the plan allows, and
 // have the plan's limits.
 pub spec fn describes(
@@ -31,19 +49,26 @@ pub spec fn describes(
   legs: [Leg],
 ) -> Bool {
   frames.size == shot.frames and every frame, stage in frames {
-    stage.tolls.size == faces.size
-      and (every id in 0..faces.size {
-        route.is_open(stage, id)
-          == (fits(faces, stock, shot, paints, frame, id) and every leg in legs {
-            if leg.covers(frame) { plan.is_allowed(leg.scope, faces, shot, leg.stretch, id) }
-          })
-      })
-      and (every leg in legs {
-        if leg.covers(frame) { stage.longest <= leg.limit }
-      })
-      and (stage.longest == shot.step_limit
-        or any leg in legs { leg.covers(frame) and stage.longest == leg.limit })
+    is_stage_for(frame, stage, faces, stock, shot, paints, legs)
   }
+}
+
+pub spec fn is_stage_for(
+  frame: Int,
+  stage: Stage,
+  faces: [Face],
+  stock: Stock,
+  shot: Shot,
+  paints: Palette,
+  legs: [Leg],
+) -> Bool {
+  stage.tolls.size == faces.size
+    and (every id in 0..faces.size {
+      route.is_open(stage, id)
+        == (fits(faces, stock, shot, paints, frame, id)
+          and plan.all_allow(legs, frame, faces, shot, id))
+    })
+    and plan.is_limit_into(frame, stage.longest, legs, shot)
 }
 
 // Whether these could be a sequence's first frames, in the given paints.
@@ -60,6 +85,37 @@ pub spec fn is_opening(
     and (every frame in 1..ids.size {
       step(swaps.faces[ids[frame - 1]].pose, swaps.faces[ids[frame]].pose) <= swaps.limit
     })
+}
+
+pub proof fn routes_are_openings(
+  frames: [Stage],
+  swaps: Swaps,
+  stock: Stock,
+  shot: Shot,
+  paints: Palette,
+  legs: [Leg],
+) {
+  require describes(frames, swaps.faces, stock, shot, paints, legs)
+    and swaps.limit == shot.step_limit
+  require every leg in legs { leg.stretch.is_in(swaps.faces) }
+  claim every ids: List<Int> {
+    route.is_route(swaps.links, frames, ids)
+      == (is_opening(swaps, stock, shot, paints, ids)
+        and plan.follows(legs, swaps.faces, shot, ids))
+  }
+
+  prove every stage in frames {
+    every to in 0..swaps.faces.size {
+      every from in 0..swaps.faces.size {
+        size = step(swaps.faces[from].pose, swaps.faces[to].pose)
+        route.leads_into(stage, swaps.links, from, to)
+          == (size <= swaps.limit and size <= stage.longest)
+      }
+    }
+  } by {
+    prove route.is_linked(swaps.links, from, to)
+      == (step(swaps.faces[from].pose, swaps.faces[to].pose) <= swaps.limit)
+  }
 }
 
 pub spec fn is_worth_searching(paints: Palette, faces: [Face], stock: Stock, shot: Shot) -> Bool {
@@ -100,7 +156,59 @@ spec fn paints_of(faces: [Face], end: Face, ids: [Int]) -> Palette {
   palette.added(paints_of(faces, end, ids[1..]), faces[ids[0]].batch)
 }
 
-proof fn some_palette_serves(
+// The same, with the batches of the pins up to a frame too.
+spec fn paints_with_pins(faces: [Face], shot: Shot, ids: [Int], frames: Int) -> Palette {
+  require shot.is_in(faces) and frames >= 0 and every id in ids { 0 <= id < faces.size }
+  claim every batch: Batch {
+    palette.has(result, batch)
+      == (palette.has(paints_of(faces, faces[shot.end], ids), batch)
+        or any frame, pinned in shot.pins { frame < frames and faces[pinned].batch == batch })
+  }
+
+  if frames == 0 { return paints_of(faces, faces[shot.end], ids) }
+  earlier = paints_with_pins(faces, shot, ids, frames - 1)
+  if shot.pin_on(frames - 1) is some(pinned) {
+    palette.added(earlier, faces[pinned].batch)
+  } else {
+    earlier
+  }
+}
+
+proof fn the_paints_used_match(
+  used: Palette,
+  faces: [Face],
+  stock: Stock,
+  shot: Shot,
+  ids: [Int],
+  next: Int,
+) {
+  require keeps_rules_so_far(faces, stock, shot, ids) and ids.size > 0
+  require next == ids[0] or rules.may_come_next(faces, stock, shot, ids, next)
+  require every batch: Batch {
+    palette.has(used, batch)
+      == (batch == faces[next].batch
+        or palette.has(paints_with_pins(faces, shot, ids, most_frames), batch))
+  }
+
+  claim is_worth_searching(used, faces, stock, shot)
+
+  prove every a: Batch {
+    every b: Batch {
+      stock.clashes(a, b) == stock.clashes(b, a) and not stock.clashes(a, a)
+    }
+  }
+
+  prove every a: Batch {
+    if palette.has(used, a) {
+      not stock.clashes(a, faces[shot.end].batch)
+        and not stock.clashes(a, faces[next].batch)
+        and (every id in ids { not stock.clashes(a, faces[id].batch) })
+        and every _, pinned in shot.pins { not stock.clashes(a, faces[pinned].batch) }
+    }
+  }
+}
+
+pub proof fn some_palette_serves(
   swaps: Swaps,
   stock: Stock,
   shot: Shot,
@@ -108,11 +216,11 @@ proof fn some_palette_serves(
   ids: [Int],
 ) {
   require keeps_rules_so_far(swaps.faces, stock, shot, ids) and swaps.limit == shot.step_limit
-  require leaves_none_out(choices, swaps.faces, stock, shot)
+  require ids.size > 0 and leaves_none_out(choices, swaps.faces, stock, shot)
   claim any paints in choices { is_opening(swaps, stock, shot, paints, ids) }
 
-  used = paints_of(swaps.faces, swaps.faces[shot.end], ids)
-  prove palette.is_matched(used, stock)
+  used = paints_with_pins(swaps.faces, shot, ids, most_frames)
+  the_paints_used_match(used, swaps.faces, stock, shot, ids, ids[0])
   prove every wide in choices {
     if palette.covers(wide, used) { is_opening(swaps, stock, shot, wide, ids) }
   }
@@ -135,8 +243,9 @@ pub proof fn some_palette_serves_with(
       and fits(swaps.faces, stock, shot, paints, ids.size, next)
   }
 
-  used = palette.added(paints_of(swaps.faces, swaps.faces[shot.end], ids), swaps.faces[next].batch)
-  prove palette.is_matched(used, stock)
+  used =
+    palette.added(paints_with_pins(swaps.faces, shot, ids, most_frames), swaps.faces[next].batch)
+  the_paints_used_match(used, swaps.faces, stock, shot, ids, next)
   prove is_opening(swaps, stock, shot, used, ids)
   prove fits(swaps.faces, stock, shot, used, ids.size, next)
 }
@@ -165,11 +274,278 @@ pub spec fn carry_out(
     and every sequence in found {
       keeps_rules(faces, stock, shot, sequence.ids)
         and plan.follows(plan.loosened(legs, shot.step_limit), faces, shot, sequence.ids)
+        and course.are_left_in(sequence.off_course, faces, shot, sequence.ids)
     }
+}
+
+proof fn loosening_keeps_a_plan(
+  legs: [Leg],
+  looser: [Leg],
+  faces: [Face],
+  stock: Stock,
+  shot: Shot,
+) {
+  require plan.is_workable(legs, faces, stock, shot)
+    and plan.is_loosened(looser, legs, shot.step_limit)
+  claim plan.is_workable(looser, faces, stock, shot) and plan.strays(looser) == plan.strays(legs)
+  claim every ids: List<Int> {
+    if keeps_rules(faces, stock, shot, ids) and plan.follows(legs, faces, shot, ids) {
+      plan.follows(looser, faces, shot, ids)
+    }
+  }
+
+  prove every ids: List<Int> {
+    if keeps_rules(faces, stock, shot, ids) and plan.follows(legs, faces, shot, ids) {
+      plan.follows(looser, faces, shot, ids)
+    }
+  }
+
+  plan.count_no_higher(legs, leg => leg.scope == :anywhere, looser, leg => leg.scope == :anywhere)
+  plan.count_no_higher(looser, leg => leg.scope == :anywhere, legs, leg => leg.scope == :anywhere)
+}
+
+// What each sequence gets from the best plan.
+proof fn best_plans_give_best_sequences(
+  legs: [Leg],
+  found: [Sequence],
+  faces: [Face],
+  stock: Stock,
+  shot: Shot,
+) {
+  require plan.is_best(legs, faces, stock, shot) and carry_out(legs, found, faces, stock, shot)
+  claim every at, sequence in found {
+    room = if at == 0 { 0 } else { limit_notch }
+    holds_where_it_must(shot, sequence.ids)
+      and off_course_count(faces, shot, sequence.ids) == plan.strays(legs)
+      and steps_within(faces, sequence.ids, plan.largest(legs) + room)
+      and every leg in legs {
+        stretch_within(faces, leg.stretch, sequence.ids, leg.limit + room)
+      }
+  } by {
+    looser = plan.loosened(legs, shot.step_limit)
+    loosening_keeps_a_plan(legs, looser, faces, stock, shot)
+    plan.followed(looser, faces, stock, shot, sequence.ids)
+    prove plan.largest(looser) <= plan.largest(legs) + limit_notch
+    prove every number, leg in legs {
+      stretch_within(faces, leg.stretch, sequence.ids, looser[number].limit)
+    }
+
+    if at == 0 { plan.followed(legs, faces, stock, shot, sequence.ids) }
+  }
+}
+
+proof fn on_course_means_none_off(faces: [Face], shot: Shot) {
+  claim every ids: List<Int> {
+    is_on_course(faces, shot, ids) == (off_course_count(faces, shot, ids) == 0)
+  }
+}
+
+proof fn marks_are_true(sequence: Sequence, faces: [Face], shot: Shot) {
+  require course.are_left_in(sequence.off_course, faces, shot, sequence.ids)
+  claim sequence.is_off_course() == not is_on_course(faces, shot, sequence.ids)
+
+  if sequence.is_off_course() {
+    prove not keeps_course(faces, shot, sequence.off_course[0], sequence.ids)
+  }
+}
+
+// Whether a stretch's brows never swing over 2.0 mm further than its two faces call for, and nor do
+// its lips if the puppet isn't talking.
+spec fn is_steady(stretch: Stretch, faces: [Face], shot: Shot, ids: [Int]) -> Bool {
+  (start, end) = (faces[stretch.start].pose, faces[stretch.end].pose)
+  every a in stretch.from..=stretch.to {
+    every b in stretch.from..=stretch.to {
+      (one, other) = (faces[ids[a]].pose, faces[ids[b]].pose)
+      one.brow_lift - other.brow_lift <= (start.brow_lift - end.brow_lift).abs() + 20
+        and if every frame, _ in shot.mouths { frame <= stretch.from or frame >= stretch.to } {
+          one.lip_width - other.lip_width <= (start.lip_width - end.lip_width).abs() + 20
+        }
+    }
+  }
+}
+
+// Unless she's warned of a stretch, it's steady.
+pub proof fn no_swing_goes_unmarked(faces: [Face], stock: Stock, shot: Shot, stretch: Stretch) {
+  require shot.is_in(faces) and is_stretch_of(stretch, shot)
+  claim every sequence in sequences(faces, stock, shot) {
+    sequence.off_course.has(stretch) or is_steady(stretch, faces, shot, sequence.ids)
+  } by {
+    prove sequence.ids.size == shot.frames and stretches(shot).has(stretch)
+    if not sequence.off_course.has(stretch) {
+      on_course_is_steady(stretch, faces, shot, sequence.ids)
+    }
+  }
+}
+
+proof fn on_course_is_steady(stretch: Stretch, faces: [Face], shot: Shot, ids: [Int]) {
+  require stretch.from < stretch.to < ids.size and keeps_course(faces, shot, stretch, ids)
+  claim is_steady(stretch, faces, shot, ids)
+
+  prove rules.is_in_course(faces, shot, stretch, ids[stretch.from])
+}
+
+proof fn best_plans_have_the_lowest_limit(legs: [Leg], faces: [Face], stock: Stock, shot: Shot) {
+  require plan.is_best(legs, faces, stock, shot)
+  claim every notch: StepLimit {
+    (plan.strays(legs) == 0 and plan.largest(legs) <= notch) == any ids: List<Int> {
+      keeps_rules(faces, stock, shot, ids)
+        and is_on_course(faces, shot, ids)
+        and steps_within(faces, ids, notch)
+    }
+  }
+
+  on_course_means_none_off(faces, shot)
+  prove every ids: List<Int> {
+    if keeps_rules(faces, stock, shot, ids) and plan.follows(legs, faces, shot, ids) {
+      off_course_count(faces, shot, ids) <= plan.strays(legs)
+        and steps_within(faces, ids, plan.largest(legs))
+    }
+  } by {
+    plan.followed(legs, faces, stock, shot, ids)
+  }
+}
+
+// New faces for one stretch leave the others as they were.
+proof fn other_stretches_are_unchanged(
+  faces: [Face],
+  stock: Stock,
+  shot: Shot,
+  stretch: Stretch,
+  ids: [Int],
+  others: [Int],
+) {
+  require keeps_rules(faces, stock, shot, ids) and keeps_rules(faces, stock, shot, others)
+  require is_stretch_of(stretch, shot) and differ_only_in(stretch, ids, others)
+  claim every part in stretches(shot) {
+    part == stretch or every frame, id in ids {
+      if part.from <= frame <= part.to { others[frame] == id }
+    }
+  }
+
+  claim if keeps_course(faces, shot, stretch, others)
+      or not keeps_course(faces, shot, stretch, ids) {
+    off_course_count(faces, shot, others) <= off_course_count(faces, shot, ids)
+  }
+
+  claim if keeps_course(faces, shot, stretch, others)
+      and not keeps_course(faces, shot, stretch, ids) {
+    off_course_count(faces, shot, others) < off_course_count(faces, shot, ids)
+  }
+
+  parts = stretches(shot)
+  prove every part in parts {
+    part == stretch or part.to <= stretch.from or part.from >= stretch.to
+  }
+
+  prove every part in parts {
+    part == stretch
+      or keeps_course(faces, shot, part, others) == keeps_course(faces, shot, part, ids)
+  }
+
+  if keeps_course(faces, shot, stretch, others) or not keeps_course(faces, shot, stretch, ids) {
+    plan.count_no_higher(
+      parts,
+      part => not keeps_course(faces, shot, part, others),
+      parts,
+      part => not keeps_course(faces, shot, part, ids),
+    )
+  }
+}
+
+// A stretch goes off course only if no other faces for that stretch alone would keep it on course.
+pub proof fn no_stretch_strays_for_anothers_sake(
+  faces: [Face],
+  stock: Stock,
+  shot: Shot,
+  stretch: Stretch,
+  others: [Int],
+) {
+  require is_stretch_of(stretch, shot) and keeps_rules(faces, stock, shot, others)
+  require keeps_course(faces, shot, stretch, others)
+  claim every sequence in sequences(faces, stock, shot) {
+    if differ_only_in(stretch, sequence.ids, others) {
+      keeps_course(faces, shot, stretch, sequence.ids)
+    }
+  } by {
+    other_stretches_are_unchanged(faces, stock, shot, stretch, sequence.ids, others)
+  }
+}
+
+// If other faces for one stretch of the first sequence, as well on course, keep it within a notch,
+// then the first sequence is within that notch there, and the others are at most a notch over.
+pub proof fn each_stretch_has_its_lowest_notch(
+  faces: [Face],
+  stock: Stock,
+  shot: Shot,
+  stretch: Stretch,
+  others: [Int],
+  notch: StepLimit,
+) {
+  require is_stretch_of(stretch, shot) and keeps_rules(faces, stock, shot, others)
+  require stretch_within(faces, stretch, others, notch)
+
+  spec found = sequences(faces, stock, shot)
+  claim if differ_only_in(stretch, found[0].ids, others)
+      and (keeps_course(faces, shot, stretch, others)
+        or not keeps_course(faces, shot, stretch, found[0].ids)) {
+    every at, sequence in found {
+      stretch_within(
+        faces,
+        stretch,
+        sequence.ids,
+        if at == 0 { notch } else { notch + limit_notch },
+      )
+    }
+  } by {
+    prove every legs: List<Leg> {
+      if plan.is_best(legs, faces, stock, shot) and carry_out(legs, found, faces, stock, shot) {
+        every at, sequence in found {
+          stretch_within(
+            faces,
+            stretch,
+            sequence.ids,
+            if at == 0 { notch } else { notch + limit_notch },
+          )
+        }
+      }
+    } by {
+      best_plans_give_best_sequences(legs, found, faces, stock, shot)
+      no_leg_could_be_tighter(legs, faces, stock, shot, stretch, found[0].ids, others, notch)
+    }
+  }
+}
+
+proof fn no_leg_could_be_tighter(
+  legs: [Leg],
+  faces: [Face],
+  stock: Stock,
+  shot: Shot,
+  stretch: Stretch,
+  ids: [Int],
+  others: [Int],
+  notch: StepLimit,
+) {
+  require plan.is_best(legs, faces, stock, shot) and plan.follows(legs, faces, shot, ids)
+  require keeps_rules(faces, stock, shot, ids) and keeps_rules(faces, stock, shot, others)
+  require is_stretch_of(stretch, shot) and differ_only_in(stretch, ids, others)
+  require keeps_course(faces, shot, stretch, others) or not keeps_course(faces, shot, stretch, ids)
+  require stretch_within(faces, stretch, others, notch)
+  claim any leg in legs { leg.stretch == stretch and leg.limit <= notch }
+
+  plan.followed(legs, faces, stock, shot, ids)
+  other_stretches_are_unchanged(faces, stock, shot, stretch, ids, others)
+  prove plan.is_unbeaten(legs, faces, shot, others)
+    and plan.strays(legs) == off_course_count(faces, shot, others)
+  prove any leg in legs { leg.stretch == stretch }
+  if every leg in legs { leg.stretch != stretch or leg.limit > notch } {
+    prove every leg in legs { stretch_within(faces, leg.stretch, others, leg.limit) }
+    plan.within_every_leg(legs, faces, shot, others)
+  }
 }
 
 // The first sequence by a plan, if it were searched for at just the shot's own limit.
 pub spec fn first_at(faces: [Face], stock: Stock, shot: Shot, legs: [Leg]) -> List<Int> {
+  if not shot.is_in(faces) or any leg in legs { not leg.stretch.is_in(faces) } { return [] }
   furthest(Swaps(faces, shot.step_limit), stock, shot, legs, :together, [])
 }
 
@@ -183,6 +559,24 @@ pub proof fn loosening_leaves_the_first_sequence(
   require shot.step_limit <= looser
   claim if sequences(faces, stock, shot).first() is some(first) and not first.is_off_course() {
     sequences(faces, stock, shot.with_step_limit(looser)).first()?.ids == first.ids
+  } by {
+    loose = shot.with_step_limit(looser)
+    (found, found_loose) = (sequences(faces, stock, shot), sequences(faces, stock, loose))
+    prove keeps_rules(faces, stock, loose, found[0].ids)
+    prove off_course_count(faces, shot, found[0].ids) == 0
+    prove every legs: List<Leg> {
+      every others: List<Leg> {
+        if plan.is_best(legs, faces, stock, shot)
+            and carry_out(legs, found, faces, stock, shot)
+            and plan.is_best(others, faces, stock, loose)
+            and carry_out(others, found_loose, faces, stock, loose) {
+          found_loose[0].ids == found[0].ids
+        }
+      }
+    } by {
+      // Both searches settle on the same plan, and so on the same first sequence.
+      plan.loosening_leaves_the_plan(legs, others, faces, stock, shot, looser)
+    }
   }
 }
 
@@ -205,13 +599,42 @@ pub proof fn the_offered_limit_is_the_lowest_unmarked(
 }
 
 // Unless she's warned, the jaw and the lips never go over 1.0 mm beyond any bounds that take in her
-// two ends and her required mouths.
+// two ends, her pins and her required mouths.
 pub proof fn no_grin_goes_unmarked(faces: [Face], stock: Stock, shot: Shot, low: Pose, high: Pose) {
   require shot.is_in(faces)
   require bounds_the_request(low, high, faces, shot)
   claim every sequence in sequences(faces, stock, shot) {
     sequence.is_off_course()
       or every id in sequence.ids { has_mouth_within(10, low, high, faces[id].pose) }
+  } by {
+    if not sequence.is_off_course() { no_grin_is_on_course(faces, shot, sequence.ids, low, high) }
+  }
+}
+
+proof fn no_grin_is_on_course(faces: [Face], shot: Shot, ids: [Int], low: Pose, high: Pose) {
+  require shot.is_in(faces) and bounds_the_request(low, high, faces, shot)
+  require ids.size == shot.frames and is_on_course(faces, shot, ids)
+  claim every id in ids {
+    0 <= id < faces.size and has_mouth_within(10, low, high, faces[id].pose)
+  }
+
+  prove every stretch in stretches(shot) {
+    has_mouth_within(0, low, high, faces[stretch.start].pose)
+      and has_mouth_within(0, low, high, faces[stretch.end].pose)
+  }
+
+  prove every stretch in stretches(shot) {
+    every id in ids {
+      if rules.is_in_course(faces, shot, stretch, id) {
+        has_mouth_within(10, low, high, faces[id].pose)
+      }
+    }
+  }
+
+  prove every frame, id in ids {
+    any stretch in stretches(shot) {
+      stretch.from <= frame <= stretch.to and rules.is_in_course(faces, shot, stretch, id)
+    }
   }
 }
 
@@ -227,6 +650,7 @@ spec fn has_mouth_within(leeway: Int, low: Pose, high: Pose, pose: Pose) -> Bool
 spec fn bounds_the_request(low: Pose, high: Pose, faces: [Face], shot: Shot) -> Bool {
   has_mouth_within(0, low, high, faces[shot.start].pose)
     and has_mouth_within(0, low, high, faces[shot.end].pose)
+    and (every _, pinned in shot.pins { has_mouth_within(0, low, high, faces[pinned].pose) })
     and every frame, mouth in shot.mouths {
       if 0 < frame < shot.frames - 1 {
         low.jaw <= rules.called_for(mouth, :jaw) <= high.jaw
