@@ -264,7 +264,6 @@ fn works(change: Change, swaps: Swaps, stock: Stock, shot: Shot) -> Bool {
   claim result == is_way_out(change, swaps.faces, stock, shot)
 
   changed = change.applied_to(shot)
-  prove every frame, id in changed.pins { changed.pins.get(frame) == id and id < swaps.faces.size }
   if changed.step_limit == swaps.limit { return search.is_possible(swaps, stock, changed) }
   search.is_possible(Swaps(swaps.faces, changed.step_limit), stock, changed)
 }
@@ -342,9 +341,6 @@ fn pin_lookalike(swaps: Swaps, stock: Stock, shot: Shot, blocked_frame: Int) -> 
   claim offers_lookalike(result, swaps.faces, stock, shot, blocked_frame)
 
   frame = to_blame(shot.pins, blocked_frame) else return []
-  prove every other, id in shot.pins {
-    if is_blamed(other, shot.pins, blocked_frame) { other == frame and id == shot.pins[frame] }
-  }
 
   if is_usable(shot.pins[frame], swaps.faces, stock, shot) { return [] }
   change = stand_in(:pinned(frame), shot.pins[frame], swaps, stock, shot) else return []
@@ -429,9 +425,14 @@ fn candidates(place: Place, mouth: Mouth, faces: [Face], stock: Stock, shot: Sho
     }
   }
 
-  List<FaceId>
-    .filled_by(min(faces.size, library.face_count), id => id)
-    .filter(id => faces[id].pose.mouth() == mouth and could_go(id, place, faces, stock, shot))
+  var found = List<FaceId>()
+  for id in 0..min(faces.size, library.face_count) {
+    if faces[id].pose.mouth() == mouth and could_go(id, place, faces, stock, shot) {
+      found.push(id)
+    }
+  }
+
+  found
 }
 
 fn could_go(id: FaceId, place: Place, faces: [Face], stock: Stock, shot: Shot) -> Bool {
@@ -440,12 +441,8 @@ fn could_go(id: FaceId, place: Place, faces: [Face], stock: Stock, shot: Shot) -
   claim if is_way_out(place.changed_to(id), faces, stock, shot) { result }
 
   changed = place.changed_to(id).applied_to(shot)
-  prove every frame, pinned in changed.pins {
-    changed.pins.get(frame) == pinned and pinned < faces.size
-  }
 
   prove if place is :pinned(frame) { changed.pins.get(frame) == id }
-  proof her_faces_suit(id, faces, stock, changed)
   is_usable(id, faces, stock, changed)
 }
 

@@ -134,8 +134,9 @@ fn best_in(paints: Palette, swaps: Swaps, stock: Stock, shot: Shot) -> List<Leg>
   parts = stretches(shot)
   var legs = List<Leg>()
   for at, stretch in parts {
-    invariant legs.size == at
+    // No sequence in these paints does better in any stretch so far.
     invariant every done, leg in legs { is_best_leg(leg, parts[done], swaps.faces, shot, open) }
+    invariant legs.size == at
 
     proof stretches_are_anchored(stretch, open, swaps.faces, stock, shot, paints)
     legs.push(try best_leg(stretch, swaps, shot, open))

@@ -49,9 +49,9 @@ pub fn measure(swaps: Swaps, open: [List<Bool>], floor: Int) -> Reach {
 
   // The lowest limit that gets each face onto the latest frame.
   var needs: List<Int?> = List.filled(swaps.faces.size, some(floor))
-  prove is_way(swaps.faces, open, floor, [])
   prove every limit in floor..=swaps.limit { is_way(swaps.faces, open, limit, []) }
   for frame, row in open {
+    // So far, each face's need is the lowest limit of any way that ends on it.
     invariant reach.frames == frame and are_needs(needs, swaps, open, floor, frame)
     invariant is_least(reach, swaps, open, floor)
 

@@ -111,7 +111,6 @@ pub fn sequences(faces: [Face], stock: Stock, shot: Shot) -> List<Sequence> {
   legs = plan.best(swaps, stock, shot) else return []
   found = along(legs, swaps, stock, shot)
   proof best_plans_give_best_sequences(legs, found, faces, stock, shot)
-  proof on_course_means_none_off(faces, shot)
   prove every sequence in found {
     sequence.is_off_course() == not is_on_course(faces, shot, sequence.ids)
   } by {
@@ -223,7 +222,6 @@ pub fn frames_filled(swaps: Swaps, stock: Stock, shot: Shot) -> Int {
   }
 
   choices = palettes(swaps.faces, stock, shot)
-  prove keeps_rules_so_far(swaps.faces, stock, shot, [])
   prove every ids: List<Int> {
     if keeps_rules_so_far(swaps.faces, stock, shot, ids) and ids.size > 0 {
       any paints in choices { is_opening(swaps, stock, shot, paints, ids) }
@@ -234,10 +232,6 @@ pub fn frames_filled(swaps: Swaps, stock: Stock, shot: Shot) -> Int {
 
   var most = 0
   for at, paints in choices {
-    invariant any ids: List<Int> {
-      keeps_rules_so_far(swaps.faces, stock, shot, ids) and ids.size == most
-    }
-
     invariant every done in choices[..at] {
       every ids: List<Int> {
         if is_opening(swaps, stock, shot, done, ids) { ids.size <= most }
@@ -266,14 +260,6 @@ fn filled_in(paints: Palette, swaps: Swaps, stock: Stock, shot: Shot) -> Int {
   open = open_faces(swaps.faces, stock, shot, paints)
   prove every ids: List<Int> {
     reach.is_way(swaps.faces, open, swaps.limit, ids) == is_opening(swaps, stock, shot, paints, ids)
-  }
-
-  prove every ids: List<Int> {
-    if is_opening(swaps, stock, shot, paints, ids) {
-      keeps_rules_so_far(swaps.faces, stock, shot, ids)
-    }
-  } by {
-    openings_keep_rules(swaps, stock, shot, paints, ids)
   }
 
   reach.measure(swaps, open, swaps.limit).frames

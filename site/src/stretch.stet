@@ -80,9 +80,7 @@ fn cut_at(
     invariant found.size <= from < to and run_up_to(found, from)
     invariant if from == 0 { start == first } else { found.size > 0 and found[0].from == 0 }
     invariant from == 0 or from == frames - 1 or pins.get(from) == start
-    invariant to < frames or from == frames - 1
     invariant every frame, _ in pins { frame <= from or frame >= to }
-    invariant every stretch in found { is_cut(stretch, pins, first, last, frames) }
     invariant every stretch: Stretch {
       if is_cut(stretch, pins, first, last, frames) and stretch.to < to { found.has(stretch) }
     }

@@ -183,12 +183,6 @@ spec fn is_hers(id: Int, shot: Shot) -> Bool {
 proof fn her_faces_suit(id: Int, faces: [Face], stock: Stock, shot: Shot) {
   require is_hers(id, shot)
   claim if has_sequence(faces, stock, shot) { shot.is_in(faces) and suits(id, faces, stock, shot) }
-
-  prove every ids: List<Int> {
-    if keeps_rules(faces, stock, shot, ids) {
-      ids.has(id) and ids.has(shot.start) and suits(id, faces, stock, shot)
-    }
-  }
 }
 
 // Whether a change leaves the shot all of its ends and pins, perhaps on other frames.
@@ -238,7 +232,6 @@ proof fn no_timing_helps(blocked: Blockage, faces: [Face], stock: Stock, shot: S
       Int(shot.start)
     }
 
-    prove is_hers(id, shot) and not suits(id, faces, stock, shot)
     prove every change: Change {
       if keeps_her_faces(change, shot) { not is_way_out(change, faces, stock, shot) }
     } by {
@@ -258,14 +251,6 @@ proof fn no_drop_helps(blocked: Blockage, faces: [Face], stock: Stock, shot: Sho
   }
 
   no_timing_helps(blocked, faces, stock, shot)
-  if blocked is :bad_pin(at, id, :past_end | :on_an_end)
-      and blockage.is_true_of(blocked, faces, stock, shot) {
-    prove every frame, mouth in shot.mouths {
-      changed = Change.drop_mouth(frame, mouth).applied_to(shot)
-      changed.pins.get(at) == id
-        and every ids: List<Int> { not keeps_rules(faces, stock, changed, ids) }
-    }
-  }
 }
 
 pub spec fn offers_drop(

@@ -98,13 +98,7 @@ pub proof fn followed(legs: [Leg], faces: [Face], stock: Stock, shot: Shot, ids:
     is_stretch_of(leg.stretch, shot) and ids[leg.stretch.from] == leg.stretch.start
   }
 
-  prove every leg in legs { stretch_within(faces, leg.stretch, ids, leg.limit) }
-
   within_every_leg(legs, faces, shot, ids)
-  prove every leg in legs {
-    rules.is_in_course(faces, shot, leg.stretch, leg.stretch.start)
-      and (leg.scope == :anywhere or keeps_course(faces, shot, leg.stretch, ids))
-  }
 
   count_no_higher(
     stretches(shot),
@@ -159,7 +153,6 @@ pub proof fn loosening_leaves_the_plan(
   loose = shot.with_step_limit(looser)
   prove largest(legs) <= shot.step_limit
   on_course_elsewhere(legs, others, faces, stock, shot, looser)
-  prove identical(loose.with_step_limit(shot.step_limit), shot)
   on_course_elsewhere(others, legs, faces, stock, loose, shot.step_limit)
   limits_agree(legs, others, legs.size)
   prove every at, leg in legs { leg.scope != :anywhere and others[at].scope != :anywhere }
@@ -388,9 +381,6 @@ proof fn sequences_cross(stretch: Stretch, open: [List<Bool>], faces: [Face], sh
   } by {
     part = ids[stretch.from..stretch.to + 1]
     prove crosses(Leg { stretch, scope: :anywhere, limit }, faces, shot, open, part)
-    prove if keeps_course(faces, shot, stretch, ids) {
-      crosses(Leg { stretch, scope: :on_course, limit }, faces, shot, open, part)
-    }
 
     prove if rules.must_hold(stretch, shot) {
       crosses(
@@ -475,8 +465,6 @@ proof fn crossings_splice(legs: [Leg], count: Int, faces: [Face], shot: Shot, op
       prove every at in 0..count - 1 {
         every frame in 0..legs[at].stretch.to + 1 { joined[frame] == ids[frame] }
       }
-
-      prove every at in 0..count { is_crossed_by(joined, legs[at], faces, shot, open) }
     }
   }
 }
@@ -496,9 +484,6 @@ proof fn legs_join_up(
   claim is_workable(legs, swaps.faces, stock, shot)
 
   faces = swaps.faces
-  prove every leg in legs { is_anchored(leg.stretch, open, faces, shot) } by {
-    stretches_are_anchored(leg.stretch, open, faces, stock, shot, paints)
-  }
 
   crossings_splice(legs, legs.size, faces, shot, open)
   prove every ids: List<Int> {
@@ -507,13 +492,8 @@ proof fn legs_join_up(
       keeps_rules(faces, stock, shot, ids) and follows(legs, faces, shot, ids)
     }
   } by {
-    prove every frame in 0..ids.size {
-      any leg in legs { leg.stretch.from <= frame <= leg.stretch.to }
-    }
-
     prove every frame, id in ids { 0 <= id < faces.size and open[frame][id] }
     within_every_leg(legs, faces, shot, ids)
-    prove largest(legs) <= shot.step_limit
     search.openings_keep_rules(swaps, stock, shot, paints, ids)
   }
 }

@@ -126,7 +126,6 @@ proof fn nothing_gets_further(
     if ids.size >= frames {
       prove is_way(swaps.faces, open, limit, ids[..frames])
       prove gets_to(ids[frames - 1], swaps.faces, open, limit, frames)
-      prove is_met(needs[ids[frames - 1]], limit)
     }
   }
 }

@@ -247,7 +247,6 @@ pub proof fn some_palette_serves_with(
     palette.added(paints_with_pins(swaps.faces, shot, ids, most_frames), swaps.faces[next].batch)
   the_paints_used_match(used, swaps.faces, stock, shot, ids, next)
   prove is_opening(swaps, stock, shot, used, ids)
-  prove fits(swaps.faces, stock, shot, used, ids.size, next)
 }
 
 pub spec fn holds_where_it_must(shot: Shot, ids: [Int]) -> Bool {
@@ -299,9 +298,6 @@ proof fn loosening_keeps_a_plan(
       plan.follows(looser, faces, shot, ids)
     }
   }
-
-  plan.count_no_higher(legs, leg => leg.scope == :anywhere, looser, leg => leg.scope == :anywhere)
-  plan.count_no_higher(looser, leg => leg.scope == :anywhere, legs, leg => leg.scope == :anywhere)
 }
 
 // What each sequence gets from the best plan.
@@ -343,10 +339,6 @@ proof fn on_course_means_none_off(faces: [Face], shot: Shot) {
 proof fn marks_are_true(sequence: Sequence, faces: [Face], shot: Shot) {
   require course.are_left_in(sequence.off_course, faces, shot, sequence.ids)
   claim sequence.is_off_course() == not is_on_course(faces, shot, sequence.ids)
-
-  if sequence.is_off_course() {
-    prove not keeps_course(faces, shot, sequence.off_course[0], sequence.ids)
-  }
 }
 
 // Whether a stretch's brows never swing over 2.0 mm further than its two faces call for, and nor do
@@ -433,22 +425,10 @@ proof fn other_stretches_are_unchanged(
   }
 
   parts = stretches(shot)
-  prove every part in parts {
-    part == stretch or part.to <= stretch.from or part.from >= stretch.to
-  }
 
   prove every part in parts {
     part == stretch
       or keeps_course(faces, shot, part, others) == keeps_course(faces, shot, part, ids)
-  }
-
-  if keeps_course(faces, shot, stretch, others) or not keeps_course(faces, shot, stretch, ids) {
-    plan.count_no_higher(
-      parts,
-      part => not keeps_course(faces, shot, part, others),
-      parts,
-      part => not keeps_course(faces, shot, part, ids),
-    )
   }
 }
 
@@ -538,7 +518,6 @@ proof fn no_leg_could_be_tighter(
     and plan.strays(legs) == off_course_count(faces, shot, others)
   prove any leg in legs { leg.stretch == stretch }
   if every leg in legs { leg.stretch != stretch or leg.limit > notch } {
-    prove every leg in legs { stretch_within(faces, leg.stretch, others, leg.limit) }
     plan.within_every_leg(legs, faces, shot, others)
   }
 }
@@ -616,25 +595,6 @@ proof fn no_grin_is_on_course(faces: [Face], shot: Shot, ids: [Int], low: Pose, 
   require ids.size == shot.frames and is_on_course(faces, shot, ids)
   claim every id in ids {
     0 <= id < faces.size and has_mouth_within(10, low, high, faces[id].pose)
-  }
-
-  prove every stretch in stretches(shot) {
-    has_mouth_within(0, low, high, faces[stretch.start].pose)
-      and has_mouth_within(0, low, high, faces[stretch.end].pose)
-  }
-
-  prove every stretch in stretches(shot) {
-    every id in ids {
-      if rules.is_in_course(faces, shot, stretch, id) {
-        has_mouth_within(10, low, high, faces[id].pose)
-      }
-    }
-  }
-
-  prove every frame, id in ids {
-    any stretch in stretches(shot) {
-      stretch.from <= frame <= stretch.to and rules.is_in_course(faces, shot, stretch, id)
-    }
   }
 }
 
