@@ -2,6 +2,7 @@
 // That's many times quicker than finding a route, and it's all that most searches need to know.
 import ./face { Face, step }
 import ./rules { steps_within }
+import ./shot { loosest_limit }
 import ./swaps { Swaps }
 
 part proofs/reach
@@ -30,7 +31,7 @@ pub data Reach {
 // It tries the limits from `floor` up to that of the swaps. The higher the floor, the quicker it
 // is.
 pub fn measure(swaps: Swaps, open: [List<Bool>], floor: Int) -> Reach {
-  proved require is_grid(swaps.faces, open) and 0 <= floor <= swaps.limit
+  proved require is_grid(swaps.faces, open) and 0 <= floor <= swaps.limit <= loosest_limit
   claim never panics
   claim floor <= result.limit <= swaps.limit
   claim any ids: List<Int> {
@@ -74,14 +75,20 @@ fn advance(before: [Int?], swaps: Swaps, row: [Bool], floor: Int) -> List<Int?> 
   claim never panics
   claim are_in_range(result, swaps, floor) and come_next(before, result, swaps, row, floor)
 
+  bottom = least(before) else floor
   List.filled_by(row.size, id => if row[id] {
-    need_to_reach(id, before, swaps, floor)
+    need_to_reach(id, before, swaps, floor, bottom)
   } else {
     none
   })
 }
 
-fn need_to_reach(id: Int, before: [Int?], swaps: Swaps, floor: Int) -> Int? {
+// No face needs less than `bottom`, so there's no use in looking further once that's found.
+fn need_to_reach(id: Int, before: [Int?], swaps: Swaps, floor: Int, bottom: Int) -> Int? {
+  proved require every need in before {
+    if need is some(limit) { bottom <= limit }
+  }
+
   proved require are_in_range(before, swaps, floor) and 0 <= id < before.size
   claim never panics
   claim if result is some(need) { floor <= need <= swaps.limit }
@@ -90,23 +97,20 @@ fn need_to_reach(id: Int, before: [Int?], swaps: Swaps, floor: Int) -> Int? {
   }
 
   // Holding a face needs no step at all.
-  var lowest = before[id]
+  var lowest = before[id] else (swaps.limit + 1)
   for at, link in swaps.links[id] {
-    invariant if lowest is some(need) {
-      floor <= need <= swaps.limit and can_step_to(id, before, swaps.faces, need)
-    }
-
+    invariant floor <= lowest <= swaps.limit + 1
+    invariant lowest > swaps.limit or can_step_to(id, before, swaps.faces, lowest)
     invariant every done in swaps.links[id][..at] {
-      if before[done.from] is some(need) { is_met(lowest, max(need, done.length)) }
+      if before[done.from] is some(need) { lowest <= max(need, done.length) }
     }
 
-    if lowest == floor { break }
-    need = max(before[link.from] else continue, link.length)
-    if lowest is some(earlier) and earlier <= need { continue }
-    lowest = need
+    if lowest <= bottom { break }
+    if link.length >= lowest { continue }
+    lowest = min(lowest, max(before[link.from] else continue, link.length))
   }
 
-  lowest
+  if lowest <= swaps.limit { lowest } else { none }
 }
 
 fn least(needs: [Int?]) -> Int? {

@@ -7,6 +7,10 @@ const longest_link = 10_000
 const highest_toll = 100_000_000
 const dearest_stage = longest_link * longest_link + highest_toll
 
+// It stands for the cost of a node that no route gets to, and is more than any route can cost.
+const out_of_reach = (most_stages + 2) * dearest_stage
+
+type Cost = Int where 0 <= it <= out_of_reach
 pub type Length = Int where 0 <= it <= longest_link
 pub type Toll = Int where 0 <= it <= highest_toll
 
@@ -159,13 +163,16 @@ fn advance(before: [Arrival?], links: [List<Link>], stage: Stage) -> List<Arriva
     if arrival is some(way) { adds_one_stage(before, way) }
   }
 
+  // A long shot follows millions of links, which is much quicker with plain numbers to look up.
+  costs = before.map(arrival => Cost(arrival?.cost else out_of_reach))
   List.filled_by(links.size, node => {
-    arrive(before, links[node], stage.stride, stage.longest, try stage.tolls[node])
+    arrive(before, costs, links[node], stage.stride, stage.longest, try stage.tolls[node])
   })
 }
 
 fn arrive(
   before: [Arrival?],
+  costs: [Cost],
   ways_in: [Link],
   stride: Length,
   longest: Length,
@@ -173,6 +180,8 @@ fn arrive(
 ) -> Arrival? {
   proved require every link in ways_in { 0 <= link.from < before.size }
   proved require costs_within(before, most_stages * dearest_stage)
+  proved require costs.size == before.size
+  proved require every node, arrival in before { costs[node] == (arrival?.cost else out_of_reach) }
   claim never panics
   claim if result is some(way) { adds_one_stage(before, way) }
   claim if result is some(way) {
@@ -182,16 +191,13 @@ fn arrive(
     every link in ways_in { link.length > longest or not is_reached(before, link.from) }
   }
 
-  var best: Arrival? = none
+  var cheapest: Cost = out_of_reach, from = 0
   for link in ways_in {
-    if link.length > longest { continue }
-    earlier = before[link.from] else continue
-    cost = earlier.cost + (link.length - stride) * (link.length - stride) + toll
-    if best is some(cheapest) and cheapest.cost <= cost { continue }
-    best = Arrival { cost, from: link.from }
+    cost = costs[link.from] + (link.length - stride) * (link.length - stride)
+    if cost < cheapest and link.length <= longest { (cheapest, from) = (cost, link.from) }
   }
 
-  best
+  if cheapest == out_of_reach { none } else { Arrival { cost: cheapest + toll, from } }
 }
 
 fn trace_back(reached: [List<Arrival?>], end: Int) -> Route {

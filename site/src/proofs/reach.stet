@@ -4,9 +4,11 @@ part of reach
 spec fn is_met(need: Int?, limit: Int) -> Bool { need is some(lowest) and lowest <= limit }
 
 spec fn are_in_range(needs: [Int?], swaps: Swaps, floor: Int) -> Bool {
-  floor >= 0 and needs.size == swaps.faces.size and every need in needs {
-    if need is some(limit) { floor <= limit <= swaps.limit }
-  }
+  0 <= floor <= swaps.limit <= loosest_limit
+    and needs.size == swaps.faces.size
+    and every need in needs {
+      if need is some(limit) { floor <= limit <= swaps.limit }
+    }
 }
 
 spec fn can_step_to(id: Int, before: [Int?], faces: [Face], limit: Int) -> Bool {
