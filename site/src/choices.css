@@ -15,7 +15,7 @@
   text-align: start;
 }
 .choice:has(.warning) { min-height: fit-content; max-height: 10rem }
-.badge.warning { white-space: normal }
+.badge.warning { flex-shrink: 1; margin-inline-end: 0.5rem; white-space: normal }
 .choice:hover { border-color: var(--muted-foreground) }
 .choice[aria-pressed="true"] { border-color: var(--primary); box-shadow: 0 0 0 1px var(--primary) }
 

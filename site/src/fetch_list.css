@@ -1,5 +1,5 @@
 hgroup { display: flex; flex-wrap: wrap; align-items: baseline; gap: 0 1rem }
-.badge.warning { white-space: normal }
+.badge.warning { flex-shrink: 1; white-space: normal }
 .shot-name, .progress, figcaption, small { margin: 0; color: var(--muted-foreground); font-size: 0.8rem }
 
 .errand { display: grid; grid-template-columns: 18rem 1fr; align-items: start; gap: 1.25rem }

@@ -105,6 +105,17 @@ test "one stretch goes out of its way, and doesn't take the other with it" {
   expect tab.count(css(".choice")) > 0 and marks(tab).is_empty()
 }
 
+test "a mark that names two stretches fits on its card and on the list" {
+  tab = open_shot(between(:curious, :sulky, 36, 40), [(14, :sulky), (21, :curious)])
+  for frame in [4, 24] { require_mouth(tab, frame, "AH") }
+  expect marks(tab)[0] == "Goes out of its way in frames 1 to 14 and 21 to 36"
+  for width in [320, 760, 1400] {
+    tab.resize(width, 900)
+    expect not tab.overflows_horizontally(css(".choice:first-of-type"))
+    expect not tab.overflows_horizontally(css(".fetch-list"))
+  }
+}
+
 test "a pin that's mismatched with an end is offered a lookalike" {
   rose = Map<Frame, FaceId>.of_pairs([(4, face_coded("11-11").id)])
   tab = open_shot(Shot { ..between(:glum, :pleased, 16, 40), pins: rose })
