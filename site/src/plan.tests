@@ -7,10 +7,12 @@ import ./puzzles { distance, every_sequence, face_with, notches, span_is_on_cour
 data Trial { faces: List<Face>, stock: Stock, shot: Shot }
 
 // The ends and the pins are in Peach, which matches everything, so that most shots have sequences.
+// Each other paint has a face about halfway between each two of them, which is often off course.
 fn draw_trial(edit rng: Rng) -> Trial {
-  faces = List.filled_by(8, id => {
-    if id < 3 { return face_with(id, [0, 45, 90][id] + rng.below(10)) }
-    face_with(id, 10 + rng.below(80), Batch.all[1 + rng.below(3)], brow_lift: rng.below(3) * 7)
+  faces = List.filled_by(9, id => {
+    if id < 3 { return face_with(id, id * 55) }
+    jaw = 15 + id % 2 * 55 + rng.below(26)
+    face_with(id, jaw, Batch.all[1 + id % 3], brow_lift: [0, 5, 11, 12][rng.below(4)])
   })
 
   var stock = Stock {}
@@ -21,7 +23,7 @@ fn draw_trial(edit rng: Rng) -> Trial {
     start: 0,
     end: rng.below(3),
     frames: 6 + rng.below(2),
-    step_limit: notches[2 + rng.below(7)],
+    step_limit: notches[4 + rng.below(4)],
   }
 
   shot.set_pin(2 + rng.below(2), 1)
