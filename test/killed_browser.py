@@ -84,7 +84,8 @@ def lost_changes(profile, url):
         "the tick": control("Box 8 fetched") + ".checked",
     }
     with Browser(profile, url) as browser:
-        return [change for change, script in kept.items() if not browser.becomes_true(script)]
+        lost = [change for change, script in kept.items() if not browser.becomes_true(script)]
+    return [f"Killing the browser lost {change}." for change in lost]
 
 
 class Site(http.server.SimpleHTTPRequestHandler):
@@ -92,7 +93,8 @@ class Site(http.server.SimpleHTTPRequestHandler):
         pass
 
 
-def main():
+def try_site(check):
+    """Calls `check` with a new profile and the site's address, and fails with what it returns."""
     if not CHROMIUM:
         with open(os.environ["SKIP_FILE"], "w") as reason:
             reason.write("Chromium wasn't found.")
@@ -102,9 +104,10 @@ def main():
     server = http.server.ThreadingHTTPServer(("127.0.0.1", 0), site)
     threading.Thread(target=server.serve_forever, daemon=True).start()
     with tempfile.TemporaryDirectory(ignore_cleanup_errors=True) as profile:
-        lost = lost_changes(profile, f"http://127.0.0.1:{server.server_port}/")
-    if lost:
-        sys.exit(f"Killing the browser lost {', '.join(lost)}.")
+        problems = check(profile, f"http://127.0.0.1:{server.server_port}/")
+    if problems:
+        sys.exit("\n".join(problems))
 
 
-main()
+if __name__ == "__main__":
+    try_site(lost_changes)

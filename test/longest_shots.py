@@ -1,0 +1,77 @@
+#!/usr/bin/env python3
+"""Checks that the built page answers the hardest shots that we know of within a second.
+
+It counts the page's own processor time, so that a busy machine doesn't fail it.
+"""
+import json
+import sys
+
+sys.dont_write_bytecode = True
+from killed_browser import Browser, try_site
+
+CALM, PLEASED, OVERJOYED, SLY = 697, 555, 191, 1107
+ASTONISHED, WORRIED, FURIOUS, MISSING = 116, 245, 978, 601
+
+# These marks leave Peach four sets of paints to try, which is the most that it can have.
+STOCK = {
+    "out": [[MISSING, "kitchen"]],
+    "mismatches": [{"first": "apricot", "second": "rose"}, {"first": "honey", "second": "ivory"}],
+}
+
+
+def shot(start, end, limit, mouths={}, pins={}, frames=36):
+    return {
+        "stet_version": 2, "start": start, "end": end, "frames": frames, "step_limit": limit,
+        "mouths": list(mouths.items()), "pins": list(pins.items()),
+    }
+
+
+# Each has some words of its answer, which the one before it hasn't. Frames count from 0.
+SHOTS = [
+    (
+        "Steps of 0.0 to 7.9 mm",
+        shot(OVERJOYED, FURIOUS, 80, {1: "ah", 2: "oo", 5: "mm", 12: "oo", 18: "ee", 24: "ah", 34: "oo"}),
+    ),
+    ("Goes out of its way", shot(SLY, PLEASED, 80, {1: "eh"})),
+    ("is out on the Kitchen set", shot(CALM, FURIOUS, 80, pins={34: MISSING})),
+    ("Blocked between frames 35 and 36", shot(CALM, OVERJOYED, 75, {34: "mm"})),
+    ("Blocked between frames 33 and 34", shot(CALM, FURIOUS, 20, {30: "oo"}, {33: OVERJOYED}, 35)),
+    (
+        "3 sequences",
+        shot(CALM, PLEASED, 40, {31: "ee"}, {8: ASTONISHED, 12: ASTONISHED, 21: WORRIED, 27: CALM}),
+    ),
+    ("35 frames hold a face", shot(CALM, CALM, 80, pins={frame: CALM for frame in range(1, 35)})),
+]
+
+
+def save(browser, name, value):
+    """Changes what's saved, as another tab would."""
+    key, text = json.dumps(f"stet-account/:unsent/{name}"), json.dumps(json.dumps(value))
+    browser.call("Runtime.evaluate", expression=f"""
+      localStorage.setItem({key}, {text});
+      dispatchEvent(new StorageEvent("storage", {{key: {key}, newValue: {text}, storageArea: localStorage}}))""")
+
+
+def seconds_used(browser):
+    metrics = browser.call("Performance.getMetrics")["result"]["metrics"]
+    return next(metric["value"] for metric in metrics if metric["name"] == "ThreadTime")
+
+
+def slow_answers(profile, url):
+    problems = []
+    with Browser(profile, url) as browser:
+        browser.click("Pause")
+        browser.call("Performance.enable")
+        save(browser, "stock", STOCK)
+        for words, asked in SHOTS:
+            before = seconds_used(browser)
+            save(browser, "shot", asked)
+            is_answered = browser.becomes_true(f"document.body.innerText.includes({json.dumps(words)})")
+            seconds = seconds_used(browser) - before
+            print(f"{seconds:.2f} s: {words}")
+            if not is_answered or seconds > 1:
+                problems.append(f"The page didn't say “{words}” within a second.")
+    return problems
+
+
+try_site(slow_answers)
