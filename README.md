@@ -1,8 +1,9 @@
 # In-Between Face Finder
 
 Stop-motion animators change a puppet's expression by swapping small printed faces between frames.
-This page searches a made-up library of 1,152 faces for Wren, a puppet in a yellow oilskin, and finds
-the ones that carry one expression smoothly into another. It runs in the browser, with no server.
+This page searches a made-up library of 1,152 faces for Wren, a puppet in a yellow oilskin, and
+finds the ones that carry one expression smoothly into another. It runs in the browser, with no
+server.
 
 It's written in Stet, whose pages are experimental. It has only been tried in Chromium.
 
@@ -14,16 +15,17 @@ It's written in Stet, whose pages are experimental. It has only been tried in Ch
 ## Using it
 
 1. Pick a starting face and an ending face, by name or by sculpting one, and the number of frames.
-2. To require a mouth shape, press **+ Mouth** under its frame.
+2. To require a mouth shape, press **+ Mouth** under its frame. To pass through another expression,
+   or to keep the faces that have been shot, press **Pin**.
 3. Watch the loops and choose one. `P` plays or pauses, and `,` and `.` step through the frames. If
    they go out of their way, the page says whether larger steps would help.
-4. Tick off, copy or print the boxes to fetch. If a face isn't in its slot, say which set has it, and
-   the page searches again without it.
+4. Tick off, copy or print the boxes to fetch. If a face isn't in its slot, say which set has it,
+   and the page searches again without it.
 
 If nothing works, the page shows the step that blocks the shot, and offers changes that would get
-round it. **Library** is where faces are sent to sets and put back, and **Paint** is where batches
-are marked as mismatched. The shot, the marks and the ticks are saved in this browser alone, and
-outlast a crash.
+round it. **Library** is where faces are sent to sets and put back, or used as an end or a pin, and
+**Paint** is where batches are marked as mismatched. The shot, the marks and the ticks are saved in
+this browser alone, and outlast a crash.
 
 ## The rules
 
@@ -34,7 +36,8 @@ outlast a crash.
 - No step is larger than the animator's limit.
 - If there's no such sequence, the blocking step is shown.
 
-**Staying on course** matters more than small steps or few holds.
+**Staying on course** matters more than small steps or few holds. This is the rule for a shot with
+no pins.
 
 - A face is on course if each of its five measurements lies between the starting and ending faces'
   values, or at most 1.0 mm outside them. A sequence is on course if all of its faces are.
@@ -61,9 +64,9 @@ the whole shot.
 
 - On any in-between frame she can pin a face that she picks, the one that's shown there, or all that
   are shown up to there, and can unpin it. She can also unpin everything, with Undo.
-- Pins are saved with the shot, and pinning and unpinning keep her ticks. Changing an end, the frames
-  or the limit leaves each pin on its frame. Reversing and examples treat pins as they treat mouths.
-  She never loses a pin unless she removes it, or is offered Undo.
+- Pins are saved with the shot, and pinning and unpinning keep her ticks. Changing an end, the
+  frames or the limit leaves each pin on its frame. Reversing and examples treat pins as they treat
+  mouths. She never loses a pin unless she removes it, or is offered Undo.
 - Each stretch has its own course, by the rule above, with its own two faces as the ends and only
   the mouths that are required between them. A sequence is on course if all of its stretches are.
 - A stretch from a face to itself, with no mouth required between them, holds that face. A shot with
@@ -85,9 +88,9 @@ is the one on the blocked frame, or else the last one before it, and so is the b
 
 - The fewest frames that would do.
 - The lowest looser notch that would do.
-- The shortest move of the blamed mouth, and that of the blamed pin, by up to three frames, and later
-  on a tie. Neither moves onto an end, or onto or past another pin or mouth. A pin and a mouth that
-  share a frame can each move off it.
+- The shortest move of the blamed mouth, and that of the blamed pin, by up to three frames, and
+  later on a tie. Neither moves onto an end, or onto or past another pin or mouth. A pin and a mouth
+  that share a frame can each move off it.
 - Dropping the blamed mouth.
 - The closest lookalike of the blamed pin, if that's out or mismatched, as for an end.
 - Unpinning the blamed pin. If no offer is enough, this is offered all the same, and the page says
@@ -114,14 +117,15 @@ The brief left these open, and they were decided like this.
   sequence only when that brings it on course, which takes a larger step.
 - **Mismatched paint** is kept out of the whole sequence, and not just off neighbouring frames.
 - **A face can be used again.** With more frames than the library has steps for, some hold a face.
-- **Shortening a shot never drops a required mouth.** One that's left past the end blocks the shot.
+- **Shortening a shot never drops a required mouth or a pin.** One that's left past the end blocks
+  the shot. A pin that's left on an end's frame does no harm if it's that end's face.
 - **The three sequences** aim to move everything together, to lead with the brows, and to lead with
   the mouth. The library can't always oblige, so each is named for what its faces really do. Where
   two come out the same, only the first is shown.
 - **Undo** is offered for ten seconds after faces are moved, and only for the tab's latest move.
 - **Ticks** last until she picks another end, or opens an example with other ends. Reversing the
-  shot and taking the page's advice keep them. When ticks are cleared, or an example replaces her
-  shot, Undo is offered until she changes the new shot or reloads.
+  shot and taking the page's advice keep them. When ticks are cleared, an example replaces her shot
+  or she unpins everything, Undo is offered until she changes the new shot or reloads.
 - **A saved mark that can't be read** doesn't cost the others. The page lists it, and shows no
   sequence until the animator says that she has checked the marks. A face whose set can't be read
   stays out, on the "Unknown set". A list of marks that's missing gets the same notice, and if both
@@ -130,25 +134,32 @@ The brief left these open, and they were decided like this.
 
 ## What's proved
 
-These hold for any marks and shot, and any library that has the shot's two ends. The rules are
-stated in [rules.stet](site/src/rules.stet).
+These hold for any marks and shot, and any library that has the shot's ends and pins. The rules are
+stated in [rules.stet](site/src/rules.stet), and a stretch in [stretch.stet](site/src/stretch.stet).
 
-**The search** ([search.stet](site/src/search.stet))
+**The search** ([search.stet](site/src/search.stet),
+[proofs/search.stet](site/src/proofs/search.stet))
 
-- Every sequence that it gives keeps the first five rules.
+- Every sequence that it gives keeps the first five rules, so each pinned face is on its frame.
 - It misses nothing. If it gives no sequence, then none keeps those rules.
-- If any sequence that keeps those rules is on course, so is every one that it gives.
-- A sequence is marked as going out of its way just when it's off course.
-- Unless a sequence is marked, Wren's jaw and lips never go more than 1.0 mm beyond what the two
-  ends and the required mouths call for ([proofs/search.stet](site/src/proofs/search.stet)).
+- If any sequence that keeps those rules is on course, so is every one that it gives. Otherwise,
+  none has fewer stretches off course. A stretch is off course only if no other faces for that
+  stretch alone would keep it on course.
+- A sequence is marked as going out of its way for just the stretches that are off course. Putting
+  their frames into words is only tested.
+- Unless a sequence is marked, Wren's jaw and lips never go more than 1.0 mm beyond what the ends,
+  the pins and the required mouths call for. In a stretch that isn't marked, the brows' lift never
+  swings over 2.0 mm further than its own two faces call for.
+- In a shot with pins, a stretch from a face to itself holds it, unless a mouth is required within
+  it.
 - At the limit that a marked shot offers, and at any looser one, the shot has sequences and none is
   marked. At every lower notch, any that it has are marked. If it offers none, that goes for every
   notch.
-- If a sequence on course keeps its steps within some notch of the slider, so does the first one
-  that's given, and the others are at most 0.5 mm over. Where none is on course, that goes for any
-  sequence. It bounds the largest step, and says nothing of the small ones or the holds.
-- Once the first sequence is on course, loosening the limit leaves it as it is
-  ([proofs/search.stet](site/src/proofs/search.stet)).
+- If a sequence with as few stretches off course keeps its steps within some notch of the slider, so
+  does the first one that's given, and the others are at most 0.5 mm over. That goes for each
+  stretch too, against any other faces for that stretch of the first sequence that are no less on
+  course. It bounds the largest steps, and says nothing of the small ones or the holds.
+- Once the first sequence is on course, loosening the limit leaves it as it is.
 
 **A blocked shot** ([blockage.stet](site/src/blockage.stet), [advice.stet](site/src/advice.stet))
 
@@ -158,17 +169,21 @@ stated in [rules.stet](site/src/rules.stet).
   onto it by a smaller step.
 - Each other blockage is true of the shot: that end is out on that set, the ends' paints clash, or
   that mouth is past the end, isn't the end face's, or has no face that's in its box and matches a
-  way of filling the frames before it. If several are true, the proof doesn't say which is given.
+  way of filling the frames before it. Or that pin is past the end, is on an end that has another
+  face, is out on that set, lacks that mouth, or clashes with that end or earlier pin. If several
+  are true, the proof doesn't say which is given.
 - When the advice promises a sequence, each of its changes gives one, and otherwise none of them
-  does. A change alters only what it names. It moves a mouth by three frames at most, and never onto
-  an end, or onto or past another mouth.
+  does. A change alters only what it names. It moves a mouth or a pin by three frames at most, and
+  never onto an end, or onto or past another mouth or pin. It touches no pin but the blamed one.
 - If more frames alone would give a sequence, the advice offers the fewest that would, and if a
   looser limit alone would, the lowest such notch. If it takes both, it offers a pair that works,
   which needn't be the smallest.
-- If moving the blamed mouth like that would give a sequence, it offers the shortest such move. If
-  dropping that mouth would, it offers that.
+- If moving the blamed mouth or pin like that would give a sequence, it offers the shortest such
+  move, and the later on a tie. If dropping that mouth would, it offers that.
+- It offers to unpin the blamed pin just when that gives a sequence, or when it promises none.
 - If an end is out or the ends' paints clash, and some face with that end's mouth and within 3.0 mm
-  of it gives a sequence in its place, then the advice promises one.
+  of it gives a sequence in its place, then the advice promises one. If the blamed pin is out or
+  mismatched and has such a lookalike, the advice offers to pin a face that gives a sequence there.
 
 **Changes** ([stock.stet](site/src/stock.stet), [shot.stet](site/src/shot.stet))
 
@@ -176,10 +191,12 @@ stated in [rules.stet](site/src/rules.stet).
   paints changes that pair, in both directions, and no other.
 - Undoing one move restores the faces that are still where it put them, and leaves all other marks
   alone. Several moves and Undos in a row are only tested.
-- Requiring or freeing a mouth changes only its frame.
-- Reversing swaps the ends and mirrors the mouths, so that any sequence will do for it, backward. A
-  mouth that's past the end stays where it is.
-- Changing the number of frames or the limit keeps every required mouth on its frame.
+- Requiring or freeing a mouth changes only its frame, and so does pinning or unpinning a face.
+  Pinning all up to a frame adds just the faces that it's given for the in-betweens up to there, and
+  replaces no pin.
+- Reversing swaps the ends and mirrors the mouths and the pins, so that any sequence will do for it,
+  backward. A mouth or a pin that's past the end stays where it is.
+- Changing the number of frames or the limit keeps every required mouth and pin on its frame.
 
 **Damaged marks** ([saved_marks.stet](site/src/saved_marks.stet))
 
@@ -198,8 +215,9 @@ panic. That leaves out running out of memory, and says nothing of speed.
 
 **Where the proofs stop.** They're about values, and not about the page that passes those in and
 draws them. They take as given the table that says which mouth shape a face's measurements make,
-which is tested at its edges. What they need of their input is checked at run time, on every call:
-that the shot's ends are in the library, and that no id is negative (for the fetch list).
+which is tested at its edges, and some claims of Stet's own library. What they need of their input
+is checked at run time, on every call: that the shot's ends and pins are in the library, and that no
+id is negative (for the fetch list).
 
 ## What's only tested
 
@@ -215,14 +233,17 @@ that the shot's ends are in the library, and that no id is negative (for the fet
   course. The library is too coarse for truly equal steps, and holds can come several in a row.
 - That the route is the cheapest, which is compared with trying every route on small cases, that
   there's more than one sequence to choose from, and that no two are alike.
-- That the lookalike which the advice offers is the closest that would do, and that the page has a
-  button for each change. The advice tries only the kinds of change above, so another may work too,
-  such as moving a mouth that isn't the blamed one.
+- That the hardest shots that we know of are answered within a second.
+  [longest_shots.py](test/longest_shots.py) times them in Chromium, where the slowest took 0.35 s.
+- That the face which the advice offers is a lookalike, and the closest that would do, and that the
+  page has a button for each change. The advice tries only the kinds of change above, so another may
+  work too, such as moving a mouth or a pin that isn't the blamed one.
 - That the controls make the changes above, and that the page shows the search's answer, with
   "Goes out of its way" and the offer of a limit where that has the mark.
   [desk.tests](site/src/desk.tests) plays random sessions, and after each step checks every sequence
   on the page against a plain record of what was asked for.
-- That each change to the shot keeps the ticks and the required mouths, or can be undone.
+- That each change to the shot keeps the ticks, the required mouths and the pins, or can be undone,
+  and that the faces which are pinned as shown are the ones on the strip.
 - That saved marks and shots read back, and that no sequence is shown while a mark is unread.
   [killed_browser.py](test/killed_browser.py) kills Chromium three seconds after some changes, and
   finds them again. `stet test --scripts` runs it, and it needs Python 3.10 or later.
@@ -237,8 +258,8 @@ Everything is in site/src, with each module's tests and styles beside it.
 
 | Part | Modules |
 |-|-|
-| The workshop | `face`, `library`, `expressions`, `stock`, `saved_marks`, `shot`, `examples` |
-| The search | `rules`, `search`, `course`, `swaps`, `palette`, `guide`, `route`, and lemmas in `proofs/` |
+| The workshop | `face`, `library`, `expressions`, `stock`, `saved_marks`, `shot`, `stretch`, `examples` |
+| The search | `rules`, `search`, `plan`, `course`, `swaps`, `reach`, `palette`, `guide`, `route`, and lemmas in `proofs/` |
 | When it's blocked | `blockage`, `advice`, `wording` |
 | Figures and shapes | `summary`, `fetching`, `playback`, `outline` |
 | State | `desk`, `player`, `keys` |
@@ -246,8 +267,10 @@ Everything is in site/src, with each module's tests and styles beside it.
 
 The search treats each frame as a stage and each face as a node, and finds the cheapest route by
 dynamic programming. It does that once for each widest set of batches that can be mixed. Before
-that, it closes the faces that are off course, unless the shot can't do without them, and finds the
-lowest limit that works, searching the slider's notches by halves.
+that, it makes a plan, which says for each stretch whether it may go off course and how large its
+steps may be. In one set of batches the stretches don't affect each other, so each is measured by
+itself, and the set with the best plan wins. The same quick measure tells the advice whether a
+change would work.
 
 The page uses Stet's look, data table, dialog, menus, tabs, toasts, tooltips, shortcuts and icons.
 It leaves out widgets/combobox, since faces are chosen by sight and the library's table can be
