@@ -16,7 +16,8 @@ It's written in Stet, whose pages are experimental. It has only been tried in Ch
 
 1. Pick a starting face and an ending face, by name or by sculpting one, and the number of frames.
 2. To require a mouth shape, press **+ Mouth** under its frame. To pass through another expression,
-   or to keep the faces that have been shot, press **Pin**.
+   or to keep the faces that have been shot, press **Pin**. To play the same acting faster or
+   slower, press **Retime…** and give a new length.
 3. Watch the loops and choose one. `P` plays or pauses, and `,` and `.` step through the frames. If
    they go out of their way, the page says whether larger steps would help.
 4. Tick off, copy or print the boxes to fetch. If a face isn't in its slot, say which set has it,
@@ -65,8 +66,8 @@ the whole shot.
 - On any in-between frame she can pin a face that she picks, the one that's shown there, or all that
   are shown up to there, and can unpin it. She can also unpin everything, with Undo.
 - Pins are saved with the shot, and pinning and unpinning keep her ticks. Changing an end, the
-  frames or the limit leaves each pin on its frame. Reversing and examples treat pins as they treat
-  mouths. She never loses a pin unless she removes it, or is offered Undo.
+  Frames slider or the limit leaves each pin on its frame. Reversing and examples treat pins as they
+  treat mouths. She never loses a pin unless she removes it, or is offered Undo.
 - Each stretch has its own course, by the rule above, with its own two faces as the ends and only
   the mouths that are required between them. A sequence is on course if all of its stretches are.
 - A stretch from a face to itself, with no mouth required between them, holds that face. A shot with
@@ -82,6 +83,23 @@ the whole shot.
   is mismatched with an end or an earlier pin. So does one that's left past the end, or on an end's
   frame with another face. The page says which, naming any set or other face. A blocking step can
   lead into a pin.
+
+**Retiming** gives the shot a new length, from 3 to 36 frames, in one step when she confirms. The
+Frames slider and offers such as "Use 15 frames" only add or remove frames at the end.
+
+- Each pin and required mouth goes to the frame that's nearest to its place in the action, or the
+  later of two that are as near. A place is measured from the first frame to the last, so frame 5 of
+  13 becomes frame 7 of 19.
+- The other frames are searched again, and the shot may be blocked, as when a pin lands on an end or
+  on a mouth that it lacks.
+- The ends, the limit and the ticks stay as they were. Cancelling changes nothing, and nor does
+  retiming to the length that the shot already has.
+- A pin or a mouth that's past the end is measured in the same way, so it stays behind the others.
+- Retiming never drops a pin or a mouth. A length can't be applied if it would put two different
+  pins, or two different mouths, on one frame, or carry one that's past the end beyond frame 36. The
+  dialog says which are in the way.
+- Two pins of the same face, or two of the same mouth, may land on one frame, as when a hold is
+  shortened. They become one, and Undo is offered.
 
 **A blocked shot** is offered each of these that would give a sequence by itself. The blamed mouth
 is the one on the blocked frame, or else the last one before it, and so is the blamed pin.
@@ -124,8 +142,9 @@ The brief left these open, and they were decided like this.
   two come out the same, only the first is shown.
 - **Undo** is offered for ten seconds after faces are moved, and only for the tab's latest move.
 - **Ticks** last until she picks another end, or opens an example with other ends. Reversing the
-  shot and taking the page's advice keep them. When ticks are cleared, an example replaces her shot
-  or she unpins everything, Undo is offered until she changes the new shot or reloads.
+  shot and taking the page's advice keep them. When ticks are cleared, an example replaces her
+  shot, she unpins everything or retiming joins pins or mouths, Undo is offered until she changes
+  the new shot or reloads.
 - **A saved mark that can't be read** doesn't cost the others. The page lists it, and shows no
   sequence until the animator says that she has checked the marks. A face whose set can't be read
   stays out, on the "Unknown set". A list of marks that's missing gets the same notice, and if both
