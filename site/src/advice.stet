@@ -20,6 +20,7 @@ const lookalike_reach = 30
 const fallback_limits = [40, 60, loosest_limit]
 
 pub type Change =
+  // This does what the sliders do. Unlike "Retime…", it leaves each pin and mouth on its frame.
   | retime(frames: FrameCount, step_limit: StepLimit)
   | move_mouth(from: Frame, to: Frame, mouth: Mouth)
   | drop_mouth(frame: Frame, mouth: Mouth)

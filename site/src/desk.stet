@@ -72,6 +72,17 @@ pub fn adjust_shot(shot: Shot) {
 pub fn set_frames(frames: FrameCount) { adjust_shot(@shot.with_frames(frames)) }
 pub fn set_step_limit(step_limit: StepLimit) { adjust_shot(@shot.with_step_limit(step_limit)) }
 
+// Takes the place of the shot with the same one at another length.
+pub fn set_retimed(retimed: Shot) {
+  // The same length mustn't even withdraw an Undo.
+  if retimed.frames == @shot.frames { return }
+  if retimed.pins.size < @shot.pins.size or retimed.mouths.size < @shot.mouths.size {
+    replace_shot(retimed, "Pins or mouths that are alike have become one, where they met.", [])
+  } else {
+    adjust_shot(retimed)
+  }
+}
+
 pub fn set_mouth(frame: Frame, mouth: Mouth?) {
   replace_shot.stop()
   @saved_shot.change(shot => shot.set_mouth(frame, mouth))

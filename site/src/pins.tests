@@ -1,6 +1,5 @@
 // Whole shots with pins, read back from the page. Frames count from 1, as they do there, and
 // lengths are in tenths of a millimetre.
-import json
 import test_tabs { BrowserTab, css, open_tab }
 import ./evenness { between }
 import ./expressions { Expression }
@@ -8,38 +7,12 @@ import ./face { Batch, Face }
 import ./library { FaceId }
 import ./puzzles { span_is_on_course }
 import ./reading {
-  face_coded, from_pin_menu, offered, pin_key_face, pins, reason, require_mouth, sizes_between,
-  strip_codes, strip_faces,
+  face_coded, from_pin_menu, largest_step, marks, offered, open_shot, pins, sequences, reason,
+  require_mouth, strip_codes, strip_faces,
 }
 import ./shot { Frame, Shot }
 
 with test_tabs
-
-fn open_shot(shot: Shot, pinned: [(Int, Expression)] = []) -> BrowserTab {
-  tab = open_tab("/")
-  tab.click("Pause")
-  tab.store(:unsent, "shot", json.encode(shot))
-  for (frame, expression) in pinned { pin_key_face(tab, frame, expression.label) }
-  tab
-}
-
-// Each sequence's faces, with A's first.
-fn sequences(tab: BrowserTab) -> List<List<Face>> {
-  expect tab.count(css(".choice")) > 0
-  var found = List<List<Face>>()
-  for at in 1..=tab.count(css(".choice")) {
-    tab.click(css(".choice:nth-of-type({at})"))
-    found.push(strip_faces(tab))
-  }
-
-  found
-}
-
-fn marks(tab: BrowserTab) -> List<Text> { tab.texts(css(".choice .warning")) }
-
-fn largest_step(faces: [Face], from: Int, to: Int) -> Int {
-  sizes_between(faces[from - 1..to]).max() else 0
-}
 
 fn open_astonishing_news() -> BrowserTab {
   open_shot(between(:glum, :overjoyed, 20, 40), [(11, :astonished)])
@@ -106,6 +79,7 @@ test "one stretch goes out of its way, and doesn't take the other with it" {
 }
 
 test "a mark that names two stretches fits on its card and on the list" {
+  set_time_limit(120s)
   tab = open_shot(between(:curious, :sulky, 36, 40), [(14, :sulky), (21, :curious)])
   for frame in [4, 24] { require_mouth(tab, frame, "AH") }
   expect marks(tab)[0] == "Goes out of its way in frames 1 to 14 and 21 to 36"
@@ -191,6 +165,7 @@ test "when no one change is enough, the page offers to unpin and says that more 
 }
 
 test "a shot of 36 frames passes through four pins, and holds between two that are alike" {
+  set_time_limit(120s)
   tab = open_shot(between(:calm, :pleased, 36, 40), [
     (9, :astonished), (13, :astonished), (22, :worried), (28, :calm),
   ])

@@ -1,8 +1,10 @@
 // Reads the page back, for the page tests.
 import json
-import test_tabs { BrowserTab, css }
+import test_tabs { BrowserTab, css, open_tab }
+import ./expressions { Expression }
 import ./face { Face }
 import ./library
+import ./shot { Shot }
 import ./stock { Stock }
 
 pub fn face_coded(code: Str) -> Face {
@@ -37,6 +39,38 @@ pub fn pins(tab: BrowserTab) -> List<Text> {
   (frames, names) =
     (tab.texts(css(".is-pinned .frame-number")), tab.texts(css(".is-pinned .pin-choice")))
   List.filled_by(frames.size, at => "{frames[at]}: {names[at]}")
+}
+
+pub fn retime(tab: BrowserTab, frames: Int) {
+  tab.click("Retime…")
+  tab.type("New length, in frames", "{frames}")
+  tab.click("Retime")
+}
+
+pub fn open_shot(shot: Shot, pinned: [(Int, Expression)] = []) -> BrowserTab {
+  tab = open_tab("/")
+  tab.click("Pause")
+  tab.store(:unsent, "shot", json.encode(shot))
+  for (frame, expression) in pinned { pin_key_face(tab, frame, expression.label) }
+  tab
+}
+
+// Each sequence's faces, with A's first.
+pub fn sequences(tab: BrowserTab) -> List<List<Face>> {
+  expect tab.count(css(".choice")) > 0
+  var found = List<List<Face>>()
+  for at in 1..=tab.count(css(".choice")) {
+    tab.click(css(".choice:nth-of-type({at})"))
+    found.push(strip_faces(tab))
+  }
+
+  found
+}
+
+pub fn marks(tab: BrowserTab) -> List<Text> { tab.texts(css(".choice .warning")) }
+
+pub fn largest_step(faces: [Face], from: Int, to: Int) -> Int {
+  sizes_between(faces[from - 1..to]).max() else 0
 }
 
 // Changes the stock as another tab would.

@@ -1,4 +1,5 @@
 .ends { display: grid; grid-template-columns: 1fr auto 1fr; align-items: center; gap: 2px }
+.length { display: grid; grid-template-columns: minmax(0, 1fr) auto; align-items: end; gap: 0.75rem }
 
 .end-face {
   display: grid;

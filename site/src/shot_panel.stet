@@ -8,9 +8,12 @@ import ./face { millimetres }
 import ./library { FaceId }
 import ./picker { Picker }
 import ./puppet { Plate }
+import ./retime_dialog { RetimeDialog }
 import ./shot { fewest_frames, limit_notch, loosest_limit, most_frames, tightest_limit }
 
 pub view ShotPanel() {
+  var is_retiming = false
+
   <section class="panel" aria-labelledby="shot-title">
     <header>
       <h2 id="shot-title">"Your shot"</h2>
@@ -43,17 +46,21 @@ pub view ShotPanel() {
         on.pick={desk.set_end(value)}
       />
     </div>
-    <label class="slider">
-      <span>"Frames" <b>{desk.shot.frames}</b></span>
-      <input
-        type="range"
-        aria-label="Frames"
-        min={fewest_frames}
-        max={most_frames}
-        value={desk.shot.frames}
-        on.input={desk.set_frames(value)}
-      />
-    </label>
+    <div class="length">
+      <label class="slider">
+        <span>"Frames" <b>{desk.shot.frames}</b></span>
+        <input
+          type="range"
+          aria-label="Frames"
+          min={fewest_frames}
+          max={most_frames}
+          value={desk.shot.frames}
+          on.input={desk.set_frames(value)}
+        />
+      </label>
+      <button class="small" aria-haspopup="dialog" on.click={@is_retiming = true}>"Retime…"</button>
+    </div>
+    if @is_retiming { <RetimeDialog on.close={@is_retiming = false}/> }
     <label class="slider">
       <span>"Largest step" <b>"{millimetres(desk.shot.step_limit)} mm"</b></span>
       <input

@@ -1,10 +1,11 @@
-// Puts a blockage, and the changes that would get round it, into words.
+// Puts a blockage, the changes that would get round it, and a refused retiming into words.
 import ./advice { Change }
 import ./blockage { Blockage, PinFault }
 import ./expressions { name_of }
 import ./face { millimetres }
 import ./library
-import ./shot { Shot }
+import ./retiming { Snag, landing }
+import ./shot { FrameCount, Shot, most_frames }
 
 pub fn headline(blocked: Blockage, shot: Shot) -> Text {
   frame = blocked.frame(shot) + 1
@@ -88,3 +89,14 @@ pub fn label(change: Change, shot: Shot) -> Text {
 }
 
 pub fn allow_steps(limit: Int) -> Text { "Allow steps of {millimetres(limit)} mm" }
+
+// Why a shot can't be retimed to this many frames. `noun` is "pin" or "mouth".
+pub fn refusal(noun: Str, snag: Snag, shot: Shot, frames: FrameCount) -> Text {
+  match snag {
+    :crowded(earlier, later) => {
+      shared = landing(later, shot.frames, frames)
+      "The {noun}s on frames {earlier + 1} and {later + 1} would both land on frame {shared + 1}, and one would be lost. Try more frames, or remove one of them first."
+    }
+    :too_late(frame) => "The {noun} on frame {frame + 1} is past the end of the shot, and would land beyond frame {most_frames}. Try fewer frames, or remove it first."
+  }
+}
