@@ -16,6 +16,7 @@ type Step =
   | pin_shown(Frame, is_all_up_to: Bool)
   | unpin(Frame)
   | set_frames(FrameCount)
+  | retime(FrameCount)
   | set_limit(Notch)
   | reverse_shot
   | reload
@@ -87,6 +88,18 @@ fn Asked.take_step(edit self, tab: BrowserTab, step: Step) {
       tab.type("Frames", "{frames}")
       @frames = frames
     }
+    :retime(frames) => {
+      tab.click("Retime…")
+      tab.type("New length, in frames", "{frames}")
+      if respaced(@mouths, @frames, frames) is some(mouths)
+          and respaced(@pins, @frames, frames) is some(pins) {
+        tab.click("Retime")
+        (@frames, @mouths, @pins) = (frames, mouths, pins)
+      } else {
+        expect tab.is_disabled("Retime")
+        tab.click("Cancel")
+      }
+    }
     :set_limit(notch) => {
       @limit = 80 - notch * 5
       tab.type("Largest step", "{@limit}")
@@ -99,6 +112,19 @@ fn Asked.take_step(edit self, tab: BrowserTab, step: Step) {
     }
     :reload => tab.reload()
   }
+}
+
+// Puts each wish on the frame that's nearest to its place, or gives none if one would be lost.
+fn respaced<T: Equal + Copy>(wishes: [T?], from: Int, to: Int) -> List<T?>? {
+  var moved = List<T?>.filled(36, none)
+  for frame, wish in wishes {
+    if wish is none { continue }
+    at = try (F64(frame * (to - 1)) / F64(from - 1) + 0.5).floor().to_int()
+    if at >= 36 or (moved[at] is not none and moved[at] != wish) { return none }
+    moved[at] = wish
+  }
+
+  moved
 }
 
 fn Asked.check(self, tab: BrowserTab) {
@@ -187,6 +213,18 @@ test "whatever she does between pinning and unpinning, what's shown keeps to her
   })
 
   play([Step.set_limit(2), Step.set_frames(18), Step.pin_shown(7, false)] + steps)
+}
+
+test "whatever she does between retimings, her pins and mouths keep their places" {
+  set_time_limit(120s)
+  var rng = random.new(each(9, 10, 11))
+  steps = List.filled_by(10, _ => match rng.below(6) {
+    0..3 => Step.retime(3 + rng.below(20))
+    3 => Step.pin_shown(rng.below(36), rng.chance(0.5))
+    else => draw_step(edit rng)
+  })
+
+  play([Step.set_limit(2), Step.pin_shown(5, false), Step.want_mouth(2, :ee)] + steps)
 }
 
 test "marks and mouths outlast reversing, shortening past a mouth and reloading" {

@@ -1,11 +1,12 @@
 import test_tabs { BrowserTab, css, open_tab, role, wait }
-import ./reading { from_pin_menu, open_example, pin_key_face, pins, require_mouth }
+import ./reading { from_pin_menu, open_example, pin_key_face, pins, require_mouth, retime }
 
 with test_tabs
 
 // Every way that the page has to change a shot.
 type Control =
   | frames
+  | retiming
   | limit
   | mouth
   | pin_picked
@@ -19,12 +20,13 @@ type Control =
   | example
   | example_with_the_same_ends
   | lookalike
-  | retiming
+  | offer_for_blocked
   | limit_for_course
 
 fn Control.use(self, tab: BrowserTab) {
   match self {
     :frames => tab.type("Frames", "15")
+    :retiming => retime(tab, 11)
     :limit => tab.type("Largest step", "60")
     :mouth => require_mouth(tab, 3, "FF")
     :pin_picked => pin_key_face(tab, 3, "Worried")
@@ -51,7 +53,7 @@ fn Control.use(self, tab: BrowserTab) {
       tab.click("Dismiss")
       tab.click(css(".changes button:first-of-type"))
     }
-    :retiming => {
+    :offer_for_blocked => {
       tab.type("Largest step", "20")
       tab.click(css(".changes button:first-of-type"))
     }
@@ -111,7 +113,8 @@ test "Undo is withdrawn once the new shot has been changed, in this tab or anoth
   open_example(tab, "Good news at last")
   expect tab.is_visible("Undo")
   changer = if each(false, true) { open_tab("/") } else { tab }
-  each(Control.frames, Control.mouth, Control.pin_shown, Control.pin_up_to).use(changer)
+  each(Control.frames, Control.retiming, Control.mouth, Control.pin_shown, Control.pin_up_to)
+    .use(changer)
   expect not tab.is_visible("Undo")
 }
 
