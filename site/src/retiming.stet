@@ -90,9 +90,23 @@ fn snag_in<T: Equal>(wishes: Map<Frame, T>, from: FrameCount, to: FrameCount) ->
   }
 
   for frame in 0..most_frames {
+    invariant every done, done_wish in wishes {
+      if done < frame {
+        landing(done, from, to) < most_frames and every other, other_wish in wishes {
+          other >= frame
+            or landing(other, from, to) != landing(done, from, to)
+            or other_wish == done_wish
+        }
+      }
+    }
+
     wish = wishes.get(frame) else continue
     if landing(frame, from, to) >= most_frames { return :too_late(frame) }
     for earlier in 0..frame {
+      invariant every done, done_wish in wishes {
+        done >= earlier or landing(done, from, to) != landing(frame, from, to) or done_wish == wish
+      }
+
       other = wishes.get(earlier) else continue
       if other != wish and landing(earlier, from, to) == landing(frame, from, to) {
         return :crowded(earlier, frame)
@@ -114,4 +128,43 @@ fn landed<T: Equal + Copy>(
   var moved = Map<Frame, T>()
   for frame, wish in wishes { moved[landing(frame, from, to)] = wish }
   moved
+}
+
+pub proof fn the_same_length_changes_nothing(shot: Shot) {
+  claim retime(shot, shot.frames) is :done(retimed) and retimed == shot
+
+  prove every frame: Frame { landing(frame, shot.frames, shot.frames) == frame }
+}
+
+// She can always have it slower, unless something is past the end.
+pub proof fn slowing_is_never_refused(shot: Shot, frames: FrameCount) {
+  require frames >= shot.frames
+  require every frame, _ in shot.pins { frame < shot.frames }
+  require every frame, _ in shot.mouths { frame < shot.frames }
+  claim retime(shot, frames) is :done(_)
+}
+
+// The action is never played out of order, and none of it is pushed past the end.
+pub proof fn the_action_keeps_its_order(
+  earlier: Frame,
+  later: Frame,
+  from: FrameCount,
+  to: FrameCount,
+) {
+  require earlier < later
+  claim landing(earlier, from, to) <= landing(later, from, to)
+  claim if to >= from { landing(earlier, from, to) < landing(later, from, to) }
+  claim if later < from { landing(later, from, to) < to }
+}
+
+// Every face that she pinned and every mouth that she required is still asked for.
+pub proof fn retiming_loses_nothing(shot: Shot, frames: FrameCount) {
+  claim if retime(shot, frames) is :done(retimed) {
+    (every _, id in shot.pins {
+      any _, kept in retimed.pins { kept == id }
+    })
+      and every _, mouth in shot.mouths {
+        any _, kept in retimed.mouths { kept == mouth }
+      }
+  }
 }
