@@ -57,6 +57,23 @@ def seconds_used(browser):
     return next(metric["value"] for metric in metrics if metric["name"] == "ThreadTime")
 
 
+def retime(browser, frames):
+    browser.click("Retime…")
+    browser.becomes_true("document.activeElement.type == 'number'")
+    browser.call("Input.insertText", text=str(frames))
+    browser.becomes_true("document.querySelector('dialog .primary:enabled')")
+    browser.click("Retime")
+
+
+def slow_answer(browser, words, ask):
+    before = seconds_used(browser)
+    ask()
+    is_answered = browser.becomes_true(f"document.body.innerText.includes({json.dumps(words)})")
+    seconds = seconds_used(browser) - before
+    print(f"{seconds:.2f} s: {words}")
+    return [] if is_answered and seconds <= 1 else [f"The page didn't say “{words}” within a second."]
+
+
 def slow_answers(profile, url):
     problems = []
     with Browser(profile, url) as browser:
@@ -64,13 +81,13 @@ def slow_answers(profile, url):
         browser.call("Performance.enable")
         save(browser, "stock", STOCK)
         for words, asked in SHOTS:
-            before = seconds_used(browser)
-            save(browser, "shot", asked)
-            is_answered = browser.becomes_true(f"document.body.innerText.includes({json.dumps(words)})")
-            seconds = seconds_used(browser) - before
-            print(f"{seconds:.2f} s: {words}")
-            if not is_answered or seconds > 1:
-                problems.append(f"The page didn't say “{words}” within a second.")
+            problems += slow_answer(browser, words, lambda: save(browser, "shot", asked))
+
+        # Retiming this makes it the first of those shots.
+        mouths = {1: "ah", 2: "oo", 5: "mm", 12: "oo", 17: "ee", 23: "ah", 33: "oo"}
+        save(browser, "shot", shot(OVERJOYED, FURIOUS, 80, mouths, frames=35))
+        browser.becomes_true("document.querySelectorAll('.strip > li').length == 35")
+        problems += slow_answer(browser, "Overjoyed to Furious in 36 frames", lambda: retime(browser, 36))
     return problems
 
 
