@@ -94,10 +94,11 @@ Frames slider and offers such as "Use 15 frames" only add or remove frames at th
   on a mouth that it lacks.
 - The ends, the limit and the ticks stay as they were. Cancelling changes nothing, and nor does
   retiming to the length that the shot already has.
-- A pin or a mouth that's past the end is measured in the same way, so it stays behind the others.
+- A pin or a mouth that's past the end is measured in the same way, so it never overtakes the others.
 - Retiming never drops a pin or a mouth. A length can't be applied if it would put two different
   pins, or two different mouths, on one frame, or carry one that's past the end beyond frame 36. The
-  dialog says which are in the way.
+  dialog says which are in the way. The ticket left this open. Moving one to a free frame nearby
+  would refuse fewer lengths, but would change the acting.
 - Two pins of the same face, or two of the same mouth, may land on one frame, as when a hold is
   shortened. They become one, and Undo is offered.
 
@@ -215,7 +216,17 @@ stated in [rules.stet](site/src/rules.stet), and a stretch in [stretch.stet](sit
   replaces no pin.
 - Reversing swaps the ends and mirrors the mouths and the pins, so that any sequence will do for it,
   backward. A mouth or a pin that's past the end stays where it is.
-- Changing the number of frames or the limit keeps every required mouth and pin on its frame.
+- The Frames slider's change, and that of the limit, keep every required mouth and pin on its frame.
+
+**Retiming** ([retiming.stet](site/src/retiming.stet))
+
+- The retimed shot has the new length, and the same ends and limit. Each pin and required mouth is
+  on the frame that's nearest to its place, or the later on a tie, and there are no others.
+- None is lost, overtakes another or is pushed past the end.
+- A length is refused just when two different pins or mouths would share a frame, or one would land
+  beyond frame 36, and the frames that are given as the reason do so. Slowing a shot is never
+  refused, unless something is past its end.
+- Retiming to the length that the shot has gives the same shot.
 
 **Damaged marks** ([saved_marks.stet](site/src/saved_marks.stet))
 
@@ -229,8 +240,8 @@ stated in [rules.stet](site/src/rules.stet), and a stretch in [stretch.stet](sit
   each face its slot and just the frames that it's on. Following it puts the right face on every
   frame.
 
-The search, the blockage and the advice always end and never panic, and nor does the fetch list
-panic. That leaves out running out of memory, and says nothing of speed.
+The search, the blockage and the advice always end and never panic, and nor do retiming and the
+fetch list panic. That leaves out running out of memory, and says nothing of speed.
 
 **Where the proofs stop.** They're about values, and not about the page that passes those in and
 draws them. They take as given the table that says which mouth shape a face's measurements make,
@@ -263,6 +274,8 @@ id is negative (for the fetch list).
   on the page against a plain record of what was asked for.
 - That each change to the shot keeps the ticks, the required mouths and the pins, or can be undone,
   and that the faces which are pinned as shown are the ones on the strip.
+- That **Retime…** applies the retimed shot only when she confirms, keeps her ticks, offers Undo
+  when two pins or mouths become one, and works by keyboard and on a phone.
 - That saved marks and shots read back, and that no sequence is shown while a mark is unread.
   [killed_browser.py](test/killed_browser.py) kills Chromium three seconds after some changes, and
   finds them again. `stet test --scripts` runs it, and it needs Python 3.10 or later.
@@ -277,12 +290,12 @@ Everything is in site/src, with each module's tests and styles beside it.
 
 | Part | Modules |
 |-|-|
-| The workshop | `face`, `library`, `expressions`, `stock`, `saved_marks`, `shot`, `stretch`, `examples` |
+| The workshop | `face`, `library`, `expressions`, `stock`, `saved_marks`, `shot`, `retiming`, `stretch`, `examples` |
 | The search | `rules`, `search`, `plan`, `course`, `swaps`, `reach`, `palette`, `guide`, `route`, and lemmas in `proofs/` |
 | When it's blocked | `blockage`, `advice`, `wording` |
 | Figures and shapes | `summary`, `fetching`, `playback`, `outline` |
 | State | `desk`, `player`, `keys` |
-| Views | `app`, `finder`, `shot_panel`, `picker`, `stage`, `choices`, `blocked_panel`, `strip`, `fetch_list`, `catalogue`, `paint_room`, `unread_notice`, `puppet` |
+| Views | `app`, `finder`, `shot_panel`, `retime_dialog`, `picker`, `stage`, `choices`, `blocked_panel`, `strip`, `fetch_list`, `catalogue`, `paint_room`, `unread_notice`, `puppet` |
 
 The search treats each frame as a stage and each face as a node, and finds the cheapest route by
 dynamic programming. It does that once for each widest set of batches that can be mixed. Before
