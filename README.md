@@ -264,7 +264,8 @@ id is negative (for the fetch list).
 - That the route is the cheapest, which is compared with trying every route on small cases, that
   there's more than one sequence to choose from, and that no two are alike.
 - That the hardest shots that we know of are answered within a second.
-  [longest_shots.py](test/longest_shots.py) times them in Chromium, where the slowest took 0.35 s.
+  [longest_shots.py](test/longest_shots.py) times them in Chromium, where the slowest took 0.35 s,
+  or 0.4 s by way of **Retime…**.
 - That the face which the advice offers is a lookalike, and the closest that would do, and that the
   page has a button for each change. The advice tries only the kinds of change above, so another may
   work too, such as moving a mouth or a pin that isn't the blamed one.
