@@ -160,11 +160,12 @@ stated in [rules.stet](site/src/rules.stet), and a stretch in [stretch.stet](sit
 **The search** ([search.stet](site/src/search.stet),
 [proofs/search.stet](site/src/proofs/search.stet))
 
-- Every sequence that it gives keeps the first five rules, so each pinned face is on its frame.
+- Every sequence that it gives keeps the first five rules. It has the right length, ends, mouths and
+  pins, and no face that's out, mismatched paint or step over the limit.
 - It misses nothing. If it gives no sequence, then none keeps those rules.
 - If any sequence that keeps those rules is on course, so is every one that it gives. Otherwise,
-  none has fewer stretches off course. A stretch is off course only if no other faces for that
-  stretch alone would keep it on course.
+  each has as few stretches off course as possible. A stretch is off course only if no other faces
+  for that stretch alone would keep it on course.
 - A sequence is marked as going out of its way for just the stretches that are off course. Putting
   their frames into words is only tested.
 - Unless a sequence is marked, Wren's jaw and lips never go more than 1.0 mm beyond what the ends,
@@ -175,10 +176,10 @@ stated in [rules.stet](site/src/rules.stet), and a stretch in [stretch.stet](sit
 - At the limit that a marked shot offers, and at any looser one, the shot has sequences and none is
   marked. At every lower notch, any that it has are marked. If it offers none, that goes for every
   notch.
-- If a sequence with as few stretches off course keeps its steps within some notch of the slider, so
-  does the first one that's given, and the others are at most 0.5 mm over. That goes for each
-  stretch too, against any other faces for that stretch of the first sequence that are no less on
-  course. It bounds the largest steps, and says nothing of the small ones or the holds.
+- The first sequence's steps fit the lowest notch of the slider that's possible without more
+  stretches going off course. So do each stretch's, given the faces in the rest of that sequence.
+  The other sequences are at most 0.5 mm over those notches. This says nothing of the smaller steps
+  or the holds.
 - Once the first sequence is on course, loosening the limit leaves it as it is.
 
 **A blocked shot** ([blockage.stet](site/src/blockage.stet), [advice.stet](site/src/advice.stet))
@@ -187,23 +188,30 @@ stated in [rules.stet](site/src/rules.stet), and a stretch in [stretch.stet](sit
 - A step that's given as blocking is over the limit, and has the size that's given. Its faces, and
   those before it, keep every other rule. Nothing gets past that frame, and no choice of faces gets
   onto it by a smaller step.
-- Each other blockage is true of the shot: that end is out on that set, the ends' paints clash, or
-  that mouth is past the end, isn't the end face's, or has no face that's in its box and matches a
-  way of filling the frames before it. Or that pin is past the end, is on an end that has another
-  face, is out on that set, lacks that mouth, or clashes with that end or earlier pin. If several
-  are true, the proof doesn't say which is given.
+- Any other reason that's given is true of the shot. If several are true, the proof doesn't say
+  which is given. The reasons are these:
+  - An end is out on the set that's named, or the ends' paints clash.
+  - A mouth is past the end, or on an end whose face lacks it. Or every face that has it is out, or
+    in paint that the rest of the shot rules out.
+  - A pin is past the end, on an end that has another face, or out on the set that's named. Or it
+    lacks the required mouth, or clashes with an end or an earlier pin.
 - When the advice promises a sequence, each of its changes gives one, and otherwise none of them
   does. A change alters only what it names. It moves a mouth or a pin by three frames at most, and
   never onto an end, or onto or past another mouth or pin. It touches no pin but the blamed one.
-- If more frames alone would give a sequence, the advice offers the fewest that would, and if a
-  looser limit alone would, the lowest such notch. If it takes both, it offers a pair that works,
-  which needn't be the smallest.
+- If adding frames at the end would give a sequence, the advice offers the fewest that would, and if
+  a looser limit would, the lowest such notch. If it takes both, it offers a pair that works, which
+  needn't be the smallest.
 - If moving the blamed mouth or pin like that would give a sequence, it offers the shortest such
   move, and the later on a tie. If dropping that mouth would, it offers that.
 - It offers to unpin the blamed pin just when that gives a sequence, or when it promises none.
-- If an end is out or the ends' paints clash, and some face with that end's mouth and within 3.0 mm
-  of it gives a sequence in its place, then the advice promises one. If the blamed pin is out or
-  mismatched and has such a lookalike, the advice offers to pin a face that gives a sequence there.
+- A lookalike has the same mouth as a face, and is within 3.0 mm of it. If the shot is blocked by an
+  end that's out, or by the ends' paints, and a lookalike of that end would give a sequence, the
+  advice promises one. If the blamed pin is out or mismatched, and a lookalike would give a
+  sequence, the advice offers to pin some face that does.
+
+The advice tries only those changes. It never tries **Retime…**, or changing a mouth or a pin that
+isn't the blamed one. So one change may mend a shot even when the page says "More is wrong than one
+change can mend".
 
 **Changes** ([stock.stet](site/src/stock.stet), [shot.stet](site/src/shot.stet))
 
@@ -214,25 +222,29 @@ stated in [rules.stet](site/src/rules.stet), and a stretch in [stretch.stet](sit
 - Requiring or freeing a mouth changes only its frame, and so does pinning or unpinning a face.
   Pinning all up to a frame adds just the faces that it's given for the in-betweens up to there, and
   replaces no pin.
-- Reversing swaps the ends and mirrors the mouths and the pins, so that any sequence will do for it,
-  backward. A mouth or a pin that's past the end stays where it is.
+- Reversing swaps the ends and mirrors the mouths and the pins. Any sequence, played backward, keeps
+  the reversed shot's rules, though the search may give others. A mouth or a pin that's past the end
+  stays where it is.
 - The Frames slider's change, and that of the limit, keep every required mouth and pin on its frame.
 
 **Retiming** ([retiming.stet](site/src/retiming.stet))
 
 - The retimed shot has the new length, and the same ends and limit. Each pin and required mouth is
   on the frame that's nearest to its place, or the later on a tie, and there are no others.
-- None is lost, overtakes another or is pushed past the end.
+- None is lost, overtakes another or is pushed past the end, though two that are alike may become
+  one.
 - A length is refused just when two different pins or mouths would share a frame, or one would land
   beyond frame 36, and the frames that are given as the reason do so. Slowing a shot is never
   refused, unless something is past its end.
-- Retiming to the length that the shot has gives the same shot.
+- Retiming to the length that the shot has gives the same shot. Retiming to another length and back
+  may not, since each place is rounded to a frame.
 
 **Damaged marks** ([saved_marks.stet](site/src/saved_marks.stet))
 
-- Every entry that can be read is kept, no mark is made up, and every other entry is reported.
-  Splitting the saved text into entries, noticing a missing list, and reading a single entry are
-  only tested.
+- Once the saved text has been split into entries, every entry that can be read is kept, no mark is
+  made up, and every other entry is reported. Splitting it, noticing a missing list, and reading a
+  single entry are only tested. Text that can't be split, as when it's cut short, is reported whole,
+  and the opening marks take the place of all of hers.
 
 **The fetch list** ([fetching.stet](site/src/fetching.stet))
 
@@ -266,15 +278,16 @@ id is negative (for the fetch list).
 - That the hardest shots that we know of are answered within a second.
   [longest_shots.py](test/longest_shots.py) times them in Chromium, where the slowest took 0.35 s,
   or 0.4 s by way of **Retime…**.
-- That the face which the advice offers is a lookalike, and the closest that would do, and that the
-  page has a button for each change. The advice tries only the kinds of change above, so another may
-  work too, such as moving a mouth or a pin that isn't the blamed one.
+- That the face which the advice offers is the closest that would do, and that the page has a button
+  for each change. If no usable face is within 3.0 mm, the page still calls the closest one with the
+  same mouth a lookalike, however far off it is.
 - That the controls make the changes above, and that the page shows the search's answer, with
   "Goes out of its way" and the offer of a limit where that has the mark.
   [desk.tests](site/src/desk.tests) plays random sessions, and after each step checks every sequence
   on the page against a plain record of what was asked for.
-- That each change to the shot keeps the ticks, the required mouths and the pins, or can be undone,
-  and that the faces which are pinned as shown are the ones on the strip.
+- That each change to the shot keeps the ticks, the required mouths and the pins, or can be undone
+  straight away, and that the faces which are pinned as shown are the ones on the strip.
+  [REVIEWS.md](REVIEWS.md) has two ways in which that Undo is lost too soon.
 - That **Retime…** applies the retimed shot only when she confirms, keeps her ticks, offers Undo
   when two pins or mouths become one, and works by keyboard and on a phone.
 - That saved marks and shots read back, and that no sequence is shown while a mark is unread.
