@@ -83,3 +83,64 @@ Each of these is allowed by the README, or isn't covered by it, but could hurt.
 - **Should saved marks that are cut short be salvaged?** With the last 20 characters missing, all of
   her marks give way to the opening ones, though every face's entry is whole. She's warned, and is
   shown the saved text, but has to enter them again.
+
+## 2027-01-09, a second review, of commit ed018a4
+
+The code is the same as above, so those four bugs are still open. This review looked where that one
+didn't, in the built page in Chromium, with the same opening marks and limit.
+
+### What I tried
+
+- How the sequences move, and not just whether they keep the rules: every pair of key faces, each
+  way, at nine lengths from 8 to 18 frames, which is 1,188 shots. I also pinned the first half of
+  198 shots as shown.
+- Double clicks, a held key, and dragging the Frames slider by mouse and by touch.
+- The Library's search, sorting, moves and Undo, and the menus and the picker on a small phone.
+- The loops' speeds, which are true and skip no frame, and printing while Undo is on offer.
+- Coming back to a tab by Back or after it was frozen, while another changed the shot, and killing
+  the browser six times just after changes. Nothing was lost. With storage full, the page warns her.
+- 4,750 random actions, comparing the page with a newly opened one after every 25. Nothing crashed.
+  They differed three times, in the Frames slider's thumb, but only my scripted events could bring
+  that about, and not a mouse, a key or a touch.
+
+### Bugs, worst first
+
+**5. Some sequences flicker between two faces, and the page can recommend them as "Evenest".**
+
+- **Input.** Wailing to Furious, 8 frames, with no mouths or pins. Choose C.
+- **Right answer.** The spec asks for sequences that "carry one expression smoothly into another".
+  With frames to spare, the README has a face held. Nothing here calls for going back and forth.
+- **What it did.** It gave 01-24, 09-24, 01-24, 09-24, 17-24, 25-24, 33-19, 41-19. The brows go
+  down, up and down by 0.8 mm, and on frame 3 Wren is back on her starting face. The card says
+  "Evenest" and "Steps of 2.1 to 3.7 mm", with no warning.
+- Astonished to Wailing, 9 frames, does it too. B is "Evenest", and opens 05-21, 05-17, 05-21, 05-17,
+  though A and C never go back to a face.
+- 23 of the 1,188 shots had two faces alternating like that for four frames, always in B or C. In 8
+  of them that sequence was "Evenest".
+
+**6. A double click on an offer removes a second pin, with no Undo.**
+
+- **Input.** On the opening shot, choose "Pin all that are shown up to here" on frame 9, and change
+  the ending face to Pleased. The one offer is "Unpin frame 3". Double-click it, in a window of
+  1366 by 768. I tried 0.1 and 0.25 s between the clicks.
+- **Right answer.** Only frame 3 is unpinned, or else Undo is offered. The README says that she
+  "never loses a pin unless she removes it, or is offered Undo", and she chose only frame 3.
+- **What it did.** Frames 3 and 4 were both unpinned, with no notice and no Undo. The page then read
+  "Blocked at frame 9", and nothing on it said that frame 4 had been 11-11. A single click, or a held
+  Enter, unpins only frame 3.
+
+### For the owner to decide
+
+- **Should a face keep its tick once she has said that it isn't there?** On the opening shot, tick
+  Box 9, and then say that 09-07 is out on the Kitchen set. Later, put it back in its box from the
+  Library. The list needs 09-07 again, and shows Box 9 as fetched, though she never had that face.
+- **Should pinning what's shown leave the other frames alone?** Take Pleased to Curious, 12 frames,
+  tick all seven boxes, and pin all that are shown up to frame 6. Frames 7 to 10 get other faces, and
+  "7 of 7 fetched" becomes "4 of 8". Pinning the first half changed the rest of A in 168 of 198
+  shots, and in 25 it called for a new box.
+- **Should the Library's search find a box?** "Box 14" lists 43 faces, and none is from Box 14. It
+  gives slot 14 of the other boxes. "Box 30" happens to give just that box, so the search seems to
+  work. The Box filter is the way to do it, and the README promises only names and codes.
+- **Does ticking a box make an example her own shot?** This is another way to the loss in bug 1, and
+  the ends needn't match. Pin the opening shot up to frame 5, open "“Wow!”", tick a box, open
+  "“Mum!”" and press Undo. She gets "“Wow!”", and her own shot and its pins are gone.
