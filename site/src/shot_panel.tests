@@ -1,5 +1,5 @@
 import test_tabs { BrowserTab, css, open_tab, role, wait }
-import ./reading { from_pin_menu, open_example, pin_key_face, pins, require_mouth, retime }
+import ./reading { ends, from_pin_menu, open_example, pin_key_face, pins, require_mouth, retime }
 
 with test_tabs
 
@@ -106,6 +106,43 @@ test "Undo leads back to her own shot, however many examples she looks at and fo
   expect not tab.is_checked("Box 9 fetched")
   tab.click("Undo")
   expect saved_work(tab) == before
+}
+
+fn open_half_shot() -> BrowserTab {
+  tab = open_tab("/")
+  from_pin_menu(tab, 5, "Pin all that are shown up to here")
+  tab
+}
+
+const half_shot_pins: List<Text> = ["2: 09-07", "3: 10-07", "4: 11-11", "5: 12-11"]
+
+test "Undo brings back her pins and her tick, though the first example had the same ends" {
+  tab = open_half_shot()
+  tab.click("Box 9 fetched")
+  open_example(tab, "Good news at last")
+  open_example(tab, each("“Wow!”", "Good news at last"))
+  tab.click("Undo")
+  expect ends(tab) == ["Glum", "Overjoyed"] and pins(tab) == half_shot_pins
+  expect tab.is_checked("Box 9 fetched")
+}
+
+test "ticking a box doesn't make an example her own shot" {
+  tab = open_half_shot()
+  open_example(tab, "“Wow!”")
+  tab.click(css(".box:first-child input"))
+  open_example(tab, "“Mum!”")
+  expect tab.count(css(".box.ticked")) == 0
+  tab.click("Undo")
+  expect ends(tab) == ["Glum", "Overjoyed"] and pins(tab) == half_shot_pins
+}
+
+test "changing an example does make it her own shot" {
+  tab = open_half_shot()
+  open_example(tab, "“Wow!”")
+  tab.type("Frames", "12")
+  open_example(tab, "“Mum!”")
+  tab.click("Undo")
+  expect ends(tab) == ["Calm", "Curious"] and tab.value("Frames") == "12" and pins(tab).is_empty()
 }
 
 test "Undo is withdrawn once the new shot has been changed, in this tab or another" {
