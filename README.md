@@ -146,6 +146,9 @@ The brief left these open, and they were decided like this.
   shot and taking the page's advice keep them. When ticks are cleared, an example replaces her
   shot, she unpins everything or retiming joins pins or mouths, Undo is offered until she changes
   the new shot or reloads.
+- **Looking at examples** keeps the Undo that leads back to her own shot and its ticks, however many
+  she opens. Changing an example makes it her own shot. Ticking its boxes doesn't, so those ticks
+  may not come back.
 - **A saved mark that can't be read** doesn't cost the others. The page lists it, and shows no
   sequence until the animator says that she has checked the marks. A face whose set can't be read
   stays out, on the "Unknown set". A list of marks that's missing gets the same notice, and if both

@@ -26,9 +26,7 @@ live earlier_stock = storage.slot("stock", stock.opening_stock(), from_text: rea
 live earlier_errand = storage.slot("errand", Errand {})
 
 // In any other area, a browser that's killed can lose the last minute of changes.
-live saved_shot =
-  storage.slot("shot", @earlier_shot.value, area: :unsent, on.outside_change: replace_shot.stop())
-
+live saved_shot = storage.slot("shot", @earlier_shot.value, area: :unsent)
 live saved_stock = storage.slot("stock", @earlier_stock.value, from_text: read_marks, area: :unsent)
 live errand = storage.slot("errand", @earlier_errand.value, area: :unsent)
 
@@ -115,29 +113,56 @@ fn set_ends(shot: Shot) {
   }
 }
 
+// An example becomes her own shot once she changes it. Ticking its boxes isn't a change.
+var is_her_own = false
+
 pub fn open_example(example: Example) {
-  // Going from one example to the next loses nothing, and Undo still leads back to her own shot.
-  if @fetched.is_empty() and Example.all.any(other => other.shot() == @shot) {
-    @saved_shot.set(example.shot())
-  } else {
-    replace_shot(example.shot(), "An example has replaced your shot.", @fetched)
+  opened = example.shot()
+  if opened == @shot {
+    // This still has to be saved, in case it's standing in for a shot that couldn't be read.
+    @saved_shot.set(opened)
+    return
   }
+
+  // From one example to the next, any Undo that's on offer has to go on leading back to her shot.
+  if @is_her_own or not (@fetched.is_empty() or replace_shot.running) {
+    replace_shot(opened, "An example has replaced your shot.", @fetched)
+  } else {
+    move_on_to(opened)
+  }
+
+  @is_her_own = false
 }
 
-// Undo is on offer until the new shot is changed, when it would cost her that change. It brings
-// back the shot, and the ticks in `fetched_before`.
+// Other ends mean another errand.
+fn move_on_to(shot: Shot) {
+  if (shot.start, shot.end) != (@shot.start, @shot.end) { set_fetched(copy @fetched, false) }
+  @saved_shot.set(shot)
+}
+
+// The latest shot to be put in place with an offer of Undo.
+var replacement: Shot? = none
+
+// It brings back the shot, and the ticks in `fetched_before`, if she presses Undo.
 action replace_shot(shot: Shot, notice: Text, fetched_before: List<Int>) {
   restart if running
 
   shot_before = copy @shot
-
-  // Other ends mean another errand.
-  if (shot.start, shot.end) != (@shot.start, @shot.end) { set_fetched(fetched_before, false) }
-  @saved_shot.set(shot)
+  @replacement = shot
+  move_on_to(shot)
   if await toasts.show_with_button(notice, "Undo", duration: 0s) {
     @saved_shot.set(shot_before)
     set_fetched(fetched_before, true)
+    @is_her_own = true
   }
+}
+
+// Undo is on offer until the new shot is changed, in any tab, when it would cost her that change.
+task follow_changes {
+  restart on @shot
+
+  if not Example.all.any(example => example.shot() == @shot) { @is_her_own = true }
+  if @is_her_own and @shot != @replacement { replace_shot.stop() }
 }
 
 pub fn set_fetched(ids: [Int], is_fetched: Bool) {
