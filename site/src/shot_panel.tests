@@ -1,5 +1,8 @@
 import test_tabs { BrowserTab, css, open_tab, role, wait }
-import ./reading { ends, from_pin_menu, open_example, pin_key_face, pins, require_mouth, retime }
+import ./evenness { between }
+import ./reading {
+  ends, from_pin_menu, open_example, open_shot, pin_key_face, pins, require_mouth, retime,
+}
 
 with test_tabs
 
@@ -152,6 +155,17 @@ test "Undo is withdrawn once the new shot has been changed, in this tab or anoth
   changer = if each(false, true) { open_tab("/") } else { tab }
   each(Control.frames, Control.retiming, Control.mouth, Control.pin_shown, Control.pin_up_to)
     .use(changer)
+  expect not tab.is_visible("Undo")
+}
+
+test "choosing the mouth that a frame already has leaves Undo, and choosing another withdraws it" {
+  tab = open_shot(between(:glum, :overjoyed, 20, 40), [(11, :astonished)])
+  tab.click("Unpin all")
+  require_mouth(tab, 3, "Any mouth")
+  tab.click("Undo")
+  expect pins(tab) == ["11: Astonished"]
+  tab.click("Unpin all")
+  require_mouth(tab, 3, "OO")
   expect not tab.is_visible("Undo")
 }
 
