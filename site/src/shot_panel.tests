@@ -169,6 +169,60 @@ test "choosing the mouth that a frame already has leaves Undo, and choosing anot
   expect not tab.is_visible("Undo")
 }
 
+// Asks for what's already so, of the shot in the test below.
+fn Control.use_in_vain(self, tab: BrowserTab) {
+  match self {
+    :frames => tab.type("Frames", "9")
+    :retiming => retime(tab, 9)
+    :limit => tab.type("Largest step", "40")
+    :mouth => {
+      require_mouth(tab, 3, "Any mouth")
+      require_mouth(tab, 5, "OO")
+    }
+    :pin_picked => {
+      from_pin_menu(tab, 2, "Pick another face…")
+      tab.click(css(".key-faces .name", text: "Calm"))
+    }
+    :pin_up_to => from_pin_menu(tab, 2, "Pin all that are shown up to here")
+    :reversal => tab.click("Reverse the shot")
+    :starting_face | :ending_face => {
+      tab.click(if self == :starting_face { "Starting face: Calm" } else { "Ending face: Calm" })
+      tab.click(css(".key-faces .name", text: "Calm"))
+    }
+    :library_face => {
+      tab.click(role(:tab, "Library"))
+      tab.type(css("input[type=search]"), "Calm")
+      wait(1s)
+      tab.click("Use 30-02")
+      tab.click("As the starting face")
+    }
+    // Opening the example that's already open is tested above. The rest always change the shot.
+    :example | :example_with_the_same_ends | :pin_shown | :unpin_all => {}
+    :lookalike | :offer_for_blocked | :limit_for_course => {}
+  }
+}
+
+test "nothing that leaves the shot as it is withdraws Undo, in this tab or another" {
+  set_time_limit(120s)
+  tab = open_shot(between(:calm, :pleased, 9, 40), [(2, :calm)])
+  tab.click(css(".box:first-child input"))
+  pin_key_face(tab, 8, "Calm")
+  require_mouth(tab, 5, "OO")
+  before = saved_work(tab)
+
+  // With Calm at both ends, the shot is the same when it's reversed.
+  tab.click("Ending face: Pleased")
+  tab.click(css(".key-faces .name", text: "Calm"))
+  user = if each(false, true) { open_tab("/") } else { tab }
+  for control in Control.all {
+    control.use_in_vain(user)
+    expect (control, tab.is_visible("Undo")) == (control, true)
+  }
+
+  tab.click("Undo")
+  expect saved_work(tab) == before
+}
+
 test "another end is another errand, with no ticks" {
   tab = open_work()
   each(Control.starting_face, Control.ending_face, Control.library_face).use(tab)
