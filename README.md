@@ -145,7 +145,7 @@ The brief left these open, and they were decided like this.
 - **Ticks** last until she picks another end, or opens an example with other ends. Reversing the
   shot and taking the page's advice keep them. When ticks are cleared, an example replaces her
   shot, she unpins everything or retiming joins pins or mouths, Undo is offered until she changes
-  the new shot or reloads.
+  the new shot or reloads. Nothing that leaves the shot as it is withdraws it.
 - **Looking at examples** keeps the Undo that leads back to her own shot and its ticks, however many
   she opens. Changing an example makes it her own shot. Ticking its boxes doesn't, so those ticks
   may not come back.

@@ -62,18 +62,13 @@ pub fn face_on(frame: Int) -> Face? { library.faces[try try @cells.get(frame)] }
 pub fn choose(style: Style) { @errand.change(errand => errand.style = style) }
 
 // Changes the shot as part of the same errand, so the ticks stay.
-pub fn adjust_shot(shot: Shot) {
-  replace_shot.stop()
-  @saved_shot.set(shot)
-}
+pub fn adjust_shot(shot: Shot) { @saved_shot.set(shot) }
 
 pub fn set_frames(frames: FrameCount) { adjust_shot(@shot.with_frames(frames)) }
 pub fn set_step_limit(step_limit: StepLimit) { adjust_shot(@shot.with_step_limit(step_limit)) }
 
 // Takes the place of the shot with the same one at another length.
 pub fn set_retimed(retimed: Shot) {
-  // The same length mustn't even withdraw an Undo.
-  if retimed.frames == @shot.frames { return }
   if retimed.pins.size < @shot.pins.size or retimed.mouths.size < @shot.mouths.size {
     replace_shot(retimed, "Pins or mouths that are alike have become one, where they met.", [])
   } else {
@@ -82,18 +77,15 @@ pub fn set_retimed(retimed: Shot) {
 }
 
 pub fn set_mouth(frame: Frame, mouth: Mouth?) {
-  replace_shot.stop()
   @saved_shot.change(shot => shot.set_mouth(frame, mouth))
 }
 
 pub fn set_pin(frame: Frame, id: FaceId?) {
-  replace_shot.stop()
   @saved_shot.change(shot => shot.set_pin(frame, id))
 }
 
 pub fn pin_up_to(last: Frame) {
   shown = @cells.map(cell => cell.map(id => FaceId(id)))
-  replace_shot.stop()
   @saved_shot.change(shot => shot.pin_up_to(last, shown))
 }
 
