@@ -1,12 +1,12 @@
 import json
-import test_tabs { BrowserTab, css, open_tab }
+import test_tabs { BrowserTab, css, open_tab, wait }
 import ./evenness
 import ./expressions { Expression }
 import ./face { Mouth }
 import ./outline
 import ./reading {
-  ends, in_mm, offered, open_example, reason, require_mouth, set_stock, sizes_between, strip_codes,
-  strip_faces,
+  ends, from_pin_menu, in_mm, offered, open_example, pins, reason, require_mouth, set_stock,
+  sizes_between, strip_codes, strip_faces,
 }
 import ./shot { Frame, Shot }
 import ./stock { opening_stock }
@@ -150,4 +150,26 @@ test "when the closest lookalike is out of reach, the next one that works is off
   tab.click(offered(tab)[0])
   expect is_solved(tab) and strip_codes(tab).size == 8
   expect sizes_between([strip_faces(tab)[7], library.faces[Expression.sly.face()]]) == [18]
+}
+
+// Each offer here is to unpin one more frame.
+fn open_mismatched_pins() -> BrowserTab {
+  tab = open_tab("/")
+  tab.click("Pause")
+  from_pin_menu(tab, 9, "Pin all that are shown up to here")
+  tab.click("Ending face: Overjoyed")
+  tab.click(css(".key-faces .name", text: "Pleased"))
+  expect offered(tab) == ["Unpin frame 3"]
+  tab
+}
+
+test "a double click takes one offer, and a click a second later takes the next" {
+  tab = open_mismatched_pins()
+  before = pins(tab)
+  tab.resize(1366, 768)
+  tab.double_click("Unpin frame 3")
+  expect pins(tab) == before.filter(pin => pin != "3: 10-07") and pins(tab).has("4: 11-11")
+  wait(1s)
+  tab.click("Unpin frame 4")
+  expect pins(tab) == before.filter(pin => pin != "3: 10-07" and pin != "4: 11-11")
 }
