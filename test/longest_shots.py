@@ -91,4 +91,5 @@ def slow_answers(profile, url):
     return problems
 
 
-try_site(slow_answers)
+if __name__ == "__main__":
+    try_site(slow_answers)
