@@ -115,6 +115,8 @@ is the one on the blocked frame, or else the last one before it, and so is the b
 - Unpinning the blamed pin. If no offer is enough, this is offered all the same, and the page says
   that the shot will still be blocked. A button for both more frames and larger steps is one offer.
 
+A double click or double tap on any offer takes that offer, and changes nothing else.
+
 **"Evenest"** goes to the sequence whose largest and smallest steps are closest. That's the range on
 its card, so she can check it herself.
 
@@ -291,6 +293,9 @@ id is negative (for the fetch list).
 - That each change to the shot keeps the ticks, the required mouths and the pins, or can be undone
   straight away, and that the faces which are pinned as shown are the ones on the strip.
   [REVIEWS.md](REVIEWS.md) has two ways in which that Undo is lost too soon.
+- That a double click or tap on an offer does just what one does.
+  [double_presses.py](test/double_presses.py) tries that in Chromium, at three widths, one of them
+  as a slow phone.
 - That **Retime…** applies the retimed shot only when she confirms, keeps her ticks, offers Undo
   when two pins or mouths become one, and works by keyboard and on a phone.
 - That saved marks and shots read back, and that no sequence is shown while a mark is unread.
@@ -312,7 +317,7 @@ Everything is in site/src, with each module's tests and styles beside it.
 | When it's blocked | `blockage`, `advice`, `wording` |
 | Figures and shapes | `summary`, `fetching`, `playback`, `outline` |
 | State | `desk`, `player`, `keys` |
-| Views | `app`, `finder`, `shot_panel`, `retime_dialog`, `picker`, `stage`, `choices`, `blocked_panel`, `strip`, `fetch_list`, `catalogue`, `paint_room`, `unread_notice`, `puppet` |
+| Views | `app`, `finder`, `shot_panel`, `retime_dialog`, `picker`, `stage`, `choices`, `blocked_panel`, `offer`, `strip`, `fetch_list`, `catalogue`, `paint_room`, `unread_notice`, `puppet` |
 
 The search treats each frame as a stage and each face as a node, and finds the cheapest route by
 dynamic programming. It does that once for each widest set of batches that can be mixed. Before

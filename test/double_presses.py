@@ -15,8 +15,11 @@ from longest_shots import ASTONISHED, CALM, PLEASED, WORRIED, save, shot
 GLUM = 194
 OFFERS = "document.querySelectorAll('.changes button, .course-offer button')"
 
-# The width, the height, whether it has a touch screen, and the seconds between the two presses.
+# The width, the height, whether it's a phone, and the seconds between the two presses.
 DEVICES = [(1366, 768, False, 0.1), (800, 900, False, 0.25), (390, 800, True, 0.1)]
+
+# A phone can be so slow that the second tap waits over half a second for the search.
+PHONE_SLOWDOWN = 10
 
 # Frames count from 0.
 SHOTS = [
@@ -42,8 +45,8 @@ def evaluate(browser, script):
     return browser.call("Runtime.evaluate", expression=script)["result"]["result"].get("value")
 
 
-def press(browser, spot, is_touch, count, when):
-    if is_touch:
+def press(browser, spot, is_phone, count, when):
+    if is_phone:
         for kind, points in [("touchStart", [spot]), ("touchEnd", [])]:
             browser.call("Input.dispatchTouchEvent", type=kind, touchPoints=points, timestamp=when)
     else:
@@ -62,7 +65,7 @@ def settle(browser):
       new Promise(done => requestAnimationFrame(() => requestAnimationFrame(done)))""")
 
 
-def after_pressing(browser, asked, offer, is_touch, gap=None):
+def after_pressing(browser, asked, offer, is_phone, gap=None):
     # This press mustn't count as part of the last one.
     time.sleep(0.55)
     show(browser, asked)
@@ -72,12 +75,14 @@ def after_pressing(browser, asked, offer, is_touch, gap=None):
       const box = button.getBoundingClientRect();
       JSON.stringify({{x: box.x + box.width / 2, y: box.y + box.height / 2}})
     }}"""))
+    browser.call("Emulation.setCPUThrottlingRate", rate=PHONE_SLOWDOWN if is_phone and gap else 1)
     began = time.time()
-    press(browser, spot, is_touch, 1, began)
+    press(browser, spot, is_phone, 1, began)
     if gap:
         time.sleep(max(0, began + gap - time.time()))
-        press(browser, spot, is_touch, 2, began + gap)
+        press(browser, spot, is_phone, 2, began + gap)
     settle(browser)
+    browser.call("Emulation.setCPUThrottlingRate", rate=1)
     return evaluate(browser, STATE)
 
 
@@ -85,9 +90,9 @@ def extra_changes(profile, url):
     problems = []
     with Browser(profile, url) as browser:
         browser.click("Pause")
-        for width, height, is_touch, gap in DEVICES:
-            browser.call("Emulation.setDeviceMetricsOverride", width=width, height=height, deviceScaleFactor=1, mobile=is_touch)
-            browser.call("Emulation.setTouchEmulationEnabled", enabled=is_touch)
+        for width, height, is_phone, gap in DEVICES:
+            browser.call("Emulation.setDeviceMetricsOverride", width=width, height=height, deviceScaleFactor=1, mobile=is_phone)
+            browser.call("Emulation.setTouchEmulationEnabled", enabled=is_phone)
             for asked in SHOTS:
                 show(browser, asked)
                 before = evaluate(browser, STATE)
@@ -95,8 +100,8 @@ def extra_changes(profile, url):
                 if not labels:
                     problems.append(f"There's no offer for {asked}.")
                 for offer, label in enumerate(labels):
-                    once = after_pressing(browser, asked, offer, is_touch)
-                    twice = after_pressing(browser, asked, offer, is_touch, gap)
+                    once = after_pressing(browser, asked, offer, is_phone)
+                    twice = after_pressing(browser, asked, offer, is_phone, gap)
                     if once == before or twice != once:
                         problems.append(f"At {width} pixels, “{label}” gave {once} once, and {twice} twice in {gap} s.")
     return problems

@@ -4,6 +4,7 @@ import ./advice
 import ./blockage { Blockage }
 import ./desk
 import ./library
+import ./offer { Offer }
 import ./puppet { Plate }
 import ./wording
 
@@ -34,10 +35,16 @@ pub view BlockedPanel(blocked: Blockage) {
           "This is a start, but the shot will still be blocked:"
         }
       </small>
-      for at, change in @advised.changes key at {
-        <button on.click={desk.adjust_shot(change.applied_to(desk.shot))}>
+      for at, change in @advised.changes key change {
+        <Offer
+          id="offer-{at}"
+          on.take={
+            desk.adjust_shot(change.applied_to(desk.shot))
+            if desk.blocked is not none { Window.focus("offer-0") }
+          }
+        >
           {wording.label(change, desk.shot)}
-        </button>
+        </Offer>
       }
     </div>
   </section>

@@ -173,3 +173,15 @@ test "a double click takes one offer, and a click a second later takes the next"
   tab.click("Unpin frame 4")
   expect pins(tab) == before.filter(pin => pin != "3: 10-07" and pin != "4: 11-11")
 }
+
+test "the keyboard stays on the offers, and a held Enter takes just one" {
+  tab = open_mismatched_pins()
+  tab.focus("Unpin frame 3")
+  tab.key_down("enter")
+  for _ in 0..3 { tab.key_repeat("enter") }
+  tab.key_up("enter")
+  expect tab.is_focused("Unpin frame 4")
+  wait(1s)
+  tab.press("enter")
+  expect pins(tab).size == 6
+}

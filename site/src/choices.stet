@@ -3,6 +3,7 @@ import ./desk
 import ./face { millimetres }
 import ./fetching
 import ./library
+import ./offer { Offer }
 import ./player
 import ./puppet { Puppet }
 import ./search { Sequence }
@@ -29,7 +30,7 @@ view CourseOffer() {
   <div class="course-offer">
     if @offered is some(limit) {
       <small>"This is the lowest limit that keeps the shot on course:"</small>
-      <button on.click={desk.set_step_limit(limit)}>{wording.allow_steps(limit)}</button>
+      <Offer on.take={desk.set_step_limit(limit)}>{wording.allow_steps(limit)}</Offer>
     } else {
       <small>"No larger step would keep this shot on course."</small>
     }
