@@ -3,8 +3,8 @@ import test_tabs { BrowserTab, css, open_tab }
 import ./evenness { between }
 import ./expressions { Expression }
 import ./face { Mouth }
-import ./puzzles { stays_on_course }
-import ./reading { require_mouth, strip_faces }
+import ./puzzles { flickers, stays_on_course }
+import ./reading { largest_step, require_mouth, sequences, strip_codes, strip_faces }
 import ./shot { Shot }
 
 with test_tabs
@@ -129,4 +129,22 @@ test "a saved limit between two notches can't make loosening change a sequence t
   expect counts(tab).1 == 0
   tab.type("Largest step", "50")
   expect strip_faces(tab) == first
+}
+
+test "Wailing to Furious and Astonished to Wailing don't go back to a face, and cost no notch" {
+  (shot, notch) =
+    each((between(:wailing, :furious, 8, 40), 40), (between(:astonished, :wailing, 9, 40), 35))
+  tab = open_shot(shot)
+  found = sequences(tab)
+  expect counts(tab).1 == 0 and largest_step(found[0], 1, shot.frames) <= notch
+  for faces in found {
+    expect not flickers(library.faces, shot, faces.map(face => face.id))
+  }
+}
+
+test "Calm to Calm holds its face, and leaves it only for a mouth that it lacks" {
+  tab = open_shot(between(:calm, :calm, 9, 40))
+  expect counts(tab) == (1, 0) and strip_codes(tab) == List<Text>.filled(9, "30-02")
+  require_mouth(tab, 5, "OO")
+  for faces in sequences(tab) { expect faces[4].pose.mouth() == :oo and faces[8] == faces[0] }
 }

@@ -141,3 +141,17 @@ pub fn span_is_on_course(faces: [Face], shot: Shot, ids: [Int], span: (Int, Int)
 fn measurements(pose: Pose) -> List<Int> {
   [pose.jaw, pose.lip_width, pose.lip_curl, pose.brow_lift, pose.brow_tilt]
 }
+
+// Whether a sequence comes back to a face that it left, though no frame in between ruled it out.
+pub fn flickers(faces: [Face], shot: Shot, ids: [Int]) -> Bool {
+  for first, id in ids {
+    var has_left = false
+    for frame in first + 1..ids.size {
+      mouth = faces[id].pose.mouth()
+      if (shot.pins.get(frame) else id) != id or (shot.mouths.get(frame) else mouth) != mouth { break }
+      if ids[frame] != id { has_left = true } else if has_left { return true }
+    }
+  }
+
+  false
+}
