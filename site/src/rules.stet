@@ -89,6 +89,28 @@ pub spec fn must_hold(stretch: Stretch, shot: Shot) -> Bool {
     and every frame, _ in shot.mouths { frame <= stretch.from or frame >= stretch.to }
 }
 
+// Whether a face that's on two frames is held in between, wherever the shot lets it be.
+pub spec fn never_flickers(faces: [Face], shot: Shot, ids: [Int]) -> Bool {
+  every last, id in ids {
+    every first in 0..last {
+      if ids[first] == id and could_hold(faces, shot, id, first, last) {
+        every frame in first..last { ids[frame] == id }
+      }
+    }
+  }
+}
+
+// Whether no frame between these two is pinned to another face, or requires a mouth that this one
+// lacks.
+pub spec fn could_hold(faces: [Face], shot: Shot, id: Int, first: Int, last: Int) -> Bool {
+  (every frame, pinned in shot.pins {
+    if first < frame < last { pinned == id }
+  })
+    and every frame, mouth in shot.mouths {
+      if first < frame < last { faces[id].pose.mouth() == mouth }
+    }
+}
+
 // Whether every stretch is on its own course.
 pub spec fn is_on_course(faces: [Face], shot: Shot, ids: [Int]) -> Bool {
   every stretch in stretches(shot) { keeps_course(faces, shot, stretch, ids) }

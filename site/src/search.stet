@@ -9,7 +9,7 @@ import ./reach
 import ./route { Route, Stage }
 import ./rules {
   can_stay_on_course, differ_only_in, is_on_course, keeps_course, keeps_rules, keeps_rules_so_far,
-  off_course_count, steps_within, stretch_within,
+  never_flickers, off_course_count, steps_within, stretch_within,
 }
 import ./shot { Shot, StepLimit, limit_notch, loosest_limit, most_frames }
 import ./stock { Stock }
@@ -79,6 +79,9 @@ pub fn sequences(faces: [Face], stock: Stock, shot: Shot) -> List<Sequence> {
   }
 
   claim every sequence in result { holds_where_it_must(shot, sequence.ids) }
+
+  // Her puppet never twitches back to a face that it could have kept on.
+  claim every sequence in result { never_flickers(faces, shot, sequence.ids) }
 
   // No sequence has fewer stretches off course.
   claim every ids: List<Int> {

@@ -1,5 +1,6 @@
 import ./puzzles {
-  Puzzle, every_sequence, face_with, notches, openings, span_is_on_course, spans, stays_on_course,
+  Puzzle, every_sequence, face_with, flickers, notches, openings, span_is_on_course, spans,
+  stays_on_course,
 }
 
 fn ids_found(faces: [Face], stock: Stock, shot: Shot) -> List<List<Int>> {
@@ -21,6 +22,14 @@ test "if trying them all finds a sequence on course, the search gives no other k
   (faces, stock, shot) = (puzzle.faces(), puzzle.stock(), each(puzzle.shots()))
   if every_sequence(faces, stock, shot).any(ids => stays_on_course(faces, shot, ids)) {
     expect ids_found(faces, stock, shot).all(ids => stays_on_course(faces, shot, ids))
+  }
+}
+
+test "no sequence goes back to a face that it could have held" (puzzle: Puzzle) {
+  (faces, shot) = (puzzle.faces(), each(puzzle.shots()))
+  for frames in [shot.frames, 9] {
+    longer = shot.with_frames(frames)
+    expect not ids_found(faces, puzzle.stock(), longer).any(ids => flickers(faces, longer, ids))
   }
 }
 
