@@ -37,6 +37,10 @@ this browser alone, and outlast a crash.
 - No step is larger than the animator's limit.
 - If there's no such sequence, the blocking step is shown.
 
+**No sequence goes back to a face that it has left,** unless a frame in between is pinned to another
+face, or requires a mouth that this face lacks. With frames to spare, it holds a face. This goes for
+A, B and C, marked or not, and never blocks a shot, takes it off course or raises A's notch.
+
 **Staying on course** matters more than small steps or few holds. This is the rule for a shot with
 no pins.
 
@@ -70,8 +74,8 @@ the whole shot.
   treat mouths. She never loses a pin unless she removes it, or is offered Undo.
 - Each stretch has its own course, by the rule above, with its own two faces as the ends and only
   the mouths that are required between them. A sequence is on course if all of its stretches are.
-- A stretch from a face to itself, with no mouth required between them, holds that face. A shot with
-  no pins isn't bound by this, so there B and C may still stir.
+- A stretch from a face to itself, with no mouth required between them, holds that face. So does a
+  shot with no pins, which then has just one sequence.
 - A stretch goes off course only if no other faces for that stretch alone would keep it on course.
   After that, A takes each stretch at the lowest notch that it can, and B and C get one notch more
   there, within the limit.
@@ -137,7 +141,7 @@ The brief left these open, and they were decided like this.
   others get one notch (0.5 mm) more, within the limit. So loosening the limit changes the first
   sequence only when that brings it on course, which takes a larger step.
 - **Mismatched paint** is kept out of the whole sequence, and not just off neighbouring frames.
-- **A face can be used again.** With more frames than the library has steps for, some hold a face.
+- **A face can be held.** With more frames than the library has steps for, some hold a face.
 - **Shortening a shot never drops a required mouth or a pin.** One that's left past the end blocks
   the shot. A pin that's left on an end's frame does no harm if it's that end's face.
 - **The three sequences** aim to move everything together, to lead with the brows, and to lead with
@@ -168,6 +172,8 @@ stated in [rules.stet](site/src/rules.stet), and a stretch in [stretch.stet](sit
 - Every sequence that it gives keeps the first five rules. It has the right length, ends, mouths and
   pins, and no face that's out, mismatched paint or step over the limit.
 - It misses nothing. If it gives no sequence, then none keeps those rules.
+- No sequence that it gives goes back to a face that it could have held. That costs nothing in the
+  claims below, which compare it with every sequence, including those that go back.
 - If any sequence that keeps those rules is on course, so is every one that it gives. Otherwise,
   each has as few stretches off course as possible. A stretch is off course only if no other faces
   for that stretch alone would keep it on course.
@@ -278,8 +284,9 @@ id is negative (for the fetch list).
 
   The last figure adds up all five measurements, each of which may be 1.0 mm out and still on
   course. The library is too coarse for truly equal steps, and holds can come several in a row.
-- That the route is the cheapest, which is compared with trying every route on small cases, that
-  there's more than one sequence to choose from, and that no two are alike.
+- That the route is the cheapest, unless that one goes back to a face, which is compared with trying
+  every route on small cases. The one that's then given needn't be the cheapest that doesn't.
+- That there's more than one sequence to choose from, and that no two are alike.
 - That the hardest shots that we know of are answered within a second.
   [longest_shots.py](test/longest_shots.py) times them in Chromium, where the slowest took 0.35 s,
   or 0.4 s by way of **Retime…**.
@@ -320,11 +327,11 @@ Everything is in site/src, with each module's tests and styles beside it.
 | Views | `app`, `finder`, `shot_panel`, `retime_dialog`, `picker`, `stage`, `choices`, `blocked_panel`, `offer`, `strip`, `fetch_list`, `catalogue`, `paint_room`, `unread_notice`, `puppet` |
 
 The search treats each frame as a stage and each face as a node, and finds the cheapest route by
-dynamic programming. It does that once for each widest set of batches that can be mixed. Before
-that, it makes a plan, which says for each stretch whether it may go off course and how large its
-steps may be. In one set of batches the stretches don't affect each other, so each is measured by
-itself, and the set with the best plan wins. The same quick measure tells the advice whether a
-change would work.
+dynamic programming, passing over any step that would go back to a face that could have been held.
+It does that once for each widest set of batches that can be mixed. Before that, it makes a plan,
+which says for each stretch whether it may go off course and how large its steps may be. In one set
+of batches the stretches don't affect each other, so each is measured by itself, and the set with
+the best plan wins. The same quick measure tells the advice whether a change would work.
 
 The page uses Stet's look, data table, dialog, menus, tabs, toasts, tooltips, shortcuts and icons.
 It leaves out widgets/combobox, since faces are chosen by sight and the library's table can be

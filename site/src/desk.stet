@@ -80,9 +80,7 @@ pub fn set_mouth(frame: Frame, mouth: Mouth?) {
   @saved_shot.change(shot => shot.set_mouth(frame, mouth))
 }
 
-pub fn set_pin(frame: Frame, id: FaceId?) {
-  @saved_shot.change(shot => shot.set_pin(frame, id))
-}
+pub fn set_pin(frame: Frame, id: FaceId?) { @saved_shot.change(shot => shot.set_pin(frame, id)) }
 
 pub fn pin_up_to(last: Frame) {
   shown = @cells.map(cell => cell.map(id => FaceId(id)))

@@ -72,6 +72,11 @@ test "Glum to Overjoyed in 16 frames has no step over 3.0 mm, however loose the 
   expect found.size == 3 and found.all(faces => sizes_between(faces).all(size => size <= 35))
 }
 
+test "where the evenest way goes back to a face, another way can do without a hold" {
+  found = found_for(between(:pleased, :curious, 8, 40))
+  expect found.size == 3 and found.all(faces => not goes_back(faces) and holds(faces) == 0.0)
+}
+
 test "between any two key faces, the steps are even and the faces stay on course" {
   set_time_limit(120s)
   found = survey_shots(false).map(shot => found_for(shot))
@@ -82,7 +87,7 @@ test "between any two key faces, the steps are even and the faces stay on course
   expect average(firsts.map(holds)) < 2.3 and average(all.map(holds)) < 2.7
   expect average(firsts.map(straying)) < 7.0 and average(all.map(straying)) < 6.5
   expect all.all(faces => unevenness(faces) < 15.0 and straying(faces) <= 30.0)
-  expect all.count(goes_back) <= 4
+  expect not all.any(goes_back)
 }
 
 test "the steps are still even when a mouth is required halfway" {

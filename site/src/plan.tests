@@ -116,10 +116,9 @@ test "where stretches compete, the fewest go off course, and then the whole shot
   expect competing([(5, 0), (10, 0)], [(10, 0), (0, 0)], 45) == in_rose
 }
 
-test "a shot with no pins from a face to itself still has a choice, and with a pin it holds" {
+test "a shot from a face to itself holds it, with a pin or without" {
   faces = [face_with(0, 20), face_with(1, 22)]
   var shot = Shot { start: 0, end: 0, frames: 6, step_limit: 40 }
-  expect search.sequences(faces, Stock {}, shot).size == 2
-  shot.set_pin(3, 0)
+  if each(false, true) { shot.set_pin(3, 0) }
   expect search.sequences(faces, Stock {}, shot).map(it => it.ids) == [List.filled(6, 0)]
 }

@@ -148,7 +148,10 @@ pub fn flickers(faces: [Face], shot: Shot, ids: [Int]) -> Bool {
     var has_left = false
     for frame in first + 1..ids.size {
       mouth = faces[id].pose.mouth()
-      if (shot.pins.get(frame) else id) != id or (shot.mouths.get(frame) else mouth) != mouth { break }
+      if (shot.pins.get(frame) else id) != id or (shot.mouths.get(frame) else mouth) != mouth {
+        break
+      }
+
       if ids[frame] != id { has_left = true } else if has_left { return true }
     }
   }

@@ -1,4 +1,5 @@
-// Finds a way through a row of stages, stopping at one node in each. It knows nothing of faces.
+// Finds a way through a row of stages, stopping at one node in each, and never going back to a node
+// where it could have stayed. It knows nothing of faces.
 part proofs/route
 
 // These bounds are far above what a shot needs. They're what keeps a route's cost from overflowing.
@@ -45,10 +46,18 @@ pub spec fn leads_into(stage: Stage, links: [List<Link>], from: Int, to: Int) ->
     and any link in links[to] { link.from == from and link.length <= stage.longest }
 }
 
+// Whether each node has a link to itself, which no stage is too tight for.
+pub spec fn can_always_stay(links: [List<Link>]) -> Bool {
+  every node, ways_in in links {
+    any link in ways_in { link.from == node and link.length == 0 }
+  }
+}
+
 // Whether the links and the stages are all about the same nodes.
 pub spec fn is_map(links: [List<Link>], stages: [Stage]) -> Bool {
   stages.size <= most_stages
     and (every stage in stages { stage.tolls.size == links.size })
+    and can_always_stay(links)
     and every ways_in in links {
       every link in ways_in { 0 <= link.from < links.size }
     }
@@ -61,11 +70,23 @@ pub spec fn is_route(links: [List<Link>], stages: [Stage], route: [Int]) -> Bool
     and (every at in 1..route.size { leads_into(stages[at], links, route[at - 1], route[at]) })
 }
 
-// The cheapest of the routes that get furthest.
+// Whether a route that stops at a node twice stays there in between, if those stages let it.
+pub spec fn never_goes_back(stages: [Stage], route: [Int]) -> Bool {
+  every last, node in route {
+    every first in 0..last {
+      if route[first] == node and every at in first..last { is_open(stages[at], node) } {
+        every at in first..last { route[at] == node }
+      }
+    }
+  }
+}
+
+// The cheapest of the routes that get furthest. If that one goes back, this is a cheap one that
+// doesn't. It needn't be the very cheapest, since only one way to each node is kept.
 pub fn best_route(links: [List<Link>], stages: [Stage]) -> Route {
   proved require is_map(links, stages)
   claim never panics
-  claim is_route(links, stages, result.nodes)
+  claim is_route(links, stages, result.nodes) and never_goes_back(stages, result.nodes)
   claim every other: List<Int> {
     if is_route(links, stages, other) { other.size <= result.nodes.size }
   }
@@ -78,7 +99,7 @@ pub fn best_route_toward(links: [List<Link>], stages: [Stage], distances: [Int])
   proved require is_map(links, stages)
   proved require distances.size == links.size
   claim never panics
-  claim is_route(links, stages, result.nodes)
+  claim is_route(links, stages, result.nodes) and never_goes_back(stages, result.nodes)
   claim every other: List<Int> {
     if is_route(links, stages, other) { other.size <= result.nodes.size }
   }
@@ -99,7 +120,9 @@ pub fn best_route_toward(links: [List<Link>], stages: [Stage], distances: [Int])
     routes_are_reached(links, stages, reached, other, reached.size - 1)
   }
 
-  trace_back(reached, best_node(last, distances))
+  found = trace_back(reached, best_node(last, distances))
+  proof traced_routes_go_onward(links, stages, reached, found.nodes)
+  found
 }
 
 // The cheapest way to reach a node: its whole cost, and the node that it comes from.
@@ -109,7 +132,7 @@ data Arrival { cost: Int, from: Int }
 fn sweep(links: [List<Link>], stages: [Stage]) -> List<List<Arrival?>> {
   proved require is_map(links, stages)
   claim never panics
-  claim is_sweep(links, stages, result)
+  claim is_sweep(links, stages, result) and goes_onward(result)
   claim every arrivals in result {
     any arrival in arrivals { arrival is not none }
   }
@@ -121,10 +144,10 @@ fn sweep(links: [List<Link>], stages: [Stage]) -> List<List<Arrival?>> {
   var reached = List<List<Arrival?>>()
   for at, stage in stages {
     // So far, the nodes with arrivals are just the ones that some route gets to.
-    invariant reached.size == at and is_sweep(links, stages, reached)
+    invariant reached.size == at and is_sweep(links, stages, reached) and goes_onward(reached)
     invariant at == 0 or costs_within(reached[at - 1], at * dearest_stage)
 
-    arrivals = if at == 0 { begin(stage) } else { advance(reached[at - 1], links, stage) }
+    arrivals = if at == 0 { begin(stage) } else { advance(reached, links, stage) }
     if arrivals.all(arrival => arrival is none) {
       prove every route: List<Int> {
         if is_route(links, stages, route) { route.size <= at }
@@ -150,12 +173,14 @@ fn begin(stage: Stage) -> List<Arrival?> {
   stage.tolls.map(toll => toll.map(cost => Arrival { cost, from: 0 }))
 }
 
-fn advance(before: [Arrival?], links: [List<Link>], stage: Stage) -> List<Arrival?> {
-  proved require before.size == links.size and stage.tolls.size == links.size
+fn advance(reached: [List<Arrival?>], links: [List<Link>], stage: Stage) -> List<Arrival?> {
+  proved require reached.size > 0 and reached[reached.size - 1].size == links.size
+  proved require stage.tolls.size == links.size and can_always_stay(links)
   proved require every ways_in in links {
     every link in ways_in { 0 <= link.from < links.size }
   }
 
+  spec before = reached[reached.size - 1]
   proved require costs_within(before, most_stages * dearest_stage)
   claim never panics
   claim result.size == links.size and follows(before, links, stage, result)
@@ -163,11 +188,44 @@ fn advance(before: [Arrival?], links: [List<Link>], stage: Stage) -> List<Arriva
     if arrival is some(way) { adds_one_stage(before, way) }
   }
 
+  claim lead_onward(reached, result)
+
   // A long shot follows millions of links, which is much quicker with plain numbers to look up.
-  costs = before.map(arrival => Cost(arrival?.cost else out_of_reach))
+  costs = reached[reached.size - 1].map(arrival => Cost(arrival?.cost else out_of_reach))
   List.filled_by(links.size, node => {
-    arrive(before, costs, links[node], stage.stride, stage.longest, try stage.tolls[node])
+    arrive_onward(node, reached, costs, links[node], stage, try stage.tolls[node])
   })
+}
+
+// The cheapest way into a node that doesn't go back to it.
+fn arrive_onward(
+  node: Int,
+  reached: [List<Arrival?>],
+  costs: [Cost],
+  ways_in: [Link],
+  stage: Stage,
+  toll: Toll,
+) -> Arrival? {
+  proved require reached.size > 0
+  proved require any link in ways_in { link.from == node and link.length == 0 }
+
+  spec latest = reached[reached.size - 1]
+  proved require can_arrive_from(latest, costs, ways_in)
+  claim never panics
+  claim is_arrival(result, latest, ways_in, stage.longest)
+  claim if result is some(way) {
+    way.from == node or not could_have_stayed(reached, way.from, node)
+  }
+
+  // Few ways go back, so it's quicker to check only the cheapest at first.
+  before = reached[reached.size - 1]
+  way = try arrive(before, costs, ways_in, stage.stride, stage.longest, toll)
+  if not goes_back(reached, way.from, node) { return way }
+
+  // Staying at the node is among these, so it's still in reach.
+  onward = ways_in.filter(link => not goes_back(reached, link.from, node))
+  prove is_reached(before, node) and any link in onward { link.from == node and link.length == 0 }
+  arrive(before, costs, onward, stage.stride, stage.longest, toll)
 }
 
 fn arrive(
@@ -178,18 +236,9 @@ fn arrive(
   longest: Length,
   toll: Toll,
 ) -> Arrival? {
-  proved require every link in ways_in { 0 <= link.from < before.size }
-  proved require costs_within(before, most_stages * dearest_stage)
-  proved require costs.size == before.size
-  proved require every node, arrival in before { costs[node] == (arrival?.cost else out_of_reach) }
+  proved require can_arrive_from(before, costs, ways_in)
   claim never panics
-  claim if result is some(way) { adds_one_stage(before, way) }
-  claim if result is some(way) {
-    is_reached(before, way.from)
-      and any link in ways_in { link.from == way.from and link.length <= longest }
-  } else {
-    every link in ways_in { link.length > longest or not is_reached(before, link.from) }
-  }
+  claim is_arrival(result, before, ways_in, longest)
 
   var cheapest: Cost = out_of_reach, from = 0
   for link in ways_in {
@@ -198,6 +247,26 @@ fn arrive(
   }
 
   if cheapest == out_of_reach { none } else { Arrival { cost: cheapest + toll, from } }
+}
+
+// Whether a link from the latest stage would take the way there back to a node where it could have
+// stayed.
+fn goes_back(reached: [List<Arrival?>], from: Int, node: Int) -> Bool {
+  claim never panics
+  claim result == (from != node and could_have_stayed(reached, from, node))
+
+  if from == node { return false }
+  var stop = from
+  for at in reverse 0..reached.size {
+    invariant could_have_stayed(reached[..at], stop, node) == could_have_stayed(reached, from, node)
+
+    if reached[at].get(node) is not some(some(_)) { return false }
+    if stop == node { return true }
+    some(some(way)) = reached[at].get(stop) else return false
+    stop = way.from
+  }
+
+  false
 }
 
 fn trace_back(reached: [List<Arrival?>], end: Int) -> Route {

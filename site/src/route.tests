@@ -6,11 +6,16 @@ type Small = Int where 0 <= it <= 9
 data Roads { lengths: [[Small?; node_count]; node_count] }
 data Stop { tolls: [Small?; node_count], stride: Small, longest: Small? }
 
+// A route can always stay where it is.
+fn Roads.length(self, from: Int, to: Int) -> Small? {
+  if from == to { 0 } else { @lengths[to][from] }
+}
+
 fn Roads.links(self) -> List<List<Link>> {
-  @lengths.map(row => {
+  List.filled_by(node_count, to => {
     var links = List<Link>()
-    for from, length in row {
-      if length is some(known) { links.push(Link { from, length: known }) }
+    for from in 0..node_count {
+      if @length(from, to) is some(length) { links.push(Link { from, length }) }
     }
 
     links
@@ -23,7 +28,7 @@ fn cost_of(roads: Roads, stops: [Stop], route: [Int]) -> Int? {
   for at, node in route {
     total += try stops[at].tolls[node]
     if at > 0 {
-      length = try roads.lengths[node][route[at - 1]]
+      length = try roads.length(route[at - 1], node)
       if stops[at].longest is some(longest) and length > longest { return none }
       total += (length - stops[at].stride).pow(2)
     }
@@ -32,7 +37,19 @@ fn cost_of(roads: Roads, stops: [Stop], route: [Int]) -> Int? {
   total
 }
 
-test "the best route is as long and as cheap as any that trying them all finds" (
+fn comes_back(stops: [Stop], route: [Int]) -> Bool {
+  for first, node in route {
+    var has_left = false
+    for at in first + 1..route.size {
+      if stops[at].tolls[node] is none { break }
+      if route[at] != node { has_left = true } else if has_left { return true }
+    }
+  }
+
+  false
+}
+
+test "the best route is as long as any, never goes back, and is the cheapest unless that one does" (
   roads: Roads,
   stops: [Stop; 4],
   distances: [Small; node_count],
@@ -54,16 +71,25 @@ test "the best route is as long and as cheap as any that trying them all finds" 
     }
   })
 
-  found = best_route(roads.links(), stages)
-  expect found.nodes.size == routes[0].size
-  expect cost_of(roads, stops, found.nodes) == found.cost
-  expect found.cost == routes.filter_map(it => cost_of(roads, stops, it)).min()
+  for at, goal in [List.filled(node_count, 0), distances.map(n => Int(n))] {
+    found = if at == 0 {
+      best_route(roads.links(), stages)
+    } else {
+      best_route_toward(roads.links(), stages, goal)
+    }
 
-  nearest = best_route_toward(roads.links(), stages, distances.map(n => Int(n)))
-  rank =
-    routes.filter_map(it => (Int(distances[try it.last()]), try cost_of(roads, stops, it))).min()
-  expect routes.has(nearest.nodes)
-  expect nearest.nodes.last().map(node => (Int(distances[node]), nearest.cost)) == rank
+    expect routes.has(found.nodes) and not comes_back(stops, found.nodes)
+    expect cost_of(roads, stops, found.nodes) == found.cost
+    best = routes.filter_map(it => rank(it, goal, roads, stops)).min() else continue
+    expect goal[found.nodes[found.nodes.size - 1]] == best.0
+    if not routes.any(it => rank(it, goal, roads, stops) == best and comes_back(stops, it)) {
+      expect found.cost == best.1
+    }
+  }
+}
+
+fn rank(route: [Int], distances: [Int], roads: Roads, stops: [Stop]) -> (Int, Int)? {
+  (distances[try route.last()], try cost_of(roads, stops, route))
 }
 
 expect best_route([], []).nodes.is_empty()

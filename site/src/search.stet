@@ -127,6 +127,7 @@ fn along(legs: List<Leg>, swaps: Swaps, stock: Stock, shot: Shot) -> List<Sequen
   proved require swaps.limit == shot.step_limit and plan.is_workable(legs, swaps.faces, stock, shot)
   claim never panics
   claim carry_out(legs, result, swaps.faces, stock, shot)
+  claim every sequence in result { never_flickers(swaps.faces, shot, sequence.ids) }
 
   // At the tightest limits there's often only one way, so the later styles get a notch of room.
   looser = plan.loosened(legs, shot.step_limit)
@@ -134,6 +135,7 @@ fn along(legs: List<Leg>, swaps: Swaps, stock: Stock, shot: Shot) -> List<Sequen
   var found = List<Sequence>()
   for turn, style in Style.all {
     invariant found.size <= turn and (turn == 0 or carry_out(legs, found, swaps.faces, stock, shot))
+    invariant every sequence in found { never_flickers(swaps.faces, shot, sequence.ids) }
 
     avoid = found.flat_map(sequence => sequence.ids)
     ids = by_plan(if found.is_empty() { legs } else { looser }, swaps, stock, shot, style, avoid)
@@ -156,6 +158,7 @@ fn by_plan(
   claim never panics
   claim keeps_rules(swaps.faces, stock, shot, result)
     and plan.follows(legs, swaps.faces, shot, result)
+  claim never_flickers(swaps.faces, shot, result)
   claim if style == :together and avoid.is_empty() {
     result == first_at(swaps.faces, stock, shot.with_step_limit(plan.largest(legs)), legs)
   }
@@ -283,6 +286,10 @@ pub fn furthest(
   claim never panics
   claim keeps_rules_so_far(swaps.faces, stock, shot, result)
   claim plan.follows(legs, swaps.faces, shot, result)
+  claim if every leg in legs { is_stretch_of(leg.stretch, shot) } {
+    never_flickers(swaps.faces, shot, result)
+  }
+
   claim every ids: List<Int> {
     if keeps_rules_so_far(swaps.faces, stock, shot, ids)
         and plan.follows(legs, swaps.faces, shot, ids) {
@@ -295,6 +302,10 @@ pub fn furthest(
   var best = Route { nodes: [], cost: 0 }
   choices = palettes(faces, stock, shot)
   for at, paints in choices {
+    invariant if every leg in legs { is_stretch_of(leg.stretch, shot) } {
+      never_flickers(faces, shot, best.nodes)
+    }
+
     invariant every done in choices[..at] {
       every ids: List<Int> {
         if is_opening(swaps, stock, shot, done, ids) and plan.follows(legs, faces, shot, ids) {
@@ -307,6 +318,7 @@ pub fn furthest(
     found = route.best_route(swaps.links, frames)
     proof routes_are_openings(frames, swaps, stock, shot, paints, legs)
     proof openings_keep_rules(swaps, stock, shot, paints, found.nodes)
+    proof routes_never_flicker(frames, faces, stock, shot, paints, legs, found.nodes)
     if found.is_better_than(best) { best = found }
   }
 

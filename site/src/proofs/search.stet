@@ -118,6 +118,46 @@ pub proof fn routes_are_openings(
   }
 }
 
+// A face that could be held between two frames is open on all of them. If that takes it into
+// another stretch, it's the face that's pinned where that one ends, and so the plan allows it there
+// too.
+proof fn routes_never_flicker(
+  frames: [Stage],
+  faces: [Face],
+  stock: Stock,
+  shot: Shot,
+  paints: Palette,
+  legs: [Leg],
+  ids: [Int],
+) {
+  require describes(frames, faces, stock, shot, paints, legs) and ids.size <= frames.size
+  require every leg in legs { leg.stretch.is_in(faces) }
+  require route.never_goes_back(frames, ids)
+  require every frame, id in ids { route.is_open(frames[frame], id) }
+  claim if every leg in legs { is_stretch_of(leg.stretch, shot) } {
+    never_flickers(faces, shot, ids)
+  } by {
+    prove every last, id in ids {
+      every first in 0..last {
+        if ids[first] == id and rules.could_hold(faces, shot, id, first, last) {
+          every frame in first..last { route.is_open(frames[frame], id) }
+        }
+      }
+    } by {
+      prove fits(faces, stock, shot, paints, last, id)
+        and plan.all_allow(legs, last, faces, shot, id)
+      prove every frame in first + 1..last { fits(faces, stock, shot, paints, frame, id) }
+      prove every frame in first + 1..last { plan.all_allow(legs, frame, faces, shot, id) } by {
+        prove every leg in legs {
+          if leg.covers(frame) and leg.stretch.to < last {
+            ids[leg.stretch.to] == id and plan.all_allow(legs, leg.stretch.to, faces, shot, id)
+          }
+        }
+      }
+    }
+  }
+}
+
 pub spec fn is_worth_searching(paints: Palette, faces: [Face], stock: Stock, shot: Shot) -> Bool {
   shot.is_in(faces)
     and palette.is_matched(paints, stock)
