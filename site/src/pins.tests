@@ -8,7 +8,7 @@ import ./library { FaceId }
 import ./puzzles { span_is_on_course }
 import ./reading {
   face_coded, from_pin_menu, largest_step, marks, offered, open_shot, pins, sequences, reason,
-  require_mouth, strip_codes, strip_faces,
+  require_mouth, retime, strip_codes, strip_faces,
 }
 import ./shot { Frame, Shot }
 
@@ -158,10 +158,40 @@ test "a pin that lacks the mouth required on its frame blocks the shot" {
   expect offered(tab).has("Drop MM from frame 11") and offered(tab).has("Unpin frame 11")
 }
 
-test "when no one change is enough, the page offers to unpin and says that more is wrong" {
+const still_blocked = "This is a start, but the shot will still be blocked:"
+
+fn advice_given(tab: BrowserTab) -> List<Text> { tab.texts(css(".changes small")) + offered(tab) }
+
+test "when no offer is enough, the page offers to unpin and says that the shot will still be blocked" {
   tab = open_shot(between(:calm, :worried, 20, 40), [(12, :astonished), (15, :astonished)])
   send_to_the_kitchen(tab, "05-21")
-  expect offered(tab) == ["Unpin frame 12"] and tab.has_text(css(".changes"), "More is wrong")
+  expect advice_given(tab) == [still_blocked, "Unpin frame 12"]
+}
+
+test "the page doesn't say that no one change would do, when retiming would" {
+  tab = open_shot(between(:glum, :overjoyed, 4, 40), [(3, :astonished)])
+  expect advice_given(tab) == [still_blocked, "Unpin frame 3"]
+  retime(tab, 20)
+  expect reason(tab).is_empty()
+}
+
+test "a mismatched pin is offered for unpinning, when that spares her hold on the blamed one" {
+  rose = Map<Frame, FaceId>.of_pairs([(4, face_coded("11-11").id)])
+  tab = open_shot(Shot { ..between(:glum, :calm, 24, 40), pins: rose }, [
+    (14, :pleased), (18, :pleased),
+  ])
+  expect reason(tab)[0] == "Blocked at frame 14"
+  expect advice_given(tab) == ["This gives you a sequence:", "Unpin frame 5"]
+  tab.click("Unpin frame 5")
+  expect marks(tab).is_empty()
+  for faces in sequences(tab) {
+    expect faces[13..18].all(face => face.id == Expression.pleased.face())
+  }
+}
+
+test "the pin before a blocking step is offered for unpinning, when the one after it won't do" {
+  tab = open_shot(between(:calm, :pleased, 20, 40), [(8, :overjoyed), (9, :glum), (10, :glum)])
+  expect advice_given(tab) == ["This gives you a sequence:", "Unpin frame 8"]
 }
 
 test "a shot of 36 frames passes through four pins, and holds between two that are alike" {
