@@ -146,6 +146,11 @@ pub fn advise(faces: [Face], stock: Stock, shot: Shot, blocked: Blockage) -> Adv
     }
   }
 
+  // She's never left blocked when unpinning one frame, whichever it is, would give a sequence.
+  claim every frame, _ in shot.pins {
+    if is_way_out(Change.unpin(frame), faces, stock, shot) { result.is_enough }
+  }
+
   claim offers_lookalike(result.changes, faces, stock, shot, blocked.frame(shot))
 
   // No offer takes away, moves or replaces any pin but the blamed one.

@@ -1,3 +1,5 @@
+import random
+import ./face { Batch }
 import ./puzzles { Puzzle, every_sequence, face_with, notches }
 
 // A jaw that opens in steps of 1 mm. Faces 6 to 9 have the mouth AH.
@@ -212,5 +214,41 @@ test "the advice has the smallest of each kind of change that trying them in tur
     })
 
     expect offered.filter(change => kind.has(change)) == [smallest].filter_map(change => change)
+  }
+}
+
+// It's as long and as loose as can be, so more room is never the answer. Its pins are close
+// together, so that few can move, and one of them is often all that's wrong.
+fn draw_pinned(edit rng: random.Rng) -> Shot {
+  var shot = Shot { start: 0, end: 0, frames: 36, step_limit: 80 }, id = 0
+  for frame in 27..35 {
+    if rng.chance(0.7) { id = (id + rng.below(7) - 3).clamp(0, 7) }
+    if rng.chance(0.8) { shot.set_pin(frame, id) }
+  }
+
+  shot
+}
+
+test "if no other offer is enough, the nearest pin whose unpinning is enough is the one offer" (
+  seed: Int,
+) {
+  var rng = random.new(seed), stock = Stock {}
+  faces = List.filled_by(8, id => {
+    face_with(id, id * 35, if rng.chance(0.7) { :peach } else { Batch.all[1 + id % 2] })
+  })
+
+  stock.mark(:apricot, :rose, true)
+  shot = draw_pinned(edit rng)
+  blocked = blockage.find(faces, stock, shot) else return
+  (advice, at) = (advise(faces, stock, shot, blocked), blocked.frame(shot))
+  blamed = shot.pins.keys().filter(frame => frame <= at).max()
+  by_nearness = shot.pins.keys().sorted().reversed().sorted_by(frame => (frame - at).abs())
+  mending = by_nearness.filter(frame => {
+    not search.sequences(faces, stock, Change.unpin(frame).applied_to(shot)).is_empty()
+  })
+
+  if not advice.is_enough { expect mending.is_empty() }
+  if advice.changes.any(change => change is :unpin(frame) and frame != blamed) {
+    expect advice == enough([:unpin(mending[0])]) and not mending.any(frame => frame == blamed)
   }
 }
