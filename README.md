@@ -116,8 +116,12 @@ is the one on the blocked frame, or else the last one before it, and so is the b
   that share a frame can each move off it.
 - Dropping the blamed mouth.
 - The closest lookalike of the blamed pin, if that's out or mismatched, as for an end.
-- Unpinning the blamed pin. If no offer is enough, this is offered all the same, and the page says
-  that the shot will still be blocked. A button for both more frames and larger steps is one offer.
+- Unpinning the blamed pin.
+
+A button for both more frames and larger steps is one offer. If none of these is enough, but
+unpinning one other frame is, that's offered in their place. It's the nearest such frame to the
+blocked one, and the later on a tie. Otherwise unpinning the blamed pin is offered all the same, and
+the page says only that the shot will still be blocked, since a **Retime…** may yet mend it.
 
 A double click or double tap on any offer takes that offer, and changes nothing else.
 
@@ -208,21 +212,24 @@ stated in [rules.stet](site/src/rules.stet), and a stretch in [stretch.stet](sit
     lacks the required mouth, or clashes with an end or an earlier pin.
 - When the advice promises a sequence, each of its changes gives one, and otherwise none of them
   does. A change alters only what it names. It moves a mouth or a pin by three frames at most, and
-  never onto an end, or onto or past another mouth or pin. It touches no pin but the blamed one.
+  never onto an end, or onto or past another mouth or pin.
 - If adding frames at the end would give a sequence, the advice offers the fewest that would, and if
   a looser limit would, the lowest such notch. If it takes both, it offers a pair that works, which
   needn't be the smallest.
 - If moving the blamed mouth or pin like that would give a sequence, it offers the shortest such
   move, and the later on a tie. If dropping that mouth would, it offers that.
 - It offers to unpin the blamed pin just when that gives a sequence, or when it promises none.
+- If unpinning any one frame would give a sequence, the advice promises one.
+- It touches no pin but the blamed one, unless its only offer is to unpin another. That gives a
+  sequence, and is the nearest to the blocked frame that does, or the later on a tie.
 - A lookalike has the same mouth as a face, and is within 3.0 mm of it. If the shot is blocked by an
   end that's out, or by the ends' paints, and a lookalike of that end would give a sequence, the
   advice promises one. If the blamed pin is out or mismatched, and a lookalike would give a
   sequence, the advice offers to pin some face that does.
 
-The advice tries only those changes. It never tries **Retime…**, or changing a mouth or a pin that
-isn't the blamed one. So one change may mend a shot even when the page says "More is wrong than one
-change can mend".
+The advice tries only those changes. It never tries **Retime…**, moving or replacing a pin that
+isn't the blamed one, or changing another mouth. So one change may mend a shot even when no offer
+does.
 
 **Changes** ([stock.stet](site/src/stock.stet), [shot.stet](site/src/shot.stet))
 

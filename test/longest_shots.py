@@ -40,6 +40,7 @@ SHOTS = [
         "3 sequences",
         shot(CALM, PLEASED, 40, {31: "ee"}, {8: ASTONISHED, 12: ASTONISHED, 21: WORRIED, 27: CALM}),
     ),
+    ("will still be blocked", shot(CALM, OVERJOYED, 80, pins={frame: CALM for frame in [*range(2, 35, 2), 33]})),
     ("35 frames hold a face", shot(CALM, CALM, 80, pins={frame: CALM for frame in range(1, 35)})),
 ]
 

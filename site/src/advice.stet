@@ -153,8 +153,14 @@ pub fn advise(faces: [Face], stock: Stock, shot: Shot, blocked: Blockage) -> Adv
 
   claim offers_lookalike(result.changes, faces, stock, shot, blocked.frame(shot))
 
-  // No offer takes away, moves or replaces any pin but the blamed one.
-  claim every change in result.changes { spares_other_pins(change, shot, blocked.frame(shot)) }
+  // No offer moves or replaces any pin but the blamed one. Another is unpinned only by a lone
+  // offer, which is for the nearest that would do.
+  claim every change in result.changes {
+    spares_other_pins(change, shot, blocked.frame(shot))
+      or (result.changes.size == 1
+        and change is :unpin(frame)
+        and is_nearest_to_unpin(frame, faces, stock, shot, blocked.frame(shot)))
+  }
 
   swaps = Swaps(faces, shot.step_limit)
   direct = direct_changes(swaps, stock, shot, blocked)
@@ -163,8 +169,50 @@ pub fn advise(faces: [Face], stock: Stock, shot: Shot, blocked: Blockage) -> Adv
   working = those_that_work(direct, swaps, stock, shot)
   changes = timing + lookalike + working
   prove every change in changes { is_way_out(change, faces, stock, shot) }
-  if changes.is_empty() { return Advice { changes: direct, is_enough: false } }
-  Advice { changes, is_enough: true }
+  if not changes.is_empty() { return Advice { changes, is_enough: true } }
+  if nearest_to_unpin(swaps, stock, shot, blocked.frame(shot)) is some(frame) {
+    return Advice { changes: [:unpin(frame)], is_enough: true }
+  }
+
+  Advice { changes: direct, is_enough: false }
+}
+
+// Of the frames whose unpinning gives a sequence, the nearest to the blocked one.
+fn nearest_to_unpin(swaps: Swaps, stock: Stock, shot: Shot, blocked_frame: Size) -> Frame? {
+  proved require shot.is_in(swaps.faces) and swaps.limit == shot.step_limit
+  claim never panics
+  claim if result is some(frame) {
+    is_nearest_to_unpin(frame, swaps.faces, stock, shot, blocked_frame)
+  } else {
+    every frame, _ in shot.pins {
+      not is_way_out(Change.unpin(frame), swaps.faces, stock, shot)
+    }
+  }
+
+  suspects = worth_unpinning(swaps, stock, shot, blocked_frame)
+  mending = suspects.filter(frame => works(:unpin(frame), swaps, stock, shot))
+  prove every frame in suspects {
+    mending.has(frame) == is_way_out(Change.unpin(frame), swaps.faces, stock, shot)
+  }
+
+  mending.min_by(frame => ((frame - blocked_frame).abs(), -frame))
+}
+
+// The pins on either side of a blocking step usually block the shot by themselves. Then unpinning
+// another is no use, which saves a search for each.
+fn worth_unpinning(swaps: Swaps, stock: Stock, shot: Shot, blocked_frame: Size) -> List<Frame> {
+  proved require shot.is_in(swaps.faces) and swaps.limit == shot.step_limit
+  claim never panics
+  claim every frame in result { shot.pins.has(frame) }
+  claim every frame, _ in shot.pins {
+    result.has(frame) or not is_way_out(Change.unpin(frame), swaps.faces, stock, shot)
+  }
+
+  before = to_blame(shot.pins, blocked_frame - 1)
+  beside = shot.pins.filter((frame, _) => frame == blocked_frame or frame == before)
+  if search.is_possible(swaps, stock, Shot { ..shot, pins: beside }) { return shot.pins.keys() }
+  proof other_pins_are_innocent(beside, swaps.faces, stock, shot)
+  beside.keys()
 }
 
 // The changes that leave the shot its faces and its mouths, and give them more room.

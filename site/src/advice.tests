@@ -159,6 +159,21 @@ test "if no one change is enough, unpinning is still offered" {
   expect advice_for(shot, stock) == Advice { changes: [:unpin(2)], is_enough: false }
 }
 
+test "of two other pins that would do, the nearer is unpinned, or the later on a tie" {
+  // The jaw can only open by way of Rose or Honey, and each pin's paint rules one of them out.
+  faces = [
+    face_with(0, 0), face_with(1, 0, :apricot), face_with(2, 60, :rose), face_with(3, 60, :honey),
+    face_with(4, 120), face_with(5, 120, :ivory),
+  ]
+  var stock = Stock {}
+  stock.mark(:apricot, :rose, true)
+  stock.mark(:honey, :ivory, true)
+  (earlier, later, unpinned) = each((2, 7, 2), (1, 6, 6), (1, 7, 7))
+  shot = Shot { start: 0, end: 4, frames: 9, step_limit: 80 }
+  expect advice_for(pinned(shot, [(earlier, 1), (4, 4), (later, 5)]), stock, faces)
+    == enough([:unpin(unpinned)])
+}
+
 test "a change gives a sequence just when the advice says that it's enough" (puzzle: Puzzle) {
   (faces, stock, shot) = (puzzle.faces(), puzzle.stock(), each(puzzle.shots()))
   advice = advise(faces, stock, shot, blockage.find(faces, stock, shot) else return)

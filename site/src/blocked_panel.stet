@@ -29,8 +29,6 @@ pub view BlockedPanel(blocked: Blockage) {
           } else {
             "Any one of these gives you a sequence:"
           }
-        } else if @advised.changes.any(change => change is :unpin(_)) {
-          "More is wrong than one change can mend. Here's a start, but the shot will still be blocked:"
         } else {
           "This is a start, but the shot will still be blocked:"
         }

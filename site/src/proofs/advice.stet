@@ -156,6 +156,46 @@ pub spec fn spares_other_pins(change: Change, shot: Shot, blocked_frame: Int) ->
   }
 }
 
+// Whether unpinning a frame gives a sequence, and no pin that's nearer to the blocked frame would.
+pub spec fn is_nearest_to_unpin(
+  frame: Frame,
+  faces: [Face],
+  stock: Stock,
+  shot: Shot,
+  blocked_frame: Int,
+) -> Bool {
+  shot.pins.has(frame)
+    and is_way_out(Change.unpin(frame), faces, stock, shot)
+    and every other, _ in shot.pins {
+      if is_way_out(Change.unpin(other), faces, stock, shot) {
+        is_as_near(frame, other, blocked_frame)
+      }
+    }
+}
+
+// If some of the pins block a shot by themselves, it's still blocked once any other is unpinned.
+proof fn other_pins_are_innocent(
+  blocking: Map<Frame, FaceId>,
+  faces: [Face],
+  stock: Stock,
+  shot: Shot,
+) {
+  require every frame, id in blocking { shot.pins.get(frame) == id }
+  require not has_sequence(faces, stock, Shot { ..shot, pins: blocking })
+  claim every frame: Frame {
+    blocking.has(frame) or not is_way_out(Change.unpin(frame), faces, stock, shot)
+  } by {
+    if not blocking.has(frame) and Change.unpin(frame).applied_to(shot) returns changed {
+      prove every other, id in blocking { changed.pins.get(other) == id }
+      prove every ids: List<Int> {
+        if keeps_rules(faces, stock, changed, ids) {
+          keeps_rules(faces, stock, Shot { ..shot, pins: blocking }, ids)
+        }
+      }
+    }
+  }
+}
+
 spec fn is_fair(change: Change, shot: Shot, blocked_frame: Int) -> Bool {
   spares_the_rest(change, shot)
     and is_short_if_a_move(change, shot)
