@@ -101,8 +101,8 @@ Frames slider and offers such as "Use 15 frames" only add or remove frames at th
 - A pin or a mouth that's past the end is measured in the same way, so it never overtakes the others.
 - Retiming never drops a pin or a mouth. A length can't be applied if it would put two different
   pins, or two different mouths, on one frame, or carry one that's past the end beyond frame 36. The
-  dialog says which are in the way. The ticket left this open. Moving one to a free frame nearby
-  would refuse fewer lengths, but would change the acting.
+  dialog says which are in the way. A crowded pin never moves to a free frame, which would change
+  the acting.
 - Two pins of the same face, or two of the same mouth, may land on one frame, as when a hold is
   shortened. They become one, and Undo is offered.
 
@@ -164,6 +164,18 @@ The brief left these open, and they were decided like this.
   stays out, on the "Unknown set". A list of marks that's missing gets the same notice, and if both
   are, the opening marks stand in. A saved shot that can't be read gives way to the first example,
   and the page says so.
+
+## Limits
+
+The owner has accepted these.
+
+- Plain retiming has no Undo, and isn't offered as advice.
+- A missing face that's pinned twice gets no lookalike, and lookalikes can be far off.
+- A missing face keeps its tick.
+- Pinning what's shown can change other frames.
+- The Library's search doesn't find boxes, and a new search drops the rows that were ticked.
+- Saved marks that are cut short aren't salvaged.
+- A stray key in the Retime dialog can mean retyping the length.
 
 ## What's proved
 
@@ -306,7 +318,8 @@ id is negative (for the fetch list).
   on the page against a plain record of what was asked for.
 - That each change to the shot keeps the ticks, the required mouths and the pins, or can be undone
   straight away, and that the faces which are pinned as shown are the ones on the strip.
-  [REVIEWS.md](REVIEWS.md) has two ways in which that Undo is lost too soon.
+- That Undo outlasts examples, ticks and any choice that changes nothing.
+  [undo.tests](site/src/undo.tests) plays random sessions of the first two, in two tabs.
 - That a double click or tap on an offer does just what one does.
   [double_presses.py](test/double_presses.py) tries that in Chromium, at three widths, one of them
   as a slow phone.

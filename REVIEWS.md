@@ -1,5 +1,8 @@
 # Reviews
 
+Bugs 1, 2, 3, 5 and 6 below have since been fixed, and the owner has settled the questions. The
+README gives the rules as they are now, and has bug 4 among its limits.
+
 ## 2027-01-09, of commit 143d3ff
 
 All of this was seen in the built page, in Chromium. Frames count from 1. The marks are the opening
