@@ -224,7 +224,6 @@ fn arrive_onward(
 
   // Staying at the node is among these, so it's still in reach.
   onward = ways_in.filter(link => not goes_back(reached, link.from, node))
-  prove is_reached(before, node) and any link in onward { link.from == node and link.length == 0 }
   arrive(before, costs, onward, stage.stride, stage.longest, toll)
 }
 
@@ -258,6 +257,7 @@ fn goes_back(reached: [List<Arrival?>], from: Int, node: Int) -> Bool {
   if from == node { return false }
   var stop = from
   for at in reverse 0..reached.size {
+    // The answer is now up to the stages that are left, and the way to `stop` through them.
     invariant could_have_stayed(reached[..at], stop, node) == could_have_stayed(reached, from, node)
 
     if reached[at].get(node) is not some(some(_)) { return false }

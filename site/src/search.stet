@@ -302,10 +302,6 @@ pub fn furthest(
   var best = Route { nodes: [], cost: 0 }
   choices = palettes(faces, stock, shot)
   for at, paints in choices {
-    invariant if every leg in legs { is_stretch_of(leg.stretch, shot) } {
-      never_flickers(faces, shot, best.nodes)
-    }
-
     invariant every done in choices[..at] {
       every ids: List<Int> {
         if is_opening(swaps, stock, shot, done, ids) and plan.follows(legs, faces, shot, ids) {

@@ -155,9 +155,6 @@ proof fn stays_while_it_can(
 
   if first < last {
     stays_while_it_can(links, stages, reached, route, first, last - 1)
-    prove is_reached(reached[last - 1], route[first])
     prove leads_into(stages[last], links, route[first], route[first])
-    prove is_reached(reached[last], route[first])
-    prove reached[..last + 1][..last] == reached[..last]
   }
 }

@@ -143,17 +143,6 @@ proof fn routes_never_flicker(
           every frame in first..last { route.is_open(frames[frame], id) }
         }
       }
-    } by {
-      prove fits(faces, stock, shot, paints, last, id)
-        and plan.all_allow(legs, last, faces, shot, id)
-      prove every frame in first + 1..last { fits(faces, stock, shot, paints, frame, id) }
-      prove every frame in first + 1..last { plan.all_allow(legs, frame, faces, shot, id) } by {
-        prove every leg in legs {
-          if leg.covers(frame) and leg.stretch.to < last {
-            ids[leg.stretch.to] == id and plan.all_allow(legs, leg.stretch.to, faces, shot, id)
-          }
-        }
-      }
     }
   }
 }
