@@ -307,8 +307,8 @@ id is negative (for the fetch list).
   every route on small cases. The one that's then given needn't be the cheapest that doesn't.
 - That there's more than one sequence to choose from, and that no two are alike.
 - That the hardest shots that we know of are answered within a second.
-  [longest_shots.py](test/longest_shots.py) times them in Chromium, where the slowest took 0.35 s,
-  or 0.4 s by way of **Retime…**.
+  [longest_shots.py](test/longest_shots.py) times them in Chromium, where the slowest took 0.4 s,
+  directly or by way of **Retime…**.
 - That the face which the advice offers is the closest that would do, and that the page has a button
   for each change. If no usable face is within 3.0 mm, the page still calls the closest one with the
   same mouth a lookalike, however far off it is.
