@@ -1,9 +1,8 @@
 import test_tabs { BrowserTab, css, open_tab, role, wait }
+import ./measuring { in_mm, sizes_between }
 import ./outline
-import ./reading {
-  ends, face_coded, in_mm, is_safe_from_a_crash, open_example, require_mouth, sizes_between,
-  strip_codes, strip_faces,
-}
+import ./reading { ends, is_safe_from_a_crash, strip_codes, strip_faces }
+import ./working { open_example, require_mouth }
 
 with test_tabs
 

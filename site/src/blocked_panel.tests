@@ -1,15 +1,13 @@
-import json
 import test_tabs { BrowserTab, css, open_tab, wait }
-import ./evenness
 import ./expressions { Expression }
 import ./face { Mouth }
+import ./measuring { in_mm, sizes_between }
 import ./outline
-import ./reading {
-  ends, from_pin_menu, in_mm, offered, open_example, pins, reason, require_mouth, set_stock,
-  sizes_between, strip_codes, strip_faces,
-}
+import ./reading { ends, offered, pins, reason, strip_codes, strip_faces }
+import ./samples { between }
 import ./shot { Frame, Shot }
 import ./stock { opening_stock }
+import ./working { from_pin_menu, open_example, pick_key_face, require_mouth, set_shot, set_stock }
 
 with test_tabs
 
@@ -47,16 +45,16 @@ test "each change that's offered works, and one notch less doesn't" {
 test "the offers go to 16 frames and beyond, the loosest limit and a move of three frames back" {
   late_ah = Map<Frame, Mouth>.of_pairs([(10, Mouth.ah)])
   (shot, offers) = each(
-    (evenness.between(:overjoyed, :worried, 12, 25), "Use 16 frames; Allow steps of 3.0 mm"),
-    (evenness.between(:astonished, :glum, 16, 25), "Use 21 frames; Allow steps of 3.0 mm"),
-    (evenness.between(:wailing, :calm, 4, 40), "Use 8 frames; Allow steps of 8.0 mm"),
+    (between(:overjoyed, :worried, 12, 25), "Use 16 frames; Allow steps of 3.0 mm"),
+    (between(:astonished, :glum, 16, 25), "Use 21 frames; Allow steps of 3.0 mm"),
+    (between(:wailing, :calm, 4, 40), "Use 8 frames; Allow steps of 8.0 mm"),
     (
-      Shot { ..evenness.between(:wailing, :sulky, 12, 40), mouths: late_ah },
+      Shot { ..between(:wailing, :sulky, 12, 40), mouths: late_ah },
       "Use 15 frames; Move AH to frame 8; Drop AH from frame 11",
     ),
   )
   tab = open_tab("/")
-  tab.store(:unsent, "shot", json.encode(shot))
+  set_shot(tab, shot)
   expect not is_solved(tab) and offered(tab).join("; ") == offers
 }
 
@@ -145,7 +143,7 @@ test "when the closest lookalike is out of reach, the next one that works is off
   var stock = opening_stock()
   stock.move([Expression.sly.face()], :kitchen)
   set_stock(tab, stock)
-  tab.store(:unsent, "shot", json.encode(evenness.between(:calm, :sly, 8, 25)))
+  set_shot(tab, between(:calm, :sly, 8, 25))
   expect tab.texts(css(".changes small")) == ["This gives you a sequence:"]
   tab.click(offered(tab)[0])
   expect is_solved(tab) and strip_codes(tab).size == 8
@@ -158,7 +156,7 @@ fn open_mismatched_pins() -> BrowserTab {
   tab.click("Pause")
   from_pin_menu(tab, 9, "Pin all that are shown up to here")
   tab.click("Ending face: Overjoyed")
-  tab.click(css(".key-faces .name", text: "Pleased"))
+  pick_key_face(tab, "Pleased")
   expect offered(tab) == ["Unpin frame 3"]
   tab
 }

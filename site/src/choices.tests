@@ -1,23 +1,17 @@
-import json
 import test_tabs { BrowserTab, css, open_tab }
-import ./evenness { between }
 import ./expressions { Expression }
 import ./face { Mouth }
+import ./measuring { largest_step }
 import ./puzzles { flickers, stays_on_course }
-import ./reading { largest_step, require_mouth, sequences, strip_codes, strip_faces }
+import ./reading { strip_codes, strip_faces }
+import ./samples { between }
 import ./shot { Shot }
+import ./working { open_shot, require_mouth, sequences }
 
 with test_tabs
 
 const marked = "Goes out of its way"
 const offer_lead = "This is the lowest limit that keeps the shot on course:"
-
-fn open_shot(shot: Shot) -> BrowserTab {
-  tab = open_tab("/")
-  tab.store(:unsent, "shot", json.encode(shot))
-  tab.reload()
-  tab
-}
 
 // How many sequences are shown, and how many of them are marked.
 fn counts(tab: BrowserTab) -> (Int, Int) {

@@ -1,10 +1,10 @@
 // Lengths are in tenths of a millimetre.
-import ./evenness { between, found_for }
 import ./expressions { Expression }
 import ./face { Mouth, Pose }
 import ./library
+import ./measuring { sizes_between }
 import ./puzzles { face_with, stays_on_course }
-import ./reading { sizes_between }
+import ./samples { between, found_for }
 import ./shot { Frame, FrameCount }
 
 fn poses_in(found: [List<Face>]) -> List<Pose> {

@@ -2,8 +2,10 @@
 // The proofs cover the search and each change, and this covers the wiring between them.
 import random { Rng }
 import test_tabs { BrowserTab, css, open_tab, role, wait }
+import ./measuring { sizes_between }
 import ./puzzles { stays_on_course }
-import ./reading { from_pin_menu, is_safe_from_a_crash, require_mouth, sizes_between, strip_faces }
+import ./reading { is_safe_from_a_crash, strip_faces }
+import ./working { from_pin_menu, require_mouth, send_to_the_kitchen, switch_pair }
 
 with test_tabs
 
@@ -41,8 +43,7 @@ fn Asked.take_step(edit self, tab: BrowserTab, step: Step) {
 
       // Sending an end out would block every later step, so that's always undone.
       face = strip_faces(tab)[frame % @frames]
-      tab.click("{library.code(face.id)} isn't there")
-      tab.click("It's out on the Kitchen set")
+      send_to_the_kitchen(tab, library.code(face.id))
       @out.push(face.id)
       if is_undone or face.id == @start or face.id == @end {
         @check(tab)
@@ -54,9 +55,7 @@ fn Asked.take_step(edit self, tab: BrowserTab, step: Step) {
     }
     :switch_paint(a, b) => if a != b {
       pair = if Int(a) < Int(b) { (a, b) } else { (b, a) }
-      tab.click(role(:tab, "Paint"))
-      tab.click("{pair.0.label} and {pair.1.label} are mismatched")
-      tab.click(role(:tab, "Finder"))
+      switch_pair(tab, "{pair.0.label} and {pair.1.label}")
       if @pairs.has(pair) { @pairs.retain(other => other != pair) } else { @pairs.push(pair) }
     }
     :want_mouth(frame, mouth) => {

@@ -4,25 +4,12 @@
 import ./expressions { Expression }
 import ./face { Face, Mouth, Pose }
 import ./library
+import ./measuring { largest_step, sizes_between }
 import ./puzzles { stays_on_course }
-import ./reading { sizes_between }
+import ./samples { between, found_for }
 import ./search
 import ./shot { FrameCount, Shot, StepLimit }
 import ./stock { opening_stock }
-
-pub fn between(
-  start: Expression,
-  end: Expression,
-  frames: FrameCount,
-  step_limit: StepLimit,
-) -> Shot {
-  Shot { start: start.face(), end: end.face(), frames, step_limit }
-}
-
-pub fn found_for(shot: Shot) -> List<List<Face>> {
-  search.sequences(library.faces, opening_stock(), shot)
-    .map(sequence => sequence.ids.map(id => library.faces[id]))
-}
 
 // A shot for each pair of key faces, at the loosest limit, taking the lengths from 6 to 16 in turn.
 fn survey_shots(has_mouth: Bool) -> List<Shot> {
@@ -60,9 +47,11 @@ fn goes_back(faces: [Face]) -> Bool {
   Set.of(swapped).size < swapped.size
 }
 
-fn largest_step(faces: [Face]) -> F64 { F64(sizes_between(faces).max() else 0) }
-
 fn average(numbers: [F64]) -> F64 { numbers.sum() / F64(numbers.size) }
+
+fn average_largest_step(found: [List<Face>]) -> F64 {
+  average(found.map(faces => F64(largest_step(faces, 1, faces.size))))
+}
 
 test "Glum to Overjoyed in 16 frames has no step over 3.0 mm, however loose the limit" {
   shot = between(:glum, :overjoyed, 16, each(30, 40, 80))
@@ -82,7 +71,7 @@ test "between any two key faces, the steps are even and the faces stay on course
   found = survey_shots(false).map(shot => found_for(shot))
   (firsts, all) = (found.map(sequences => sequences[0]), found.flat_map(sequences => sequences))
   expect firsts.size == 66 and all.size >= 195
-  expect average(firsts.map(largest_step)) < 30.2 and average(all.map(largest_step)) < 32.1
+  expect average_largest_step(firsts) < 30.2 and average_largest_step(all) < 32.1
   expect average(firsts.map(unevenness)) < 7.2 and average(all.map(unevenness)) < 8.1
   expect average(firsts.map(holds)) < 2.3 and average(all.map(holds)) < 2.7
   expect average(firsts.map(straying)) < 7.0 and average(all.map(straying)) < 6.5
@@ -95,7 +84,7 @@ test "the steps are still even when a mouth is required halfway" {
   found = survey_shots(true).map(shot => found_for(shot))
   (firsts, all) = (found.map(sequences => sequences[0]), found.flat_map(sequences => sequences))
   expect firsts.size == 66 and all.size >= 188
-  expect average(firsts.map(largest_step)) < 33.7 and average(all.map(largest_step)) < 35.9
+  expect average_largest_step(firsts) < 33.7 and average_largest_step(all) < 35.9
   expect average(firsts.map(unevenness)) < 6.5 and average(all.map(unevenness)) < 7.4
   expect average(firsts.map(holds)) < 1.5 and average(all.map(holds)) < 1.8
   expect all.all(faces => unevenness(faces) < 20.5)

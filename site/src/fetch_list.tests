@@ -1,15 +1,12 @@
 import test_tabs { BrowserTab, css, open_tab }
 import ./examples
-import ./reading { open_example, strip_codes }
+import ./reading { strip_codes, strip_faces }
+import ./samples { face_coded }
+import ./working { open_example, send_to_the_kitchen }
 
 with test_tabs
 
 fn progress(tab: BrowserTab) -> Text { tab.texts(css(".progress")).join("") }
-
-fn mark_missing(tab: BrowserTab, code: Str) {
-  tab.click("{code} isn't there")
-  tab.click("It's out on the Kitchen set")
-}
 
 test "the list, the wall and the trays all show the faces on the strip" {
   tab = open_tab("/")
@@ -30,7 +27,7 @@ test "the copied list is for the sequence that's chosen" {
   tab = open_tab("/")
   tab.click(css(".choice strong", text: "C · All together"))
   tab.click("Copy")
-  ids = reading.strip_faces(tab).map(face => face.id)
+  ids = strip_faces(tab).map(face => face.id)
   expect tab.copied() == fetching.as_text(
     Sequence { style: :mouth_first, ids, off_course: [] },
     examples.Example.good_news.shot(),
@@ -64,7 +61,7 @@ test "a box loses its tick when another face is needed from it" {
 test "a face that isn't in its slot leaves every sequence, until that's undone" {
   tab = open_tab("/")
   before = strip_codes(tab)
-  mark_missing(tab, "09-07")
+  send_to_the_kitchen(tab, "09-07")
   expect tab.is_visible("Face 09-07 is out on the Kitchen set.")
   for label in tab.texts(css(".choice strong")).reversed() {
     tab.click(css(".choice strong", text: label))
@@ -78,14 +75,14 @@ test "a face that isn't in its slot leaves every sequence, until that's undone" 
 test "a blocked shot has nothing to fetch" {
   tab = open_tab("/")
   expect tab.is_visible("Boxes to fetch")
-  mark_missing(tab, "08-24")
+  send_to_the_kitchen(tab, "08-24")
   expect not tab.is_visible("Boxes to fetch") and tab.is_visible("Blocked at frame 10")
 }
 
 test "two tabs that mark faces at the same time both count, and one's Undo spares the other's" {
   (first, second) = (open_tab("/"), open_tab("/"))
-  mark_missing(first, "12-15")
-  mark_missing(second, "09-03")
+  send_to_the_kitchen(first, "12-15")
+  send_to_the_kitchen(second, "09-03")
   first.click("Undo")
   expect first.is_visible("Blocked at frame 1")
   second.click("Undo")
@@ -97,7 +94,7 @@ test "the list says which sequence it's for, and each face's paint" {
   tab.click(css(".choice strong", text: "B · Brows first"))
   expect tab.texts(css(".shot-name"))
     == ["Glum to Overjoyed in 10 frames, sequence B · Brows first"]
-  for frame, face in reading.strip_faces(tab) {
+  for frame, face in strip_faces(tab) {
     expect tab.texts(css(".pick small")).has("{face.batch.label} · frame {frame + 1}")
   }
 }
@@ -109,7 +106,7 @@ test "a face that's held is listed once, with all of its frames" {
   expected = Set.of(codes).keys().sorted().map(code => {
     frames = List.filled_by(16, at => at + 1).filter(frame => codes[frame - 1] == code)
     noun = if frames.size > 1 { "frames" } else { "frame" }
-    "{reading.face_coded(code).batch.label} · {noun} {frames.map(frame => "{frame}").join(", ")}"
+    "{face_coded(code).batch.label} · {noun} {frames.map(frame => "{frame}").join(", ")}"
   })
 
   expect expected.size < 16 and tab.texts(css(".pick small")) == expected
@@ -118,7 +115,7 @@ test "a face that's held is listed once, with all of its frames" {
 test "the ticks stay when a missing end is replaced by its lookalike" {
   tab = open_tab("/")
   tab.click("Box 9 fetched")
-  mark_missing(tab, "08-24")
+  send_to_the_kitchen(tab, "08-24")
   tab.click("End on a lookalike, 08-23")
   expect strip_codes(tab)[..2] == ["09-03", "09-07"] and tab.is_checked("Box 9 fetched")
 }

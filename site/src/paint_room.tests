@@ -1,13 +1,8 @@
 import test_tabs { BrowserTab, css, open_tab, role }
 import ./reading { strip_faces }
+import ./working { switch_pair }
 
 with test_tabs
-
-fn switch_pair(tab: BrowserTab, pair: Str) {
-  tab.click(role(:tab, "Paint"))
-  tab.click("{pair} are mismatched")
-  tab.click(role(:tab, "Finder"))
-}
 
 fn uses(tab: BrowserTab, batch: Batch) -> Bool { strip_faces(tab).any(face => face.batch == batch) }
 

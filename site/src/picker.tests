@@ -1,15 +1,17 @@
 import test_tabs { css, open_tab, role }
-import ./reading { ends, face_coded, from_pin_menu, pin_key_face, set_stock, strip_codes }
+import ./reading { ends, strip_codes }
+import ./samples { face_coded }
 import ./stock { opening_stock }
+import ./working { from_pin_menu, pick_key_face, pin_key_face, set_stock }
 
 with test_tabs
 
 test "picking key faces changes the two ends of the sequence" {
   tab = open_tab("/")
   tab.click("Starting face: Glum")
-  tab.click(css(".key-faces .name", text: "Calm"))
+  pick_key_face(tab, "Calm")
   tab.click("Ending face: Overjoyed")
-  tab.click(css(".key-faces .name", text: "Astonished"))
+  pick_key_face(tab, "Astonished")
   expect ends(tab) == ["Calm", "Astonished"] and tab.count(role(:dialog)) == 0
   expect strip_codes(tab).first() == "30-02" and strip_codes(tab).last() == "05-21"
 }
@@ -55,7 +57,7 @@ test "a face that clashes with a pin says so, unless it would replace that pin" 
   stock.mark(:honey, :apricot, true)
   set_stock(tab, stock)
   tab.click("Starting face: Glum")
-  tab.click(css(".key-faces .name", text: "Calm"))
+  pick_key_face(tab, "Calm")
   pin_key_face(tab, 4, "Pleased")
   clashing = css(".key-faces .tile:has(.problem) .name")
   for (frame, item, names) in [

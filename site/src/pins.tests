@@ -1,22 +1,20 @@
 // Whole shots with pins, read back from the page. Frames count from 1, as they do there, and
 // lengths are in tenths of a millimetre.
 import test_tabs { BrowserTab, css, open_tab }
-import ./evenness { between }
 import ./expressions { Expression }
 import ./face { Batch, Face }
 import ./library { FaceId }
+import ./measuring { largest_step }
 import ./puzzles { span_is_on_course }
-import ./reading {
-  face_coded, from_pin_menu, largest_step, marks, offered, open_shot, pins, sequences, reason,
-  require_mouth, retime, strip_codes, strip_faces,
-}
+import ./reading { marks, offered, pins, reason, strip_codes }
+import ./samples { between, face_coded }
 import ./shot { Frame, Shot }
+import ./working {
+  from_pin_menu, open_astonishing_news, open_shot, require_mouth, retime, send_to_the_kitchen,
+  sequences,
+}
 
 with test_tabs
-
-fn open_astonishing_news() -> BrowserTab {
-  open_shot(between(:glum, :overjoyed, 20, 40), [(11, :astonished)])
-}
 
 test "Glum to Overjoyed by way of Astonished is one shot, with one paint rule and one list" {
   tab = open_astonishing_news()
@@ -110,11 +108,6 @@ test "a pin that's mismatched with an earlier one names it" {
     "Blocked at frame 13",
     "The pinned face, Pleased, is in Honey paint and the face pinned on frame 5, 11-11, is in Rose, which are marked as mismatched.",
   ]
-}
-
-fn send_to_the_kitchen(tab: BrowserTab, code: Str) {
-  tab.click("{code} isn't there")
-  tab.click("It's out on the Kitchen set")
 }
 
 test "the frames that she has shot stay as they are when a later face goes missing" {

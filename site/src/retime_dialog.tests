@@ -1,10 +1,12 @@
 // Frames count from 1 in what's read from the page, and from 0 in a Shot.
 import test_tabs { BrowserTab, css, open_tab, role }
-import ./evenness { between }
 import ./library
-import ./reading {
-  ends, from_pin_menu, largest_step, marks, offered, open_example, open_shot, pin_key_face, pins,
-  reason, require_mouth, retime, sequences, strip_codes,
+import ./measuring { largest_step }
+import ./reading { ends, marks, offered, pins, reason, saved_work, strip_codes }
+import ./samples { between }
+import ./working {
+  from_pin_menu, open_astonishing_news, open_example, open_shot, pin_key_face, require_mouth,
+  retime, sequences,
 }
 
 with test_tabs
@@ -18,11 +20,6 @@ fn mouths(tab: BrowserTab) -> List<Text> {
 }
 
 fn status(tab: BrowserTab) -> Text { tab.texts(css("#retime-status")).join("") }
-fn saved(tab: BrowserTab) -> List<Text?> { ["shot", "errand"].map(key => tab.stored(:unsent, key)) }
-
-fn open_astonishing_news() -> BrowserTab {
-  open_shot(between(:glum, :overjoyed, 20, 40), [(11, :astonished)])
-}
 
 test "a slower shot keeps its pin's place, its ends, its limit and its ticks, and is saved" {
   set_time_limit(120s)
@@ -106,25 +103,27 @@ test "with no pins or mouths, retiming gives what the slider does" {
 
 test "cancelling changes nothing, whatever she has entered" {
   tab = open_shot(between(:calm, :pleased, 8, 40))
-  before = saved(tab)
+  before = saved_work(tab)
   tab.click("Retime…")
   tab.type(length_field, each("14", "37"))
   if each(false, true) { tab.click("Cancel") } else { tab.press("escape") }
-  expect not tab.is_visible(role(:dialog)) and saved(tab) == before and strip_codes(tab).size == 8
+  expect not tab.is_visible(role(:dialog))
+    and saved_work(tab) == before
+    and strip_codes(tab).size == 8
   tab.click("Retime…")
   expect tab.value(length_field) == ""
 }
 
 test "only a whole number from 3 to 36 can be applied" {
   tab = open_shot(between(:calm, :pleased, 8, 40))
-  before = saved(tab)
+  before = saved_work(tab)
   tab.click("Retime…")
   for wrong in ["2", "37", "", "12.5", "-4"] {
     tab.type(length_field, "14")
     tab.type(length_field, wrong)
     tab.press("enter")
     expect tab.is_disabled("Retime") and status(tab) == "Enter a whole number from 3 to 36."
-    expect saved(tab) == before
+    expect saved_work(tab) == before
   }
 
   frames = each(3, 36)
@@ -136,9 +135,9 @@ test "only a whole number from 3 to 36 can be applied" {
 test "retiming to the length that the shot has changes nothing, and leaves an Undo on offer" {
   tab = open_astonishing_news()
   open_example(tab, "“Mum!”")
-  before = saved(tab)
+  before = saved_work(tab)
   retime(tab, 12)
-  expect not tab.is_visible(role(:dialog)) and saved(tab) == before
+  expect not tab.is_visible(role(:dialog)) and saved_work(tab) == before
   tab.click("Undo")
   expect pins(tab) == ["11: Astonished"]
 }
@@ -152,13 +151,13 @@ test "a length that would lose a pin or a mouth can't be applied, and the dialog
     require_mouth(tab, 6, "OH")
   }
 
-  before = saved(tab)
+  before = saved_work(tab)
   tab.click("Retime…")
   tab.type(length_field, "7")
   tab.press("enter")
   expect status(tab)
     == "The {noun}s on frames 5 and 6 would both land on frame 4, and one would be lost. Try more frames, or remove one of them first."
-  expect tab.is_disabled("Retime") and saved(tab) == before
+  expect tab.is_disabled("Retime") and saved_work(tab) == before
   tab.type(length_field, "8")
   expect status(tab) == "" and not tab.is_disabled("Retime")
 }
@@ -197,12 +196,12 @@ test "two pins or two mouths that are alike become one, with Undo" {
     require_mouth(tab, 6, "EH")
   }
 
-  before = saved(tab)
+  before = saved_work(tab)
   retime(tab, 7)
   expect mouths(tab) == ["4: EH"] and pins(tab).join("") == if is_a_hold { "4: Calm" } else { "" }
-  expect saved(tab)[1] == before[1]
+  expect saved_work(tab)[1] == before[1]
   tab.click("Undo")
-  expect saved(tab) == before
+  expect saved_work(tab) == before
 }
 
 test "what another tab changes while the dialog is open is retimed too" {

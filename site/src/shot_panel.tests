@@ -1,7 +1,9 @@
 import test_tabs { BrowserTab, css, open_tab, role, wait }
-import ./evenness { between }
-import ./reading {
-  ends, from_pin_menu, open_example, open_shot, pin_key_face, pins, require_mouth, retime,
+import ./reading { ends, pins, saved_work }
+import ./samples { between }
+import ./working {
+  from_pin_menu, open_example, open_shot, pick_key_face, pin_key_face, require_mouth, retime,
+  send_to_the_kitchen,
 }
 
 with test_tabs
@@ -41,7 +43,7 @@ fn Control.use(self, tab: BrowserTab) {
       tab.click(
         css(".end-face", showing: if self == :starting_face { "Glum" } else { "Overjoyed" })
       )
-      tab.click(css(".key-faces .tile", showing: "Calm"))
+      pick_key_face(tab, "Calm")
     }
     :library_face => {
       tab.click(role(:tab, "Library"))
@@ -51,8 +53,7 @@ fn Control.use(self, tab: BrowserTab) {
     :example => open_example(tab, "The tantrum")
     :example_with_the_same_ends => open_example(tab, "Good news at last")
     :lookalike => {
-      tab.click("08-24 isn't there")
-      tab.click("It's out on the Kitchen set")
+      send_to_the_kitchen(tab, "08-24")
       tab.click("Dismiss")
       tab.click(css(".changes button:first-of-type"))
     }
@@ -76,10 +77,6 @@ fn open_work() -> BrowserTab {
   from_pin_menu(tab, 7, "Pin the face that's shown")
   tab.click("Box 9 fetched")
   tab
-}
-
-fn saved_work(tab: BrowserTab) -> List<Text?> {
-  ["shot", "errand"].map(key => tab.stored(:unsent, key))
 }
 
 test "every change to the shot keeps her ticks, her mouths and her pins, or else can be undone" {
@@ -181,13 +178,13 @@ fn Control.use_in_vain(self, tab: BrowserTab) {
     }
     :pin_picked => {
       from_pin_menu(tab, 2, "Pick another face…")
-      tab.click(css(".key-faces .name", text: "Calm"))
+      pick_key_face(tab, "Calm")
     }
     :pin_up_to => from_pin_menu(tab, 2, "Pin all that are shown up to here")
     :reversal => tab.click("Reverse the shot")
     :starting_face | :ending_face => {
       tab.click(if self == :starting_face { "Starting face: Calm" } else { "Ending face: Calm" })
-      tab.click(css(".key-faces .name", text: "Calm"))
+      pick_key_face(tab, "Calm")
     }
     :library_face => {
       tab.click(role(:tab, "Library"))
@@ -212,7 +209,7 @@ test "nothing that leaves the shot as it is withdraws Undo, in this tab or anoth
 
   // With Calm at both ends, the shot is the same when it's reversed.
   tab.click("Ending face: Pleased")
-  tab.click(css(".key-faces .name", text: "Calm"))
+  pick_key_face(tab, "Calm")
   user = if each(false, true) { open_tab("/") } else { tab }
   for control in Control.all {
     control.use_in_vain(user)

@@ -1,6 +1,8 @@
 import test_tabs { BrowserTab, css, open_tab, wait }
+import ./measuring { in_mm }
 import ./outline
-import ./reading { face_coded, in_mm, strip_codes, strip_faces }
+import ./reading { strip_codes, strip_faces }
+import ./samples { face_coded }
 
 with test_tabs
 

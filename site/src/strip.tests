@@ -1,6 +1,7 @@
 import test_tabs { css, open_tab, role }
 import ./outline
-import ./reading { from_pin_menu, pin_key_face, pins, strip_codes, strip_faces }
+import ./reading { pins, strip_codes, strip_faces }
+import ./working { from_pin_menu, pick_key_face, pin_key_face }
 
 with test_tabs
 
@@ -41,7 +42,7 @@ test "a face can be picked for a pin, swapped for another and unpinned" {
   pin_key_face(tab, 12, "Astonished")
   expect pins(tab) == ["12: Astonished"] and strip_codes(tab)[11] == "05-21"
   from_pin_menu(tab, 12, "Pick another face…")
-  tab.click(css(".key-faces .name", text: "Calm"))
+  pick_key_face(tab, "Calm")
   expect pins(tab) == ["12: Calm"] and strip_codes(tab)[11] == "30-02"
   from_pin_menu(tab, 12, "Unpin")
   expect pins(tab).is_empty() and strip_codes(tab) == free and not tab.is_visible("Unpin all")

@@ -3,8 +3,8 @@ import json
 import random { Rng }
 import test_tabs { BrowserTab, css, open_tab }
 import ./examples { Example }
-import ./reading { from_pin_menu, open_example }
 import ./shot { Shot }
+import ./working { from_pin_menu, open_example }
 
 with test_tabs
 
