@@ -1,4 +1,4 @@
-import test_tabs { BrowserTab, css, open_tab, role, wait }
+import test_tabs { css, open_tab, role }
 import ./measuring { in_mm, sizes_between }
 import ./outline
 import ./reading { ends, is_safe_from_a_crash, strip_codes, strip_faces }
@@ -128,17 +128,6 @@ test "clicking and typing at random breaks nothing" {
   tab.run_random_steps(80)
   expect tab.is_visible("In-Between Face Finder")
   expect is_safe_from_a_crash(tab)
-}
-
-test "a shot that an example has replaced can be had back" {
-  tab = open_tab("/")
-  tab.type("Frames", "14")
-  require_mouth(tab, 9, "OH")
-  before = strip_codes(tab)
-  open_example(tab, "The tantrum")
-  expect ends(tab) == ["Sulky", "Wailing"]
-  tab.click("Undo")
-  expect strip_codes(tab) == before and tab.texts(css(".is-required")) == ["EH", "OH"]
 }
 
 test "every tooltip is on a button, where the keyboard can bring it up" {

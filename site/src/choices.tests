@@ -1,4 +1,4 @@
-import test_tabs { BrowserTab, css, open_tab }
+import test_tabs { BrowserTab, css }
 import ./expressions { Expression }
 import ./face { Mouth }
 import ./measuring { largest_step }

@@ -2,14 +2,13 @@
 // millimetre, and each bound is just above what's measured today, so that a change for the worse
 // is noticed.
 import ./expressions { Expression }
-import ./face { Face, Mouth, Pose }
+import ./face { Face, Mouth }
 import ./library
 import ./measuring { largest_step, sizes_between }
 import ./puzzles { stays_on_course }
 import ./samples { between, found_for }
 import ./search
-import ./shot { FrameCount, Shot, StepLimit }
-import ./stock { opening_stock }
+import ./shot { Shot }
 
 // A shot for each pair of key faces, at the loosest limit, taking the lengths from 6 to 16 in turn.
 fn survey_shots(has_mouth: Bool) -> List<Shot> {

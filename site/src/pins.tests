@@ -2,7 +2,7 @@
 // lengths are in tenths of a millimetre.
 import test_tabs { BrowserTab, css, open_tab }
 import ./expressions { Expression }
-import ./face { Batch, Face }
+import ./face
 import ./library { FaceId }
 import ./measuring { largest_step }
 import ./puzzles { span_is_on_course }

@@ -17,6 +17,13 @@ pub fn pins(tab: BrowserTab) -> List<Text> {
   List.filled_by(frames.size, at => "{frames[at]}: {names[at]}")
 }
 
+// Each frame that requires a mouth, and that mouth.
+pub fn mouths(tab: BrowserTab) -> List<Text> {
+  frames = tab.texts(css(".strip li:has(.is-required) .frame-number"))
+  shapes = tab.texts(css(".is-required"))
+  List.filled_by(frames.size, at => "{frames[at]}: {shapes[at]}")
+}
+
 pub fn marks(tab: BrowserTab) -> List<Text> { tab.texts(css(".choice .warning")) }
 
 // The saved text of the shot, and then that of the errand, which has the ticks.

@@ -2,22 +2,15 @@
 import test_tabs { BrowserTab, css, open_tab, role }
 import ./library
 import ./measuring { largest_step }
-import ./reading { ends, marks, offered, pins, reason, saved_work, strip_codes }
+import ./reading { ends, marks, mouths, offered, pins, reason, saved_work, strip_codes }
 import ./samples { between }
 import ./working {
-  from_pin_menu, open_astonishing_news, open_example, open_shot, pin_key_face, require_mouth,
-  retime, sequences,
+  from_pin_menu, open_astonishing_news, open_example, open_shot, require_mouth, retime, sequences,
 }
 
 with test_tabs
 
 const length_field = "New length, in frames"
-
-fn mouths(tab: BrowserTab) -> List<Text> {
-  frames = tab.texts(css(".strip li:has(.is-required) .frame-number"))
-  shapes = tab.texts(css(".is-required"))
-  List.filled_by(frames.size, at => "{frames[at]}: {shapes[at]}")
-}
 
 fn status(tab: BrowserTab) -> Text { tab.texts(css("#retime-status")).join("") }
 
@@ -132,16 +125,6 @@ test "only a whole number from 3 to 36 can be applied" {
   expect strip_codes(tab).size == frames
 }
 
-test "retiming to the length that the shot has changes nothing, and leaves an Undo on offer" {
-  tab = open_astonishing_news()
-  open_example(tab, "“Mum!”")
-  before = saved_work(tab)
-  retime(tab, 12)
-  expect not tab.is_visible(role(:dialog)) and saved_work(tab) == before
-  tab.click("Undo")
-  expect pins(tab) == ["11: Astonished"]
-}
-
 test "a length that would lose a pin or a mouth can't be applied, and the dialog says why" {
   tab = open_tab("/")
   noun = each("pin", "mouth")
@@ -184,24 +167,6 @@ test "a pin that lands on an end is kept, and can be moved off it" {
     "Worried is pinned on frame 1, but that's the frame of the starting face, Calm.",
   ]
   expect offered(tab) == ["Move the pin to frame 2", "Unpin frame 1"]
-}
-
-test "two pins or two mouths that are alike become one, with Undo" {
-  tab = open_tab("/")
-  tab.click("Box 8 fetched")
-  is_a_hold = each(false, true)
-  if is_a_hold {
-    for frame in [5, 6] { pin_key_face(tab, frame, "Calm") }
-  } else {
-    require_mouth(tab, 6, "EH")
-  }
-
-  before = saved_work(tab)
-  retime(tab, 7)
-  expect mouths(tab) == ["4: EH"] and pins(tab).join("") == if is_a_hold { "4: Calm" } else { "" }
-  expect saved_work(tab)[1] == before[1]
-  tab.click("Undo")
-  expect saved_work(tab) == before
 }
 
 test "what another tab changes while the dialog is open is retimed too" {

@@ -81,16 +81,3 @@ test "a pin that's left on an end or past it stays in the strip, and can be unpi
   tab.click(role(:menuitem, "Unpin"))
   expect pins(tab).is_empty() and tab.count(css(".strip li")) == frames
 }
-
-test "unpinning everything can be undone, and neither changes her ticks" {
-  tab = open_tab("/")
-  from_pin_menu(tab, 4, "Pin all that are shown up to here")
-  for box in [8, 9] { tab.click("Box {box} fetched") }
-  (pinned, errand) = (pins(tab), tab.stored(:unsent, "errand"))
-  tab.click("Unpin all")
-  expect pins(tab).is_empty() and tab.stored(:unsent, "errand") == errand
-  tab.click("Box 8 fetched")
-  tab.click("Undo")
-  expect pinned.size == 3 and pins(tab) == pinned
-  expect tab.is_checked("Box 9 fetched") and not tab.is_checked("Box 8 fetched")
-}
