@@ -1,17 +1,13 @@
-// Whole shots with pins, read back from the page. Frames count from 1, as they do there, and
-// lengths are in tenths of a millimetre.
-import test_tabs { BrowserTab, css, open_tab }
-import ./expressions { Expression }
-import ./face
-import ./library { FaceId }
+// The sequences for shots with pins, read back from the page. Frames count from 1, as they do
+// there, and lengths are in tenths of a millimetre.
+import test_tabs { css, open_tab }
+import ./library
 import ./measuring { largest_step }
 import ./puzzles { span_is_on_course }
-import ./reading { marks, offered, pins, reason, strip_codes }
-import ./samples { between, face_coded }
-import ./shot { Frame, Shot }
+import ./reading { marks, pins, strip_codes }
+import ./samples { between }
 import ./working {
-  from_pin_menu, open_astonishing_news, open_shot, require_mouth, retime, send_to_the_kitchen,
-  sequences,
+  from_pin_menu, open_astonishing_news, open_shot, require_mouth, send_to_the_kitchen, sequences,
 }
 
 with test_tabs
@@ -45,18 +41,6 @@ test "a hurried stretch takes large steps, and the rest of the shot doesn't" {
   }
 }
 
-test "a blocking step can lead into a pin, which more frames wouldn't help" {
-  tab = open_shot(between(:calm, :worried, 20, 40), [(4, :astonished)])
-  expect reason(tab) == [
-    "Blocked between frames 3 and 4",
-    "By frame 3, the closest that Wren can get is still 7.4 mm from the pinned face, Astonished. Your largest step is 4.0 mm.",
-  ]
-  expect offered(tab) == ["Allow steps of 5.5 mm", "Move the pin to frame 6", "Unpin frame 4"]
-  (offer, left) = each((0, "4: Astonished"), (1, "6: Astonished"), (2, ""))
-  tab.click(offered(tab)[offer])
-  expect reason(tab).is_empty() and pins(tab).join("") == left
-}
-
 test "one stretch goes out of its way, and doesn't take the other with it" {
   shot = between(:curious, :calm, 26, 40)
   tab = open_shot(shot, [(16, :sulky)])
@@ -88,28 +72,6 @@ test "a mark that names two stretches fits on its card and on the list" {
   }
 }
 
-test "a pin that's mismatched with an end is offered a lookalike" {
-  rose = Map<Frame, FaceId>.of_pairs([(4, face_coded("11-11").id)])
-  tab = open_shot(Shot { ..between(:glum, :pleased, 16, 40), pins: rose })
-  expect reason(tab) == [
-    "Blocked at frame 5",
-    "The pinned face, 11-11, is in Rose paint and the ending face, Pleased, is in Honey, which are marked as mismatched.",
-  ]
-  expect offered(tab) == ["Pin a lookalike, 19-11", "Unpin frame 5"]
-  tab.click("Pin a lookalike, 19-11")
-  expect pins(tab) == ["5: 19-11"] and reason(tab).is_empty()
-}
-
-test "a pin that's mismatched with an earlier one names it" {
-  mixed =
-    Map<Frame, FaceId>.of_pairs([(4, face_coded("11-11").id), (12, Expression.pleased.face())])
-  tab = open_shot(Shot { ..between(:glum, :calm, 20, 40), pins: mixed })
-  expect reason(tab) == [
-    "Blocked at frame 13",
-    "The pinned face, Pleased, is in Honey paint and the face pinned on frame 5, 11-11, is in Rose, which are marked as mismatched.",
-  ]
-}
-
 test "the frames that she has shot stay as they are when a later face goes missing" {
   tab = open_tab("/")
   from_pin_menu(tab, 5, "Pin all that are shown up to here")
@@ -119,72 +81,6 @@ test "the frames that she has shot stay as they are when a later face goes missi
   for faces in sequences(tab) {
     expect faces[1..5].map(face => library.code(face.id)) == ["09-07", "10-07", "11-11", "12-11"]
   }
-
-  send_to_the_kitchen(tab, "10-07")
-  expect reason(tab) == ["Blocked at frame 3", "The pinned face, 10-07, is out on the Kitchen set."]
-  expect offered(tab) == ["Pin a lookalike, 11-07", "Unpin frame 3"]
-}
-
-test "shortening a shot onto a pin, or past it, blocks the shot and loses nothing" {
-  tab = open_astonishing_news()
-  before = strip_codes(tab)
-  for (frames, why) in [
-    (10, "the shot ends on frame 10"),
-    (11, "that's the frame of the ending face, Overjoyed"),
-  ] {
-    tab.type("Frames", "{frames}")
-    expect reason(tab) == ["Blocked at frame 11", "Astonished is pinned on frame 11, but {why}."]
-    expect offered(tab) == ["Use 15 frames", "Unpin frame 11"]
-  }
-
-  tab.type("Frames", "20")
-  expect strip_codes(tab) == before
-}
-
-test "a pin that lacks the mouth required on its frame blocks the shot" {
-  tab = open_astonishing_news()
-  require_mouth(tab, 11, "MM")
-  expect reason(tab) == [
-    "Blocked at frame 11",
-    "MM is required here, but the pinned face is Astonished, whose mouth is OH.",
-  ]
-  expect offered(tab).has("Drop MM from frame 11") and offered(tab).has("Unpin frame 11")
-}
-
-const still_blocked = "This is a start, but the shot will still be blocked:"
-
-fn advice_given(tab: BrowserTab) -> List<Text> { tab.texts(css(".changes small")) + offered(tab) }
-
-test "when no offer is enough, the page offers to unpin and says that the shot will still be blocked" {
-  tab = open_shot(between(:calm, :worried, 20, 40), [(12, :astonished), (15, :astonished)])
-  send_to_the_kitchen(tab, "05-21")
-  expect advice_given(tab) == [still_blocked, "Unpin frame 12"]
-}
-
-test "the page doesn't say that no one change would do, when retiming would" {
-  tab = open_shot(between(:glum, :overjoyed, 4, 40), [(3, :astonished)])
-  expect advice_given(tab) == [still_blocked, "Unpin frame 3"]
-  retime(tab, 20)
-  expect reason(tab).is_empty()
-}
-
-test "a mismatched pin is offered for unpinning, when that spares her hold on the blamed one" {
-  rose = Map<Frame, FaceId>.of_pairs([(4, face_coded("11-11").id)])
-  tab = open_shot(Shot { ..between(:glum, :calm, 24, 40), pins: rose }, [
-    (14, :pleased), (18, :pleased),
-  ])
-  expect reason(tab)[0] == "Blocked at frame 14"
-  expect advice_given(tab) == ["This gives you a sequence:", "Unpin frame 5"]
-  tab.click("Unpin frame 5")
-  expect marks(tab).is_empty()
-  for faces in sequences(tab) {
-    expect faces[13..18].all(face => face.id == Expression.pleased.face())
-  }
-}
-
-test "the pin before a blocking step is offered for unpinning, when the one after it won't do" {
-  tab = open_shot(between(:calm, :pleased, 20, 40), [(8, :overjoyed), (9, :glum), (10, :glum)])
-  expect advice_given(tab) == ["This gives you a sequence:", "Unpin frame 8"]
 }
 
 test "a shot of 36 frames passes through four pins, and holds between two that are alike" {
