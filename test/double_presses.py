@@ -9,10 +9,9 @@ import sys
 import time
 
 sys.dont_write_bytecode = True
-from killed_browser import Browser, try_site
-from longest_shots import ASTONISHED, CALM, PLEASED, WORRIED, save, shot
+from browser import Browser, try_site
+from shots import ASTONISHED, CALM, GLUM, PLEASED, WORRIED, save, shot
 
-GLUM = 194
 OFFERS = "document.querySelectorAll('.changes button, .course-offer button')"
 
 # The width, the height, whether it's a phone, and the seconds between the two presses.
@@ -41,10 +40,6 @@ STATE = """JSON.stringify([
 ])"""
 
 
-def evaluate(browser, script):
-    return browser.call("Runtime.evaluate", expression=script)["result"]["result"].get("value")
-
-
 def press(browser, spot, is_phone, count, when):
     if is_phone:
         for kind, points in [("touchStart", [spot]), ("touchEnd", [])]:
@@ -69,7 +64,7 @@ def after_pressing(browser, asked, offer, is_phone, gap=None):
     # This press mustn't count as part of the last one.
     time.sleep(0.55)
     show(browser, asked)
-    spot = json.loads(evaluate(browser, f"""{{
+    spot = json.loads(browser.evaluate(f"""{{
       const button = {OFFERS}[{offer}];
       button.scrollIntoView({{block: "center", behavior: "instant"}});
       const box = button.getBoundingClientRect();
@@ -83,7 +78,7 @@ def after_pressing(browser, asked, offer, is_phone, gap=None):
         press(browser, spot, is_phone, 2, began + gap)
     settle(browser)
     browser.call("Emulation.setCPUThrottlingRate", rate=1)
-    return evaluate(browser, STATE)
+    return browser.evaluate(STATE)
 
 
 def extra_changes(profile, url):
@@ -95,8 +90,8 @@ def extra_changes(profile, url):
             browser.call("Emulation.setTouchEmulationEnabled", enabled=is_phone)
             for asked in SHOTS:
                 show(browser, asked)
-                before = evaluate(browser, STATE)
-                labels = json.loads(evaluate(browser, f"JSON.stringify([...{OFFERS}].map(it => it.textContent))"))
+                before = browser.evaluate(STATE)
+                labels = json.loads(browser.evaluate(f"JSON.stringify([...{OFFERS}].map(it => it.textContent))"))
                 if not labels:
                     problems.append(f"There's no offer for {asked}.")
                 for offer, label in enumerate(labels):

@@ -7,24 +7,16 @@ import json
 import sys
 
 sys.dont_write_bytecode = True
-from killed_browser import Browser, try_site
+from browser import Browser, try_site
+from shots import ASTONISHED, CALM, FURIOUS, OVERJOYED, PLEASED, SLY, WORRIED, save, shot
 
-CALM, PLEASED, OVERJOYED, SLY = 697, 555, 191, 1107
-ASTONISHED, WORRIED, FURIOUS, MISSING = 116, 245, 978, 601
+MISSING = 601
 
 # These marks leave Peach four sets of paints to try, which is the most that it can have.
 STOCK = {
     "out": [[MISSING, "kitchen"]],
     "mismatches": [{"first": "apricot", "second": "rose"}, {"first": "honey", "second": "ivory"}],
 }
-
-
-def shot(start, end, limit, mouths={}, pins={}, frames=36):
-    return {
-        "stet_version": 2, "start": start, "end": end, "frames": frames, "step_limit": limit,
-        "mouths": list(mouths.items()), "pins": list(pins.items()),
-    }
-
 
 # Each has some words of its answer, which the one before it hasn't. Frames count from 0.
 SHOTS = [
@@ -43,14 +35,6 @@ SHOTS = [
     ("will still be blocked", shot(CALM, OVERJOYED, 80, pins={frame: CALM for frame in [*range(2, 35, 2), 33]})),
     ("35 frames hold a face", shot(CALM, CALM, 80, pins={frame: CALM for frame in range(1, 35)})),
 ]
-
-
-def save(browser, name, value):
-    """Changes what's saved, as another tab would."""
-    key, text = json.dumps(f"stet-account/:unsent/{name}"), json.dumps(json.dumps(value))
-    browser.call("Runtime.evaluate", expression=f"""
-      localStorage.setItem({key}, {text});
-      dispatchEvent(new StorageEvent("storage", {{key: {key}, newValue: {text}, storageArea: localStorage}}))""")
 
 
 def seconds_used(browser):
@@ -92,5 +76,4 @@ def slow_answers(profile, url):
     return problems
 
 
-if __name__ == "__main__":
-    try_site(slow_answers)
+try_site(slow_answers)
