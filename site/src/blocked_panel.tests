@@ -23,6 +23,7 @@ test "a rushed shot shows the step that's too large, and offers no sequence" {
   tab = open_tab("/")
   open_example(tab, "Too quick to work")
   sizes = sizes_between(strip_faces(tab))
+  expect strip_codes(tab) == ["41-19", "33-16", "26-16", "28-12", "24-04"]
   expect sizes[..3].all(size => size <= 40) and sizes[3] == 79
   expect reason(tab) == [
     "Blocked between frames 4 and 5",
@@ -227,6 +228,22 @@ test "a pin that lacks the mouth required on its frame blocks the shot" {
 const still_blocked = "This is a start, but the shot will still be blocked:"
 
 fn advice_given(tab: BrowserTab) -> List<Text> { tab.texts(css(".changes small")) + offered(tab) }
+
+test "the offers come in order: more room, then moves, then dropping and unpinning" {
+  tab = open_astonishing_news()
+  require_mouth(tab, 13, "MM")
+  expect reason(tab)[0] == "Blocked between frames 12 and 13"
+  expect tab.texts(css(".too-large .size")) == ["5.9"]
+  expect offered(tab) == [
+    "Allow steps of 6.0 mm", "Move MM to frame 16", "Move the pin to frame 9",
+    "Drop MM from frame 13", "Unpin frame 11",
+  ]
+}
+
+test "more frames and larger steps are one offer, when the shot needs both" {
+  tab = open_shot(between(:wailing, :sly, 3, 20))
+  expect advice_given(tab) == ["This gives you a sequence:", "Use 9 frames, and steps of 4.0 mm"]
+}
 
 test "when no offer is enough, the page offers to unpin and says that the shot will still be blocked" {
   tab = open_shot(between(:calm, :worried, 20, 40), [(12, :astonished), (15, :astonished)])

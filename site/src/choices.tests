@@ -1,4 +1,4 @@
-import test_tabs { BrowserTab, css }
+import test_tabs { BrowserTab, css, open_tab }
 import ./expressions { Expression }
 import ./face { Mouth }
 import ./measuring { largest_step }
@@ -6,7 +6,7 @@ import ./puzzles { flickers, stays_on_course }
 import ./reading { strip_codes, strip_faces }
 import ./samples { between }
 import ./shot { Shot }
-import ./working { open_shot, require_mouth, sequences }
+import ./working { open_example, open_shot, require_mouth, sequences }
 
 with test_tabs
 
@@ -141,4 +141,17 @@ test "Calm to Calm holds its face, and leaves it only for a mouth that it lacks"
   expect counts(tab) == (1, 0) and strip_codes(tab) == List<Text>.filled(9, "30-02")
   require_mouth(tab, 5, "OO")
   for faces in sequences(tab) { expect faces[4].pose.mouth() == :oo and faces[8] == faces[0] }
+}
+
+test "The tantrum has a sequence in each style, and the first is the evenest" {
+  tab = open_tab("/")
+  open_example(tab, "The tantrum")
+  expect tab.texts(css(".choice strong"))
+    == ["A · All together", "B · Brows first", "C · Mouth first"]
+  expect tab.texts(css(".choice:has(.success) strong")) == ["A · All together"]
+  expect sequences(tab).map(faces => faces.map(face => library.code(face.id)).join(" ")) == [
+    "34-01 34-09 26-09 17-06 18-10 10-14 02-15 02-19 02-24 01-24",
+    "34-01 25-01 17-02 18-06 10-10 10-14 01-15 01-19 01-23 01-24",
+    "34-01 33-05 33-10 33-15 25-19 17-19 17-23 17-24 09-24 01-24",
+  ]
 }

@@ -1,9 +1,11 @@
 // Frames count from 1 in what's read from the page, and from 0 in a Shot.
 import test_tabs { BrowserTab, css, open_tab, role }
+import ./face { Mouth }
 import ./library
 import ./measuring { largest_step }
 import ./reading { ends, marks, mouths, offered, pins, reason, saved_work, strip_codes }
-import ./samples { between }
+import ./samples { between, face_coded }
+import ./shot { Shot }
 import ./working {
   from_pin_menu, open_astonishing_news, open_example, open_shot, require_mouth, retime, sequences,
 }
@@ -143,6 +145,23 @@ test "a length that would lose a pin or a mouth can't be applied, and the dialog
   expect tab.is_disabled("Retime") and saved_work(tab) == before
   tab.type(length_field, "8")
   expect status(tab) == "" and not tab.is_disabled("Retime")
+}
+
+test "when pins and mouths are both crowded, the dialog names the pins" {
+  tab = open_shot(Shot {
+    ..between(:glum, :overjoyed, 10, 40),
+    mouths: Map.of_pairs([(1, Mouth.ff), (2, Mouth.eh)]),
+    pins: Map.of_pairs([(4, face_coded("12-11").id), (5, face_coded("12-15").id)]),
+  })
+
+  tab.click("Retime…")
+  tab.type(length_field, "7")
+  expect status(tab).starts_with("The pins on frames 5 and 6 would both land on frame 4,")
+  tab.type(length_field, "6")
+  expect status(tab).starts_with("The mouths on frames 2 and 3 would both land on frame 2,")
+  tab.type(length_field, "4")
+  tab.click("Retime")
+  expect tab.value("Frames") == "4"
 }
 
 test "a pin that's past the end stays past it, and can't be carried beyond frame 36" {

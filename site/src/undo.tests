@@ -9,7 +9,7 @@ import ./samples { between }
 import ./shot { Shot }
 import ./working {
   from_pin_menu, open_astonishing_news, open_example, open_shot, pick_key_face, pin_key_face,
-  require_mouth, retime,
+  require_mouth, retime, send_to_the_kitchen,
 }
 
 with test_tabs
@@ -27,6 +27,39 @@ test "every change to the shot keeps her ticks, her mouths and her pins, or else
     expect ["EH", "OH"].all(mouth => tab.texts(css(".is-required")).has(mouth))
     expect pinned.size == 1 and tab.texts(css(".is-pinned .pin-choice")).has(pinned[0])
   }
+}
+
+// The text of each notice that has an Undo, with the newest first.
+fn notices(tab: BrowserTab) -> List<Text> {
+  tab.texts(css(".toast")).map(text => text.cut_text("Undo").0.trim().text())
+}
+
+test "another end offers Undo only if it clears some ticks" {
+  tab = open_tab("/")
+  is_ticked = each(false, true)
+  if is_ticked { tab.click("Box 9 fetched") }
+  tab.click("Ending face: Overjoyed")
+  pick_key_face(tab, "Grinning")
+  expect ends(tab) == ["Glum", "Grinning"]
+  expect notices(tab) == if is_ticked { ["The ticks are cleared for the new shot."] } else { [] }
+  if is_ticked {
+    tab.click("Undo")
+    expect ends(tab) == ["Glum", "Overjoyed"] and tab.is_checked("Box 9 fetched")
+  }
+}
+
+test "moving a face and unpinning everything each have their own Undo" {
+  tab = open_tab("/")
+  from_pin_menu(tab, 3, "Pin all that are shown up to here")
+  send_to_the_kitchen(tab, "13-15")
+  tab.click("Unpin all")
+  expect notices(tab) == ["Every frame is unpinned.", "Face 13-15 is out on the Kitchen set."]
+  tab.click(css(".toast:first-child button", text: "Undo"))
+  expect pins(tab) == ["2: 09-07", "3: 10-07"] and not strip_codes(tab).has("13-15")
+  expect notices(tab) == ["Face 13-15 is out on the Kitchen set."]
+  wait(1s)
+  tab.click("Undo")
+  expect pins(tab) == ["2: 09-07", "3: 10-07"] and strip_codes(tab).has("13-15")
 }
 
 test "unpinning everything can be undone, and neither changes her ticks" {
@@ -58,6 +91,17 @@ test "two pins or two mouths that are alike become one, with Undo" {
   expect saved_work(tab)[1] == before[1]
   tab.click("Undo")
   expect saved_work(tab) == before
+}
+
+test "going from one untouched example to another offers Undo only if a box is ticked" {
+  tab = open_tab("/")
+  open_example(tab, "“Wow!”")
+  expect notices(tab).is_empty() and not tab.is_visible("Undo")
+  tab.click("Box 13 fetched")
+  open_example(tab, "“Mum!”")
+  expect notices(tab) == ["An example has replaced your shot."]
+  tab.click("Undo")
+  expect ends(tab) == ["Calm", "Curious"] and tab.is_checked("Box 13 fetched")
 }
 
 test "a shot that an example has replaced can be had back" {
