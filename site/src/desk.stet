@@ -1,50 +1,24 @@
 // The page's state: what has been asked for, what the workshop has, and what the search found.
-import json { Json }
-import storage
 import widgets/toasts
 import ./blockage { Blockage }
 import ./examples { Example }
 import ./face { Batch, Face, Mouth }
 import ./guide { Style }
 import ./library { FaceId }
-import ./saved_marks
+import ./saved
 import ./search { Sequence }
 import ./shot { Frame, FrameCount, Shot, StepLimit }
 import ./stock { FilmSet, Stock }
 
-data Errand {
-  style: Style = :together,
-  // Ticks are kept by face, so a box loses its tick if a new sequence needs another face from it.
-  fetched: List<Int> = [],
-}
-
-Errand is Json
-
-// Earlier versions of the page saved here. Each value stands in until it's next changed.
-live earlier_shot = storage.slot("shot", Example.good_news.shot())
-live earlier_stock = storage.slot("stock", stock.opening_stock(), from_text: read_marks)
-live earlier_errand = storage.slot("errand", Errand {})
-
-// In any other area, a browser that's killed can lose the last minute of changes.
-live saved_shot = storage.slot("shot", @earlier_shot.value, area: :unsent)
-live saved_stock = storage.slot("stock", @earlier_stock.value, from_text: read_marks, area: :unsent)
-live errand = storage.slot("errand", @earlier_errand.value, area: :unsent)
-
-pub live shot: Shot = @saved_shot.value
-pub live stock: Stock = @saved_stock.value
-pub live fetched: List<Int> = @errand.value.fetched
-
-pub live is_shot_unreadable =
-  @saved_shot.is_unreadable or (@saved_shot.found is none and @earlier_shot.is_unreadable)
-
-// This is never none, since the slot would then drop every mark for the opening ones.
-fn read_marks(text: Str) -> Stock? { saved_marks.read(text) }
+pub live shot: Shot = saved.shot.value
+pub live stock: Stock = saved.stock.value
+pub live fetched: List<Int> = saved.errand.value.fetched
 
 // These follow the shot and the stock, so a sequence is never shown once it would break a rule.
 pub live sequences = search.sequences(library.faces, @stock, @shot)
 
 pub live chosen: Sequence? =
-  @sequences.first_where(it => it.style == @errand.value.style) else @sequences.first()
+  @sequences.first_where(it => it.style == saved.errand.value.style) else @sequences.first()
 
 pub live blocked: Blockage? = if @sequences.is_empty() {
   blockage.find(library.faces, @stock, @shot)
@@ -59,10 +33,10 @@ pub live cells: List<Int?> = List.filled_by(@shot.frames, frame => {
 
 pub fn face_on(frame: Int) -> Face? { library.faces[try try @cells.get(frame)] }
 
-pub fn choose(style: Style) { @errand.change(errand => errand.style = style) }
+pub fn choose(style: Style) { saved.errand.change(errand => errand.style = style) }
 
 // Changes the shot as part of the same errand, so the ticks stay.
-pub fn adjust_shot(shot: Shot) { @saved_shot.set(shot) }
+pub fn adjust_shot(shot: Shot) { saved.shot.set(shot) }
 
 pub fn set_frames(frames: FrameCount) { adjust_shot(@shot.with_frames(frames)) }
 pub fn set_step_limit(step_limit: StepLimit) { adjust_shot(@shot.with_step_limit(step_limit)) }
@@ -77,14 +51,14 @@ pub fn set_retimed(retimed: Shot) {
 }
 
 pub fn set_mouth(frame: Frame, mouth: Mouth?) {
-  @saved_shot.change(shot => shot.set_mouth(frame, mouth))
+  saved.shot.change(shot => shot.set_mouth(frame, mouth))
 }
 
-pub fn set_pin(frame: Frame, id: FaceId?) { @saved_shot.change(shot => shot.set_pin(frame, id)) }
+pub fn set_pin(frame: Frame, id: FaceId?) { saved.shot.change(shot => shot.set_pin(frame, id)) }
 
 pub fn pin_up_to(last: Frame) {
   shown = @cells.map(cell => cell.map(id => FaceId(id)))
-  @saved_shot.change(shot => shot.pin_up_to(last, shown))
+  saved.shot.change(shot => shot.pin_up_to(last, shown))
 }
 
 pub fn unpin_all() {
@@ -110,7 +84,7 @@ pub fn open_example(example: Example) {
   opened = example.shot()
   if opened == @shot {
     // This still has to be saved, in case it's standing in for a shot that couldn't be read.
-    @saved_shot.set(opened)
+    saved.shot.set(opened)
     return
   }
 
@@ -127,7 +101,7 @@ pub fn open_example(example: Example) {
 // Other ends mean another errand.
 fn move_on_to(shot: Shot) {
   if (shot.start, shot.end) != (@shot.start, @shot.end) { set_fetched(copy @fetched, false) }
-  @saved_shot.set(shot)
+  saved.shot.set(shot)
 }
 
 // The latest shot to be put in place with an offer of Undo.
@@ -141,7 +115,7 @@ action replace_shot(shot: Shot, notice: Text, fetched_before: List<Int>) {
   @replacement = shot
   move_on_to(shot)
   if await toasts.show_with_button(notice, "Undo", duration: 0s) {
-    @saved_shot.set(shot_before)
+    saved.shot.set(shot_before)
     set_fetched(fetched_before, true)
     @is_her_own = true
   }
@@ -156,19 +130,16 @@ task follow_changes {
 }
 
 pub fn set_fetched(ids: [Int], is_fetched: Bool) {
-  @errand.change(errand => {
-    errand.fetched.retain(id => not ids.has(id))
-    if is_fetched { errand.fetched.extend(ids) }
-  })
+  saved.errand.change(errand => errand.set_fetched(ids, is_fetched))
 }
 
 pub fn mark(a: Batch, b: Batch, is_mismatched: Bool) {
-  @saved_stock.change(stock => stock.mark(a, b, is_mismatched))
+  saved.stock.change(stock => stock.mark(a, b, is_mismatched))
 }
 
 pub fn dismiss_unread() {
   seen = copy @stock.unread
-  @saved_stock.change(stock => stock.unread.retain(entry => not seen.has(entry)))
+  saved.stock.change(stock => stock.unread.retain(entry => not seen.has(entry)))
 }
 
 // Sends faces to a set, or with none puts them back in their boxes, and offers to undo that.
@@ -177,10 +148,10 @@ pub action move_faces(ids: List<FaceId>, destination: FilmSet?) {
   restart if running
 
   before = copy @stock
-  @saved_stock.change(stock => stock.move(ids, destination))
+  saved.stock.change(stock => stock.move(ids, destination))
   subject = if ids is [id] { "Face {library.code(id)} is" } else { "{ids.size} faces are" }
   place = if destination is some(set) { "out on the {set.label}" } else { "back in the library" }
   if await toasts.show_with_button("{subject} {place}.", "Undo") {
-    @saved_stock.change(stock => stock.undo_move(ids, destination, before))
+    saved.stock.change(stock => stock.undo_move(ids, destination, before))
   }
 }

@@ -1,9 +1,10 @@
 // Tells the animator when some of what was saved in this browser couldn't be read.
 import ./desk
+import ./saved
 
 pub view UnreadNotice() {
   if not desk.stock.unread.is_empty() { <UnreadMarks/> }
-  if desk.is_shot_unreadable {
+  if saved.is_shot_unreadable {
     <p class="panel unread" role="alert">
       "Your saved shot couldn't be read, so this is the first example instead."
     </p>
