@@ -9,6 +9,7 @@ import ./saved
 import ./search { Sequence }
 import ./shot { Frame, FrameCount, Shot, StepLimit }
 import ./stock { FilmSet, Stock }
+import ./undo
 
 pub live shot: Shot = saved.shot.value
 pub live stock: Stock = saved.stock.value
@@ -42,13 +43,7 @@ pub fn set_frames(frames: FrameCount) { adjust_shot(@shot.with_frames(frames)) }
 pub fn set_step_limit(step_limit: StepLimit) { adjust_shot(@shot.with_step_limit(step_limit)) }
 
 // Takes the place of the shot with the same one at another length.
-pub fn set_retimed(retimed: Shot) {
-  if retimed.pins.size < @shot.pins.size or retimed.mouths.size < @shot.mouths.size {
-    replace_shot(retimed, "Pins or mouths that are alike have become one, where they met.", [])
-  } else {
-    adjust_shot(retimed)
-  }
-}
+pub fn set_retimed(retimed: Shot) { replace_shot(retimed, :retiming) }
 
 pub fn set_mouth(frame: Frame, mouth: Mouth?) {
   saved.shot.change(shot => shot.set_mouth(frame, mouth))
@@ -61,72 +56,26 @@ pub fn pin_up_to(last: Frame) {
   saved.shot.change(shot => shot.pin_up_to(last, shown))
 }
 
-pub fn unpin_all() {
-  replace_shot(Shot { ..@shot, pins: Map() }, "Every frame is unpinned.", [])
-}
+pub fn unpin_all() { replace_shot(Shot { ..@shot, pins: Map() }, :unpinning_all) }
 
 pub fn set_start(start: FaceId) { set_ends(Shot { ..@shot, start }) }
 pub fn set_end(end: FaceId) { set_ends(Shot { ..@shot, end }) }
 
 fn set_ends(shot: Shot) {
-  if shot == @shot { return }
-  if @fetched.is_empty() {
-    adjust_shot(shot)
-  } else {
-    replace_shot(shot, "The ticks are cleared for the new shot.", @fetched)
-  }
+  if shot != @shot { replace_shot(shot, :another_end) }
 }
 
-// An example becomes her own shot once she changes it. Ticking its boxes isn't a change.
-var is_her_own = false
+// The example that's already open is saved too, in case it's standing in for a shot that couldn't
+// be read.
+pub fn open_example(example: Example) { replace_shot(example.shot(), :example) }
 
-pub fn open_example(example: Example) {
-  opened = example.shot()
-  if opened == @shot {
-    // This still has to be saved, in case it's standing in for a shot that couldn't be read.
-    saved.shot.set(opened)
-    return
-  }
+// Makes a change that can cost her some work, so undo.stet decides whether to offer Undo.
+fn replace_shot(shot: Shot, cause: undo.Cause) {
+  if shot != @shot { undo.prepare(cause, shot) }
 
-  // From one example to the next, any Undo that's on offer has to go on leading back to her shot.
-  if @is_her_own or not (@fetched.is_empty() or replace_shot.running) {
-    replace_shot(opened, "An example has replaced your shot.", @fetched)
-  } else {
-    move_on_to(opened)
-  }
-
-  @is_her_own = false
-}
-
-// Other ends mean another errand.
-fn move_on_to(shot: Shot) {
+  // Other ends mean another errand.
   if (shot.start, shot.end) != (@shot.start, @shot.end) { set_fetched(copy @fetched, false) }
   saved.shot.set(shot)
-}
-
-// The latest shot to be put in place with an offer of Undo.
-var replacement: Shot? = none
-
-// It brings back the shot, and the ticks in `fetched_before`, if she presses Undo.
-action replace_shot(shot: Shot, notice: Text, fetched_before: List<Int>) {
-  restart if running
-
-  shot_before = copy @shot
-  @replacement = shot
-  move_on_to(shot)
-  if await toasts.show_with_button(notice, "Undo", duration: 0s) {
-    saved.shot.set(shot_before)
-    set_fetched(fetched_before, true)
-    @is_her_own = true
-  }
-}
-
-// Undo is on offer until the new shot is changed, in any tab, when it would cost her that change.
-task follow_changes {
-  restart on @shot
-
-  if not Example.all.any(example => example.shot() == @shot) { @is_her_own = true }
-  if @is_her_own and @shot != @replacement { replace_shot.stop() }
 }
 
 pub fn set_fetched(ids: [Int], is_fetched: Bool) {
