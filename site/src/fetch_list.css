@@ -2,7 +2,7 @@ hgroup { display: flex; flex-wrap: wrap; align-items: baseline; gap: 0 1rem }
 .badge.warning { flex-shrink: 1; white-space: normal }
 .shot-name, .progress, figcaption, small { margin: 0; color: var(--muted-foreground); font-size: 0.8rem }
 
-.errand { display: grid; grid-template-columns: 18rem 1fr; align-items: start; gap: 1.25rem }
+.wall-and-boxes { display: grid; grid-template-columns: 18rem 1fr; align-items: start; gap: 1.25rem }
 figure { margin: 0 }
 figcaption { margin-top: 0.5rem }
 
@@ -40,11 +40,11 @@ figcaption { margin-top: 0.5rem }
 .pick :global(.plate) { flex: none; width: 2.5rem }
 
 @media (width < 42rem) {
-  .errand { grid-template-columns: 1fr }
+  .wall-and-boxes { grid-template-columns: 1fr }
 }
 
 @media print {
   .tools { display: none }
-  .errand { grid-template-columns: 1fr }
+  .wall-and-boxes { grid-template-columns: 1fr }
   figure { max-width: 18rem }
 }

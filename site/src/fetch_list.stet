@@ -12,7 +12,7 @@ import ./stock { destinations }
 import ./summary
 
 pub view FetchList(sequence: Sequence) {
-  live boxes = fetching.errand(sequence.ids)
+  live boxes = fetching.boxes_to_fetch(sequence.ids)
   live ticked =
     @boxes.filter(box => box.picks.all(pick => desk.fetched.has(pick.id))).map(box => box.number)
 
@@ -35,7 +35,7 @@ pub view FetchList(sequence: Sequence) {
         <button class="small" on.click={Window.print()}><Icon name={icons.printer}/>"Print"</button>
       </div>
     </header>
-    <div class="errand">
+    <div class="wall-and-boxes">
       <Wall wanted={@boxes.map(box => box.number)} ticked={@ticked}/>
       <ul class="boxes" tabindex="-1">
         for box in @boxes {

@@ -1,4 +1,4 @@
-// Turns a sequence into an errand: the boxes to take down, and the faces to lift out of each.
+// Turns a sequence into the boxes to take down, and the faces to lift out of each.
 import ./expressions { name_of }
 import ./library { box_of, boxes_per_shelf, shelf_of, slot_of, slots_per_box }
 import ./search { Sequence }
@@ -11,7 +11,7 @@ pub data Pick { key id: Int, slot: Int, frames: List<Int> }
 
 // The boxes in the order that they stand on the wall, each with its faces in the order of their
 // slots. A face that's on several frames is fetched once.
-pub fn errand(ids: [Int]) -> List<BoxToFetch> {
+pub fn boxes_to_fetch(ids: [Int]) -> List<BoxToFetch> {
   require every id in ids { id >= 0 }
   claim never panics
 
@@ -144,7 +144,7 @@ pub fn Pick.frames_in_words(self) -> Text {
 pub fn as_text(sequence: Sequence, shot: Shot) -> Text {
   ids = sequence.ids
   [first, .., last] = ids else return ""
-  lines = errand(ids).map(box => {
+  lines = boxes_to_fetch(ids).map(box => {
     slots = box.picks.map(pick => "slot {pick.slot} ({pick.frames_in_words()})")
     "Box {box.number}, shelf {box.shelf}: {slots.join("; ")}"
   })

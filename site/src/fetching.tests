@@ -4,11 +4,11 @@ const ids = [217, 5, 5, 0, 216]
 test "each box is listed once, in order, with each of its faces once" {
   expect boxes(ids) == [1, 10]
   expect faces_in(1, ids) == [0, 5] and faces_in(10, ids) == [216, 217]
-  expect boxes([]).is_empty() and errand([]).is_empty()
+  expect boxes([]).is_empty() and boxes_to_fetch([]).is_empty()
 }
 
 test "the list gives the shelf and the slot at each edge of a box, a shelf and the wall" {
-  places = errand([1151, 192, 191, 24, 23, 0])
+  places = boxes_to_fetch([1151, 192, 191, 24, 23, 0])
     .flat_map(box => box.picks.map(pick => (box.shelf, box.number, pick.slot)))
   expect places == [(1, 1, 1), (1, 1, 24), (1, 2, 1), (1, 8, 24), (2, 9, 1), (6, 48, 24)]
 }
