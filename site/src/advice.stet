@@ -20,8 +20,8 @@ const lookalike_reach = 30
 const fallback_limits = [40, 60, loosest_limit]
 
 pub type Change =
-  // This does what the sliders do. Unlike "Retime…", it leaves each pin and mouth on its frame.
-  | retime(frames: FrameCount, step_limit: StepLimit)
+  // More frames, larger steps or both. As with the sliders, each pin and mouth stays on its frame.
+  | more_room(frames: FrameCount, step_limit: StepLimit)
   | move_mouth(from: Frame, to: Frame, mouth: Mouth)
   | drop_mouth(frame: Frame, mouth: Mouth)
   | start_on(FaceId)
@@ -34,7 +34,7 @@ pub fn Change.applied_to(self, shot: Shot) -> Shot {
   // A change does what its button says, and leaves the rest of the shot alone.
   claim result.start == if self is :start_on(id) { id } else { shot.start }
   claim result.end == if self is :end_on(id) { id } else { shot.end }
-  claim if self is :retime(frames, step_limit) {
+  claim if self is :more_room(frames, step_limit) {
     result.frames == frames and result.step_limit == step_limit
   } else {
     result.frames == shot.frames and result.step_limit == shot.step_limit
@@ -58,7 +58,7 @@ pub fn Change.applied_to(self, shot: Shot) -> Shot {
 
   var changed = shot
   match self {
-    :retime(frames, step_limit) => (changed.frames, changed.step_limit) = (frames, step_limit)
+    :more_room(frames, step_limit) => (changed.frames, changed.step_limit) = (frames, step_limit)
     :move_mouth(from, to, mouth) => {
       changed.set_mouth(from, none)
       changed.set_mouth(to, mouth)
@@ -100,7 +100,8 @@ fn Wish.moved(self, from: Frame, to: Frame) -> Change {
 
 pub data Advice {
   changes: List<Change>,
-  // Whether each change gives a sequence. If not, the shot has something else wrong with it too.
+  // Whether each change gives a sequence. If not, none of them does, though one that the advice
+  // doesn't try, such as "Retime…", still may.
   is_enough: Bool,
 }
 
@@ -120,7 +121,7 @@ pub fn advise(faces: [Face], stock: Stock, shot: Shot, blocked: Blockage) -> Adv
   spec is_blocked = blockage.is_true_of(blocked, faces, stock, shot)
   claim if is_blocked { offers_fewest_frames(result.changes, faces, stock, shot) }
   claim if is_blocked { offers_lowest_limit(result.changes, faces, stock, shot) }
-  claim if is_blocked { offers_some_retiming(result.changes, faces, stock, shot) }
+  claim if is_blocked { offers_some_room(result.changes, faces, stock, shot) }
   claim if is_blocked {
     offers_moves(result.changes, faces, stock, shot, blocked.frame(shot))
   }
@@ -129,13 +130,13 @@ pub fn advise(faces: [Face], stock: Stock, shot: Shot, blocked: Blockage) -> Adv
     offers_drop(result.changes, faces, stock, shot, blocked.frame(shot))
   }
 
-  // If an end is in the way, and any face that's like it would do, she's promised a sequence.
+  // If an end is in the way, and any lookalike of it would do, she's promised a sequence.
   claim if blocked is :ends_clash | :face_out(0, _, _) {
-    if has_stand_in(:starting, shot.start, faces, stock, shot) { result.is_enough }
+    if has_lookalike(:starting, shot.start, faces, stock, shot) { result.is_enough }
   }
 
   claim if blocked is :ends_clash | :face_out(1.., _, _) {
-    if has_stand_in(:ending, shot.end, faces, stock, shot) { result.is_enough }
+    if has_lookalike(:ending, shot.end, faces, stock, shot) { result.is_enough }
   }
 
   // Unpinning the blamed pin is offered if that's enough, and also if nothing is.
@@ -164,10 +165,10 @@ pub fn advise(faces: [Face], stock: Stock, shot: Shot, blocked: Blockage) -> Adv
 
   swaps = Swaps(faces, shot.step_limit)
   direct = direct_changes(swaps, stock, shot, blocked)
-  timing = timing_changes(swaps, stock, shot, blocked)
+  roomier = room_and_moves(swaps, stock, shot, blocked)
   lookalike = pin_lookalike(swaps, stock, shot, blocked.frame(shot))
   working = those_that_work(direct, swaps, stock, shot)
-  changes = timing + lookalike + working
+  changes = roomier + lookalike + working
   prove every change in changes { is_way_out(change, faces, stock, shot) }
   if not changes.is_empty() { return Advice { changes, is_enough: true } }
   if nearest_to_unpin(swaps, stock, shot, blocked.frame(shot)) is some(frame) {
@@ -216,7 +217,7 @@ fn worth_unpinning(swaps: Swaps, stock: Stock, shot: Shot, blocked_frame: Size) 
 }
 
 // The changes that leave the shot its faces and its mouths, and give them more room.
-fn timing_changes(swaps: Swaps, stock: Stock, shot: Shot, blocked: Blockage) -> List<Change> {
+fn room_and_moves(swaps: Swaps, stock: Stock, shot: Shot, blocked: Blockage) -> List<Change> {
   proved require shot.is_in(swaps.faces) and swaps.limit == shot.step_limit
   claim never panics
   claim every change in result {
@@ -226,17 +227,17 @@ fn timing_changes(swaps: Swaps, stock: Stock, shot: Shot, blocked: Blockage) -> 
   }
 
   claim if blockage.is_true_of(blocked, swaps.faces, stock, shot) {
-    offers_retimings(result, swaps.faces, stock, shot)
+    offers_room(result, swaps.faces, stock, shot)
       and offers_moves(result, swaps.faces, stock, shot, blocked.frame(shot))
   }
 
   // Only another face gets round one that's out, or in the wrong paint.
   if blocked is :face_out(_, _, _) | :ends_clash | :bad_pin(_, _, :out(_) | :clash(_, _)) {
-    proof no_timing_helps(blocked, swaps.faces, stock, shot)
+    proof only_another_face_helps(blocked, swaps.faces, stock, shot)
     return []
   }
 
-  retimings(swaps, stock, shot) + moves(swaps, stock, shot, blocked.frame(shot))
+  room_changes(swaps, stock, shot) + moves(swaps, stock, shot, blocked.frame(shot))
 }
 
 // The shortest move of the blamed mouth, and that of the blamed pin.
@@ -275,8 +276,9 @@ pub spec fn has_sequence(faces: [Face], stock: Stock, shot: Shot) -> Bool {
   any ids: List<Int> { keeps_rules(faces, stock, shot, ids) }
 }
 
-// Whether some face with this one's mouth, and within 3.0 mm of it, gives a sequence in its place.
-pub spec fn has_stand_in(
+// Whether a lookalike gives a sequence in this face's place. That's a face with the same mouth,
+// and within 3.0 mm of it.
+pub spec fn has_lookalike(
   place: Place,
   chosen: FaceId,
   faces: [Face],
@@ -354,22 +356,22 @@ fn direct_changes(swaps: Swaps, stock: Stock, shot: Shot, blocked: Blockage) -> 
   }
 
   claim if blocked is :ends_clash | :face_out(0, _, _)
-      and has_stand_in(:starting, shot.start, swaps.faces, stock, shot) {
+      and has_lookalike(:starting, shot.start, swaps.faces, stock, shot) {
     any change in result { is_way_out(change, swaps.faces, stock, shot) }
   }
 
   claim if blocked is :ends_clash | :face_out(1.., _, _)
-      and has_stand_in(:ending, shot.end, swaps.faces, stock, shot) {
+      and has_lookalike(:ending, shot.end, swaps.faces, stock, shot) {
     any change in result { is_way_out(change, swaps.faces, stock, shot) }
   }
 
   proof no_drop_helps(blocked, swaps.faces, stock, shot)
   changes: List<Change?> = match blocked {
-    :face_out(0, _, _) => [stand_in(:starting, shot.start, swaps, stock, shot)]
-    :face_out(_, _, _) => [stand_in(:ending, shot.end, swaps, stock, shot)]
+    :face_out(0, _, _) => [lookalike_change(:starting, shot.start, swaps, stock, shot)]
+    :face_out(_, _, _) => [lookalike_change(:ending, shot.end, swaps, stock, shot)]
     :ends_clash => [
-      stand_in(:starting, shot.start, swaps, stock, shot),
-      stand_in(:ending, shot.end, swaps, stock, shot),
+      lookalike_change(:starting, shot.start, swaps, stock, shot),
+      lookalike_change(:ending, shot.end, swaps, stock, shot),
     ]
     :bad_pin(_, _, fault) if fault is not :lacks(_) => []
     else => [
@@ -397,7 +399,7 @@ fn pin_lookalike(swaps: Swaps, stock: Stock, shot: Shot, blocked_frame: Int) -> 
   frame = to_blame(shot.pins, blocked_frame) else return []
 
   if is_usable(shot.pins[frame], swaps.faces, stock, shot) { return [] }
-  change = stand_in(:pinned(frame), shot.pins[frame], swaps, stock, shot) else return []
+  change = lookalike_change(:pinned(frame), shot.pins[frame], swaps, stock, shot) else return []
   if works(change, swaps, stock, shot) { [change] } else { [] }
 }
 
@@ -414,14 +416,20 @@ fn is_usable(id: Int, faces: [Face], stock: Stock, shot: Shot) -> Bool {
 }
 
 // Replaces a face by the closest lookalike that gives a sequence, or failing that by the closest.
-fn stand_in(place: Place, chosen: FaceId, swaps: Swaps, stock: Stock, shot: Shot) -> Change? {
+fn lookalike_change(
+  place: Place,
+  chosen: FaceId,
+  swaps: Swaps,
+  stock: Stock,
+  shot: Shot,
+) -> Change? {
   require shot.is_in(swaps.faces) and chosen < swaps.faces.size
   claim never panics
   claim if result is some(change) {
     names_only(swaps.faces, change) and puts_a_face_in(place, change)
   }
 
-  claim if has_stand_in(place, chosen, swaps.faces, stock, shot) {
+  claim if has_lookalike(place, chosen, swaps.faces, stock, shot) {
     result is some(change) and is_way_out(change, swaps.faces, stock, shot)
   }
 
@@ -431,12 +439,12 @@ fn stand_in(place: Place, chosen: FaceId, swaps: Swaps, stock: Stock, shot: Shot
   // The closest nearly always works, which saves a search for each of the others.
   closest = try usable.min_by(id => step(faces[id].pose, face.pose))
   if works(place.changed_to(closest), swaps, stock, shot) { return place.changed_to(closest) }
-  alike = usable.filter(id => step(faces[id].pose, face.pose) <= lookalike_reach)
-  prove if has_stand_in(place, chosen, faces, stock, shot) {
-    any id in alike { is_way_out(place.changed_to(id), faces, stock, shot) }
+  lookalikes = usable.filter(id => step(faces[id].pose, face.pose) <= lookalike_reach)
+  prove if has_lookalike(place, chosen, faces, stock, shot) {
+    any id in lookalikes { is_way_out(place.changed_to(id), faces, stock, shot) }
   }
 
-  place.changed_to(closest_that_works(alike, place, chosen, swaps, stock, shot) else closest)
+  place.changed_to(closest_that_works(lookalikes, place, chosen, swaps, stock, shot) else closest)
 }
 
 fn closest_that_works(
@@ -458,8 +466,8 @@ fn closest_that_works(
     }
   }
 
-  by_likeness = ids.sorted_by(id => step(swaps.faces[id].pose, swaps.faces[chosen].pose))
-  for id in by_likeness {
+  closest_first = ids.sorted_by(id => step(swaps.faces[id].pose, swaps.faces[chosen].pose))
+  for id in closest_first {
     if works(place.changed_to(id), swaps, stock, shot) { return id }
   }
 
@@ -544,24 +552,24 @@ fn has_room(from: Frame, to: Frame, shot: Shot) -> Bool {
 }
 
 // The fewest frames that would do, and the smallest steps, or failing those a change to both.
-fn retimings(swaps: Swaps, stock: Stock, shot: Shot) -> List<Change> {
+fn room_changes(swaps: Swaps, stock: Stock, shot: Shot) -> List<Change> {
   proved require shot.is_in(swaps.faces)
   claim never panics
   claim every change in result {
-    change is :retime(_, _) and is_way_out(change, swaps.faces, stock, shot)
+    change is :more_room(_, _) and is_way_out(change, swaps.faces, stock, shot)
   }
 
   claim offers_fewest_frames(result, swaps.faces, stock, shot)
   claim offers_lowest_limit(result, swaps.faces, stock, shot)
-  claim offers_some_retiming(result, swaps.faces, stock, shot)
+  claim offers_some_room(result, swaps.faces, stock, shot)
 
   looser = List.filled_by((loosest_limit - shot.step_limit) / limit_notch, n => {
-    Change.retime(shot.frames, shot.step_limit + (n + 1) * limit_notch)
+    Change.more_room(shot.frames, shot.step_limit + (n + 1) * limit_notch)
   })
 
   prove every notch: StepLimit {
     if notch > shot.step_limit {
-      looser[(notch - shot.step_limit) / limit_notch - 1] == :retime(shot.frames, notch)
+      looser[(notch - shot.step_limit) / limit_notch - 1] == :more_room(shot.frames, notch)
     }
   }
 
@@ -578,7 +586,7 @@ fn retimings(swaps: Swaps, stock: Stock, shot: Shot) -> List<Change> {
       if frames >= shot.frames
           and notch >= shot.step_limit
           and (frames > shot.frames or notch > shot.step_limit)
-          and is_way_out(Change.retime(frames, notch), swaps.faces, stock, shot) {
+          and is_way_out(Change.more_room(frames, notch), swaps.faces, stock, shot) {
         frames > shot.frames and notch > shot.step_limit and both is not none
       }
     }
@@ -591,12 +599,12 @@ fn more_of_both(swaps: Swaps, stock: Stock, shot: Shot) -> Change? {
   proved require shot.is_in(swaps.faces)
   claim never panics
   claim if result is some(change) {
-    change is :retime(_, _) and is_way_out(change, swaps.faces, stock, shot)
+    change is :more_room(_, _) and is_way_out(change, swaps.faces, stock, shot)
   } else {
     every frames: FrameCount {
       every notch: StepLimit {
         if frames > shot.frames and notch > shot.step_limit {
-          not is_way_out(Change.retime(frames, notch), swaps.faces, stock, shot)
+          not is_way_out(Change.more_room(frames, notch), swaps.faces, stock, shot)
         }
       }
     }
@@ -604,8 +612,8 @@ fn more_of_both(swaps: Swaps, stock: Stock, shot: Shot) -> Change? {
 
   prove every frames: FrameCount {
     every notch: StepLimit {
-      if is_way_out(Change.retime(frames, notch), swaps.faces, stock, shot) {
-        is_way_out(Change.retime(frames, loosest_limit), swaps.faces, stock, shot)
+      if is_way_out(Change.more_room(frames, notch), swaps.faces, stock, shot) {
+        is_way_out(Change.more_room(frames, loosest_limit), swaps.faces, stock, shot)
       }
     }
   } by {
@@ -613,8 +621,8 @@ fn more_of_both(swaps: Swaps, stock: Stock, shot: Shot) -> Change? {
       swaps.faces,
       stock,
       shot,
-      :retime(frames, notch),
-      :retime(frames, loosest_limit),
+      :more_room(frames, notch),
+      :more_room(frames, loosest_limit),
     )
   }
 
@@ -631,12 +639,12 @@ fn more_of_both(swaps: Swaps, stock: Stock, shot: Shot) -> Change? {
 fn longer(shot: Shot, limit: StepLimit) -> List<Change> {
   claim every frames: FrameCount {
     if frames > shot.frames {
-      result.has(:retime(frames, limit))
-        and result[frames - shot.frames - 1] == :retime(frames, limit)
+      result.has(:more_room(frames, limit))
+        and result[frames - shot.frames - 1] == :more_room(frames, limit)
     }
   }
 
-  List.filled_by(most_frames - shot.frames, n => Change.retime(shot.frames + n + 1, limit))
+  List.filled_by(most_frames - shot.frames, n => Change.more_room(shot.frames + n + 1, limit))
 }
 
 // More room never hurts, since a face can be held. So the list can be searched by halves.

@@ -15,21 +15,21 @@ fn advice_for(shot: Shot, stock: Stock = Stock {}, faces: [Face] = ladder) -> Ad
 fn enough(take changes: List<Change>) -> Advice { Advice { changes, is_enough: true } }
 
 test "a rushed shot is offered the fewest frames and the smallest steps that would do" {
-  expect advice_for(Shot { ..climb, frames: 3 }) == enough([:retime(5, 20), :retime(3, 40)])
+  expect advice_for(Shot { ..climb, frames: 3 }) == enough([:more_room(5, 20), :more_room(3, 40)])
 }
 
 test "any number of frames can be the fewest that would do" {
   needed = each(4..=36)
   faces = List.filled_by(needed, id => face_with(id, id * 20 - 350))
   shot = Shot { start: 0, end: needed - 1, frames: each(3, needed - 1), step_limit: 20 }
-  expect advice_for(shot, faces: faces).changes[0] == :retime(needed, 20)
+  expect advice_for(shot, faces: faces).changes[0] == :more_room(needed, 20)
 }
 
 test "any notch can be the lowest that would do" {
   needed = each(notches[1..])
   faces = List.filled_by(3, id => face_with(id, id * needed))
   shot = Shot { start: 0, end: 2, frames: 3, step_limit: each(20, needed - 5) }
-  expect advice_for(shot, faces: faces) == enough([:retime(3, needed)])
+  expect advice_for(shot, faces: faces) == enough([:more_room(3, needed)])
 }
 
 test "a mouth can be moved up to three frames either way, and no further" {
@@ -43,12 +43,13 @@ test "a mouth can be moved up to three frames either way, and no further" {
 
 test "a mouth that's too early can be given larger steps, moved or dropped" {
   shot = Shot { ..climb, mouths: Map.of_pairs([(2, Mouth.ah)]) }
-  expect advice_for(shot) == enough([:retime(5, 30), :move_mouth(2, 3, :ah), :drop_mouth(2, :ah)])
+  expect advice_for(shot)
+    == enough([:more_room(5, 30), :move_mouth(2, 3, :ah), :drop_mouth(2, :ah)])
 }
 
 test "a mouth that's past the end can be given its frame back" {
   shot = Shot { ..climb, mouths: Map.of_pairs([(8, Mouth.ah)]) }
-  expect advice_for(shot) == enough([:retime(9, 20), :drop_mouth(8, :ah)])
+  expect advice_for(shot) == enough([:more_room(9, 20), :drop_mouth(8, :ah)])
 }
 
 test "larger steps are offered when they'd get round the paint that rules a mouth out" {
@@ -64,7 +65,7 @@ test "larger steps are offered when they'd get round the paint that rules a mout
   mouths = Map<Frame, Mouth>.of_pairs([(1, Mouth.ff), (2, Mouth.eh)])
   shot = Shot { start: 0, end: 0, frames: 5, step_limit: 20, mouths }
   expect blockage.find(faces, stock, shot) == :no_such_mouth(2, :eh)
-  expect advice_for(shot, stock, faces) == enough([:retime(5, 30), :drop_mouth(2, :eh)])
+  expect advice_for(shot, stock, faces) == enough([:more_room(5, 30), :drop_mouth(2, :eh)])
 }
 
 test "a shot that's far too rushed is offered more frames and larger steps together" {
@@ -73,10 +74,10 @@ test "a shot that's far too rushed is offered more frames and larger steps toget
   ]
   shot = Shot { start: 0, end: 4, frames: 3, step_limit: 20 }
   blocked = blockage.find(faces, Stock {}, shot) else panic("it isn't blocked")
-  expect advise(faces, Stock {}, shot, blocked) == enough([:retime(5, 60)])
+  expect advise(faces, Stock {}, shot, blocked) == enough([:more_room(5, 60)])
 }
 
-test "an end that's out or mismatched is replaced by the face that's most like it" {
+test "an end that's out or mismatched is replaced by its closest lookalike" {
   var stock = Stock {}
   stock.move([7], :kitchen)
   stock.mark(:rose, :peach, true)
@@ -116,7 +117,7 @@ fn pinned(shot: Shot, take pins: List<(Frame, FaceId)>) -> Shot {
 
 test "a pin that's too early can be given larger steps, moved or unpinned" {
   expect advice_for(pinned(climb, [(1, 4)]))
-    == enough([:retime(5, 40), :move_pin(1, 2, 4), :unpin(1)])
+    == enough([:more_room(5, 40), :move_pin(1, 2, 4), :unpin(1)])
 }
 
 test "a pin can be moved up to three frames either way, and no further" {
@@ -201,9 +202,9 @@ test "the advice has the smallest of each kind of change that trying them in tur
   (faces, stock, shot) = (puzzle.faces(), puzzle.stock(), each(puzzle.shots()))
   blocked = blockage.find(faces, stock, shot) else return
   var lengths = List<Change>(), limits = List<Change>(), moves = List<Change>()
-  for frames in shot.frames + 1..=36 { lengths.push(:retime(frames, shot.step_limit)) }
+  for frames in shot.frames + 1..=36 { lengths.push(:more_room(frames, shot.step_limit)) }
   for notch in notches {
-    if notch > shot.step_limit { limits.push(:retime(shot.frames, notch)) }
+    if notch > shot.step_limit { limits.push(:more_room(shot.frames, notch)) }
   }
 
   var pin_moves = List<Change>(), unpinning = List<Change>()

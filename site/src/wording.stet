@@ -75,9 +75,9 @@ fn end_word(frame: Int) -> Str {
 
 pub fn label(change: Change, shot: Shot) -> Text {
   match change {
-    :retime(frames, limit) if limit == shot.step_limit => "Use {frames} frames"
-    :retime(frames, limit) if frames == shot.frames => allow_steps(limit)
-    :retime(frames, limit) => "Use {frames} frames, and steps of {millimetres(limit)} mm"
+    :more_room(frames, limit) if limit == shot.step_limit => "Use {frames} frames"
+    :more_room(frames, limit) if frames == shot.frames => allow_steps(limit)
+    :more_room(frames, limit) => "Use {frames} frames, and steps of {millimetres(limit)} mm"
     :move_mouth(_, to, mouth) => "Move {mouth.label} to frame {to + 1}"
     :drop_mouth(frame, mouth) => "Drop {mouth.label} from frame {frame + 1}"
     :start_on(id) => "Start on a lookalike, {name_of(id)}"

@@ -10,9 +10,9 @@ pub spec fn offers_fewest_frames(
 ) -> Bool {
   every frames: FrameCount {
     if frames > shot.frames
-        and is_way_out(Change.retime(frames, shot.step_limit), faces, stock, shot) {
+        and is_way_out(Change.more_room(frames, shot.step_limit), faces, stock, shot) {
       any change in changes {
-        change is :retime(offered, limit)
+        change is :more_room(offered, limit)
           and shot.frames < offered <= frames
           and limit == shot.step_limit
       }
@@ -29,9 +29,9 @@ pub spec fn offers_lowest_limit(
 ) -> Bool {
   every notch: StepLimit {
     if notch > shot.step_limit
-        and is_way_out(Change.retime(shot.frames, notch), faces, stock, shot) {
+        and is_way_out(Change.more_room(shot.frames, notch), faces, stock, shot) {
       any change in changes {
-        change is :retime(frames, offered)
+        change is :more_room(frames, offered)
           and shot.step_limit < offered <= notch
           and frames == shot.frames
       }
@@ -40,30 +40,25 @@ pub spec fn offers_lowest_limit(
 }
 
 // If more frames, larger steps or both would do, then some such change that works is offered.
-pub spec fn offers_some_retiming(
-  changes: [Change],
-  faces: [Face],
-  stock: Stock,
-  shot: Shot,
-) -> Bool {
+pub spec fn offers_some_room(changes: [Change], faces: [Face], stock: Stock, shot: Shot) -> Bool {
   every frames: FrameCount {
     every notch: StepLimit {
       if frames >= shot.frames
           and notch >= shot.step_limit
           and (frames > shot.frames or notch > shot.step_limit)
-          and is_way_out(Change.retime(frames, notch), faces, stock, shot) {
+          and is_way_out(Change.more_room(frames, notch), faces, stock, shot) {
         any change in changes {
-          change is :retime(_, _) and is_way_out(change, faces, stock, shot)
+          change is :more_room(_, _) and is_way_out(change, faces, stock, shot)
         }
       }
     }
   }
 }
 
-spec fn offers_retimings(changes: [Change], faces: [Face], stock: Stock, shot: Shot) -> Bool {
+spec fn offers_room(changes: [Change], faces: [Face], stock: Stock, shot: Shot) -> Bool {
   offers_fewest_frames(changes, faces, stock, shot)
     and offers_lowest_limit(changes, faces, stock, shot)
-    and offers_some_retiming(changes, faces, stock, shot)
+    and offers_some_room(changes, faces, stock, shot)
 }
 
 pub spec fn offers_moves(
@@ -124,7 +119,7 @@ pub spec fn is_as_near(frame: Int, other: Int, from: Int) -> Bool {
     or ((frame - from).abs() == (other - from).abs() and frame >= other)
 }
 
-// If the blamed pin is out or mismatched, and any face that's like it would do, one is offered.
+// If the blamed pin is out or mismatched, and any lookalike of it would do, one is offered.
 pub spec fn offers_lookalike(
   changes: [Change],
   faces: [Face],
@@ -135,7 +130,7 @@ pub spec fn offers_lookalike(
   shot.is_in(faces) and every frame, id in shot.pins {
     if is_blamed(frame, shot.pins, blocked_frame)
         and not suits(id, faces, stock, shot)
-        and has_stand_in(:pinned(frame), id, faces, stock, shot) {
+        and has_lookalike(:pinned(frame), id, faces, stock, shot) {
       any change in changes {
         change is :repin(at, _) and at == frame and is_way_out(change, faces, stock, shot)
       }
@@ -227,7 +222,7 @@ proof fn her_faces_suit(id: Int, faces: [Face], stock: Stock, shot: Shot) {
 
 // Whether a change leaves the shot all of its ends and pins, perhaps on other frames.
 spec fn keeps_her_faces(change: Change, shot: Shot) -> Bool {
-  change is :retime(_, _) | :move_mouth(_, _, _) | :drop_mouth(_, _)
+  change is :more_room(_, _) | :move_mouth(_, _, _) | :drop_mouth(_, _)
     or (change is :move_pin(from, to, _) and from != to and spares_the_rest(change, shot))
 }
 
@@ -256,7 +251,7 @@ proof fn an_unsuitable_face_stays(
   }
 }
 
-proof fn no_timing_helps(blocked: Blockage, faces: [Face], stock: Stock, shot: Shot) {
+proof fn only_another_face_helps(blocked: Blockage, faces: [Face], stock: Stock, shot: Shot) {
   require shot.is_in(faces)
   claim if blocked is :face_out(_, _, _) | :ends_clash | :bad_pin(_, _, :out(_) | :clash(_, _))
       and blockage.is_true_of(blocked, faces, stock, shot) {
@@ -290,7 +285,7 @@ proof fn no_drop_helps(blocked: Blockage, faces: [Face], stock: Stock, shot: Sho
     }
   }
 
-  no_timing_helps(blocked, faces, stock, shot)
+  only_another_face_helps(blocked, faces, stock, shot)
 }
 
 pub spec fn offers_drop(
@@ -323,8 +318,8 @@ pub spec fn is_short(from: Int, to: Int, shot: Shot) -> Bool {
 }
 
 spec fn has_no_more_room(tight: Change, roomy: Change) -> Bool {
-  tight is :retime(fewer, tighter)
-    and roomy is :retime(more, looser)
+  tight is :more_room(fewer, tighter)
+    and roomy is :more_room(more, looser)
     and fewer <= more
     and tighter <= looser
 }
