@@ -1,6 +1,6 @@
 // Puts a blockage, the changes that would get round it, and a refused retiming into words.
-import ./advice { Change }
 import ./blockage { Blockage, PinFault }
+import ./change { Change }
 import ./expressions { name_of }
 import ./face { millimetres }
 import ./library
