@@ -3,9 +3,9 @@
 import ./blockage { Blockage }
 import ./change { Change }
 import ./face { Face, Mouth, step }
+import ./feasibility
 import ./library { FaceId }
 import ./rules { keeps_rules }
-import ./search
 import ./shot { Frame, FrameCount, Shot, StepLimit, limit_notch, loosest_limit, most_frames }
 import ./stock { Stock }
 import ./swaps { Swaps }
@@ -191,6 +191,6 @@ fn works(change: Change, swaps: Swaps, stock: Stock, shot: Shot) -> Bool {
   claim result == is_way_out(change, swaps.faces, stock, shot)
 
   changed = change.applied_to(shot)
-  if changed.step_limit == swaps.limit { return search.is_possible(swaps, stock, changed) }
-  search.is_possible(Swaps(swaps.faces, changed.step_limit), stock, changed)
+  if changed.step_limit == swaps.limit { return feasibility.is_possible(swaps, stock, changed) }
+  feasibility.is_possible(Swaps(swaps.faces, changed.step_limit), stock, changed)
 }

@@ -1,6 +1,7 @@
 import random
 import ./face { Batch }
 import ./puzzles { Puzzle, every_sequence, face_with, notches }
+import ./search
 
 // A jaw that opens in steps of 1 mm. Faces 6 to 9 have the mouth AH.
 const ladder =

@@ -1,5 +1,6 @@
 // Explains why a shot has no sequence.
 import ./face { Face, Mouth, step }
+import ./feasibility
 import ./guide { Aim }
 import ./library { FaceId }
 import ./palette { Palette }
@@ -179,7 +180,7 @@ pub fn find(faces: [Face], stock: Stock, shot: Shot) -> Blockage? {
 
   if in_the_request(faces, stock, shot) is some(blockage) { return blockage }
   swaps = Swaps(faces, shot.step_limit)
-  frame = search.frames_filled(swaps, stock, shot)
+  frame = feasibility.frames_filled(swaps, stock, shot)
   if frame == shot.frames { return none }
 
   // The first frame can always be filled. So can a free one, by holding the face before it.
@@ -306,7 +307,7 @@ fn smallest_gap(swaps: Swaps, stock: Stock, shot: Shot, frame: Int) -> Gap? {
   }
 
   aims = guide.aims(swaps.faces, shot, :together)
-  choices = search.palettes(swaps.faces, stock, shot)
+  choices = feasibility.palettes(swaps.faces, stock, shot)
   var smallest: Gap? = none
   for at, paints in choices {
     invariant if smallest is some(gap) {
@@ -339,7 +340,7 @@ fn gap_in(
   require swaps.limit == shot.step_limit and 0 < frame < shot.frames
   require aims.size == shot.frames
   claim never panics
-  proved require search.is_worth_searching(paints, swaps.faces, stock, shot)
+  proved require feasibility.is_worth_searching(paints, swaps.faces, stock, shot)
   claim if result is some(gap) {
     gap.lead_in.size == frame and is_real(gap, swaps.faces, stock, shot)
   }
@@ -351,7 +352,7 @@ fn gap_in(
   proof search.routes_are_openings(stages, swaps, stock, shot, paints, [])
   targets = List.filled_by(faces.size, id => id).filter(id => stages[frame].tolls[id] is not none)
   prove every id in 0..faces.size {
-    targets.has(id) == search.fits(faces, stock, shot, paints, frame, id)
+    targets.has(id) == feasibility.fits(faces, stock, shot, paints, frame, id)
   }
 
   if targets.is_empty() { return none }
@@ -361,7 +362,7 @@ fn gap_in(
   prove every ids: List<Int> {
     if ids.size <= frame {
       route.is_route(swaps.links, stages[..frame], ids)
-        == search.is_opening(swaps, stock, shot, paints, ids)
+        == feasibility.is_opening(swaps, stock, shot, paints, ids)
     }
   } by {
     prove route.is_route(swaps.links, stages[..frame], ids)
@@ -369,7 +370,7 @@ fn gap_in(
   }
 
   if lead_in.size != frame { return none }
-  proof search.openings_keep_rules(swaps, stock, shot, paints, lead_in)
+  proof feasibility.openings_keep_rules(swaps, stock, shot, paints, lead_in)
   last = lead_in[frame - 1]
   Gap { lead_in, next: nearest[last], size: distances[last] }
 }

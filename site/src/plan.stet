@@ -3,10 +3,10 @@
 // corner with one large step.
 import ./course
 import ./face { Face }
+import ./feasibility
 import ./palette { Palette }
 import ./reach
 import ./rules { keeps_course, keeps_rules, off_course_count, steps_within, stretch_within }
-import ./search
 import ./shot { Shot, StepLimit, limit_notch, tightest_limit }
 import ./stock { Stock }
 import ./stretch { Stretch, is_stretch_of, stretches }
@@ -70,17 +70,17 @@ pub fn best(swaps: Swaps, stock: Stock, shot: Shot) -> List<Leg>? {
     every ids: List<Int> { not keeps_rules(swaps.faces, stock, shot, ids) }
   }
 
-  if not search.is_possible(swaps, stock, shot) { return none }
+  if not feasibility.is_possible(swaps, stock, shot) { return none }
 
   // Only paint ties the stretches together.
-  choices = search.palettes(swaps.faces, stock, shot)
+  choices = feasibility.palettes(swaps.faces, stock, shot)
   var plans = List<List<Leg>>()
   for at, paints in choices {
     invariant plans.size <= at
       and every legs in plans { is_workable(legs, swaps.faces, stock, shot) }
     invariant every done in choices[..at] {
       every ids: List<Int> {
-        if search.is_opening(swaps, stock, shot, done, ids) and ids.size == shot.frames {
+        if feasibility.is_opening(swaps, stock, shot, done, ids) and ids.size == shot.frames {
           any legs in plans { all_do_as_well(legs, swaps.faces, shot, ids) }
         }
       }
@@ -94,7 +94,7 @@ pub fn best(swaps: Swaps, stock: Stock, shot: Shot) -> List<Leg>? {
       any legs in plans { all_do_as_well(legs, swaps.faces, shot, ids) }
     }
   } by {
-    search.some_palette_serves(swaps, stock, shot, choices, ids)
+    feasibility.some_palette_serves(swaps, stock, shot, choices, ids)
   }
 
   chosen = try first_ranked(plans)
@@ -115,20 +115,20 @@ fn first_ranked(plans: [List<Leg>]) -> List<Leg>? {
 
 // In one palette, each stretch can do its best without costing the others anything.
 fn best_in(paints: Palette, swaps: Swaps, stock: Stock, shot: Shot) -> List<Leg>? {
-  proved require search.is_worth_searching(paints, swaps.faces, stock, shot)
-  proved require swaps.limit == shot.step_limit and search.is_all_inside(shot)
+  proved require feasibility.is_worth_searching(paints, swaps.faces, stock, shot)
+  proved require swaps.limit == shot.step_limit and feasibility.is_all_inside(shot)
   claim never panics
   claim if result is some(legs) { is_workable(legs, swaps.faces, stock, shot) }
   claim every ids: List<Int> {
-    if search.is_opening(swaps, stock, shot, paints, ids) and ids.size == shot.frames {
+    if feasibility.is_opening(swaps, stock, shot, paints, ids) and ids.size == shot.frames {
       result is some(legs) and all_do_as_well(legs, swaps.faces, shot, ids)
     }
   }
 
-  open = search.open_faces(swaps.faces, stock, shot, paints)
+  open = feasibility.open_faces(swaps.faces, stock, shot, paints)
   prove every ids: List<Int> {
     reach.is_way(swaps.faces, open, swaps.limit, ids)
-      == search.is_opening(swaps, stock, shot, paints, ids)
+      == feasibility.is_opening(swaps, stock, shot, paints, ids)
   }
 
   parts = stretches(shot)

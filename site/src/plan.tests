@@ -3,6 +3,7 @@
 import random { Rng }
 import ./face { Batch, Mouth }
 import ./puzzles { distance, every_sequence, face_with, notches, span_is_on_course, spans }
+import ./search
 
 data Trial { faces: List<Face>, stock: Stock, shot: Shot }
 

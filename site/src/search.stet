@@ -1,17 +1,17 @@
 // Searches a library for a shot's sequences. Each frame is a stage of a route, and each face a
 // node.
 import ./course
-import ./face { Batch, Face, Pose, step }
+import ./face { Face, Pose, step }
+import ./feasibility { fits, is_opening }
 import ./guide { Aim, Style }
 import ./palette { Palette }
 import ./plan { Leg }
-import ./reach
 import ./route { Route, Stage }
 import ./rules {
   can_stay_on_course, differ_only_in, is_on_course, keeps_course, keeps_rules, keeps_rules_so_far,
   never_flickers, off_course_count, steps_within, stretch_within,
 }
-import ./shot { Shot, StepLimit, limit_notch, loosest_limit, most_frames }
+import ./shot { Shot, StepLimit, limit_notch, loosest_limit }
 import ./stock { Stock }
 import ./stretch { Stretch, is_stretch_of, stretches }
 import ./swaps { Swaps }
@@ -78,7 +78,7 @@ pub fn sequences(faces: [Face], stock: Stock, shot: Shot) -> List<Sequence> {
     course.are_left_in(sequence.off_course, faces, shot, sequence.ids)
   }
 
-  claim every sequence in result { holds_where_it_must(shot, sequence.ids) }
+  claim every sequence in result { plan.holds_where_it_must(shot, sequence.ids) }
 
   // Her puppet never twitches back to a face that it could have kept on.
   claim every sequence in result { never_flickers(faces, shot, sequence.ids) }
@@ -203,74 +203,6 @@ pub fn limit_for_course(faces: [Face], stock: Stock, shot: Shot) -> StepLimit? {
   if plan.strays(legs) == 0 { plan.largest(legs) } else { none }
 }
 
-pub fn is_possible(swaps: Swaps, stock: Stock, shot: Shot) -> Bool {
-  require shot.is_in(swaps.faces)
-  require swaps.limit == shot.step_limit
-  claim result == any ids: List<Int> { keeps_rules(swaps.faces, stock, shot, ids) }
-  claim if result { is_all_inside(shot) }
-
-  shot.mouths.all((frame, _) => frame < shot.frames)
-    and shot.pins.all((frame, _) => frame < shot.frames)
-    and frames_filled(swaps, stock, shot) == shot.frames
-}
-
-// How many of the shot's frames can be filled, from the first one on.
-pub fn frames_filled(swaps: Swaps, stock: Stock, shot: Shot) -> Int {
-  require shot.is_in(swaps.faces)
-  require swaps.limit == shot.step_limit
-  claim never panics
-  claim any ids: List<Int> {
-    keeps_rules_so_far(swaps.faces, stock, shot, ids) and ids.size == result
-  }
-
-  claim every ids: List<Int> {
-    if keeps_rules_so_far(swaps.faces, stock, shot, ids) { ids.size <= result }
-  }
-
-  choices = palettes(swaps.faces, stock, shot)
-  prove every ids: List<Int> {
-    if keeps_rules_so_far(swaps.faces, stock, shot, ids) and ids.size > 0 {
-      any paints in choices { is_opening(swaps, stock, shot, paints, ids) }
-    }
-  } by {
-    some_palette_serves(swaps, stock, shot, choices, ids)
-  }
-
-  var most = 0
-  for at, paints in choices {
-    invariant every done in choices[..at] {
-      every ids: List<Int> {
-        if is_opening(swaps, stock, shot, done, ids) { ids.size <= most }
-      }
-    }
-
-    most = max(most, filled_in(paints, swaps, stock, shot))
-    if most == shot.frames { break }
-  }
-
-  most
-}
-
-fn filled_in(paints: Palette, swaps: Swaps, stock: Stock, shot: Shot) -> Int {
-  proved require is_worth_searching(paints, swaps.faces, stock, shot)
-    and swaps.limit == shot.step_limit
-  claim never panics
-  claim any ids: List<Int> {
-    keeps_rules_so_far(swaps.faces, stock, shot, ids) and ids.size == result
-  }
-
-  claim every ids: List<Int> {
-    if is_opening(swaps, stock, shot, paints, ids) { ids.size <= result }
-  }
-
-  open = open_faces(swaps.faces, stock, shot, paints)
-  prove every ids: List<Int> {
-    reach.is_way(swaps.faces, open, swaps.limit, ids) == is_opening(swaps, stock, shot, paints, ids)
-  }
-
-  reach.measure(swaps, open, swaps.limit).frames
-}
-
 // As many of the shot's frames as can be filled by following a plan, from the first one on.
 pub fn furthest(
   swaps: Swaps,
@@ -300,7 +232,7 @@ pub fn furthest(
   faces = swaps.faces
   aims = guide.aims(faces, shot, style)
   var best = Route { nodes: [], cost: 0 }
-  choices = palettes(faces, stock, shot)
+  choices = feasibility.palettes(faces, stock, shot)
   for at, paints in choices {
     invariant every done in choices[..at] {
       every ids: List<Int> {
@@ -313,7 +245,7 @@ pub fn furthest(
     frames = stages(faces, stock, shot, paints, aims, legs, avoid)
     found = route.best_route(swaps.links, frames)
     proof routes_are_openings(frames, swaps, stock, shot, paints, legs)
-    proof openings_keep_rules(swaps, stock, shot, paints, found.nodes)
+    proof feasibility.openings_keep_rules(swaps, stock, shot, paints, found.nodes)
     proof routes_never_flicker(frames, faces, stock, shot, paints, legs, found.nodes)
     if found.is_better_than(best) { best = found }
   }
@@ -323,22 +255,10 @@ pub fn furthest(
       any paints in choices { is_opening(swaps, stock, shot, paints, ids) }
     }
   } by {
-    some_palette_serves(swaps, stock, shot, choices, ids)
+    feasibility.some_palette_serves(swaps, stock, shot, choices, ids)
   }
 
   best.nodes
-}
-
-// The palettes that are worth searching, all of which can take the ending face and the pins.
-pub fn palettes(faces: [Face], stock: Stock, shot: Shot) -> List<Palette> {
-  require shot.is_in(faces)
-  claim every paints in result { is_worth_searching(paints, faces, stock, shot) }
-  claim leaves_none_out(result, faces, stock, shot)
-
-  palette.widest(stock).filter(paints => {
-    palette.has(paints, faces[shot.end].batch)
-      and shot.pins.all((_, id) => palette.has(paints, faces[id].batch))
-  })
 }
 
 // A stage for each frame, whose tolls favour the faces that are nearest to its aim.
@@ -357,7 +277,7 @@ pub fn stages(
   claim never panics
   claim describes(result, faces, stock, shot, paints, legs)
 
-  open = open_faces(faces, stock, shot, paints)
+  open = feasibility.open_faces(faces, stock, shot, paints)
   List.filled_by(shot.frames, frame => {
     stage_for(frame, open[frame], aims[frame], faces, shot, legs, avoid)
   })
@@ -390,26 +310,4 @@ fn stage_for(
       if avoid.has(id) { straying + repeat_toll } else { straying }
     }),
   }
-}
-
-// For each frame, whether each face may go on it, whatever is on the frames beside it.
-pub fn open_faces(faces: [Face], stock: Stock, shot: Shot, paints: Palette) -> List<List<Bool>> {
-  require shot.is_in(faces)
-  claim never panics
-  claim are_fitting(result, faces, stock, shot, paints)
-
-  usable = List.filled_by(faces.size, id => {
-    palette.has(paints, faces[id].batch) and not stock.is_out(id)
-  })
-
-  List.filled_by(shot.frames, frame => {
-    (mouth, pinned) = (shot.mouth_on(frame), shot.pin_on(frame))
-    List.filled_by(faces.size, id => {
-      usable[id]
-        and (frame != 0 or id == shot.start)
-        and (frame != shot.frames - 1 or id == shot.end)
-        and (pinned is none or pinned == id)
-        and (mouth is none or faces[id].pose.mouth() == mouth)
-    })
-  })
 }

@@ -13,7 +13,6 @@ test "the search finds a sequence just when trying them all does" (puzzle: Puzzl
   found = ids_found(faces, stock, shot)
   expect found.is_empty() == all.is_empty()
   expect found.all(ids => all.has(ids)) and Set.of(found).size == found.size
-  expect is_possible(Swaps(faces, shot.step_limit), stock, shot) == not all.is_empty()
 }
 
 test "if trying them all finds a sequence on course, the search gives no other kind" (
@@ -56,7 +55,6 @@ test "a blocked search gets as far as any opening does" (puzzle: Puzzle) {
   (faces, stock, shot) = (puzzle.faces(), puzzle.stock(), each(puzzle.shots()))
   ids = furthest(Swaps(faces, shot.step_limit), stock, shot)
   expect openings(faces, stock, shot, ids.size).has(ids)
-  expect frames_filled(Swaps(faces, shot.step_limit), stock, shot) == ids.size
   if ids.size < shot.frames { expect openings(faces, stock, shot, ids.size + 1).is_empty() }
 }
 

@@ -34,7 +34,10 @@ fn worth_unpinning(swaps: Swaps, stock: Stock, shot: Shot, blocked_frame: Size) 
 
   before = to_blame(shot.pins, blocked_frame - 1)
   beside = shot.pins.filter((frame, _) => frame == blocked_frame or frame == before)
-  if search.is_possible(swaps, stock, Shot { ..shot, pins: beside }) { return shot.pins.keys() }
+  if feasibility.is_possible(swaps, stock, Shot { ..shot, pins: beside }) {
+    return shot.pins.keys()
+  }
+
   proof other_pins_are_innocent(beside, swaps.faces, stock, shot)
   beside.keys()
 }

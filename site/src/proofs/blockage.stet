@@ -27,9 +27,9 @@ spec fn is_unbeaten(
 ) -> Bool {
   every ids: List<Int> {
     every next in 0..swaps.faces.size {
-      if search.is_opening(swaps, stock, shot, paints, ids)
+      if feasibility.is_opening(swaps, stock, shot, paints, ids)
           and ids.size == frame
-          and search.fits(swaps.faces, stock, shot, paints, frame, next) {
+          and feasibility.fits(swaps.faces, stock, shot, paints, frame, next) {
         size is some(least)
           and least <= step(swaps.faces[ids[frame - 1]].pose, swaps.faces[next].pose)
       }
@@ -46,7 +46,7 @@ proof fn unbeaten_in_every_palette(
   frame: Int,
 ) {
   require shot.is_in(swaps.faces) and swaps.limit == shot.step_limit and frame > 0
-  require search.leaves_none_out(choices, swaps.faces, stock, shot)
+  require feasibility.leaves_none_out(choices, swaps.faces, stock, shot)
   require every paints in choices { is_unbeaten(size, paints, swaps, stock, shot, frame) }
   claim every ids: List<Int> {
     every next in 0..swaps.faces.size {
@@ -58,7 +58,7 @@ proof fn unbeaten_in_every_palette(
       }
     }
   } by {
-    search.some_palette_serves_with(swaps, stock, shot, choices, ids, next)
+    feasibility.some_palette_serves_with(swaps, stock, shot, choices, ids, next)
   }
 }
 

@@ -91,7 +91,7 @@ pub proof fn followed(legs: [Leg], faces: [Face], stock: Stock, shot: Shot, ids:
   require keeps_rules(faces, stock, shot, ids) and follows(legs, faces, shot, ids)
   claim steps_within(faces, ids, largest(legs))
   claim every leg in legs { stretch_within(faces, leg.stretch, ids, leg.limit) }
-  claim search.holds_where_it_must(shot, ids)
+  claim holds_where_it_must(shot, ids)
   claim off_course_count(faces, shot, ids) <= strays(legs)
 
   prove every leg in legs {
@@ -318,7 +318,7 @@ proof fn stretches_are_anchored(
   paints: Palette,
 ) {
   require shot.is_in(faces) and is_stretch_of(stretch, shot)
-  require search.are_fitting(open, faces, stock, shot, paints)
+  require feasibility.are_fitting(open, faces, stock, shot, paints)
   claim is_anchored(stretch, open, faces, shot)
 }
 
@@ -477,9 +477,9 @@ proof fn legs_join_up(
   shot: Shot,
   paints: Palette,
 ) {
-  require search.is_worth_searching(paints, swaps.faces, stock, shot)
-  require swaps.limit == shot.step_limit and search.is_all_inside(shot)
-  require search.are_fitting(open, swaps.faces, stock, shot, paints)
+  require feasibility.is_worth_searching(paints, swaps.faces, stock, shot)
+  require swaps.limit == shot.step_limit and feasibility.is_all_inside(shot)
+  require feasibility.are_fitting(open, swaps.faces, stock, shot, paints)
   require is_plan_for(legs, shot) and every leg in legs { can_cross(leg, swaps.faces, shot, open) }
   claim is_workable(legs, swaps.faces, stock, shot)
 
@@ -494,6 +494,16 @@ proof fn legs_join_up(
   } by {
     prove every frame, id in ids { 0 <= id < faces.size and open[frame][id] }
     within_every_leg(legs, faces, shot, ids)
-    search.openings_keep_rules(swaps, stock, shot, paints, ids)
+    feasibility.openings_keep_rules(swaps, stock, shot, paints, ids)
+  }
+}
+
+pub spec fn holds_where_it_must(shot: Shot, ids: [Int]) -> Bool {
+  every stretch in stretches(shot) {
+    every frame, id in ids {
+      if rules.must_hold(stretch, shot) and stretch.from <= frame <= stretch.to {
+        id == stretch.start
+      }
+    }
   }
 }
