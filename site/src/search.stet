@@ -34,7 +34,7 @@ pub data Sequence {
 
 pub fn Sequence.is_off_course(self) -> Bool { not @off_course.is_empty() }
 
-// Up to one sequence in each style, with no two alike.
+// Up to one sequence in each style, with no two alike. This settles the plan that they all follow.
 pub fn sequences(faces: [Face], stock: Stock, shot: Shot) -> List<Sequence> {
   require shot.is_in(faces)
   claim never panics
@@ -112,7 +112,7 @@ pub fn sequences(faces: [Face], stock: Stock, shot: Shot) -> List<Sequence> {
 
   swaps = Swaps(faces, shot.step_limit)
   legs = plan.best(swaps, stock, shot) else return []
-  found = along(legs, swaps, stock, shot)
+  found = one_in_each_style(legs, swaps, stock, shot)
   proof best_plans_give_best_sequences(legs, found, faces, stock, shot)
   prove every sequence in found {
     sequence.is_off_course() == not is_on_course(faces, shot, sequence.ids)
@@ -123,7 +123,8 @@ pub fn sequences(faces: [Face], stock: Stock, shot: Shot) -> List<Sequence> {
   found
 }
 
-fn along(legs: List<Leg>, swaps: Swaps, stock: Stock, shot: Shot) -> List<Sequence> {
+// Tries each style in turn, steering it away from the faces of the earlier ones.
+fn one_in_each_style(legs: List<Leg>, swaps: Swaps, stock: Stock, shot: Shot) -> List<Sequence> {
   proved require swaps.limit == shot.step_limit and plan.is_workable(legs, swaps.faces, stock, shot)
   claim never panics
   claim carry_out(legs, result, swaps.faces, stock, shot)
@@ -138,7 +139,14 @@ fn along(legs: List<Leg>, swaps: Swaps, stock: Stock, shot: Shot) -> List<Sequen
     invariant every sequence in found { never_flickers(swaps.faces, shot, sequence.ids) }
 
     avoid = found.flat_map(sequence => sequence.ids)
-    ids = by_plan(if found.is_empty() { legs } else { looser }, swaps, stock, shot, style, avoid)
+    ids = route_at_plans_limit(
+      if found.is_empty() { legs } else { looser },
+      swaps,
+      stock,
+      shot,
+      style,
+      avoid,
+    )
     if found.any(sequence => sequence.ids == ids) { continue }
     found.push(Sequence { style, ids, off_course: course.left_in(swaps.faces, shot, ids) })
   }
@@ -146,7 +154,9 @@ fn along(legs: List<Leg>, swaps: Swaps, stock: Stock, shot: Shot) -> List<Sequen
   found
 }
 
-fn by_plan(
+// Lowers the shot's limit to the largest that the plan needs. Most of the links are too long for
+// any leg, and dropping them first is quicker.
+fn route_at_plans_limit(
   legs: [Leg],
   swaps: Swaps,
   stock: Stock,
@@ -163,7 +173,6 @@ fn by_plan(
     result == first_at(swaps.faces, stock, shot.with_step_limit(plan.largest(legs)), legs)
   }
 
-  // Most of the links are too long for any leg, and dropping them first is quicker.
   limit = plan.largest(legs)
   tight = shot.with_step_limit(limit)
   prove every ids: List<Int> {
@@ -174,43 +183,18 @@ fn by_plan(
     plan.followed(legs, swaps.faces, stock, shot, ids)
   }
 
-  furthest(swaps.within(limit), stock, tight, legs, style, avoid)
+  route_in_best_palette(swaps.within(limit), stock, tight, legs, style, avoid)
 }
 
-// The lowest notch of the slider at which the shot is on course, whatever its own limit is.
-pub fn limit_for_course(faces: [Face], stock: Stock, shot: Shot) -> StepLimit? {
-  require shot.is_in(faces)
-  claim never panics
-  claim terminates
-  claim every notch: StepLimit {
-    can_stay_on_course(faces, stock, shot.with_step_limit(notch))
-      == (result is some(lowest) and lowest <= notch)
-  }
-
-  loosest = shot.with_step_limit(loosest_limit)
-  prove every notch: StepLimit {
-    every ids: List<Int> {
-      tighter = shot.with_step_limit(notch)
-      (keeps_rules(faces, stock, tighter, ids) and is_on_course(faces, tighter, ids))
-        == (keeps_rules(faces, stock, loosest, ids)
-          and is_on_course(faces, loosest, ids)
-          and steps_within(faces, ids, notch))
-    }
-  }
-
-  legs = try plan.best(Swaps(faces, loosest_limit), stock, loosest)
-  proof best_plans_have_the_lowest_limit(legs, faces, stock, loosest)
-  if plan.strays(legs) == 0 { plan.largest(legs) } else { none }
-}
-
-// As many of the shot's frames as can be filled by following a plan, from the first one on.
-pub fn furthest(
+// Finds a route in each palette, and keeps the cheapest of those that get furthest. It has as many
+// of the shot's frames as can be filled by following the plan, from the first one on.
+fn route_in_best_palette(
   swaps: Swaps,
   stock: Stock,
   shot: Shot,
-  legs: [Leg] = [],
-  style: Style = :together,
-  avoid: [Int] = [],
+  legs: [Leg],
+  style: Style,
+  avoid: [Int],
 ) -> List<Int> {
   require shot.is_in(swaps.faces)
   require swaps.limit == shot.step_limit
@@ -310,4 +294,30 @@ fn stage_for(
       if avoid.has(id) { straying + repeat_toll } else { straying }
     }),
   }
+}
+
+// The lowest notch of the slider at which the shot is on course, whatever its own limit is.
+pub fn limit_for_course(faces: [Face], stock: Stock, shot: Shot) -> StepLimit? {
+  require shot.is_in(faces)
+  claim never panics
+  claim terminates
+  claim every notch: StepLimit {
+    can_stay_on_course(faces, stock, shot.with_step_limit(notch))
+      == (result is some(lowest) and lowest <= notch)
+  }
+
+  loosest = shot.with_step_limit(loosest_limit)
+  prove every notch: StepLimit {
+    every ids: List<Int> {
+      tighter = shot.with_step_limit(notch)
+      (keeps_rules(faces, stock, tighter, ids) and is_on_course(faces, tighter, ids))
+        == (keeps_rules(faces, stock, loosest, ids)
+          and is_on_course(faces, loosest, ids)
+          and steps_within(faces, ids, notch))
+    }
+  }
+
+  legs = try plan.best(Swaps(faces, loosest_limit), stock, loosest)
+  proof best_plans_have_the_lowest_limit(legs, faces, stock, loosest)
+  if plan.strays(legs) == 0 { plan.largest(legs) } else { none }
 }

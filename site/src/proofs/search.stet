@@ -361,7 +361,7 @@ proof fn no_leg_could_be_tighter(
 // The first sequence by a plan, if it were searched for at just the shot's own limit.
 pub spec fn first_at(faces: [Face], stock: Stock, shot: Shot, legs: [Leg]) -> List<Int> {
   if not shot.is_in(faces) or any leg in legs { not leg.stretch.is_in(faces) } { return [] }
-  furthest(Swaps(faces, shot.step_limit), stock, shot, legs, :together, [])
+  route_in_best_palette(Swaps(faces, shot.step_limit), stock, shot, legs, :together, [])
 }
 
 pub proof fn loosening_leaves_the_first_sequence(
