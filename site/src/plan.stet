@@ -15,7 +15,7 @@ import ./swaps { Swaps }
 part proofs/plan
 
 // The faces that a stretch may use.
-pub type Scope = held | on_course | anywhere
+pub type Scope = on_course | anywhere
 
 // A plan has one of these for each stretch.
 pub data Leg { stretch: Stretch, scope: Scope, limit: StepLimit }
@@ -37,7 +37,6 @@ fn allows(scope: Scope, faces: [Face], shot: Shot, stretch: Stretch, id: Int) ->
   claim result == is_allowed(scope, faces, shot, stretch, id)
 
   match scope {
-    :held => id == stretch.start
     :on_course => course.includes(faces, shot, stretch, id)
     :anywhere => true
   }
@@ -156,19 +155,10 @@ fn best_leg(stretch: Stretch, swaps: Swaps, shot: Shot, open: [List<Bool>]) -> L
   }
 
   proof sequences_cross(stretch, open, swaps.faces, shot)
-  if is_still(stretch, shot) { return tightest(stretch, :held, swaps, shot, open) }
 
   // Staying on course comes before small steps, but it never blocks a shot.
   tightest(stretch, :on_course, swaps, shot, open)
     else tightest(stretch, :anywhere, swaps, shot, open)
-}
-
-fn is_still(stretch: Stretch, shot: Shot) -> Bool {
-  claim result == rules.must_hold(stretch, shot)
-
-  not shot.pins.is_empty()
-    and stretch.start == stretch.end
-    and not shot.mouths.any((frame, _) => stretch.surrounds(frame))
 }
 
 // The leg with the lowest notch at which a stretch can be filled from the faces in a scope.

@@ -82,14 +82,8 @@ pub spec fn differ_only_in(stretch: Stretch, ids: [Int], others: [Int]) -> Bool 
     and every frame, id in ids { stretch.from < frame < stretch.to or others[frame] == id }
 }
 
-// In a shot with pins, a stretch from a face to itself holds it, unless a mouth is required.
-pub spec fn must_hold(stretch: Stretch, shot: Shot) -> Bool {
-  shot.pins.size > 0
-    and stretch.start == stretch.end
-    and every frame, _ in shot.mouths { frame <= stretch.from or frame >= stretch.to }
-}
-
-// Whether a face that's on two frames is held in between, wherever the shot lets it be.
+// Whether a face that's on two frames is held in between, wherever the shot lets it be. So a
+// stretch from a face to itself holds it, unless a mouth that it lacks is required there.
 pub spec fn never_flickers(faces: [Face], shot: Shot, ids: [Int]) -> Bool {
   every last, id in ids {
     every first in 0..last {

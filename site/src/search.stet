@@ -78,8 +78,6 @@ pub fn sequences(faces: [Face], stock: Stock, shot: Shot) -> List<Sequence> {
     course.are_left_in(sequence.off_course, faces, shot, sequence.ids)
   }
 
-  claim every sequence in result { plan.holds_where_it_must(shot, sequence.ids) }
-
   // Her puppet never twitches back to a face that it could have kept on.
   claim every sequence in result { never_flickers(faces, shot, sequence.ids) }
 

@@ -3,7 +3,6 @@ part of plan
 
 pub spec fn is_allowed(scope: Scope, faces: [Face], shot: Shot, stretch: Stretch, id: Int) -> Bool {
   match scope {
-    :held => id == stretch.start
     :on_course => rules.is_in_course(faces, shot, stretch, id)
     :anywhere => true
   }
@@ -34,12 +33,10 @@ pub spec fn follows(legs: [Leg], faces: [Face], shot: Shot, ids: [Int]) -> Bool 
   }
 }
 
-// Whether there's a leg for each stretch, within the limit, which holds a face just where it must.
+// Whether there's a leg for each stretch, within the limit.
 pub spec fn is_plan_for(legs: [Leg], shot: Shot) -> Bool {
   legs.size == stretches(shot).size and every at, leg in legs {
-    leg.stretch == stretches(shot)[at]
-      and leg.limit <= shot.step_limit
-      and (leg.scope == :held) == rules.must_hold(leg.stretch, shot)
+    leg.stretch == stretches(shot)[at] and leg.limit <= shot.step_limit
   }
 }
 
@@ -91,7 +88,6 @@ pub proof fn followed(legs: [Leg], faces: [Face], stock: Stock, shot: Shot, ids:
   require keeps_rules(faces, stock, shot, ids) and follows(legs, faces, shot, ids)
   claim steps_within(faces, ids, largest(legs))
   claim every leg in legs { stretch_within(faces, leg.stretch, ids, leg.limit) }
-  claim holds_where_it_must(shot, ids)
   claim off_course_count(faces, shot, ids) <= strays(legs)
 
   prove every leg in legs {
@@ -291,8 +287,7 @@ proof fn unbeaten_by_way_of(rival: [Leg], chosen: [Leg], faces: [Face], shot: Sh
   }
 }
 
-// Whether a stretch's first and last rows are open to its own two faces alone, and a face that it
-// must hold is open on all of its frames or on none.
+// Whether a stretch's first and last rows are open to its own two faces alone.
 spec fn is_anchored(stretch: Stretch, open: [List<Bool>], faces: [Face], shot: Shot) -> Bool {
   open.size == shot.frames
     and reach.is_grid(faces, open)
@@ -304,9 +299,6 @@ spec fn is_anchored(stretch: Stretch, open: [List<Bool>], faces: [Face], shot: S
     and (every id, is_open in open[stretch.to] {
       if is_open { id == stretch.end }
     })
-    and if rules.must_hold(stretch, shot) and open[stretch.from][stretch.start] {
-      every frame in stretch.from..stretch.to { open[frame][stretch.start] }
-    }
 }
 
 proof fn stretches_are_anchored(
@@ -351,15 +343,13 @@ spec fn is_best_leg(
 ) -> Bool {
   leg.stretch == stretch
     and leg.limit <= shot.step_limit
-    and (leg.scope == :held) == rules.must_hold(stretch, shot)
     and can_cross(leg, faces, shot, open)
     and every ids: List<Int> {
       if fills(open, faces, shot, ids) { does_as_well(leg, faces, shot, ids) }
     }
 }
 
-// A sequence's own faces cross each of its stretches, and where one must be held, so does holding
-// it.
+// A sequence's own faces cross each of its stretches.
 proof fn sequences_cross(stretch: Stretch, open: [List<Bool>], faces: [Face], shot: Shot) {
   require is_anchored(stretch, open, faces, shot)
   claim every ids: List<Int> {
@@ -373,24 +363,11 @@ proof fn sequences_cross(stretch: Stretch, open: [List<Bool>], faces: [Face], sh
           and (if keeps_course(faces, shot, stretch, ids) {
             can_cross(Leg { stretch, scope: :on_course, limit }, faces, shot, open)
           })
-          and (if rules.must_hold(stretch, shot) {
-            can_cross(Leg { stretch, scope: :held, limit }, faces, shot, open)
-          })
       }
     }
   } by {
     part = ids[stretch.from..stretch.to + 1]
     prove crosses(Leg { stretch, scope: :anywhere, limit }, faces, shot, open, part)
-
-    prove if rules.must_hold(stretch, shot) {
-      crosses(
-        Leg { stretch, scope: :held, limit },
-        faces,
-        shot,
-        open,
-        List.filled(part.size, Int(stretch.start)),
-      )
-    }
   }
 }
 
@@ -495,15 +472,5 @@ proof fn legs_join_up(
     prove every frame, id in ids { 0 <= id < faces.size and open[frame][id] }
     within_every_leg(legs, faces, shot, ids)
     feasibility.openings_keep_rules(swaps, stock, shot, paints, ids)
-  }
-}
-
-pub spec fn holds_where_it_must(shot: Shot, ids: [Int]) -> Bool {
-  every stretch in stretches(shot) {
-    every frame, id in ids {
-      if rules.must_hold(stretch, shot) and stretch.from <= frame <= stretch.to {
-        id == stretch.start
-      }
-    }
   }
 }

@@ -147,8 +147,7 @@ proof fn best_plans_give_best_sequences(
   require plan.is_best(legs, faces, stock, shot) and carry_out(legs, found, faces, stock, shot)
   claim every at, sequence in found {
     room = if at == 0 { 0 } else { limit_notch }
-    plan.holds_where_it_must(shot, sequence.ids)
-      and off_course_count(faces, shot, sequence.ids) == plan.strays(legs)
+    off_course_count(faces, shot, sequence.ids) == plan.strays(legs)
       and steps_within(faces, sequence.ids, plan.largest(legs) + room)
       and every leg in legs {
         stretch_within(faces, leg.stretch, sequence.ids, leg.limit + room)
