@@ -125,7 +125,7 @@ test "a saved limit between two notches can't make loosening change a sequence t
   expect strip_faces(tab) == first
 }
 
-test "Wailing to Furious and Astonished to Wailing don't go back to a face, and cost no notch" {
+test "Wailing to Furious and Astonished to Wailing don't flicker, and cost no notch" {
   (shot, notch) =
     each((between(:wailing, :furious, 8, 40), 40), (between(:astonished, :wailing, 9, 40), 35))
   tab = open_shot(shot)

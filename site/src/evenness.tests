@@ -4,7 +4,7 @@
 import ./expressions { Expression }
 import ./face { Face, Mouth }
 import ./library
-import ./measuring { largest_step, sizes_between }
+import ./measuring { has_flicker, largest_step, sizes_between }
 import ./puzzles { stays_on_course }
 import ./samples { between, found_for }
 import ./search
@@ -40,12 +40,6 @@ fn straying(faces: [Face]) -> F64 {
   F64(faces.map(face => (sizes_between([start, face, end]).sum() - direct) / 2).max() else 0)
 }
 
-fn goes_back(faces: [Face]) -> Bool {
-  var swapped = faces.map(face => face.id)
-  swapped.dedup()
-  Set.of(swapped).size < swapped.size
-}
-
 fn average(numbers: [F64]) -> F64 { numbers.sum() / F64(numbers.size) }
 
 fn average_largest_step(found: [List<Face>]) -> F64 {
@@ -60,9 +54,9 @@ test "Glum to Overjoyed in 16 frames has no step over 3.0 mm, however loose the 
   expect found.size == 3 and found.all(faces => sizes_between(faces).all(size => size <= 35))
 }
 
-test "where the evenest way goes back to a face, another way can do without a hold" {
+test "where the evenest way flickers, another way can do without a hold" {
   found = found_for(between(:pleased, :curious, 8, 40))
-  expect found.size == 3 and found.all(faces => not goes_back(faces) and holds(faces) == 0.0)
+  expect found.size == 3 and found.all(faces => not has_flicker(faces) and holds(faces) == 0.0)
 }
 
 test "between any two key faces, the steps are even and the faces stay on course" {
@@ -75,7 +69,7 @@ test "between any two key faces, the steps are even and the faces stay on course
   expect average(firsts.map(holds)) < 2.3 and average(all.map(holds)) < 2.7
   expect average(firsts.map(straying)) < 7.0 and average(all.map(straying)) < 6.5
   expect all.all(faces => unevenness(faces) < 15.0 and straying(faces) <= 30.0)
-  expect not all.any(goes_back)
+  expect not all.any(has_flicker)
 }
 
 test "the steps are still even when a mouth is required halfway" {

@@ -1,4 +1,6 @@
 import ./library
+import ./measuring { has_flicker }
+import ./samples { found_for }
 import ./search
 import ./stock
 
@@ -18,11 +20,8 @@ test "every example offers a choice of sequences, but for the one that shows a b
   }
 }
 
-test "a shot with frames to spare holds faces, and never goes back to an earlier one" {
-  shot = between(:calm, :pleased, 16, 40, [])
-  for sequence in search.sequences(library.faces, stock.opening_stock(), shot) {
-    var swapped = copy sequence.ids
-    swapped.dedup()
-    expect swapped.size < 16 and Set.of(swapped).size == swapped.size
+test "a shot with frames to spare holds faces, and never flickers" {
+  for faces in found_for(between(:calm, :pleased, 16, 40, [])) {
+    expect Set.of(faces.map(face => face.id)).size < 16 and not has_flicker(faces)
   }
 }

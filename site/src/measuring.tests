@@ -20,4 +20,11 @@ pub fn largest_step(faces: [Face], from: Int, to: Int) -> Int {
   sizes_between(faces[from - 1..to]).max() else 0
 }
 
+// Whether a face that has been left is used again. That's a flicker if there are no pins or mouths.
+pub fn has_flicker(faces: [Face]) -> Bool {
+  var runs = faces.map(face => face.id)
+  runs.dedup()
+  Set.of(runs).size < runs.size
+}
+
 pub fn in_mm(tenths: Int) -> Text { "{tenths / 10}.{tenths % 10}" }

@@ -142,7 +142,7 @@ fn measurements(pose: Pose) -> List<Int> {
   [pose.jaw, pose.lip_width, pose.lip_curl, pose.brow_lift, pose.brow_tilt]
 }
 
-// Whether a sequence comes back to a face that it left, though no frame in between ruled it out.
+// Whether a sequence returns to a face that it left, though no frame in between ruled it out.
 pub fn flickers(faces: [Face], shot: Shot, ids: [Int]) -> Bool {
   for first, id in ids {
     var has_left = false

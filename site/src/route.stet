@@ -1,5 +1,5 @@
-// Finds a way through a row of stages, stopping at one node in each, and never going back to a node
-// where it could have stayed. It knows nothing of faces.
+// Finds a way through a row of stages, stopping at one node in each. It never flickers, which is to
+// return to a node where it could have stayed. It knows nothing of faces.
 part proofs/route
 
 // These bounds are far above what a shot needs. They're what keeps a route's cost from overflowing.
@@ -71,7 +71,7 @@ pub spec fn is_route(links: [List<Link>], stages: [Stage], route: [Int]) -> Bool
 }
 
 // Whether a route that stops at a node twice stays there in between, if those stages let it.
-pub spec fn never_goes_back(stages: [Stage], route: [Int]) -> Bool {
+pub spec fn never_flickers(stages: [Stage], route: [Int]) -> Bool {
   every last, node in route {
     every first in 0..last {
       if route[first] == node and every at in first..last { is_open(stages[at], node) } {
@@ -81,12 +81,12 @@ pub spec fn never_goes_back(stages: [Stage], route: [Int]) -> Bool {
   }
 }
 
-// The cheapest of the routes that get furthest. If that one goes back, this is a cheap one that
+// The cheapest of the routes that get furthest. If that one flickers, this is a cheap one that
 // doesn't. It needn't be the very cheapest, since only one way to each node is kept.
 pub fn best_route(links: [List<Link>], stages: [Stage]) -> Route {
   proved require is_map(links, stages)
   claim never panics
-  claim is_route(links, stages, result.nodes) and never_goes_back(stages, result.nodes)
+  claim is_route(links, stages, result.nodes) and never_flickers(stages, result.nodes)
   claim every other: List<Int> {
     if is_route(links, stages, other) { other.size <= result.nodes.size }
   }
@@ -99,7 +99,7 @@ pub fn best_route_toward(links: [List<Link>], stages: [Stage], distances: [Int])
   proved require is_map(links, stages)
   proved require distances.size == links.size
   claim never panics
-  claim is_route(links, stages, result.nodes) and never_goes_back(stages, result.nodes)
+  claim is_route(links, stages, result.nodes) and never_flickers(stages, result.nodes)
   claim every other: List<Int> {
     if is_route(links, stages, other) { other.size <= result.nodes.size }
   }
@@ -121,7 +121,7 @@ pub fn best_route_toward(links: [List<Link>], stages: [Stage], distances: [Int])
   }
 
   found = trace_back(reached, best_node(last, distances))
-  proof traced_routes_go_onward(links, stages, reached, found.nodes)
+  proof traced_routes_never_flicker(links, stages, reached, found.nodes)
   found
 }
 
@@ -132,7 +132,7 @@ data Arrival { cost: Int, from: Int }
 fn sweep(links: [List<Link>], stages: [Stage]) -> List<List<Arrival?>> {
   proved require is_map(links, stages)
   claim never panics
-  claim is_sweep(links, stages, result) and goes_onward(result)
+  claim is_sweep(links, stages, result) and sweep_has_no_flicker(result)
   claim every arrivals in result {
     any arrival in arrivals { arrival is not none }
   }
@@ -144,7 +144,9 @@ fn sweep(links: [List<Link>], stages: [Stage]) -> List<List<Arrival?>> {
   var reached = List<List<Arrival?>>()
   for at, stage in stages {
     // So far, the nodes with arrivals are just the ones that some route gets to.
-    invariant reached.size == at and is_sweep(links, stages, reached) and goes_onward(reached)
+    invariant reached.size == at
+      and is_sweep(links, stages, reached)
+      and sweep_has_no_flicker(reached)
     invariant at == 0 or costs_within(reached[at - 1], at * dearest_stage)
 
     arrivals = if at == 0 { begin(stage) } else { advance(reached, links, stage) }
@@ -188,17 +190,17 @@ fn advance(reached: [List<Arrival?>], links: [List<Link>], stage: Stage) -> List
     if arrival is some(way) { adds_one_stage(before, way) }
   }
 
-  claim lead_onward(reached, result)
+  claim stage_adds_no_flicker(reached, result)
 
   // A long shot follows millions of links, which is much quicker with plain numbers to look up.
   costs = reached[reached.size - 1].map(arrival => Cost(arrival?.cost else out_of_reach))
   List.filled_by(links.size, node => {
-    arrive_onward(node, reached, costs, links[node], stage, try stage.tolls[node])
+    arrive_without_flicker(node, reached, costs, links[node], stage, try stage.tolls[node])
   })
 }
 
-// The cheapest way into a node that doesn't go back to it.
-fn arrive_onward(
+// The cheapest way into a node that doesn't flicker.
+fn arrive_without_flicker(
   node: Int,
   reached: [List<Arrival?>],
   costs: [Cost],
@@ -217,14 +219,14 @@ fn arrive_onward(
     way.from == node or not could_have_stayed(reached, way.from, node)
   }
 
-  // Few ways go back, so it's quicker to check only the cheapest at first.
+  // Few ways flicker, so it's quicker to check only the cheapest at first.
   before = reached[reached.size - 1]
   way = try arrive(before, costs, ways_in, stage.stride, stage.longest, toll)
-  if not goes_back(reached, way.from, node) { return way }
+  if not link_would_flicker(reached, way.from, node) { return way }
 
   // Staying at the node is among these, so it's still in reach.
-  onward = ways_in.filter(link => not goes_back(reached, link.from, node))
-  arrive(before, costs, onward, stage.stride, stage.longest, toll)
+  steady = ways_in.filter(link => not link_would_flicker(reached, link.from, node))
+  arrive(before, costs, steady, stage.stride, stage.longest, toll)
 }
 
 fn arrive(
@@ -248,9 +250,9 @@ fn arrive(
   if cheapest == out_of_reach { none } else { Arrival { cost: cheapest + toll, from } }
 }
 
-// Whether a link from the latest stage would take the way there back to a node where it could have
-// stayed.
-fn goes_back(reached: [List<Arrival?>], from: Int, node: Int) -> Bool {
+// Whether the way to `from`, in the latest stage, has left `node` though it could have stayed
+// there.
+fn link_would_flicker(reached: [List<Arrival?>], from: Int, node: Int) -> Bool {
   claim never panics
   claim result == (from != node and could_have_stayed(reached, from, node))
 

@@ -37,7 +37,7 @@ fn cost_of(roads: Roads, stops: [Stop], route: [Int]) -> Int? {
   total
 }
 
-fn comes_back(stops: [Stop], route: [Int]) -> Bool {
+fn flickers(stops: [Stop], route: [Int]) -> Bool {
   for first, node in route {
     var has_left = false
     for at in first + 1..route.size {
@@ -49,7 +49,7 @@ fn comes_back(stops: [Stop], route: [Int]) -> Bool {
   false
 }
 
-test "the best route is as long as any, never goes back, and is the cheapest unless that one does" (
+test "the best route is as long as any, never flickers, and is the cheapest unless that one does" (
   roads: Roads,
   stops: [Stop; 4],
   distances: [Small; node_count],
@@ -78,11 +78,11 @@ test "the best route is as long as any, never goes back, and is the cheapest unl
       best_route_toward(roads.links(), stages, goal)
     }
 
-    expect routes.has(found.nodes) and not comes_back(stops, found.nodes)
+    expect routes.has(found.nodes) and not flickers(stops, found.nodes)
     expect cost_of(roads, stops, found.nodes) == found.cost
     best = routes.filter_map(it => rank(it, goal, roads, stops)).min() else continue
     expect goal[found.nodes[found.nodes.size - 1]] == best.0
-    if not routes.any(it => rank(it, goal, roads, stops) == best and comes_back(stops, it)) {
+    if not routes.any(it => rank(it, goal, roads, stops) == best and flickers(stops, it)) {
       expect found.cost == best.1
     }
   }

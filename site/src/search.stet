@@ -78,7 +78,7 @@ pub fn sequences(faces: [Face], stock: Stock, shot: Shot) -> List<Sequence> {
     course.are_left_in(sequence.off_course, faces, shot, sequence.ids)
   }
 
-  // Her puppet never twitches back to a face that it could have kept on.
+  // Her puppet never flickers, by returning to a face that it could have held.
   claim every sequence in result { never_flickers(faces, shot, sequence.ids) }
 
   // No sequence has fewer stretches off course.

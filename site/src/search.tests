@@ -24,7 +24,7 @@ test "if trying them all finds a sequence on course, the search gives no other k
   }
 }
 
-test "no sequence goes back to a face that it could have held" (puzzle: Puzzle) {
+test "no sequence flickers" (puzzle: Puzzle) {
   (faces, shot) = (puzzle.faces(), each(puzzle.shots()))
   for frames in [shot.frames, 9] {
     longer = shot.with_frames(frames)

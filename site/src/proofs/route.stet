@@ -1,4 +1,4 @@
-// Why a sweep misses no route, and why the one that's traced from it never goes back.
+// Why a sweep misses no route, and why the one that's traced from it never flickers.
 part of route
 
 spec fn is_reached(arrivals: [Arrival?], node: Int) -> Bool {
@@ -96,8 +96,8 @@ spec fn could_have_stayed(reached: [List<Arrival?>], last: Int, node: Int) -> Bo
         and could_have_stayed(reached[..reached.size - 1], way.from, node)))
 }
 
-// Whether none of the next stage's arrivals goes back to a node where it could have stayed.
-spec fn lead_onward(reached: [List<Arrival?>], next: [Arrival?]) -> Bool {
+// Whether none of the next stage's arrivals comes by a link that would flicker.
+spec fn stage_adds_no_flicker(reached: [List<Arrival?>], next: [Arrival?]) -> Bool {
   every node, arrival in next {
     if arrival is some(way) {
       way.from == node or not could_have_stayed(reached, way.from, node)
@@ -105,8 +105,9 @@ spec fn lead_onward(reached: [List<Arrival?>], next: [Arrival?]) -> Bool {
   }
 }
 
-spec fn goes_onward(reached: [List<Arrival?>]) -> Bool {
-  every at, arrivals in reached { lead_onward(reached[..at], arrivals) }
+// The same, for every stage that has been reached.
+spec fn sweep_has_no_flicker(reached: [List<Arrival?>]) -> Bool {
+  every at, arrivals in reached { stage_adds_no_flicker(reached[..at], arrivals) }
 }
 
 spec fn is_traced(reached: [List<Arrival?>], route: [Int]) -> Bool {
@@ -115,15 +116,15 @@ spec fn is_traced(reached: [List<Arrival?>], route: [Int]) -> Bool {
   }
 }
 
-proof fn traced_routes_go_onward(
+proof fn traced_routes_never_flicker(
   links: [List<Link>],
   stages: [Stage],
   reached: [List<Arrival?>],
   route: [Int],
 ) {
   require is_map(links, stages) and is_sweep(links, stages, reached)
-  require goes_onward(reached) and is_traced(reached, route)
-  claim never_goes_back(stages, route)
+  require sweep_has_no_flicker(reached) and is_traced(reached, route)
+  claim never_flickers(stages, route)
 
   prove every last, node in route {
     every first in 0..last {
@@ -146,7 +147,9 @@ proof fn stays_while_it_can(
   last: Int,
 ) {
   require is_map(links, stages) and is_sweep(links, stages, reached)
-  require goes_onward(reached) and is_traced(reached, route) and 0 <= first <= last < route.size
+  require sweep_has_no_flicker(reached)
+    and is_traced(reached, route)
+    and 0 <= first <= last < route.size
   require every at in first..=last { is_open(stages[at], route[first]) }
   claim could_have_stayed(reached[..last + 1], route[last], route[first])
   claim if route[last] == route[first] {

@@ -80,7 +80,7 @@ proof fn routes_never_flicker(
 ) {
   require describes(frames, faces, stock, shot, paints, legs) and ids.size <= frames.size
   require every leg in legs { leg.stretch.is_in(faces) }
-  require route.never_goes_back(frames, ids)
+  require route.never_flickers(frames, ids)
   require every frame, id in ids { route.is_open(frames[frame], id) }
   claim if every leg in legs { is_stretch_of(leg.stretch, shot) } {
     never_flickers(faces, shot, ids)
