@@ -7,8 +7,8 @@ import ./feasibility
 import ./library { FaceId }
 import ./rules { keeps_rules }
 import ./shot { Frame, FrameCount, Shot, StepLimit, limit_notch, loosest_limit, most_frames }
+import ./steps { Steps }
 import ./stock { Stock }
-import ./swaps { Swaps }
 
 part advice/room, advice/moves, advice/lookalikes, advice/unpinning
 part advice/promises, proofs/advice
@@ -78,15 +78,15 @@ pub fn advise(faces: [Face], stock: Stock, shot: Shot, blocked: Blockage) -> Adv
         and is_nearest_to_unpin(frame, faces, stock, shot, blocked.frame(shot)))
   }
 
-  swaps = Swaps(faces, shot.step_limit)
-  direct = direct_changes(swaps, stock, shot, blocked)
-  roomier = room_and_moves(swaps, stock, shot, blocked)
-  lookalike = pin_lookalike(swaps, stock, shot, blocked.frame(shot))
-  working = those_that_work(direct, swaps, stock, shot)
+  steps = Steps(faces, shot.step_limit)
+  direct = direct_changes(steps, stock, shot, blocked)
+  roomier = room_and_moves(steps, stock, shot, blocked)
+  lookalike = pin_lookalike(steps, stock, shot, blocked.frame(shot))
+  working = those_that_work(direct, steps, stock, shot)
   changes = roomier + lookalike + working
   prove every change in changes { is_way_out(change, faces, stock, shot) }
   if not changes.is_empty() { return Advice { changes, is_enough: true } }
-  if nearest_to_unpin(swaps, stock, shot, blocked.frame(shot)) is some(frame) {
+  if nearest_to_unpin(steps, stock, shot, blocked.frame(shot)) is some(frame) {
     return Advice { changes: [:unpin(frame)], is_enough: true }
   }
 
@@ -94,62 +94,62 @@ pub fn advise(faces: [Face], stock: Stock, shot: Shot, blocked: Blockage) -> Adv
 }
 
 // The changes that leave the shot its faces and its mouths, and give them more room.
-fn room_and_moves(swaps: Swaps, stock: Stock, shot: Shot, blocked: Blockage) -> List<Change> {
-  proved require shot.is_in(swaps.faces) and swaps.limit == shot.step_limit
+fn room_and_moves(steps: Steps, stock: Stock, shot: Shot, blocked: Blockage) -> List<Change> {
+  proved require shot.is_in(steps.faces) and steps.limit == shot.step_limit
   claim never panics
   claim every change in result {
     change is not :unpin(_)
       and is_fair(change, shot, blocked.frame(shot))
-      and is_way_out(change, swaps.faces, stock, shot)
+      and is_way_out(change, steps.faces, stock, shot)
   }
 
-  claim if blockage.is_true_of(blocked, swaps.faces, stock, shot) {
-    offers_room(result, swaps.faces, stock, shot)
-      and offers_moves(result, swaps.faces, stock, shot, blocked.frame(shot))
+  claim if blockage.is_true_of(blocked, steps.faces, stock, shot) {
+    offers_room(result, steps.faces, stock, shot)
+      and offers_moves(result, steps.faces, stock, shot, blocked.frame(shot))
   }
 
   // Only another face gets round one that's out, or in the wrong paint.
   if blocked is :face_out(_, _, _) | :ends_clash | :bad_pin(_, _, :out(_) | :clash(_, _)) {
-    proof only_another_face_helps(blocked, swaps.faces, stock, shot)
+    proof only_another_face_helps(blocked, steps.faces, stock, shot)
     return []
   }
 
-  room_changes(swaps, stock, shot) + moves(swaps, stock, shot, blocked.frame(shot))
+  room_changes(steps, stock, shot) + moves(steps, stock, shot, blocked.frame(shot))
 }
 
 // The changes that remove whatever is in the way. They're offered as a start if nothing is enough.
-fn direct_changes(swaps: Swaps, stock: Stock, shot: Shot, blocked: Blockage) -> List<Change> {
-  proved require shot.is_in(swaps.faces)
+fn direct_changes(steps: Steps, stock: Stock, shot: Shot, blocked: Blockage) -> List<Change> {
+  proved require shot.is_in(steps.faces)
   claim never panics
   claim every change in result {
-    is_fair(change, shot, blocked.frame(shot)) and names_only(swaps.faces, change)
+    is_fair(change, shot, blocked.frame(shot)) and names_only(steps.faces, change)
   }
 
   claim every frame, _ in shot.pins {
     if is_blamed(frame, shot.pins, blocked.frame(shot)) { result.has(:unpin(frame)) }
   }
 
-  claim if blockage.is_true_of(blocked, swaps.faces, stock, shot) {
-    offers_drop(result, swaps.faces, stock, shot, blocked.frame(shot))
+  claim if blockage.is_true_of(blocked, steps.faces, stock, shot) {
+    offers_drop(result, steps.faces, stock, shot, blocked.frame(shot))
   }
 
   claim if blocked is :ends_clash | :face_out(0, _, _)
-      and has_lookalike(:starting, shot.start, swaps.faces, stock, shot) {
-    any change in result { is_way_out(change, swaps.faces, stock, shot) }
+      and has_lookalike(:starting, shot.start, steps.faces, stock, shot) {
+    any change in result { is_way_out(change, steps.faces, stock, shot) }
   }
 
   claim if blocked is :ends_clash | :face_out(1.., _, _)
-      and has_lookalike(:ending, shot.end, swaps.faces, stock, shot) {
-    any change in result { is_way_out(change, swaps.faces, stock, shot) }
+      and has_lookalike(:ending, shot.end, steps.faces, stock, shot) {
+    any change in result { is_way_out(change, steps.faces, stock, shot) }
   }
 
-  proof no_drop_helps(blocked, swaps.faces, stock, shot)
+  proof no_drop_helps(blocked, steps.faces, stock, shot)
   changes: List<Change?> = match blocked {
-    :face_out(0, _, _) => [lookalike_change(:starting, shot.start, swaps, stock, shot)]
-    :face_out(_, _, _) => [lookalike_change(:ending, shot.end, swaps, stock, shot)]
+    :face_out(0, _, _) => [lookalike_change(:starting, shot.start, steps, stock, shot)]
+    :face_out(_, _, _) => [lookalike_change(:ending, shot.end, steps, stock, shot)]
     :ends_clash => [
-      lookalike_change(:starting, shot.start, swaps, stock, shot),
-      lookalike_change(:ending, shot.end, swaps, stock, shot),
+      lookalike_change(:starting, shot.start, steps, stock, shot),
+      lookalike_change(:ending, shot.end, steps, stock, shot),
     ]
     :bad_pin(_, _, fault) if fault is not :lacks(_) => []
     else => [
@@ -170,27 +170,27 @@ fn to_blame<T>(wishes: Map<Frame, T>, blocked_frame: Int) -> Frame? {
   wishes.keys().filter(frame => frame <= blocked_frame).max()
 }
 
-fn those_that_work(changes: [Change], swaps: Swaps, stock: Stock, shot: Shot) -> List<Change> {
-  proved require shot.is_in(swaps.faces)
-    and every change in changes { names_only(swaps.faces, change) }
+fn those_that_work(changes: [Change], steps: Steps, stock: Stock, shot: Shot) -> List<Change> {
+  proved require shot.is_in(steps.faces)
+    and every change in changes { names_only(steps.faces, change) }
   claim never panics
   claim every change in result {
-    changes.has(change) and is_way_out(change, swaps.faces, stock, shot)
+    changes.has(change) and is_way_out(change, steps.faces, stock, shot)
   }
 
   claim every change in changes {
-    if is_way_out(change, swaps.faces, stock, shot) { result.has(change) }
+    if is_way_out(change, steps.faces, stock, shot) { result.has(change) }
   }
 
-  changes.filter(change => works(change, swaps, stock, shot))
+  changes.filter(change => works(change, steps, stock, shot))
 }
 
-fn works(change: Change, swaps: Swaps, stock: Stock, shot: Shot) -> Bool {
-  proved require shot.is_in(swaps.faces) and names_only(swaps.faces, change)
+fn works(change: Change, steps: Steps, stock: Stock, shot: Shot) -> Bool {
+  proved require shot.is_in(steps.faces) and names_only(steps.faces, change)
   claim never panics
-  claim result == is_way_out(change, swaps.faces, stock, shot)
+  claim result == is_way_out(change, steps.faces, stock, shot)
 
   changed = change.applied_to(shot)
-  if changed.step_limit == swaps.limit { return feasibility.is_possible(swaps, stock, changed) }
-  feasibility.is_possible(Swaps(swaps.faces, changed.step_limit), stock, changed)
+  if changed.step_limit == steps.limit { return feasibility.is_possible(steps, stock, changed) }
+  feasibility.is_possible(Steps(steps.faces, changed.step_limit), stock, changed)
 }

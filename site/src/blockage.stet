@@ -8,8 +8,8 @@ import ./route
 import ./rules { keeps_rules, keeps_rules_so_far, may_come_next }
 import ./search
 import ./shot { Frame, Shot, most_frames }
+import ./steps { Steps }
 import ./stock { FilmSet, Stock }
-import ./swaps { Swaps }
 
 part proofs/blockage
 
@@ -34,9 +34,9 @@ pub type PinFault =
   // Its paint is mismatched with that of an end or an earlier pin.
   | clash(other_frame: Int, other: FaceId)
 
-// A swap that's too large, though no smaller one would get past its frame.
+// A step that's too large, though no smaller one would get past its frame.
 pub data Gap {
-  // The faces on the frames before the swap.
+  // The faces on the frames before the step.
   lead_in: List<Int>,
   next: Int,
   size: Int,
@@ -92,7 +92,7 @@ pub spec fn is_true_of(blockage: Blockage, faces: [Face], stock: Stock, shot: Sh
       and is_real(gap, faces, stock, shot)
       and gap.size > shot.step_limit
       and is_smallest(gap, faces, stock, shot)
-      // The page says that the swap is to the ending face, to a pin or to a required mouth.
+      // The page says that the step is to the ending face, to a pin or to a required mouth.
       and (gap.lead_in.size == last
         or shot.pin_on(gap.lead_in.size) is not none
         or shot.mouth_on(gap.lead_in.size) is not none)
@@ -142,14 +142,14 @@ pub spec fn has_no_face(faces: [Face], stock: Stock, shot: Shot, frame: Int) -> 
   }
 }
 
-// The gap's faces keep every rule but the limit on its own swap, whose size it gives.
+// The gap's faces keep every rule but the limit on its own step, whose size it gives.
 pub spec fn is_real(gap: Gap, faces: [Face], stock: Stock, shot: Shot) -> Bool {
   keeps_rules_so_far(faces, stock, shot, gap.lead_in)
     and may_come_next(faces, stock, shot, gap.lead_in, gap.next)
     and gap.size == step(faces[gap.lead_in[gap.lead_in.size - 1]].pose, faces[gap.next].pose)
 }
 
-// No other choice of faces gets onto the gap's frame by a smaller swap.
+// No other choice of faces gets onto the gap's frame by a smaller step.
 pub spec fn is_smallest(gap: Gap, faces: [Face], stock: Stock, shot: Shot) -> Bool {
   every ids: List<Int> {
     every next in 0..faces.size {
@@ -179,8 +179,8 @@ pub fn find(faces: [Face], stock: Stock, shot: Shot) -> Blockage? {
   }
 
   if in_the_request(faces, stock, shot) is some(blockage) { return blockage }
-  swaps = Swaps(faces, shot.step_limit)
-  frame = feasibility.frames_filled(swaps, stock, shot)
+  steps = Steps(faces, shot.step_limit)
+  frame = feasibility.frames_filled(steps, stock, shot)
   if frame == shot.frames { return none }
 
   // The first frame can always be filled. So can a free one, by holding the face before it.
@@ -198,11 +198,11 @@ pub fn find(faces: [Face], stock: Stock, shot: Shot) -> Blockage? {
       }
     }
   } by {
-    a_small_swap_gets_further(faces, stock, shot, opening, opening[frame - 1])
+    a_small_step_gets_further(faces, stock, shot, opening, opening[frame - 1])
   }
 
-  if smallest_gap(swaps, stock, shot, frame) is some(gap) {
-    proof a_small_swap_gets_further(faces, stock, shot, gap.lead_in, gap.next)
+  if smallest_gap(steps, stock, shot, frame) is some(gap) {
+    proof a_small_step_gets_further(faces, stock, shot, gap.lead_in, gap.next)
     return :gap(gap)
   }
 
@@ -295,61 +295,61 @@ fn fault_of(frame: Frame, id: FaceId, faces: [Face], stock: Stock, shot: Shot) -
   none
 }
 
-fn smallest_gap(swaps: Swaps, stock: Stock, shot: Shot, frame: Int) -> Gap? {
-  require shot.is_in(swaps.faces)
-  require swaps.limit == shot.step_limit and 0 < frame < shot.frames
+fn smallest_gap(steps: Steps, stock: Stock, shot: Shot, frame: Int) -> Gap? {
+  require shot.is_in(steps.faces)
+  require steps.limit == shot.step_limit and 0 < frame < shot.frames
   claim if result is some(gap) {
     gap.lead_in.size == frame
-      and is_real(gap, swaps.faces, stock, shot)
-      and is_smallest(gap, swaps.faces, stock, shot)
+      and is_real(gap, steps.faces, stock, shot)
+      and is_smallest(gap, steps.faces, stock, shot)
   } else {
-    has_no_face(swaps.faces, stock, shot, frame)
+    has_no_face(steps.faces, stock, shot, frame)
   }
 
-  aims = guide.aims(swaps.faces, shot, :together)
-  choices = feasibility.palettes(swaps.faces, stock, shot)
+  aims = guide.aims(steps.faces, shot, :together)
+  choices = feasibility.palettes(steps.faces, stock, shot)
   var smallest: Gap? = none
   for at, paints in choices {
     invariant if smallest is some(gap) {
-      gap.lead_in.size == frame and is_real(gap, swaps.faces, stock, shot)
+      gap.lead_in.size == frame and is_real(gap, steps.faces, stock, shot)
     }
 
-    // No palette that has been tried allows a smaller swap.
+    // No palette that has been tried allows a smaller step.
     invariant every done in choices[..at] {
-      is_unbeaten(smallest?.size, done, swaps, stock, shot, frame)
+      is_unbeaten(smallest?.size, done, steps, stock, shot, frame)
     }
 
-    gap = gap_in(paints, swaps, stock, shot, aims, frame) else continue
+    gap = gap_in(paints, steps, stock, shot, aims, frame) else continue
     if smallest is some(earlier) and earlier.size <= gap.size { continue }
     smallest = gap
   }
 
-  proof unbeaten_in_every_palette(smallest?.size, choices, swaps, stock, shot, frame)
+  proof unbeaten_in_every_palette(smallest?.size, choices, steps, stock, shot, frame)
   smallest
 }
 
 fn gap_in(
   paints: Palette,
-  swaps: Swaps,
+  steps: Steps,
   stock: Stock,
   shot: Shot,
   aims: [Aim],
   frame: Int,
 ) -> Gap? {
-  require shot.is_in(swaps.faces)
-  require swaps.limit == shot.step_limit and 0 < frame < shot.frames
+  require shot.is_in(steps.faces)
+  require steps.limit == shot.step_limit and 0 < frame < shot.frames
   require aims.size == shot.frames
   claim never panics
-  proved require feasibility.is_worth_searching(paints, swaps.faces, stock, shot)
+  proved require feasibility.is_worth_searching(paints, steps.faces, stock, shot)
   claim if result is some(gap) {
-    gap.lead_in.size == frame and is_real(gap, swaps.faces, stock, shot)
+    gap.lead_in.size == frame and is_real(gap, steps.faces, stock, shot)
   }
 
-  claim is_unbeaten(result?.size, paints, swaps, stock, shot, frame)
+  claim is_unbeaten(result?.size, paints, steps, stock, shot, frame)
 
-  faces = swaps.faces
+  faces = steps.faces
   stages = search.stages(faces, stock, shot, paints, aims)
-  proof search.routes_are_openings(stages, swaps, stock, shot, paints, [])
+  proof search.routes_are_openings(stages, steps, stock, shot, paints, [])
   targets = List.filled_by(faces.size, id => id).filter(id => stages[frame].tolls[id] is not none)
   prove every id in 0..faces.size {
     targets.has(id) == feasibility.fits(faces, stock, shot, paints, frame, id)
@@ -358,19 +358,19 @@ fn gap_in(
   if targets.is_empty() { return none }
   nearest = faces.map(face => closest(faces, targets, face))
   distances = List.filled_by(faces.size, id => step(faces[id].pose, faces[nearest[id]].pose))
-  lead_in = route.best_route_toward(swaps.links, stages[..frame], distances).nodes
+  lead_in = route.best_route_toward(steps.links, stages[..frame], distances).nodes
   prove every ids: List<Int> {
     if ids.size <= frame {
-      route.is_route(swaps.links, stages[..frame], ids)
-        == feasibility.is_opening(swaps, stock, shot, paints, ids)
+      route.is_route(steps.links, stages[..frame], ids)
+        == feasibility.is_opening(steps, stock, shot, paints, ids)
     }
   } by {
-    prove route.is_route(swaps.links, stages[..frame], ids)
-      == route.is_route(swaps.links, stages, ids)
+    prove route.is_route(steps.links, stages[..frame], ids)
+      == route.is_route(steps.links, stages, ids)
   }
 
   if lead_in.size != frame { return none }
-  proof feasibility.openings_keep_rules(swaps, stock, shot, paints, lead_in)
+  proof feasibility.openings_keep_rules(steps, stock, shot, paints, lead_in)
   last = lead_in[frame - 1]
   Gap { lead_in, next: nearest[last], size: distances[last] }
 }

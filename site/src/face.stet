@@ -65,7 +65,7 @@ pub table clearest(mouth: Mouth) -> (Int, Int) {
   :oo => (26, 152)
 }
 
-// How far each part of the face travels when one face is swapped for another.
+// How far each part of the face travels in a step from one face to the next.
 pub data Travel { jaw: Int, lips: Int, brows: Int }
 
 pub fn travel(from: Pose, to: Pose) -> Travel {
@@ -76,7 +76,7 @@ pub fn travel(from: Pose, to: Pose) -> Travel {
   }
 }
 
-// The size of a swap, which is the travel of the jaw, the lips and the brows added up.
+// The size of a step, which is the travel of the jaw, the lips and the brows added up.
 pub fn step(from: Pose, to: Pose) -> Int {
   claim result
     == (from.jaw - to.jaw).abs()

@@ -4,8 +4,8 @@ import ./palette { Palette }
 import ./reach
 import ./rules { keeps_rules, keeps_rules_so_far }
 import ./shot { Shot, most_frames }
+import ./steps { Steps }
 import ./stock { Stock }
-import ./swaps { Swaps }
 
 part proofs/feasibility
 
@@ -43,70 +43,70 @@ pub fn open_faces(faces: [Face], stock: Stock, shot: Shot, paints: Palette) -> L
   })
 }
 
-pub fn is_possible(swaps: Swaps, stock: Stock, shot: Shot) -> Bool {
-  require shot.is_in(swaps.faces)
-  require swaps.limit == shot.step_limit
-  claim result == any ids: List<Int> { keeps_rules(swaps.faces, stock, shot, ids) }
+pub fn is_possible(steps: Steps, stock: Stock, shot: Shot) -> Bool {
+  require shot.is_in(steps.faces)
+  require steps.limit == shot.step_limit
+  claim result == any ids: List<Int> { keeps_rules(steps.faces, stock, shot, ids) }
   claim if result { is_all_inside(shot) }
 
   shot.mouths.all((frame, _) => frame < shot.frames)
     and shot.pins.all((frame, _) => frame < shot.frames)
-    and frames_filled(swaps, stock, shot) == shot.frames
+    and frames_filled(steps, stock, shot) == shot.frames
 }
 
 // How many of the shot's frames can be filled, from the first one on.
-pub fn frames_filled(swaps: Swaps, stock: Stock, shot: Shot) -> Int {
-  require shot.is_in(swaps.faces)
-  require swaps.limit == shot.step_limit
+pub fn frames_filled(steps: Steps, stock: Stock, shot: Shot) -> Int {
+  require shot.is_in(steps.faces)
+  require steps.limit == shot.step_limit
   claim never panics
   claim any ids: List<Int> {
-    keeps_rules_so_far(swaps.faces, stock, shot, ids) and ids.size == result
+    keeps_rules_so_far(steps.faces, stock, shot, ids) and ids.size == result
   }
 
   claim every ids: List<Int> {
-    if keeps_rules_so_far(swaps.faces, stock, shot, ids) { ids.size <= result }
+    if keeps_rules_so_far(steps.faces, stock, shot, ids) { ids.size <= result }
   }
 
-  choices = palettes(swaps.faces, stock, shot)
+  choices = palettes(steps.faces, stock, shot)
   prove every ids: List<Int> {
-    if keeps_rules_so_far(swaps.faces, stock, shot, ids) and ids.size > 0 {
-      any paints in choices { is_opening(swaps, stock, shot, paints, ids) }
+    if keeps_rules_so_far(steps.faces, stock, shot, ids) and ids.size > 0 {
+      any paints in choices { is_opening(steps, stock, shot, paints, ids) }
     }
   } by {
-    some_palette_serves(swaps, stock, shot, choices, ids)
+    some_palette_serves(steps, stock, shot, choices, ids)
   }
 
   var most = 0
   for at, paints in choices {
     invariant every done in choices[..at] {
       every ids: List<Int> {
-        if is_opening(swaps, stock, shot, done, ids) { ids.size <= most }
+        if is_opening(steps, stock, shot, done, ids) { ids.size <= most }
       }
     }
 
-    most = max(most, filled_in(paints, swaps, stock, shot))
+    most = max(most, filled_in(paints, steps, stock, shot))
     if most == shot.frames { break }
   }
 
   most
 }
 
-fn filled_in(paints: Palette, swaps: Swaps, stock: Stock, shot: Shot) -> Int {
-  proved require is_worth_searching(paints, swaps.faces, stock, shot)
-    and swaps.limit == shot.step_limit
+fn filled_in(paints: Palette, steps: Steps, stock: Stock, shot: Shot) -> Int {
+  proved require is_worth_searching(paints, steps.faces, stock, shot)
+    and steps.limit == shot.step_limit
   claim never panics
   claim any ids: List<Int> {
-    keeps_rules_so_far(swaps.faces, stock, shot, ids) and ids.size == result
+    keeps_rules_so_far(steps.faces, stock, shot, ids) and ids.size == result
   }
 
   claim every ids: List<Int> {
-    if is_opening(swaps, stock, shot, paints, ids) { ids.size <= result }
+    if is_opening(steps, stock, shot, paints, ids) { ids.size <= result }
   }
 
-  open = open_faces(swaps.faces, stock, shot, paints)
+  open = open_faces(steps.faces, stock, shot, paints)
   prove every ids: List<Int> {
-    reach.is_way(swaps.faces, open, swaps.limit, ids) == is_opening(swaps, stock, shot, paints, ids)
+    reach.is_way(steps.faces, open, steps.limit, ids) == is_opening(steps, stock, shot, paints, ids)
   }
 
-  reach.measure(swaps, open, swaps.limit).frames
+  reach.measure(steps, open, steps.limit).frames
 }

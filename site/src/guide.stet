@@ -18,7 +18,7 @@ Style is Json
 
 pub data Aim {
   pose: Pose,
-  // The size that the swap into this frame has when the steps are even.
+  // The size that the step into this frame has when the steps are even.
   stride: Length,
 }
 

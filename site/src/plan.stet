@@ -8,9 +8,9 @@ import ./palette { Palette }
 import ./reach
 import ./rules { keeps_course, keeps_rules, off_course_count, steps_within, stretch_within }
 import ./shot { Shot, StepLimit, limit_notch, tightest_limit }
+import ./steps { Steps }
 import ./stock { Stock }
 import ./stretch { Stretch, is_stretch_of, stretches }
-import ./swaps { Swaps }
 
 part proofs/plan
 
@@ -60,44 +60,44 @@ pub fn loosened(legs: [Leg], limit: StepLimit) -> List<Leg> {
 }
 
 // This is none if the shot has no sequence.
-pub fn best(swaps: Swaps, stock: Stock, shot: Shot) -> List<Leg>? {
-  require shot.is_in(swaps.faces) and swaps.limit == shot.step_limit
+pub fn best(steps: Steps, stock: Stock, shot: Shot) -> List<Leg>? {
+  require shot.is_in(steps.faces) and steps.limit == shot.step_limit
   claim never panics
   claim if result is some(legs) {
-    is_best(legs, swaps.faces, stock, shot)
+    is_best(legs, steps.faces, stock, shot)
   } else {
-    every ids: List<Int> { not keeps_rules(swaps.faces, stock, shot, ids) }
+    every ids: List<Int> { not keeps_rules(steps.faces, stock, shot, ids) }
   }
 
-  if not feasibility.is_possible(swaps, stock, shot) { return none }
+  if not feasibility.is_possible(steps, stock, shot) { return none }
 
   // Only paint ties the stretches together.
-  choices = feasibility.palettes(swaps.faces, stock, shot)
+  choices = feasibility.palettes(steps.faces, stock, shot)
   var plans = List<List<Leg>>()
   for at, paints in choices {
     invariant plans.size <= at
-      and every legs in plans { is_workable(legs, swaps.faces, stock, shot) }
+      and every legs in plans { is_workable(legs, steps.faces, stock, shot) }
     invariant every done in choices[..at] {
       every ids: List<Int> {
-        if feasibility.is_opening(swaps, stock, shot, done, ids) and ids.size == shot.frames {
-          any legs in plans { all_do_as_well(legs, swaps.faces, shot, ids) }
+        if feasibility.is_opening(steps, stock, shot, done, ids) and ids.size == shot.frames {
+          any legs in plans { all_do_as_well(legs, steps.faces, shot, ids) }
         }
       }
     }
 
-    plans.push(best_in(paints, swaps, stock, shot) else continue)
+    plans.push(best_in(paints, steps, stock, shot) else continue)
   }
 
   prove every ids: List<Int> {
-    if keeps_rules(swaps.faces, stock, shot, ids) {
-      any legs in plans { all_do_as_well(legs, swaps.faces, shot, ids) }
+    if keeps_rules(steps.faces, stock, shot, ids) {
+      any legs in plans { all_do_as_well(legs, steps.faces, shot, ids) }
     }
   } by {
-    feasibility.some_palette_serves(swaps, stock, shot, choices, ids)
+    feasibility.some_palette_serves(steps, stock, shot, choices, ids)
   }
 
   chosen = try first_ranked(plans)
-  proof best_of_all(chosen, plans, swaps.faces, stock, shot)
+  proof best_of_all(chosen, plans, steps.faces, stock, shot)
   chosen
 }
 
@@ -113,73 +113,73 @@ fn first_ranked(plans: [List<Leg>]) -> List<Leg>? {
 }
 
 // In one palette, each stretch can do its best without costing the others anything.
-fn best_in(paints: Palette, swaps: Swaps, stock: Stock, shot: Shot) -> List<Leg>? {
-  proved require feasibility.is_worth_searching(paints, swaps.faces, stock, shot)
-  proved require swaps.limit == shot.step_limit and feasibility.is_all_inside(shot)
+fn best_in(paints: Palette, steps: Steps, stock: Stock, shot: Shot) -> List<Leg>? {
+  proved require feasibility.is_worth_searching(paints, steps.faces, stock, shot)
+  proved require steps.limit == shot.step_limit and feasibility.is_all_inside(shot)
   claim never panics
-  claim if result is some(legs) { is_workable(legs, swaps.faces, stock, shot) }
+  claim if result is some(legs) { is_workable(legs, steps.faces, stock, shot) }
   claim every ids: List<Int> {
-    if feasibility.is_opening(swaps, stock, shot, paints, ids) and ids.size == shot.frames {
-      result is some(legs) and all_do_as_well(legs, swaps.faces, shot, ids)
+    if feasibility.is_opening(steps, stock, shot, paints, ids) and ids.size == shot.frames {
+      result is some(legs) and all_do_as_well(legs, steps.faces, shot, ids)
     }
   }
 
-  open = feasibility.open_faces(swaps.faces, stock, shot, paints)
+  open = feasibility.open_faces(steps.faces, stock, shot, paints)
   prove every ids: List<Int> {
-    reach.is_way(swaps.faces, open, swaps.limit, ids)
-      == feasibility.is_opening(swaps, stock, shot, paints, ids)
+    reach.is_way(steps.faces, open, steps.limit, ids)
+      == feasibility.is_opening(steps, stock, shot, paints, ids)
   }
 
   parts = stretches(shot)
   var legs = List<Leg>()
   for at, stretch in parts {
     // No sequence in these paints does better in any stretch so far.
-    invariant every done, leg in legs { is_best_leg(leg, parts[done], swaps.faces, shot, open) }
+    invariant every done, leg in legs { is_best_leg(leg, parts[done], steps.faces, shot, open) }
     invariant legs.size == at
 
-    proof stretches_are_anchored(stretch, open, swaps.faces, stock, shot, paints)
-    legs.push(try best_leg(stretch, swaps, shot, open))
+    proof stretches_are_anchored(stretch, open, steps.faces, stock, shot, paints)
+    legs.push(try best_leg(stretch, steps, shot, open))
   }
 
-  proof legs_join_up(legs, open, swaps, stock, shot, paints)
+  proof legs_join_up(legs, open, steps, stock, shot, paints)
   legs
 }
 
-fn best_leg(stretch: Stretch, swaps: Swaps, shot: Shot, open: [List<Bool>]) -> Leg? {
-  proved require is_anchored(stretch, open, swaps.faces, shot) and swaps.limit == shot.step_limit
+fn best_leg(stretch: Stretch, steps: Steps, shot: Shot, open: [List<Bool>]) -> Leg? {
+  proved require is_anchored(stretch, open, steps.faces, shot) and steps.limit == shot.step_limit
   claim never panics
   claim if result is some(leg) {
-    is_best_leg(leg, stretch, swaps.faces, shot, open)
+    is_best_leg(leg, stretch, steps.faces, shot, open)
   } else {
-    every ids: List<Int> { not fills(open, swaps.faces, shot, ids) }
+    every ids: List<Int> { not fills(open, steps.faces, shot, ids) }
   }
 
-  proof sequences_cross(stretch, open, swaps.faces, shot)
+  proof sequences_cross(stretch, open, steps.faces, shot)
 
   // Staying on course comes before small steps, but it never blocks a shot.
-  tightest(stretch, :on_course, swaps, shot, open)
-    else tightest(stretch, :anywhere, swaps, shot, open)
+  tightest(stretch, :on_course, steps, shot, open)
+    else tightest(stretch, :anywhere, steps, shot, open)
 }
 
 // The leg with the lowest notch at which a stretch can be filled from the faces in a scope.
-fn tightest(stretch: Stretch, scope: Scope, swaps: Swaps, shot: Shot, open: [List<Bool>]) -> Leg? {
-  proved require is_anchored(stretch, open, swaps.faces, shot) and swaps.limit == shot.step_limit
+fn tightest(stretch: Stretch, scope: Scope, steps: Steps, shot: Shot, open: [List<Bool>]) -> Leg? {
+  proved require is_anchored(stretch, open, steps.faces, shot) and steps.limit == shot.step_limit
   claim never panics
   claim if result is some(leg) {
     leg.stretch == stretch
       and leg.scope == scope
       and leg.limit <= shot.step_limit
-      and can_cross(leg, swaps.faces, shot, open)
+      and can_cross(leg, steps.faces, shot, open)
   }
 
   claim every limit: StepLimit {
     if limit <= shot.step_limit
-        and can_cross(Leg { stretch, scope, limit }, swaps.faces, shot, open) {
+        and can_cross(Leg { stretch, scope, limit }, steps.faces, shot, open) {
       result is some(leg) and leg.limit <= limit
     }
   }
 
-  faces = swaps.faces
+  faces = steps.faces
   allowed = List.filled_by(faces.size, id => allows(scope, faces, shot, stretch, id))
   rows = List.filled_by(stretch.to - stretch.from + 1, at => {
     List.filled_by(faces.size, id => open[stretch.from + at][id] and allowed[id])
@@ -192,7 +192,7 @@ fn tightest(stretch: Stretch, scope: Scope, swaps: Swaps, shot: Shot, open: [Lis
     }
   }
 
-  found = reach.measure(swaps, rows, tightest_limit)
+  found = reach.measure(steps, rows, tightest_limit)
   if found.frames < rows.size { return none }
   limit: StepLimit = found.limit.round_up(limit_notch)
   prove every part: List<Int> {

@@ -3,7 +3,7 @@
 import ./face { Face, step }
 import ./rules { steps_within }
 import ./shot { loosest_limit }
-import ./swaps { Swaps }
+import ./steps { Steps }
 
 part proofs/reach
 
@@ -28,19 +28,18 @@ pub data Reach {
   limit: Int,
 }
 
-// It tries the limits from `floor` up to that of the swaps. The higher the floor, the quicker it
-// is.
-pub fn measure(swaps: Swaps, open: [List<Bool>], floor: Int) -> Reach {
-  proved require is_grid(swaps.faces, open) and 0 <= floor <= swaps.limit <= loosest_limit
+// It tries the limits from `floor` up to `steps.limit`. The higher the floor, the quicker it is.
+pub fn measure(steps: Steps, open: [List<Bool>], floor: Int) -> Reach {
+  proved require is_grid(steps.faces, open) and 0 <= floor <= steps.limit <= loosest_limit
   claim never panics
-  claim floor <= result.limit <= swaps.limit
+  claim floor <= result.limit <= steps.limit
   claim any ids: List<Int> {
-    is_way(swaps.faces, open, result.limit, ids) and ids.size == result.frames
+    is_way(steps.faces, open, result.limit, ids) and ids.size == result.frames
   }
 
-  claim every limit in floor..=swaps.limit {
+  claim every limit in floor..=steps.limit {
     every ids: List<Int> {
-      if is_way(swaps.faces, open, limit, ids) {
+      if is_way(steps.faces, open, limit, ids) {
         ids.size < result.frames or (ids.size == result.frames and result.limit <= limit)
       }
     }
@@ -49,59 +48,59 @@ pub fn measure(swaps: Swaps, open: [List<Bool>], floor: Int) -> Reach {
   var reach = Reach { frames: 0, limit: floor }
 
   // The lowest limit that gets each face onto the latest frame.
-  var needs: List<Int?> = List.filled(swaps.faces.size, some(floor))
-  prove every limit in floor..=swaps.limit { is_way(swaps.faces, open, limit, []) }
+  var needs: List<Int?> = List.filled(steps.faces.size, some(floor))
+  prove every limit in floor..=steps.limit { is_way(steps.faces, open, limit, []) }
   for frame, row in open {
     // So far, each face's need is the lowest limit of any way that ends on it.
-    invariant reach.frames == frame and are_needs(needs, swaps, open, floor, frame)
-    invariant is_least(reach, swaps, open, floor)
+    invariant reach.frames == frame and are_needs(needs, steps, open, floor, frame)
+    invariant is_least(reach, steps, open, floor)
 
-    next = advance(needs, swaps, row, floor)
-    proof needs_advance(needs, next, swaps, open, floor, frame)
+    next = advance(needs, steps, row, floor)
+    proof needs_advance(needs, next, steps, open, floor, frame)
     limit = least(next) else {
-      proof nothing_gets_further(next, swaps, open, floor, frame + 1)
+      proof nothing_gets_further(next, steps, open, floor, frame + 1)
       return reach
     }
 
     (needs, reach) = (next, Reach { frames: frame + 1, limit })
-    proof least_need_is_least(needs, reach, swaps, open, floor)
+    proof least_need_is_least(needs, reach, steps, open, floor)
   }
 
   reach
 }
 
-fn advance(before: [Int?], swaps: Swaps, row: [Bool], floor: Int) -> List<Int?> {
-  proved require are_in_range(before, swaps, floor) and row.size == before.size
+fn advance(before: [Int?], steps: Steps, row: [Bool], floor: Int) -> List<Int?> {
+  proved require are_in_range(before, steps, floor) and row.size == before.size
   claim never panics
-  claim are_in_range(result, swaps, floor) and come_next(before, result, swaps, row, floor)
+  claim are_in_range(result, steps, floor) and come_next(before, result, steps, row, floor)
 
   bottom = least(before) else floor
   List.filled_by(row.size, id => if row[id] {
-    need_to_reach(id, before, swaps, floor, bottom)
+    need_to_reach(id, before, steps, floor, bottom)
   } else {
     none
   })
 }
 
 // No face needs less than `bottom`, so there's no use in looking further once that's found.
-fn need_to_reach(id: Int, before: [Int?], swaps: Swaps, floor: Int, bottom: Int) -> Int? {
+fn need_to_reach(id: Int, before: [Int?], steps: Steps, floor: Int, bottom: Int) -> Int? {
   proved require every need in before {
     if need is some(limit) { bottom <= limit }
   }
 
-  proved require are_in_range(before, swaps, floor) and 0 <= id < before.size
+  proved require are_in_range(before, steps, floor) and 0 <= id < before.size
   claim never panics
-  claim if result is some(need) { floor <= need <= swaps.limit }
-  claim every limit in floor..=swaps.limit {
-    is_met(result, limit) == can_step_to(id, before, swaps.faces, limit)
+  claim if result is some(need) { floor <= need <= steps.limit }
+  claim every limit in floor..=steps.limit {
+    is_met(result, limit) == can_step_to(id, before, steps.faces, limit)
   }
 
   // Holding a face needs no step at all.
-  var lowest = before[id] else (swaps.limit + 1)
-  for at, link in swaps.links[id] {
-    invariant floor <= lowest <= swaps.limit + 1
-    invariant lowest > swaps.limit or can_step_to(id, before, swaps.faces, lowest)
-    invariant every done in swaps.links[id][..at] {
+  var lowest = before[id] else (steps.limit + 1)
+  for at, link in steps.links[id] {
+    invariant floor <= lowest <= steps.limit + 1
+    invariant lowest > steps.limit or can_step_to(id, before, steps.faces, lowest)
+    invariant every done in steps.links[id][..at] {
       if before[done.from] is some(need) { lowest <= max(need, done.length) }
     }
 
@@ -110,7 +109,7 @@ fn need_to_reach(id: Int, before: [Int?], swaps: Swaps, floor: Int, bottom: Int)
     lowest = min(lowest, max(before[link.from] else continue, link.length))
   }
 
-  if lowest <= swaps.limit { lowest } else { none }
+  if lowest <= steps.limit { lowest } else { none }
 }
 
 fn least(needs: [Int?]) -> Int? {

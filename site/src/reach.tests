@@ -24,7 +24,7 @@ test "the reach is the one that trying every way finds" (
     expected = Reach { frames: expected.frames + 1, limit: ways.map(way => way.1).min() else break }
   }
 
-  expect measure(Swaps(faces, 30), open, floor) == expected
+  expect measure(Steps(faces, 30), open, floor) == expected
 }
 
 test "more frames allow smaller steps, down to the closest that the library has" {
@@ -32,5 +32,5 @@ test "more frames allow smaller steps, down to the closest that the library has"
   (between, frames, limit) = each((0, 1, 0), (1, 3, 20), (2, 4, 20), (3, 5, 10), (9, 11, 10))
   only = List.filled_by(5, wanted => List.filled_by(5, id => id == wanted))
   open = [only[0]] + List.filled(between, List.filled(5, true)) + [only[4]]
-  expect measure(Swaps(faces, 30), open, 0) == Reach { frames, limit }
+  expect measure(Steps(faces, 30), open, 0) == Reach { frames, limit }
 }

@@ -12,9 +12,9 @@ import ./rules {
   never_flickers, off_course_count, steps_within, stretch_within,
 }
 import ./shot { Shot, StepLimit, limit_notch, loosest_limit }
+import ./steps { Steps }
 import ./stock { Stock }
 import ./stretch { Stretch, is_stretch_of, stretches }
-import ./swaps { Swaps }
 
 part proofs/search
 
@@ -108,9 +108,9 @@ pub fn sequences(faces: [Face], stock: Stock, shot: Shot) -> List<Sequence> {
     plan.is_best(legs, faces, stock, shot) and carry_out(legs, result, faces, stock, shot)
   }
 
-  swaps = Swaps(faces, shot.step_limit)
-  legs = plan.best(swaps, stock, shot) else return []
-  found = one_in_each_style(legs, swaps, stock, shot)
+  steps = Steps(faces, shot.step_limit)
+  legs = plan.best(steps, stock, shot) else return []
+  found = one_in_each_style(legs, steps, stock, shot)
   proof best_plans_give_best_sequences(legs, found, faces, stock, shot)
   prove every sequence in found {
     sequence.is_off_course() == not is_on_course(faces, shot, sequence.ids)
@@ -122,31 +122,31 @@ pub fn sequences(faces: [Face], stock: Stock, shot: Shot) -> List<Sequence> {
 }
 
 // Tries each style in turn, steering it away from the faces of the earlier ones.
-fn one_in_each_style(legs: List<Leg>, swaps: Swaps, stock: Stock, shot: Shot) -> List<Sequence> {
-  proved require swaps.limit == shot.step_limit and plan.is_workable(legs, swaps.faces, stock, shot)
+fn one_in_each_style(legs: List<Leg>, steps: Steps, stock: Stock, shot: Shot) -> List<Sequence> {
+  proved require steps.limit == shot.step_limit and plan.is_workable(legs, steps.faces, stock, shot)
   claim never panics
-  claim carry_out(legs, result, swaps.faces, stock, shot)
-  claim every sequence in result { never_flickers(swaps.faces, shot, sequence.ids) }
+  claim carry_out(legs, result, steps.faces, stock, shot)
+  claim every sequence in result { never_flickers(steps.faces, shot, sequence.ids) }
 
   // At the tightest limits there's often only one way, so the later styles get a notch of room.
   looser = plan.loosened(legs, shot.step_limit)
-  proof loosening_keeps_a_plan(legs, looser, swaps.faces, stock, shot)
+  proof loosening_keeps_a_plan(legs, looser, steps.faces, stock, shot)
   var found = List<Sequence>()
   for turn, style in Style.all {
-    invariant found.size <= turn and (turn == 0 or carry_out(legs, found, swaps.faces, stock, shot))
-    invariant every sequence in found { never_flickers(swaps.faces, shot, sequence.ids) }
+    invariant found.size <= turn and (turn == 0 or carry_out(legs, found, steps.faces, stock, shot))
+    invariant every sequence in found { never_flickers(steps.faces, shot, sequence.ids) }
 
     avoid = found.flat_map(sequence => sequence.ids)
     ids = route_at_plans_limit(
       if found.is_empty() { legs } else { looser },
-      swaps,
+      steps,
       stock,
       shot,
       style,
       avoid,
     )
     if found.any(sequence => sequence.ids == ids) { continue }
-    found.push(Sequence { style, ids, off_course: course.left_in(swaps.faces, shot, ids) })
+    found.push(Sequence { style, ids, off_course: course.left_in(steps.faces, shot, ids) })
   }
 
   found
@@ -156,88 +156,88 @@ fn one_in_each_style(legs: List<Leg>, swaps: Swaps, stock: Stock, shot: Shot) ->
 // any leg, and dropping them first is quicker.
 fn route_at_plans_limit(
   legs: [Leg],
-  swaps: Swaps,
+  steps: Steps,
   stock: Stock,
   shot: Shot,
   style: Style,
   avoid: [Int],
 ) -> List<Int> {
-  proved require swaps.limit == shot.step_limit and plan.is_workable(legs, swaps.faces, stock, shot)
+  proved require steps.limit == shot.step_limit and plan.is_workable(legs, steps.faces, stock, shot)
   claim never panics
-  claim keeps_rules(swaps.faces, stock, shot, result)
-    and plan.follows(legs, swaps.faces, shot, result)
-  claim never_flickers(swaps.faces, shot, result)
+  claim keeps_rules(steps.faces, stock, shot, result)
+    and plan.follows(legs, steps.faces, shot, result)
+  claim never_flickers(steps.faces, shot, result)
   claim if style == :together and avoid.is_empty() {
-    result == first_at(swaps.faces, stock, shot.with_step_limit(plan.largest(legs)), legs)
+    result == first_at(steps.faces, stock, shot.with_step_limit(plan.largest(legs)), legs)
   }
 
   limit = plan.largest(legs)
   tight = shot.with_step_limit(limit)
   prove every ids: List<Int> {
-    if keeps_rules(swaps.faces, stock, shot, ids) and plan.follows(legs, swaps.faces, shot, ids) {
-      keeps_rules(swaps.faces, stock, tight, ids) and plan.follows(legs, swaps.faces, tight, ids)
+    if keeps_rules(steps.faces, stock, shot, ids) and plan.follows(legs, steps.faces, shot, ids) {
+      keeps_rules(steps.faces, stock, tight, ids) and plan.follows(legs, steps.faces, tight, ids)
     }
   } by {
-    plan.followed(legs, swaps.faces, stock, shot, ids)
+    plan.followed(legs, steps.faces, stock, shot, ids)
   }
 
-  route_in_best_palette(swaps.within(limit), stock, tight, legs, style, avoid)
+  route_in_best_palette(steps.within(limit), stock, tight, legs, style, avoid)
 }
 
 // Finds a route in each palette, and keeps the cheapest of those that get furthest. It has as many
 // of the shot's frames as can be filled by following the plan, from the first one on.
 fn route_in_best_palette(
-  swaps: Swaps,
+  steps: Steps,
   stock: Stock,
   shot: Shot,
   legs: [Leg],
   style: Style,
   avoid: [Int],
 ) -> List<Int> {
-  require shot.is_in(swaps.faces)
-  require swaps.limit == shot.step_limit
-  proved require every leg in legs { leg.stretch.is_in(swaps.faces) }
+  require shot.is_in(steps.faces)
+  require steps.limit == shot.step_limit
+  proved require every leg in legs { leg.stretch.is_in(steps.faces) }
   claim never panics
-  claim keeps_rules_so_far(swaps.faces, stock, shot, result)
-  claim plan.follows(legs, swaps.faces, shot, result)
+  claim keeps_rules_so_far(steps.faces, stock, shot, result)
+  claim plan.follows(legs, steps.faces, shot, result)
   claim if every leg in legs { is_stretch_of(leg.stretch, shot) } {
-    never_flickers(swaps.faces, shot, result)
+    never_flickers(steps.faces, shot, result)
   }
 
   claim every ids: List<Int> {
-    if keeps_rules_so_far(swaps.faces, stock, shot, ids)
-        and plan.follows(legs, swaps.faces, shot, ids) {
+    if keeps_rules_so_far(steps.faces, stock, shot, ids)
+        and plan.follows(legs, steps.faces, shot, ids) {
       ids.size <= result.size
     }
   }
 
-  faces = swaps.faces
+  faces = steps.faces
   aims = guide.aims(faces, shot, style)
   var best = Route { nodes: [], cost: 0 }
   choices = feasibility.palettes(faces, stock, shot)
   for at, paints in choices {
     invariant every done in choices[..at] {
       every ids: List<Int> {
-        if is_opening(swaps, stock, shot, done, ids) and plan.follows(legs, faces, shot, ids) {
+        if is_opening(steps, stock, shot, done, ids) and plan.follows(legs, faces, shot, ids) {
           ids.size <= best.nodes.size
         }
       }
     }
 
     frames = stages(faces, stock, shot, paints, aims, legs, avoid)
-    found = route.best_route(swaps.links, frames)
-    proof routes_are_openings(frames, swaps, stock, shot, paints, legs)
-    proof feasibility.openings_keep_rules(swaps, stock, shot, paints, found.nodes)
+    found = route.best_route(steps.links, frames)
+    proof routes_are_openings(frames, steps, stock, shot, paints, legs)
+    proof feasibility.openings_keep_rules(steps, stock, shot, paints, found.nodes)
     proof routes_never_flicker(frames, faces, stock, shot, paints, legs, found.nodes)
     if found.is_better_than(best) { best = found }
   }
 
   prove every ids: List<Int> {
     if keeps_rules_so_far(faces, stock, shot, ids) and ids.size > 0 {
-      any paints in choices { is_opening(swaps, stock, shot, paints, ids) }
+      any paints in choices { is_opening(steps, stock, shot, paints, ids) }
     }
   } by {
-    feasibility.some_palette_serves(swaps, stock, shot, choices, ids)
+    feasibility.some_palette_serves(steps, stock, shot, choices, ids)
   }
 
   best.nodes
@@ -315,7 +315,7 @@ pub fn limit_for_course(faces: [Face], stock: Stock, shot: Shot) -> StepLimit? {
     }
   }
 
-  legs = try plan.best(Swaps(faces, loosest_limit), stock, loosest)
+  legs = try plan.best(Steps(faces, loosest_limit), stock, loosest)
   proof best_plans_have_the_lowest_limit(legs, faces, stock, loosest)
   if plan.strays(legs) == 0 { plan.largest(legs) } else { none }
 }

@@ -53,7 +53,7 @@ test "the limit for staying on course is the lowest at which trying them all fin
 
 test "a blocked search gets as far as any opening does" (puzzle: Puzzle) {
   (faces, stock, shot) = (puzzle.faces(), puzzle.stock(), each(puzzle.shots()))
-  ids = route_in_best_palette(Swaps(faces, shot.step_limit), stock, shot, [], :together, [])
+  ids = route_in_best_palette(Steps(faces, shot.step_limit), stock, shot, [], :together, [])
   expect openings(faces, stock, shot, ids.size).has(ids)
   if ids.size < shot.frames { expect openings(faces, stock, shot, ids.size + 1).is_empty() }
 }

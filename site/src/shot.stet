@@ -22,7 +22,7 @@ pub data Shot {
   start: FaceId,
   end: FaceId,
   frames: FrameCount,
-  // The largest swap that still reads as movement, and not as a pop.
+  // The largest step that still reads as movement, and not as a pop.
   step_limit: StepLimit,
   // Making the shot shorter can leave one of these past its end. That blocks the shot, so that a
   // requirement is never dropped without the animator knowing.

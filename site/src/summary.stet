@@ -8,7 +8,7 @@ import ./shot { Shot }
 // One part leads if it's ahead of the other by this share of the shot.
 const clear_lead = 0.08
 
-// The size of each swap, in order.
+// The size of each step, in order.
 pub fn steps(ids: [Int]) -> List<Int> {
   List.filled_by(
     max(0, ids.size - 1),
@@ -16,13 +16,13 @@ pub fn steps(ids: [Int]) -> List<Int> {
   )
 }
 
-// The smallest and the largest swap.
+// The smallest and the largest step.
 pub fn step_range(ids: [Int]) -> (Int, Int) {
   sizes = steps(ids)
   (sizes.min() else 0, sizes.max() else 0)
 }
 
-// The sequence whose largest and smallest swaps are closest. A tie goes to the earlier one.
+// The sequence whose largest and smallest steps are closest. A tie goes to the earlier one.
 pub fn evenest(sequences: [Sequence]) -> Sequence? {
   sequences.min_by(sequence => {
     (smallest, largest) = step_range(sequence.ids)
@@ -32,12 +32,12 @@ pub fn evenest(sequences: [Sequence]) -> Sequence? {
 
 // The style that a sequence really has. The library can't always supply the one that was aimed for.
 pub fn style_of(ids: [Int]) -> Style {
-  swaps = List.filled_by(
+  travels = List.filled_by(
     max(0, ids.size - 1),
     at => travel(library.faces[ids[at]].pose, library.faces[ids[at + 1]].pose),
   )
-  brows = midpoint(swaps.map(swap => swap.brows)) else return :together
-  mouth = midpoint(swaps.map(swap => swap.jaw + swap.lips)) else return :together
+  brows = midpoint(travels.map(it => it.brows)) else return :together
+  mouth = midpoint(travels.map(it => it.jaw + it.lips)) else return :together
   if (brows - mouth).abs() < clear_lead { return :together }
   if brows < mouth { :brows_first } else { :mouth_first }
 }

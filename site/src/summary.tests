@@ -1,7 +1,7 @@
 import ./stretch { stretches }
 
 // Faces 0, 1 and 2 measure (0, 142, -32, 32, 26), (0, 181, -28, 27, 20) and (0, 200, -35, 33, 29).
-test "each swap is measured, and a hold is zero" {
+test "each step is measured, and a hold is zero" {
   expect steps([0, 1, 1, 2]) == [54, 0, 41]
   expect step_range([0, 1, 2]) == (41, 54)
   expect steps([]).is_empty()

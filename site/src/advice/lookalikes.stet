@@ -16,78 +16,78 @@ fn Place.changed_to(self, id: FaceId) -> Change {
 }
 
 // Unlike an end's, the blamed pin's lookalike is only offered if it gives a sequence.
-fn pin_lookalike(swaps: Swaps, stock: Stock, shot: Shot, blocked_frame: Int) -> List<Change> {
-  proved require shot.is_in(swaps.faces)
+fn pin_lookalike(steps: Steps, stock: Stock, shot: Shot, blocked_frame: Int) -> List<Change> {
+  proved require shot.is_in(steps.faces)
   claim never panics
   claim every change in result {
     change is not :unpin(_)
       and is_fair(change, shot, blocked_frame)
-      and is_way_out(change, swaps.faces, stock, shot)
+      and is_way_out(change, steps.faces, stock, shot)
   }
 
-  claim offers_lookalike(result, swaps.faces, stock, shot, blocked_frame)
+  claim offers_lookalike(result, steps.faces, stock, shot, blocked_frame)
 
   frame = to_blame(shot.pins, blocked_frame) else return []
 
-  if is_usable(shot.pins[frame], swaps.faces, stock, shot) { return [] }
-  change = lookalike_change(:pinned(frame), shot.pins[frame], swaps, stock, shot) else return []
-  if works(change, swaps, stock, shot) { [change] } else { [] }
+  if is_usable(shot.pins[frame], steps.faces, stock, shot) { return [] }
+  change = lookalike_change(:pinned(frame), shot.pins[frame], steps, stock, shot) else return []
+  if works(change, steps, stock, shot) { [change] } else { [] }
 }
 
 // Replaces a face by the closest lookalike that gives a sequence, or failing that by the closest.
 fn lookalike_change(
   place: Place,
   chosen: FaceId,
-  swaps: Swaps,
+  steps: Steps,
   stock: Stock,
   shot: Shot,
 ) -> Change? {
-  require shot.is_in(swaps.faces) and chosen < swaps.faces.size
+  require shot.is_in(steps.faces) and chosen < steps.faces.size
   claim never panics
   claim if result is some(change) {
-    names_only(swaps.faces, change) and puts_a_face_in(place, change)
+    names_only(steps.faces, change) and puts_a_face_in(place, change)
   }
 
-  claim if has_lookalike(place, chosen, swaps.faces, stock, shot) {
-    result is some(change) and is_way_out(change, swaps.faces, stock, shot)
+  claim if has_lookalike(place, chosen, steps.faces, stock, shot) {
+    result is some(change) and is_way_out(change, steps.faces, stock, shot)
   }
 
-  (faces, face) = (swaps.faces, swaps.faces[chosen])
+  (faces, face) = (steps.faces, steps.faces[chosen])
   usable = candidates(place, face.pose.mouth(), faces, stock, shot)
 
   // The closest nearly always works, which saves a search for each of the others.
   closest = try usable.min_by(id => step(faces[id].pose, face.pose))
-  if works(place.changed_to(closest), swaps, stock, shot) { return place.changed_to(closest) }
+  if works(place.changed_to(closest), steps, stock, shot) { return place.changed_to(closest) }
   lookalikes = usable.filter(id => step(faces[id].pose, face.pose) <= lookalike_reach)
   prove if has_lookalike(place, chosen, faces, stock, shot) {
     any id in lookalikes { is_way_out(place.changed_to(id), faces, stock, shot) }
   }
 
-  place.changed_to(closest_that_works(lookalikes, place, chosen, swaps, stock, shot) else closest)
+  place.changed_to(closest_that_works(lookalikes, place, chosen, steps, stock, shot) else closest)
 }
 
 fn closest_that_works(
   ids: [FaceId],
   place: Place,
   chosen: FaceId,
-  swaps: Swaps,
+  steps: Steps,
   stock: Stock,
   shot: Shot,
 ) -> FaceId? {
-  proved require shot.is_in(swaps.faces) and chosen < swaps.faces.size
-  proved require every id in ids { id < swaps.faces.size }
+  proved require shot.is_in(steps.faces) and chosen < steps.faces.size
+  proved require every id in ids { id < steps.faces.size }
   claim never panics
   claim if result is some(id) {
-    id < swaps.faces.size and is_way_out(place.changed_to(id), swaps.faces, stock, shot)
+    id < steps.faces.size and is_way_out(place.changed_to(id), steps.faces, stock, shot)
   } else {
     every id in ids {
-      not is_way_out(place.changed_to(id), swaps.faces, stock, shot)
+      not is_way_out(place.changed_to(id), steps.faces, stock, shot)
     }
   }
 
-  closest_first = ids.sorted_by(id => step(swaps.faces[id].pose, swaps.faces[chosen].pose))
+  closest_first = ids.sorted_by(id => step(steps.faces[id].pose, steps.faces[chosen].pose))
   for id in closest_first {
-    if works(place.changed_to(id), swaps, stock, shot) { return id }
+    if works(place.changed_to(id), steps, stock, shot) { return id }
   }
 
   none

@@ -5,16 +5,16 @@ part of advice
 const fallback_limits = [40, 60, loosest_limit]
 
 // The fewest frames that would do, and the smallest steps, or failing those a change to both.
-fn room_changes(swaps: Swaps, stock: Stock, shot: Shot) -> List<Change> {
-  proved require shot.is_in(swaps.faces)
+fn room_changes(steps: Steps, stock: Stock, shot: Shot) -> List<Change> {
+  proved require shot.is_in(steps.faces)
   claim never panics
   claim every change in result {
-    change is :more_room(_, _) and is_way_out(change, swaps.faces, stock, shot)
+    change is :more_room(_, _) and is_way_out(change, steps.faces, stock, shot)
   }
 
-  claim offers_fewest_frames(result, swaps.faces, stock, shot)
-  claim offers_lowest_limit(result, swaps.faces, stock, shot)
-  claim offers_some_room(result, swaps.faces, stock, shot)
+  claim offers_fewest_frames(result, steps.faces, stock, shot)
+  claim offers_lowest_limit(result, steps.faces, stock, shot)
+  claim offers_some_room(result, steps.faces, stock, shot)
 
   looser = List.filled_by((loosest_limit - shot.step_limit) / limit_notch, n => {
     Change.more_room(shot.frames, shot.step_limit + (n + 1) * limit_notch)
@@ -27,19 +27,19 @@ fn room_changes(swaps: Swaps, stock: Stock, shot: Shot) -> List<Change> {
   }
 
   var single = List<Change>()
-  if first_that_works(longer(shot, shot.step_limit), swaps, stock, shot) is some(change) {
+  if first_that_works(longer(shot, shot.step_limit), steps, stock, shot) is some(change) {
     single.push(change)
   }
 
-  if first_that_works(looser, swaps, stock, shot) is some(change) { single.push(change) }
+  if first_that_works(looser, steps, stock, shot) is some(change) { single.push(change) }
   if not single.is_empty() { return single }
-  both = more_of_both(swaps, stock, shot)
+  both = more_of_both(steps, stock, shot)
   prove every frames: FrameCount {
     every notch: StepLimit {
       if frames >= shot.frames
           and notch >= shot.step_limit
           and (frames > shot.frames or notch > shot.step_limit)
-          and is_way_out(Change.more_room(frames, notch), swaps.faces, stock, shot) {
+          and is_way_out(Change.more_room(frames, notch), steps.faces, stock, shot) {
         frames > shot.frames and notch > shot.step_limit and both is not none
       }
     }
@@ -48,16 +48,16 @@ fn room_changes(swaps: Swaps, stock: Stock, shot: Shot) -> List<Change> {
   if both is some(change) { [change] } else { [] }
 }
 
-fn more_of_both(swaps: Swaps, stock: Stock, shot: Shot) -> Change? {
-  proved require shot.is_in(swaps.faces)
+fn more_of_both(steps: Steps, stock: Stock, shot: Shot) -> Change? {
+  proved require shot.is_in(steps.faces)
   claim never panics
   claim if result is some(change) {
-    change is :more_room(_, _) and is_way_out(change, swaps.faces, stock, shot)
+    change is :more_room(_, _) and is_way_out(change, steps.faces, stock, shot)
   } else {
     every frames: FrameCount {
       every notch: StepLimit {
         if frames > shot.frames and notch > shot.step_limit {
-          not is_way_out(Change.more_room(frames, notch), swaps.faces, stock, shot)
+          not is_way_out(Change.more_room(frames, notch), steps.faces, stock, shot)
         }
       }
     }
@@ -65,13 +65,13 @@ fn more_of_both(swaps: Swaps, stock: Stock, shot: Shot) -> Change? {
 
   prove every frames: FrameCount {
     every notch: StepLimit {
-      if is_way_out(Change.more_room(frames, notch), swaps.faces, stock, shot) {
-        is_way_out(Change.more_room(frames, loosest_limit), swaps.faces, stock, shot)
+      if is_way_out(Change.more_room(frames, notch), steps.faces, stock, shot) {
+        is_way_out(Change.more_room(frames, loosest_limit), steps.faces, stock, shot)
       }
     }
   } by {
     more_room_never_hurts(
-      swaps.faces,
+      steps.faces,
       stock,
       shot,
       :more_room(frames, notch),
@@ -81,7 +81,7 @@ fn more_of_both(swaps: Swaps, stock: Stock, shot: Shot) -> Change? {
 
   for limit in fallback_limits {
     if limit <= shot.step_limit { continue }
-    if first_that_works(longer(shot, limit), Swaps(swaps.faces, limit), stock, shot) is some(both) {
+    if first_that_works(longer(shot, limit), Steps(steps.faces, limit), stock, shot) is some(both) {
       return both
     }
   }
@@ -101,31 +101,31 @@ fn longer(shot: Shot, limit: StepLimit) -> List<Change> {
 }
 
 // More room never hurts, since a face can be held. So the list can be searched by halves.
-fn first_that_works(by_room: [Change], swaps: Swaps, stock: Stock, shot: Shot) -> Change? {
-  proved require shot.is_in(swaps.faces)
+fn first_that_works(by_room: [Change], steps: Steps, stock: Stock, shot: Shot) -> Change? {
+  proved require shot.is_in(steps.faces)
   proved require every later in 0..by_room.size {
     every earlier in 0..=later { has_no_more_room(by_room[earlier], by_room[later]) }
   }
 
   claim if result is some(change) {
-    by_room.has(change) and is_way_out(change, swaps.faces, stock, shot)
+    by_room.has(change) and is_way_out(change, steps.faces, stock, shot)
   }
 
   claim every change in by_room {
-    if is_way_out(change, swaps.faces, stock, shot) {
+    if is_way_out(change, steps.faces, stock, shot) {
       result is some(first) and has_no_more_room(first, change)
     }
   }
 
   prove every tight in by_room {
     every roomy in by_room {
-      if has_no_more_room(tight, roomy) and is_way_out(tight, swaps.faces, stock, shot) {
-        is_way_out(roomy, swaps.faces, stock, shot)
+      if has_no_more_room(tight, roomy) and is_way_out(tight, steps.faces, stock, shot) {
+        is_way_out(roomy, steps.faces, stock, shot)
       }
     }
   } by {
-    more_room_never_hurts(swaps.faces, stock, shot, tight, roomy)
+    more_room_never_hurts(steps.faces, stock, shot, tight, roomy)
   }
 
-  by_room.get(by_room.partition_point(change => not works(change, swaps, stock, shot)))
+  by_room.get(by_room.partition_point(change => not works(change, steps, stock, shot)))
 }

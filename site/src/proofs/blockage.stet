@@ -15,23 +15,23 @@ spec fn is_sound(frame: Frame, id: FaceId, faces: [Face], stock: Stock, shot: Sh
     }
 }
 
-// Whether no swap onto a frame, in the given paints, is under this size. None allows no swap at
+// Whether no step onto a frame, in the given paints, is under this size. None allows no step at
 // all.
 spec fn is_unbeaten(
   size: Int?,
   paints: Palette,
-  swaps: Swaps,
+  steps: Steps,
   stock: Stock,
   shot: Shot,
   frame: Int,
 ) -> Bool {
   every ids: List<Int> {
-    every next in 0..swaps.faces.size {
-      if feasibility.is_opening(swaps, stock, shot, paints, ids)
+    every next in 0..steps.faces.size {
+      if feasibility.is_opening(steps, stock, shot, paints, ids)
           and ids.size == frame
-          and feasibility.fits(swaps.faces, stock, shot, paints, frame, next) {
+          and feasibility.fits(steps.faces, stock, shot, paints, frame, next) {
         size is some(least)
-          and least <= step(swaps.faces[ids[frame - 1]].pose, swaps.faces[next].pose)
+          and least <= step(steps.faces[ids[frame - 1]].pose, steps.faces[next].pose)
       }
     }
   }
@@ -40,29 +40,29 @@ spec fn is_unbeaten(
 proof fn unbeaten_in_every_palette(
   size: Int?,
   choices: [Palette],
-  swaps: Swaps,
+  steps: Steps,
   stock: Stock,
   shot: Shot,
   frame: Int,
 ) {
-  require shot.is_in(swaps.faces) and swaps.limit == shot.step_limit and frame > 0
-  require feasibility.leaves_none_out(choices, swaps.faces, stock, shot)
-  require every paints in choices { is_unbeaten(size, paints, swaps, stock, shot, frame) }
+  require shot.is_in(steps.faces) and steps.limit == shot.step_limit and frame > 0
+  require feasibility.leaves_none_out(choices, steps.faces, stock, shot)
+  require every paints in choices { is_unbeaten(size, paints, steps, stock, shot, frame) }
   claim every ids: List<Int> {
-    every next in 0..swaps.faces.size {
-      if keeps_rules_so_far(swaps.faces, stock, shot, ids)
+    every next in 0..steps.faces.size {
+      if keeps_rules_so_far(steps.faces, stock, shot, ids)
           and ids.size == frame
-          and may_come_next(swaps.faces, stock, shot, ids, next) {
+          and may_come_next(steps.faces, stock, shot, ids, next) {
         size is some(least)
-          and least <= step(swaps.faces[ids[frame - 1]].pose, swaps.faces[next].pose)
+          and least <= step(steps.faces[ids[frame - 1]].pose, steps.faces[next].pose)
       }
     }
   } by {
-    feasibility.some_palette_serves_with(swaps, stock, shot, choices, ids, next)
+    feasibility.some_palette_serves_with(steps, stock, shot, choices, ids, next)
   }
 }
 
-proof fn a_small_swap_gets_further(faces: [Face], stock: Stock, shot: Shot, ids: [Int], next: Int) {
+proof fn a_small_step_gets_further(faces: [Face], stock: Stock, shot: Shot, ids: [Int], next: Int) {
   require keeps_rules_so_far(faces, stock, shot, ids)
   claim if may_come_next(faces, stock, shot, ids, next)
       and step(faces[ids[ids.size - 1]].pose, faces[next].pose) <= shot.step_limit {

@@ -39,17 +39,17 @@ pub spec fn is_all_inside(shot: Shot) -> Bool {
 
 // Whether these could be a sequence's first frames, in the given paints.
 pub spec fn is_opening(
-  swaps: Swaps,
+  steps: Steps,
   stock: Stock,
   shot: Shot,
   paints: Palette,
   ids: [Int],
 ) -> Bool {
   ids.size <= shot.frames
-    and (every id in ids { 0 <= id < swaps.faces.size })
-    and (every frame, id in ids { fits(swaps.faces, stock, shot, paints, frame, id) })
+    and (every id in ids { 0 <= id < steps.faces.size })
+    and (every frame, id in ids { fits(steps.faces, stock, shot, paints, frame, id) })
     and (every frame in 1..ids.size {
-      step(swaps.faces[ids[frame - 1]].pose, swaps.faces[ids[frame]].pose) <= swaps.limit
+      step(steps.faces[ids[frame - 1]].pose, steps.faces[ids[frame]].pose) <= steps.limit
     })
 }
 
@@ -69,15 +69,15 @@ pub spec fn leaves_none_out(choices: [Palette], faces: [Face], stock: Stock, sho
 }
 
 pub proof fn openings_keep_rules(
-  swaps: Swaps,
+  steps: Steps,
   stock: Stock,
   shot: Shot,
   paints: Palette,
   ids: [Int],
 ) {
-  require is_opening(swaps, stock, shot, paints, ids) and swaps.limit == shot.step_limit
-  require is_worth_searching(paints, swaps.faces, stock, shot)
-  claim keeps_rules_so_far(swaps.faces, stock, shot, ids)
+  require is_opening(steps, stock, shot, paints, ids) and steps.limit == shot.step_limit
+  require is_worth_searching(paints, steps.faces, stock, shot)
+  claim keeps_rules_so_far(steps.faces, stock, shot, ids)
 }
 
 // The palette of just the batches that these faces and the ending face have.
@@ -144,42 +144,42 @@ proof fn the_paints_used_match(
 }
 
 pub proof fn some_palette_serves(
-  swaps: Swaps,
+  steps: Steps,
   stock: Stock,
   shot: Shot,
   choices: [Palette],
   ids: [Int],
 ) {
-  require keeps_rules_so_far(swaps.faces, stock, shot, ids) and swaps.limit == shot.step_limit
-  require ids.size > 0 and leaves_none_out(choices, swaps.faces, stock, shot)
-  claim any paints in choices { is_opening(swaps, stock, shot, paints, ids) }
+  require keeps_rules_so_far(steps.faces, stock, shot, ids) and steps.limit == shot.step_limit
+  require ids.size > 0 and leaves_none_out(choices, steps.faces, stock, shot)
+  claim any paints in choices { is_opening(steps, stock, shot, paints, ids) }
 
-  used = paints_with_pins(swaps.faces, shot, ids, most_frames)
-  the_paints_used_match(used, swaps.faces, stock, shot, ids, ids[0])
+  used = paints_with_pins(steps.faces, shot, ids, most_frames)
+  the_paints_used_match(used, steps.faces, stock, shot, ids, ids[0])
   prove every wide in choices {
-    if palette.covers(wide, used) { is_opening(swaps, stock, shot, wide, ids) }
+    if palette.covers(wide, used) { is_opening(steps, stock, shot, wide, ids) }
   }
 }
 
 // The same, for a palette that also has room for the face that comes next.
 pub proof fn some_palette_serves_with(
-  swaps: Swaps,
+  steps: Steps,
   stock: Stock,
   shot: Shot,
   choices: [Palette],
   ids: [Int],
   next: Int,
 ) {
-  require keeps_rules_so_far(swaps.faces, stock, shot, ids) and swaps.limit == shot.step_limit
-  require rules.may_come_next(swaps.faces, stock, shot, ids, next)
-  require leaves_none_out(choices, swaps.faces, stock, shot)
+  require keeps_rules_so_far(steps.faces, stock, shot, ids) and steps.limit == shot.step_limit
+  require rules.may_come_next(steps.faces, stock, shot, ids, next)
+  require leaves_none_out(choices, steps.faces, stock, shot)
   claim any paints in choices {
-    is_opening(swaps, stock, shot, paints, ids)
-      and fits(swaps.faces, stock, shot, paints, ids.size, next)
+    is_opening(steps, stock, shot, paints, ids)
+      and fits(steps.faces, stock, shot, paints, ids.size, next)
   }
 
   used =
-    palette.added(paints_with_pins(swaps.faces, shot, ids, most_frames), swaps.faces[next].batch)
-  the_paints_used_match(used, swaps.faces, stock, shot, ids, next)
-  prove is_opening(swaps, stock, shot, used, ids)
+    palette.added(paints_with_pins(steps.faces, shot, ids, most_frames), steps.faces[next].batch)
+  the_paints_used_match(used, steps.faces, stock, shot, ids, next)
+  prove is_opening(steps, stock, shot, used, ids)
 }

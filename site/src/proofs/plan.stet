@@ -449,18 +449,18 @@ proof fn crossings_splice(legs: [Leg], count: Int, faces: [Face], shot: Shot, op
 proof fn legs_join_up(
   legs: [Leg],
   open: [List<Bool>],
-  swaps: Swaps,
+  steps: Steps,
   stock: Stock,
   shot: Shot,
   paints: Palette,
 ) {
-  require feasibility.is_worth_searching(paints, swaps.faces, stock, shot)
-  require swaps.limit == shot.step_limit and feasibility.is_all_inside(shot)
-  require feasibility.are_fitting(open, swaps.faces, stock, shot, paints)
-  require is_plan_for(legs, shot) and every leg in legs { can_cross(leg, swaps.faces, shot, open) }
-  claim is_workable(legs, swaps.faces, stock, shot)
+  require feasibility.is_worth_searching(paints, steps.faces, stock, shot)
+  require steps.limit == shot.step_limit and feasibility.is_all_inside(shot)
+  require feasibility.are_fitting(open, steps.faces, stock, shot, paints)
+  require is_plan_for(legs, shot) and every leg in legs { can_cross(leg, steps.faces, shot, open) }
+  claim is_workable(legs, steps.faces, stock, shot)
 
-  faces = swaps.faces
+  faces = steps.faces
 
   crossings_splice(legs, legs.size, faces, shot, open)
   prove every ids: List<Int> {
@@ -471,6 +471,6 @@ proof fn legs_join_up(
   } by {
     prove every frame, id in ids { 0 <= id < faces.size and open[frame][id] }
     within_every_leg(legs, faces, shot, ids)
-    feasibility.openings_keep_rules(swaps, stock, shot, paints, ids)
+    feasibility.openings_keep_rules(steps, stock, shot, paints, ids)
   }
 }

@@ -3,11 +3,11 @@ part of reach
 
 spec fn is_met(need: Int?, limit: Int) -> Bool { need is some(lowest) and lowest <= limit }
 
-spec fn are_in_range(needs: [Int?], swaps: Swaps, floor: Int) -> Bool {
-  0 <= floor <= swaps.limit <= loosest_limit
-    and needs.size == swaps.faces.size
+spec fn are_in_range(needs: [Int?], steps: Steps, floor: Int) -> Bool {
+  0 <= floor <= steps.limit <= loosest_limit
+    and needs.size == steps.faces.size
     and every need in needs {
-      if need is some(limit) { floor <= limit <= swaps.limit }
+      if need is some(limit) { floor <= limit <= steps.limit }
     }
 }
 
@@ -17,10 +17,10 @@ spec fn can_step_to(id: Int, before: [Int?], faces: [Face], limit: Int) -> Bool 
   }
 }
 
-spec fn come_next(before: [Int?], after: [Int?], swaps: Swaps, row: [Bool], floor: Int) -> Bool {
+spec fn come_next(before: [Int?], after: [Int?], steps: Steps, row: [Bool], floor: Int) -> Bool {
   every id, need in after {
-    every limit in floor..=swaps.limit {
-      is_met(need, limit) == (row[id] and can_step_to(id, before, swaps.faces, limit))
+    every limit in floor..=steps.limit {
+      is_met(need, limit) == (row[id] and can_step_to(id, before, steps.faces, limit))
     }
   }
 }
@@ -36,27 +36,27 @@ spec fn gets_to(id: Int, faces: [Face], open: [List<Bool>], limit: Int, frames: 
 
 spec fn are_needs(
   needs: [Int?],
-  swaps: Swaps,
+  steps: Steps,
   open: [List<Bool>],
   floor: Int,
   frames: Int,
 ) -> Bool {
-  are_in_range(needs, swaps, floor) and every id, need in needs {
-    every limit in floor..=swaps.limit {
-      is_met(need, limit) == gets_to(id, swaps.faces, open, limit, frames)
+  are_in_range(needs, steps, floor) and every id, need in needs {
+    every limit in floor..=steps.limit {
+      is_met(need, limit) == gets_to(id, steps.faces, open, limit, frames)
     }
   }
 }
 
 // Whether some way has the reach's frames within its limit, and none has them within a lower one.
-spec fn is_least(reach: Reach, swaps: Swaps, open: [List<Bool>], floor: Int) -> Bool {
-  floor <= reach.limit <= swaps.limit
+spec fn is_least(reach: Reach, steps: Steps, open: [List<Bool>], floor: Int) -> Bool {
+  floor <= reach.limit <= steps.limit
     and (any ids: List<Int> {
-      is_way(swaps.faces, open, reach.limit, ids) and ids.size == reach.frames
+      is_way(steps.faces, open, reach.limit, ids) and ids.size == reach.frames
     })
-    and every limit in floor..=swaps.limit {
+    and every limit in floor..=steps.limit {
       every ids: List<Int> {
-        if is_way(swaps.faces, open, limit, ids) and ids.size == reach.frames {
+        if is_way(steps.faces, open, limit, ids) and ids.size == reach.frames {
           reach.limit <= limit
         }
       }
@@ -92,42 +92,42 @@ proof fn one_more_frame(id: Int, faces: [Face], open: [List<Bool>], limit: Int, 
 proof fn needs_advance(
   before: [Int?],
   after: [Int?],
-  swaps: Swaps,
+  steps: Steps,
   open: [List<Bool>],
   floor: Int,
   frames: Int,
 ) {
-  require is_grid(swaps.faces, open) and 0 <= frames < open.size
-  require are_needs(before, swaps, open, floor, frames) and are_in_range(after, swaps, floor)
-  require come_next(before, after, swaps, open[frames], floor)
-  claim are_needs(after, swaps, open, floor, frames + 1)
+  require is_grid(steps.faces, open) and 0 <= frames < open.size
+  require are_needs(before, steps, open, floor, frames) and are_in_range(after, steps, floor)
+  require come_next(before, after, steps, open[frames], floor)
+  claim are_needs(after, steps, open, floor, frames + 1)
 
   prove every id, need in after {
-    every limit in floor..=swaps.limit {
-      is_met(need, limit) == gets_to(id, swaps.faces, open, limit, frames + 1)
+    every limit in floor..=steps.limit {
+      is_met(need, limit) == gets_to(id, steps.faces, open, limit, frames + 1)
     }
   } by {
-    one_more_frame(id, swaps.faces, open, limit, frames)
+    one_more_frame(id, steps.faces, open, limit, frames)
   }
 }
 
 proof fn nothing_gets_further(
   needs: [Int?],
-  swaps: Swaps,
+  steps: Steps,
   open: [List<Bool>],
   floor: Int,
   frames: Int,
 ) {
-  require frames > 0 and are_needs(needs, swaps, open, floor, frames)
+  require frames > 0 and are_needs(needs, steps, open, floor, frames)
   require every need in needs { need is none }
-  claim every limit in floor..=swaps.limit {
+  claim every limit in floor..=steps.limit {
     every ids: List<Int> {
-      if is_way(swaps.faces, open, limit, ids) { ids.size < frames }
+      if is_way(steps.faces, open, limit, ids) { ids.size < frames }
     }
   } by {
     if ids.size >= frames {
-      prove is_way(swaps.faces, open, limit, ids[..frames])
-      prove gets_to(ids[frames - 1], swaps.faces, open, limit, frames)
+      prove is_way(steps.faces, open, limit, ids[..frames])
+      prove gets_to(ids[frames - 1], steps.faces, open, limit, frames)
     }
   }
 }
@@ -135,22 +135,22 @@ proof fn nothing_gets_further(
 proof fn least_need_is_least(
   needs: [Int?],
   reach: Reach,
-  swaps: Swaps,
+  steps: Steps,
   open: [List<Bool>],
   floor: Int,
 ) {
-  require reach.frames > 0 and are_needs(needs, swaps, open, floor, reach.frames)
+  require reach.frames > 0 and are_needs(needs, steps, open, floor, reach.frames)
   require needs.has(reach.limit)
   require every need in needs {
     if need is some(limit) { reach.limit <= limit }
   }
 
-  claim is_least(reach, swaps, open, floor)
+  claim is_least(reach, steps, open, floor)
 
-  prove every limit in floor..=swaps.limit {
+  prove every limit in floor..=steps.limit {
     every ids: List<Int> {
-      if is_way(swaps.faces, open, limit, ids) and ids.size == reach.frames {
-        gets_to(ids[reach.frames - 1], swaps.faces, open, limit, reach.frames)
+      if is_way(steps.faces, open, limit, ids) and ids.size == reach.frames {
+        gets_to(ids[reach.frames - 1], steps.faces, open, limit, reach.frames)
           and is_met(needs[ids[reach.frames - 1]], limit)
       }
     }

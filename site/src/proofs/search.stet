@@ -37,32 +37,32 @@ pub spec fn is_stage_for(
 
 pub proof fn routes_are_openings(
   frames: [Stage],
-  swaps: Swaps,
+  steps: Steps,
   stock: Stock,
   shot: Shot,
   paints: Palette,
   legs: [Leg],
 ) {
-  require describes(frames, swaps.faces, stock, shot, paints, legs)
-    and swaps.limit == shot.step_limit
-  require every leg in legs { leg.stretch.is_in(swaps.faces) }
+  require describes(frames, steps.faces, stock, shot, paints, legs)
+    and steps.limit == shot.step_limit
+  require every leg in legs { leg.stretch.is_in(steps.faces) }
   claim every ids: List<Int> {
-    route.is_route(swaps.links, frames, ids)
-      == (is_opening(swaps, stock, shot, paints, ids)
-        and plan.follows(legs, swaps.faces, shot, ids))
+    route.is_route(steps.links, frames, ids)
+      == (is_opening(steps, stock, shot, paints, ids)
+        and plan.follows(legs, steps.faces, shot, ids))
   }
 
   prove every stage in frames {
-    every to in 0..swaps.faces.size {
-      every from in 0..swaps.faces.size {
-        size = step(swaps.faces[from].pose, swaps.faces[to].pose)
-        route.leads_into(stage, swaps.links, from, to)
-          == (size <= swaps.limit and size <= stage.longest)
+    every to in 0..steps.faces.size {
+      every from in 0..steps.faces.size {
+        size = step(steps.faces[from].pose, steps.faces[to].pose)
+        route.leads_into(stage, steps.links, from, to)
+          == (size <= steps.limit and size <= stage.longest)
       }
     }
   } by {
-    prove route.is_linked(swaps.links, from, to)
-      == (step(swaps.faces[from].pose, swaps.faces[to].pose) <= swaps.limit)
+    prove route.is_linked(steps.links, from, to)
+      == (step(steps.faces[from].pose, steps.faces[to].pose) <= steps.limit)
   }
 }
 
@@ -360,7 +360,7 @@ proof fn no_leg_could_be_tighter(
 // The first sequence by a plan, if it were searched for at just the shot's own limit.
 pub spec fn first_at(faces: [Face], stock: Stock, shot: Shot, legs: [Leg]) -> List<Int> {
   if not shot.is_in(faces) or any leg in legs { not leg.stretch.is_in(faces) } { return [] }
-  route_in_best_palette(Swaps(faces, shot.step_limit), stock, shot, legs, :together, [])
+  route_in_best_palette(Steps(faces, shot.step_limit), stock, shot, legs, :together, [])
 }
 
 pub proof fn loosening_leaves_the_first_sequence(

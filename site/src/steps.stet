@@ -2,7 +2,7 @@
 import ./face { Face, step }
 import ./route { Link, is_linked }
 
-pub type Swaps {
+pub type Steps {
   pub readonly faces: [Face],
   pub readonly limit: Int,
   // The ways into each face. They take a while to find, so several searches share them.
@@ -25,17 +25,17 @@ pub type Swaps {
     ways_in == no_longer_than(@limit, every_way_into(@faces[to], @faces))
   }
 
-pub fn Swaps.new(faces: [Face], limit: Int) -> Swaps {
+pub fn Steps.new(faces: [Face], limit: Int) -> Steps {
   claim result.faces == faces and result.limit == limit
 
-  Swaps { faces, limit, links: faces.map(to => ways_into(to, faces, limit)) }
+  Steps { faces, limit, links: faces.map(to => ways_into(to, faces, limit)) }
 }
 
 // The same library under a tighter limit, which is much quicker than measuring it again.
-pub fn Swaps.within(self, limit: Int) -> Swaps {
+pub fn Steps.within(self, limit: Int) -> Steps {
   require limit <= @limit
   claim result.faces == @faces and result.limit == limit
-  claim identical(result, Swaps(@faces, limit))
+  claim identical(result, Steps(@faces, limit))
 
   links = @links.map(ways_in => no_longer_than(limit, ways_in))
   prove every to, ways_in in links {
@@ -44,7 +44,7 @@ pub fn Swaps.within(self, limit: Int) -> Swaps {
     narrowing_twice(every_way_into(@faces[to], @faces), @limit, limit)
   }
 
-  Swaps { faces: @faces, limit, links }
+  Steps { faces: @faces, limit, links }
 }
 
 fn ways_into(to: Face, faces: [Face], limit: Int) -> List<Link> {
