@@ -1,8 +1,8 @@
 import test_tabs { css, open_tab, role }
 import ./measuring { in_mm, sizes_between }
 import ./outline
-import ./reading { ends, is_safe_from_a_crash, strip_codes, strip_faces }
-import ./working { open_example, require_mouth }
+import ./reading { ends, is_safe_from_a_crash, mouths, strip_codes, strip_faces }
+import ./working { open_example, pick_key_face, require_mouth }
 
 with test_tabs
 
@@ -14,6 +14,29 @@ test "the page opens on a finished sequence, with each step's size" {
   expect tab.texts(css(".strip .shape"))
     == strip_faces(tab).map(face => "{face.pose.mouth().label}")
   expect tab.texts(css(".strip .size")) == sizes_between(strip_faces(tab)).map(size => in_mm(size))
+}
+
+test "the README's example runs as shown" {
+  tab = open_tab("/")
+  tab.click("Starting face: Glum")
+  pick_key_face(tab, "Worried")
+  tab.click("Ending face: Overjoyed")
+  pick_key_face(tab, "Grinning")
+  tab.type("Frames", "8")
+  expect mouths(tab) == ["5: EH"] and tab.count(css(".choice")) == 3
+  expect tab.texts(css(".choice:first-of-type[aria-pressed=true] :is(strong, .range)"))
+    == ["A · Brows first", "Steps of 1.7 to 3.0 mm"]
+  tab.click("Copy")
+  expect (tab.copied() else "").lines() == [
+    "Wren, Worried to Grinning, 8 frames",
+    "Box 11, shelf 2: slot 6 (frame 1); slot 7 (frame 2)",
+    "Box 19, shelf 3: slot 11 (frame 3)",
+    "Box 20, shelf 3: slot 11 (frame 4)",
+    "Box 21, shelf 3: slot 11 (frame 5)",
+    "Box 22, shelf 3: slot 11 (frame 6)",
+    "Box 24, shelf 3: slot 11 (frame 7)",
+    "Box 32, shelf 4: slot 12 (frame 8)",
+  ]
 }
 
 test "the sequence has just the frames that are asked for" {
