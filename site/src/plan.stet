@@ -137,7 +137,6 @@ fn best_in(paints: Palette, steps: Steps, stock: Stock, shot: Shot) -> List<Leg>
     invariant every done, leg in legs { is_best_leg(leg, parts[done], steps.faces, shot, open) }
     invariant legs.size == at
 
-    proof stretches_are_anchored(stretch, open, steps.faces, stock, shot, paints)
     legs.push(try best_leg(stretch, steps, shot, open))
   }
 

@@ -90,10 +90,6 @@ pub proof fn followed(legs: [Leg], faces: [Face], stock: Stock, shot: Shot, ids:
   claim every leg in legs { stretch_within(faces, leg.stretch, ids, leg.limit) }
   claim off_course_count(faces, shot, ids) <= strays(legs)
 
-  prove every leg in legs {
-    is_stretch_of(leg.stretch, shot) and ids[leg.stretch.from] == leg.stretch.start
-  }
-
   within_every_leg(legs, faces, shot, ids)
 
   count_no_higher(
@@ -299,19 +295,6 @@ spec fn is_anchored(stretch: Stretch, open: [List<Bool>], faces: [Face], shot: S
     and (every id, is_open in open[stretch.to] {
       if is_open { id == stretch.end }
     })
-}
-
-proof fn stretches_are_anchored(
-  stretch: Stretch,
-  open: [List<Bool>],
-  faces: [Face],
-  stock: Stock,
-  shot: Shot,
-  paints: Palette,
-) {
-  require shot.is_in(faces) and is_stretch_of(stretch, shot)
-  require feasibility.are_fitting(open, faces, stock, shot, paints)
-  claim is_anchored(stretch, open, faces, shot)
 }
 
 // Whether these are a whole sequence of open faces.
